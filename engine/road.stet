@@ -1,0 +1,144 @@
+// All of a town's lanes, laid end to end in bit planes.
+//
+// A position is a bit's number in a plane. Each lane takes one position for its stop line, which
+// never holds a car, and then one for each cell, from the front of the lane to its back:
+//
+//     position   64   65 66 67   68   69 70   71
+//     holds     line   2  1  0  line   1  0  line
+//               '-- lane 0 ---' '- lane 1 -'
+//
+// Cars drive toward lower positions, and brake for a line as they do for a car, so the loops over
+// words needn't know where lanes begin and end. One more line closes the last lane, and each plane
+// has an empty word at each end, so that every other word has two neighbors.
+import ./words { Cars, Obstacles, Speed }
+
+const first_position = 64
+
+// Positions are stored as u32s. This many lines and cells fit, with the last line and the padding.
+pub const max_positions = (1 << 32) - 256
+
+pub type Road {
+  occupied: List<u64>,
+  low: List<u64>,
+  high: List<u64>,
+  lines: List<u64>,
+  line_positions: List<u32>,  // One for each lane, and then the closing line.
+}
+
+// Makes empty lanes with these numbers of cells.
+pub fn Road.new(lengths: [Int]) -> Road {
+  var line_positions = List<u32>(), position = first_position
+  for length in lengths {
+    line_positions.push(u32(position))
+    position += 1 + length
+  }
+
+  line_positions.push(u32(position))
+  empty = List.filled(position / 64 + 2, u64(0))
+  var lines = copy empty
+  for line in line_positions { set_bit(edit lines, line, true) }
+  Road { occupied: empty, low: empty, high: empty, lines, line_positions }
+}
+
+pub fn Road.lane_count(self) -> Int { @line_positions.size - 1 }
+
+pub fn Road.length(self, lane: Size) -> Int { @position(lane, 0) - @line(lane) }
+
+// Cell 0 is where cars come into the lane.
+pub fn Road.position(self, lane: Size, cell: Size) -> Size { @line(lane + 1) - 1 - cell }
+
+fn Road.line(self, lane: Size) -> Size { @line_positions[lane] }
+
+pub fn Road.has_car(self, position: Size) -> Bool { bit(@occupied, position) == 1 }
+
+// An empty cell's speed is 0.
+pub fn Road.speed(self, position: Size) -> Speed { 2 * bit(@high, position) + bit(@low, position) }
+
+pub inline fn Road.put_car(edit self, position: Size, speed: Speed) {
+  require not @has_car(position)
+
+  set_bit(edit @occupied, position, true)
+  set_bit(edit @low, position, speed % 2 == 1)
+  set_bit(edit @high, position, speed >= 2)
+}
+
+pub inline fn Road.take_car(edit self, position: Size) {
+  require @has_car(position)
+
+  set_bit(edit @occupied, position, false)
+  set_bit(edit @low, position, false)
+  set_bit(edit @high, position, false)
+}
+
+pub simd fn Road.car_count(self) -> Int { @occupied.sum(word => word.count_ones()) }
+
+// Calls visit with the cell and the speed of each car in a lane, starting with the front one.
+pub inline fn Road.each_car(self, lane: Size, visit: fn(Size, Speed)) {
+  back = @position(lane, 0)
+  @each_word(lane, (index, cells) => {
+    var cars = @occupied[index] & cells
+    while cars != 0 {
+      position = 64 * index + cars.trailing_zeros()
+      visit(back - position, @speed(position))
+      cars &= cars - 1
+    }
+  })
+}
+
+// Calls visit with the index of each word that a lane is in, and a mask of the lane's cells there.
+inline fn Road.each_word(self, lane: Size, visit: fn(Size, u64)) {
+  front = @line(lane) + 1
+  back = @position(lane, 0)
+  var cells = u64.max_value() <<% (front % 64)
+  for index in front / 64..back / 64 {
+    visit(index, cells)
+    cells = u64.max_value()
+  }
+
+  visit(back / 64, cells & (u64.max_value() >> (63 - back % 64)))
+}
+
+// Moves every car within its lane. None passes a stop line.
+pub fn Road.drive(edit self) {
+  choose_all_speeds(@occupied, @lines, edit @low, edit @high)
+  advance_all(edit @occupied, edit @low, edit @high)
+}
+
+simd fn choose_all_speeds(occupied: [u64], lines: [u64], edit low: [u64], edit high: [u64]) {
+  require lines.size == occupied.size, low.size == occupied.size, high.size == occupied.size
+
+  for i in 1..occupied.size {
+    cars = words.choose_speeds(
+      Cars { occupied: occupied[i], low: low[i], high: high[i] },
+      Obstacles { here: occupied[i] | lines[i], ahead: occupied[i - 1] | lines[i - 1] },
+    )
+
+    low[i] = cars.low
+    high[i] = cars.high
+  }
+}
+
+// This works in place, since a word depends only on itself and the next, which isn't yet written.
+simd fn advance_all(edit occupied: [u64], edit low: [u64], edit high: [u64]) {
+  require low.size == occupied.size, high.size == occupied.size
+
+  for i in 0..occupied.size - 1 {
+    cars = words.advance(
+      Cars { occupied: occupied[i], low: low[i], high: high[i] },
+      Cars { occupied: occupied[i + 1], low: low[i + 1], high: high[i + 1] },
+    )
+
+    occupied[i] = cars.occupied
+    low[i] = cars.low
+    high[i] = cars.high
+  }
+}
+
+inline fn bit(plane: [u64], position: Size) -> Int {
+  Int((plane[position / 64] >> (position % 64)) & 1)
+}
+
+inline fn set_bit(edit plane: [u64], position: Size, is_set: Bool) {
+  edit word = plane[position / 64]
+  word = (word & ~(u64(1) << (position % 64))) | (u64(is_set) << (position % 64))
+}

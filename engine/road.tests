@@ -1,0 +1,64 @@
+// Draws a lane from its back to its stop line, with a speed for each car and a period for each gap.
+fn Road.drawing(self, lane: Size) -> Text {
+  var cells = List.filled(@length(lane), u8('.'))
+  @each_car(lane, (cell, speed) => { cells[cell] = u8('0') + u8(speed) })
+  cells.utf8_lossy()
+}
+
+fn road_of(drawings: [Str]) -> Road {
+  var road = Road.new(drawings.map(drawing => drawing.size))
+  for lane, drawing in drawings {
+    for cell, symbol in drawing.bytes {
+      if symbol.to_digit(4) is some(speed) { road.put_car(road.position(lane, cell), speed) }
+    }
+  }
+
+  road
+}
+
+test "a car speeds up, and then brakes for the stop line" {
+  var road = road_of(["0..........."])
+  for expected in [".1..........", "...2........", "......3.....", ".........3..", "...........2"] {
+    road.drive()
+    expect road.drawing(0) == expected
+  }
+
+  road.drive()
+  expect road.drawing(0) == "...........0"
+}
+
+test "a queue starts one car at a time" {
+  var road = road_of(["000....."])
+  for expected in ["00.1....", "0.1..2..", ".1..2..2"] {
+    road.drive()
+    expect road.drawing(0) == expected
+  }
+}
+
+test "a lane is the same wherever it falls among the words" {
+  before = ".".repeat(each(1..=130))
+  var road = road_of([before, "3...2.1.0", "3"])
+  road.drive()
+  expect road.drawing(1) == "...3.1.10" and road.drawing(2) == "0"
+  expect road.drawing(0) == before and road.car_count() == 5
+}
+
+test "a car drives the length of a lane of many words" {
+  var road = road_of(["3" + ".".repeat(300)])
+  for tick in 1..=100 {
+    road.drive()
+    expect road.drawing(0) == ".".repeat(3 * tick) + "3" + ".".repeat(300 - 3 * tick)
+  }
+}
+
+test "a car that's taken away leaves no speed behind" {
+  var road = road_of([".3."])
+  road.take_car(road.position(0, 1))
+  expect road == road_of(["..."])
+}
+
+test "a road may have no lanes" {
+  var road = road_of([])
+  road.drive()
+  expect road.lane_count() == 0 and road.car_count() == 0
+}
