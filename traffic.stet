@@ -1,3 +1,85 @@
 // Moves a city game's cars along lanes and through junctions.
+//
+// Describe the streets in a Plan, make a Town from it, and call `step` once for each tick.
 
 pub module
+
+import ./engine/road { Road }
+import ./engine/words
+import ./plan as plans
+import ./problem
+
+pub type JunctionId = problem.JunctionId
+pub type LaneId = problem.LaneId
+pub type Plan = plans.Plan
+pub type Problem = problem.Problem
+
+// The number of cells that a car moved in the last tick, from 0 to 3.
+pub type Speed = words.Speed
+
+// A call that's refused changes nothing. The calls that only read a lane don't fail, and require a
+// lane of this town instead.
+pub type Town {
+  pub readonly tick: Int = 0,  // The number of steps so far.
+  pub readonly admitted: Int = 0,
+  pub readonly left: Int = 0,
+  road: Road,
+}
+
+// Makes a town with no cars.
+pub fn Town.new(plan: Plan) -> Town fails Problem {
+  if plan.lanes.find_where(lane => lane.turns.is_empty()) is some(index) {
+    fail Problem.dead_end(LaneId(index))
+  }
+
+  Town { road: Road.new(plan.lanes.map(lane => lane.cells)) }
+}
+
+// Moves every car once.
+pub fn Town.step(edit self) {
+  @road.drive()
+  @tick += 1
+}
+
+// Puts a car straight onto the road, and counts it as admitted. Cell 0 is the start of the lane.
+pub fn Town.place_car(edit self, lane: LaneId, cell: Int, speed: Speed = 0) fails Problem {
+  position = @position(lane, cell)
+  if @road.has_car(position) { fail Problem.cell_is_taken(lane, cell) }
+  @road.put_car(position, speed)
+  @admitted += 1
+}
+
+// Tows a car away, and counts it as having left.
+pub fn Town.remove_car(edit self, lane: LaneId, cell: Int) fails Problem {
+  position = @position(lane, cell)
+  if not @road.has_car(position) { fail Problem.cell_is_empty(lane, cell) }
+  @road.take_car(position)
+  @left += 1
+}
+
+fn Town.position(self, lane: LaneId, cell: Int) -> Size {
+  if not @has_lane(lane) { fail Problem.unknown_lane(lane) }
+  if not 0 <= cell < @length(lane) { fail Problem.unknown_cell(lane, cell) }
+  @road.position(Int(lane), cell)
+}
+
+pub fn Town.lane_count(self) -> Int { @road.lane_count() }
+
+pub fn Town.has_lane(self, lane: LaneId) -> Bool { 0 <= Int(lane) < @lane_count() }
+
+// The number of cells in a lane.
+pub fn Town.length(self, lane: LaneId) -> Int {
+  require @has_lane(lane)
+
+  @road.length(Int(lane))
+}
+
+// Counts the cars that are on the roads. It's always `admitted - left`.
+pub fn Town.car_count(self) -> Int { @road.car_count() }
+
+// Calls visit with the cell and the speed of each car in a lane, starting with the front one.
+pub inline fn Town.each_car(self, lane: LaneId, visit: fn(Size, Speed)) {
+  require @has_lane(lane)
+
+  @road.each_car(Int(lane), visit)
+}

@@ -1,0 +1,38 @@
+import traffic { LaneId, Plan, Town }
+import ./helpers { a, b, c, drawing, film, street_of, town_of }
+
+test "a step moves the cars of every lane" {
+  var town = street_of(["0......", "3..0..."])
+  expect film(edit town, 2) == [".1..... ..2.1..", "...2... ...1..2"]
+  expect town.tick == 2
+}
+
+test "placed cars count as admitted, and towed ones as having left" {
+  var town = street_of(["..."])
+  town.place_car(a, 0)
+  town.place_car(a, 2, speed: 3)
+  town.remove_car(a, 0)
+  expect drawing(town) == "..3"
+  expect (town.admitted, town.left, town.car_count()) == (2, 1, 1)
+}
+
+test "a car that can't be placed or towed changes nothing" {
+  var town = street_of([".2.", "."])
+  expect town.place_car(a, 1) fails :cell_is_taken(LaneId(0), 1)
+  expect town.place_car(a, 3) fails :unknown_cell(LaneId(0), 3)
+  expect town.place_car(b, -1) fails :unknown_cell(LaneId(1), -1)
+  expect town.place_car(c, 0) fails :unknown_lane(LaneId(2))
+  expect town.remove_car(a, 0) fails :cell_is_empty(LaneId(0), 0)
+  expect drawing(town) == ".2. ." and (town.admitted, town.left) == (1, 0)
+}
+
+test "a lane that no car could leave is refused" {
+  expect town_of([".", "."], (edit plan) => plan.add_turn(a, b)) fails :dead_end(LaneId(1))
+  expect town_of(["."], (edit plan) => plan.add_exit(a, share: 0)) fails :dead_end(LaneId(0))
+}
+
+test "a town may have no lanes" {
+  var town = Town.new(Plan.new())
+  town.step()
+  expect town.car_count() == 0
+}

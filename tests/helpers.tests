@@ -1,0 +1,55 @@
+// Small towns for the tests, written as drawings. A lane is drawn from its start to its stop line,
+// with a speed for each car and a period for each empty cell.
+import traffic { LaneId, Plan, Town }
+
+pub const a = LaneId(0)
+pub const b = LaneId(1)
+pub const c = LaneId(2)
+pub const d = LaneId(3)
+
+// Every lane starts and ends at junction 0, so that `connect` can join any two.
+pub fn town_of(drawings: [Str], connect: fn(edit Plan) fails traffic.Problem) -> Town {
+  var plan = Plan.new()
+  junction = plan.add_junction()
+  for drawing in drawings { _ = plan.add_lane(junction, junction, drawing.size) }
+  connect(edit plan)
+
+  var town = Town.new(plan)
+  for lane, drawing in drawings {
+    for cell, symbol in drawing.bytes {
+      if symbol.to_digit(4) is some(speed) { town.place_car(LaneId(lane), cell, speed) }
+    }
+  }
+
+  town
+}
+
+// Each lane leads to the next, and the last leads out of town.
+pub fn street_of(drawings: [Str]) -> Town {
+  town_of(drawings, (edit plan) => {
+    for lane in 1..drawings.size { plan.add_turn(LaneId(lane - 1), LaneId(lane)) }
+    plan.add_exit(LaneId(drawings.size - 1))
+  })
+}
+
+// Draws all of the lanes, with a space between one and the next.
+pub fn drawing(town: Town) -> Text {
+  lanes = List.filled_by(town.lane_count(), lane => {
+    var cells = List.filled(town.length(LaneId(lane)), u8('.'))
+    town.each_car(LaneId(lane), (cell, speed) => { cells[cell] = u8('0') + u8(speed) })
+    cells.utf8_lossy()
+  })
+
+  lanes.join(" ")
+}
+
+// Takes some steps, and returns a drawing from after each.
+pub fn film(edit town: Town, ticks: Size) -> List<Text> {
+  var frames = List<Text>()
+  for _ in 0..ticks {
+    town.step()
+    frames.push(drawing(town))
+  }
+
+  frames
+}
