@@ -10,22 +10,29 @@
 // Cars drive toward lower positions, and brake for a line as they do for a car, so the loops over
 // words needn't know where lanes begin and end. One more line closes the last lane, and each plane
 // has an empty word at each end, so that every other word has two neighbors.
-import ./words { Cars, Obstacles, Speed }
+import ./words { Cars, Obstacles, Speed, max_speed }
 
 const first_position = 64
 
 // Positions are stored as u32s. This many lines and cells fit, with the last line and the padding.
 pub const max_positions = (1 << 32) - 256
 
+// A lane's front car, which would pass a green stop line if it had room beyond. `gap` is the number
+// of cells between it and the line, and is less than the speed that it wants.
+pub data Arrival { lane: u32, gap: u8, wanted_speed: u8 }
+
 pub type Road {
   occupied: List<u64>,
   low: List<u64>,
   high: List<u64>,
   lines: List<u64>,
+  green: List<u64>,           // The lines that cars may pass.
+  arriving: List<u64>,        // Scratch space for find_arrivals.
+  lines_before: List<u32>,    // For each word, the number of lines in the words before it.
   line_positions: List<u32>,  // One for each lane, and then the closing line.
 }
 
-// Makes empty lanes with these numbers of cells.
+// Makes empty lanes with these numbers of cells, and green lights.
 pub fn Road.new(lengths: [Int]) -> Road {
   var line_positions = List<u32>(), position = first_position
   for length in lengths {
@@ -37,7 +44,23 @@ pub fn Road.new(lengths: [Int]) -> Road {
   empty = List.filled(position / 64 + 2, u64(0))
   var lines = copy empty
   for line in line_positions { set_bit(edit lines, line, true) }
-  Road { occupied: empty, low: empty, high: empty, lines, line_positions }
+
+  var lines_before = List<u32>(), line_count = 0
+  for word in lines {
+    lines_before.push(u32(line_count))
+    line_count += word.count_ones()
+  }
+
+  Road {
+    occupied: empty,
+    low: empty,
+    high: empty,
+    lines,
+    green: lines,
+    arriving: empty,
+    lines_before,
+    line_positions,
+  }
 }
 
 pub fn Road.lane_count(self) -> Int { @line_positions.size - 1 }
@@ -47,7 +70,16 @@ pub fn Road.length(self, lane: Size) -> Int { @position(lane, 0) - @line(lane) }
 // Cell 0 is where cars come into the lane.
 pub fn Road.position(self, lane: Size, cell: Size) -> Size { @line(lane + 1) - 1 - cell }
 
+// The position of the cell at a lane's stop line.
+pub fn Road.front(self, lane: Size) -> Size { @line(lane) + 1 }
+
 fn Road.line(self, lane: Size) -> Size { @line_positions[lane] }
+
+// The lane that a cell is in.
+inline fn Road.lane_at(self, position: Size) -> Size {
+  lines_ahead = @lines[position / 64] & ~(u64.max_value() <<% (position % 64))
+  Int(@lines_before[position / 64]) + lines_ahead.count_ones() - 1
+}
 
 pub fn Road.has_car(self, position: Size) -> Bool { bit(@occupied, position) == 1 }
 
@@ -87,7 +119,7 @@ pub inline fn Road.each_car(self, lane: Size, visit: fn(Size, Speed)) {
 
 // Calls visit with the index of each word that a lane is in, and a mask of the lane's cells there.
 inline fn Road.each_word(self, lane: Size, visit: fn(Size, u64)) {
-  front = @line(lane) + 1
+  front = @front(lane)
   back = @position(lane, 0)
   var cells = u64.max_value() <<% (front % 64)
   for index in front / 64..back / 64 {
@@ -98,7 +130,56 @@ inline fn Road.each_word(self, lane: Size, visit: fn(Size, u64)) {
   visit(back / 64, cells & (u64.max_value() >> (63 - back % 64)))
 }
 
-// Moves every car within its lane. None passes a stop line.
+// The number of free cells at the start of a lane, counted up to max_speed.
+pub inline fn Road.room(self, lane: Size) -> Int {
+  back = @position(lane, 0)
+  here = @occupied[back / 64] <<% (63 - back % 64)
+  ahead = @occupied[back / 64 - 1] >> 1 >> (back % 64)
+  min((here | ahead).leading_zeros(), min(@length(lane), max_speed))
+}
+
+// Replaces the list's contents with this tick's arrivals, in the order of their lanes.
+pub simd fn Road.find_arrivals(edit self, edit arrivals: List<Arrival>) {
+  mark_arriving(@occupied, @low, @high, @lines, @green, edit @arriving)
+  arrivals.clear()
+  for index, word in @arriving {
+    var cars = word
+    while cars != 0 {
+      position = 64 * index + cars.trailing_zeros()
+      lane = @lane_at(position)
+      arrivals.push(Arrival {
+        lane: u32(lane),
+        gap: u8(position - @front(lane)),
+        wanted_speed: u8(min(@speed(position) + 1, max_speed)),
+      })
+
+      cars &= cars - 1
+    }
+  }
+}
+
+simd fn mark_arriving(
+  occupied: [u64],
+  low: [u64],
+  high: [u64],
+  lines: [u64],
+  green: [u64],
+  edit arriving: [u64],
+) {
+  require low.size == occupied.size, high.size == occupied.size, lines.size == occupied.size
+  require green.size == occupied.size, arriving.size == occupied.size
+
+  for i in 1..occupied.size {
+    arriving[i] = words.arriving(
+      Cars { occupied: occupied[i], low: low[i], high: high[i] },
+      Obstacles { here: occupied[i] | lines[i], ahead: occupied[i - 1] | lines[i - 1] },
+      green[i],
+      green[i - 1],
+    )
+  }
+}
+
+// Moves every car within its lane. None passes a stop line, so each arrival ends up at its line.
 pub fn Road.drive(edit self) {
   choose_all_speeds(@occupied, @lines, edit @low, edit @high)
   advance_all(edit @occupied, edit @low, edit @high)

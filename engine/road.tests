@@ -62,3 +62,18 @@ test "a road may have no lanes" {
   road.drive()
   expect road.lane_count() == 0 and road.car_count() == 0
 }
+
+test "a front car arrives when its next move would pass the line" {
+  before = ".".repeat(each(1..=70))
+  var road = road_of([before, "..0", "0.", "1.", "1..", "2..", "3...", "330", "3"])
+  var arrivals: List<Arrival> = [Arrival { lane: 9, gap: 0, wanted_speed: 1 }]
+  road.find_arrivals(edit arrivals)
+  expect arrivals.map(arrival => (arrival.lane, arrival.gap, arrival.wanted_speed))
+    == [(1, 0, 1), (3, 1, 2), (5, 2, 3), (7, 0, 1), (8, 0, 3)]
+}
+
+test "a lane's room ends at its last car, at its line, or at three cells" {
+  before = "0".repeat(each(1..=70))
+  road = road_of([before, "0...", ".0..", "..0.", "...0", ".....", ".", "..", "0"])
+  expect List.filled_by(9, lane => road.room(lane)) == [0, 0, 1, 2, 3, 3, 1, 2, 0]
+}
