@@ -4,6 +4,7 @@
 
 pub module
 
+import ./engine/junctions { Junctions }
 import ./engine/road { Road }
 import ./engine/words
 import ./plan as plans
@@ -24,6 +25,7 @@ pub type Town {
   pub readonly admitted: Int = 0,
   pub readonly left: Int = 0,
   road: Road,
+  junctions: Junctions,
 }
 
 // Makes a town with no cars.
@@ -32,12 +34,14 @@ pub fn Town.new(plan: Plan) -> Town fails Problem {
     fail Problem.dead_end(LaneId(index))
   }
 
-  Town { road: Road.new(plan.lanes.map(lane => lane.cells)) }
+  Town { road: Road.new(plan.lanes.map(lane => lane.cells)), junctions: Junctions.new(plan.lanes) }
 }
 
 // Moves every car once.
 pub fn Town.step(edit self) {
+  @junctions.make_claims(edit @road)
   @road.drive()
+  @left += @junctions.cross(edit @road, @tick)
   @tick += 1
 }
 
@@ -76,6 +80,13 @@ pub fn Town.length(self, lane: LaneId) -> Int {
 
 // Counts the cars that are on the roads. It's always `admitted - left`.
 pub fn Town.car_count(self) -> Int { @road.car_count() }
+
+// The number of cars that have ever crossed a lane's stop line. For a rate, read it at two ticks.
+pub fn Town.flow(self, lane: LaneId) -> Int {
+  require @has_lane(lane)
+
+  @junctions.flow(Int(lane))
+}
 
 // Calls visit with the cell and the speed of each car in a lane, starting with the front one.
 pub inline fn Town.each_car(self, lane: LaneId, visit: fn(Size, Speed)) {
