@@ -12,6 +12,8 @@ pub type Problem =
   | too_large
   | lanes_dont_meet(LaneId, LaneId)
   | dead_end(LaneId)
+  | no_ticks
+  | not_an_approach(LaneId, JunctionId)
   | unknown_cell(LaneId, Int)
   | cell_is_taken(LaneId, Int)
   | cell_is_empty(LaneId, Int)
@@ -25,6 +27,8 @@ Problem is Shown {
       :too_large => "a town's cells and lanes must add up to at most 4,294,967,040"
       :lanes_dont_meet(from, to) => "lane {to} doesn't start where lane {from} ends"
       :dead_end(lane) => "lane {lane} needs a turn or an exit with a share above 0"
+      :no_ticks => "a signal needs at least one phase, and each phase at least one tick"
+      :not_an_approach(lane, junction) => "lane {lane} doesn't end at junction {junction}"
       :unknown_cell(lane, cell) => "lane {lane} has no cell {cell}"
       :cell_is_taken(lane, cell) => "there's already a car in cell {cell} of lane {lane}"
       :cell_is_empty(lane, cell) => "there's no car in cell {cell} of lane {lane}"

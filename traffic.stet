@@ -6,12 +6,14 @@ pub module
 
 import ./engine/junctions { Junctions }
 import ./engine/road { Road }
+import ./engine/signals { Signals }
 import ./engine/words
 import ./plan as plans
 import ./problem
 
 pub type JunctionId = problem.JunctionId
 pub type LaneId = problem.LaneId
+pub type Phase = signals.Phase
 pub type Plan = plans.Plan
 pub type Problem = problem.Problem
 
@@ -26,15 +28,20 @@ pub type Town {
   pub readonly left: Int = 0,
   road: Road,
   junctions: Junctions,
+  signals: Signals,
 }
 
-// Makes a town with no cars.
+// Makes a town with no cars and no signals.
 pub fn Town.new(plan: Plan) -> Town fails Problem {
   if plan.lanes.find_where(lane => lane.turns.is_empty()) is some(index) {
     fail Problem.dead_end(LaneId(index))
   }
 
-  Town { road: Road.new(plan.lanes.map(lane => lane.cells)), junctions: Junctions.new(plan.lanes) }
+  Town {
+    road: Road.new(plan.lanes.map(lane => lane.cells)),
+    junctions: Junctions.new(plan.lanes),
+    signals: Signals.new(plan),
+  }
 }
 
 // Moves every car once.
@@ -43,6 +50,20 @@ pub fn Town.step(edit self) {
   @road.drive()
   @left += @junctions.cross(edit @road, @tick)
   @tick += 1
+  @signals.advance(edit @road, @tick)
+}
+
+// Gives a junction a signal that repeats these phases, in place of any that it had. The first phase
+// starts at the tick `offset` and at whole cycles before and after it, whenever this is called, so
+// signals with the same cycle stay in step.
+pub fn Town.set_signal(edit self, junction: JunctionId, phases: [Phase], offset: Int = 0)
+    fails Problem {
+  @signals.set(edit @road, junction, phases, offset, @tick)
+}
+
+// Takes away a junction's signal, if it has one, so that all of its lanes are always green.
+pub fn Town.remove_signal(edit self, junction: JunctionId) fails Problem {
+  @signals.remove(edit @road, junction)
 }
 
 // Puts a car straight onto the road, and counts it as admitted. Cell 0 is the start of the lane.
@@ -76,6 +97,13 @@ pub fn Town.length(self, lane: LaneId) -> Int {
   require @has_lane(lane)
 
   @road.length(Int(lane))
+}
+
+// Whether the next step lets a car cross a lane's stop line.
+pub fn Town.is_green(self, lane: LaneId) -> Bool {
+  require @has_lane(lane)
+
+  @road.is_green(Int(lane))
 }
 
 // Counts the cars that are on the roads. It's always `admitted - left`.

@@ -81,6 +81,12 @@ inline fn Road.lane_at(self, position: Size) -> Size {
   Int(@lines_before[position / 64]) + lines_ahead.count_ones() - 1
 }
 
+pub fn Road.is_green(self, lane: Size) -> Bool { bit(@green, @line(lane)) == 1 }
+
+pub inline fn Road.set_light(edit self, lane: Size, is_green: Bool) {
+  set_bit(edit @green, @line(lane), is_green)
+}
+
 pub fn Road.has_car(self, position: Size) -> Bool { bit(@occupied, position) == 1 }
 
 // An empty cell's speed is 0.

@@ -1,17 +1,18 @@
 // Small towns for the tests, written as drawings. A lane is drawn from its start to its stop line,
 // with a speed for each car and a period for each empty cell.
-import traffic { LaneId, Plan, Town }
+import traffic { JunctionId, LaneId, Plan, Town }
 
 pub const a = LaneId(0)
 pub const b = LaneId(1)
 pub const c = LaneId(2)
 pub const d = LaneId(3)
+pub const hub = JunctionId(0)
 
-// Every lane starts and ends at junction 0, so that `connect` can join any two.
+// Every lane starts and ends at the hub, so that `connect` can join any two.
 pub fn town_of(drawings: [Str], connect: fn(edit Plan) fails traffic.Problem) -> Town {
   var plan = Plan.new()
-  junction = plan.add_junction()
-  for drawing in drawings { _ = plan.add_lane(junction, junction, drawing.size) }
+  _ = plan.add_junction()
+  for drawing in drawings { _ = plan.add_lane(hub, hub, drawing.size) }
   connect(edit plan)
 
   var town = Town.new(plan)
