@@ -27,7 +27,7 @@ Problem is Shown {
       :too_large => "a town's cells and lanes must add up to at most 4,294,967,040"
       :lanes_dont_meet(from, to) => "lane {to} doesn't start where lane {from} ends"
       :dead_end(lane) => "lane {lane} needs a turn or an exit with a share above 0"
-      :no_ticks => "a signal needs at least one phase, and each phase at least one tick"
+      :no_ticks => "a signal, each of its phases and an entrance's rate need at least one tick"
       :not_an_approach(lane, junction) => "lane {lane} doesn't end at junction {junction}"
       :unknown_cell(lane, cell) => "lane {lane} has no cell {cell}"
       :cell_is_taken(lane, cell) => "there's already a car in cell {cell} of lane {lane}"

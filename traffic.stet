@@ -4,6 +4,7 @@
 
 pub module
 
+import ./engine/entrances { Entrances }
 import ./engine/junctions { Junctions }
 import ./engine/road { Road }
 import ./engine/signals { Signals }
@@ -29,9 +30,10 @@ pub type Town {
   road: Road,
   junctions: Junctions,
   signals: Signals,
+  entrances: Entrances,
 }
 
-// Makes a town with no cars and no signals.
+// Makes a town with no cars, signals or entrances.
 pub fn Town.new(plan: Plan) -> Town fails Problem {
   if plan.lanes.find_where(lane => lane.turns.is_empty()) is some(index) {
     fail Problem.dead_end(LaneId(index))
@@ -41,12 +43,14 @@ pub fn Town.new(plan: Plan) -> Town fails Problem {
     road: Road.new(plan.lanes.map(lane => lane.cells)),
     junctions: Junctions.new(plan.lanes),
     signals: Signals.new(plan),
+    entrances: Entrances.new(),
   }
 }
 
 // Moves every car once.
 pub fn Town.step(edit self) {
   @junctions.make_claims(edit @road)
+  @admitted += @entrances.make_claims(edit @junctions, @road, @tick)
   @road.drive()
   @left += @junctions.cross(edit @road, @tick)
   @tick += 1
@@ -64,6 +68,14 @@ pub fn Town.set_signal(edit self, junction: JunctionId, phases: [Phase], offset:
 // Takes away a junction's signal, if it has one, so that all of its lanes are always green.
 pub fn Town.remove_signal(edit self, junction: JunctionId) fails Problem {
   @signals.remove(edit @road, junction)
+}
+
+// Has this many cars come to the start of a lane in every so many ticks, evenly spaced, in place of
+// any rate that it had. A car waits outside until there's room, even if the rate is then set to 0.
+pub fn Town.set_entrance(edit self, lane: LaneId, cars: u32, ticks: u32) fails Problem {
+  if not @has_lane(lane) { fail Problem.unknown_lane(lane) }
+  if ticks == 0 { fail Problem.no_ticks }
+  @entrances.set(Int(lane), cars, ticks, @tick)
 }
 
 // Puts a car straight onto the road, and counts it as admitted. Cell 0 is the start of the lane.
@@ -114,6 +126,13 @@ pub fn Town.flow(self, lane: LaneId) -> Int {
   require @has_lane(lane)
 
   @junctions.flow(Int(lane))
+}
+
+// The number of cars that are waiting outside a lane's entrance, and haven't been admitted yet.
+pub fn Town.waiting(self, lane: LaneId) -> Int {
+  require @has_lane(lane)
+
+  @entrances.waiting(Int(lane))
 }
 
 // Calls visit with the cell and the speed of each car in a lane, starting with the front one.
