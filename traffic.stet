@@ -128,6 +128,21 @@ pub fn Town.flow(self, lane: LaneId) -> Int {
   @junctions.flow(Int(lane))
 }
 
+// The number of cars in a lane.
+pub fn Town.cars_in(self, lane: LaneId) -> Int {
+  require @has_lane(lane)
+
+  @road.cars_in(Int(lane))
+}
+
+// The number of cars that are standing still in a lane. They needn't reach the stop line, since a
+// queue drains from its front.
+pub fn Town.queue(self, lane: LaneId) -> Int {
+  require @has_lane(lane)
+
+  @road.stopped_cars_in(Int(lane))
+}
+
 // The number of cars that are waiting outside a lane's entrance, and haven't been admitted yet.
 pub fn Town.waiting(self, lane: LaneId) -> Int {
   require @has_lane(lane)

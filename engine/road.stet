@@ -110,6 +110,21 @@ pub inline fn Road.take_car(edit self, position: Size) {
 
 pub simd fn Road.car_count(self) -> Int { @occupied.sum(word => word.count_ones()) }
 
+pub inline fn Road.cars_in(self, lane: Size) -> Int {
+  var count = 0
+  @each_word(lane, (index, cells) => { count += (@occupied[index] & cells).count_ones() })
+  count
+}
+
+pub inline fn Road.stopped_cars_in(self, lane: Size) -> Int {
+  var count = 0
+  @each_word(lane, (index, cells) => {
+    count += (@occupied[index] & ~(@low[index] | @high[index]) & cells).count_ones()
+  })
+
+  count
+}
+
 // Calls visit with the cell and the speed of each car in a lane, starting with the front one.
 pub inline fn Road.each_car(self, lane: Size, visit: fn(Size, Speed)) {
   back = @position(lane, 0)

@@ -36,3 +36,17 @@ test "a town may have no lanes" {
   town.step()
   expect town.car_count() == 0
 }
+
+test "a queue is the cars that are standing still, and it drains from the front" {
+  var town = street_of(["3......0000", "0"])
+  expect (town.cars_in(a), town.queue(a), town.queue(b)) == (5, 4, 1)
+  _ = film(edit town, 3)
+  expect drawing(town) == "......000.1 ."
+  expect (town.cars_in(a), town.queue(a), town.queue(b)) == (4, 3, 0)
+}
+
+test "a lane's counts leave out its neighbors, wherever it falls among the words" {
+  cells = each(1, 62, 63, 64, 65, 200)
+  town = street_of(["0".repeat(each(1, 61, 62, 63, 64)), "0".repeat(cells) + "1", "00"])
+  expect (town.cars_in(b), town.queue(b)) == (cells + 1, cells)
+}
