@@ -6,6 +6,7 @@ pub module
 
 import ./engine/entrances { Entrances }
 import ./engine/junctions { Junctions }
+import ./engine/rings
 import ./engine/road { Road }
 import ./engine/signals { Signals }
 import ./engine/words
@@ -148,6 +149,21 @@ pub fn Town.waiting(self, lane: LaneId) -> Int {
   require @has_lane(lane)
 
   @entrances.waiting(Int(lane))
+}
+
+// Finds every ring of full lanes in which each front car is waiting for room in the next lane. No
+// signal can release one, so it lasts until one of its cars is removed.
+//
+// A ring lists its lanes in driving order, starting with the lowest, and the rings are sorted. So a
+// ring looks the same for as long as it lasts.
+pub fn Town.gridlocks(self) -> List<List<LaneId>> {
+  found = rings.find_rings(@road.full_lanes(), @junctions.headings())
+  found.map(ring => starting_at_lowest(ring)).sorted_by(ring => ring[0])
+}
+
+fn starting_at_lowest(ring: [u32]) -> List<LaneId> {
+  lowest = ring.find_min_by(lane => lane) else panic("a ring has at least one lane")
+  List.filled_by(ring.size, i => LaneId(Int(ring[(lowest + i) % ring.size])))
 }
 
 // Calls visit with the cell and the speed of each car in a lane, starting with the front one.

@@ -40,6 +40,9 @@ pub fn Junctions.new(lanes: [Lane]) -> Junctions {
 // The number of cars that have crossed a lane's stop line.
 pub fn Junctions.flow(self, lane: Size) -> Int { @records[lane].flow }
 
+// For each lane, where its front car will go.
+pub fn Junctions.headings(self) -> [u32] { @turns.headings }
+
 // Lets each arriving car claim the lane that it's heading for.
 pub fn Junctions.make_claims(edit self, edit road: Road) {
   road.find_arrivals(edit @arrivals)

@@ -75,7 +75,7 @@ pub fn Road.front(self, lane: Size) -> Size { @line(lane) + 1 }
 
 fn Road.line(self, lane: Size) -> Size { @line_positions[lane] }
 
-// The lane that a cell is in.
+// The lane that a cell is in, or that a line comes right behind.
 inline fn Road.lane_at(self, position: Size) -> Size {
   lines_ahead = @lines[position / 64] & ~(u64.max_value() <<% (position % 64))
   Int(@lines_before[position / 64]) + lines_ahead.count_ones() - 1
@@ -149,6 +149,21 @@ inline fn Road.each_word(self, lane: Size, visit: fn(Size, u64)) {
   }
 
   visit(back / 64, cells & (u64.max_value() >> (63 - back % 64)))
+}
+
+// The lanes that have a car in every cell, in order.
+pub simd fn Road.full_lanes(self) -> List<u32> {
+  var full_lanes = List<u32>(), is_full = false
+  for index, occupied in @occupied {
+    var found: u64 = 0
+    (found, is_full) = words.behind_full_lanes(occupied, @lines[index], is_full)
+    while found != 0 {
+      full_lanes.push(u32(@lane_at(64 * index + found.trailing_zeros())))
+      found &= found - 1
+    }
+  }
+
+  full_lanes
 }
 
 // The number of free cells at the start of a lane, counted up to max_speed.

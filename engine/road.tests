@@ -77,3 +77,15 @@ test "a lane's room ends at its last car, at its line, or at three cells" {
   road = road_of([before, "0...", ".0..", "..0.", "...0", ".....", ".", "..", "0"])
   expect List.filled_by(9, lane => road.room(lane)) == [0, 0, 1, 2, 3, 3, 1, 2, 0]
 }
+
+test "a lane is full only if none of its cells is empty" {
+  before = "0".repeat(each(1, 61, 62, 63, 64, 127))
+  cells = each(1, 2, 62, 63, 64, 130)
+  var road = road_of([before, "1".repeat(cells), "0", "."])
+  expect road.full_lanes() == [0, 1, 2]
+  for cell in 0..cells {
+    road.take_car(road.position(1, cell))
+    expect road.full_lanes() == [0, 2]
+    road.put_car(road.position(1, cell), 0)
+  }
+}

@@ -1,0 +1,63 @@
+import traffic { LaneId, Phase, Town }
+import ./helpers { a, b, c, d, drawing, film, hub, street_of, town_of }
+
+// Lane i leads into the lane next[i].
+fn network_of(drawings: [Str], next: [LaneId]) -> Town {
+  town_of(drawings, (edit plan) => {
+    for from, to in next { plan.add_turn(LaneId(from), to) }
+  })
+}
+
+test "a ring of full lanes is a gridlock until a car is towed" {
+  var town = network_of(["000", "00", "0"], [b, c, a])
+  expect town.gridlocks() == [[a, b, c]]
+  expect film(edit town, 2) == ["000 00 0", "000 00 0"]
+
+  town.remove_car(b, 0)
+  expect town.gridlocks().is_empty()
+  expect film(edit town, 2) == ["00. 10 0", "0.1 00 0"]
+}
+
+test "a ring with one empty cell keeps turning" {
+  var town = network_of(["000", "0."], [b, a])
+  for _ in 0..20 {
+    town.step()
+    expect town.gridlocks().is_empty()
+  }
+
+  expect town.flow(a) == 4 and town.flow(b) == 4
+}
+
+test "a jam behind a red light isn't a gridlock" {
+  var town = street_of(["000", "000"])
+  town.set_signal(hub, [Phase { ticks: 1, green: [] }])
+  town.step()
+  expect town.gridlocks().is_empty()
+}
+
+test "a full ring isn't a gridlock while a front car is heading out of it" {
+  var town = town_of(["00", "00"], (edit plan) => {
+    plan.add_turn(a, b)
+    plan.add_exit(b)
+    plan.add_turn(b, a)
+  })
+
+  expect town.gridlocks().is_empty()
+
+  // That car leaves, another takes its room, and the new front car wants to go round.
+  town.step()
+  town.place_car(b, 1)
+  expect town.gridlocks() == [[a, b]]
+  _ = film(edit town, 5)
+  expect drawing(town) == "00 00"
+}
+
+test "a ring leaves out the lanes that are stuck behind it, and starts with its lowest" {
+  town = network_of(["0", "0", "0", "0"], [d, c, d, b])
+  expect town.gridlocks() == [[b, c, d]]
+}
+
+test "rings are sorted, and one lane can be a ring" {
+  town = network_of(["0", "0", "0", "0"], [d, c, b, d])
+  expect town.gridlocks() == [[b, c], [d]]
+}
