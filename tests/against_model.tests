@@ -1,0 +1,28 @@
+import random
+import traffic { LaneId }
+import ./random_towns { Twins }
+
+test "a town agrees with the plain version in all that it reports" (seed: u64) {
+  var rng = random.new(seed)
+  var twins = Twins.new(edit rng)
+  for _ in 0..60 {
+    if rng.chance(0.15) { twins.disturb(edit rng) }
+    twins.town.step()
+    twins.model.step()
+
+    Twins { town, model } = twins
+    expect (town.tick, town.admitted, town.left) == (model.tick, model.admitted, model.left)
+    expect town.gridlocks().map(ring => ring.map(lane => Int(lane))) == model.gridlocks()
+    for index, lane in model.lanes {
+      id = LaneId(index)
+      var speeds = List<Int?>.filled(town.length(id), none)
+      town.each_car(id, (cell, speed) => { speeds[cell] = speed })
+      expect speeds == lane.speeds
+      expect town.cars_in(id) == lane.speeds.count(speed => speed is not none)
+      expect town.queue(id) == lane.speeds.count(speed => speed == 0)
+      expect town.flow(id) == lane.flow()
+      expect town.waiting(id) == lane.entrance.waiting
+      expect town.is_green(id) == model.is_green(index)
+    }
+  }
+}

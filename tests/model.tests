@@ -1,0 +1,143 @@
+// A plain version of a town, which looks at one cell at a time. It calls nothing of the package's,
+// and is kept to check the bit planes against.
+
+// `to` is none for an exit.
+pub data Turn { to: Int?, share: Int, taken: Int = 0 }
+
+pub data Lane {
+  junction: Int,  // The one at its end.
+  speeds: List<Int?>,
+  turns: List<Turn>,
+  last_sent: Int = -1,
+  entrance: Entrance = Entrance {},
+}
+
+pub data Entrance { cars: Int = 0, ticks: Int = 1, waiting: Int = 0, last_sent: Int = -1 }
+
+// The lanes that are green in each tick of the cycle.
+pub data Signal { cycle: List<List<Int>>, offset: Int }
+
+pub data Model {
+  lanes: List<Lane>,
+  signals: Map<Int, Signal> = Map(),
+  tick: Int = 0,
+  admitted: Int = 0,
+  left: Int = 0,
+}
+
+type Source = lane(Int) | entrance
+
+pub fn Lane.flow(self) -> Int { @turns.sum(turn => turn.taken) }
+
+// The turn that would be furthest behind its share if the next car didn't take it.
+fn Lane.next_turn(self) -> Int {
+  total = @turns.sum(turn => turn.share)
+  var best = 0
+  owed = @turns.map(turn => turn.share * (@flow() + 1) - turn.taken * total)
+  for index, amount in owed {
+    if amount > owed[best] { best = index }
+  }
+
+  best
+}
+
+fn Lane.heading(self) -> Int? { @turns[@next_turn()].to }
+
+// The number of empty cells in a row, starting with this one.
+fn Lane.free_from(self, cell: Int) -> Int {
+  var free = 0
+  while cell + free < @speeds.size and @speeds[cell + free] is none { free += 1 }
+  free
+}
+
+pub fn Model.is_green(self, lane: Int) -> Bool {
+  signal = @signals.get(@lanes[lane].junction) else return true
+  signal.cycle[(@tick - signal.offset).floor_mod(signal.cycle.size)].has(lane)
+}
+
+fn Model.wants_to_cross(self, index: Int) -> Bool {
+  lane = @lanes[index]
+  front = lane.speeds.find_last_where(speed => speed is not none) else return false
+  speed = lane.speeds[front] else panic("the front cell has a car")
+  @is_green(index) and front + min(speed + 1, 3) >= lane.speeds.size
+}
+
+// Who gets to send a car into a lane in this tick.
+fn Model.winner(self, target: Int) -> Source? {
+  if @lanes[target].speeds[0] is not none { return none }
+  var winner: Source? = none, last_sent = Int.max_value()
+  for index, lane in @lanes {
+    if lane.last_sent < last_sent and lane.heading() == target and @wants_to_cross(index) {
+      winner = :lane(index)
+      last_sent = lane.last_sent
+    }
+  }
+
+  entrance = @lanes[target].entrance
+  if entrance.waiting > 0 and entrance.last_sent < last_sent { :entrance } else { winner }
+}
+
+pub fn Model.step(edit self) {
+  for edit lane in @lanes {
+    edit entrance = lane.entrance
+    entrance.waiting += (@tick + 1) * entrance.cars / entrance.ticks
+    entrance.waiting -= @tick * entrance.cars / entrance.ticks
+  }
+
+  before = copy self
+  for edit lane in @lanes { lane.speeds.fill(none) }
+  for index, lane in before.lanes {
+    for cell, car in lane.speeds {
+      if car is some(speed) { @move_car(before, index, cell, min(speed + 1, 3)) }
+    }
+
+    if before.winner(index) is some(:entrance) {
+      @lanes[index].speeds[0] = 1
+      @lanes[index].entrance.waiting -= 1
+      @lanes[index].entrance.last_sent = @tick
+      @admitted += 1
+    }
+  }
+
+  @tick += 1
+}
+
+fn Model.move_car(edit self, before: Model, index: Int, cell: Int, wanted: Int) {
+  lane = before.lanes[index]
+  gap = lane.free_from(cell + 1)
+  may_cross = gap < wanted
+    and cell + gap + 1 == lane.speeds.size
+    and before.is_green(index)
+    and (lane.heading() is none or lane.heading() is some(to) and before.winner(to) == :lane(index))
+
+  if not may_cross {
+    @lanes[index].speeds[cell + min(wanted, gap)] = min(wanted, gap)
+    return
+  }
+
+  if lane.heading() is some(to) {
+    speed = min(wanted, gap + before.lanes[to].free_from(0))
+    @lanes[to].speeds[speed - gap - 1] = speed
+  } else {
+    @left += 1
+  }
+
+  @lanes[index].turns[lane.next_turn()].taken += 1
+  @lanes[index].last_sent = @tick
+}
+
+pub fn Model.gridlocks(self) -> List<List<Int>> {
+  List.filled_by(@lanes.size, lane => lane).filter_map(lane => @ring_from(lane))
+}
+
+// The ring of full lanes whose lowest is `first`, if there is one.
+fn Model.ring_from(self, first: Int) -> List<Int>? {
+  var ring = List<Int>(), lane = first
+  while lane >= first and not ring.has(lane) and @lanes[lane].speeds.all(car => car is not none) {
+    ring.push(lane)
+    lane = try @lanes[lane].heading()
+    if lane == first { return ring }
+  }
+
+  none
+}
