@@ -7,8 +7,7 @@ test "a town agrees with the plain version in all that it reports" (seed: u64) {
   var twins = Twins.new(edit rng)
   for _ in 0..60 {
     if rng.chance(0.15) { twins.disturb(edit rng) }
-    twins.town.step()
-    twins.model.step()
+    twins.step()
 
     Twins { town, model } = twins
     expect (town.tick, town.admitted, town.left) == (model.tick, model.admitted, model.left)

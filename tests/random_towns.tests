@@ -50,6 +50,11 @@ pub fn Twins.new(edit rng: Rng) -> Twins {
   twins
 }
 
+pub fn Twins.step(edit self) {
+  @town.step()
+  @model.step()
+}
+
 pub fn Twins.disturb(edit self, edit rng: Rng) {
   lane = rng.below(@model.lanes.size)
   match rng.below(4) {

@@ -1,0 +1,103 @@
+// Looks for the harms that the spec rules out, from what a game could see. Nothing here knows how
+// speeds, turns or claims are chosen, so a mistake that the plain version shares would still show.
+import random
+import traffic { JunctionId, LaneId, Town }
+import ./random_towns { Twins }
+
+data Car { cell: Int, speed: Int }
+
+// A lane's cars, starting with the front one.
+fn cars_of(town: Town, lane: LaneId) -> List<Car> {
+  var cars = List<Car>()
+  town.each_car(lane, (cell, speed) => cars.push(Car { cell, speed }))
+  cars
+}
+
+// Follows each of a lane's cars through a step, and returns the number of cars that came into it.
+fn follow_lane(before: Town, after: Town, lane: LaneId) -> Int {
+  earlier = cars_of(before, lane)
+  later = cars_of(after, lane)
+  gone = after.flow(lane) - before.flow(lane)
+  expect gone == 0
+    or gone == 1 and before.is_green(lane) and before.length(lane) - earlier[0].cell <= 3
+
+  stayed = earlier.size - gone
+  newcomers = later.size - stayed
+  expect newcomers == 0 or newcomers == 1
+  for index, car in later {
+    came_from = car.cell - car.speed
+    expect if index < stayed { came_from == earlier[gone + index].cell } else { came_from < 0 }
+
+    // It hasn't reached the cell that the car in front of it started from.
+    if earlier.get(gone + index - 1) is some(leader) { expect car.cell < leader.cell }
+  }
+
+  newcomers
+}
+
+test "no car is lost, overlaps or jumps another, or crosses on red" (seed: u64) {
+  var rng = random.new(seed)
+  var twins = Twins.new(edit rng)
+  for _ in 0..100 {
+    if rng.chance(0.1) { twins.disturb(edit rng) }
+    before = copy twins.town
+    twins.step()
+    after = twins.town
+
+    var newcomers = 0, departures = 0
+    for index in 0..after.lane_count() {
+      newcomers += follow_lane(before, after, LaneId(index))
+      departures += after.flow(LaneId(index)) - before.flow(LaneId(index))
+    }
+
+    expect after.car_count() == after.admitted - after.left
+    expect newcomers - (after.admitted - before.admitted) == departures - (after.left - before.left)
+  }
+}
+
+test "no change of signals releases a reported gridlock" {
+  var rings_tried = 0
+  for seed in 0..300 {
+    var rng = random.new(seed)
+    var twins = Twins.new(edit rng)
+    for _ in 0..rng.below(60) { twins.town.step() }
+    rings = twins.town.gridlocks()
+    before = copy twins.town
+    rings_tried += rings.size
+
+    for _ in 0..50 {
+      twins.change_signal(edit rng)
+      twins.town.step()
+      expect rings.all(ring => twins.town.gridlocks().has(ring))
+    }
+
+    for lane in rings.flatten() {
+      expect twins.town.flow(lane) == before.flow(lane)
+      expect twins.town.queue(lane) == before.length(lane)
+    }
+  }
+
+  expect rings_tried > 100
+}
+
+test "a town that stands still with every light green reports a gridlock" {
+  var standstills = 0
+  for seed in 0..300 {
+    var rng = random.new(seed)
+    twins = Twins.new(edit rng)
+    var town = copy twins.town
+    for lane in twins.model.lanes { town.remove_signal(JunctionId(lane.junction)) }
+    for _ in 0..200 {
+      left_before = town.left
+      town.step()
+      stopped = List.filled_by(town.lane_count(), lane => town.queue(LaneId(lane))).sum()
+      if stopped > 0 and stopped == town.car_count() and town.left == left_before {
+        expect not town.gridlocks().is_empty()
+        standstills += 1
+        break
+      }
+    }
+  }
+
+  expect standstills > 30
+}
