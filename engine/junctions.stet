@@ -26,7 +26,7 @@ pub type Junctions {
   // The rest are empty between ticks, and are kept only so that a tick needn't allocate.
   arrivals: List<Arrival> = [],
   claims: Claims,
-  leaving: List<u32> = [],
+  departing: List<u32> = [],  // The lanes that lose a car. Before `cross`, it has only the exits.
 }
 
 pub fn Junctions.new(lanes: [Lane]) -> Junctions {
@@ -49,7 +49,7 @@ pub fn Junctions.make_claims(edit self, edit road: Road) {
   for arrival in @arrivals {
     to = @turns.headings[arrival.lane]
     if to == out_of_town {
-      @leaving.push(arrival.lane)
+      @departing.push(arrival.lane)
       continue
     }
 
@@ -92,22 +92,20 @@ inline fn Claims.offer(edit self, bid: Claim) -> Bool {
 // Carries out the claims, once the road has brought their cars to their lines. Returns the number
 // of cars that left town.
 pub fn Junctions.cross(edit self, edit road: Road, tick: Int) -> Int {
-  for index in 0..@claims.granted.size {
-    granted = @claims.granted[index]
-    if granted.from != out_of_town { @depart(edit road, granted.from, tick) }
+  left = @departing.size
+  for granted in @claims.granted {
     road.put_car(road.position(granted.to, granted.cell), granted.speed)
     @claims.numbers[granted.to] = 0
+    if granted.from != out_of_town { @departing.push(granted.from) }
   }
 
-  left = @leaving.size
-  for index in 0..left { @depart(edit road, @leaving[index], tick) }
-  @claims.granted.clear()
-  @leaving.clear()
-  left
-}
+  for lane in @departing {
+    road.take_car(road.front(lane))
+    @records[lane] = Record { flow: @records[lane].flow + 1, last_tick: tick }
+  }
 
-inline fn Junctions.depart(edit self, edit road: Road, lane: Size, tick: Int) {
-  road.take_car(road.front(lane))
-  @records[lane] = Record { flow: @records[lane].flow + 1, last_tick: tick }
-  @turns.deal(lane)
+  @turns.deal_each(@departing)
+  @claims.granted.clear()
+  @departing.clear()
+  left
 }

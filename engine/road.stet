@@ -129,10 +129,11 @@ pub inline fn Road.stopped_cars_in(self, lane: Size) -> Int {
 pub inline fn Road.each_car(self, lane: Size, visit: fn(Size, Speed)) {
   back = @position(lane, 0)
   @each_word(lane, (index, cells) => {
+    (low, high) = (@low[index], @high[index])
     var cars = @occupied[index] & cells
     while cars != 0 {
-      position = 64 * index + cars.trailing_zeros()
-      visit(back - position, @speed(position))
+      i = cars.trailing_zeros()
+      visit(back - 64 * index - i, Int(2 * ((high >> i) & 1) + ((low >> i) & 1)))
       cars &= cars - 1
     }
   })

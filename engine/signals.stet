@@ -13,7 +13,11 @@ const no_change = Int.max_value()
 
 // The times are kept apart from the signals, since each tick reads all of the former and few of
 // the latter.
-pub type Signals { signals: List<Signal>, change_ticks: List<Int> }
+pub type Signals {
+  signals: List<Signal>,
+  change_ticks: List<Int>,
+  due: List<Size> = [],  // Scratch space for advance.
+}
 
 pub fn Signals.new(plan: Plan) -> Signals {
   var signals = List.filled(plan.junction_count, Signal {})
@@ -62,14 +66,33 @@ pub fn Signals.remove(edit self, edit road: Road, junction: JunctionId) fails Pr
 
 // Starts the phases that are due. This has to be called for every tick.
 pub fn Signals.advance(edit self, edit road: Road, now: Int) {
-  for junction, edit change_tick in @change_ticks {
-    if change_tick != now { continue }
+  @due.clear()
+  for junction, change_tick in @change_ticks {
+    if change_tick == now { @due.push(junction) }
+  }
+
+  // A signal's lanes are two pointers away from it. Short loops let those cache misses overlap.
+  for junction in @due {
+    @signals[junction].phases.prefetch(@signals[junction].current)
+  }
+
+  for junction in @due {
+    signal = @signals[junction]
+    signal.phases[signal.current].green.prefetch(0)
+    signal.phases[signal.next_phase()].green.prefetch(0)
+  }
+
+  for junction in @due {
     edit signal = @signals[junction]
     set_lights(edit road, signal.phases[signal.current].green, false)
-    signal.current = if signal.current + 1 == signal.phases.size { 0 } else { signal.current + 1 }
+    signal.current = signal.next_phase()
     set_lights(edit road, signal.phases[signal.current].green, true)
-    change_tick += signal.phases[signal.current].ticks
+    @change_ticks[junction] += signal.phases[signal.current].ticks
   }
+}
+
+fn Signal.next_phase(self) -> Size {
+  if @current + 1 == @phases.size { 0 } else { @current + 1 }
 }
 
 fn Signals.signal(self, junction: JunctionId) -> edit Signal fails Problem {

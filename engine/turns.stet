@@ -8,6 +8,8 @@ import ../plan { Lane }
 // Stands in for the number of a lane. No lane has it, since each takes two positions or more.
 pub const out_of_town: u32 = 0xffff_ffff
 
+const prefetch_distance = 24
+
 type Turn { to: u32, share: u32, credit: Int = 0 }
 
 pub type Turns {
@@ -32,8 +34,20 @@ pub fn Turns.new(lanes: [Lane]) -> Turns {
   made
 }
 
-// Chooses the heading of a lane's next car.
-pub inline fn Turns.deal(edit self, lane: Size) {
+// Chooses the heading of the next car in each of these lanes.
+pub fn Turns.deal_each(edit self, lanes: [u32]) {
+  for index, lane in lanes {
+    // A city's turns don't fit in the cache, and waiting for them was a third of a step.
+    if lanes.get(index + prefetch_distance) is some(later) {
+      @turns.prefetch(@starts[later])
+      @turns.prefetch(@starts[later + 1] - 1)
+    }
+
+    @deal(lane)
+  }
+}
+
+inline fn Turns.deal(edit self, lane: Size) {
   edit turns = @turns[@starts[lane]..@starts[lane + 1]]
   var total = 0, richest = 0, most = Int.min_value()
   for index, edit turn in turns {
