@@ -166,9 +166,15 @@ fn starting_at_lowest(ring: [u32]) -> List<LaneId> {
   List.filled_by(ring.size, i => LaneId(Int(ring[(lowest + i) % ring.size])))
 }
 
+// Calls visit with the lane, the cell and the speed of every car, a lane at a time and front first.
+// A car has just come from `cell - speed`, or from before its lane if that's negative.
+pub inline fn Town.each_car(self, visit: fn(LaneId, Size, Speed)) {
+  @road.each_car((lane, cell, speed) => visit(LaneId(lane), cell, speed))
+}
+
 // Calls visit with the cell and the speed of each car in a lane, starting with the front one.
-pub inline fn Town.each_car(self, lane: LaneId, visit: fn(Size, Speed)) {
+pub inline fn Town.each_car_in(self, lane: LaneId, visit: fn(Size, Speed)) {
   require @has_lane(lane)
 
-  @road.each_car(Int(lane), visit)
+  @road.each_car_in(Int(lane), visit)
 }

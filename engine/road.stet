@@ -89,9 +89,6 @@ pub inline fn Road.set_light(edit self, lane: Size, is_green: Bool) {
 
 pub fn Road.has_car(self, position: Size) -> Bool { bit(@occupied, position) == 1 }
 
-// An empty cell's speed is 0.
-pub fn Road.speed(self, position: Size) -> Speed { 2 * bit(@high, position) + bit(@low, position) }
-
 pub inline fn Road.put_car(edit self, position: Size, speed: Speed) {
   require not @has_car(position)
 
@@ -125,18 +122,37 @@ pub inline fn Road.stopped_cars_in(self, lane: Size) -> Int {
   count
 }
 
+// Calls visit with the lane, the cell and the speed of every car, in the order of their positions.
+pub inline fn Road.each_car(self, visit: fn(Size, Size, Speed)) {
+  for index, occupied in @occupied {
+    @each_car_of(index, occupied, (position, speed) => {
+      lane = @lane_at(position)
+      visit(lane, @position(lane, 0) - position, speed)
+    })
+  }
+}
+
 // Calls visit with the cell and the speed of each car in a lane, starting with the front one.
-pub inline fn Road.each_car(self, lane: Size, visit: fn(Size, Speed)) {
+pub inline fn Road.each_car_in(self, lane: Size, visit: fn(Size, Speed)) {
   back = @position(lane, 0)
   @each_word(lane, (index, cells) => {
-    (low, high) = (@low[index], @high[index])
-    var cars = @occupied[index] & cells
-    while cars != 0 {
-      i = cars.trailing_zeros()
-      visit(back - 64 * index - i, Int(2 * ((high >> i) & 1) + ((low >> i) & 1)))
-      cars &= cars - 1
-    }
+    @each_car_of(
+      index,
+      @occupied[index] & cells,
+      (position, speed) => visit(back - position, speed),
+    )
   })
+}
+
+// Calls visit with the position and the speed of each of these cars of a word.
+inline fn Road.each_car_of(self, index: Size, cars: u64, visit: fn(Size, Speed)) {
+  (low, high) = (@low[index], @high[index])
+  var remaining = cars
+  while remaining != 0 {
+    i = remaining.trailing_zeros()
+    visit(64 * index + i, Int(2 * ((high >> i) & 1) + ((low >> i) & 1)))
+    remaining &= remaining - 1
+  }
 }
 
 // Calls visit with the index of each word that a lane is in, and a mask of the lane's cells there.
@@ -179,19 +195,15 @@ pub inline fn Road.room(self, lane: Size) -> Int {
 pub simd fn Road.find_arrivals(edit self, edit arrivals: List<Arrival>) {
   mark_arriving(@occupied, @low, @high, @lines, @green, edit @arriving)
   arrivals.clear()
-  for index, word in @arriving {
-    var cars = word
-    while cars != 0 {
-      position = 64 * index + cars.trailing_zeros()
+  for index, arriving in @arriving {
+    @each_car_of(index, arriving, (position, speed) => {
       lane = @lane_at(position)
       arrivals.push(Arrival {
         lane: u32(lane),
         gap: u8(position - @front(lane)),
-        wanted_speed: u8(min(@speed(position) + 1, max_speed)),
+        wanted_speed: u8(min(speed + 1, max_speed)),
       })
-
-      cars &= cars - 1
-    }
+    })
   }
 }
 

@@ -1,7 +1,7 @@
 // Draws a lane from its back to its stop line, with a speed for each car and a period for each gap.
 fn Road.drawing(self, lane: Size) -> Text {
   var cells = List.filled(@length(lane), u8('.'))
-  @each_car(lane, (cell, speed) => { cells[cell] = u8('0') + u8(speed) })
+  @each_car_in(lane, (cell, speed) => { cells[cell] = u8('0') + u8(speed) })
   cells.utf8_lossy()
 }
 

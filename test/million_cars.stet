@@ -25,18 +25,18 @@ fn main() {
   for gate in city.gates { town.set_entrance(gate, cars: 1, ticks: 5) }
   Console.print("{town.lane_count()} lanes, {cells} cells, made in {Clock.monotonic() - start}")
 
-  var times = Map<Text, List<Duration>>(), rings = 0, queued = 0, flow = 0, distance = 0
+  var times = Map<Text, List<Duration>>(), rings = 0, queued = 0, flow = 0, checksum = 0
   for _ in 0..ticks {
     time(edit times, "step", () => town.step())
     time(edit times, "gridlocks", () => { rings = town.gridlocks().size })
     time(edit times, "every queue and flow", () => { (queued, flow) = queued_and_flow(town) })
-    time(edit times, "visiting every car", () => { distance += total_speed(town) })
+    time(edit times, "visiting every car", () => { checksum += checksum_of_cars(town) })
     if town.car_count() != town.admitted - town.left { fail Failed { reason: "a car was lost" } }
     if town.car_count() < 1_000_000 { fail Failed { reason: "there are under a million cars" } }
   }
 
   Console.print("{town.car_count()} cars, {queued} queued, {rings} gridlocks")
-  Console.print("{flow} crossings and {distance} cells driven in {ticks} ticks")
+  Console.print("{flow} crossings in {ticks} ticks, with a checksum of {checksum}")
   for name, each in times {
     Console.print("{name}: median {median(each)}, slowest {each.max() else 0s}")
   }
@@ -65,11 +65,10 @@ fn queued_and_flow(town: Town) -> (Int, Int) {
   (queued, flow)
 }
 
-fn total_speed(town: Town) -> Int {
+// Uses all that it's told of each car, as drawing would, so that none of the work is optimized
+// away.
+fn checksum_of_cars(town: Town) -> Int {
   var total = 0
-  for lane in 0..town.lane_count() {
-    town.each_car(LaneId(lane), (_, speed) => { total += speed })
-  }
-
+  town.each_car((lane, cell, speed) => { total += Int(lane) + cell + speed })
   total
 }

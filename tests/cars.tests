@@ -50,3 +50,10 @@ test "a lane's counts leave out its neighbors, wherever it falls among the words
   town = street_of(["0".repeat(each(1, 61, 62, 63, 64)), "0".repeat(cells) + "1", "00"])
   expect (town.cars_in(b), town.queue(b)) == (cells + 1, cells)
 }
+
+test "every car is visited, a lane at a time and front first" {
+  town = street_of(["1.2", "..", "3"])
+  var cars = List<(LaneId, Int, Int)>()
+  town.each_car((lane, cell, speed) => cars.push((lane, cell, speed)))
+  expect cars == [(a, 2, 2), (a, 0, 1), (c, 0, 3)]
+}

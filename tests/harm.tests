@@ -9,7 +9,7 @@ data Car { cell: Int, speed: Int }
 // A lane's cars, starting with the front one.
 fn cars_of(town: Town, lane: LaneId) -> List<Car> {
   var cars = List<Car>()
-  town.each_car(lane, (cell, speed) => cars.push(Car { cell, speed }))
+  town.each_car_in(lane, (cell, speed) => cars.push(Car { cell, speed }))
   cars
 }
 

@@ -37,7 +37,7 @@ pub fn street_of(drawings: [Str]) -> Town {
 pub fn drawing(town: Town) -> Text {
   lanes = List.filled_by(town.lane_count(), lane => {
     var cells = List.filled(town.length(LaneId(lane)), u8('.'))
-    town.each_car(LaneId(lane), (cell, speed) => { cells[cell] = u8('0') + u8(speed) })
+    town.each_car_in(LaneId(lane), (cell, speed) => { cells[cell] = u8('0') + u8(speed) })
     cells.utf8_lossy()
   })
 
