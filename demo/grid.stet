@@ -13,6 +13,8 @@ pub data Street { lane: LaneId, x: Int, y: Int, direction: Direction }
 
 pub data Grid {
   town: Town,
+  across: List<Int>,
+  down: List<Int>,
   streets: List<Street>,
   gates: List<LaneId>,  // The lanes that lead in from the edge of the map.
 }
@@ -66,7 +68,7 @@ pub fn Grid.new(across: [Int], down: [Int], green_ticks: u32) -> Grid {
   }
 
   gates = streets.filter(street => not map.is_crossing(street.x, street.y))
-  Grid { town, streets, gates: gates.map(street => street.lane) }
+  Grid { town, across, down, streets, gates: gates.map(street => street.lane) }
 }
 
 // Most cars go straight on, some turn right, a few turn left, and none turns back.
