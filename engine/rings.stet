@@ -7,6 +7,7 @@
 // isn't a lane's number leads out of town.
 pub fn find_rings(full_lanes: [u32], headings: [u32]) -> List<List<u32>> {
   claim every ring in result { is_ring(ring, full_lanes, headings) }
+  claim terminates
 
   var is_unvisited = List.filled(headings.size, false)
   for lane in full_lanes {
@@ -25,6 +26,7 @@ pub fn find_rings(full_lanes: [u32], headings: [u32]) -> List<List<u32>> {
     while lane < headings.size and is_unvisited[lane] {
       invariant marks_only(is_unvisited, full_lanes)
       invariant leads_to(path, lane, full_lanes, headings)
+      decreases is_unvisited.count(is_marked => is_marked)
 
       is_unvisited[lane] = false
       path.push(lane)
