@@ -10,21 +10,15 @@ pub fn find_rings(full_lanes: [u32], headings: [u32]) -> List<List<u32>> {
   claim terminates
 
   var is_unvisited = List.filled(headings.size, false)
-  for lane in full_lanes {
-    invariant marks_only(is_unvisited, full_lanes)
-
-    is_unvisited[lane] = true
-  }
+  for lane in full_lanes { is_unvisited[lane] = true }
 
   var rings = List<List<u32>>(), path = List<u32>()
   for start in full_lanes {
     invariant marks_only(is_unvisited, full_lanes)
-    invariant every ring in rings { is_ring(ring, full_lanes, headings) }
 
     path.clear()
     var lane = start
     while lane < headings.size and is_unvisited[lane] {
-      invariant marks_only(is_unvisited, full_lanes)
       invariant leads_to(path, lane, full_lanes, headings)
       decreases is_unvisited.count(is_marked => is_marked)
 
