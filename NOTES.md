@@ -12,3 +12,18 @@
 5. A reported gridlock is a real cycle of blocked lanes that no signal change can release, and every such cycle is reported.
 6. Cars take only the turns that the caller gave, in the shares that the caller gave.
 7. A town with a million cars is quick enough to run every frame.
+
+## Other rules
+- A car crosses at most one junction in a tick, however short the lanes are.
+- Room is judged from where cars were before the tick, so a full ring doesn't turn as one.
+- A car that can't cross drives up to the stop line. It stops at once for a red light, from any speed. There's no amber, so use a phase with no green lanes for a pause.
+- An exit is at a lane's stop line, and obeys its light. Any number of lanes may send a car out of town in one tick.
+- A lane that's in none of its junction's phases is always red. A jam behind it isn't a gridlock.
+- A signal's offset and an entrance's spacing count from tick 0, and not from when they were set.
+- If two claims on a lane have waited equally long, the lower lane wins, and an entrance comes last.
+- A car comes in from an entrance at cell 0, with speed 1. Until then it isn't admitted, and it never gives up waiting.
+- Every lane needs a turn or an exit. A share of 0 is the same as no turn, and a turn that's added twice gets both shares.
+- A lane may lead into itself, and if it's full, that's a gridlock.
+- If a lane's front car is towed, the next one takes over its turn.
+- A ring leaves out the lanes that are only stuck behind it.
+- A town's cells and lanes add up to at most 4,294,967,040, because positions are stored in 32 bits.
