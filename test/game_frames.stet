@@ -1,0 +1,134 @@
+// Plays a game's frames in a city of a million cars, and times each part of a frame.
+//
+// The city is a grid that wraps around at its edges. Its lanes have uneven shares, its signals have
+// timings of their own, and gridlocks form as it runs.
+import arrays
+import random { Rng }
+import traffic { JunctionId, LaneId, Phase, Plan, Town }
+
+const side = 210
+const frames = 1000
+
+// The steps to the next junction, going east, south, west and north.
+const steps: [(Int, Int); 4] = [(1, 0), (0, 1), (-1, 0), (0, -1)]
+
+// A digest of everything that the frames report, as the first version of the package gave it.
+const expected_digest: u64 = 13358875270540063728
+
+data WrongDigest { digest: u64 }
+
+fn main() {
+  var rng = random.new(1)
+  start = Clock.monotonic()
+  var town = Town.new(plan_of_city(edit rng))
+  add_signals(edit town, edit rng)
+  add_traffic(edit town, edit rng)
+  Console.print("{town.lane_count()} lanes and {town.car_count()} cars")
+  Log.line("making the town: {Clock.monotonic() - start}")
+
+  var times = Map<Text, Duration>(), digest: u64 = 0
+  for _ in 0..frames {
+    time(edit times, "step", () => town.step())
+    time(edit times, "gridlocks", () => { digest = mix(digest, sum_of_rings(town)) })
+    time(edit times, "queues and flows", () => { digest = mix(digest, sum_of_lanes(town)) })
+    time(edit times, "each car", () => { digest = mix(digest, sum_of_cars(town)) })
+  }
+
+  Console.print("{town.admitted} admitted, {town.left} left, {town.gridlocks().size} gridlocks")
+  for name, total in times { Log.line("{name}: {total / frames} a frame") }
+  if digest != expected_digest { fail WrongDigest { digest } }
+}
+
+// Lane 4 * j + d leaves junction j in the direction d.
+fn lane_from(junction: Int, direction: Int) -> LaneId { LaneId(4 * junction + direction % 4) }
+
+fn neighbor(junction: Int, direction: Int) -> Int {
+  (dx, dy) = steps[direction % 4]
+  (junction / side + dy).floor_mod(side) * side + (junction % side + dx).floor_mod(side)
+}
+
+fn plan_of_city(edit rng: Rng) -> Plan {
+  var plan = Plan.new()
+  for _ in 0..side * side { _ = plan.add_junction() }
+  for from in 0..side * side {
+    for direction in 0..4 {
+      _ = plan.add_lane(
+        JunctionId(from),
+        JunctionId(neighbor(from, direction)),
+        rng.between(12, 36),
+      )
+    }
+  }
+
+  for from in 0..side * side {
+    for direction in 0..4 {
+      (lane, to) = (lane_from(from, direction), neighbor(from, direction))
+      plan.add_turn(lane, lane_from(to, direction), u32(rng.between(50, 70)))
+      plan.add_turn(lane, lane_from(to, direction + 1), u32(rng.between(15, 30)))
+      plan.add_turn(lane, lane_from(to, direction + 3), u32(rng.between(10, 25)))
+      if rng.chance(0.1) { plan.add_exit(lane, u32(rng.between(5, 20))) }
+    }
+  }
+
+  plan
+}
+
+// At four junctions in five, each street has its turn, with a pause between them.
+fn add_signals(edit town: Town, edit rng: Rng) {
+  for junction in 0..side * side {
+    if rng.chance(0.2) { continue }
+    [east, south, west, north] =
+      arrays.map([0, 1, 2, 3], direction => lane_from(neighbor(junction, direction + 2), direction))
+
+    phases = [
+      Phase { ticks: u32(rng.between(10, 30)), green: [east, west] },
+      Phase { ticks: u32(rng.between(1, 3)), green: [] },
+      Phase { ticks: u32(rng.between(10, 30)), green: [south, north] },
+      Phase { ticks: u32(rng.between(1, 3)), green: [] },
+    ]
+
+    town.set_signal(JunctionId(junction), phases, offset: rng.below(60))
+  }
+}
+
+fn add_traffic(edit town: Town, edit rng: Rng) {
+  for index in 0..town.lane_count() {
+    lane = LaneId(index)
+    if rng.chance(0.057) {
+      town.set_entrance(lane, cars: 1, ticks: u32(rng.between(8, 24)))
+    }
+
+    for cell in 0..town.length(lane) {
+      if rng.chance(0.25) { town.place_car(lane, cell) }
+    }
+  }
+}
+
+fn time(edit times: Map<Text, Duration>, name: Str, work: fn()) {
+  start = Clock.monotonic()
+  work()
+  times.get_or_insert(name, 0s) += Clock.monotonic() - start
+}
+
+fn mix(digest: u64, n: Int) -> u64 { (digest ^ u64.wrap(n)) *% 0x0100_0000_01b3 }
+
+fn sum_of_rings(town: Town) -> Int {
+  town.gridlocks().sum(ring => Int(ring[0]) + ring.sum(lane => Int(lane)))
+}
+
+fn sum_of_lanes(town: Town) -> Int {
+  var queued = 0, flow = 0
+  for lane in 0..town.lane_count() {
+    queued += town.queue(LaneId(lane))
+    flow += town.flow(LaneId(lane))
+  }
+
+  (flow << 24) + queued
+}
+
+// Uses all that it's told of each car, as drawing would.
+fn sum_of_cars(town: Town) -> Int {
+  var total = 0
+  town.each_car((lane, cell, speed) => { total += Int(lane) + 4 * cell + speed })
+  total
+}
