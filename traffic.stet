@@ -6,7 +6,7 @@ pub module
 
 import ./engine/entrances { Entrances }
 import ./engine/junctions { Junctions }
-import ./engine/rings
+import ./engine/rings { Rings }
 import ./engine/road { Road }
 import ./engine/signals { Signals }
 import ./engine/words
@@ -32,6 +32,7 @@ pub type Town {
   junctions: Junctions,
   signals: Signals,
   entrances: Entrances,
+  rings: Rings,
 }
 
 // Makes a town with no cars, signals or entrances.
@@ -45,6 +46,7 @@ pub fn Town.new(plan: Plan) -> Town fails Problem {
     junctions: Junctions.new(plan.lanes),
     signals: Signals.new(plan),
     entrances: Entrances.new(),
+    rings: Rings.new(plan.lanes.size),
   }
 }
 
@@ -53,7 +55,8 @@ pub fn Town.step(edit self) {
   @junctions.make_claims(edit @road)
   @admitted += @entrances.make_claims(edit @junctions, @road, @tick)
   @road.drive()
-  @left += @junctions.cross(edit @road, @tick)
+  @left += @junctions.cross(edit @road, edit @rings, @tick)
+  @rings.update(@road, @junctions.turns)
   @tick += 1
   @signals.advance(edit @road, @tick)
 }
@@ -84,6 +87,7 @@ pub fn Town.place_car(edit self, lane: LaneId, cell: Int, speed: Speed = 0) fail
   position = @position(lane, cell)
   if @road.has_car(position) { fail Problem.cell_is_taken(lane, cell) }
   @road.put_car(position, speed)
+  @rings.note_filling(Int(lane))
   @admitted += 1
 }
 
@@ -92,6 +96,7 @@ pub fn Town.remove_car(edit self, lane: LaneId, cell: Int) fails Problem {
   position = @position(lane, cell)
   if not @road.has_car(position) { fail Problem.cell_is_empty(lane, cell) }
   @road.take_car(position)
+  @rings.note_towing(Int(lane))
   @left += 1
 }
 
@@ -157,13 +162,7 @@ pub fn Town.waiting(self, lane: LaneId) -> Int {
 // A ring lists its lanes in driving order, starting with the lowest, and the rings are sorted. So a
 // ring looks the same for as long as it lasts.
 pub fn Town.gridlocks(self) -> List<List<LaneId>> {
-  found = rings.find_rings(@road.full_lanes(), @junctions.headings())
-  found.map(ring => starting_at_lowest(ring)).sorted_by(ring => ring[0])
-}
-
-fn starting_at_lowest(ring: [u32]) -> List<LaneId> {
-  lowest = ring.find_min_by(lane => lane) else panic("a ring has at least one lane")
-  List.filled_by(ring.size, i => LaneId(Int(ring[(lowest + i) % ring.size])))
+  @rings.map(@road, @junctions.turns, ring => ring.map(lane => LaneId(Int(lane))))
 }
 
 // Calls visit with the lane, the cell and the speed of every car, a lane at a time and front first.

@@ -4,6 +4,7 @@
 // moved. Cars only move forward, so the room that a claim counted on is still free by then, and as
 // each lane is granted to one claim, nothing else lands in it.
 import ../plan { Lane }
+import ./rings { Rings }
 import ./road { Arrival, Road }
 import ./turns { Turns, out_of_town }
 
@@ -21,7 +22,7 @@ type Claims {
 type Record { flow: Int = 0, last_tick: Int = -1 }
 
 pub type Junctions {
-  turns: Turns,
+  pub readonly turns: Turns,
   records: List<Record>,
   // The rest are empty between ticks, and are kept only so that a tick needn't allocate.
   arrivals: List<Arrival> = [],
@@ -39,9 +40,6 @@ pub fn Junctions.new(lanes: [Lane]) -> Junctions {
 
 // The number of cars that have crossed a lane's stop line.
 pub fn Junctions.flow(self, lane: Size) -> Int { @records[lane].flow }
-
-// For each lane, where its front car will go.
-pub fn Junctions.headings(self) -> [u32] { @turns.headings }
 
 // Lets each arriving car claim the lane that it's heading for.
 pub fn Junctions.make_claims(edit self, edit road: Road) {
@@ -91,10 +89,11 @@ inline fn Claims.offer(edit self, bid: Claim) -> Bool {
 
 // Carries out the claims, once the road has brought their cars to their lines. Returns the number
 // of cars that left town.
-pub fn Junctions.cross(edit self, edit road: Road, tick: Int) -> Int {
+pub fn Junctions.cross(edit self, edit road: Road, edit rings: Rings, tick: Int) -> Int {
   left = @departing.size
   for granted in @claims.granted {
     road.put_car(road.position(granted.to, granted.cell), granted.speed)
+    if granted.cell == 0 { rings.note_filling(granted.to) }
     @claims.numbers[granted.to] = 0
     if granted.from != out_of_town { @departing.push(granted.from) }
   }

@@ -1,30 +1,79 @@
-// Finds the rings among the full lanes.
+// Keeps track of the rings among the full lanes.
 //
 // Each lane's front car is heading for one place, so there's just one path to follow from a lane,
-// and no lane is in two rings.
+// and no lane is in two rings. Nothing in a ring moves, so a ring can only form at a lane that has
+// just filled, and only break where a car is towed. The search starts from those lanes alone.
+import ./lane_sets { LaneSet }
+import ./road { Road }
+import ./turns { Turns }
 
-// Returns each ring once, with its lanes in the order that cars would drive them. A heading that
-// isn't a lane's number leads out of town.
-pub fn find_rings(full_lanes: [u32], headings: [u32]) -> List<List<u32>> {
-  claim every ring in result { is_ring(ring, full_lanes, headings) }
-  claim terminates
+pub type Rings {
+  known: List<List<u32>> = [],  // As of the last update. Each starts at its lowest lane, in order.
+  changed: LaneSet,             // The lanes that may have filled or been towed from since then.
+  is_current: Bool = true,
+  has_towed: Bool = false,
+}
 
-  var is_unvisited = List.filled(headings.size, false)
-  for lane in full_lanes { is_unvisited[lane] = true }
+pub fn Rings.new(lane_count: Size) -> Rings { Rings { changed: LaneSet.new(lane_count) } }
 
-  var rings = List<List<u32>>(), path = List<u32>()
-  for start in full_lanes {
-    invariant marks_only(is_unvisited, full_lanes)
+// This has to be called for each lane that fills, and may be called for others.
+pub inline fn Rings.note_filling(edit self, lane: Size) {
+  @changed.add(lane)
+  @is_current = false
+}
 
+pub fn Rings.note_towing(edit self, lane: Size) {
+  @note_filling(lane)
+  @has_towed = true
+}
+
+pub fn Rings.update(edit self, road: Road, turns: Turns) {
+  if @is_current { return }
+  if @has_towed {
+    @known.retain(ring => not ring.any(lane => @changed.has(lane)))
+  }
+
+  size_before = @known.size
+  for ring in take find_rings(@changed.list(), road, turns) {
+    if ring.any(lane => @changed.has(lane)) { @known.push(starting_at_lowest(ring)) }
+  }
+
+  if @known.size > size_before { @known.sort_by(ring => ring[0]) }
+  @changed.clear()
+  (@is_current, @has_towed) = (true, false)
+}
+
+// Returns what `convert` makes of each ring as things stand, even if an update is due.
+pub inline fn Rings.map<T: Owned>(
+  self,
+  road: Road,
+  turns: Turns,
+  convert: fn([u32]) -> T,
+) -> List<T> {
+  if @is_current { return @known.map(ring => convert(ring)) }
+  var updated = copy self
+  updated.update(road, turns)
+  updated.known.map(ring => convert(ring))
+}
+
+fn starting_at_lowest(take ring: List<u32>) -> List<u32> {
+  ring.rotate_left(ring.find_min_by(lane => lane) else panic("a ring has at least one lane"))
+  ring
+}
+
+// Returns once each ring that one of these lanes is in or is stuck behind, with its lanes in the
+// order that cars would drive them. A heading that isn't a lane's number leads out of town.
+fn find_rings(starts: [u32], road: Road, turns: Turns) -> List<List<u32>> {
+  tested claim every ring in result { is_ring(ring, road, turns) }
+
+  var visited = LaneSet.new(road.lane_count()), rings = List<List<u32>>(), path = List<u32>()
+  for start in starts {
     path.clear()
     var lane = start
-    while lane < headings.size and is_unvisited[lane] {
-      invariant leads_to(path, lane, full_lanes, headings)
-      decreases is_unvisited.count(is_marked => is_marked)
-
-      is_unvisited[lane] = false
+    while lane < road.lane_count() and not visited.has(lane) and road.is_full(lane) {
+      visited.add(lane)
       path.push(lane)
-      lane = headings[lane]
+      lane = turns.heading(lane)
     }
 
     // The lanes before that place are stuck behind the ring, but aren't part of it.
@@ -34,22 +83,16 @@ pub fn find_rings(full_lanes: [u32], headings: [u32]) -> List<List<u32>> {
   rings
 }
 
-spec fn is_ring(ring: [u32], full_lanes: [u32], headings: [u32]) -> Bool {
-  ring.size > 0 and leads_to(ring, ring[0], full_lanes, headings)
+spec fn is_ring(ring: [u32], road: Road, turns: Turns) -> Bool {
+  ring.size > 0 and leads_to(ring, ring[0], road, turns)
 }
 
 // Every lane of the path is full and has its front car heading for the next, and the last for
 // `end`.
-spec fn leads_to(path: [u32], end: u32, full_lanes: [u32], headings: [u32]) -> Bool {
+spec fn leads_to(path: [u32], end: u32, road: Road, turns: Turns) -> Bool {
   every i, lane in path {
-    full_lanes.has(lane)
-      and lane < headings.size
-      and headings[lane] == if i + 1 == path.size { end } else { path[i + 1] }
-  }
-}
-
-spec fn marks_only(is_marked: [Bool], lanes: [u32]) -> Bool {
-  every lane: u32 {
-    if lane < is_marked.size and is_marked[lane] { lanes.has(lane) }
+    lane < road.lane_count()
+      and road.is_full(lane)
+      and turns.heading(lane) == if i + 1 == path.size { end } else { path[i + 1] }
   }
 }

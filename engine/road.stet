@@ -168,19 +168,9 @@ inline fn Road.each_word(self, lane: Size, visit: fn(Size, u64)) {
   visit(back / 64, cells & (u64.max_value() >> (63 - back % 64)))
 }
 
-// The lanes that have a car in every cell, in order.
-pub simd fn Road.full_lanes(self) -> List<u32> {
-  var full_lanes = List<u32>(), is_full = false
-  for index, occupied in @occupied {
-    var found: u64 = 0
-    (found, is_full) = words.behind_full_lanes(occupied, @lines[index], is_full)
-    while found != 0 {
-      full_lanes.push(u32(@lane_at(64 * index + found.trailing_zeros())))
-      found &= found - 1
-    }
-  }
-
-  full_lanes
+// Whether a lane has a car in every cell.
+pub fn Road.is_full(self, lane: Size) -> Bool {
+  @room(lane) == 0 and @cars_in(lane) == @length(lane)
 }
 
 // The number of free cells at the start of a lane, counted up to max_speed.

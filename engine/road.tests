@@ -78,6 +78,10 @@ test "a lane's room ends at its last car, at its line, or at three cells" {
   expect List.filled_by(9, lane => road.room(lane)) == [0, 0, 1, 2, 3, 3, 1, 2, 0]
 }
 
+fn Road.full_lanes(self) -> List<Int> {
+  List.filled_by(@lane_count(), lane => lane).filter(lane => @is_full(lane))
+}
+
 test "a lane is full only if none of its cells is empty" {
   before = "0".repeat(each(1, 61, 62, 63, 64, 127))
   cells = each(1, 2, 62, 63, 64, 130)

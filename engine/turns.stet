@@ -34,6 +34,9 @@ pub fn Turns.new(lanes: [Lane]) -> Turns {
   made
 }
 
+// Where a lane's front car will go, or the next car to come if it's empty.
+pub fn Turns.heading(self, lane: Size) -> u32 { @headings[lane] }
+
 // Chooses the heading of the next car in each of these lanes.
 pub fn Turns.deal_each(edit self, lanes: [u32]) {
   for index, lane in lanes {

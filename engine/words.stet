@@ -69,22 +69,6 @@ pub inline fn advance(here: Cars, behind: Cars) -> Cars {
   }
 }
 
-// Finds the stop lines that come right behind a full lane. `is_full` says whether the lane that
-// runs on from the word ahead is full so far, and the second result says that for the word behind.
-//
-// Adding 1 at the front of a lane sends a carry back through its cars, and the carry reaches the
-// next line only if no cell on the way is empty. It stops there, since a line never holds a car.
-pub inline fn behind_full_lanes(occupied: u64, lines: u64, is_full: Bool) -> (u64, Bool) {
-  claim if occupied & lines == 0 and lines & (lines >> 1) == 0 {
-    (every i in 0..64 {
-      has(result.0, i) == (has(lines, i) and is_full_up_to(occupied, lines, is_full, i))
-    }) and result.1 == is_full_up_to(occupied, lines, is_full, 64)
-  } by bits
-
-  sum = occupied +% ((lines <<% 1) | u64(is_full))
-  (sum & lines, (sum < occupied) | (lines >> 63 == 1))
-}
-
 // Gives each cell the bit of the cell that's this far ahead of it.
 inline fn look_ahead(here: u64, ahead: u64, distance: Int) -> u64 {
   require 1 <= distance <= max_speed
@@ -154,13 +138,4 @@ spec fn landings(here: Cars, behind: Cars, i: Int) -> Int {
     + Int(moves_by(here, behind, i + 1, 1))
     + Int(moves_by(here, behind, i + 2, 2))
     + Int(moves_by(here, behind, i + 3, 3))
-}
-
-// Whether there's a car in every cell between cell i and the nearest line ahead of it.
-spec fn is_full_up_to(occupied: u64, lines: u64, is_full_ahead: Bool, i: Int) -> Bool {
-  (is_full_ahead or any j in 0..64 { j < i and has(lines, j) }) and every j in 0..64 {
-    if j < i and not has(occupied, j) {
-      any k in 0..64 { j <= k < i and has(lines, k) }
-    }
-  }
 }

@@ -5,9 +5,9 @@ import ./random_towns { Twins }
 test "a town agrees with the plain version in all that it reports" (seed: u64) {
   var rng = random.new(seed)
   var twins = Twins.new(edit rng)
-  for _ in 0..60 {
+  for _ in 0..70 {
     if rng.chance(0.15) { twins.disturb(edit rng) }
-    twins.step()
+    if rng.chance(0.9) { twins.step() }
 
     Twins { town, model } = twins
     expect (town.tick, town.admitted, town.left) == (model.tick, model.admitted, model.left)

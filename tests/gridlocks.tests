@@ -18,6 +18,24 @@ test "a ring of full lanes is a gridlock until a car is towed" {
   expect film(edit town, 2) == ["00. 10 0", "0.1 00 0"]
 }
 
+test "a ring that's towed and filled again is reported once, with or without a step between" {
+  var town = network_of(["000", "00", "0"], [b, a, c])
+  if each(false, true) { town.step() }
+  town.remove_car(b, 0)
+  expect town.gridlocks() == [[c]]
+  town.place_car(b, 0)
+  expect town.gridlocks() == [[a, b], [c]]
+  town.step()
+  expect town.gridlocks() == [[a, b], [c]]
+}
+
+test "a lane that fills behind a ring doesn't report it again" {
+  var town = network_of(["0", "0", ".."], [b, a, a])
+  town.set_entrance(c, cars: 1, ticks: 1)
+  expect film(edit town, 5).last() == "0 0 00"
+  expect town.gridlocks() == [[a, b]]
+}
+
 test "a ring with one empty cell keeps turning" {
   var town = network_of(["000", "0."], [b, a])
   for _ in 0..20 {

@@ -1,0 +1,32 @@
+// A set of lanes, with a bit for each. The lanes of one word are called a block.
+
+pub data LaneSet { words: List<u64> }
+
+pub fn block_count(lane_count: Size) -> Size { lane_count.ceil_div(64) }
+
+pub fn LaneSet.new(lane_count: Size) -> LaneSet {
+  LaneSet { words: List.filled(block_count(lane_count), u64(0)) }
+}
+
+pub inline fn LaneSet.has(self, lane: Size) -> Bool { (@words[lane / 64] >> (lane % 64)) & 1 == 1 }
+
+pub inline fn LaneSet.add(edit self, lane: Size) { @words[lane / 64] |= u64(1) << (lane % 64) }
+
+pub fn LaneSet.clear(edit self) { @words.fill(0) }
+
+pub fn LaneSet.list(self) -> List<u32> {
+  var lanes = List<u32>()
+  for block, word in @words { each_bit(word, i => lanes.push(u32(64 * block + i))) }
+  lanes
+}
+
+pub type BitNumber = Int where 0 <= it < 64
+
+// Visits the bits that are set, starting with the lowest.
+pub inline fn each_bit(word: u64, visit: fn(BitNumber)) {
+  var remaining = word
+  while remaining != 0 {
+    visit(remaining.trailing_zeros())
+    remaining &= remaining - 1
+  }
+}
