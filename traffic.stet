@@ -51,14 +51,14 @@ pub fn Town.new(plan: Plan) -> Town fails Problem {
 }
 
 // Moves every car once.
-pub fn Town.step(edit self) {
-  @junctions.make_claims(edit @road)
-  @admitted += @entrances.make_claims(edit @junctions, @road, @tick)
-  @road.drive()
-  @left += @junctions.cross(edit @road, edit @rings, @tick)
+pub simd fn Town.step(edit self) {
+  @left += @junctions.make_claims(edit @road, @signals.green)
+  @admitted += @entrances.make_claims(edit @junctions, edit @road, @tick)
+  @junctions.send_off(edit @road, @tick)
+  @road.drive((block, lanes) => @rings.note_filling_in_block(block, lanes))
   @rings.update(@road, @junctions.turns)
   @tick += 1
-  @signals.advance(edit @road, @tick)
+  @signals.advance(@tick)
 }
 
 // Gives a junction a signal that repeats these phases, in place of any that it had. The first phase
@@ -66,12 +66,12 @@ pub fn Town.step(edit self) {
 // signals with the same cycle stay in step.
 pub fn Town.set_signal(edit self, junction: JunctionId, phases: [Phase], offset: Int = 0)
     fails Problem {
-  @signals.set(edit @road, junction, phases, offset, @tick)
+  @signals.set(junction, phases, offset, @tick)
 }
 
 // Takes away a junction's signal, if it has one, so that all of its lanes are always green.
 pub fn Town.remove_signal(edit self, junction: JunctionId) fails Problem {
-  @signals.remove(edit @road, junction)
+  @signals.remove(junction)
 }
 
 // Has this many cars come to the start of a lane in every so many ticks, evenly spaced, in place of
@@ -84,26 +84,25 @@ pub fn Town.set_entrance(edit self, lane: LaneId, cars: u32, ticks: u32) fails P
 
 // Puts a car straight onto the road, and counts it as admitted. Cell 0 is the start of the lane.
 pub fn Town.place_car(edit self, lane: LaneId, cell: Int, speed: Speed = 0) fails Problem {
-  position = @position(lane, cell)
-  if @road.has_car(position) { fail Problem.cell_is_taken(lane, cell) }
-  @road.put_car(position, speed)
+  @check_cell(lane, cell)
+  if @road.has_car(Int(lane), cell) { fail Problem.cell_is_taken(lane, cell) }
+  @road.put_car(Int(lane), cell, speed)
   @rings.note_filling(Int(lane))
   @admitted += 1
 }
 
 // Tows a car away, and counts it as having left.
 pub fn Town.remove_car(edit self, lane: LaneId, cell: Int) fails Problem {
-  position = @position(lane, cell)
-  if not @road.has_car(position) { fail Problem.cell_is_empty(lane, cell) }
-  @road.take_car(position)
+  @check_cell(lane, cell)
+  if not @road.has_car(Int(lane), cell) { fail Problem.cell_is_empty(lane, cell) }
+  @road.take_car(Int(lane), cell)
   @rings.note_towing(Int(lane))
   @left += 1
 }
 
-fn Town.position(self, lane: LaneId, cell: Int) -> Size {
+fn Town.check_cell(self, lane: LaneId, cell: Int) {
   if not @has_lane(lane) { fail Problem.unknown_lane(lane) }
   if not 0 <= cell < @length(lane) { fail Problem.unknown_cell(lane, cell) }
-  @road.position(Int(lane), cell)
 }
 
 pub fn Town.lane_count(self) -> Int { @road.lane_count() }
@@ -121,7 +120,7 @@ pub fn Town.length(self, lane: LaneId) -> Int {
 pub fn Town.is_green(self, lane: LaneId) -> Bool {
   require @has_lane(lane)
 
-  @road.is_green(Int(lane))
+  @signals.green.has(Int(lane))
 }
 
 // Counts the cars that are on the roads. It's always `admitted - left`.

@@ -31,7 +31,12 @@ pub fn Entrances.waiting(self, lane: Size) -> Int { @by_lane.get(lane)?.waiting 
 
 // Brings this tick's cars to each entrance, and claims its lane for the first car there. Returns
 // the number of claims that were granted.
-pub fn Entrances.make_claims(edit self, edit junctions: Junctions, road: Road, now: Int) -> Int {
+pub fn Entrances.make_claims(
+  edit self,
+  edit junctions: Junctions,
+  edit road: Road,
+  now: Int,
+) -> Int {
   var granted = 0
   for lane, edit entrance in @by_lane {
     entrance.credit += entrance.cars
@@ -40,7 +45,7 @@ pub fn Entrances.make_claims(edit self, edit junctions: Junctions, road: Road, n
       entrance.credit %= entrance.ticks
     }
 
-    if entrance.waiting > 0 and junctions.claim_from_outside(road, lane, entrance.last_tick) {
+    if entrance.waiting > 0 and junctions.claim_from_outside(edit road, lane, entrance.last_tick) {
       entrance.waiting -= 1
       entrance.last_tick = now
       granted += 1

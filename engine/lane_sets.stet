@@ -12,6 +12,11 @@ pub inline fn LaneSet.has(self, lane: Size) -> Bool { (@words[lane / 64] >> (lan
 
 pub inline fn LaneSet.add(edit self, lane: Size) { @words[lane / 64] |= u64(1) << (lane % 64) }
 
+pub inline fn LaneSet.set(edit self, lane: Size, is_in: Bool) {
+  edit word = @words[lane / 64]
+  word = (word & ~(u64(1) << (lane % 64))) | (u64(is_in) << (lane % 64))
+}
+
 pub fn LaneSet.clear(edit self) { @words.fill(0) }
 
 pub fn LaneSet.list(self) -> List<u32> {

@@ -22,6 +22,11 @@ pub inline fn Rings.note_filling(edit self, lane: Size) {
   @is_current = false
 }
 
+pub inline fn Rings.note_filling_in_block(edit self, block: Size, lanes: u64) {
+  @changed.words[block] |= lanes
+  @is_current = @is_current & (lanes == 0)
+}
+
 pub fn Rings.note_towing(edit self, lane: Size) {
   @note_filling(lane)
   @has_towed = true

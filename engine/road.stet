@@ -1,264 +1,366 @@
 // All of a town's lanes, laid end to end in bit planes.
 //
-// A position is a bit's number in a plane. Each lane takes one position for its stop line, which
-// never holds a car, and then one for each cell, from the front of the lane to its back:
+// A position is a bit's number in a plane. Each lane takes whole bytes. They start with its stop
+// line, and then have a bit for each cell, from the front of the lane to its back. The line and any
+// spare bits are walls, which never hold a car:
 //
-//     position   64   65 66 67   68   69 70   71
-//     holds     line   2  1  0  line   1  0  line
-//               '-- lane 0 ---' '- lane 1 -'
+//     position   0 1 2 3 4 5 6 7   8 9 10 11 12 13 14 15   16 17 18 19 20 21 22 23
+//     holds      # 2 1 0 # # # #   # #  8  7  6  5  4  3    2  1  0  #  #  #  #  #
+//                '-- lane 0 ---'   '------------------ lane 1 -------------------'
 //
-// Cars drive toward lower positions, and brake for a line as they do for a car, so the loops over
-// words needn't know where lanes begin and end. One more line closes the last lane, and each plane
-// has an empty word at each end, so that every other word has two neighbors.
-import ./words { Cars, Obstacles, Speed, max_speed }
+// Cars drive toward lower positions, and brake for a wall as they do for a car, so driving needn't
+// know where lanes begin and end. Spare bits go in front where that leaves three cells in the last
+// byte, so that all that happens at a junction is in a lane's first byte or its last.
+import masks
+import cpu/filters
+import cpu/simd512
+import ./lane_ends { Front, Landing, Room }
+import ./lane_sets { block_count, each_bit }
+import ./rows { Row, WordRow, bytes_of, has_bit, load, row_by, store, words_by, words_of }
+import ./words { Cars, Obstacles, Speed }
 
-const first_position = 64
-
-// Positions are stored as u32s. This many lines and cells fit, with the last line and the padding.
+// The most that a town's cells and lanes may add up to. A byte's number then fits in a u32.
 pub const max_positions = (1 << 32) - 256
 
-// A lane's front car, which would pass a green stop line if it had room beyond. `gap` is the number
-// of cells between it and the line, and is less than the speed that it wants.
-pub data Arrival { lane: u32, gap: u8, wanted_speed: u8 }
+// A lane's move has this bit if its front car leaves, and below it the Landing of a car that comes.
+const departs: u8 = 32
+
+// Says which lane each byte of a row is in.
+type RowLanes {
+  last_bytes: u64 = 0,             // A bit for each byte that ends a lane.
+  ended_before: [u8; 8] = [0; 8],  // For each word, the lanes that end before it in the row.
+}
 
 pub type Road {
-  occupied: List<u64>,
-  low: List<u64>,
-  high: List<u64>,
-  lines: List<u64>,
-  green: List<u64>,           // The lines that cars may pass.
-  arriving: List<u64>,        // Scratch space for find_arrivals.
-  lines_before: List<u32>,    // For each word, the number of lines in the words before it.
-  line_positions: List<u32>,  // One for each lane, and then the closing line.
+  // The planes end with a row that has no lanes, so that every other row has one behind it.
+  occupied: List<u8>,
+  low: List<u8>,
+  high: List<u8>,
+  walls: List<u8>,
+  row_lanes: List<RowLanes>,
+  starts: List<u32>,  // Each lane's first byte, and then where the last lane ends.
+  // These have a byte for each lane, and spare ones, so that a row can start at any lane.
+  pub readonly fronts: List<Front>,
+  pub readonly rooms: List<Room>,
+  moves: List<u8>,  // What the next drive does at each lane's ends.
 }
 
-// Makes empty lanes with these numbers of cells, and green lights.
+// Makes empty lanes with these numbers of cells.
 pub fn Road.new(lengths: [Int]) -> Road {
-  var line_positions = List<u32>(), position = first_position
-  for length in lengths {
-    line_positions.push(u32(position))
-    position += 1 + length
+  var starts = List.filled(lengths.size + 1, u32(0))
+  for lane, length in lengths { starts[lane + 1] = starts[lane] + u32(length / 8 + 1) }
+
+  row_count = Int(starts[lengths.size]).ceil_div(64)
+  plane_size = 64 * (row_count + 1)
+  padded_lanes = 64 * (block_count(lengths.size) + 1)
+  var road = Road {
+    occupied: List.filled(plane_size, u8(0)),
+    low: List.filled(plane_size, u8(0)),
+    high: List.filled(plane_size, u8(0)),
+    walls: List.filled(plane_size, u8(0)),
+    row_lanes: List.filled(row_count, RowLanes {}),
+    starts,
+    fronts: List.filled(padded_lanes, u8(0)),
+    rooms: List.filled(padded_lanes, u8(0)),
+    moves: List.filled(padded_lanes, u8(0)),
   }
 
-  line_positions.push(u32(position))
-  empty = List.filled(position / 64 + 2, u64(0))
-  var lines = copy empty
-  for line in line_positions { set_bit(edit lines, line, true) }
-
-  var lines_before = List<u32>(), line_count = 0
-  for word in lines {
-    lines_before.push(u32(line_count))
-    line_count += word.count_ones()
+  for lane, length in lengths { road.lay_out(lane, length) }
+  for edit row in road.row_lanes {
+    for word in 0..8 {
+      row.ended_before[word] = u8((row.last_bytes & ((u64(1) << (8 * word)) - 1)).count_ones())
+    }
   }
 
-  Road {
-    occupied: empty,
-    low: empty,
-    high: empty,
-    lines,
-    green: lines,
-    arriving: empty,
-    lines_before,
-    line_positions,
-  }
+  road
 }
 
-pub fn Road.lane_count(self) -> Int { @line_positions.size - 1 }
+fn Road.lay_out(edit self, lane: Size, length: Int) {
+  (first, last) = (@first_byte(lane), @last_byte(lane))
+  front_walls = if first == last { 1 } else { max(1, 3 - length % 8) }
+  @walls[first] |= ~(u8(0xff) <<% front_walls)
+  @walls[last] |= ~(u8(0xff) >> (8 * (last + 1 - first) - front_walls - length))
+  @row_lanes[last / 64].last_bytes |= u64(1) << (last % 64)
+  @survey_ends(lane)
+}
 
-pub fn Road.length(self, lane: Size) -> Int { @position(lane, 0) - @line(lane) }
+pub fn Road.lane_count(self) -> Int { @starts.size - 1 }
+
+pub fn Road.length(self, lane: Size) -> Int { @position(lane, 0) + 1 - @front(lane) }
+
+inline fn Road.first_byte(self, lane: Size) -> Size { @starts[lane] }
+
+inline fn Road.last_byte(self, lane: Size) -> Size { @starts[lane + 1] - 1 }
 
 // Cell 0 is where cars come into the lane.
-pub fn Road.position(self, lane: Size, cell: Size) -> Size { @line(lane + 1) - 1 - cell }
+inline fn Road.position(self, lane: Size, cell: Size) -> Size {
+  last = @last_byte(lane)
+  8 * last + (~@walls[last]).bit_width() - 1 - cell
+}
 
 // The position of the cell at a lane's stop line.
-pub fn Road.front(self, lane: Size) -> Size { @line(lane) + 1 }
-
-fn Road.line(self, lane: Size) -> Size { @line_positions[lane] }
-
-// The lane that a cell is in, or that a line comes right behind.
-inline fn Road.lane_at(self, position: Size) -> Size {
-  lines_ahead = @lines[position / 64] & ~(u64.max_value() <<% (position % 64))
-  Int(@lines_before[position / 64]) + lines_ahead.count_ones() - 1
+inline fn Road.front(self, lane: Size) -> Size {
+  first = @first_byte(lane)
+  8 * first + (~@walls[first]).trailing_zeros()
 }
 
-pub fn Road.is_green(self, lane: Size) -> Bool { bit(@green, @line(lane)) == 1 }
-
-pub inline fn Road.set_light(edit self, lane: Size, is_green: Bool) {
-  set_bit(edit @green, @line(lane), is_green)
+pub fn Road.has_car(self, lane: Size, cell: Size) -> Bool {
+  position = @position(lane, cell)
+  (@occupied[position / 8] >> (position % 8)) & 1 == 1
 }
 
-pub fn Road.has_car(self, position: Size) -> Bool { bit(@occupied, position) == 1 }
+pub fn Road.put_car(edit self, lane: Size, cell: Size, speed: Speed) {
+  require not @has_car(lane, cell)
 
-pub inline fn Road.put_car(edit self, position: Size, speed: Speed) {
-  require not @has_car(position)
+  @set_cell(lane, cell, true, speed)
+}
 
-  set_bit(edit @occupied, position, true)
+pub fn Road.take_car(edit self, lane: Size, cell: Size) {
+  require @has_car(lane, cell)
+
+  @set_cell(lane, cell, false, 0)
+}
+
+inline fn Road.set_cell(edit self, lane: Size, cell: Size, has_car: Bool, speed: Speed) {
+  position = @position(lane, cell)
+  set_bit(edit @occupied, position, has_car)
   set_bit(edit @low, position, speed % 2 == 1)
   set_bit(edit @high, position, speed >= 2)
+  @survey_ends(lane)
 }
 
-pub inline fn Road.take_car(edit self, position: Size) {
-  require @has_car(position)
-
-  set_bit(edit @occupied, position, false)
-  set_bit(edit @low, position, false)
-  set_bit(edit @high, position, false)
+inline fn set_bit(edit plane: [u8], position: Size, is_set: Bool) {
+  edit byte = plane[position / 8]
+  byte = (byte & ~(u8(1) << (position % 8))) | (u8(is_set) << (position % 8))
 }
 
-pub simd fn Road.car_count(self) -> Int { @occupied.sum(word => word.count_ones()) }
+inline fn Road.survey_ends(edit self, lane: Size) {
+  (first, last) = (@first_byte(lane), @last_byte(lane))
+  @fronts[lane] = lane_ends.front_of(@occupied[first], @low[first], @high[first], @walls[first])
+  @rooms[lane] = lane_ends.room_of(@occupied[last], @walls[last])
+}
 
-pub inline fn Road.cars_in(self, lane: Size) -> Int {
+pub simd fn Road.car_count(self) -> Int {
   var count = 0
-  @each_word(lane, (index, cells) => { count += (@occupied[index] & cells).count_ones() })
+  for word in 0..@occupied.size / 8 { count += @occupied.load_le64(8 * word).count_ones() }
   count
 }
 
-pub inline fn Road.stopped_cars_in(self, lane: Size) -> Int {
+pub fn Road.cars_in(self, lane: Size) -> Int {
   var count = 0
-  @each_word(lane, (index, cells) => {
-    count += (@occupied[index] & ~(@low[index] | @high[index]) & cells).count_ones()
+  @each_word(lane, (_, cars) => { count += cars.occupied.count_ones() })
+  count
+}
+
+pub fn Road.stopped_cars_in(self, lane: Size) -> Int {
+  var count = 0
+  @each_word(lane, (_, cars) => {
+    count += (cars.occupied & ~(cars.low | cars.high)).count_ones()
   })
 
   count
 }
 
+// Whether a lane has a car in every cell.
+pub fn Road.is_full(self, lane: Size) -> Bool {
+  @rooms[lane] == 0 and @cars_in(lane) == @length(lane)
+}
+
 // Calls visit with the lane, the cell and the speed of every car, in the order of their positions.
 pub inline fn Road.each_car(self, visit: fn(Size, Size, Speed)) {
-  for index, occupied in @occupied {
-    @each_car_of(index, occupied, (position, speed) => {
-      lane = @lane_at(position)
-      visit(lane, @position(lane, 0) - position, speed)
-    })
+  for lane in 0..@lane_count() {
+    @each_car_in(lane, (cell, speed) => visit(lane, cell, speed))
   }
 }
 
 // Calls visit with the cell and the speed of each car in a lane, starting with the front one.
 pub inline fn Road.each_car_in(self, lane: Size, visit: fn(Size, Speed)) {
   back = @position(lane, 0)
-  @each_word(lane, (index, cells) => {
-    @each_car_of(
-      index,
-      @occupied[index] & cells,
-      (position, speed) => visit(back - position, speed),
-    )
+  @each_word(lane, (position, cars) => {
+    each_bit(cars.occupied, i => {
+      visit(back - position - i, Int(2 * ((cars.high >> i) & 1) + ((cars.low >> i) & 1)))
+    })
   })
 }
 
-// Calls visit with the position and the speed of each of these cars of a word.
-inline fn Road.each_car_of(self, index: Size, cars: u64, visit: fn(Size, Speed)) {
-  (low, high) = (@low[index], @high[index])
-  var remaining = cars
-  while remaining != 0 {
-    i = remaining.trailing_zeros()
-    visit(64 * index + i, Int(2 * ((high >> i) & 1) + ((low >> i) & 1)))
-    remaining &= remaining - 1
-  }
-}
-
-// Calls visit with the index of each word that a lane is in, and a mask of the lane's cells there.
-inline fn Road.each_word(self, lane: Size, visit: fn(Size, u64)) {
-  front = @front(lane)
-  back = @position(lane, 0)
-  var cells = u64.max_value() <<% (front % 64)
-  for index in front / 64..back / 64 {
-    visit(index, cells)
-    cells = u64.max_value()
-  }
-
-  visit(back / 64, cells & (u64.max_value() >> (63 - back % 64)))
-}
-
-// Whether a lane has a car in every cell.
-pub fn Road.is_full(self, lane: Size) -> Bool {
-  @room(lane) == 0 and @cars_in(lane) == @length(lane)
-}
-
-// The number of free cells at the start of a lane, counted up to max_speed.
-pub inline fn Road.room(self, lane: Size) -> Int {
-  back = @position(lane, 0)
-  here = @occupied[back / 64] <<% (63 - back % 64)
-  ahead = @occupied[back / 64 - 1] >> 1 >> (back % 64)
-  min((here | ahead).leading_zeros(), min(@length(lane), max_speed))
-}
-
-// Replaces the list's contents with this tick's arrivals, in the order of their lanes.
-pub simd fn Road.find_arrivals(edit self, edit arrivals: List<Arrival>) {
-  mark_arriving(@occupied, @low, @high, @lines, @green, edit @arriving)
-  arrivals.clear()
-  for index, arriving in @arriving {
-    @each_car_of(index, arriving, (position, speed) => {
-      lane = @lane_at(position)
-      arrivals.push(Arrival {
-        lane: u32(lane),
-        gap: u8(position - @front(lane)),
-        wanted_speed: u8(min(speed + 1, max_speed)),
-      })
+// Calls visit with a lane's cars, 64 positions at a time, and with the first of those positions.
+// The speeds may go on into the next lane, but `occupied` doesn't.
+inline fn Road.each_word(self, lane: Size, visit: fn(Size, Cars)) {
+  end = Int(@starts[lane + 1])
+  for at in @first_byte(lane)..end by 8 {
+    in_lane = u64.max_value() >> (8 * max(0, at + 8 - end))
+    visit(8 * at, Cars {
+      occupied: @occupied.load_le64(at) & in_lane,
+      low: @low.load_le64(at),
+      high: @high.load_le64(at),
     })
   }
 }
 
-simd fn mark_arriving(
-  occupied: [u64],
-  low: [u64],
-  high: [u64],
-  lines: [u64],
-  green: [u64],
-  edit arriving: [u64],
+// Whether a car is to come into this lane in the next drive.
+pub inline fn Road.expects_car(self, lane: Size) -> Bool { @moves[lane] != 0 }
+
+// Has a car land in the next drive, in place of any that was to. This comes before `send_off`.
+pub inline fn Road.expect_car(edit self, lane: Size, landing: Landing) { @moves[lane] = landing }
+
+// Has the front cars of these lanes of a block leave in the next drive. Each must be an arrival.
+pub inline fn Road.send_off(edit self, block: Size, lanes: u64) {
+  moves = load(@moves, 64 * block)
+  store(
+    edit @moves,
+    64 * block,
+    row_by(k => moves[k] | if has_bit(lanes, k) { departs } else { 0 }),
+  )
+}
+
+// Moves every car within its lane, which brings each arrival to its line, and then takes away the
+// cars that were sent off and puts down those that were expected. Calls `note_filling` with each
+// block, and at least those of its lanes that have become full.
+pub inline fn Road.drive(edit self, note_filling: fn(Size, u64)) {
+  drive_rows(
+    @walls,
+    @row_lanes,
+    @moves,
+    edit @occupied,
+    edit @low,
+    edit @high,
+    edit @fronts,
+    edit @rooms,
+  )
+  for block in 0..block_count(@lane_count()) {
+    (moves, rooms) = (load(@moves, 64 * block), load(@rooms, 64 * block))
+    note_filling(block, masks.bitmask_x64(k => (moves[k] & ~departs != 0) & (rooms[k] == 0)))
+    store(edit @moves, 64 * block, [0; 64])
+  }
+}
+
+data RowOfCars { occupied: WordRow, low: WordRow, high: WordRow }
+
+// This works in place, as a row's new cars depend only on its own and those of the row behind it,
+// whose speeds are chosen one pass early.
+simd fn drive_rows(
+  walls: [u8],
+  row_lanes: [RowLanes],
+  moves: [u8],
+  edit occupied: [u8],
+  edit low: [u8],
+  edit high: [u8],
+  edit fronts: [Front],
+  edit rooms: [Room],
 ) {
-  require low.size == occupied.size, high.size == occupied.size, lines.size == occupied.size
-  require green.size == occupied.size, arriving.size == occupied.size
+  require walls.size == 64 * (row_lanes.size + 1)
+  require occupied.size == walls.size, low.size == walls.size, high.size == walls.size
 
-  for i in 1..occupied.size {
-    arriving[i] = words.arriving(
-      Cars { occupied: occupied[i], low: low[i], high: high[i] },
-      Obstacles { here: occupied[i] | lines[i], ahead: occupied[i - 1] | lines[i - 1] },
-      green[i],
-      green[i - 1],
+  simd512.enable()
+  var lane: Size = 0, starts_lane: u64 = 1, faults = [u8(0); 64]
+  var (here, obstacles) = choose_row_speeds(walls, occupied, low, high, 0, [0; 8])
+  for index, lanes in row_lanes {
+    at = 64 * index
+    (behind, obstacles_behind) = choose_row_speeds(walls, occupied, low, high, at + 64, obstacles)
+    moved = advance_row(here, behind)
+    (here, obstacles) = (behind, obstacles_behind)
+
+    last_bytes = lanes.last_bytes
+    first_bytes = (last_bytes <<% 1) | starts_lane
+    row_walls = load(walls, at)
+    row_moves = lanes.spread(load(moves, lane))
+    landings = row_by(k => if has_bit(last_bytes, k) { row_moves[k] } else { 0 })
+    leaving = row_by(k => {
+      is_leaving = has_bit(first_bytes, k) & (row_moves[k] & departs != 0)
+      if is_leaving { lane_ends.front_cell(row_walls[k]) } else { 0 }
+    })
+
+    cars = bytes_of(moved.occupied)
+    coming = row_by(k => lane_ends.landed_occupied[landings[k] % 32])
+    faults = row_by(k => faults[k] | (coming[k] & cars[k]) | (leaving[k] & ~cars[k]))
+    new_occupied = row_by(k => (cars[k] & ~leaving[k]) | coming[k])
+    new_low = exchange(bytes_of(moved.low), leaving, landings, lane_ends.landed_low)
+    new_high = exchange(bytes_of(moved.high), leaving, landings, lane_ends.landed_high)
+    store(edit occupied, at, new_occupied)
+    store(edit low, at, new_low)
+    store(edit high, at, new_high)
+
+    row_fronts =
+      row_by(k => lane_ends.front_of(new_occupied[k], new_low[k], new_high[k], row_walls[k]))
+    row_rooms = row_by(k => lane_ends.room_of(new_occupied[k], row_walls[k]))
+    _ = filters.append_selected_u8(
+      row_fronts,
+      first_bytes,
+      edit fronts,
+      lane + 1 - Int(starts_lane),
     )
+    lane = filters.append_selected_u8(row_rooms, last_bytes, edit rooms, lane)
+    starts_lane = last_bytes >> 63
   }
+
+  if faults.any(byte => byte != 0) { panic("a car landed on another, or left from an empty cell") }
 }
 
-// Moves every car within its lane. None passes a stop line, so each arrival ends up at its line.
-pub fn Road.drive(edit self) {
-  choose_all_speeds(@occupied, @lines, edit @low, edit @high)
-  advance_all(edit @occupied, edit @low, edit @high)
-}
-
-simd fn choose_all_speeds(occupied: [u64], lines: [u64], edit low: [u64], edit high: [u64]) {
-  require lines.size == occupied.size, low.size == occupied.size, high.size == occupied.size
-
-  for i in 1..occupied.size {
-    cars = words.choose_speeds(
-      Cars { occupied: occupied[i], low: low[i], high: high[i] },
-      Obstacles { here: occupied[i] | lines[i], ahead: occupied[i - 1] | lines[i - 1] },
-    )
-
-    low[i] = cars.low
-    high[i] = cars.high
+// Returns the cars of the row that starts at the byte `at`, with their next speeds, and its
+// obstacles.
+inline fn choose_row_speeds(
+  walls: [u8],
+  occupied: [u8],
+  low: [u8],
+  high: [u8],
+  at: Size,
+  obstacles_ahead: WordRow,
+) -> (RowOfCars, WordRow) {
+  var cars = RowOfCars {
+    occupied: words_of(load(occupied, at)),
+    low: words_of(load(low, at)),
+    high: words_of(load(high, at)),
   }
-}
 
-// This works in place, since a word depends only on itself and the next, which isn't yet written.
-simd fn advance_all(edit occupied: [u64], edit low: [u64], edit high: [u64]) {
-  require low.size == occupied.size, high.size == occupied.size
-
-  for i in 0..occupied.size - 1 {
-    cars = words.advance(
-      Cars { occupied: occupied[i], low: low[i], high: high[i] },
-      Cars { occupied: occupied[i + 1], low: low[i + 1], high: high[i + 1] },
-    )
-
-    occupied[i] = cars.occupied
-    low[i] = cars.low
-    high[i] = cars.high
+  var obstacles = words_of(load(walls, at))
+  for k in 0..8 { obstacles[k] |= cars.occupied[k] }
+  ahead = words_by(k => if k == 0 { obstacles_ahead[7] } else { obstacles[k - 1] })
+  for k in 0..8 {
+    chosen = words.choose_speeds(cars.word(k), Obstacles { here: obstacles[k], ahead: ahead[k] })
+    (cars.low[k], cars.high[k]) = (chosen.low, chosen.high)
   }
+
+  (cars, obstacles)
 }
 
-inline fn bit(plane: [u64], position: Size) -> Int {
-  Int((plane[position / 64] >> (position % 64)) & 1)
+inline fn advance_row(here: RowOfCars, behind: RowOfCars) -> RowOfCars {
+  next = RowOfCars {
+    occupied: words_behind(here.occupied, behind.occupied),
+    low: words_behind(here.low, behind.low),
+    high: words_behind(here.high, behind.high),
+  }
+
+  var moved = here
+  for k in 0..8 {
+    cars = words.advance(here.word(k), next.word(k))
+    (moved.occupied[k], moved.low[k], moved.high[k]) = (cars.occupied, cars.low, cars.high)
+  }
+
+  moved
 }
 
-inline fn set_bit(edit plane: [u64], position: Size, is_set: Bool) {
-  edit word = plane[position / 64]
-  word = (word & ~(u64(1) << (position % 64))) | (u64(is_set) << (position % 64))
+inline fn words_behind(here: WordRow, behind: WordRow) -> WordRow {
+  words_by(k => if k == 7 { behind[0] } else { here[k + 1] })
+}
+
+inline fn RowOfCars.word(self, k: Size) -> Cars {
+  Cars { occupied: @occupied[k], low: @low[k], high: @high[k] }
+}
+
+inline fn exchange(plane: Row, leaving: Row, landings: Row, landed: [u8; 32]) -> Row {
+  row_by(k => (plane[k] & ~leaving[k]) | landed[landings[k] % 32])
+}
+
+// For each byte of the row, how many lanes come between the row's first lane and its own.
+inline fn RowLanes.offsets(self) -> Row {
+  row_by(k => {
+    in_word = u8.wrap(@last_bytes >> (8 * (k / 8))) & ((u8(1) << (k % 8)) - 1)
+    @ended_before[k / 8] + u8(in_word.count_ones())
+  })
+}
+
+// Gives each byte of the row its lane's item, from items that start with the row's first lane.
+inline fn RowLanes.spread(self, items: Row) -> Row {
+  offsets = @offsets()
+  row_by(k => items[offsets[k] % 64])
 }

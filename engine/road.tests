@@ -9,7 +9,7 @@ fn road_of(drawings: [Str]) -> Road {
   var road = Road.new(drawings.map(drawing => drawing.size))
   for lane, drawing in drawings {
     for cell, symbol in drawing.bytes {
-      if symbol.to_digit(4) is some(speed) { road.put_car(road.position(lane, cell), speed) }
+      if symbol.to_digit(4) is some(speed) { road.put_car(lane, cell, speed) }
     }
   }
 
@@ -19,63 +19,72 @@ fn road_of(drawings: [Str]) -> Road {
 test "a car speeds up, and then brakes for the stop line" {
   var road = road_of(["0..........."])
   for expected in [".1..........", "...2........", "......3.....", ".........3..", "...........2"] {
-    road.drive()
+    road.drive((_, _) => {})
     expect road.drawing(0) == expected
   }
 
-  road.drive()
+  road.drive((_, _) => {})
   expect road.drawing(0) == "...........0"
 }
 
 test "a queue starts one car at a time" {
   var road = road_of(["000....."])
   for expected in ["00.1....", "0.1..2..", ".1..2..2"] {
-    road.drive()
+    road.drive((_, _) => {})
     expect road.drawing(0) == expected
   }
 }
 
 test "a lane is the same wherever it falls among the words" {
-  before = ".".repeat(each(1..=130))
+  before = ".".repeat(each(1..=130) + each(0, 440))
   var road = road_of([before, "3...2.1.0", "3"])
-  road.drive()
+  road.drive((_, _) => {})
   expect road.drawing(1) == "...3.1.10" and road.drawing(2) == "0"
   expect road.drawing(0) == before and road.car_count() == 5
 }
 
 test "a car drives the length of a lane of many words" {
-  var road = road_of(["3" + ".".repeat(300)])
-  for tick in 1..=100 {
-    road.drive()
-    expect road.drawing(0) == ".".repeat(3 * tick) + "3" + ".".repeat(300 - 3 * tick)
+  var road = road_of(["3" + ".".repeat(600)])
+  for tick in 1..=200 {
+    road.drive((_, _) => {})
+    expect road.drawing(0) == ".".repeat(3 * tick) + "3" + ".".repeat(600 - 3 * tick)
   }
 }
 
 test "a car that's taken away leaves no speed behind" {
   var road = road_of([".3."])
-  road.take_car(road.position(0, 1))
+  road.take_car(0, 1)
   expect road == road_of(["..."])
 }
 
 test "a road may have no lanes" {
   var road = road_of([])
-  road.drive()
+  road.drive((_, _) => {})
   expect road.lane_count() == 0 and road.car_count() == 0
 }
 
 test "a front car arrives when its next move would pass the line" {
   before = ".".repeat(each(1..=70))
-  var road = road_of([before, "..0", "0.", "1.", "1..", "2..", "3...", "330", "3"])
-  var arrivals: List<Arrival> = [Arrival { lane: 9, gap: 0, wanted_speed: 1 }]
-  road.find_arrivals(edit arrivals)
-  expect arrivals.map(arrival => (arrival.lane, arrival.gap, arrival.wanted_speed))
+  behind = ".".repeat(each(0..=17))
+  lanes = ["..0", "0.", "1.", "1..", "2..", "3...", "330", "3"].map(lane => behind + lane)
+  road = road_of([before] + lanes)
+  arrivals = List
+    .filled_by(9, lane => (lane, road.fronts[lane]))
+    .filter(((_, front)) => lane_ends.is_arrival(front))
+  expect arrivals.map(((lane, front)) => (lane, front / 4, front / 4 + front % 4))
     == [(1, 0, 1), (3, 1, 2), (5, 2, 3), (7, 0, 1), (8, 0, 3)]
 }
 
 test "a lane's room ends at its last car, at its line, or at three cells" {
   before = "0".repeat(each(1..=70))
   road = road_of([before, "0...", ".0..", "..0.", "...0", ".....", ".", "..", "0"])
-  expect List.filled_by(9, lane => road.room(lane)) == [0, 0, 1, 2, 3, 3, 1, 2, 0]
+  expect road.rooms[..9].map(room => room.count_ones()) == [0, 0, 1, 2, 3, 3, 1, 2, 0]
+}
+
+test "an empty lane has room for three cells, however its cells fall among its bytes" {
+  cells = each(3..=40)
+  road = road_of([".".repeat(cells)])
+  expect road.length(0) == cells and road.rooms[0].count_ones() == 3
 }
 
 fn Road.full_lanes(self) -> List<Int> {
@@ -88,8 +97,8 @@ test "a lane is full only if none of its cells is empty" {
   var road = road_of([before, "1".repeat(cells), "0", "."])
   expect road.full_lanes() == [0, 1, 2]
   for cell in 0..cells {
-    road.take_car(road.position(1, cell))
+    road.take_car(1, cell)
     expect road.full_lanes() == [0, 2]
-    road.put_car(road.position(1, cell), 0)
+    road.put_car(1, cell, 0)
   }
 }

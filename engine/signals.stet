@@ -1,7 +1,7 @@
-// Runs each junction's signal through its phases, and keeps the road's lights in step with it.
+// Runs each junction's signal through its phases, and keeps its lanes' lights in step with it.
 import ../plan { Plan }
 import ../problem { JunctionId, LaneId, Problem }
-import ./road { Road }
+import ./lane_sets { LaneSet }
 
 // For this many ticks these lanes have a green light, and the junction's other lanes a red one.
 pub data Phase { ticks: u32, green: List<LaneId> }
@@ -14,6 +14,7 @@ const no_change = Int.max_value()
 // The times are kept apart from the signals, since each tick reads all of the former and few of
 // the latter.
 pub type Signals {
+  pub readonly green: LaneSet,
   signals: List<Signal>,
   change_ticks: List<Int>,
   due: List<Size> = [],  // Scratch space for advance.
@@ -22,19 +23,15 @@ pub type Signals {
 pub fn Signals.new(plan: Plan) -> Signals {
   var signals = List.filled(plan.junction_count, Signal {})
   for index, lane in plan.lanes { signals[Int(lane.to)].approaches.push(LaneId(index)) }
-  Signals { signals, change_ticks: List.filled(plan.junction_count, no_change) }
+  var green = LaneSet.new(plan.lanes.size)
+  for lane in 0..plan.lanes.size { green.add(lane) }
+  Signals { green, signals, change_ticks: List.filled(plan.junction_count, no_change) }
 }
 
 // Gives a junction a cycle whose first phase starts at the tick `offset`, and shows the phase that
 // the tick `now` falls in.
-pub fn Signals.set(
-  edit self,
-  edit road: Road,
-  junction: JunctionId,
-  phases: [Phase],
-  offset: Int,
-  now: Int,
-) fails Problem {
+pub fn Signals.set(edit self, junction: JunctionId, phases: [Phase], offset: Int, now: Int)
+    fails Problem {
   edit signal = @signal(junction)
   if phases.is_empty() or phases.any(phase => phase.ticks == 0) { fail Problem.no_ticks }
   for phase in phases {
@@ -52,20 +49,20 @@ pub fn Signals.set(
 
   signal.phases = phases
   signal.current = current
-  set_lights(edit road, signal.approaches, false)
-  set_lights(edit road, phases[current].green, true)
+  set_lights(edit @green, signal.approaches, false)
+  set_lights(edit @green, phases[current].green, true)
   @change_ticks[Int(junction)] = now - elapsed + phases[current].ticks
 }
 
-pub fn Signals.remove(edit self, edit road: Road, junction: JunctionId) fails Problem {
+pub fn Signals.remove(edit self, junction: JunctionId) fails Problem {
   edit signal = @signal(junction)
   signal.phases.clear()
-  set_lights(edit road, signal.approaches, true)
+  set_lights(edit @green, signal.approaches, true)
   @change_ticks[Int(junction)] = no_change
 }
 
 // Starts the phases that are due. This has to be called for every tick.
-pub fn Signals.advance(edit self, edit road: Road, now: Int) {
+pub fn Signals.advance(edit self, now: Int) {
   @due.clear()
   for junction, change_tick in @change_ticks {
     if change_tick == now { @due.push(junction) }
@@ -84,9 +81,9 @@ pub fn Signals.advance(edit self, edit road: Road, now: Int) {
 
   for junction in @due {
     edit signal = @signals[junction]
-    set_lights(edit road, signal.phases[signal.current].green, false)
+    set_lights(edit @green, signal.phases[signal.current].green, false)
     signal.current = signal.next_phase()
-    set_lights(edit road, signal.phases[signal.current].green, true)
+    set_lights(edit @green, signal.phases[signal.current].green, true)
     @change_ticks[junction] += signal.phases[signal.current].ticks
   }
 }
@@ -104,6 +101,6 @@ fn Signal.is_approach(self, lane: LaneId) -> Bool {
   @approaches.get(@approaches.partition_point(approach => approach < lane)) == lane
 }
 
-inline fn set_lights(edit road: Road, lanes: [LaneId], is_green: Bool) {
-  for lane in lanes { road.set_light(Int(lane), is_green) }
+inline fn set_lights(edit green: LaneSet, lanes: [LaneId], is_green: Bool) {
+  for lane in lanes { green.set(Int(lane), is_green) }
 }

@@ -36,26 +36,6 @@ pub inline fn choose_speeds(cars: Cars, obstacles: Obstacles) -> Cars {
   Cars { occupied: cars.occupied, low: (one_or_more & ~two_or_more) | three, high: two_or_more }
 }
 
-// Finds the cars that would drive over a green stop line, with nothing else in their way.
-pub inline fn arriving(cars: Cars, obstacles: Obstacles, green: u64, green_ahead: u64) -> u64 {
-  // Only stop lines are green, and every stop line is an obstacle.
-  claim if green & ~obstacles.here == 0 and green_ahead & ~obstacles.ahead == 0 {
-    every i in 0..64 {
-      has(result, i)
-        == (has(cars.occupied, i)
-          and gap(obstacles, i) < wanted_speed(cars, i)
-          and has_either(green, green_ahead, i - gap(obstacles, i) - 1))
-    }
-  } by bits
-
-  reach_two =
-    cars.occupied & (cars.low | cars.high) & ~look_ahead(obstacles.here, obstacles.ahead, 1)
-  reach_three = reach_two & cars.high & ~look_ahead(obstacles.here, obstacles.ahead, 2)
-  (cars.occupied & look_ahead(green, green_ahead, 1))
-    | (reach_two & look_ahead(green, green_ahead, 2))
-    | (reach_three & look_ahead(green, green_ahead, 3))
-}
-
 // Moves each car forward by its speed, and returns the cars that end up in the word `here`.
 pub inline fn advance(here: Cars, behind: Cars) -> Cars {
   stopped = here.occupied & ~(here.low | here.high)
