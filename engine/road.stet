@@ -12,10 +12,13 @@
 // know where lanes begin and end. Spare bits go in front where that leaves three cells in the last
 // byte, so that all that happens at a junction is in a lane's first byte or its last.
 import masks
+
+part road_cars
+
 import cpu/filters
 import cpu/simd512
 import ./lane_ends { Front, Landing, Room }
-import ./lane_sets { block_count, each_bit }
+import ./lane_sets { BitNumber, block_count, each_bit }
 import ./rows { Row, WordRow, bytes_of, has_bit, load, row_by, store, words_by, words_of }
 import ./words { Cars, Obstacles, Speed }
 
@@ -25,10 +28,13 @@ pub const max_positions = (1 << 32) - 256
 // A lane's move has this bit if its front car leaves, and below it the Landing of a car that comes.
 const departs: u8 = 32
 
+type LaneOffset = u8 where it <= 56
+
 // Says which lane each byte of a row is in.
 type RowLanes {
-  last_bytes: u64 = 0,             // A bit for each byte that ends a lane.
-  ended_before: [u8; 8] = [0; 8],  // For each word, the lanes that end before it in the row.
+  last_bytes: u64 = 0,  // A bit for each byte that ends a lane.
+  // For each word, the lanes that end before it in the row.
+  ended_before: [LaneOffset; 8] = [0; 8],
 }
 
 pub type Road {
@@ -38,10 +44,12 @@ pub type Road {
   high: List<u8>,
   walls: List<u8>,
   row_lanes: List<RowLanes>,
-  starts: List<u32>,  // Each lane's first byte, and then where the last lane ends.
+  has_long_lane: List<Bool>,  // For each row, whether it has a lane that `unpack` can't take.
+  starts: List<u32>,          // Each lane's first byte, and then where the last lane ends.
   // These have a byte for each lane, and spare ones, so that a row can start at any lane.
   pub readonly fronts: List<Front>,
   pub readonly rooms: List<Room>,
+  backs: List<u8>,  // 4 * the position of cell 0 in its word.
   moves: List<u8>,  // What the next drive does at each lane's ends.
 }
 
@@ -59,7 +67,9 @@ pub fn Road.new(lengths: [Int]) -> Road {
     high: List.filled(plane_size, u8(0)),
     walls: List.filled(plane_size, u8(0)),
     row_lanes: List.filled(row_count, RowLanes {}),
+    has_long_lane: List.filled(row_count, false),
     starts,
+    backs: List.filled(padded_lanes, u8(0)),
     fronts: List.filled(padded_lanes, u8(0)),
     rooms: List.filled(padded_lanes, u8(0)),
     moves: List.filled(padded_lanes, u8(0)),
@@ -81,6 +91,8 @@ fn Road.lay_out(edit self, lane: Size, length: Int) {
   @walls[first] |= ~(u8(0xff) <<% front_walls)
   @walls[last] |= ~(u8(0xff) >> (8 * (last + 1 - first) - front_walls - length))
   @row_lanes[last / 64].last_bytes |= u64(1) << (last % 64)
+  @backs[lane] = u8(4 * (@position(lane, 0) % 64))
+  if length > max_packed_cells { @has_long_lane[first / 64..last / 64 + 1].fill(true) }
   @survey_ends(lane)
 }
 
@@ -166,34 +178,32 @@ pub fn Road.is_full(self, lane: Size) -> Bool {
   @rooms[lane] == 0 and @cars_in(lane) == @length(lane)
 }
 
-// Calls visit with the lane, the cell and the speed of every car, in the order of their positions.
-pub inline fn Road.each_car(self, visit: fn(Size, Size, Speed)) {
-  for lane in 0..@lane_count() {
-    @each_car_in(lane, (cell, speed) => visit(lane, cell, speed))
-  }
-}
-
 // Calls visit with the cell and the speed of each car in a lane, starting with the front one.
 pub inline fn Road.each_car_in(self, lane: Size, visit: fn(Size, Speed)) {
   back = @position(lane, 0)
   @each_word(lane, (position, cars) => {
-    each_bit(cars.occupied, i => {
-      visit(back - position - i, Int(2 * ((cars.high >> i) & 1) + ((cars.low >> i) & 1)))
-    })
+    each_car_of(cars, (i, speed) => visit(back - position - i, speed))
   })
 }
 
+inline fn each_car_of(cars: Cars, visit: fn(BitNumber, Speed)) {
+  each_bit(cars.occupied, i => visit(i, Int(2 * ((cars.high >> i) & 1) + ((cars.low >> i) & 1))))
+}
+
 // Calls visit with a lane's cars, 64 positions at a time, and with the first of those positions.
-// The speeds may go on into the next lane, but `occupied` doesn't.
 inline fn Road.each_word(self, lane: Size, visit: fn(Size, Cars)) {
   end = Int(@starts[lane + 1])
   for at in @first_byte(lane)..end by 8 {
-    in_lane = u64.max_value() >> (8 * max(0, at + 8 - end))
-    visit(8 * at, Cars {
-      occupied: @occupied.load_le64(at) & in_lane,
-      low: @low.load_le64(at),
-      high: @high.load_le64(at),
-    })
+    visit(8 * at, @cars_at(at, u64.max_value() >> (8 * max(0, at + 8 - end))))
+  }
+}
+
+// The cars in these of the 64 positions that start at a byte.
+inline fn Road.cars_at(self, at: Size, positions: u64) -> Cars {
+  Cars {
+    occupied: @occupied.load_le64(at) & positions,
+    low: @low.load_le64(at) & positions,
+    high: @high.load_le64(at) & positions,
   }
 }
 

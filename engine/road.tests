@@ -1,3 +1,5 @@
+import random
+
 // Draws a lane from its back to its stop line, with a speed for each car and a period for each gap.
 fn Road.drawing(self, lane: Size) -> Text {
   var cells = List.filled(@length(lane), u8('.'))
@@ -101,4 +103,24 @@ test "a lane is full only if none of its cells is empty" {
     expect road.full_lanes() == [0, 2]
     road.put_car(1, cell, 0)
   }
+}
+
+test "all the cars of a road are those of its lanes, in order" (seed: u64) {
+  var rng = random.new(seed)
+  longest = [3, 40, 64, 66, 700][rng.below(5)]
+  lengths = List.filled_by(rng.below(6000 / (longest + 8)), _ => rng.between(1, longest))
+  var road = Road.new(lengths), expected = List<(Int, Int, Int)>()
+  density = 1.2 * rng.float()
+  for lane, length in lengths {
+    for cell in reverse 0..length {
+      if not rng.chance(density) { continue }
+      speed = rng.below(4)
+      road.put_car(lane, cell, speed)
+      expected.push((lane, cell, speed))
+    }
+  }
+
+  var visited = List<(Int, Int, Int)>()
+  road.each_car((lane, cell, speed) => visited.push((lane, cell, speed)))
+  expect visited == expected
 }

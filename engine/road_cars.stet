@@ -1,0 +1,115 @@
+// Lists a road's cars for drawing.
+//
+// A loop over each word's bits would mispredict its end for every word, and work out a lane and a
+// cell for each car by itself. So vector code unpacks a batch of rows into plain lists first.
+part of road
+
+// A car's cell and speed fit in one byte if its lane is no longer than this.
+const max_packed_cells = 64
+
+// A batch ends once it has this many cars, and one more row can add 512.
+const batch_cars = 1024
+const batch_room = batch_cars + 512 + 64
+
+type SpeedByte = u8 where it <= words.max_speed
+
+type Batch {
+  lanes: [u32; batch_room] = [0; batch_room],
+  cells: [u8; batch_room] = [0; batch_room],
+  speeds: [SpeedByte; batch_room] = [0; batch_room],
+  lane_offsets: [u8; batch_room] = [0; batch_room],
+}
+
+// Each lane takes two positions or more.
+type LaneCount = Int where 0 <= it <= max_positions / 2
+
+// How far the unpacking has got: a row, and the lane of its first byte.
+type Cursor { row: Size = 0, lane: LaneCount = 0 }
+
+// Calls visit with the lane, the cell and the speed of every car, in the order of their positions.
+pub inline fn Road.each_car(self, visit: fn(Size, Size, Speed)) {
+  var batch = Batch {}, cursor = Cursor {}
+  while cursor.row < @row_lanes.size {
+    if @has_long_lane[cursor.row] {
+      @each_car_of_row(edit cursor, visit)
+      continue
+    }
+
+    count = @unpack(edit cursor, edit batch)
+    for i in 0..count { visit(batch.lanes[i], batch.cells[i], batch.speeds[i]) }
+  }
+}
+
+inline fn Road.each_car_of_row(self, edit cursor: Cursor, visit: fn(Size, Size, Speed)) {
+  last_bytes = @row_lanes[cursor.row].last_bytes
+  for word in 0..8 {
+    at = 64 * cursor.row + 8 * word
+    var cars = @cars_at(at, u64.max_value())
+    while cars.occupied != 0 {
+      byte = 8 * word + cars.occupied.trailing_zeros() / 8
+      lane = cursor.lane + (last_bytes & ((u64(1) << byte) - 1)).count_ones()
+      back = @position(lane, 0) - 8 * at
+      in_lane = u64.max_value() >> max(0, 63 - back)
+      each_car_of(
+        Cars { ..cars, occupied: cars.occupied & in_lane },
+        (i, speed) => visit(lane, back - i, speed),
+      )
+      cars.occupied &= ~in_lane
+    }
+  }
+
+  cursor = Cursor { row: cursor.row + 1, lane: cursor.lane + last_bytes.count_ones() }
+}
+
+// Fills the batch from one row or more, up to one that has a long lane. Returns its number of cars.
+simd fn Road.unpack(self, edit cursor: Cursor, edit batch: Batch) -> Size {
+  claim result <= batch_room
+
+  simd512.enable()
+  first_lane = cursor.lane
+  var row = cursor.row, lane = first_lane, count: Size = 0
+  while row < @row_lanes.size
+      and not @has_long_lane[row]
+      and count < batch_cars
+      and lane - first_lane <= 256 - 64 {
+    lanes = @row_lanes[row]
+    offsets = lanes.offsets()
+    lane_offsets = row_by(k => offsets[k] + u8(lane - first_lane))
+    backs = lanes.spread(load(@backs, lane))
+    occupied = @occupied[64 * row..64 * row + 64]
+    lows = @low[64 * row..64 * row + 64]
+    highs = @high[64 * row..64 * row + 64]
+    for word in 0..8 {
+      (cars, low, high) =
+        (occupied.load_le64(8 * word), lows.load_le64(8 * word), highs.load_le64(8 * word))
+      packed = row_by(k => {
+        cell = backs[8 * word + k / 8] -% u8(4 * k)
+        with_low = if has_bit(low, k) { cell | 1 } else { cell }
+        if has_bit(high, k) { with_low | 2 } else { with_low }
+      })
+
+      _ = filters.append_selected_u8(packed, cars, edit batch.cells, count)
+      count = filters.append_selected_u8(
+        row_by(k => lane_offsets[8 * word + k / 8]),
+        cars,
+        edit batch.lane_offsets,
+        count,
+      )
+    }
+
+    row += 1
+    lane += lanes.last_bytes.count_ones()
+  }
+
+  for at in 0..count by 64 {
+    packed = load(batch.cells, at)
+    store(edit batch.cells, at, row_by(k => packed[k] / 4))
+    for k in 0..64 { batch.speeds[at + k] = packed[k] % 4 }
+    for k in 0..64 {
+      batch.lanes[at + k] = u32(first_lane) + batch.lane_offsets[at + k]
+    }
+  }
+
+  cursor = Cursor { row, lane }
+  count
+}
