@@ -2,6 +2,9 @@
 import ./engine/road { max_positions }
 import ./problem { JunctionId, LaneId, Problem }
 
+// Stands in for the number of a lane. No lane has it, since each takes two positions or more.
+internal const out_of_town: u32 = 0xffff_ffff
+
 // Where a car goes from the end of its lane.
 pub type Way = into(LaneId) | out_of_town
 
@@ -45,6 +48,18 @@ pub fn Plan.add_turn(edit self, from: LaneId, to: LaneId, share: u32 = 1) fails 
 // Lets some of a lane's cars leave town at its end. The share is weighed with those of its turns.
 pub fn Plan.add_exit(edit self, from: LaneId, share: u32 = 1) fails Problem {
   @add_way(from, :out_of_town, share)
+}
+
+internal fn Plan.lane_count(self) -> Size { @lanes.size }
+
+// Calls visit with each turn's lane, the lane that it leads to and its share. A lane's turns come
+// in the order they were added.
+internal inline fn Plan.each_turn(self, visit: fn(Size, u32, u32)) {
+  for index, lane in @lanes {
+    for turn in lane.turns {
+      visit(index, if turn.way is :into(next) { u32(Int(next)) } else { out_of_town }, turn.share)
+    }
+  }
 }
 
 fn Plan.add_way(edit self, from: LaneId, way: Way, share: u32) {

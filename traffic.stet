@@ -43,7 +43,7 @@ pub fn Town.new(plan: Plan) -> Town fails Problem {
 
   Town {
     road: Road.new(plan.lanes.map(lane => lane.cells)),
-    junctions: Junctions.new(plan.lanes),
+    junctions: Junctions.new(plan),
     signals: Signals.new(plan),
     entrances: Entrances.new(),
     rings: Rings.new(plan.lanes.size),

@@ -5,12 +5,12 @@
 // each lane is granted to one claim, nothing else lands in it.
 import masks
 import cpu/simd512
-import ../plan { Lane }
+import ../plan { Plan, out_of_town }
 import ./lane_ends
 import ./lane_sets { LaneSet, each_bit }
 import ./road { Road }
 import ./rows { load }
-import ./turns { Turns, out_of_town }
+import ./turns { Turns }
 
 // What has crossed a lane's stop line.
 type Record { flow: Int = 0, last_tick: Int = -1 }
@@ -23,12 +23,12 @@ pub type Junctions {
   holders: List<u32>,
 }
 
-pub fn Junctions.new(lanes: [Lane]) -> Junctions {
+pub fn Junctions.new(plan: Plan) -> Junctions {
   Junctions {
-    turns: Turns.new(lanes),
-    records: List.filled(lanes.size, Record {}),
-    departing: LaneSet.new(lanes.size),
-    holders: List.filled(lanes.size, u32(0)),
+    turns: Turns.new(plan),
+    records: List.filled(plan.lane_count(), Record {}),
+    departing: LaneSet.new(plan.lane_count()),
+    holders: List.filled(plan.lane_count(), u32(0)),
   }
 }
 
@@ -96,12 +96,16 @@ inline fn Junctions.displace(edit self, lane: Size, last_tick: Int) -> Bool {
 
 // Sends off the cars whose claims stand, and chooses where the cars behind them will go.
 pub simd fn Junctions.send_off(edit self, edit road: Road, tick: Int) {
-  for block, lanes in @departing.words { road.send_off(block, lanes) }
-  lanes = @departing.list()
-  for lane in lanes {
+  simd512.enable()
+  for block, lanes in @departing.words {
+    if lanes == 0 { continue }
+    road.send_off(block, lanes)
+    @turns.deal(block, lanes)
+  }
+
+  for lane in @departing.list() {
     @records[lane] = Record { flow: @records[lane].flow + 1, last_tick: tick }
   }
 
-  @turns.deal_each(lanes)
   @departing.clear()
 }

@@ -3,55 +3,178 @@
 // Before each deal every turn earns its share in credit. The turn with the most credit gets the
 // car, the earliest on a tie, and pays the total of the shares. This is smooth weighted
 // round-robin: it spreads each turn's cars evenly, and gives exact shares over every `total` cars.
-import ../plan { Lane }
+//
+// A narrow lane has at most four turns, whose shares each fit in a byte, and a block of those is
+// dealt at once. Any other lane is wide, and is dealt by itself.
+import ../plan { Plan, out_of_town }
+import ./lane_sets { block_count, each_bit }
+import ./rows { Row, has_bit }
 
-// Stands in for the number of a lane. No lane has it, since each takes two positions or more.
-pub const out_of_town: u32 = 0xffff_ffff
+const max_narrow_turns = 4
 
-const prefetch_distance = 24
+// A lane's credits add up to 0, and none falls as low as minus the total of its shares.
+const max_total = 255 * max_narrow_turns
 
-type Turn { to: u32, share: u32, credit: Int = 0 }
+type Credit = i16 where -max_total <= it <= 3 * max_total
 
-pub type Turns {
-  // For each lane, where its front car will go, or the next car to come if it's empty.
-  pub readonly headings: List<u32>,
-  turns: List<Turn>,
-  starts: List<Size>,  // Where each lane's turns start, and then where the last lane's end.
+// The place of a lane's first target among its block's, where each lane has four at most.
+type Offset = u8 where it <= 63 * max_narrow_turns
+
+// Column k is for lane k of the block. A missing turn has a share of 0, and so never wins.
+type NarrowLanes {
+  shares: [Row; 4] = [[0; 64]; 4],
+  credits: [[Credit; 64]; 3] = [[0; 64]; 3],  // The fourth follows from these.
+  offsets: [Offset; 64] = [0; 64],
 }
 
-pub fn Turns.new(lanes: [Lane]) -> Turns {
-  var made = Turns { headings: List.filled(lanes.size, out_of_town), turns: [], starts: [0] }
-  for index, lane in lanes {
-    for turn in lane.turns {
-      to = if turn.way is :into(next) { u32(Int(next)) } else { out_of_town }
-      made.turns.push(Turn { to, share: turn.share })
-    }
+type Block {
+  first_target: Size = 0,
+  wide_lanes: u64 = 0,
+  wide_before: u32 = 0,  // The number of wide lanes in earlier blocks.
+}
 
-    made.starts.push(made.turns.size)
-    made.deal(index)
+type WideTurn { to: u32 = 0, share: u32 = 0, credit: Int = 0 }
+
+pub type Turns {
+  // Where each turn of a narrow lane leads. A wide lane has one, which each deal overwrites.
+  targets: List<u32> = [],
+  choices: List<Row>,  // For each lane, the place of its heading among its block's targets.
+  blocks: List<Block>,
+  narrow: List<NarrowLanes>,
+  wide_turns: List<WideTurn> = [],
+  // Where each wide lane's turns start, and where the last one's end.
+  wide_starts: List<Size> = [0],
+}
+
+pub fn Turns.new(plan: Plan) -> Turns {
+  count = block_count(plan.lane_count())
+  var made = Turns {
+    choices: List.filled(count, [u8(0); 64]),
+    blocks: List.filled(count, Block {}),
+    narrow: List.filled(count, NarrowLanes {}),
+  }
+
+  made.make_room(plan)
+  made.add_turns(plan)
+  for block in 0..count {
+    made.deal(block, u64.max_value() >> max(0, 64 * (block + 1) - plan.lane_count()))
   }
 
   made
 }
 
-// Where a lane's front car will go, or the next car to come if it's empty.
-pub fn Turns.heading(self, lane: Size) -> u32 { @headings[lane] }
+fn Turns.make_room(edit self, plan: Plan) {
+  var turn_counts = List.filled(plan.lane_count(), 0)
+  plan.each_turn((lane, _, share) => {
+    turn_counts[lane] += 1
+    is_wide = turn_counts[lane] > max_narrow_turns or share > 255
+    @blocks[lane / 64].wide_lanes |= u64(is_wide) << (lane % 64)
+  })
 
-// Chooses the heading of the next car in each of these lanes.
-pub fn Turns.deal_each(edit self, lanes: [u32]) {
-  for index, lane in lanes {
-    // A city's turns don't fit in the cache, and waiting for them was a third of a step.
-    if lanes.get(index + prefetch_distance) is some(later) {
-      @turns.prefetch(@starts[later])
-      @turns.prefetch(@starts[later + 1] - 1)
+  var target_count = 0, wide_count = 0
+  for lane, turn_count in turn_counts {
+    edit block = @blocks[lane / 64]
+    if lane % 64 == 0 {
+      block.first_target = target_count
+      block.wide_before = u32(@wide_starts.size - 1)
     }
 
-    @deal(lane)
+    @narrow[lane / 64].offsets[lane % 64] = u8(target_count - block.first_target)
+    if has_bit(block.wide_lanes, lane % 64) {
+      target_count += 1
+      wide_count += turn_count
+      @wide_starts.push(wide_count)
+    } else {
+      target_count += turn_count
+    }
+  }
+
+  @targets = List.filled(target_count, out_of_town)
+  @wide_turns = List.filled(wide_count, WideTurn {})
+}
+
+fn Turns.add_turns(edit self, plan: Plan) {
+  var wide_ends = copy @wide_starts
+  plan.each_turn((lane, to, share) => {
+    (block, k) = (@blocks[lane / 64], lane % 64)
+    if has_bit(block.wide_lanes, k) {
+      edit end = wide_ends[block.wide_number(k)]
+      @wide_turns[end] = WideTurn { to, share }
+      end += 1
+    } else {
+      edit lanes = @narrow[lane / 64]
+      turn = lanes.shares.count(shares => shares[k] > 0)
+      lanes.shares[turn][k] = u8(share)
+      @targets[block.first_target + lanes.offsets[k] + turn] = to
+    }
+  })
+}
+
+inline fn Block.wide_number(self, k: lane_sets.BitNumber) -> Size {
+  Int(@wide_before) + (@wide_lanes & ((u64(1) << k) - 1)).count_ones()
+}
+
+// Where a lane's front car will go, or the next car to come if it's empty.
+pub inline fn Turns.heading(self, lane: Size) -> u32 {
+  @targets[@blocks[lane / 64].first_target + @choices[lane / 64][lane % 64]]
+}
+
+// Chooses the heading of the next car in each of these lanes of a block.
+pub inline fn Turns.deal(edit self, index: Size, lanes: u64) {
+  block = @blocks[index]
+  @narrow[index].deal(lanes, edit @choices[index])
+  each_bit(lanes & block.wide_lanes, k => {
+    number = block.wide_number(k)
+    to = deal_wide(edit @wide_turns[@wide_starts[number]..@wide_starts[number + 1]])
+    @targets[block.first_target + @choices[index][k]] = to
+  })
+}
+
+// A wide lane has no shares here, so it always gets its first and only target.
+inline fn NarrowLanes.deal(edit self, lanes: u64, edit choices: Row) {
+  var turns = [u8(0); 64]
+  for k in 0..64 {
+    (a, b, c) = (@credits[0][k], @credits[1][k], @credits[2][k])
+    total = i16(@shares[0][k]) + i16(@shares[1][k]) + i16(@shares[2][k]) + i16(@shares[3][k])
+    first = a + i16(@shares[0][k])
+    second = b + i16(@shares[1][k])
+    third = c + i16(@shares[2][k])
+    fourth = total - first - second - third
+    most = max(max(first, second), max(third, fourth))
+    turn: i16 = if first == most {
+      0
+    } else if second == most {
+      1
+    } else if third == most {
+      2
+    } else {
+      3
+    }
+
+    is_dealt = has_bit(lanes, k)
+    @credits[0][k] = if is_dealt {
+      first - if turn == 0 { total } else { 0 }
+    } else {
+      a
+    }
+
+    @credits[1][k] = if is_dealt {
+      second - if turn == 1 { total } else { 0 }
+    } else {
+      b
+    }
+
+    @credits[2][k] = if is_dealt {
+      third - if turn == 2 { total } else { 0 }
+    } else {
+      c
+    }
+
+    choices[k] = if is_dealt { @offsets[k] + u8(turn) } else { choices[k] }
   }
 }
 
-inline fn Turns.deal(edit self, lane: Size) {
-  edit turns = @turns[@starts[lane]..@starts[lane + 1]]
+inline fn deal_wide(edit turns: [WideTurn]) -> u32 {
   var total = 0, richest = 0, most = Int.min_value()
   for index, edit turn in turns {
     turn.credit += turn.share
@@ -61,5 +184,5 @@ inline fn Turns.deal(edit self, lane: Size) {
   }
 
   turns[richest].credit -= total
-  @headings[lane] = turns[richest].to
+  turns[richest].to
 }
