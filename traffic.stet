@@ -130,7 +130,7 @@ pub fn Town.car_count(self) -> Int { @road.car_count() }
 pub fn Town.flow(self, lane: LaneId) -> Int {
   require @has_lane(lane)
 
-  @junctions.flow(Int(lane))
+  @junctions.crossings.flow(Int(lane))
 }
 
 // The number of cars in a lane.

@@ -6,18 +6,16 @@
 import masks
 import cpu/simd512
 import ../plan { Plan, out_of_town }
+import ./crossings { Crossings }
 import ./lane_ends
 import ./lane_sets { LaneSet, each_bit }
 import ./road { Road }
 import ./rows { load }
 import ./turns { Turns }
 
-// What has crossed a lane's stop line.
-type Record { flow: Int = 0, last_tick: Int = -1 }
-
 pub type Junctions {
   pub readonly turns: Turns,
-  records: List<Record>,
+  pub readonly crossings: Crossings,
   departing: LaneSet,  // The lanes whose claims stand so far. It's empty between ticks.
   // For each lane that expects a car in this tick, the lane that it comes from.
   holders: List<u32>,
@@ -26,14 +24,11 @@ pub type Junctions {
 pub fn Junctions.new(plan: Plan) -> Junctions {
   Junctions {
     turns: Turns.new(plan),
-    records: List.filled(plan.lane_count(), Record {}),
+    crossings: Crossings.new(plan.lane_count()),
     departing: LaneSet.new(plan.lane_count()),
     holders: List.filled(plan.lane_count(), u32(0)),
   }
 }
-
-// The number of cars that have crossed a lane's stop line.
-pub fn Junctions.flow(self, lane: Size) -> Int { @records[lane].flow }
 
 // Lets each car that arrives at a green light claim the lane that it's heading for. Returns the
 // number of cars that leave town instead.
@@ -55,7 +50,7 @@ pub simd fn Junctions.make_claims(edit self, edit road: Road, green: LaneSet) ->
 
       if road.expects_car(to) {
         @departing.words[block] |= replace(edit departing, 0)
-        if not @displace(to, @records[lane].last_tick) { return }
+        if not @displace(to, @crossings.last_tick(lane)) { return }
       }
 
       // With no room, nobody has claimed the lane, and this changes nothing that's read.
@@ -89,7 +84,7 @@ pub fn Junctions.claim_from_outside(
 // winner is the one whose source has gone longer without sending a car, and on a tie, the first.
 inline fn Junctions.displace(edit self, lane: Size, last_tick: Int) -> Bool {
   holder = @holders[lane]
-  if last_tick >= @records[holder].last_tick { return false }
+  if last_tick >= @crossings.last_tick(holder) { return false }
   @departing.set(holder, false)
   true
 }
@@ -97,14 +92,12 @@ inline fn Junctions.displace(edit self, lane: Size, last_tick: Int) -> Bool {
 // Sends off the cars whose claims stand, and chooses where the cars behind them will go.
 pub simd fn Junctions.send_off(edit self, edit road: Road, tick: Int) {
   simd512.enable()
+  @crossings.begin_tick(tick)
   for block, lanes in @departing.words {
     if lanes == 0 { continue }
     road.send_off(block, lanes)
     @turns.deal(block, lanes)
-  }
-
-  for lane in @departing.list() {
-    @records[lane] = Record { flow: @records[lane].flow + 1, last_tick: tick }
+    @crossings.add(block, lanes, tick)
   }
 
   @departing.clear()

@@ -1,0 +1,54 @@
+// Counts the cars that cross each stop line, and remembers when the last one did.
+//
+// A tick's work is on 16-bit numbers, which count from the start of an era. Those can't overflow,
+// as a lane sends one car in a tick at most, and they're carried into wide ones when the era ends.
+import ./lane_sets { block_count }
+import ./rows { has_bit }
+
+const era_ticks = Int(u16.max_value())
+
+type Record { flow: Int = 0, last_tick: Int = -1 }
+
+pub type Crossings {
+  flows: List<u16>,
+  last_ticks: List<u16>,       // The era's first tick is 1, and 0 is for no car in this era.
+  earlier: List<Record> = [],  // It's empty in the first era.
+  era_start: Int = 0,
+}
+
+pub fn Crossings.new(lane_count: Size) -> Crossings {
+  zeros = List.filled(64 * block_count(lane_count), u16(0))
+  Crossings { flows: zeros, last_ticks: zeros }
+}
+
+// The number of cars that have crossed a lane's stop line.
+pub inline fn Crossings.flow(self, lane: Size) -> Int {
+  if @earlier.is_empty() { @flows[lane] } else { @earlier[lane].flow + @flows[lane] }
+}
+
+// When a car last crossed a lane's stop line, or -1 if none has.
+pub inline fn Crossings.last_tick(self, lane: Size) -> Int {
+  if @last_ticks[lane] > 0 { return @era_start + @last_ticks[lane] - 1 }
+  if @earlier.is_empty() { -1 } else { @earlier[lane].last_tick }
+}
+
+// This has to be called for every tick, before its cars are added.
+pub fn Crossings.begin_tick(edit self, now: Int) {
+  if now - @era_start < era_ticks { return }
+  @earlier =
+    List.filled_by(@flows.size, lane => Record { flow: @flow(lane), last_tick: @last_tick(lane) })
+  @flows.fill(0)
+  @last_ticks.fill(0)
+  @era_start = now
+}
+
+// Counts a car for each of these lanes of a block.
+pub inline fn Crossings.add(edit self, block: Size, lanes: u64, now: Int) {
+  tick = u16(now - @era_start + 1)
+  edit flows = @flows.chunk(block, 64)
+  edit last_ticks = @last_ticks.chunk(block, 64)
+  for k in 0..64 {
+    flows[k] += if has_bit(lanes, k) { 1 } else { 0 }
+    last_ticks[k] = if has_bit(lanes, k) { tick } else { last_ticks[k] }
+  }
+}
