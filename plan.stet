@@ -52,6 +52,9 @@ pub fn Plan.add_exit(edit self, from: LaneId, share: u32 = 1) fails Problem {
 
 internal fn Plan.lane_count(self) -> Size { @lanes.size }
 
+// The number of the junction that a lane ends at.
+internal fn Plan.end_of(self, lane: Size) -> Size { Int(@lanes[lane].to) }
+
 // Calls visit with each turn's lane, the lane that it leads to and its share. A lane's turns come
 // in the order they were added.
 internal inline fn Plan.each_turn(self, visit: fn(Size, u32, u32)) {

@@ -1,104 +1,206 @@
 // Runs each junction's signal through its phases, and keeps its lanes' lights in step with it.
+//
+// If each of a signal's lights can be left to a timer, it is, and the phases aren't kept.
 import ../plan { Plan }
 import ../problem { JunctionId, LaneId, Problem }
 import ./lane_sets { LaneSet }
+import ./timers { Timer, Timers }
 
 // For this many ticks these lanes have a green light, and the junction's other lanes a red one.
 pub data Phase { ticks: u32, green: List<LaneId> }
 
-// A junction with no signal has no phases.
-type Signal { approaches: List<LaneId> = [], phases: List<Phase> = [], current: Size = 0 }
-
-const no_change = Int.max_value()
+// A signal that timers can't run.
+type Signal { junction: JunctionId, phases: List<Phase>, current: Size }
 
 // The times are kept apart from the signals, since each tick reads all of the former and few of
 // the latter.
-pub type Signals {
-  pub readonly green: LaneSet,
-  signals: List<Signal>,
-  change_ticks: List<Int>,
+type PhasedSignals {
+  signals: List<Signal> = [],
+  change_ticks: List<Int> = [],
+  indexes: Map<JunctionId, Size> = Map(),
   due: List<Size> = [],  // Scratch space for advance.
 }
 
+pub type Signals {
+  pub readonly green: LaneSet,
+  approaches: List<u32>,       // The lanes that end at each junction, in order.
+  approach_starts: List<u32>,  // Where each junction's start, and then where the last one's end.
+  timers: Timers,
+  phased: PhasedSignals = PhasedSignals {},
+}
+
 pub fn Signals.new(plan: Plan) -> Signals {
-  var signals = List.filled(plan.junction_count, Signal {})
-  for index, lane in plan.lanes { signals[Int(lane.to)].approaches.push(LaneId(index)) }
-  var green = LaneSet.new(plan.lanes.size)
-  for lane in 0..plan.lanes.size { green.add(lane) }
-  Signals { green, signals, change_ticks: List.filled(plan.junction_count, no_change) }
+  // Each junction's number is first where its approaches end, and moves back as they're filled in.
+  var starts = List.filled(plan.junction_count + 1, u32(0))
+  for lane in 0..plan.lane_count() { starts[plan.end_of(lane)] += 1 }
+  for junction in 0..plan.junction_count { starts[junction + 1] += starts[junction] }
+
+  var approaches = List.filled(plan.lane_count(), u32(0)), green = LaneSet.new(plan.lane_count())
+  for lane in reverse 0..plan.lane_count() {
+    edit start = starts[plan.end_of(lane)]
+    start -= 1
+    approaches[start] = u32(lane)
+    green.add(lane)
+  }
+
+  Signals { green, approaches, approach_starts: starts, timers: Timers.new(plan.lane_count()) }
 }
 
 // Gives a junction a cycle whose first phase starts at the tick `offset`, and shows the phase that
 // the tick `now` falls in.
 pub fn Signals.set(edit self, junction: JunctionId, phases: [Phase], offset: Int, now: Int)
     fails Problem {
-  edit signal = @signal(junction)
+  (start, end) = @approach_range(junction)
+  approaches = @approaches[start..end]
   if phases.is_empty() or phases.any(phase => phase.ticks == 0) { fail Problem.no_ticks }
+
+  var lights = List.filled(approaches.size, Light {}), cycle = 0
   for phase in phases {
     for lane in phase.green {
-      if not signal.is_approach(lane) { fail Problem.not_an_approach(lane, junction) }
+      index = place_of(lane, approaches) else fail Problem.not_an_approach(lane, junction)
+      lights[index].add_green(cycle, cycle + phase.ticks)
     }
+
+    cycle += phase.ticks
   }
 
-  cycle = phases.sum(phase => Int(phase.ticks))
-  var elapsed = (now - offset.floor_mod(cycle)).floor_mod(cycle), current = 0
-  while elapsed >= phases[current].ticks {
-    elapsed -= phases[current].ticks
-    current += 1
+  elapsed = (now - offset.floor_mod(cycle)).floor_mod(cycle)
+  is_timed = lights.all(light => light.fits_timer(cycle))
+  @phased.remove(junction)
+  for index, lane in approaches {
+    (is_green, timer) = if is_timed { lights[index].at(elapsed, cycle) } else { (false, Timer {}) }
+    @green.set(lane, is_green)
+    @timers.set(lane, timer)
   }
 
-  signal.phases = phases
-  signal.current = current
-  set_lights(edit @green, signal.approaches, false)
-  set_lights(edit @green, phases[current].green, true)
-  @change_ticks[Int(junction)] = now - elapsed + phases[current].ticks
+  if not is_timed {
+    @phased.add(edit @green, junction, phases, now - elapsed, now)
+  }
 }
 
 pub fn Signals.remove(edit self, junction: JunctionId) fails Problem {
-  edit signal = @signal(junction)
-  signal.phases.clear()
-  set_lights(edit @green, signal.approaches, true)
-  @change_ticks[Int(junction)] = no_change
+  (start, end) = @approach_range(junction)
+  @phased.remove(junction)
+  for lane in @approaches[start..end] {
+    @green.add(lane)
+    @timers.set(lane, Timer {})
+  }
 }
 
 // Starts the phases that are due. This has to be called for every tick.
 pub fn Signals.advance(edit self, now: Int) {
+  @timers.advance(edit @green)
+  @phased.advance(edit @green, now)
+}
+
+fn Signals.approach_range(self, junction: JunctionId) -> (Size, Size) fails Problem {
+  if not 0 <= Int(junction) < @approach_starts.size - 1 { fail Problem.unknown_junction(junction) }
+  (@approach_starts[Int(junction)], @approach_starts[Int(junction) + 1])
+}
+
+// The approaches are in order, so this is a binary search.
+fn place_of(lane: LaneId, approaches: [u32]) -> Size? {
+  index = approaches.partition_point(approach => approach < Int(lane))
+  if index < approaches.size and approaches[index] == Int(lane) { index } else { none }
+}
+
+// When a lane is green, in ticks from the start of its signal's cycle.
+type Light {
+  green_ticks: Int = 0,
+  stretches: Int = 0,
+  is_green_at_start: Bool = false,
+  last_start: Int = 0,  // These two are of the last stretch.
+  last_end: Int = -1,
+}
+
+// The phases have to be added in order, and one may be added twice.
+fn Light.add_green(edit self, start: Int, end: Int) {
+  if end == @last_end { return }
+  if start != @last_end { (@stretches, @last_start) = (@stretches + 1, start) }
+  if start == 0 { @is_green_at_start = true }
+  @green_ticks += end - start
+  @last_end = end
+}
+
+fn Light.never_switches(self, cycle: Int) -> Bool { @green_ticks == 0 or @green_ticks == cycle }
+
+fn Light.fits_timer(self, cycle: Int) -> Bool {
+  runs_into_next_cycle = @is_green_at_start and @last_end == cycle
+  @never_switches(cycle)
+    or @stretches - Int(runs_into_next_cycle) == 1
+      and max(@green_ticks, cycle - @green_ticks) <= timers.max_ticks
+}
+
+// Whether a light that fits a timer is green this far into the cycle, and its timer then.
+fn Light.at(self, elapsed: Int, cycle: Int) -> (Bool, Timer) {
+  if @never_switches(cycle) { return (@green_ticks > 0, Timer {}) }
+  since_green = (elapsed - @last_start).floor_mod(cycle)
+  is_green = since_green < @green_ticks
+  remaining = if is_green { @green_ticks - since_green } else { cycle - since_green }
+  (
+    is_green,
+    Timer {
+      remaining: u8(remaining),
+      green_ticks: u8(@green_ticks),
+      red_ticks: u8(cycle - @green_ticks),
+    },
+  )
+}
+
+// The junction's lights must all be red, and its cycle must have last begun at `cycle_start`.
+fn PhasedSignals.add(
+  edit self,
+  edit green: LaneSet,
+  junction: JunctionId,
+  phases: [Phase],
+  cycle_start: Int,
+  now: Int,
+) {
+  var current = 0, change_tick = cycle_start + phases[0].ticks
+  while change_tick <= now {
+    current += 1
+    change_tick += phases[current].ticks
+  }
+
+  set_lights(edit green, phases[current].green, true)
+  @indexes[junction] = @signals.size
+  @signals.push(Signal { junction, phases, current })
+  @change_ticks.push(change_tick)
+}
+
+fn PhasedSignals.remove(edit self, junction: JunctionId) {
+  index = @indexes.swap_remove(junction) else return
+  @signals.swap_remove(index)
+  @change_ticks.swap_remove(index)
+  if @signals.get(index) is some(moved) { @indexes[moved.junction] = index }
+}
+
+fn PhasedSignals.advance(edit self, edit green: LaneSet, now: Int) {
   @due.clear()
-  for junction, change_tick in @change_ticks {
-    if change_tick == now { @due.push(junction) }
+  for index, change_tick in @change_ticks {
+    if change_tick == now { @due.push(index) }
   }
 
   // A signal's lanes are two pointers away from it. Short loops let those cache misses overlap.
-  for junction in @due {
-    @signals[junction].phases.prefetch(@signals[junction].current)
-  }
+  for index in @due { @signals[index].phases.prefetch(@signals[index].current) }
 
-  for junction in @due {
-    signal = @signals[junction]
+  for index in @due {
+    signal = @signals[index]
     signal.phases[signal.current].green.prefetch(0)
     signal.phases[signal.next_phase()].green.prefetch(0)
   }
 
-  for junction in @due {
-    edit signal = @signals[junction]
-    set_lights(edit @green, signal.phases[signal.current].green, false)
+  for index in @due {
+    edit signal = @signals[index]
+    set_lights(edit green, signal.phases[signal.current].green, false)
     signal.current = signal.next_phase()
-    set_lights(edit @green, signal.phases[signal.current].green, true)
-    @change_ticks[junction] += signal.phases[signal.current].ticks
+    set_lights(edit green, signal.phases[signal.current].green, true)
+    @change_ticks[index] += signal.phases[signal.current].ticks
   }
 }
 
 fn Signal.next_phase(self) -> Size {
   if @current + 1 == @phases.size { 0 } else { @current + 1 }
-}
-
-fn Signals.signal(self, junction: JunctionId) -> edit Signal fails Problem {
-  @signals.get(Int(junction)) else fail Problem.unknown_junction(junction)
-}
-
-// The approaches are in order, so this is a binary search.
-fn Signal.is_approach(self, lane: LaneId) -> Bool {
-  @approaches.get(@approaches.partition_point(approach => approach < lane)) == lane
 }
 
 inline fn set_lights(edit green: LaneSet, lanes: [LaneId], is_green: Bool) {

@@ -91,7 +91,7 @@ pub fn Twins.change_signal(edit self, edit rng: Rng) {
   }
 
   var phases = List<Phase>(), cycle = List<List<Int>>()
-  for _ in 0..1 + rng.below(3) {
+  for _ in 0..1 + rng.below(5) {
     var green = List<Int>()
     for index, lane in @model.lanes {
       if lane.junction == junction and rng.chance(0.6) { green.push(index) }

@@ -54,6 +54,29 @@ test "a lane that's in two phases in a row stays green" {
   expect lights(edit town, 4) == "aabaab"
 }
 
+test "a light keeps time whether its stretches are short or long" {
+  (green, red) = (each(1, 254, 255, 256), each(1, 255, 256))
+  var town = street_of([".", "."])
+  town.set_signal(
+    hub,
+    [Phase { ticks: u32(green), green: [a, a] }, Phase { ticks: u32(red), green: [] }],
+    offset: -1,
+  )
+  cycle = "a".repeat(green) + ".".repeat(red)
+  expect lights(edit town, 520) == cycle.repeat(261)[1..521]
+}
+
+test "a lane may be green twice in a cycle, or across its end" {
+  var town = street_of([".", "."])
+  (cycle, expected) = each(("aba", "aabbaaaabbaaaa"), ("ababb", "aabbaabbbbaabb"))
+  town.set_signal(hub, cycle.bytes.map(name => Phase {
+    ticks: 2,
+    green: [if name == 'a' { a } else { b }],
+  }))
+
+  expect lights(edit town, 14) == expected
+}
+
 test "a signal that's refused leaves the old one running" {
   var plan = Plan.new()
   _ = plan.add_junction()

@@ -1,0 +1,44 @@
+// Switches lights that are green for one short stretch of their cycle, and red for another.
+//
+// Most lights are like that, and a block of them can count down at once.
+import masks
+import cpu/simd512
+import ./lane_sets { LaneSet, block_count }
+import ./rows { Row, has_bit, row_by }
+
+pub const max_ticks = 255
+
+// `remaining` is the ticks until the next switch, or 0 if the light never switches.
+pub data Timer { remaining: u8 = 0, green_ticks: u8 = 0, red_ticks: u8 = 0 }
+
+type Block { remaining: Row = [0; 64], green_ticks: Row = [0; 64], red_ticks: Row = [0; 64] }
+
+pub type Timers { blocks: List<Block> }
+
+pub fn Timers.new(lane_count: Size) -> Timers {
+  Timers { blocks: List.filled(block_count(lane_count), Block {}) }
+}
+
+pub fn Timers.set(edit self, lane: Size, timer: Timer) {
+  edit block = @blocks[lane / 64]
+  block.remaining[lane % 64] = timer.remaining
+  block.green_ticks[lane % 64] = timer.green_ticks
+  block.red_ticks[lane % 64] = timer.red_ticks
+}
+
+// This has to be called for every tick.
+pub simd fn Timers.advance(edit self, edit green: LaneSet) {
+  simd512.enable()
+  for index, edit block in @blocks {
+    switching = masks.bitmask_x64(k => block.remaining[k] == 1)
+    green_lanes = green.words[index] ^ switching
+    green.words[index] = green_lanes
+    stretches =
+      row_by(k => if has_bit(green_lanes, k) { block.green_ticks[k] } else { block.red_ticks[k] })
+    block.remaining = row_by(k => if has_bit(switching, k) {
+      stretches[k]
+    } else {
+      block.remaining[k].saturating_sub(1)
+    })
+  }
+}
