@@ -145,7 +145,7 @@ pub fn Town.cars_in(self, lane: LaneId) -> Int {
 pub fn Town.queue(self, lane: LaneId) -> Int {
   require @has_lane(lane)
 
-  @road.stopped_cars_in(Int(lane))
+  @road.queue(Int(lane))
 }
 
 // The number of cars that are waiting outside a lane's entrance, and haven't been admitted yet.

@@ -11,6 +11,7 @@
 // Cars drive toward lower positions, and brake for a wall as they do for a car, so driving needn't
 // know where lanes begin and end. Spare bits go in front where that leaves three cells in the last
 // byte, so that all that happens at a junction is in a lane's first byte or its last.
+import hint
 import masks
 
 part road_cars
@@ -27,6 +28,9 @@ pub const max_positions = (1 << 32) - 256
 
 // A lane's move has this bit if its front car leaves, and below it the Landing of a car that comes.
 const departs: u8 = 32
+
+// A long lane's queue may not fit in a byte, so it's counted when it's asked for.
+const long: u8 = 255
 
 type LaneOffset = u8 where it <= 56
 
@@ -49,6 +53,8 @@ pub type Road {
   // These have a byte for each lane, and spare ones, so that a row can start at any lane.
   pub readonly fronts: List<Front>,
   pub readonly rooms: List<Room>,
+  lengths: List<u8>,  // These two are `long` for a lane of that many cells or more.
+  queues: List<u8>,
   backs: List<u8>,  // 4 * the position of cell 0 in its word.
   moves: List<u8>,  // What the next drive does at each lane's ends.
 }
@@ -69,6 +75,8 @@ pub fn Road.new(lengths: [Int]) -> Road {
     row_lanes: List.filled(row_count, RowLanes {}),
     has_long_lane: List.filled(row_count, false),
     starts,
+    lengths: List.filled(padded_lanes, u8(0)),
+    queues: List.filled(padded_lanes, u8(0)),
     backs: List.filled(padded_lanes, u8(0)),
     fronts: List.filled(padded_lanes, u8(0)),
     rooms: List.filled(padded_lanes, u8(0)),
@@ -91,6 +99,8 @@ fn Road.lay_out(edit self, lane: Size, length: Int) {
   @walls[first] |= ~(u8(0xff) <<% front_walls)
   @walls[last] |= ~(u8(0xff) >> (8 * (last + 1 - first) - front_walls - length))
   @row_lanes[last / 64].last_bytes |= u64(1) << (last % 64)
+  @lengths[lane] = u8(min(length, long))
+  if length >= long { @queues[lane] = long }
   @backs[lane] = u8(4 * (@position(lane, 0) % 64))
   if length > max_packed_cells { @has_long_lane[first / 64..last / 64 + 1].fill(true) }
   @survey_ends(lane)
@@ -98,7 +108,9 @@ fn Road.lay_out(edit self, lane: Size, length: Int) {
 
 pub fn Road.lane_count(self) -> Int { @starts.size - 1 }
 
-pub fn Road.length(self, lane: Size) -> Int { @position(lane, 0) + 1 - @front(lane) }
+pub inline fn Road.length(self, lane: Size) -> Int {
+  if @lengths[lane] < long { @lengths[lane] } else { @position(lane, 0) + 1 - @front(lane) }
+}
 
 inline fn Road.first_byte(self, lane: Size) -> Size { @starts[lane] }
 
@@ -135,11 +147,19 @@ pub fn Road.take_car(edit self, lane: Size, cell: Size) {
 
 inline fn Road.set_cell(edit self, lane: Size, cell: Size, has_car: Bool, speed: Speed) {
   position = @position(lane, cell)
+  if @lengths[lane] < long {
+    at = position / 8
+    was_stopped = (stopped(@occupied[at], @low[at], @high[at]) >> (position % 8)) & 1
+    @queues[lane] = @queues[lane] + u8(has_car and speed == 0) - was_stopped
+  }
+
   set_bit(edit @occupied, position, has_car)
   set_bit(edit @low, position, speed % 2 == 1)
   set_bit(edit @high, position, speed >= 2)
   @survey_ends(lane)
 }
+
+inline fn stopped(occupied: u8, low: u8, high: u8) -> u8 { occupied & ~(low | high) }
 
 inline fn set_bit(edit plane: [u8], position: Size, is_set: Bool) {
   edit byte = plane[position / 8]
@@ -164,7 +184,12 @@ pub fn Road.cars_in(self, lane: Size) -> Int {
   count
 }
 
-pub fn Road.stopped_cars_in(self, lane: Size) -> Int {
+pub inline fn Road.queue(self, lane: Size) -> Int {
+  if @queues[lane] < long { @queues[lane] } else { @count_queue(lane) }
+}
+
+fn Road.count_queue(self, lane: Size) -> Int {
+  hint.no_inline()
   var count = 0
   @each_word(lane, (_, cars) => {
     count += (cars.occupied & ~(cars.low | cars.high)).count_ones()
@@ -236,18 +261,38 @@ pub inline fn Road.drive(edit self, note_filling: fn(Size, u64)) {
     edit @high,
     edit @fronts,
     edit @rooms,
+    edit @queues,
   )
+  var total_before: u8 = 0
   for block in 0..block_count(@lane_count()) {
-    (moves, rooms) = (load(@moves, 64 * block), load(@rooms, 64 * block))
-    note_filling(block, masks.bitmask_x64(k => (moves[k] & ~departs != 0) & (rooms[k] == 0)))
-    store(edit @moves, 64 * block, [0; 64])
+    at = 64 * block
+    (totals, lengths, moves) = (load(@queues, at), load(@lengths, at), load(@moves, at))
+    queues = row_by(k => {
+      if lengths[k] == long {
+        long
+      } else {
+        totals[k] -% if k == 0 { total_before } else { totals[k - 1] }
+      }
+    })
+
+    // A car that has moved leaves its cell empty, so in a lane that has just filled, all have
+    // stopped but the new one.
+    note_filling(block, masks.bitmask_x64(k => {
+      (moves[k] & ~departs != 0)
+        & ((lengths[k] == long) | (lengths[k].saturating_sub(queues[k]) == 1))
+    }))
+
+    store(edit @queues, at, queues)
+    store(edit @moves, at, [0; 64])
+    total_before = totals[63]
   }
 }
 
 data RowOfCars { occupied: WordRow, low: WordRow, high: WordRow }
 
 // This works in place, as a row's new cars depend only on its own and those of the row behind it,
-// whose speeds are chosen one pass early.
+// whose speeds are chosen one pass early. Each lane's `stopped_totals` is set to the stopped cars
+// in it and all earlier lanes, modulo 256.
 simd fn drive_rows(
   walls: [u8],
   row_lanes: [RowLanes],
@@ -257,12 +302,13 @@ simd fn drive_rows(
   edit high: [u8],
   edit fronts: [Front],
   edit rooms: [Room],
+  edit stopped_totals: [u8],
 ) {
   require walls.size == 64 * (row_lanes.size + 1)
   require occupied.size == walls.size, low.size == walls.size, high.size == walls.size
 
   simd512.enable()
-  var lane: Size = 0, starts_lane: u64 = 1, faults = [u8(0); 64]
+  var lane: Size = 0, starts_lane: u64 = 1, faults = [u8(0); 64], totals = [u8(0); 64]
   var (here, obstacles) = choose_row_speeds(walls, occupied, low, high, 0, [0; 8])
   for index, lanes in row_lanes {
     at = 64 * index
@@ -299,6 +345,11 @@ simd fn drive_rows(
       edit fronts,
       lane + 1 - Int(starts_lane),
     )
+    totals = rows.running_totals(
+      totals[63],
+      row_by(k => u8(stopped(new_occupied[k], new_low[k], new_high[k]).count_ones())),
+    )
+    _ = filters.append_selected_u8(totals, last_bytes, edit stopped_totals, lane)
     lane = filters.append_selected_u8(row_rooms, last_bytes, edit rooms, lane)
     starts_lane = last_bytes >> 63
   }
@@ -363,10 +414,9 @@ inline fn exchange(plane: Row, leaving: Row, landings: Row, landed: [u8; 32]) ->
 
 // For each byte of the row, how many lanes come between the row's first lane and its own.
 inline fn RowLanes.offsets(self) -> Row {
-  row_by(k => {
-    in_word = u8.wrap(@last_bytes >> (8 * (k / 8))) & ((u8(1) << (k % 8)) - 1)
-    @ended_before[k / 8] + u8(in_word.count_ones())
-  })
+  earlier_in_word = row_by(k => u8.wrap(@last_bytes >> (8 * (k / 8))) & ((u8(1) << (k % 8)) - 1))
+  counts = row_by(k => u8(earlier_in_word[k].count_ones()))
+  row_by(k => @ended_before[k / 8] + counts[k])
 }
 
 // Gives each byte of the row its lane's item, from items that start with the row's first lane.

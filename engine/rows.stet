@@ -35,3 +35,16 @@ pub inline fn store(edit bytes: [u8], at: Size, row: Row) {
 }
 
 pub inline fn has_bit(mask: u64, k: Lane64) -> Bool { (mask >> k) & 1 == 1 }
+
+// Gives each byte the sum of `start` and the bytes up to and including it, modulo 256.
+pub inline fn running_totals(start: u8, row: Row) -> Row {
+  in_2 = add_earlier_half(row, 1)
+  in_16 = add_earlier_half(add_earlier_half(add_earlier_half(in_2, 2), 4), 8)
+  in_64 = add_earlier_half(add_earlier_half(in_16, 16), 32)
+  row_by(k => in_64[k] +% start)
+}
+
+// Turns running totals within groups of this size into ones within groups of twice the size.
+inline fn add_earlier_half(totals: Row, size: Size) -> Row {
+  row_by(k => totals[k] +% if k & size != 0 { totals[(k & ~(size - 1)) - 1] } else { 0 })
+}

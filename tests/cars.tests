@@ -1,5 +1,5 @@
-import traffic { LaneId, Plan, Town }
-import ./helpers { a, b, c, drawing, film, street_of, town_of }
+import traffic { LaneId, Phase, Plan, Town }
+import ./helpers { a, b, c, drawing, film, hub, street_of, town_of }
 
 test "a step moves the cars of every lane" {
   var town = street_of(["0......", "3..0..."])
@@ -49,6 +49,17 @@ test "a lane's counts leave out its neighbors, wherever it falls among the words
   cells = each(1, 62, 63, 64, 65, 200)
   town = street_of(["0".repeat(each(1, 61, 62, 63, 64)), "0".repeat(cells) + "1", "00"])
   expect (town.cars_in(b), town.queue(b)) == (cells + 1, cells)
+}
+
+test "a queue is counted in a lane of any length, before and after a step" {
+  cells = each(250..=260) + each(0, 256)
+  var town = street_of(["0".repeat(7), "0".repeat(cells), "0".repeat(300)])
+  town.set_signal(hub, [Phase { ticks: 1, green: [] }])
+  expect [a, b, c].map(lane => town.queue(lane)) == [7, cells, 300]
+  town.remove_car(b, 1)
+  expect town.queue(b) == cells - 1
+  town.step()
+  expect [a, b, c].map(lane => town.queue(lane)) == [7, cells - 2, 300]
 }
 
 test "every car is visited, a lane at a time and front first" {

@@ -36,6 +36,13 @@ test "a lane that fills behind a ring doesn't report it again" {
   expect town.gridlocks() == [[a, b]]
 }
 
+test "a ring forms when its last empty cell is driven into, in a lane of any length" {
+  var town = network_of(["1", "." + "0".repeat(each(0, 1, 253, 254, 255, 256, 600))], [b, b])
+  expect town.gridlocks().is_empty()
+  town.step()
+  expect town.gridlocks() == [[b]]
+}
+
 test "a ring with one empty cell keeps turning" {
   var town = network_of(["000", "0."], [b, a])
   for _ in 0..20 {
