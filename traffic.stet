@@ -152,7 +152,7 @@ pub fn Town.queue(self, lane: LaneId) -> Int {
 pub fn Town.waiting(self, lane: LaneId) -> Int {
   require @has_lane(lane)
 
-  @entrances.waiting(Int(lane))
+  @entrances.waiting(Int(lane), @tick)
 }
 
 // Finds every ring of full lanes in which each front car is waiting for room in the next lane. No
