@@ -33,7 +33,7 @@ pub type Town {
   signals: Signals,
   entrances: Entrances,
   rings: Rings,
-}
+} where road.lane_count == junctions.crossings.lane_count
 
 // Makes a town with no cars, signals or entrances.
 pub fn Town.new(plan: Plan) -> Town fails Problem {
@@ -42,7 +42,7 @@ pub fn Town.new(plan: Plan) -> Town fails Problem {
   }
 
   Town {
-    road: Road.new(plan.lanes.map(lane => lane.cells)),
+    road: Road.new(plan.lanes.map(lane => u32(lane.cells))),
     junctions: Junctions.new(plan),
     signals: Signals.new(plan),
     entrances: Entrances.new(),
@@ -51,11 +51,11 @@ pub fn Town.new(plan: Plan) -> Town fails Problem {
 }
 
 // Moves every car once.
-pub simd fn Town.step(edit self) {
-  @left += @junctions.make_claims(edit @road, @signals.green)
-  @admitted += @entrances.make_claims(edit @junctions, edit @road, @tick)
-  @junctions.send_off(edit @road, @tick)
-  @road.drive((block, lanes) => @rings.note_filling_in_block(block, lanes))
+pub fn Town.step(edit self) {
+  @left += @junctions.make_claims(@road, @signals.green)
+  @admitted += @entrances.make_claims(edit @junctions, @road, @tick)
+  @junctions.send_off(@tick)
+  @road.drive(@junctions.departing, @junctions.landings, edit @rings.changed)
   @rings.update(@road, @junctions.turns)
   @tick += 1
   @signals.advance(@tick)
@@ -87,7 +87,7 @@ pub fn Town.place_car(edit self, lane: LaneId, cell: Int, speed: Speed = 0) fail
   @check_cell(lane, cell)
   if @road.has_car(Int(lane), cell) { fail Problem.cell_is_taken(lane, cell) }
   @road.put_car(Int(lane), cell, speed)
-  @rings.note_filling(Int(lane))
+  @rings.changed.add(Int(lane))
   @admitted += 1
 }
 
@@ -105,7 +105,7 @@ fn Town.check_cell(self, lane: LaneId, cell: Int) {
   if not 0 <= cell < @length(lane) { fail Problem.unknown_cell(lane, cell) }
 }
 
-pub fn Town.lane_count(self) -> Int { @road.lane_count() }
+pub fn Town.lane_count(self) -> Int { @road.lane_count }
 
 pub fn Town.has_lane(self, lane: LaneId) -> Bool { 0 <= Int(lane) < @lane_count() }
 

@@ -10,15 +10,16 @@ const era_ticks = Int(u16.max_value())
 type Record { flow: Int = 0, last_tick: Int = -1 }
 
 pub type Crossings {
+  pub readonly lane_count: Size,
   flows: List<u16>,
   last_ticks: List<u16>,       // The era's first tick is 1, and 0 is for no car in this era.
   earlier: List<Record> = [],  // It's empty in the first era.
   era_start: Int = 0,
-}
+} where lane_count <= flows.size
 
 pub fn Crossings.new(lane_count: Size) -> Crossings {
   zeros = List.filled(64 * block_count(lane_count), u16(0))
-  Crossings { flows: zeros, last_ticks: zeros }
+  Crossings { lane_count, flows: zeros, last_ticks: zeros }
 }
 
 // The number of cars that have crossed a lane's stop line.

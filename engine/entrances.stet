@@ -49,17 +49,12 @@ pub fn Entrances.waiting(self, lane: Size, now: Int) -> Int {
 
 // Claims each entrance's lane for the first car there. Returns the number of claims that were
 // granted.
-pub fn Entrances.make_claims(
-  edit self,
-  edit junctions: Junctions,
-  edit road: Road,
-  now: Int,
-) -> Int {
+pub fn Entrances.make_claims(edit self, edit junctions: Junctions, road: Road, now: Int) -> Int {
   var granted = 0
   for index, lane in @lanes {
     if not ((@due_ticks[index] <= now) & (road.rooms[lane] != 0)) { continue }
     edit entrance = @entrances[index]
-    if not junctions.claim_from_outside(edit road, lane, entrance.last_tick) { continue }
+    if not junctions.claim_from_outside(road, lane, entrance.last_tick) { continue }
     entrance = entrance.at(now + 1)
     entrance.waiting -= 1
     entrance.last_tick = now

@@ -7,8 +7,8 @@ import masks
 import cpu/simd512
 import ../plan { Plan, out_of_town }
 import ./crossings { Crossings }
-import ./lane_ends
-import ./lane_sets { LaneSet, each_bit }
+import ./lane_ends { Landing }
+import ./lane_sets { LaneSet, block_count, district_blocks, each_bit }
 import ./road { Road }
 import ./rows { load }
 import ./turns { Turns }
@@ -16,7 +16,8 @@ import ./turns { Turns }
 pub type Junctions {
   pub readonly turns: Turns,
   pub readonly crossings: Crossings,
-  departing: LaneSet,  // The lanes whose claims stand so far. It's empty between ticks.
+  pub readonly departing: LaneSet,       // The lanes whose claims stand.
+  pub readonly landings: List<Landing>,  // For each lane, that of the claim that holds it.
   // For each lane that expects a car in this tick, the lane that it comes from.
   holders: List<u32>,
 }
@@ -26,17 +27,20 @@ pub fn Junctions.new(plan: Plan) -> Junctions {
     turns: Turns.new(plan),
     crossings: Crossings.new(plan.lane_count()),
     departing: LaneSet.new(plan.lane_count()),
+    landings: List.filled(64 * block_count(plan.lane_count()), u8(0)),
     holders: List.filled(plan.lane_count(), u32(0)),
   }
 }
 
 // Lets each car that arrives at a green light claim the lane that it's heading for. Returns the
 // number of cars that leave town instead.
-pub simd fn Junctions.make_claims(edit self, edit road: Road, green: LaneSet) -> Int {
+pub simd fn Junctions.make_claims(edit self, road: Road, green: LaneSet) -> Int {
   simd512.enable()
+  @departing.clear()
+  @landings.fill(0)
   var left = 0
   for block, green_lanes in green.words {
-    fronts = load(road.fronts, 64 * block)
+    fronts = load(road.fronts(block / district_blocks), 64 * (block % district_blocks))
     arrivals = green_lanes & masks.bitmask_x64(k => lane_ends.is_arrival(fronts[k]))
     var departing: u64 = 0
     each_bit(arrivals, i => {
@@ -48,14 +52,14 @@ pub simd fn Junctions.make_claims(edit self, edit road: Road, green: LaneSet) ->
         return
       }
 
-      if road.expects_car(to) {
+      if @landings[to] != 0 {
         @departing.words[block] |= replace(edit departing, 0)
         if not @displace(to, @crossings.last_tick(lane)) { return }
       }
 
       // With no room, nobody has claimed the lane, and this changes nothing that's read.
-      landing = lane_ends.landing(road.fronts[lane], road.rooms[to])
-      road.expect_car(to, landing)
+      landing = lane_ends.landing(fronts[i], road.rooms[to])
+      @landings[to] = landing
       @holders[to] = u32(lane)
       departing |= u64(landing != 0) << i
     })
@@ -68,15 +72,10 @@ pub simd fn Junctions.make_claims(edit self, edit road: Road, green: LaneSet) ->
 
 // Claims a lane's first cell for a car from outside, and returns whether it was granted. This must
 // come after make_claims, and only once for each lane, so that no later claim can take its place.
-pub fn Junctions.claim_from_outside(
-  edit self,
-  edit road: Road,
-  lane: Size,
-  last_tick: Int,
-) -> Bool {
+pub fn Junctions.claim_from_outside(edit self, road: Road, lane: Size, last_tick: Int) -> Bool {
   room = road.rooms[lane]
-  if room == 0 or road.expects_car(lane) and not @displace(lane, last_tick) { return false }
-  road.expect_car(lane, lane_ends.landing(lane_ends.entering, room))
+  if room == 0 or @landings[lane] != 0 and not @displace(lane, last_tick) { return false }
+  @landings[lane] = lane_ends.landing(lane_ends.entering, room)
   true
 }
 
@@ -89,16 +88,13 @@ inline fn Junctions.displace(edit self, lane: Size, last_tick: Int) -> Bool {
   true
 }
 
-// Sends off the cars whose claims stand, and chooses where the cars behind them will go.
-pub simd fn Junctions.send_off(edit self, edit road: Road, tick: Int) {
+// Counts the cars whose claims stand, and chooses where the cars behind them will go.
+pub simd fn Junctions.send_off(edit self, tick: Int) {
   simd512.enable()
   @crossings.begin_tick(tick)
   for block, lanes in @departing.words {
     if lanes == 0 { continue }
-    road.send_off(block, lanes)
     @turns.deal(block, lanes)
     @crossings.add(block, lanes, tick)
   }
-
-  @departing.clear()
 }

@@ -1,8 +1,17 @@
-// A set of lanes, with a bit for each. The lanes of one word are called a block.
+// Groups and sets of lanes.
+//
+// Lanes are grouped by their numbers. A block of 64 is what vector code takes at once, and a
+// district of 64 blocks is what one core takes at once.
 
-pub data LaneSet { words: List<u64> }
+pub const district_blocks = 64
+pub const district_lanes = 64 * district_blocks
 
 pub fn block_count(lane_count: Size) -> Size { lane_count.ceil_div(64) }
+
+pub fn district_count(lane_count: Size) -> Size { lane_count.ceil_div(district_lanes) }
+
+// A bit for each lane, and so a word for each block.
+pub data LaneSet { words: List<u64> }
 
 pub fn LaneSet.new(lane_count: Size) -> LaneSet {
   LaneSet { words: List.filled(block_count(lane_count), u64(0)) }
@@ -16,6 +25,8 @@ pub inline fn LaneSet.set(edit self, lane: Size, is_in: Bool) {
   edit word = @words[lane / 64]
   word = (word & ~(u64(1) << (lane % 64))) | (u64(is_in) << (lane % 64))
 }
+
+pub fn LaneSet.is_empty(self) -> Bool { @words.all(word => word == 0) }
 
 pub fn LaneSet.clear(edit self) { @words.fill(0) }
 

@@ -9,31 +9,19 @@ import ./turns { Turns }
 
 pub type Rings {
   known: List<List<u32>> = [],  // As of the last update. Each starts at its lowest lane, in order.
-  changed: LaneSet,             // The lanes that may have filled or been towed from since then.
-  is_current: Bool = true,
+  pub changed: LaneSet,         // Each lane that fills has to be added to this, and others may be.
   has_towed: Bool = false,
 }
 
 pub fn Rings.new(lane_count: Size) -> Rings { Rings { changed: LaneSet.new(lane_count) } }
 
-// This has to be called for each lane that fills, and may be called for others.
-pub inline fn Rings.note_filling(edit self, lane: Size) {
-  @changed.add(lane)
-  @is_current = false
-}
-
-pub inline fn Rings.note_filling_in_block(edit self, block: Size, lanes: u64) {
-  @changed.words[block] |= lanes
-  @is_current = @is_current & (lanes == 0)
-}
-
 pub fn Rings.note_towing(edit self, lane: Size) {
-  @note_filling(lane)
+  @changed.add(lane)
   @has_towed = true
 }
 
 pub fn Rings.update(edit self, road: Road, turns: Turns) {
-  if @is_current { return }
+  if @changed.is_empty() { return }
   if @has_towed {
     @known.retain(ring => not ring.any(lane => @changed.has(lane)))
   }
@@ -45,7 +33,7 @@ pub fn Rings.update(edit self, road: Road, turns: Turns) {
 
   if @known.size > size_before { @known.sort_by(ring => ring[0]) }
   @changed.clear()
-  (@is_current, @has_towed) = (true, false)
+  @has_towed = false
 }
 
 // Returns what `convert` makes of each ring as things stand, even if an update is due.
@@ -55,7 +43,7 @@ pub inline fn Rings.map<T: Owned>(
   turns: Turns,
   convert: fn([u32]) -> T,
 ) -> List<T> {
-  if @is_current { return @known.map(ring => convert(ring)) }
+  if @changed.is_empty() { return @known.map(ring => convert(ring)) }
   var updated = copy self
   updated.update(road, turns)
   updated.known.map(ring => convert(ring))
@@ -71,11 +59,11 @@ fn starting_at_lowest(take ring: List<u32>) -> List<u32> {
 fn find_rings(starts: [u32], road: Road, turns: Turns) -> List<List<u32>> {
   tested claim every ring in result { is_ring(ring, road, turns) }
 
-  var visited = LaneSet.new(road.lane_count()), rings = List<List<u32>>(), path = List<u32>()
+  var visited = LaneSet.new(road.lane_count), rings = List<List<u32>>(), path = List<u32>()
   for start in starts {
     path.clear()
     var lane = start
-    while lane < road.lane_count() and not visited.has(lane) and road.is_full(lane) {
+    while lane < road.lane_count and not visited.has(lane) and road.is_full(lane) {
       visited.add(lane)
       path.push(lane)
       lane = turns.heading(lane)
@@ -96,7 +84,7 @@ spec fn is_ring(ring: [u32], road: Road, turns: Turns) -> Bool {
 // `end`.
 spec fn leads_to(path: [u32], end: u32, road: Road, turns: Turns) -> Bool {
   every i, lane in path {
-    lane < road.lane_count()
+    lane < road.lane_count
       and road.is_full(lane)
       and turns.heading(lane) == if i + 1 == path.size { end } else { path[i + 1] }
   }

@@ -8,7 +8,7 @@ fn Road.drawing(self, lane: Size) -> Text {
 }
 
 fn road_of(drawings: [Str]) -> Road {
-  var road = Road.new(drawings.map(drawing => drawing.size))
+  var road = Road.new(drawings.map(drawing => u32(drawing.size)))
   for lane, drawing in drawings {
     for cell, symbol in drawing.bytes {
       if symbol.to_digit(4) is some(speed) { road.put_car(lane, cell, speed) }
@@ -18,21 +18,26 @@ fn road_of(drawings: [Str]) -> Road {
   road
 }
 
+fn Road.drive_within_lanes(edit self) {
+  var filled = LaneSet.new(@lane_count)
+  @drive(LaneSet.new(@lane_count), List.filled(@rooms.size, u8(0)), edit filled)
+}
+
 test "a car speeds up, and then brakes for the stop line" {
   var road = road_of(["0..........."])
   for expected in [".1..........", "...2........", "......3.....", ".........3..", "...........2"] {
-    road.drive((_, _) => {})
+    road.drive_within_lanes()
     expect road.drawing(0) == expected
   }
 
-  road.drive((_, _) => {})
+  road.drive_within_lanes()
   expect road.drawing(0) == "...........0"
 }
 
 test "a queue starts one car at a time" {
   var road = road_of(["000....."])
   for expected in ["00.1....", "0.1..2..", ".1..2..2"] {
-    road.drive((_, _) => {})
+    road.drive_within_lanes()
     expect road.drawing(0) == expected
   }
 }
@@ -40,7 +45,7 @@ test "a queue starts one car at a time" {
 test "a lane is the same wherever it falls among the words" {
   before = ".".repeat(each(1..=130) + each(0, 440))
   var road = road_of([before, "3...2.1.0", "3"])
-  road.drive((_, _) => {})
+  road.drive_within_lanes()
   expect road.drawing(1) == "...3.1.10" and road.drawing(2) == "0"
   expect road.drawing(0) == before and road.car_count() == 5
 }
@@ -48,7 +53,7 @@ test "a lane is the same wherever it falls among the words" {
 test "a car drives the length of a lane of many words" {
   var road = road_of(["3" + ".".repeat(600)])
   for tick in 1..=200 {
-    road.drive((_, _) => {})
+    road.drive_within_lanes()
     expect road.drawing(0) == ".".repeat(3 * tick) + "3" + ".".repeat(600 - 3 * tick)
   }
 }
@@ -61,8 +66,8 @@ test "a car that's taken away leaves no speed behind" {
 
 test "a road may have no lanes" {
   var road = road_of([])
-  road.drive((_, _) => {})
-  expect road.lane_count() == 0 and road.car_count() == 0
+  road.drive_within_lanes()
+  expect road.lane_count == 0 and road.car_count() == 0
 }
 
 test "a front car arrives when its next move would pass the line" {
@@ -71,7 +76,7 @@ test "a front car arrives when its next move would pass the line" {
   lanes = ["..0", "0.", "1.", "1..", "2..", "3...", "330", "3"].map(lane => behind + lane)
   road = road_of([before] + lanes)
   arrivals = List
-    .filled_by(9, lane => (lane, road.fronts[lane]))
+    .filled_by(9, lane => (lane, road.fronts(0)[lane]))
     .filter(((_, front)) => lane_ends.is_arrival(front))
   expect arrivals.map(((lane, front)) => (lane, front / 4, front / 4 + front % 4))
     == [(1, 0, 1), (3, 1, 2), (5, 2, 3), (7, 0, 1), (8, 0, 3)]
@@ -90,7 +95,7 @@ test "an empty lane has room for three cells, however its cells fall among its b
 }
 
 fn Road.full_lanes(self) -> List<Int> {
-  List.filled_by(@lane_count(), lane => lane).filter(lane => @is_full(lane))
+  List.filled_by(@lane_count, lane => lane).filter(lane => @is_full(lane))
 }
 
 test "a lane is full only if none of its cells is empty" {
@@ -108,11 +113,11 @@ test "a lane is full only if none of its cells is empty" {
 test "all the cars of a road are those of its lanes, in order" (seed: u64) {
   var rng = random.new(seed)
   longest = [3, 40, 64, 66, 700][rng.below(5)]
-  lengths = List.filled_by(rng.below(6000 / (longest + 8)), _ => rng.between(1, longest))
+  lengths = List.filled_by(rng.below(6000 / (longest + 8)), _ => u32(rng.between(1, longest)))
   var road = Road.new(lengths), expected = List<(Int, Int, Int)>()
   density = 1.2 * rng.float()
   for lane, length in lengths {
-    for cell in reverse 0..length {
+    for cell in reverse 0..Int(length) {
       if not rng.chance(density) { continue }
       speed = rng.below(4)
       road.put_car(lane, cell, speed)

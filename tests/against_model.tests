@@ -1,24 +1,38 @@
 import random
-import traffic { LaneId }
 import ./random_towns { Twins }
 
 test "a town agrees with the plain version in all that it reports" (seed: u64) {
+  compare(seed, max_spares: 0, rounds: 70)
+}
+
+test "it agrees when its lanes are in different blocks" (seed: u64) {
+  compare(seed, max_spares: 80, rounds: 40)
+}
+
+test "it agrees when its lanes are in different districts" {
+  compare(u64(each(0..8)), max_spares: 4000, rounds: 25)
+}
+
+fn compare(seed: u64, max_spares: Size, rounds: Size) {
   var rng = random.new(seed)
-  var twins = Twins.new(edit rng)
-  for _ in 0..70 {
+  var twins = Twins.new(edit rng, max_spares)
+  for _ in 0..rounds {
     if rng.chance(0.15) { twins.disturb(edit rng) }
     if rng.chance(0.9) { twins.step() }
 
-    Twins { town, model } = twins
+    Twins { town, model, ids } = twins
     expect (town.tick, town.admitted, town.left) == (model.tick, model.admitted, model.left)
-    expect town.gridlocks().map(ring => ring.map(lane => Int(lane))) == model.gridlocks()
+    expect town.gridlocks() == model.gridlocks().map(ring => ring.map(lane => ids[lane]))
 
     var all_speeds = model.lanes.map(lane => List<Int?>.filled(lane.speeds.size, none))
-    town.each_car((lane, cell, speed) => { all_speeds[Int(lane)][cell] = speed })
+    town.each_car((lane, cell, speed) => {
+      all_speeds[ids.find(lane) else panic("a spare lane has a car")][cell] = speed
+    })
+
     expect all_speeds == model.lanes.map(lane => lane.speeds)
 
     for index, lane in model.lanes {
-      id = LaneId(index)
+      id = ids[index]
       var speeds = List<Int?>.filled(town.length(id), none)
       town.each_car_in(id, (cell, speed) => { speeds[cell] = speed })
       expect speeds == lane.speeds

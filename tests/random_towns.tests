@@ -3,22 +3,29 @@ import random { Rng }
 import traffic { JunctionId, LaneId, Phase, Plan, Town }
 import ./model { Model }
 
-pub data Twins { town: Town, model: Model }
+// The model's lane i is the town's lane ids[i].
+pub data Twins { town: Town, model: Model, ids: List<LaneId> }
 
 // Most lanes are short, so that they fill up, and some are about as long as one or two words.
 const lengths: List<Int> = [1, 1, 2, 2, 3, 3, 4, 5, 7, 12, 30, 62, 63, 64, 130]
 
-pub fn Twins.new(edit rng: Rng) -> Twins {
+// Up to `max_spares` unused lanes come before each lane of the model.
+pub fn Twins.new(edit rng: Rng, max_spares: Size = 0) -> Twins {
   junction_count = 1 + rng.below(4)
   var plan = Plan.new()
   for _ in 0..junction_count { _ = plan.add_junction() }
 
+  elsewhere = plan.add_junction()
   choices = if rng.chance(0.5) { 9 } else { lengths.size }
-  var starts = List<Int>(), lanes = List<model.Lane>()
+  var starts = List<Int>(), lanes = List<model.Lane>(), ids = List<LaneId>()
   for _ in 0..1 + rng.below(14) {
     (from, to) = (rng.below(junction_count), rng.below(junction_count))
     cells = lengths[rng.below(choices)]
-    _ = plan.add_lane(JunctionId(from), JunctionId(to), cells)
+    for _ in 0..if rng.chance(0.5) { rng.below(max_spares + 1) } else { 0 } {
+      plan.add_exit(plan.add_lane(elsewhere, elsewhere, 1 + rng.below(10)))
+    }
+
+    ids.push(plan.add_lane(JunctionId(from), JunctionId(to), cells))
     starts.push(from)
     lanes.push(model.Lane { junction: to, speeds: List<Int?>.filled(cells, none), turns: [] })
   }
@@ -28,17 +35,17 @@ pub fn Twins.new(edit rng: Rng) -> Twins {
     for to, start in starts {
       if start != lane.junction or rng.chance(0.4) { continue }
       share = 1 + rng.below(4)
-      plan.add_turn(LaneId(from), LaneId(to), u32(share))
+      plan.add_turn(ids[from], ids[to], u32(share))
       lane.turns.push(model.Turn { to, share })
     }
 
     if lane.turns.is_empty() or rng.chance(exit_chance) {
-      plan.add_exit(LaneId(from))
+      plan.add_exit(ids[from])
       lane.turns.push(model.Turn { to: none, share: 1 })
     }
   }
 
-  var twins = Twins { town: Town.new(plan), model: Model { lanes } }
+  var twins = Twins { town: Town.new(plan), model: Model { lanes }, ids }
   density = rng.float() * 1.1
   for index, lane in lanes {
     for cell in 0..lane.speeds.size {
@@ -66,18 +73,18 @@ pub fn Twins.disturb(edit self, edit rng: Rng) {
 
 fn Twins.toggle_car(edit self, lane: Int, cell: Int, speed: Int) {
   if @model.lanes[lane].speeds[cell] is none {
-    @town.place_car(LaneId(lane), cell, speed)
+    @town.place_car(@ids[lane], cell, speed)
     @model.lanes[lane].speeds[cell] = speed
     @model.admitted += 1
   } else {
-    @town.remove_car(LaneId(lane), cell)
+    @town.remove_car(@ids[lane], cell)
     @model.lanes[lane].speeds[cell] = none
     @model.left += 1
   }
 }
 
 fn Twins.set_entrance(edit self, lane: Int, cars: Int, ticks: Int) {
-  @town.set_entrance(LaneId(lane), u32(cars), u32(ticks))
+  @town.set_entrance(@ids[lane], u32(cars), u32(ticks))
   @model.lanes[lane].entrance.cars = cars
   @model.lanes[lane].entrance.ticks = ticks
 }
@@ -98,7 +105,7 @@ pub fn Twins.change_signal(edit self, edit rng: Rng) {
     }
 
     ticks = 1 + rng.below(6)
-    phases.push(Phase { ticks: u32(ticks), green: green.map(lane => LaneId(lane)) })
+    phases.push(Phase { ticks: u32(ticks), green: green.map(lane => @ids[lane]) })
     for _ in 0..ticks { cycle.push(green) }
   }
 

@@ -1,8 +1,8 @@
-// Lists a road's cars for drawing.
+// Lists a section's cars for drawing.
 //
 // A loop over each word's bits would mispredict its end for every word, and work out a lane and a
 // cell for each car by itself. So vector code unpacks a batch of rows into plain lists first.
-part of road
+part of section
 
 // A car's cell and speed fit in one byte if its lane is no longer than this.
 const max_packed_cells = 64
@@ -20,27 +20,30 @@ type Batch {
   lane_offsets: [u8; batch_room] = [0; batch_room],
 }
 
-// Each lane takes two positions or more.
-type LaneCount = Int where 0 <= it <= max_positions / 2
+type LaneCount = Int where 0 <= it <= district_lanes
+
+// Each lane of a town takes two positions or more.
+pub type FirstLane = Int where 0 <= it < 1 << 31
 
 // How far the unpacking has got: a row, and the lane of its first byte.
 type Cursor { row: Size = 0, lane: LaneCount = 0 }
 
 // Calls visit with the lane, the cell and the speed of every car, in the order of their positions.
-pub inline fn Road.each_car(self, visit: fn(Size, Size, Speed)) {
+// The lanes are numbered from `first_lane`.
+pub inline fn Section.each_car(self, first_lane: FirstLane, visit: fn(Size, Size, Speed)) {
   var batch = Batch {}, cursor = Cursor {}
   while cursor.row < @row_lanes.size {
     if @has_long_lane[cursor.row] {
-      @each_car_of_row(edit cursor, visit)
+      @each_car_of_row(edit cursor, (lane, cell, speed) => visit(first_lane + lane, cell, speed))
       continue
     }
 
-    count = @unpack(edit cursor, edit batch)
+    count = @unpack(first_lane, edit cursor, edit batch)
     for i in 0..count { visit(batch.lanes[i], batch.cells[i], batch.speeds[i]) }
   }
 }
 
-inline fn Road.each_car_of_row(self, edit cursor: Cursor, visit: fn(Size, Size, Speed)) {
+inline fn Section.each_car_of_row(self, edit cursor: Cursor, visit: fn(Size, Size, Speed)) {
   last_bytes = @row_lanes[cursor.row].last_bytes
   for word in 0..8 {
     at = 64 * cursor.row + 8 * word
@@ -62,19 +65,24 @@ inline fn Road.each_car_of_row(self, edit cursor: Cursor, visit: fn(Size, Size, 
 }
 
 // Fills the batch from one row or more, up to one that has a long lane. Returns its number of cars.
-simd fn Road.unpack(self, edit cursor: Cursor, edit batch: Batch) -> Size {
+simd fn Section.unpack(
+  self,
+  first_lane: FirstLane,
+  edit cursor: Cursor,
+  edit batch: Batch,
+) -> Size {
   claim result <= batch_room
 
   simd512.enable()
-  first_lane = cursor.lane
-  var row = cursor.row, lane = first_lane, count: Size = 0
+  batch_lane = cursor.lane
+  var row = cursor.row, lane = batch_lane, count: Size = 0
   while row < @row_lanes.size
       and not @has_long_lane[row]
       and count < batch_cars
-      and lane - first_lane <= 256 - 64 {
+      and lane - batch_lane <= 256 - 64 {
     lanes = @row_lanes[row]
     offsets = lanes.offsets()
-    lane_offsets = row_by(k => offsets[k] + u8(lane - first_lane))
+    lane_offsets = row_by(k => offsets[k] + u8(lane - batch_lane))
     backs = lanes.spread(load(@backs, lane))
     occupied = @occupied[64 * row..64 * row + 64]
     lows = @low[64 * row..64 * row + 64]
@@ -106,7 +114,7 @@ simd fn Road.unpack(self, edit cursor: Cursor, edit batch: Batch) -> Size {
     store(edit batch.cells, at, row_by(k => packed[k] / 4))
     for k in 0..64 { batch.speeds[at + k] = packed[k] % 4 }
     for k in 0..64 {
-      batch.lanes[at + k] = u32(first_lane) + batch.lane_offsets[at + k]
+      batch.lanes[at + k] = u32(first_lane + batch_lane) + batch.lane_offsets[at + k]
     }
   }
 
