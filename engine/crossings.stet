@@ -2,7 +2,9 @@
 //
 // A tick's work is on 16-bit numbers, which count from the start of an era. Those can't overflow,
 // as a lane sends one car in a tick at most, and they're carried into wide ones when the era ends.
-import ./lane_sets { block_count }
+import parallel
+import cpu/simd512
+import ./lane_sets { LaneSet, block_count, district_blocks, district_count, district_lanes }
 import ./rows { has_bit }
 
 const era_ticks = Int(u16.max_value())
@@ -33,23 +35,39 @@ pub inline fn Crossings.last_tick(self, lane: Size) -> Int {
   if @earlier.is_empty() { -1 } else { @earlier[lane].last_tick }
 }
 
-// This has to be called for every tick, before its cars are added.
-pub fn Crossings.begin_tick(edit self, now: Int) {
-  if now - @era_start < era_ticks { return }
+// Counts a car for each of these lanes. This has to be called once for every tick.
+pub fn Crossings.add(edit self, lanes: LaneSet, now: Int) {
+  if now - @era_start == era_ticks { @begin_era(now) }
+  tick = u16(now - @era_start + 1)
+  edit flows = @flows[..]
+  edit last_ticks = @last_ticks[..]
+  parallel.each_index(district_count(flows.size), district => {
+    add_cars(
+      lanes.words.chunk_up_to(district, district_blocks),
+      tick,
+      edit flows.chunk_up_to(district, district_lanes),
+      edit last_ticks.chunk_up_to(district, district_lanes),
+    )
+  })
+}
+
+fn Crossings.begin_era(edit self, now: Int) {
   @earlier =
-    List.filled_by(@flows.size, lane => Record { flow: @flow(lane), last_tick: @last_tick(lane) })
+    List.filled_by(@lane_count, lane => Record { flow: @flow(lane), last_tick: @last_tick(lane) })
   @flows.fill(0)
   @last_ticks.fill(0)
   @era_start = now
 }
 
-// Counts a car for each of these lanes of a block.
-pub inline fn Crossings.add(edit self, block: Size, lanes: u64, now: Int) {
-  tick = u16(now - @era_start + 1)
-  edit flows = @flows.chunk(block, 64)
-  edit last_ticks = @last_ticks.chunk(block, 64)
-  for k in 0..64 {
-    flows[k] += if has_bit(lanes, k) { 1 } else { 0 }
-    last_ticks[k] = if has_bit(lanes, k) { tick } else { last_ticks[k] }
+simd fn add_cars(lanes: [u64], tick: u16, edit all_flows: [u16], edit all_last_ticks: [u16]) {
+  simd512.enable()
+  for block, word in lanes {
+    if word == 0 { continue }
+    edit flows = all_flows.chunk(block, 64)
+    edit last_ticks = all_last_ticks.chunk(block, 64)
+    for k in 0..64 {
+      flows[k] += if has_bit(word, k) { 1 } else { 0 }
+      last_ticks[k] = if has_bit(word, k) { tick } else { last_ticks[k] }
+    }
   }
 }

@@ -5,8 +5,8 @@ test "flows and last ticks carry on from one era to the next" {
   // Lane 0 sends a car in every tick, lanes 1 and 2 each send one as an era ends or starts, and
   // lane 3 sends none.
   for now in 0..ticks {
-    crossings.begin_tick(now)
-    crossings.add(0, 1 + 2 * u64(now == era_ticks - 1) + 4 * u64(now == era_ticks), now)
+    lanes = 1 + 2 * u64(now == era_ticks - 1) + 4 * u64(now == era_ticks)
+    crossings.add(LaneSet { words: [lanes] }, now)
     expect crossings.flow(0) == now + 1 and crossings.last_tick(0) == now
   }
 

@@ -17,6 +17,15 @@ pub fn LaneSet.new(lane_count: Size) -> LaneSet {
   LaneSet { words: List.filled(block_count(lane_count), u64(0)) }
 }
 
+pub fn LaneSet.of_all(lane_count: Size) -> LaneSet {
+  LaneSet {
+    words: List.filled_by(
+      block_count(lane_count),
+      block => u64.max_value() >> max(0, 64 * (block + 1) - lane_count),
+    ),
+  }
+}
+
 pub inline fn LaneSet.has(self, lane: Size) -> Bool { (@words[lane / 64] >> (lane % 64)) & 1 == 1 }
 
 pub inline fn LaneSet.add(edit self, lane: Size) { @words[lane / 64] |= u64(1) << (lane % 64) }

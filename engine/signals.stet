@@ -35,15 +35,19 @@ pub fn Signals.new(plan: Plan) -> Signals {
   for lane in 0..plan.lane_count() { starts[plan.end_of(lane)] += 1 }
   for junction in 0..plan.junction_count { starts[junction + 1] += starts[junction] }
 
-  var approaches = List.filled(plan.lane_count(), u32(0)), green = LaneSet.new(plan.lane_count())
+  var approaches = List.filled(plan.lane_count(), u32(0))
   for lane in reverse 0..plan.lane_count() {
     edit start = starts[plan.end_of(lane)]
     start -= 1
     approaches[start] = u32(lane)
-    green.add(lane)
   }
 
-  Signals { green, approaches, approach_starts: starts, timers: Timers.new(plan.lane_count()) }
+  Signals {
+    green: LaneSet.of_all(plan.lane_count()),
+    approaches,
+    approach_starts: starts,
+    timers: Timers.new(plan.lane_count()),
+  }
 }
 
 // Gives a junction a cycle whose first phase starts at the tick `offset`, and shows the phase that

@@ -6,8 +6,10 @@
 //
 // A narrow lane has at most four turns, whose shares each fit in a byte, and a block of those is
 // dealt at once. Any other lane is wide, and is dealt by itself.
+import parallel
+import cpu/simd512
 import ../plan { Plan, out_of_town }
-import ./lane_sets { block_count, each_bit }
+import ./lane_sets { BitNumber, LaneSet, block_count, district_blocks, district_count, each_bit }
 import ./rows { Row, has_bit }
 
 const max_narrow_turns = 4
@@ -56,10 +58,7 @@ pub fn Turns.new(plan: Plan) -> Turns {
 
   made.make_room(plan)
   made.add_turns(plan)
-  for block in 0..count {
-    made.deal(block, u64.max_value() >> max(0, 64 * (block + 1) - plan.lane_count()))
-  }
-
+  made.deal(LaneSet.of_all(plan.lane_count()))
   made
 }
 
@@ -110,29 +109,52 @@ fn Turns.add_turns(edit self, plan: Plan) {
   })
 }
 
-inline fn Block.wide_number(self, k: lane_sets.BitNumber) -> Size {
+inline fn Block.wide_number(self, k: BitNumber) -> Size {
   Int(@wide_before) + (@wide_lanes & ((u64(1) << k) - 1)).count_ones()
 }
 
 // Where a lane's front car will go, or the next car to come if it's empty.
-pub inline fn Turns.heading(self, lane: Size) -> u32 {
-  @targets[@blocks[lane / 64].first_target + @choices[lane / 64][lane % 64]]
+pub inline fn Turns.heading(self, lane: Size) -> u32 { @headings(lane / 64).of(lane % 64) }
+
+pub type Headings { targets: [u32], choices: read Row }
+
+pub inline fn Turns.headings(self, block: Size) -> Headings {
+  Headings { targets: @targets[@blocks[block].first_target..], choices: @choices[block] }
 }
 
-// Chooses the heading of the next car in each of these lanes of a block.
-pub inline fn Turns.deal(edit self, index: Size, lanes: u64) {
-  block = @blocks[index]
-  @narrow[index].deal(lanes, edit @choices[index])
-  each_bit(lanes & block.wide_lanes, k => {
-    number = block.wide_number(k)
-    to = deal_wide(edit @wide_turns[@wide_starts[number]..@wide_starts[number + 1]])
-    @targets[block.first_target + @choices[index][k]] = to
+pub inline fn Headings.of(self, k: BitNumber) -> u32 { @targets[@choices[k]] }
+
+// Chooses the heading of the next car in each of these lanes.
+pub fn Turns.deal(edit self, lanes: LaneSet) {
+  edit narrow = @narrow[..]
+  edit choices = @choices[..]
+  parallel.each_index(district_count(64 * narrow.size), district => {
+    deal_narrow(
+      lanes.words.chunk_up_to(district, district_blocks),
+      edit narrow.chunk_up_to(district, district_blocks),
+      edit choices.chunk_up_to(district, district_blocks),
+    )
   })
+
+  if @wide_turns.is_empty() { return }
+  for index, block in @blocks {
+    each_bit(lanes.words[index] & block.wide_lanes, k => {
+      number = block.wide_number(k)
+      to = deal_wide(edit @wide_turns[@wide_starts[number]..@wide_starts[number + 1]])
+      @targets[block.first_target + @choices[index][k]] = to
+    })
+  }
+}
+
+simd fn deal_narrow(lanes: [u64], edit narrow: [NarrowLanes], edit choices: [Row]) {
+  simd512.enable()
+  for block, word in lanes {
+    if word != 0 { narrow[block].deal(word, edit choices[block]) }
+  }
 }
 
 // A wide lane has no shares here, so it always gets its first and only target.
 inline fn NarrowLanes.deal(edit self, lanes: u64, edit choices: Row) {
-  var turns = [u8(0); 64]
   for k in 0..64 {
     (a, b, c) = (@credits[0][k], @credits[1][k], @credits[2][k])
     total = i16(@shares[0][k]) + i16(@shares[1][k]) + i16(@shares[2][k]) + i16(@shares[3][k])
