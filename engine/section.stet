@@ -60,7 +60,7 @@ pub type Section {
   // These have a byte for each lane, and spare ones, so that a row can start at any lane.
   pub readonly fronts: List<Front>,
   lengths: List<u8>,
-  backs: List<u8>,  // 4 * the position of cell 0 in its word.
+  backs: List<u8>,  // 4 * the position of cell 0 in its word + 3.
 }
 
 // Makes empty lanes with these numbers of cells.
@@ -101,7 +101,7 @@ fn Section.lay_out(edit self, lane: Size, length: Int) {
   @walls[last] |= ~(u8(0xff) >> (8 * (last + 1 - first) - front_walls - length))
   @row_lanes[last / 64].last_bytes |= u64(1) << (last % 64)
   @lengths[lane] = u8(min(length, long))
-  @backs[lane] = u8(4 * (@position(lane, 0) % 64))
+  @backs[lane] = u8(4 * (@position(lane, 0) % 64) + 3)
   if length > max_packed_cells { @has_long_lane[first / 64..last / 64 + 1].fill(true) }
   @survey_front(lane)
 }

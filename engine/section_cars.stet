@@ -64,6 +64,9 @@ inline fn Section.each_car_of_row(self, edit cursor: Cursor, visit: fn(Size, Siz
   cursor = Cursor { row: cursor.row + 1, lane: cursor.lane + last_bytes.count_ones() }
 }
 
+// The planes are read in bursts, which the processor doesn't see coming.
+const prefetch_rows = 12
+
 // Fills the batch from one row or more, up to one that has a long lane. Returns its number of cars.
 simd fn Section.unpack(
   self,
@@ -80,35 +83,34 @@ simd fn Section.unpack(
       and not @has_long_lane[row]
       and count < batch_cars
       and lane - batch_lane <= 256 - 64 {
+    for plane in [@occupied[..], @low[..], @high[..]] { plane.prefetch(64 * (row + prefetch_rows)) }
     lanes = @row_lanes[row]
     offsets = lanes.offsets()
     lane_offsets = row_by(k => offsets[k] + u8(lane - batch_lane))
     backs = lanes.spread(load(@backs, lane))
-    occupied = @occupied[64 * row..64 * row + 64]
-    lows = @low[64 * row..64 * row + 64]
-    highs = @high[64 * row..64 * row + 64]
+    (occupied, low, high) = (@occupied.chunk(row, 64), @low.chunk(row, 64), @high.chunk(row, 64))
     for word in 0..8 {
-      (cars, low, high) =
-        (occupied.load_le64(8 * word), lows.load_le64(8 * word), highs.load_le64(8 * word))
-      packed = row_by(k => {
-        cell = backs[8 * word + k / 8] -% u8(4 * k)
-        with_low = if has_bit(low, k) { cell | 1 } else { cell }
-        if has_bit(high, k) { with_low | 2 } else { with_low }
-      })
+      at = 8 * word
+      cars = Cars {
+        occupied: occupied.load_le64(at),
+        low: low.load_le64(at),
+        high: high.load_le64(at),
+      }
 
-      _ = filters.append_selected_u8(packed, cars, edit batch.cells, count)
-      count = filters.append_selected_u8(
-        row_by(k => lane_offsets[8 * word + k / 8]),
-        cars,
-        edit batch.lane_offsets,
-        count,
-      )
+      places = places_of(cars)
+      bytes = row_by(k => u8(at) + places[k] / 32)
+
+      // A cell is its distance from the back of its lane, which is worked out modulo 64.
+      store(edit batch.cells, count, row_by(k => backs[bytes[k]] -% places[k]))
+      store(edit batch.lane_offsets, count, row_by(k => lane_offsets[bytes[k]]))
+      count += cars.occupied.count_ones()
     }
 
     row += 1
     lane += lanes.last_bytes.count_ones()
   }
 
+  // So far, each of the cells is 4 * cell + speed.
   for at in 0..count by 64 {
     packed = load(batch.cells, at)
     store(edit batch.cells, at, row_by(k => packed[k] / 4))
@@ -120,4 +122,15 @@ simd fn Section.unpack(
 
   cursor = Cursor { row, lane }
   count
+}
+
+// Lists a word's cars, each as 4 * position + 3 - speed.
+inline fn places_of(cars: Cars) -> Row {
+  places = row_by(k => {
+    place = u8(4 * k + 3)
+    less_low = if has_bit(cars.low, k) { place - 1 } else { place }
+    if has_bit(cars.high, k) { less_low - 2 } else { less_low }
+  })
+
+  simd512.compress_u8x64(places, cars.occupied)
 }
