@@ -14,10 +14,11 @@ import ./rows { Row, has_bit }
 
 const max_narrow_turns = 4
 
-// A lane's credits add up to 0, and none falls as low as minus the total of its shares.
-const max_total = 255 * max_narrow_turns
+// A lane's credits add up to 0, and none falls as low as minus the total of its shares. A narrow
+// lane's are stored with this added, so that none is negative.
+const no_credit = 255 * max_narrow_turns
 
-type Credit = i16 where -max_total <= it <= 3 * max_total
+type Credit = u16 where it <= 4 * no_credit
 
 // The place of a lane's first target among its block's, where each lane has four at most.
 type Offset = u8 where it <= 63 * max_narrow_turns
@@ -25,7 +26,7 @@ type Offset = u8 where it <= 63 * max_narrow_turns
 // Column k is for lane k of the block. A missing turn has a share of 0, and so never wins.
 type NarrowLanes {
   shares: [Row; 4] = [[0; 64]; 4],
-  credits: [[Credit; 64]; 3] = [[0; 64]; 3],  // The fourth follows from these.
+  credits: [[Credit; 64]; 3] = [[no_credit; 64]; 3],  // The fourth follows from these.
   offsets: [Offset; 64] = [0; 64],
 }
 
@@ -155,44 +156,42 @@ simd fn deal_narrow(lanes: [u64], edit narrow: [NarrowLanes], edit choices: [Row
 
 // A wide lane has no shares here, so it always gets its first and only target.
 inline fn NarrowLanes.deal(edit self, lanes: u64, edit choices: Row) {
-  for k in 0..64 {
-    (a, b, c) = (@credits[0][k], @credits[1][k], @credits[2][k])
-    total = i16(@shares[0][k]) + i16(@shares[1][k]) + i16(@shares[2][k]) + i16(@shares[3][k])
-    first = a + i16(@shares[0][k])
-    second = b + i16(@shares[1][k])
-    third = c + i16(@shares[2][k])
-    fourth = total - first - second - third
-    most = max(max(first, second), max(third, fourth))
-    turn: i16 = if first == most {
-      0
-    } else if second == most {
-      1
-    } else if third == most {
-      2
-    } else {
-      3
+  for half in 0..2 {
+    var credits = [[i16(0); 32]; 3], turns = [u8(0); 32]
+    dealt = lanes >> (32 * half)
+
+    // A lane that isn't dealt earns nothing, and so pays nothing.
+    var earned = [[i16(0); 32]; 4]
+    for turn in 0..4 {
+      for k in 0..32 {
+        earned[turn][k] = if has_bit(dealt, k) { i16(@shares[turn][32 * half + k]) } else { 0 }
+      }
     }
 
-    is_dealt = has_bit(lanes, k)
-    @credits[0][k] = if is_dealt {
-      first - if turn == 0 { total } else { 0 }
-    } else {
-      a
+    for k in 0..32 {
+      total = earned[0][k] + earned[1][k] + earned[2][k] + earned[3][k]
+      first = i16(@credits[0][32 * half + k]) + earned[0][k]
+      second = i16(@credits[1][32 * half + k]) + earned[1][k]
+      third = i16(@credits[2][32 * half + k]) + earned[2][k]
+      fourth = total + 4 * no_credit - first - second - third
+      most = max(max(first, second), max(third, fourth))
+      is_first = first == most
+      is_second = (second == most) & (not is_first)
+      is_third = (third == most) & (not is_first) & (not is_second)
+      credits[0][k] = if is_first { first - total } else { first }
+      credits[1][k] = if is_second { second - total } else { second }
+      credits[2][k] = if is_third { third - total } else { third }
+      turns[k] = if is_first { 0 } else if is_second { 1 } else if is_third { 2 } else { 3 }
     }
 
-    @credits[1][k] = if is_dealt {
-      second - if turn == 1 { total } else { 0 }
-    } else {
-      b
+    for turn in 0..3 {
+      for k in 0..32 { @credits[turn][32 * half + k] = u16(credits[turn][k]) }
     }
 
-    @credits[2][k] = if is_dealt {
-      third - if turn == 2 { total } else { 0 }
-    } else {
-      c
+    for k in 0..32 {
+      lane = 32 * half + k
+      choices[lane] = if has_bit(dealt, k) { @offsets[lane] + turns[k] } else { choices[lane] }
     }
-
-    choices[k] = if is_dealt { @offsets[k] + u8(turn) } else { choices[k] }
   }
 }
 
