@@ -81,6 +81,7 @@ pub fn Junctions.make_claims(edit self, road: Road, green: LaneSet) -> Int {
 type Mover { from: u32 = 0, to: u32 = 0 }
 
 const batch_blocks = 8
+const prefetch_blocks = 3
 
 // The lists are the district's parts of the town's.
 simd fn claim_in_district(
@@ -106,6 +107,7 @@ simd fn claim_in_district(
     for block in first_block..min(first_block + batch_blocks, green.size) {
       row = load(fronts, 64 * block)
       headings = turns.headings(district * district_blocks + block)
+      turns.prefetch(district * district_blocks + block + prefetch_blocks)
       var moving: u64 = 0
       each_bit(green[block] & masks.bitmask_x64(k => lane_ends.is_arrival(row[k])), k => {
         to = headings.of(k)

@@ -11,29 +11,35 @@ pub type Rings {
   known: List<List<u32>> = [],  // As of the last update. Each starts at its lowest lane, in order.
   pub changed: LaneSet,         // Each lane that fills has to be added to this, and others may be.
   has_towed: Bool = false,
+  // The lanes of the known rings, and some of the full lanes that are stuck behind them. None of
+  // these moves before a tow, so a search can stop at one.
+  stuck: LaneSet,
 }
 
-pub fn Rings.new(lane_count: Size) -> Rings { Rings { changed: LaneSet.new(lane_count) } }
+pub fn Rings.new(lane_count: Size) -> Rings {
+  Rings { changed: LaneSet.new(lane_count), stuck: LaneSet.new(lane_count) }
+}
 
 pub fn Rings.note_towing(edit self, lane: Size) {
   @changed.add(lane)
-  @has_towed = true
+  @has_towed = @has_towed or @stuck.has(lane)
 }
 
 pub fn Rings.update(edit self, road: Road, turns: Turns) {
-  if @changed.is_empty() { return }
   if @has_towed {
     @known.retain(ring => not ring.any(lane => @changed.has(lane)))
+    @stuck.clear()
+    for ring in @known { add_all(edit @stuck, ring) }
+    @has_towed = false
   }
 
-  size_before = @known.size
-  for ring in take find_rings(@changed.list(), road, turns) {
-    if ring.any(lane => @changed.has(lane)) { @known.push(starting_at_lowest(ring)) }
-  }
-
-  if @known.size > size_before { @known.sort_by(ring => ring[0]) }
+  starts = @changed.list()
+  if starts.is_empty() { return }
   @changed.clear()
-  @has_towed = false
+  found = find_rings(starts, road, turns, edit @stuck)
+  if found.is_empty() { return }
+  for ring in take found { @known.push(starting_at_lowest(ring)) }
+  @known.sort_by(ring => ring[0])
 }
 
 // Returns what `convert` makes of each ring as things stand, even if an update is due.
@@ -54,12 +60,13 @@ fn starting_at_lowest(take ring: List<u32>) -> List<u32> {
   ring
 }
 
-// Returns once each ring that one of these lanes is in or is stuck behind, with its lanes in the
-// order that cars would drive them. A heading that isn't a lane's number leads out of town.
-fn find_rings(starts: [u32], road: Road, turns: Turns) -> List<List<u32>> {
+// Returns once each ring that one of these lanes is in or leads to, unless it's in `stuck`, with
+// its lanes in the order that cars would drive them. Adds to `stuck` the lanes that it finds to be
+// so. A heading that isn't a lane's number leads out of town.
+fn find_rings(starts: [u32], road: Road, turns: Turns, edit stuck: LaneSet) -> List<List<u32>> {
   tested claim every ring in result { is_ring(ring, road, turns) }
 
-  var visited = LaneSet.new(road.lane_count), rings = List<List<u32>>(), path = List<u32>()
+  var visited = copy stuck, rings = List<List<u32>>(), path = List<u32>()
   for start in starts {
     path.clear()
     var lane = start
@@ -70,10 +77,16 @@ fn find_rings(starts: [u32], road: Road, turns: Turns) -> List<List<u32>> {
     }
 
     // The lanes before that place are stuck behind the ring, but aren't part of it.
-    if path.find(lane) is some(place) { rings.push(copy path[place..]) }
+    place = path.find(lane)
+    if place is some(first) { rings.push(copy path[first..]) }
+    if place is not none or lane < road.lane_count and stuck.has(lane) { add_all(edit stuck, path) }
   }
 
   rings
+}
+
+fn add_all(edit set: LaneSet, lanes: [u32]) {
+  for lane in lanes { set.add(lane) }
 }
 
 spec fn is_ring(ring: [u32], road: Road, turns: Turns) -> Bool {

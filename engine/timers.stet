@@ -2,8 +2,9 @@
 //
 // Most lights are like that, and a block of them can count down at once.
 import masks
+import parallel
 import cpu/simd512
-import ./lane_sets { LaneSet, block_count }
+import ./lane_sets { LaneSet, block_count, district_blocks, district_count }
 import ./rows { Row, has_bit, row_by }
 
 pub const max_ticks = 255
@@ -27,12 +28,23 @@ pub fn Timers.set(edit self, lane: Size, timer: Timer) {
 }
 
 // This has to be called for every tick.
-pub simd fn Timers.advance(edit self, edit green: LaneSet) {
+pub fn Timers.advance(edit self, edit green: LaneSet) {
+  edit blocks = @blocks[..]
+  edit green_words = green.words[..]
+  parallel.each_index(district_count(64 * blocks.size), district => {
+    count_down(
+      edit blocks.chunk_up_to(district, district_blocks),
+      edit green_words.chunk_up_to(district, district_blocks),
+    )
+  })
+}
+
+simd fn count_down(edit blocks: [Block], edit green: [u64]) {
   simd512.enable()
-  for index, edit block in @blocks {
+  for index, edit block in blocks {
     switching = masks.bitmask_x64(k => block.remaining[k] == 1)
-    green_lanes = green.words[index] ^ switching
-    green.words[index] = green_lanes
+    green_lanes = green[index] ^ switching
+    green[index] = green_lanes
     stretches =
       row_by(k => if has_bit(green_lanes, k) { block.green_ticks[k] } else { block.red_ticks[k] })
     block.remaining = row_by(k => if has_bit(switching, k) {

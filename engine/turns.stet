@@ -123,6 +123,14 @@ pub inline fn Turns.headings(self, block: Size) -> Headings {
   Headings { targets: @targets[@blocks[block].first_target..], choices: @choices[block] }
 }
 
+// Starts loading a block's targets, unless it's the last block or beyond it.
+pub inline fn Turns.prefetch(self, block: Size) {
+  if block + 1 >= @blocks.size { return }
+  for at in @blocks[block].first_target..@blocks[block + 1].first_target by 16 {
+    @targets.prefetch(at)
+  }
+}
+
 pub inline fn Headings.of(self, k: BitNumber) -> u32 { @targets[@choices[k]] }
 
 // Chooses the heading of the next car in each of these lanes.
