@@ -45,7 +45,7 @@ pub fn Town.new(plan: Plan) -> Town fails Problem {
     road: Road.new(plan.lanes.map(lane => u32(lane.cells))),
     junctions: Junctions.new(plan),
     signals: Signals.new(plan),
-    entrances: Entrances.new(),
+    entrances: Entrances.new(plan.lane_count()),
     rings: Rings.new(plan.lanes.size),
   }
 }

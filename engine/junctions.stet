@@ -28,9 +28,9 @@ pub type Junctions {
   pub readonly turns: Turns,
   pub readonly crossings: Crossings,
   // The rest are about the latest tick.
-  pub readonly departing: LaneSet,       // The lanes whose front cars cross.
-  pub readonly landings: List<Landing>,  // For each lane, that of the claim that holds it.
-  holders: List<u32>,                    // For each lane with a landing, the lane of its claim.
+  pub departing: LaneSet,           // The lanes whose front cars cross.
+  pub landings: List<Landing>,      // For each lane, that of the claim that holds it.
+  pub readonly holders: List<u32>,  // For each lane that another lane has claimed, that lane.
   outgoing: List<Outgoing>,
 }
 
@@ -160,20 +160,6 @@ inline fn settle(
 
   landings[to] = bid.landing
   holders[to] = bid.from
-}
-
-// Claims a lane's first cell for a car from outside, and returns whether it was granted. It beats a
-// lane only by having gone longer without sending a car. This must come after make_claims, and only
-// once for each lane, so that no later claim can take its place.
-pub fn Junctions.claim_from_outside(edit self, road: Road, lane: Size, last_tick: Int) -> Bool {
-  if road.rooms[lane] == 0 { return false }
-  if @landings[lane] != 0 {
-    if last_tick >= @crossings.last_tick(@holders[lane]) { return false }
-    @departing.set(@holders[lane], false)
-  }
-
-  @landings[lane] = lane_ends.landing(lane_ends.entering, road.rooms[lane])
-  true
 }
 
 // Counts the cars whose claims stand, and chooses where the cars behind them will go.

@@ -82,9 +82,10 @@ fn Road.any_queue(self, lane: Size) -> Int {
   if @queues[lane] < long { @queues[lane] } else { @section(lane).stopped_cars_in(local(lane)) }
 }
 
-// Whether a lane has a car in every cell.
+// Whether a lane has a car in every cell. Its queue often tells, and is quicker to read.
 pub fn Road.is_full(self, lane: Size) -> Bool {
-  @rooms[lane] == 0 and @cars_in(lane) == @length(lane)
+  @rooms[lane] == 0
+    and (@queues[lane] < long and @queues[lane] == @length(lane) or @cars_in(lane) == @length(lane))
 }
 
 // Calls visit with the lane, the cell and the speed of every car, a lane at a time and front first.
