@@ -1,23 +1,39 @@
 // The street map from which a town is made: junctions, lanes and turning shares.
+//
+// A game may keep its plan for as long as its town, so a plan is stored compactly too.
+import leb128
 import ./engine/road { max_positions }
 import ./problem { JunctionId, LaneId, Problem }
 
 // Stands in for the number of a lane. No lane has it, since each takes two positions or more.
 internal const out_of_town: u32 = 0xffff_ffff
 
-// Where a car goes from the end of its lane.
-pub type Way = into(LaneId) | out_of_town
-
-pub data Turn { way: Way, share: u32 }
-pub data Lane { from: JunctionId, to: JunctionId, cells: Int, turns: List<Turn> }
-
 pub type Plan {
   internal readonly junction_count: Int,
-  internal readonly lanes: List<Lane>,
+  // These have an item for each lane.
+  internal readonly lengths: List<u32>,
+  starts: JunctionList,
+  ends: JunctionList,
+  has_turn: List<Bool>,
+  // Each turn is three LEB128 numbers: its lane less the previous turn's, the lane that it leads to
+  // less its own, and its share.
+  turns: List<u8>,
+  last_turn_lane: Int,
   positions: Int,  // Each lane takes its cells, and one more for its stop line.
 }
 
-pub fn Plan.new() -> Plan { Plan { junction_count: 0, lanes: [], positions: 0 } }
+pub fn Plan.new() -> Plan {
+  Plan {
+    junction_count: 0,
+    lengths: [],
+    starts: JunctionList {},
+    ends: JunctionList {},
+    has_turn: [],
+    turns: [],
+    last_turn_lane: 0,
+    positions: 0,
+  }
+}
 
 pub fn Plan.add_junction(edit self) -> JunctionId {
   @junction_count += 1
@@ -34,42 +50,74 @@ pub fn Plan.add_lane(edit self, from: JunctionId, to: JunctionId, cells: Int) ->
   if cells < 1 { fail Problem.no_cells }
   if cells >= max_positions - @positions { fail Problem.too_large }
   @positions += cells + 1
-  @lanes.push(Lane { from, to, cells, turns: [] })
-  LaneId(@lanes.size - 1)
+  @lengths.push(u32(cells))
+  @starts.push(Int(from))
+  @ends.push(Int(to))
+  @has_turn.push(false)
+  LaneId(@lengths.size - 1)
 }
 
 // Sends some of a lane's cars into a lane that starts where it ends. Shares are relative, so turns
 // with shares of 3 and 1 get three cars and one car of every four.
 pub fn Plan.add_turn(edit self, from: LaneId, to: LaneId, share: u32 = 1) fails Problem {
-  if @lane(from).to != @lane(to).from { fail Problem.lanes_dont_meet(from, to) }
-  @add_way(from, :into(to), share)
+  if @ends.at(@index(from)) != @starts.at(@index(to)) { fail Problem.lanes_dont_meet(from, to) }
+  @add_way(Int(from), u32(Int(to)), share)
 }
 
 // Lets some of a lane's cars leave town at its end. The share is weighed with those of its turns.
 pub fn Plan.add_exit(edit self, from: LaneId, share: u32 = 1) fails Problem {
-  @add_way(from, :out_of_town, share)
+  @add_way(@index(from), out_of_town, share)
 }
 
-internal fn Plan.lane_count(self) -> Size { @lanes.size }
+fn Plan.add_way(edit self, lane: Size, to: u32, share: u32) {
+  if share == 0 { return }
+  leb128.put_zigzag(edit @turns, lane - @last_turn_lane)
+  leb128.put_zigzag(edit @turns, to - lane)
+  leb128.put(edit @turns, share)
+  @last_turn_lane = lane
+  @has_turn[lane] = true
+}
+
+fn Plan.index(self, lane: LaneId) -> Size fails Problem {
+  if not 0 <= Int(lane) < @lane_count() { fail Problem.unknown_lane(lane) }
+  Int(lane)
+}
+
+internal fn Plan.lane_count(self) -> Size { @lengths.size }
 
 // The number of the junction that a lane ends at.
-internal fn Plan.end_of(self, lane: Size) -> Size { Int(@lanes[lane].to) }
+internal fn Plan.end_of(self, lane: Size) -> Size { @ends.at(lane) }
 
-// Calls visit with each turn's lane, the lane that it leads to and its share. A lane's turns come
-// in the order they were added.
+// The first lane that has no turn and no exit.
+internal fn Plan.dead_end(self) -> LaneId? { LaneId(try @has_turn.find(false)) }
+
+// Calls visit with each turn's lane, the lane that it leads to and its share, in the order that
+// they were added.
 internal inline fn Plan.each_turn(self, visit: fn(Size, u32, u32)) {
-  for index, lane in @lanes {
-    for turn in lane.turns {
-      visit(index, if turn.way is :into(next) { u32(Int(next)) } else { out_of_town }, turn.share)
-    }
+  var at = 0, lane = 0
+  while at < @turns.size {
+    lane += leb128.from_zigzag(next_number(@turns, edit at))
+    to = lane + leb128.from_zigzag(next_number(@turns, edit at))
+    visit(lane, u32(to), u32(next_number(@turns, edit at)))
   }
 }
 
-fn Plan.add_way(edit self, from: LaneId, way: Way, share: u32) {
-  edit lane = @lane(from)
-  if share > 0 { lane.turns.push(Turn { way, share }) }
+inline fn next_number(bytes: [u8], edit at: Int) -> u64 {
+  leb128.read(bytes, edit at) else panic("a plan's turns are whole")
 }
 
-fn Plan.lane(self, id: LaneId) -> edit Lane fails Problem {
-  @lanes.get(Int(id)) else fail Problem.unknown_lane(id)
+// The numbers of junctions, in two halves. `high` stops at the last one that isn't 0.
+type JunctionList { low: List<u32> = [], high: List<u32> = [] }
+
+fn JunctionList.push(edit self, junction: Size) {
+  if junction >> 32 > 0 {
+    @high.grow_to(@low.size, 0)
+    @high.push(u32(junction >> 32))
+  }
+
+  @low.push(u32.wrap(junction))
+}
+
+fn JunctionList.at(self, index: Size) -> Size {
+  if index < @high.size { (Int(@high[index]) << 32) + @low[index] } else { @low[index] }
 }

@@ -28,5 +28,43 @@ test "a turn joins two known lanes that meet" {
   expect plan.add_turn(eastward, LaneId(2)) fails :unknown_lane(LaneId(2))
   expect plan.add_exit(LaneId(-1)) fails :unknown_lane(LaneId(-1))
   plan.add_turn(eastward, westward, 3)
-  expect plan.lanes[0].turns == [Turn { way: :into(westward), share: 3 }]
+  expect plan.turn_list() == [(0, 1, 3)]
+}
+
+fn Plan.turn_list(self) -> List<(Int, u32, u32)> {
+  var turns = List<(Int, u32, u32)>()
+  @each_turn((lane, to, share) => turns.push((lane, to, share)))
+  turns
+}
+
+test "turns come back as they were added, in any order of lanes" (turns: List<(u8, u8?, u32)>) {
+  var plan = Plan.new(), expected = List<(Int, u32, u32)>()
+  hub = plan.add_junction()
+  lanes = List.filled_by(256, _ => plan.add_lane(hub, hub, 1))
+  for (from, to, share) in turns {
+    if to is some(next) {
+      plan.add_turn(lanes[from], lanes[next], share)
+    } else {
+      plan.add_exit(lanes[from], share)
+    }
+
+    if share > 0 {
+      expected.push((from, if to is some(next) { u32(next) } else { out_of_town }, share))
+    }
+  }
+
+  expect plan.turn_list() == expected
+}
+
+test "junctions whose numbers differ only above 32 bits aren't confused" {
+  var plan = Plan { ..Plan.new(), junction_count: 1 << 33 }
+  (near, far) = (JunctionId(5), JunctionId((1 << 32) + 5))
+  [around, out, back] = [
+    plan.add_lane(near, near, 1),
+    plan.add_lane(near, far, 1),
+    plan.add_lane(far, near, 1),
+  ]
+  expect plan.add_turn(out, around) fails :lanes_dont_meet(..)
+  plan.add_turn(out, back)
+  plan.add_turn(back, around)
 }

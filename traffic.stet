@@ -37,16 +37,14 @@ pub type Town {
 
 // Makes a town with no cars, signals or entrances.
 pub fn Town.new(plan: Plan) -> Town fails Problem {
-  if plan.lanes.find_where(lane => lane.turns.is_empty()) is some(index) {
-    fail Problem.dead_end(LaneId(index))
-  }
+  if plan.dead_end() is some(lane) { fail Problem.dead_end(lane) }
 
   Town {
-    road: Road.new(plan.lanes.map(lane => u32(lane.cells))),
     junctions: Junctions.new(plan),
+    road: Road.new(plan.lengths),
     signals: Signals.new(plan),
     entrances: Entrances.new(plan.lane_count()),
-    rings: Rings.new(plan.lanes.size),
+    rings: Rings.new(plan.lane_count()),
   }
 }
 
