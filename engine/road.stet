@@ -48,7 +48,7 @@ pub inline fn Road.has_car(self, lane: Size, cell: Size) -> Bool {
   @section(lane).car_at(local(lane), cell) is not none
 }
 
-pub fn Road.put_car(edit self, lane: Size, cell: Size, speed: Speed) {
+pub inline fn Road.put_car(edit self, lane: Size, cell: Size, speed: Speed) {
   require not @has_car(lane, cell)
 
   if speed == 0 and @queues[lane] < long { @queues[lane] += 1 }

@@ -12,7 +12,9 @@ pub const max_ticks = 255
 // `remaining` is the ticks until the next switch, or 0 if the light never switches.
 pub data Timer { remaining: u8 = 0, green_ticks: u8 = 0, red_ticks: u8 = 0 }
 
-type Block { remaining: Row = [0; 64], green_ticks: Row = [0; 64], red_ticks: Row = [0; 64] }
+// A list of zeros gets its memory only when it's used, which is very slow if several cores ask at
+// once. So the stretches, which don't matter yet, start at 1.
+type Block { remaining: Row = [0; 64], green_ticks: Row = [1; 64], red_ticks: Row = [1; 64] }
 
 pub type Timers { blocks: List<Block> }
 
