@@ -111,7 +111,7 @@ simd fn claim_in_district(
       var moving: u64 = 0
       each_bit(green[block] & masks.bitmask_x64(k => lane_ends.is_arrival(row[k])), k => {
         to = headings.of(k)
-        if to < rooms.size {
+        if to < rooms.size {  // Otherwise it's out_of_town.
           movers[count] = Mover { from: u32(64 * block + k), to }
           count += Int(rooms[to] != 0)
           moving |= u64(rooms[to] != 0) << k

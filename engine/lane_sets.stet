@@ -26,9 +26,22 @@ pub fn LaneSet.of_all(lane_count: Size) -> LaneSet {
   }
 }
 
-pub inline fn LaneSet.has(self, lane: Size) -> Bool { (@words[lane / 64] >> (lane % 64)) & 1 == 1 }
+// What `has` returns, for claims, which can't call code that might panic.
+pub spec fn LaneSet.holds(self, lane: Size) -> Bool {
+  lane / 64 < @words.size and (@words[lane / 64] >> (lane % 64)) & 1 == 1
+}
 
-pub inline fn LaneSet.add(edit self, lane: Size) { @words[lane / 64] |= u64(1) << (lane % 64) }
+pub inline fn LaneSet.has(self, lane: Size) -> Bool {
+  claim result == @holds(lane)
+
+  (@words[lane / 64] >> (lane % 64)) & 1 == 1
+}
+
+pub inline fn LaneSet.add(edit self, lane: Size) {
+  claim every other: Size { @holds(other) == (other == lane or (old self).holds(other)) }
+
+  @words[lane / 64] |= u64(1) << (lane % 64)
+}
 
 pub inline fn LaneSet.set(edit self, lane: Size, is_in: Bool) {
   edit word = @words[lane / 64]

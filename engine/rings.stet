@@ -64,14 +64,22 @@ fn starting_at_lowest(take ring: List<u32>) -> List<u32> {
 // its lanes in the order that cars would drive them. Adds to `stuck` the lanes that it finds to be
 // so. A heading that isn't a lane's number leads out of town.
 fn find_rings(starts: [u32], road: Road, turns: Turns, edit stuck: LaneSet) -> List<List<u32>> {
-  tested claim every ring in result { is_ring(ring, road, turns) }
+  claim every ring in result { is_ring(ring, road, turns) }
+  claim terminates
 
   var visited = copy stuck, rings = List<List<u32>>(), path = List<u32>()
   for start in starts {
+    invariant every ring in rings { is_ring(ring, road, turns) }
+
     path.clear()
     var lane = start
     while lane < road.lane_count and not visited.has(lane) and road.is_full(lane) {
+      invariant leads_to(path, lane, road, turns)
+      decreases unvisited(visited, road.lane_count)
+
+      spec before = visited
       visited.add(lane)
+      proof visiting_counts(before, visited, lane, road.lane_count)
       path.push(lane)
       lane = turns.heading(lane)
     }
@@ -101,4 +109,23 @@ spec fn leads_to(path: [u32], end: u32, road: Road, turns: Turns) -> Bool {
       and road.is_full(lane)
       and turns.heading(lane) == if i + 1 == path.size { end } else { path[i + 1] }
   }
+}
+
+// The number of lanes below `end` that aren't in the set.
+spec fn unvisited(visited: LaneSet, end: Size) -> Int {
+  claim result >= 0
+
+  if end == 0 {
+    0
+  } else {
+    unvisited(visited, end - 1) + Int(not visited.holds(end - 1))
+  }
+}
+
+proof fn visiting_counts(before: LaneSet, after: LaneSet, lane: Size, end: Size) {
+  require not before.holds(lane)
+  require every other in 0..end { after.holds(other) == (other == lane or before.holds(other)) }
+  claim unvisited(after, end) == unvisited(before, end) - Int(lane < end)
+
+  if end > 0 { visiting_counts(before, after, lane, end - 1) }
 }
