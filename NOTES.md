@@ -26,4 +26,4 @@
 - A lane may lead into itself, and if it's full, that's a gridlock.
 - If a lane's front car is towed, the next one takes over its turn.
 - A ring leaves out the lanes that are only stuck behind it.
-- A town's cells and lanes add up to at most 4,294,967,040, because positions are stored in 32 bits.
+- A town's cells and lanes add up to at most 4,294,967,040, because lanes, their lengths and their places in the planes are stored in 32 bits.

@@ -106,8 +106,6 @@ fn Section.lay_out(edit self, lane: Size, length: Int) {
   @survey_front(lane)
 }
 
-pub fn Section.lane_count(self) -> Int { @starts.size - 1 }
-
 pub inline fn Section.length(self, lane: Size) -> Int {
   if @lengths[lane] < long { @lengths[lane] } else { @position(lane, 0) + 1 - @front(lane) }
 }
