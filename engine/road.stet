@@ -102,6 +102,8 @@ pub inline fn Road.each_car_in(self, lane: Size, visit: fn(Size, Speed)) {
 // front cars of the departing lanes and puts down each lane's landing. Adds to `filled` at least
 // the lanes that have become full.
 pub fn Road.drive(edit self, departing: LaneSet, landings: [Landing], edit filled: LaneSet) {
+  require landings.size == @rooms.size
+
   edit sections = @sections[..]
   edit rooms = @rooms[..]
   edit queues = @queues[..]
