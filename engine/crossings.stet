@@ -3,7 +3,6 @@
 // A tick's work is on 16-bit numbers, which count from the start of an era. Those can't overflow,
 // as a lane sends one car in a tick at most, and they're carried into wide ones when the era ends.
 import parallel
-import cpu/simd512
 import ./lane_sets { LaneSet, block_count, district_blocks, district_count, district_lanes }
 import ./rows { has_bit }
 
@@ -60,7 +59,6 @@ fn Crossings.begin_era(edit self, now: Int) {
 }
 
 simd fn add_cars(lanes: [u64], tick: u16, edit all_flows: [u16], edit all_last_ticks: [u16]) {
-  simd512.enable()
   for block, word in lanes {
     if word == 0 { continue }
     edit flows = all_flows.chunk(block, 64)

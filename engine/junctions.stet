@@ -8,7 +8,6 @@
 // claims between its own lanes on a core of its own, and the rest are settled afterward.
 import masks
 import parallel
-import cpu/simd512
 import ../plan { Plan, out_of_town }
 import ./crossings { Crossings }
 import ./lane_ends { Landing }
@@ -95,7 +94,6 @@ simd fn claim_in_district(
   edit holders: [u32],
   edit outgoing: Outgoing,
 ) {
-  simd512.enable()
   (first_lane, fronts, rooms) = (district * district_lanes, road.fronts(district), road.rooms)
   landings.fill(0)
   outgoing.claims.clear()

@@ -1,7 +1,6 @@
 // All of a town's lanes and cars, in a section for each district.
 //
 // What's read of many lanes at once, from any district, is kept here in lists that cover the town.
-import hint
 import parallel
 import ./lane_ends { Front, Landing, Room }
 import ./lane_sets { LaneSet, block_count, district_blocks, district_count, district_lanes }
@@ -77,8 +76,8 @@ pub inline fn Road.queue(self, lane: Size) -> Int {
   if @has_long_lanes { @any_queue(lane) } else { @queues[lane] }
 }
 
-fn Road.any_queue(self, lane: Size) -> Int {
-  hint.no_inline()
+// Being `simd` keeps this from being inlined, which would stop that.
+simd fn Road.any_queue(self, lane: Size) -> Int {
   if @queues[lane] < long { @queues[lane] } else { @section(lane).stopped_cars_in(local(lane)) }
 }
 

@@ -112,7 +112,7 @@ test "a lane is full only if none of its cells is empty" {
 
 test "all the cars of a road are those of its lanes, in order" (seed: u64) {
   var rng = random.new(seed)
-  longest = [3, 40, 64, 66, 700][rng.below(5)]
+  longest = [3, 40, 254, 260, 700][rng.below(5)]
   lengths = List.filled_by(rng.below(6000 / (longest + 8)), _ => u32(rng.between(1, longest)))
   var road = Road.new(lengths), expected = List<(Int, Int, Int)>()
   density = 1.2 * rng.float()

@@ -34,14 +34,21 @@ pub inline fn store(edit bytes: [u8], at: Size, row: Row) {
   for k in 0..64 { window[k] = row[k] }
 }
 
+// The items at these places, which are taken modulo 64.
+pub inline fn pick(items: Row, places: Row) -> Row { row_by(k => items[places[k] % 64]) }
+
 pub inline fn has_bit(mask: u64, k: Lane64) -> Bool { (mask >> k) & 1 == 1 }
 
 // Gives each byte the sum of `start` and the bytes up to and including it, modulo 256.
 pub inline fn running_totals(start: u8, row: Row) -> Row {
-  in_2 = add_earlier_half(row, 1)
-  in_16 = add_earlier_half(add_earlier_half(add_earlier_half(in_2, 2), 4), 8)
-  in_64 = add_earlier_half(add_earlier_half(in_16, 16), 32)
-  row_by(k => in_64[k] +% start)
+  totals = add_earlier_half(totals_in_halves(row), 32)
+  row_by(k => totals[k] +% start)
+}
+
+// Gives each byte the sum of the bytes up to and including it in its half of the row, modulo 256.
+pub inline fn totals_in_halves(row: Row) -> Row {
+  in_4 = add_earlier_half(add_earlier_half(row, 1), 2)
+  add_earlier_half(add_earlier_half(add_earlier_half(in_4, 4), 8), 16)
 }
 
 // Turns running totals within groups of this size into ones within groups of twice the size.

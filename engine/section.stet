@@ -16,11 +16,9 @@
 part section_cars, section_driving
 
 import masks
-import cpu/filters
-import cpu/simd512
 import ./lane_ends { Front, Landing, Room }
 import ./lane_sets { BitNumber, block_count, district_lanes, each_bit }
-import ./rows { Row, WordRow, bytes_of, has_bit, load, row_by, store, words_by, words_of }
+import ./rows { Row, WordRow, bytes_of, has_bit, load, pick, row_by, store, words_by, words_of }
 import ./words { Cars, Obstacles, Speed }
 
 // Stands in for the length and the queue of a lane of this many cells or more.
@@ -43,10 +41,7 @@ inline fn RowLanes.offsets(self) -> Row {
 }
 
 // Gives each byte of the row its lane's item, from items that start with the row's first lane.
-inline fn RowLanes.spread(self, items: Row) -> Row {
-  offsets = @offsets()
-  row_by(k => items[offsets[k] % 64])
-}
+inline fn RowLanes.spread(self, items: Row) -> Row { pick(items, @offsets()) }
 
 pub type Section {
   // The planes end with a row that has no lanes, so that every other row has one behind it.
@@ -55,12 +50,14 @@ pub type Section {
   high: List<u8>,
   walls: List<u8>,
   row_lanes: List<RowLanes>,
-  has_long_lane: List<Bool>,  // For each row, whether it has a lane that `unpack` can't take.
+  has_long_lane: List<Bool>,  // For each row, whether it has any of a long lane.
   starts: List<u32>,          // Each lane's first byte, and then where the last lane ends.
   // These have a byte for each lane, and spare ones, so that a row can start at any lane.
   pub readonly fronts: List<Front>,
   lengths: List<u8>,
-  backs: List<u8>,  // 4 * the position of cell 0 in its word + 3.
+  backs: List<u8>,  // The position of cell 0, modulo 256.
+  // The place of each lane's last byte in its row, after one for before the first lane.
+  ends: List<u8>,
 }
 
 // Makes empty lanes with these numbers of cells.
@@ -80,8 +77,9 @@ pub fn Section.new(lengths: [u32]) -> Section {
     has_long_lane: List.filled(row_count, false),
     starts,
     lengths: List.filled(padded_lanes, u8(0)),
+    ends: List.filled(padded_lanes + 1, u8(63)),
     backs: List.filled(padded_lanes, u8(0)),
-    fronts: List.filled(padded_lanes, u8(0)),
+    fronts: List.filled(padded_lanes + 1, u8(0)),
   }
 
   for lane, length in lengths { section.lay_out(lane, length) }
@@ -101,8 +99,9 @@ fn Section.lay_out(edit self, lane: Size, length: Int) {
   @walls[last] |= ~(u8(0xff) >> (8 * (last + 1 - first) - front_walls - length))
   @row_lanes[last / 64].last_bytes |= u64(1) << (last % 64)
   @lengths[lane] = u8(min(length, long))
-  @backs[lane] = u8(4 * (@position(lane, 0) % 64) + 3)
-  if length > max_packed_cells { @has_long_lane[first / 64..last / 64 + 1].fill(true) }
+  @backs[lane] = u8(@position(lane, 0) % 256)
+  @ends[lane + 1] = u8(last % 64)
+  if length >= long { @has_long_lane[first / 64..last / 64 + 1].fill(true) }
   @survey_front(lane)
 }
 

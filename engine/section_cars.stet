@@ -4,9 +4,6 @@
 // cell for each car by itself. So vector code unpacks a batch of rows into plain lists first.
 part of section
 
-// A car's cell and speed fit in one byte if its lane is no longer than this.
-const max_packed_cells = 64
-
 // A batch ends once it has this many cars, and one more row can add 512.
 const batch_cars = 1024
 const batch_room = batch_cars + 512 + 64
@@ -17,7 +14,6 @@ type Batch {
   lanes: [u32; batch_room] = [0; batch_room],
   cells: [u8; batch_room] = [0; batch_room],
   speeds: [SpeedByte; batch_room] = [0; batch_room],
-  lane_offsets: [u8; batch_room] = [0; batch_room],
 }
 
 type LaneCount = Int where 0 <= it <= district_lanes
@@ -76,61 +72,110 @@ simd fn Section.unpack(
 ) -> Size {
   claim result <= batch_room
 
-  simd512.enable()
-  batch_lane = cursor.lane
-  var row = cursor.row, lane = batch_lane, count: Size = 0
-  while row < @row_lanes.size
-      and not @has_long_lane[row]
-      and count < batch_cars
-      and lane - batch_lane <= 256 - 64 {
-    for plane in [@occupied[..], @low[..], @high[..]] { plane.prefetch(64 * (row + prefetch_rows)) }
-    lanes = @row_lanes[row]
-    offsets = lanes.offsets()
-    lane_offsets = row_by(k => offsets[k] + u8(lane - batch_lane))
-    backs = lanes.spread(load(@backs, lane))
-    (occupied, low, high) = (@occupied.chunk(row, 64), @low.chunk(row, 64), @high.chunk(row, 64))
-    for word in 0..8 {
-      at = 8 * word
-      cars = Cars {
-        occupied: occupied.load_le64(at),
-        low: low.load_le64(at),
-        high: high.load_le64(at),
+  var row = cursor.row, lane: LaneCount = cursor.lane, count: Size = 0
+  while row < @row_lanes.size and not @has_long_lane[row] and count < batch_cars {
+    at = 64 * row
+    for plane in [@occupied[..], @low[..], @high[..]] { plane.prefetch(at + 64 * prefetch_rows) }
+    (occupied, low, high) = (load(@occupied, at), load(@low, at), load(@high, at))
+    offsets = @row_lanes[row].offsets()
+    row_lane = u32(first_lane + lane)
+
+    // A cell is its distance from the back of its lane, which is worked out modulo 256.
+    backs = pick(load(@backs, lane), offsets)
+    lowest_cells = row_by(k => backs[k] -% u8(8 * k % 256))
+
+    census = Census.of(occupied, @cars_in_half(at))
+    cars = census.first_half_cars + @cars_in_half(at + 32)
+    for first in 0..cars by 64 {
+      (bytes, bits) = census.find(first)
+      (cells, lows, highs) = (pick(lowest_cells, bytes), pick(low, bytes), pick(high, bytes))
+      car_bits = pick(bit_masks, bits)
+      lanes = pick(offsets, bytes)
+      start = count + first
+      store(edit batch.cells, start, row_by(k => cells[k] -% bits[k]))
+      for k in 0..64 {
+        batch.speeds[start + k] = u8(lows[k] & car_bits[k] != 0)
+          + if highs[k] & car_bits[k] != 0 { 2 } else { 0 }
       }
 
-      places = places_of(cars)
-      bytes = row_by(k => u8(at) + places[k] / 32)
-
-      // A cell is its distance from the back of its lane, which is worked out modulo 64.
-      store(edit batch.cells, count, row_by(k => backs[bytes[k]] -% places[k]))
-      store(edit batch.lane_offsets, count, row_by(k => lane_offsets[bytes[k]]))
-      count += cars.occupied.count_ones()
+      for k in 0..64 { batch.lanes[start + k] = row_lane + lanes[k] }
     }
 
+    count += cars
+    lane += @row_lanes[row].last_bytes.count_ones()
     row += 1
-    lane += lanes.last_bytes.count_ones()
-  }
-
-  // So far, each of the cells is 4 * cell + speed.
-  for at in 0..count by 64 {
-    packed = load(batch.cells, at)
-    store(edit batch.cells, at, row_by(k => packed[k] / 4))
-    for k in 0..64 { batch.speeds[at + k] = packed[k] % 4 }
-    for k in 0..64 {
-      batch.lanes[at + k] = u32(first_lane + batch_lane) + batch.lane_offsets[at + k]
-    }
   }
 
   cursor = Cursor { row, lane }
   count
 }
 
-// Lists a word's cars, each as 4 * position + 3 - speed.
-inline fn places_of(cars: Cars) -> Row {
-  places = row_by(k => {
-    place = u8(4 * k + 3)
-    less_low = if has_bit(cars.low, k) { place - 1 } else { place }
-    if has_bit(cars.high, k) { less_low - 2 } else { less_low }
-  })
-
-  simd512.compress_u8x64(places, cars.occupied)
+inline fn Section.cars_in_half(self, at: Size) -> Size {
+  half = @occupied[at..at + 32]
+  half.load_le64(0).count_ones()
+    + half.load_le64(8).count_ones()
+    + half.load_le64(16).count_ones()
+    + half.load_le64(24).count_ones()
 }
+
+// Where a row's cars are. Each half of the row is counted by itself, so that the counts fit in
+// bytes, and a car's number is how many cars come before it in its half.
+type Census {
+  cars_before: Row,        // For each byte, the number that its first car would have.
+  cars_before_upper: Row,  // The same for its upper four bits.
+  // Adding a car's number to these gives its place in bits_of_nibbles, modulo 256.
+  lower_keys: Row,
+  upper_keys: Row,
+  first_half_cars: Size,
+}
+
+inline fn Census.of(occupied: Row, first_half_cars: Size) -> Census {
+  counts = row_by(k => u8(occupied[k].count_ones()))
+  lower = row_by(k => occupied[k] & 15)
+  lower_counts = row_by(k => u8(lower[k].count_ones()))
+  totals = rows.totals_in_halves(counts)
+  before = row_by(k => totals[k] -% counts[k])
+  before_upper = row_by(k => before[k] +% lower_counts[k])
+  Census {
+    cars_before: before,
+    cars_before_upper: before_upper,
+    lower_keys: row_by(k => (lower[k] <<% 2) -% before[k]),
+    upper_keys: row_by(k => ((occupied[k] >> 2) & 60) -% before_upper[k]),
+    first_half_cars,
+  }
+}
+
+// Returns the byte and the bit of 64 cars in a row, after the row's first `skipped`. Past the last
+// car, they're nonsense. All 64 are found at once, by a binary search.
+inline fn Census.find(self, skipped: Size) -> (Row, Row) {
+  in_first_half = u8((@first_half_cars - skipped).clamp(0, 64))
+  (first_number, second_number) = (u8.wrap(skipped), u8.wrap(skipped - @first_half_cars))
+  numbers = row_by(k => u8(k) +% if u8(k) < in_first_half { first_number } else { second_number })
+  halves = row_by(k => if u8(k) < in_first_half { 0 } else { 32 })
+  fours = @narrow(@narrow(@narrow(halves, numbers, 16), numbers, 8), numbers, 4)
+  bytes = @narrow(@narrow(fours, numbers, 2), numbers, 1)
+
+  before_upper = pick(@cars_before_upper, bytes)
+  (lower_keys, upper_keys) = (pick(@lower_keys, bytes), pick(@upper_keys, bytes))
+  keys = row_by(
+    k => numbers[k] +% if numbers[k] < before_upper[k] { lower_keys[k] } else { upper_keys[k] }
+  )
+  bits = pick(bits_of_nibbles, keys)
+  (bytes, row_by(k => if numbers[k] < before_upper[k] { bits[k] } else { bits[k] | 4 }))
+}
+
+// Moves each search on by `step` bytes, unless that would pass its car.
+inline fn Census.narrow(self, bytes: Row, numbers: Row, step: u8) -> Row {
+  further = row_by(k => bytes[k] | step)
+  before = pick(@cars_before, further)
+  row_by(k => if before[k] <= numbers[k] { further[k] } else { bytes[k] })
+}
+
+// At 4 * nibble + rank, the nibble's set bit that has `rank` set bits below it, if there is one.
+const bits_of_nibbles = row_by(key => {
+  var remaining = u8(key / 4)
+  for _ in 0..key % 4 { remaining &= remaining -% 1 }
+  u8(remaining.trailing_zeros() % 4)
+})
+
+const bit_masks = row_by(k => u8(1) << (k % 8))

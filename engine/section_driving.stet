@@ -21,7 +21,6 @@ pub simd fn Section.drive(
   edit queues: [u8],
   edit filled: [u64],
 ) {
-  simd512.enable()
   var moves = no_bytes(), new_rooms = no_bytes(), stopped_totals = no_bytes()
   for block, lanes in departing {
     row = load(landings, 64 * block)
@@ -31,6 +30,7 @@ pub simd fn Section.drive(
   drive_rows(
     @walls,
     @row_lanes,
+    @ends,
     moves,
     edit @occupied,
     edit @low,
@@ -66,6 +66,7 @@ data RowOfCars { occupied: WordRow, low: WordRow, high: WordRow }
 simd fn drive_rows(
   walls: [u8],
   row_lanes: [RowLanes],
+  ends: [u8],
   moves: LaneBytes,
   edit occupied: [u8],
   edit low: [u8],
@@ -77,7 +78,6 @@ simd fn drive_rows(
   require walls.size == 64 * (row_lanes.size + 1)
   require occupied.size == walls.size, low.size == walls.size, high.size == walls.size
 
-  simd512.enable()
   var lane: Size = 0, starts_lane: u64 = 1, faults = [u8(0); 64], totals = [u8(0); 64]
   var (here, obstacles) = choose_row_speeds(walls, occupied, low, high, 0, [0; 8])
   for index, lanes in row_lanes {
@@ -109,18 +109,19 @@ simd fn drive_rows(
     row_fronts =
       row_by(k => lane_ends.front_of(new_occupied[k], new_low[k], new_high[k], row_walls[k]))
     row_rooms = row_by(k => lane_ends.room_of(new_occupied[k], row_walls[k]))
-    _ = filters.append_selected_u8(
-      row_fronts,
-      first_bytes,
-      edit fronts,
-      lane + 1 - Int(starts_lane),
-    )
     totals = rows.running_totals(
       totals[63],
       row_by(k => u8((new_occupied[k] & ~(new_low[k] | new_high[k])).count_ones())),
     )
-    _ = filters.append_selected_u8(totals, last_bytes, edit stopped_totals, lane)
-    lane = filters.append_selected_u8(row_rooms, last_bytes, edit rooms, lane)
+
+    // Lanes that start or end in a later row get nonsense here, which that row then replaces.
+    first_to_start = lane + 1 - Int(starts_lane)
+    ends_before = load(ends, first_to_start)
+    store(edit fronts, first_to_start, pick(row_fronts, row_by(k => ends_before[k] +% 1)))
+    own_ends = load(ends, lane + 1)
+    store(edit rooms, lane, pick(row_rooms, own_ends))
+    store(edit stopped_totals, lane, pick(totals, own_ends))
+    lane += last_bytes.count_ones()
     starts_lane = last_bytes >> 63
   }
 

@@ -3,7 +3,6 @@
 // Most lights are like that, and a block of them can count down at once.
 import masks
 import parallel
-import cpu/simd512
 import ./lane_sets { LaneSet, block_count, district_blocks, district_count }
 import ./rows { Row, has_bit, row_by }
 
@@ -42,7 +41,6 @@ pub fn Timers.advance(edit self, edit green: LaneSet) {
 }
 
 simd fn count_down(edit blocks: [Block], edit green: [u64]) {
-  simd512.enable()
   for index, edit block in blocks {
     switching = masks.bitmask_x64(k => block.remaining[k] == 1)
     green_lanes = green[index] ^ switching

@@ -7,7 +7,6 @@
 // A narrow lane has at most four turns, whose shares each fit in a byte, and a block of those is
 // dealt at once. Any other lane is wide, and is dealt by itself.
 import parallel
-import cpu/simd512
 import ../plan { Plan, out_of_town }
 import ./lane_sets { BitNumber, LaneSet, block_count, district_blocks, district_count, each_bit }
 import ./rows { Row, has_bit }
@@ -156,7 +155,6 @@ pub fn Turns.deal(edit self, lanes: LaneSet) {
 }
 
 simd fn deal_narrow(lanes: [u64], edit narrow: [NarrowLanes], edit choices: [Row]) {
-  simd512.enable()
   for block, word in lanes {
     if word != 0 { narrow[block].deal(word, edit choices[block]) }
   }
