@@ -2,7 +2,6 @@
 //
 // The city is a grid that wraps around at its edges. Its lanes have uneven shares, its signals have
 // timings of their own, and gridlocks form as it runs.
-import arrays
 import random { Rng }
 import traffic { JunctionId, LaneId, Phase, Plan, Town }
 
@@ -42,6 +41,10 @@ fn main() {
 // Lane 4 * j + d leaves junction j in the direction d.
 fn lane_from(junction: Int, direction: Int) -> LaneId { LaneId(4 * junction + direction % 4) }
 
+fn lane_into(junction: Int, direction: Int) -> LaneId {
+  lane_from(neighbor(junction, direction + 2), direction)
+}
+
 fn neighbor(junction: Int, direction: Int) -> Int {
   (dx, dy) = steps[direction % 4]
   (junction / side + dy).floor_mod(side) * side + (junction % side + dx).floor_mod(side)
@@ -77,9 +80,8 @@ fn plan_of_city(edit rng: Rng) -> Plan {
 fn add_signals(edit town: Town, edit rng: Rng) {
   for junction in 0..side * side {
     if rng.chance(0.2) { continue }
-    [east, south, west, north] =
-      arrays.map([0, 1, 2, 3], direction => lane_from(neighbor(junction, direction + 2), direction))
-
+    (east, south) = (lane_into(junction, 0), lane_into(junction, 1))
+    (west, north) = (lane_into(junction, 2), lane_into(junction, 3))
     phases = [
       Phase { ticks: u32(rng.between(10, 30)), green: [east, west] },
       Phase { ticks: u32(rng.between(1, 3)), green: [] },
