@@ -1,46 +1,63 @@
-import random
-import ./random_towns { Twins }
+import random { Rng }
+import ./random_towns { Shape, Twins }
 
 test "a town agrees with the plain version in all that it reports" (seed: u64) {
-  compare(seed, max_spares: 0, rounds: 70)
+  compare(seed, Shape {}, rounds: 70)
 }
 
 test "it agrees when its lanes are in different blocks" (seed: u64) {
-  compare(seed, max_spares: 80, rounds: 40)
+  compare(seed, Shape { max_spares: 80 }, rounds: 40)
 }
 
 test "it agrees when its lanes are in different districts" {
-  compare(u64(each(0..8)), max_spares: 4000, rounds: 25)
+  compare(u64(each(0..8)), Shape { max_spares: 4000 }, rounds: 25)
 }
 
-fn compare(seed: u64, max_spares: Size, rounds: Size) {
+test "it agrees on long lanes, and with large shares, phases and rates" (seed: u64) {
+  compare(seed, Shape { max_lanes: 8, extreme_chance: 0.3 }, rounds: 40)
+}
+
+test "it agrees for long enough that slow lights switch and long lanes fill" {
+  var rng = random.new(each(0..24))
+  var twins = Twins.new(edit rng, Shape { max_lanes: 6, extreme_chance: 0.3 })
+  play(edit twins, edit rng, rounds: 700, disturbance: 0.02)
+}
+
+fn compare(seed: u64, shape: Shape, rounds: Size) {
   var rng = random.new(seed)
-  var twins = Twins.new(edit rng, max_spares)
+  var twins = Twins.new(edit rng, shape)
+  play(edit twins, edit rng, rounds)
+}
+
+fn play(edit twins: Twins, edit rng: Rng, rounds: Size, disturbance: F64 = 0.15) {
   for _ in 0..rounds {
-    if rng.chance(0.15) { twins.disturb(edit rng) }
+    if rng.chance(disturbance) { twins.disturb(edit rng) }
     if rng.chance(0.9) { twins.step() }
+    expect_agreement(twins)
+  }
+}
 
-    Twins { town, model, ids } = twins
-    expect (town.tick, town.admitted, town.left) == (model.tick, model.admitted, model.left)
-    expect town.gridlocks() == model.gridlocks().map(ring => ring.map(lane => ids[lane]))
+fn expect_agreement(twins: Twins) {
+  Twins { town, model, ids, .. } = twins
+  expect (town.tick, town.admitted, town.left) == (model.tick, model.admitted, model.left)
+  expect town.gridlocks() == model.gridlocks().map(ring => ring.map(lane => ids[lane]))
 
-    var all_speeds = model.lanes.map(lane => List<Int?>.filled(lane.speeds.size, none))
-    town.each_car((lane, cell, speed) => {
-      all_speeds[ids.find(lane) else panic("a spare lane has a car")][cell] = speed
-    })
+  var all_speeds = model.lanes.map(lane => List<Int?>.filled(lane.speeds.size, none))
+  town.each_car((lane, cell, speed) => {
+    all_speeds[ids.find(lane) else panic("a spare lane has a car")][cell] = speed
+  })
 
-    expect all_speeds == model.lanes.map(lane => lane.speeds)
+  expect all_speeds == model.lanes.map(lane => lane.speeds)
 
-    for index, lane in model.lanes {
-      id = ids[index]
-      var speeds = List<Int?>.filled(town.length(id), none)
-      town.each_car_in(id, (cell, speed) => { speeds[cell] = speed })
-      expect speeds == lane.speeds
-      expect town.cars_in(id) == lane.speeds.count(speed => speed is not none)
-      expect town.queue(id) == lane.speeds.count(speed => speed == 0)
-      expect town.flow(id) == lane.flow()
-      expect town.waiting(id) == lane.entrance.waiting
-      expect town.is_green(id) == model.is_green(index)
-    }
+  for index, lane in model.lanes {
+    id = ids[index]
+    var speeds = List<Int?>.filled(town.length(id), none)
+    town.each_car_in(id, (cell, speed) => { speeds[cell] = speed })
+    expect speeds == lane.speeds
+    expect town.cars_in(id) == lane.speeds.count(speed => speed is not none)
+    expect town.queue(id) == lane.speeds.count(speed => speed == 0)
+    expect town.flow(id) == lane.flow()
+    expect town.waiting(id) == lane.entrance.waiting
+    expect town.is_green(id) == model.is_green(index)
   }
 }

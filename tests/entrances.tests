@@ -50,6 +50,13 @@ test "the highest rate is counted exactly" {
   expect town.admitted + town.waiting(a) == 3 * Int(u32.max_value())
 }
 
+test "a large rate that's set late counts from tick 0" {
+  var town = street_of(["..."])
+  for _ in 0..5000 { town.step() }
+  town.set_entrance(a, cars: 1_000_000, ticks: 3_000_000)
+  expect film(edit town, 4) == ["1..", "..2", "...", "1.."]
+}
+
 test "an entrance needs a known lane and at least one tick" {
   var town = street_of(["."])
   expect town.set_entrance(b, cars: 1, ticks: 1) fails :unknown_lane(LaneId(1))

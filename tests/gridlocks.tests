@@ -43,6 +43,12 @@ test "a ring forms when its last empty cell is driven into, in a lane of any len
   expect town.gridlocks() == [[b]]
 }
 
+test "a lane that leads into itself isn't a gridlock while any cell is empty, however long it is" {
+  cells = each(2, 254, 255, 256, 257, 300, 512)
+  drawn = each("0" + ".".repeat(cells - 1), "0".repeat(cells - 1) + ".")
+  expect network_of([drawn], [a]).gridlocks().is_empty()
+}
+
 test "a ring with one empty cell keeps turning" {
   var town = network_of(["000", "0."], [b, a])
   for _ in 0..20 {

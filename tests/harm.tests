@@ -2,7 +2,9 @@
 // speeds, turns or claims are chosen, so a mistake that the plain version shares would still show.
 import random
 import traffic { JunctionId, LaneId, Town }
-import ./random_towns { Twins }
+import ./random_towns { Shape, Twins }
+
+const shapes: List<Shape> = [Shape {}, Shape { extreme_chance: 0.2 }]
 
 data Car { cell: Int, speed: Int }
 
@@ -37,7 +39,7 @@ fn follow_lane(before: Town, after: Town, lane: LaneId) -> Int {
 
 test "no car is lost, overlaps or jumps another, or crosses on red" (seed: u64) {
   var rng = random.new(seed)
-  var twins = Twins.new(edit rng)
+  var twins = Twins.new(edit rng, each(shapes))
   for _ in 0..100 {
     if rng.chance(0.1) { twins.disturb(edit rng) }
     before = copy twins.town
@@ -56,10 +58,11 @@ test "no car is lost, overlaps or jumps another, or crosses on red" (seed: u64) 
 }
 
 test "no change of signals releases a reported gridlock" {
+  shape = each(shapes)
   var rings_tried = 0
   for seed in 0..300 {
     var rng = random.new(seed)
-    var twins = Twins.new(edit rng)
+    var twins = Twins.new(edit rng, shape)
     for _ in 0..rng.below(60) { twins.town.step() }
     rings = twins.town.gridlocks()
     before = copy twins.town
@@ -81,10 +84,11 @@ test "no change of signals releases a reported gridlock" {
 }
 
 test "a town that stands still with every light green reports a gridlock" {
+  shape = each(shapes)
   var standstills = 0
   for seed in 0..300 {
     var rng = random.new(seed)
-    twins = Twins.new(edit rng)
+    twins = Twins.new(edit rng, shape)
     var town = copy twins.town
     for lane in twins.model.lanes { town.remove_signal(JunctionId(lane.junction)) }
     for _ in 0..200 {

@@ -14,8 +14,9 @@ pub data Lane {
 
 pub data Entrance { cars: Int = 0, ticks: Int = 1, waiting: Int = 0, last_sent: Int = -1 }
 
-// The lanes that are green in each tick of the cycle.
-pub data Signal { cycle: List<List<Int>>, offset: Int }
+pub data Phase { ticks: Int, green: List<Int> }
+
+pub data Signal { phases: List<Phase>, offset: Int }
 
 pub data Model {
   lanes: List<Lane>,
@@ -52,7 +53,14 @@ fn Lane.free_from(self, cell: Int) -> Int {
 
 pub fn Model.is_green(self, lane: Int) -> Bool {
   signal = @signals.get(@lanes[lane].junction) else return true
-  signal.cycle[(@tick - signal.offset).floor_mod(signal.cycle.size)].has(lane)
+  cycle = signal.phases.sum(phase => phase.ticks)
+  var elapsed = (i128(@tick) - signal.offset).floor_mod(cycle)
+  for phase in signal.phases {
+    if elapsed < phase.ticks { return phase.green.has(lane) }
+    elapsed -= phase.ticks
+  }
+
+  panic("the phases fill the cycle")
 }
 
 fn Model.wants_to_cross(self, index: Int) -> Bool {

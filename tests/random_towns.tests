@@ -4,13 +4,52 @@ import traffic { JunctionId, LaneId, Phase, Plan, Town }
 import ./model { Model }
 
 // The model's lane i is the town's lane ids[i].
-pub data Twins { town: Town, model: Model, ids: List<LaneId> }
+pub data Twins { town: Town, model: Model, ids: List<LaneId>, shape: Shape }
+
+pub data Shape {
+  max_lanes: Int = 14,
+  max_spares: Size = 0,  // Up to this many unused lanes come before each lane of the model.
+  // The chance that a length, a share, a phase, an offset or a rate is one of the extremes below.
+  extreme_chance: F64 = 0.0,
+}
 
 // Most lanes are short, so that they fill up, and some are about as long as one or two words.
 const lengths: List<Int> = [1, 1, 2, 2, 3, 3, 4, 5, 7, 12, 30, 62, 63, 64, 130]
 
-// Up to `max_spares` unused lanes come before each lane of the model.
-pub fn Twins.new(edit rng: Rng, max_spares: Size = 0) -> Twins {
+// These are on both sides of what fits in a byte, in a row of the planes, and in 16, 32 or 64 bits.
+const extreme_lengths: List<Int> = [253, 254, 255, 256, 257, 300, 511, 512, 513]
+
+const extreme_numbers: List<Int> = [
+  127,
+  128,
+  254,
+  255,
+  256,
+  257,
+  65_535,
+  65_536,
+  1_000_000,
+  3_000_000,
+  1 << 31,
+  (1 << 32) - 1,
+]
+
+const extreme_offsets: List<Int> = [Int.min_value(), -(1 << 32), 250, 65_536, Int.max_value()]
+
+fn Shape.draw(self, edit rng: Rng, usual: Int, extremes: [Int]) -> Int {
+  if @extreme_chance > 0.0 and rng.chance(@extreme_chance) {
+    extremes[rng.below(extremes.size)]
+  } else {
+    usual
+  }
+}
+
+fn Shape.between(self, edit rng: Rng, low: Int, high: Int) -> Int {
+  usual = low + rng.below(high + 1 - low)
+  @draw(edit rng, usual, extreme_numbers)
+}
+
+pub fn Twins.new(edit rng: Rng, shape: Shape = Shape {}) -> Twins {
   junction_count = 1 + rng.below(4)
   var plan = Plan.new()
   for _ in 0..junction_count { _ = plan.add_junction() }
@@ -18,10 +57,11 @@ pub fn Twins.new(edit rng: Rng, max_spares: Size = 0) -> Twins {
   elsewhere = plan.add_junction()
   choices = if rng.chance(0.5) { 9 } else { lengths.size }
   var starts = List<Int>(), lanes = List<model.Lane>(), ids = List<LaneId>()
-  for _ in 0..1 + rng.below(14) {
+  for _ in 0..1 + rng.below(shape.max_lanes) {
     (from, to) = (rng.below(junction_count), rng.below(junction_count))
-    cells = lengths[rng.below(choices)]
-    for _ in 0..if rng.chance(0.5) { rng.below(max_spares + 1) } else { 0 } {
+    usual_cells = lengths[rng.below(choices)]
+    cells = shape.draw(edit rng, usual_cells, extreme_lengths)
+    for _ in 0..if rng.chance(0.5) { rng.below(shape.max_spares + 1) } else { 0 } {
       plan.add_exit(plan.add_lane(elsewhere, elsewhere, 1 + rng.below(10)))
     }
 
@@ -34,18 +74,19 @@ pub fn Twins.new(edit rng: Rng, max_spares: Size = 0) -> Twins {
   for from, edit lane in lanes {
     for to, start in starts {
       if start != lane.junction or rng.chance(0.4) { continue }
-      share = 1 + rng.below(4)
+      share = shape.between(edit rng, 1, 4)
       plan.add_turn(ids[from], ids[to], u32(share))
       lane.turns.push(model.Turn { to, share })
     }
 
     if lane.turns.is_empty() or rng.chance(exit_chance) {
-      plan.add_exit(ids[from])
-      lane.turns.push(model.Turn { to: none, share: 1 })
+      share = shape.draw(edit rng, 1, extreme_numbers)
+      plan.add_exit(ids[from], u32(share))
+      lane.turns.push(model.Turn { to: none, share })
     }
   }
 
-  var twins = Twins { town: Town.new(plan), model: Model { lanes }, ids }
+  var twins = Twins { town: Town.new(plan), model: Model { lanes }, ids, shape }
   density = rng.float() * 1.1
   for index, lane in lanes {
     for cell in 0..lane.speeds.size {
@@ -66,7 +107,7 @@ pub fn Twins.disturb(edit self, edit rng: Rng) {
   lane = rng.below(@model.lanes.size)
   match rng.below(4) {
     0 => @toggle_car(lane, rng.below(@model.lanes[lane].speeds.size), rng.below(4))
-    1 => @set_entrance(lane, rng.below(4), 1 + rng.below(9))
+    1 => @change_entrance(edit rng, lane)
     else => @change_signal(edit rng)
   }
 }
@@ -83,7 +124,9 @@ fn Twins.toggle_car(edit self, lane: Int, cell: Int, speed: Int) {
   }
 }
 
-fn Twins.set_entrance(edit self, lane: Int, cars: Int, ticks: Int) {
+fn Twins.change_entrance(edit self, edit rng: Rng, lane: Int) {
+  cars = @shape.between(edit rng, 0, 3)
+  ticks = @shape.between(edit rng, 1, 9)
   @town.set_entrance(@ids[lane], u32(cars), u32(ticks))
   @model.lanes[lane].entrance.cars = cars
   @model.lanes[lane].entrance.ticks = ticks
@@ -97,19 +140,20 @@ pub fn Twins.change_signal(edit self, edit rng: Rng) {
     return
   }
 
-  var phases = List<Phase>(), cycle = List<List<Int>>()
+  var phases = List<Phase>(), plain_phases = List<model.Phase>()
   for _ in 0..1 + rng.below(5) {
     var green = List<Int>()
     for index, lane in @model.lanes {
       if lane.junction == junction and rng.chance(0.6) { green.push(index) }
     }
 
-    ticks = 1 + rng.below(6)
+    ticks = @shape.between(edit rng, 1, 6)
     phases.push(Phase { ticks: u32(ticks), green: green.map(lane => @ids[lane]) })
-    for _ in 0..ticks { cycle.push(green) }
+    plain_phases.push(model.Phase { ticks, green })
   }
 
-  offset = rng.below(41) - 20
+  usual_offset = rng.below(41) - 20
+  offset = @shape.draw(edit rng, usual_offset, extreme_offsets)
   @town.set_signal(JunctionId(junction), phases, offset)
-  @model.signals[junction] = model.Signal { cycle, offset }
+  @model.signals[junction] = model.Signal { phases: plain_phases, offset }
 }
