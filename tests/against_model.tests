@@ -23,6 +23,32 @@ test "it agrees for long enough that slow lights switch and long lanes fill" {
   play(edit twins, edit rng, rounds: 700, disturbance: 0.02)
 }
 
+// Crossings are counted in 16 bits, and an entrance's cars are worked out from the tick.
+test "it agrees before and after tick 65,535" {
+  set_time_limit(120s)
+  var late_departures = 0
+  for seed in 0..6 {
+    var rng = random.new(seed)
+    var twins = Twins.new(edit rng, Shape { max_lanes: 5, extreme_chance: 0.15 })
+    while twins.town.tick < 65_250 {
+      twins.tow_rings()
+      play(edit twins, edit rng, rounds: 5, disturbance: 0.5)
+      for _ in 0..200 { twins.step() }
+    }
+
+    left_before = twins.town.left
+    for _ in 0..12 {
+      twins.tow_rings()
+      play(edit twins, edit rng, rounds: 50)
+    }
+
+    expect twins.town.tick > 65_700
+    late_departures += twins.town.left - left_before
+  }
+
+  expect late_departures > 500
+}
+
 fn compare(seed: u64, shape: Shape, rounds: Size) {
   var rng = random.new(seed)
   var twins = Twins.new(edit rng, shape)

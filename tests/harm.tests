@@ -1,6 +1,6 @@
 // Looks for the harms that the spec rules out, from what a game could see. Nothing here knows how
 // speeds, turns or claims are chosen, so a mistake that the plain version shares would still show.
-import random
+import random { Rng }
 import traffic { JunctionId, LaneId, Town }
 import ./random_towns { Shape, Twins }
 
@@ -37,10 +37,8 @@ fn follow_lane(before: Town, after: Town, lane: LaneId) -> Int {
   newcomers
 }
 
-test "no car is lost, overlaps or jumps another, or crosses on red" (seed: u64) {
-  var rng = random.new(seed)
-  var twins = Twins.new(edit rng, each(shapes))
-  for _ in 0..100 {
+fn follow_town(edit twins: Twins, edit rng: Rng, ticks: Size) {
+  for _ in 0..ticks {
     if rng.chance(0.1) { twins.disturb(edit rng) }
     before = copy twins.town
     twins.step()
@@ -55,6 +53,21 @@ test "no car is lost, overlaps or jumps another, or crosses on red" (seed: u64) 
     expect after.car_count() == after.admitted - after.left
     expect newcomers - (after.admitted - before.admitted) == departures - (after.left - before.left)
   }
+}
+
+test "no car is lost, overlaps or jumps another, or crosses on red" (seed: u64) {
+  var rng = random.new(seed)
+  var twins = Twins.new(edit rng, each(shapes))
+  follow_town(edit twins, edit rng, ticks: 100)
+}
+
+test "none of that happens around tick 65,535 either" {
+  set_time_limit(120s)
+  var rng = random.new(each(0..3))
+  var twins = Twins.new(edit rng, Shape { max_lanes: 5 })
+  for _ in 0..65_450 { twins.step() }
+  twins.tow_rings()
+  follow_town(edit twins, edit rng, ticks: 200)
 }
 
 test "no change of signals releases a reported gridlock" {

@@ -112,6 +112,11 @@ pub fn Twins.disturb(edit self, edit rng: Rng) {
   }
 }
 
+// Takes a car out of each gridlock, so that a long run doesn't just stand still.
+pub fn Twins.tow_rings(edit self) {
+  for ring in @model.gridlocks() { @toggle_car(ring[0], 0, 0) }
+}
+
 fn Twins.toggle_car(edit self, lane: Int, cell: Int, speed: Int) {
   if @model.lanes[lane].speeds[cell] is none {
     @town.place_car(@ids[lane], cell, speed)
