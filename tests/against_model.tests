@@ -1,5 +1,5 @@
 import random { Rng }
-import ./random_towns { Shape, Twins }
+import ./random_towns { Shape, Twins, city }
 
 test "a town agrees with the plain version in all that it reports" (seed: u64) {
   compare(seed, Shape {}, rounds: 70)
@@ -11,6 +11,19 @@ test "it agrees when its lanes are in different blocks" (seed: u64) {
 
 test "it agrees when its lanes are in different districts" {
   compare(u64(each(0..8)), Shape { max_spares: 4000 }, rounds: 25)
+}
+
+test "it agrees when several districts are busy at once" {
+  set_time_limit(120s)
+  var rng = random.new(each(0..4))
+  var twins = Twins.new(edit rng, city)
+  for _ in 0..30 {
+    for _ in 0..20 { twins.disturb(edit rng) }
+    twins.step()
+    expect_agreement(twins)
+  }
+
+  expect twins.town.left > 1000
 }
 
 test "it agrees on long lanes, and with large shares, phases and rates" (seed: u64) {
@@ -69,8 +82,9 @@ fn expect_agreement(twins: Twins) {
   expect town.gridlocks() == model.gridlocks().map(ring => ring.map(lane => ids[lane]))
 
   var all_speeds = model.lanes.map(lane => List<Int?>.filled(lane.speeds.size, none))
+  indexes = Map.of_pairs(List.filled_by(ids.size, index => (ids[index], index)))
   town.each_car((lane, cell, speed) => {
-    all_speeds[ids.find(lane) else panic("a spare lane has a car")][cell] = speed
+    all_speeds[indexes.get(lane) else panic("a spare lane has a car")][cell] = speed
   })
 
   expect all_speeds == model.lanes.map(lane => lane.speeds)

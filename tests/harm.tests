@@ -2,7 +2,7 @@
 // speeds, turns or claims are chosen, so a mistake that the plain version shares would still show.
 import random { Rng }
 import traffic { JunctionId, LaneId, Town }
-import ./random_towns { Shape, Twins }
+import ./random_towns { Shape, Twins, city }
 
 const shapes: List<Shape> = [Shape {}, Shape { extreme_chance: 0.2 }]
 
@@ -68,6 +68,13 @@ test "none of that happens around tick 65,535 either" {
   for _ in 0..65_450 { twins.step() }
   twins.tow_rings()
   follow_town(edit twins, edit rng, ticks: 200)
+}
+
+test "nor when several districts are busy at once" {
+  set_time_limit(120s)
+  var rng = random.new(each(0..2))
+  var twins = Twins.new(edit rng, city)
+  follow_town(edit twins, edit rng, ticks: 20)
 }
 
 test "no change of signals releases a reported gridlock" {

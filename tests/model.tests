@@ -70,14 +70,23 @@ fn Model.wants_to_cross(self, index: Int) -> Bool {
   @is_green(index) and front + min(speed + 1, 3) >= lane.speeds.size
 }
 
-// Who gets to send a car into a lane in this tick.
-fn Model.winner(self, target: Int) -> Source? {
+// For each lane, who gets to send a car into it in this tick.
+fn Model.winners(self) -> List<Source?> {
+  var rivals = List.filled(@lanes.size, List<Int>())
+  for index, lane in @lanes {
+    if lane.heading() is some(target) and @wants_to_cross(index) { rivals[target].push(index) }
+  }
+
+  List.filled_by(@lanes.size, target => @winner(target, rivals[target]))
+}
+
+fn Model.winner(self, target: Int, rivals: [Int]) -> Source? {
   if @lanes[target].speeds[0] is not none { return none }
   var winner: Source? = none, last_sent = Int.max_value()
-  for index, lane in @lanes {
-    if lane.last_sent < last_sent and lane.heading() == target and @wants_to_cross(index) {
+  for index in rivals {
+    if @lanes[index].last_sent < last_sent {
       winner = :lane(index)
-      last_sent = lane.last_sent
+      last_sent = @lanes[index].last_sent
     }
   }
 
@@ -93,13 +102,14 @@ pub fn Model.step(edit self) {
   }
 
   before = copy self
+  winners = before.winners()
   for edit lane in @lanes { lane.speeds.fill(none) }
   for index, lane in before.lanes {
     for cell, car in lane.speeds {
-      if car is some(speed) { @move_car(before, index, cell, min(speed + 1, 3)) }
+      if car is some(speed) { @move_car(before, winners, index, cell, min(speed + 1, 3)) }
     }
 
-    if before.winner(index) is some(:entrance) {
+    if winners[index] is some(:entrance) {
       @lanes[index].speeds[0] = 1
       @lanes[index].entrance.waiting -= 1
       @lanes[index].entrance.last_sent = @tick
@@ -110,13 +120,20 @@ pub fn Model.step(edit self) {
   @tick += 1
 }
 
-fn Model.move_car(edit self, before: Model, index: Int, cell: Int, wanted: Int) {
+fn Model.move_car(
+  edit self,
+  before: Model,
+  winners: [Source?],
+  index: Int,
+  cell: Int,
+  wanted: Int,
+) {
   lane = before.lanes[index]
   gap = lane.free_from(cell + 1)
   may_cross = gap < wanted
     and cell + gap + 1 == lane.speeds.size
     and before.is_green(index)
-    and (lane.heading() is none or lane.heading() is some(to) and before.winner(to) == :lane(index))
+    and (lane.heading() is none or lane.heading() is some(to) and winners[to] == :lane(index))
 
   if not may_cross {
     @lanes[index].speeds[cell + min(wanted, gap)] = min(wanted, gap)

@@ -7,6 +7,7 @@ import ./model { Model }
 pub data Twins { town: Town, model: Model, ids: List<LaneId>, shape: Shape }
 
 pub data Shape {
+  min_lanes: Int = 1,
   max_lanes: Int = 14,
   max_spares: Size = 0,  // Up to this many unused lanes come before each lane of the model.
   // The chance that a length, a share, a phase, an offset or a rate is one of the extremes below.
@@ -50,14 +51,15 @@ fn Shape.between(self, edit rng: Rng, low: Int, high: Int) -> Int {
 }
 
 pub fn Twins.new(edit rng: Rng, shape: Shape = Shape {}) -> Twins {
-  junction_count = 1 + rng.below(4)
+  junction_count = shape.min_lanes / 3 + 1 + rng.below(4)
   var plan = Plan.new()
   for _ in 0..junction_count { _ = plan.add_junction() }
 
   elsewhere = plan.add_junction()
   choices = if rng.chance(0.5) { 9 } else { lengths.size }
-  var starts = List<Int>(), lanes = List<model.Lane>(), ids = List<LaneId>()
-  for _ in 0..1 + rng.below(shape.max_lanes) {
+  var lanes_from = List.filled(junction_count, List<Int>())
+  var lanes = List<model.Lane>(), ids = List<LaneId>()
+  for _ in 0..shape.min_lanes + rng.below(shape.max_lanes + 1 - shape.min_lanes) {
     (from, to) = (rng.below(junction_count), rng.below(junction_count))
     usual_cells = lengths[rng.below(choices)]
     cells = shape.draw(edit rng, usual_cells, extreme_lengths)
@@ -66,14 +68,14 @@ pub fn Twins.new(edit rng: Rng, shape: Shape = Shape {}) -> Twins {
     }
 
     ids.push(plan.add_lane(JunctionId(from), JunctionId(to), cells))
-    starts.push(from)
+    lanes_from[from].push(lanes.size)
     lanes.push(model.Lane { junction: to, speeds: List<Int?>.filled(cells, none), turns: [] })
   }
 
   exit_chance = rng.float() / 2.0
   for from, edit lane in lanes {
-    for to, start in starts {
-      if start != lane.junction or rng.chance(0.4) { continue }
+    for to in lanes_from[lane.junction] {
+      if rng.chance(0.4) { continue }
       share = shape.between(edit rng, 1, 4)
       plan.add_turn(ids[from], ids[to], u32(share))
       lane.turns.push(model.Turn { to, share })
@@ -94,7 +96,7 @@ pub fn Twins.new(edit rng: Rng, shape: Shape = Shape {}) -> Twins {
     }
   }
 
-  for _ in 0..rng.below(8) { twins.disturb(edit rng) }
+  for _ in 0..shape.min_lanes / 2 + rng.below(8) { twins.disturb(edit rng) }
   twins
 }
 
@@ -111,6 +113,9 @@ pub fn Twins.disturb(edit self, edit rng: Rng) {
     else => @change_signal(edit rng)
   }
 }
+
+// Three districts, in which about a third of the turns lead to a lane of the same one.
+pub const city = Shape { min_lanes: 9000, max_lanes: 12_288, extreme_chance: 0.01 }
 
 // Takes a car out of each gridlock, so that a long run doesn't just stand still.
 pub fn Twins.tow_rings(edit self) {
