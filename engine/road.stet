@@ -4,7 +4,8 @@
 import parallel
 import ./lane_ends { Front, Landing, Room }
 import ./lane_sets { LaneSet, block_count, district_blocks, district_count, district_lanes }
-import ./section { Section, long }
+import ./layout { long }
+import ./section { Section }
 import ./words { Speed }
 
 // The most that a town's cells and lanes may add up to. A byte's number then fits in a u32.
@@ -38,7 +39,7 @@ inline fn Road.section(self, lane: Size) -> read Section { @sections[lane / dist
 
 inline fn local(lane: Size) -> Size { lane % district_lanes }
 
-pub inline fn Road.length(self, lane: Size) -> Int { @section(lane).length(local(lane)) }
+pub inline fn Road.length(self, lane: Size) -> Int { @section(lane).layout.length(local(lane)) }
 
 // The fronts of a district's lanes, and at least enough spare ones to fill its last block.
 pub inline fn Road.fronts(self, district: Size) -> [Front] { @sections[district].fronts }

@@ -28,8 +28,8 @@ type Cursor { row: Size = 0, lane: LaneCount = 0 }
 // The lanes are numbered from `first_lane`.
 pub inline fn Section.each_car(self, first_lane: FirstLane, visit: fn(Size, Size, Speed)) {
   var batch = Batch {}, cursor = Cursor {}
-  while cursor.row < @row_lanes.size {
-    if @has_long_lane[cursor.row] {
+  while cursor.row < @layout.row_lanes.size {
+    if @layout.has_long_lane[cursor.row] {
       @each_car_of_row(edit cursor, (lane, cell, speed) => visit(first_lane + lane, cell, speed))
       continue
     }
@@ -40,14 +40,14 @@ pub inline fn Section.each_car(self, first_lane: FirstLane, visit: fn(Size, Size
 }
 
 inline fn Section.each_car_of_row(self, edit cursor: Cursor, visit: fn(Size, Size, Speed)) {
-  last_bytes = @row_lanes[cursor.row].last_bytes
+  last_bytes = @layout.row_lanes[cursor.row].last_bytes
   for word in 0..8 {
     at = 64 * cursor.row + 8 * word
     var cars = @cars_at(at, u64.max_value())
     while cars.occupied != 0 {
       byte = 8 * word + cars.occupied.trailing_zeros() / 8
       lane = cursor.lane + (last_bytes & ((u64(1) << byte) - 1)).count_ones()
-      back = @position(lane, 0) - 8 * at
+      back = @layout.position(lane, 0) - 8 * at
       in_lane = u64.max_value() >> max(0, 63 - back)
       each_car_of(
         Cars { ..cars, occupied: cars.occupied & in_lane },
@@ -73,15 +73,15 @@ simd fn Section.unpack(
   claim result <= batch_room
 
   var row = cursor.row, lane: LaneCount = cursor.lane, count: Size = 0
-  while row < @row_lanes.size and not @has_long_lane[row] and count < batch_cars {
+  while row < @layout.row_lanes.size and not @layout.has_long_lane[row] and count < batch_cars {
     at = 64 * row
     for plane in [@occupied[..], @low[..], @high[..]] { plane.prefetch(at + 64 * prefetch_rows) }
     (occupied, low, high) = (load(@occupied, at), load(@low, at), load(@high, at))
-    offsets = @row_lanes[row].offsets()
+    offsets = @layout.row_lanes[row].offsets()
     row_lane = u32(first_lane + lane)
 
     // A cell is its distance from the back of its lane, which is worked out modulo 256.
-    backs = pick(load(@backs, lane), offsets)
+    backs = pick(load(@layout.backs, lane), offsets)
     lowest_cells = row_by(k => backs[k] -% u8(8 * k % 256))
 
     census = Census.of(occupied, @cars_in_half(at))
@@ -102,7 +102,7 @@ simd fn Section.unpack(
     }
 
     count += cars
-    lane += @row_lanes[row].last_bytes.count_ones()
+    lane += @layout.row_lanes[row].last_bytes.count_ones()
     row += 1
   }
 

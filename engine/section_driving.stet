@@ -28,9 +28,9 @@ pub simd fn Section.drive(
   }
 
   drive_rows(
-    @walls,
-    @row_lanes,
-    @ends,
+    @layout.walls,
+    @layout.row_lanes,
+    @layout.ends,
     moves,
     edit @occupied,
     edit @low,
@@ -43,7 +43,8 @@ pub simd fn Section.drive(
   var earlier_totals = [u8(0); 64]
   for block, edit lanes in filled {
     at = 64 * block
-    (totals, lengths, row_moves) = (load(stopped_totals, at), load(@lengths, at), load(moves, at))
+    (totals, lengths, row_moves) =
+      (load(stopped_totals, at), load(@layout.lengths, at), load(moves, at))
     counts = row_by(k => totals[k] -% if k == 0 { earlier_totals[63] } else { totals[k - 1] })
     store(edit queues, at, row_by(k => if lengths[k] == long { long } else { counts[k] }))
     store(edit rooms, at, load(new_rooms, at))
