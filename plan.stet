@@ -21,6 +21,7 @@ pub type Plan {
   last_turn_lane: Int,
   positions: Int,  // Each lane takes its cells, and one more for its stop line.
 }
+  claim every length in @lengths { length > 0 }
 
 pub fn Plan.new() -> Plan {
   Plan {

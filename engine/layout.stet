@@ -13,6 +13,8 @@
 // byte, so that all that happens at a junction is in a lane's first byte or its last.
 //
 // A layout numbers its lanes from 0.
+part proofs/layout
+
 import ./lane_sets { block_count }
 import ./rows { Row, pick, row_by }
 
@@ -30,6 +32,18 @@ pub type RowLanes {
 
 // For each byte of the row, how many lanes come between the row's first lane and its own.
 pub inline fn RowLanes.offsets(self) -> Row {
+  claim if @is_counted() {
+    every k in 0..64 { result[k] == ends_before(@last_bytes, k) }
+  }
+
+  prove every k in 0..64 {
+    ends_before(@last_bytes, k)
+      == ends_before(@last_bytes, 8 * (k / 8))
+        + (u8.wrap(@last_bytes >> (8 * (k / 8))) & ((u8(1) << (k % 8)) - 1)).count_ones()
+  } by {
+    ends_in_word(@last_bytes, k / 8, k % 8)
+  }
+
   earlier_in_word = row_by(k => u8.wrap(@last_bytes >> (8 * (k / 8))) & ((u8(1) << (k % 8)) - 1))
   counts = row_by(k => u8(earlier_in_word[k].count_ones()))
   row_by(k => @ended_before[k / 8] + counts[k])
@@ -49,12 +63,22 @@ pub type Layout {
   pub readonly backs: List<u8>,  // The position of cell 0, modulo 256.
   // The place of each lane's last byte in its row, after one for before the first lane.
   pub readonly ends: List<u8>,
+  given: ProofOnly<List<u32>>,  // The lengths that it was made from.
 }
 
 // Lays out lanes with these numbers of cells.
 pub fn Layout.new(lengths: [u32]) -> Layout {
+  proved require every length in lengths { length > 0 }
+  claim result.is_valid() and result.lane_count() == lengths.size
+  claim every lane in 0..lengths.size { result.cells(lane) == lengths[lane] }
+
   var starts = List.filled(lengths.size + 1, u32(0))
-  for lane, length in lengths { starts[lane + 1] = starts[lane] + length / 8 + 1 }
+  for lane, length in lengths {
+    invariant starts[0] == 0
+    invariant every i in 0..lane { starts[i + 1] == starts[i] + lengths[i] / 8 + 1 }
+
+    starts[lane + 1] = starts[lane] + length / 8 + 1
+  }
 
   row_count = Int(starts[lengths.size]).ceil_div(64)
   padded_lanes = 64 * (block_count(lengths.size) + 1)
@@ -66,19 +90,48 @@ pub fn Layout.new(lengths: [u32]) -> Layout {
     lengths: List.filled(padded_lanes, u8(0)),
     ends: List.filled(padded_lanes + 1, u8(63)),
     backs: List.filled(padded_lanes, u8(0)),
+    given: proof_only(lengths),
   }
 
-  for lane, length in lengths { layout.lay_out(lane, length) }
-  for edit row in layout.row_lanes {
-    for word in 0..8 {
-      row.ended_before[word] = u8((row.last_bytes & ((u64(1) << (8 * word)) - 1)).count_ones())
+  proof no_lane_is_laid_out(layout)
+  for lane, length in lengths {
+    invariant layout.is_laid_out(lane) and layout.given == lengths
+
+    layout.lay_out(lane, length)
+  }
+
+  spec uncounted = layout
+  for index, edit row in layout.row_lanes {
+    invariant every i in 0..row_count {
+      layout.row_lanes[i].last_bytes == uncounted.row_lanes[i].last_bytes
     }
+
+    invariant every i in 0..index { layout.row_lanes[i].is_counted() }
+
+    row.count_ends()
   }
 
   layout
 }
 
+fn RowLanes.count_ends(edit self) {
+  claim @is_counted() and @last_bytes == old @last_bytes
+
+  for word in 0..8 {
+    invariant every earlier in 0..word {
+      @ended_before[earlier] == ends_before(@last_bytes, 8 * earlier)
+    }
+
+    @ended_before[word] = u8((@last_bytes & ((u64(1) << (8 * word)) - 1)).count_ones())
+  }
+}
+
 fn Layout.lay_out(edit self, lane: Size, length: Int) {
+  proved require @is_laid_out(lane), lane < @lane_count(), length == @cells(lane)
+  claim @is_laid_out(lane + 1)
+
+  spec before = self
+  proof bytes_of_lane(@starts, @given, lane)
   (first, last) = (@first_byte(lane), @last_byte(lane))
   front_walls = if first == last { 1 } else { max(1, 3 - length % 8) }
   @walls[first] |= ~(u8(0xff) <<% front_walls)
@@ -88,10 +141,21 @@ fn Layout.lay_out(edit self, lane: Size, length: Int) {
   @backs[lane] = u8(@position(lane, 0) % 256)
   @ends[lane + 1] = u8(last % 64)
   if length >= long { @has_long_lane[first / 64..last / 64 + 1].fill(true) }
+
+  prove every byte in 0..@walls.size {
+    @ends_lane(byte) == (byte == last or before.ends_lane(byte))
+  }
 }
 
 pub inline fn Layout.length(self, lane: Size) -> Int {
-  if @lengths[lane] < long { @lengths[lane] } else { @position(lane, 0) + 1 - @front(lane) }
+  claim if @has_lane(lane) { result == @cells(lane) }
+
+  proof if @has_lane(lane) { lane_is_placed(self, lane) }
+  if @lengths[lane] < long {
+    @lengths[lane]
+  } else {
+    @position(lane, 0) + 1 - @front_position(lane)
+  }
 }
 
 pub inline fn Layout.first_byte(self, lane: Size) -> Size { @starts[lane] }
@@ -100,12 +164,47 @@ pub inline fn Layout.last_byte(self, lane: Size) -> Size { @starts[lane + 1] - 1
 
 // Cell 0 is where cars come into the lane.
 pub inline fn Layout.position(self, lane: Size, cell: Size) -> Size {
+  claim if @has_lane(lane) { result == @back(lane) - cell }
+
+  proof if @has_lane(lane) { lane_is_placed(self, lane) }
   last = @last_byte(lane)
   8 * last + (~@walls[last]).bit_width() - 1 - cell
 }
 
 // The position of the cell at a lane's stop line.
-inline fn Layout.front(self, lane: Size) -> Size {
+inline fn Layout.front_position(self, lane: Size) -> Size {
+  claim if @has_lane(lane) { result == @front(lane) }
+
+  proof if @has_lane(lane) { lane_is_placed(self, lane) }
   first = @first_byte(lane)
   8 * first + (~@walls[first]).trailing_zeros()
+}
+
+// The claims are written in these terms.
+
+pub spec fn Layout.lane_count(self) -> Int { @given.size }
+
+pub spec fn Layout.has_lane(self, lane: Int) -> Bool { @is_valid() and 0 <= lane < @lane_count() }
+
+pub spec fn Layout.cells(self, lane: Int) -> Int { Int(@given.get(lane) else 0) }
+
+pub spec fn Layout.start(self, lane: Int) -> Int { Int(@starts.get(lane) else 0) }
+
+// The positions of a lane's last cell, and of its cell 0.
+pub spec fn Layout.front(self, lane: Int) -> Int { 8 * @start(lane) + walls_in_front(@cells(lane)) }
+
+pub spec fn Layout.back(self, lane: Int) -> Int { @front(lane) + @cells(lane) - 1 }
+
+// The lane that a byte is in. Past the last lane, it's the number of lanes.
+pub spec fn Layout.lane_of(self, byte: Int) -> Int { owner(@starts, byte) }
+
+pub spec fn Layout.ends_lane(self, byte: Int) -> Bool {
+  0 <= byte < 64 * @row_lanes.size and has_bit(@row_lanes[byte / 64].last_bytes, byte % 64)
+}
+
+// Each list holds what its comment says, apart from `backs` and `has_long_lane`, which are only for
+// listing the cars.
+pub spec fn Layout.is_valid(self) -> Bool {
+  opaque
+  @is_laid_out(@lane_count()) and every row in @row_lanes { row.is_counted() }
 }

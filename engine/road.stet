@@ -21,6 +21,8 @@ pub type Road {
 
 // Makes empty lanes with these numbers of cells.
 pub fn Road.new(lengths: [u32]) -> Road {
+  proved require every length in lengths { length > 0 }
+
   sections = parallel.filled_by(district_count(lengths.size), district => {
     Section.new(lengths.chunk_up_to(district, district_lanes))
   })

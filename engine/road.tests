@@ -58,10 +58,16 @@ test "a car drives the length of a lane of many words" {
   }
 }
 
+// All that can change in a road of one district.
+fn Road.contents(self) -> List<List<u8>> {
+  lanes = @sections[0]
+  [lanes.occupied, lanes.low, lanes.high, lanes.fronts, @rooms, @queues]
+}
+
 test "a car that's taken away leaves no speed behind" {
   var road = road_of([".3."])
   road.take_car(0, 1)
-  expect road == road_of(["..."])
+  expect road.contents() == road_of(["..."]).contents()
 }
 
 test "a road may have no lanes" {

@@ -10,15 +10,17 @@ import ./words { Cars, Obstacles, Speed }
 
 pub type Section {
   pub readonly layout: Layout,
-  occupied: List<u8>,
-  low: List<u8>,
-  high: List<u8>,
+  pub readonly occupied: List<u8>,
+  pub readonly low: List<u8>,
+  pub readonly high: List<u8>,
   // A byte for each lane, and spare ones, so that a row can start at any lane.
   pub readonly fronts: List<Front>,
 }
 
 // Makes empty lanes with these numbers of cells.
 pub fn Section.new(lengths: [u32]) -> Section {
+  proved require every length in lengths { length > 0 }
+
   made = Layout.new(lengths)
   var section = Section {
     occupied: List.filled(made.walls.size, u8(0)),
