@@ -41,17 +41,39 @@ pub inline fn has_bit(mask: u64, k: Lane64) -> Bool { (mask >> k) & 1 == 1 }
 
 // Gives each byte the sum of `start` and the bytes up to and including it, modulo 256.
 pub inline fn running_totals(start: u8, row: Row) -> Row {
+  claim every k in 0..64 {
+    result[k] == (if k == 0 { start } else { result[k - 1] }) +% row[k]
+  }
+
   totals = add_earlier_half(totals_in_halves(row), 32)
+  prove are_totals(totals, row, 64)
   row_by(k => totals[k] +% start)
 }
 
 // Gives each byte the sum of the bytes up to and including it in its half of the row, modulo 256.
 pub inline fn totals_in_halves(row: Row) -> Row {
+  claim are_totals(result, row, 32)
+
+  prove are_totals(row, row, 1)
   in_4 = add_earlier_half(add_earlier_half(row, 1), 2)
   add_earlier_half(add_earlier_half(add_earlier_half(in_4, 4), 8), 16)
 }
 
 // Turns running totals within groups of this size into ones within groups of twice the size.
 inline fn add_earlier_half(totals: Row, size: Size) -> Row {
+  proved require size is 1 | 2 | 4 | 8 | 16 | 32
+  claim every row: Row {
+    if are_totals(totals, row, size) { are_totals(result, row, 2 * size) }
+  } by {
+    cases size
+  }
+
   row_by(k => totals[k] +% if k & size != 0 { totals[(k & ~(size - 1)) - 1] } else { 0 })
+}
+
+// Each total is of the row's bytes up to and including its own, within a group of this size.
+spec fn are_totals(totals: Row, row: Row, size: Int) -> Bool {
+  size > 0 and every k in 0..64 {
+    totals[k] == (if k % size == 0 { 0 } else { totals[k - 1] }) +% row[k]
+  }
 }

@@ -86,9 +86,11 @@ pub proof fn cars_are_kept(here: Cars, behind: Cars, lines: u64, lines_behind: u
 
 // The claims above are written in these terms, which look at one cell at a time.
 
-spec fn has(word: u64, i: Int) -> Bool { 0 <= i < 64 and (word >> i) & 1 == 1 }
+pub spec fn has(word: u64, i: Int) -> Bool { 0 <= i < 64 and (word >> i) & 1 == 1 }
 
-spec fn speed_of(cars: Cars, i: Int) -> Int { 2 * Int(has(cars.high, i)) + Int(has(cars.low, i)) }
+pub spec fn speed_of(cars: Cars, i: Int) -> Int {
+  2 * Int(has(cars.high, i)) + Int(has(cars.low, i))
+}
 
 spec fn wanted_speed(cars: Cars, i: Int) -> Int { min(speed_of(cars, i) + 1, 3) }
 
