@@ -50,7 +50,13 @@ pub inline fn RowLanes.offsets(self) -> Row {
 }
 
 // Gives each byte of the row its lane's item, from items that start with the row's first lane.
-pub inline fn RowLanes.spread(self, items: Row) -> Row { pick(items, @offsets()) }
+pub inline fn RowLanes.spread(self, items: Row) -> Row {
+  claim if @is_counted() {
+    every k in 0..64 { result[k] == items[ends_before(@last_bytes, k) % 64] }
+  }
+
+  pick(items, @offsets())
+}
 
 pub type Layout {
   // The planes end with a row that has no lanes, so that every other row has one behind it.

@@ -1,10 +1,11 @@
 // The cars of one district, in bit planes. layout.stet says where each lane is in them.
-part section_cars, section_driving
+part section_cars, section_driving, proofs/section_rows
 
 import masks
 import ./lane_ends { Front, Landing, Room }
 import ./lane_sets { BitNumber, district_lanes, each_bit }
-import ./layout { Layout, RowLanes, long }
+import ./layout { Layout, RowLanes, ends_before, long }
+import ./planes { CarByte, Planes, byte_at }
 import ./rows { Row, WordRow, bytes_of, has_bit, load, pick, row_by, store, words_by, words_of }
 import ./words { Cars, Obstacles, Speed }
 
@@ -114,4 +115,8 @@ inline fn Section.cars_at(self, at: Size, positions: u64) -> Cars {
     low: @low.load_le64(at) & positions,
     high: @high.load_le64(at) & positions,
   }
+}
+
+spec fn Section.planes(self) -> Planes {
+  Planes { occupied: @occupied, low: @low, high: @high, walls: @layout.walls }
 }

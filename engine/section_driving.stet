@@ -38,6 +38,7 @@ pub simd fn Section.drive(
     edit @fronts,
     edit new_rooms,
     edit stopped_totals,
+    proof_only(Tick { layout: @layout, before: @planes(), moves }),
   )
 
   var earlier_totals = [u8(0); 64]
@@ -75,16 +76,40 @@ simd fn drive_rows(
   edit fronts: [Front],
   edit rooms: LaneBytes,
   edit stopped_totals: LaneBytes,
+  tick: ProofOnly<Tick>,
 ) {
   require walls.size == 64 * (row_lanes.size + 1)
   require occupied.size == walls.size, low.size == walls.size, high.size == walls.size
+  proved require tick.is_valid(), tick.moves == moves, tick.before.walls == walls
+  proved require tick.layout.row_lanes == row_lanes, tick.layout.ends == ends
+  proved require tick.has_driven(occupied, low, high, 0)
+  claim tick.has_driven(occupied, low, high, 64 * row_lanes.size)
+  claim tick.has_fronts(fronts, tick.layout.lane_count())
+  claim tick.has_ends(rooms, stopped_totals, tick.layout.lane_count())
+
+  proof {
+    layout.sizes_fit(tick.layout)
+    planes.no_word_is_ahead(walls)
+    planes.no_word_is_ahead(tick.before.occupied)
+  }
 
   var lane: Size = 0, starts_lane: u64 = 1, faults = [u8(0); 64], totals = [u8(0); 64]
-  var (here, obstacles) = choose_row_speeds(walls, occupied, low, high, 0, [0; 8])
+  var (here, obstacles) = choose_row_speeds(walls, occupied, low, high, 0, [0; 8], tick)
   for index, lanes in row_lanes {
+    invariant lane == tick.layout.lane_of(64 * index)
+    invariant starts_lane == u64(tick.starts_lane(64 * index))
+    invariant tick.has_chosen(here, obstacles, index)
+    invariant tick.has_driven(occupied, low, high, 64 * index)
+    invariant tick.has_fronts(fronts, lane + 1 - Int(starts_lane))
+    invariant tick.has_ends(rooms, stopped_totals, lane)
+    invariant totals[63] == tick.stopped_before(64 * index) % 256
+    invariant every k in 0..64 { faults[k] == 0 }
+
     at = 64 * index
-    (behind, obstacles_behind) = choose_row_speeds(walls, occupied, low, high, at + 64, obstacles)
+    (behind, obstacles_behind) =
+      choose_row_speeds(walls, occupied, low, high, at + 64, obstacles, tick)
     moved = advance_row(here, behind)
+    proof row_moves_on(tick, index, here, obstacles, behind, obstacles_behind, moved)
     (here, obstacles) = (behind, obstacles_behind)
 
     last_bytes = lanes.last_bytes
@@ -97,12 +122,30 @@ simd fn drive_rows(
       if is_leaving { lane_ends.front_cell(row_walls[k]) } else { 0 }
     })
 
+    prove every k in 0..64 {
+      landings[k] == tick.landing(at + k) and leaving[k] == tick.leaving(at + k)
+    } by {
+      moves_are_spread(tick, index, k, starts_lane)
+    }
+
     cars = bytes_of(moved.occupied)
     coming = row_by(k => lane_ends.landed_occupied[landings[k] % 32])
     faults = row_by(k => faults[k] | (coming[k] & cars[k]) | (leaving[k] & ~cars[k]))
     new_occupied = row_by(k => (cars[k] & ~leaving[k]) | coming[k])
     new_low = exchange(bytes_of(moved.low), leaving, landings, lane_ends.landed_low)
     new_high = exchange(bytes_of(moved.high), leaving, landings, lane_ends.landed_high)
+    prove every k in 0..64 { faults[k] == 0 } by {
+      unfold tick.are_moves_safe()
+      prove tick.is_safe(at + k)
+    }
+
+    prove every k in 0..64 {
+      tick.after(at + k)
+        == CarByte { occupied: new_occupied[k], low: new_low[k], high: new_high[k] }
+    } by {
+      unfold tick.after(at + k)
+    }
+
     store(edit occupied, at, new_occupied)
     store(edit low, at, new_low)
     store(edit high, at, new_high)
@@ -110,10 +153,14 @@ simd fn drive_rows(
     row_fronts =
       row_by(k => lane_ends.front_of(new_occupied[k], new_low[k], new_high[k], row_walls[k]))
     row_rooms = row_by(k => lane_ends.room_of(new_occupied[k], row_walls[k]))
+    spec start = totals[63]
     totals = rows.running_totals(
       totals[63],
       row_by(k => u8((new_occupied[k] & ~(new_low[k] | new_high[k])).count_ones())),
     )
+
+    proof totals_run_on(tick, at, start, totals, 63)
+    spec (earlier_fronts, earlier_rooms, earlier_totals) = (fronts, rooms, stopped_totals)
 
     // Lanes that start or end in a later row get nonsense here, which that row then replaces.
     first_to_start = lane + 1 - Int(starts_lane)
@@ -122,10 +169,20 @@ simd fn drive_rows(
     own_ends = load(ends, lane + 1)
     store(edit rooms, lane, pick(row_rooms, own_ends))
     store(edit stopped_totals, lane, pick(totals, own_ends))
+    proof {
+      fronts_are_stored(tick, index, first_to_start, row_fronts, earlier_fronts, fronts)
+      ends_are_stored(
+        tick, index, row_rooms, totals, earlier_rooms, earlier_totals, rooms, stopped_totals,
+      )
+      row_ends(tick, index)
+    }
+
     lane += last_bytes.count_ones()
     starts_lane = last_bytes >> 63
   }
 
+  proof layout.byte_is_before(tick.layout, 64 * row_lanes.size, tick.layout.lane_count())
+  prove not faults.any(byte => byte != 0)
   if faults.any(byte => byte != 0) { panic("a car landed on another, or left from an empty cell") }
 }
 
@@ -138,17 +195,32 @@ inline fn choose_row_speeds(
   high: [u8],
   at: Size,
   obstacles_ahead: WordRow,
+  tick: ProofOnly<Tick>,
 ) -> (RowOfCars, WordRow) {
+  proved require at % 64 == 0, at + 64 <= walls.size, tick.before.walls == walls
+  proved require tick.has_driven(occupied, low, high, max(0, at - 64))
+  proved require obstacles_ahead[7] == tick.before.obstacles(at / 8 - 1)
+  claim tick.has_chosen(result.0, result.1, at / 64)
+
   var cars = RowOfCars {
-    occupied: words_of(load(occupied, at)),
-    low: words_of(load(low, at)),
-    high: words_of(load(high, at)),
+    occupied: load_words(occupied, at, proof_only(tick.before.occupied)),
+    low: load_words(low, at, proof_only(tick.before.low)),
+    high: load_words(high, at, proof_only(tick.before.high)),
   }
 
-  var obstacles = words_of(load(walls, at))
+  var obstacles = load_words(walls, at, proof_only(walls))
+  spec read_cars = cars
+  prove every k in 0..8 { cars.word(k) == tick.before.cars(at / 8 + k) }
   for k in 0..8 { obstacles[k] |= cars.occupied[k] }
+  prove every k in 0..8 { obstacles[k] == tick.before.obstacles(at / 8 + k) }
   ahead = words_by(k => if k == 0 { obstacles_ahead[7] } else { obstacles[k - 1] })
   for k in 0..8 {
+    invariant cars.occupied == read_cars.occupied
+    invariant every j in 0..8 {
+      cars.word(j) == if j < k { tick.before.chosen(at / 8 + j) } else { read_cars.word(j) }
+    }
+
+    proof unfold tick.before.chosen(at / 8 + k)
     chosen = words.choose_speeds(cars.word(k), Obstacles { here: obstacles[k], ahead: ahead[k] })
     (cars.low[k], cars.high[k]) = (chosen.low, chosen.high)
   }
@@ -156,7 +228,26 @@ inline fn choose_row_speeds(
   (cars, obstacles)
 }
 
+// Loads a row that's still as it was in `before`.
+inline fn load_words(plane: [u8], at: Size, before: ProofOnly<List<u8>>) -> WordRow {
+  proved require at % 64 == 0
+  proved require every byte in at..at + 64 { byte_at(plane, byte) == byte_at(before, byte) }
+  claim every k in 0..8 { result[k] == planes.word_at(before, at / 8 + k) }
+
+  row = load(plane, at)
+  prove every k in 0..8 { row.load_le64(8 * k) == planes.word_at(before, at / 8 + k) } by {
+    planes.word_is_loaded(before, at / 8 + k, row, 8 * k)
+  }
+
+  words_of(row)
+}
+
 inline fn advance_row(here: RowOfCars, behind: RowOfCars) -> RowOfCars {
+  claim every k in 0..8 {
+    result.word(k)
+      == words.advance(here.word(k), if k == 7 { behind.word(0) } else { here.word(k + 1) })
+  }
+
   next = RowOfCars {
     occupied: words_behind(here.occupied, behind.occupied),
     low: words_behind(here.low, behind.low),
@@ -165,6 +256,8 @@ inline fn advance_row(here: RowOfCars, behind: RowOfCars) -> RowOfCars {
 
   var moved = here
   for k in 0..8 {
+    invariant every j in 0..k { moved.word(j) == words.advance(here.word(j), next.word(j)) }
+
     cars = words.advance(here.word(k), next.word(k))
     (moved.occupied[k], moved.low[k], moved.high[k]) = (cars.occupied, cars.low, cars.high)
   }
