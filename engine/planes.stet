@@ -1,8 +1,6 @@
 // What a section's bit planes mean, and what driving does to them. This is all for proofs.
+import ./cells { empty }
 import ./words { Cars, Obstacles, has, speed_of }
-
-// Stands in for the speed of a car where there's none.
-pub const empty = -1
 
 pub spec data Planes { occupied: List<u8>, low: List<u8>, high: List<u8>, walls: List<u8> }
 
