@@ -7,6 +7,8 @@ pub spec data Planes { occupied: List<u8>, low: List<u8>, high: List<u8>, walls:
 // A plane has zeros on both sides.
 pub spec fn byte_at(plane: [u8], byte: Int) -> u8 { plane.get(byte) else 0 }
 
+pub spec fn byte_has(byte: u8, bit: Int) -> Bool { has_bit(byte, bit) }
+
 pub spec fn bit_at(plane: [u8], position: Int) -> Bool {
   position >= 0 and has_bit(byte_at(plane, position / 8), position % 8)
 }

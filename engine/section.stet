@@ -1,11 +1,12 @@
 // The cars of one district, in bit planes. layout.stet says where each lane is in them.
-part section_cars, section_driving, proofs/section_rows
+part section_cars, section_driving, proofs/section_rows, proofs/section_lanes
 
 import masks
+import ./cells { Exchange, empty }
 import ./lane_ends { Front, Landing, Room }
 import ./lane_sets { BitNumber, district_lanes, each_bit }
 import ./layout { Layout, RowLanes, ends_before, long }
-import ./planes { CarByte, Planes, byte_at }
+import ./planes { CarByte, Planes, byte_at, byte_has }
 import ./rows { Row, WordRow, bytes_of, has_bit, load, pick, row_by, store, words_by, words_of }
 import ./words { Cars, Obstacles, Speed }
 
@@ -21,6 +22,11 @@ pub type Section {
 // Makes empty lanes with these numbers of cells.
 pub fn Section.new(lengths: [u32]) -> Section {
   proved require every length in lengths { length > 0 }
+  proved require lengths.size <= district_lanes
+  claim result.is_valid() and result.lane_count() == lengths.size
+  claim every lane in 0..lengths.size {
+    result.lane(lane).size == lengths[lane] and every car in result.lane(lane) { car == empty }
+  }
 
   made = Layout.new(lengths)
   var section = Section {
@@ -31,38 +37,65 @@ pub fn Section.new(lengths: [u32]) -> Section {
     layout: made,
   }
 
-  for lane in 0..lengths.size { section.survey_front(lane) }
+  proof layout.sizes_fit(section.layout)
+  for lane in 0..lengths.size {
+    invariant section.has_fronts(lane)
+
+    section.survey_front(lane)
+  }
+
+  proof new_section_is_empty(section)
   section
 }
 
 // The speed of the car in a cell, if there is one.
 pub inline fn Section.car_at(self, lane: Size, cell: Size) -> Speed? {
+  claim if @has_cell(lane, cell) { (result else empty) == @lane(lane)[cell] }
+
+  proof if @has_cell(lane, cell) { cell_is_placed(self, lane, cell) }
   position = @layout.position(lane, cell)
   if bit(@occupied, position) == 0 { none } else { 2 * bit(@high, position) + bit(@low, position) }
 }
 
 pub inline fn Section.set_cell(edit self, lane: Size, cell: Size, has_car: Bool, speed: Speed) {
+  proved require @has_cell(lane, cell)
+  claim @is_valid() and @lane_count() == (old self).lane_count()
+  claim @lane(lane) == (old self).lane(lane).with_item_at(cell, if has_car { speed } else { empty })
+  claim every other in 0..@lane_count() {
+    other == lane
+      or @lane(other) == (old self).lane(other) and @room_bits(other) == (old self).room_bits(other)
+  }
+
+  spec before = self
+  proof cell_is_placed(self, lane, cell)
   position = @layout.position(lane, cell)
   set_bit(edit @occupied, position, has_car)
   set_bit(edit @low, position, speed % 2 == 1)
   set_bit(edit @high, position, speed >= 2)
   @survey_front(lane)
+  proof one_cell_changes(before, self, lane, cell, if has_car { speed } else { empty })
 }
 
 inline fn bit(plane: [u8], position: Size) -> Int { (plane[position / 8] >> (position % 8)) & 1 }
 
 inline fn set_bit(edit plane: [u8], position: Size, is_set: Bool) {
+  claim has_one_change(old plane, plane, position) and planes.bit_at(plane, position) == is_set
+
   edit byte = plane[position / 8]
   byte = (byte & ~(u8(1) << (position % 8))) | (u8(is_set) << (position % 8))
 }
 
 inline fn Section.survey_front(edit self, lane: Size) {
+  claim @fronts == (old @fronts).with_item_at(lane, @front_bits(lane))
+
   first = @layout.first_byte(lane)
   @fronts[lane] =
     lane_ends.front_of(@occupied[first], @low[first], @high[first], @layout.walls[first])
 }
 
 pub inline fn Section.room(self, lane: Size) -> Room {
+  claim result == @room_bits(lane)
+
   last = @layout.last_byte(lane)
   lane_ends.room_of(@occupied[last], @layout.walls[last])
 }
@@ -115,6 +148,62 @@ inline fn Section.cars_at(self, at: Size, positions: u64) -> Cars {
     low: @low.load_le64(at) & positions,
     high: @high.load_le64(at) & positions,
   }
+}
+
+// The claims are written in these terms.
+
+pub spec fn Section.lane_count(self) -> Int { @layout.lane_count() }
+
+// A lane's cells, as cells.stet describes them.
+pub spec fn Section.lane(self, lane: Int) -> List<Int> {
+  opaque
+
+  claim result.size == @layout.cells(lane)
+  claim every cell in 0..result.size { result[cell] == @planes().car(@layout.back(lane) - cell) }
+
+  range_list(0, @layout.cells(lane)).map(cell => @planes().car(@layout.back(lane) - cell))
+}
+
+pub spec fn Section.has_lane(self, lane: Int) -> Bool { @is_valid() and 0 <= lane < @lane_count() }
+
+pub spec fn Section.has_cell(self, lane: Int, cell: Int) -> Bool {
+  @has_lane(lane) and 0 <= cell < @layout.cells(lane)
+}
+
+pub spec fn Section.room_bits(self, lane: Int) -> Room {
+  last = @layout.start(lane + 1) - 1
+  lane_ends.room_of(byte_at(@occupied, last), byte_at(@layout.walls, last))
+}
+
+spec fn Section.front_bits(self, lane: Int) -> Front {
+  first = @layout.start(lane)
+  cars = @planes().byte(first)
+  lane_ends.front_of(cars.occupied, cars.low, cars.high, byte_at(@layout.walls, first))
+}
+
+spec fn Section.has_fronts(self, lanes: Int) -> Bool {
+  every lane in 0..lanes { @fronts.get(lane) == @front_bits(lane) }
+}
+
+// Cars are only in the cells of lanes, and `fronts` is up to date.
+pub spec fn Section.is_valid(self) -> Bool {
+  opaque
+  @has_planes() and @has_fronts(@lane_count()) and every position in 0..8 * @occupied.size {
+    @planes().car(position) == empty or @is_cell(position)
+  }
+}
+
+spec fn Section.has_planes(self) -> Bool {
+  size = @layout.walls.size
+  @layout.is_valid()
+    and @lane_count() <= district_lanes
+    and @occupied.size == size
+    and @low.size == size
+    and @high.size == size
+}
+
+spec fn Section.is_cell(self, position: Int) -> Bool {
+  position < 8 * @layout.start(@lane_count()) and not planes.bit_at(@layout.walls, position)
 }
 
 spec fn Section.planes(self) -> Planes {
