@@ -1,5 +1,5 @@
 // The cars of one district, in bit planes. layout.stet says where each lane is in them.
-part section_cars, section_driving, proofs/section_rows, proofs/section_lanes
+part section_cars, section_driving, proofs/section_rows, proofs/section_lanes, proofs/section_counts
 
 import masks
 import ./cells { Exchange, empty }
@@ -9,6 +9,9 @@ import ./layout { Layout, RowLanes, ends_before, long }
 import ./planes { CarByte, Planes, byte_at, byte_has }
 import ./rows { Row, WordRow, bytes_of, has_bit, load, pick, row_by, store, words_by, words_of }
 import ./words { Cars, Obstacles, Speed }
+
+// Which cars to count.
+type Kind = all | stopped
 
 pub type Section {
   pub readonly layout: Layout,
@@ -101,24 +104,70 @@ pub inline fn Section.room(self, lane: Size) -> Room {
 }
 
 pub simd fn Section.car_count(self) -> Int {
+  claim if @is_valid() { result == @cars_before(@lane_count()) }
+
   var count = 0
-  for word in 0..@occupied.size / 8 { count += @occupied.load_le64(8 * word).count_ones() }
+  for word in 0..@occupied.size / 8 {
+    invariant if @has_planes() { count == tally(@planes(), 64 * word, :all) }
+
+    proof if @has_planes() { word_is_counted(self, 8 * word, 8, :all) }
+    count += @occupied.load_le64(8 * word).count_ones()
+  }
+
+  proof if @is_valid() {
+    cars_are_in_cells(self, 0)
+    layout.sizes_fit(@layout)
+    all_lanes_are_counted(self, 8 * @occupied.size)
+  }
+
   count
 }
 
 pub fn Section.cars_in(self, lane: Size) -> Int {
-  var count = 0
-  @each_word(lane, (_, cars) => { count += cars.occupied.count_ones() })
-  count
+  claim if @has_lane(lane) { result == cells.cars(@lane(lane)) }
+
+  @count_cars(lane, :all)
 }
 
 pub fn Section.stopped_cars_in(self, lane: Size) -> Int {
+  claim if @has_lane(lane) { result == cells.stopped_cars(@lane(lane)) }
+
+  @count_cars(lane, :stopped)
+}
+
+inline fn Section.count_cars(self, lane: Size, kind: Kind) -> Int {
+  spec start = @layout.start(lane)
+  spec end = @layout.start(lane + 1)
+
+  claim if @has_lane(lane) { result == count_of(@lane(lane), kind) }
+
+  proof if @has_lane(lane) {
+    cars_are_in_cells(self, 0)
+    layout.lane_is_placed(@layout, lane)
+    lane_is_counted(self, lane, kind)
+  }
+
   var count = 0
-  @each_word(lane, (_, cars) => {
-    count += (cars.occupied & ~(cars.low | cars.high)).count_ones()
+  spec var done = start
+  @each_word(lane, (position, cars) => {
+    invariant if @has_lane(lane) {
+      done == min(position / 8, end)
+        and count == tally(@planes(), 8 * done, kind) - tally(@planes(), 8 * start, kind)
+    }
+
+    proof if @has_lane(lane) { word_is_counted(self, done, min(8, end - done), kind) }
+    count += bits_of(cars, kind).count_ones()
+    spec done = min(done + 8, end)
   })
 
   count
+}
+
+inline fn bits_of(cars: Cars, kind: Kind) -> u64 {
+  match kind {
+    :all => cars.occupied
+    :stopped => cars.occupied & ~(cars.low | cars.high)
+  }
 }
 
 // Calls visit with the cell and the speed of each car in a lane, starting with the front one.
@@ -134,7 +183,7 @@ inline fn each_car_of(cars: Cars, visit: fn(BitNumber, Speed)) {
 }
 
 // Calls visit with a lane's cars, 64 positions at a time, and with the first of those positions.
-inline fn Section.each_word(self, lane: Size, visit: fn(Size, Cars)) {
+inline fn Section.each_word(self, lane: Size, visit: fn(Int, Cars)) {
   end = Int(@layout.starts[lane + 1])
   for at in @layout.first_byte(lane)..end by 8 {
     visit(8 * at, @cars_at(at, u64.max_value() >> (8 * max(0, at + 8 - end))))
@@ -162,6 +211,11 @@ pub spec fn Section.lane(self, lane: Int) -> List<Int> {
   claim every cell in 0..result.size { result[cell] == @planes().car(@layout.back(lane) - cell) }
 
   range_list(0, @layout.cells(lane)).map(cell => @planes().car(@layout.back(lane) - cell))
+}
+
+// The number of cars in the first so many lanes.
+pub spec fn Section.cars_before(self, lanes: Int) -> Int {
+  range_list(0, lanes).sum(lane => cells.cars(@lane(lane)))
 }
 
 pub spec fn Section.has_lane(self, lane: Int) -> Bool { @is_valid() and 0 <= lane < @lane_count() }
