@@ -3,6 +3,7 @@
 //
 // A lane's first byte has its three front cells, and its last byte has its three back cells, or as
 // many as there are. `walls` has the bits of that byte that aren't cells.
+import ./cells { Exchange }
 import ./words { Speed }
 
 // 4 * gap + beyond, where `gap` is the number of cells between the front car and its stop line, and
@@ -67,6 +68,12 @@ const landings: List<Landing> =
 
 // Where an arrival would land in a lane with this room.
 pub inline fn landing(front: Front, room: Room) -> Landing { landings[256 * Int(front) + room] }
+
+// What a landing means in a lane with this room, whose highest bit is that of cell 0.
+pub spec fn exchange_of(departs: Bool, landing: Landing, room: Room) -> Exchange {
+  new_cell = if landing == 0 { -1 } else { (room.bit_width() + 7 - landing % 8) % 8 }
+  Exchange { departs, new_cell, new_speed: landing / 8 }
+}
 
 // For each Landing, its car's bit in a plane that has the speeds that `is_in_plane` accepts.
 fn landing_bits(is_in_plane: fn(Speed) -> Bool) -> [u8; 32] {

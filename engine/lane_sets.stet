@@ -27,8 +27,10 @@ pub fn LaneSet.of_all(lane_count: Size) -> LaneSet {
 }
 
 // What `has` returns, for claims, which can't call code that might panic.
-pub spec fn LaneSet.holds(self, lane: Size) -> Bool {
-  lane / 64 < @words.size and (@words[lane / 64] >> (lane % 64)) & 1 == 1
+pub spec fn LaneSet.holds(self, lane: Int) -> Bool { has_lane(@words, lane) }
+
+pub spec fn has_lane(words: [u64], lane: Int) -> Bool {
+  0 <= lane < 64 * words.size and has_bit(words[lane / 64], lane % 64)
 }
 
 pub inline fn LaneSet.has(self, lane: Size) -> Bool {

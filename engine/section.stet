@@ -1,10 +1,15 @@
 // The cars of one district, in bit planes. layout.stet says where each lane is in them.
-part section_cars, section_driving, proofs/section_rows, proofs/section_lanes, proofs/section_counts
+part section_cars
+part section_driving
+part proofs/section_rows
+part proofs/section_lanes
+part proofs/section_counts
+part proofs/section_tick
 
 import masks
 import ./cells { Exchange, empty }
 import ./lane_ends { Front, Landing, Room }
-import ./lane_sets { BitNumber, district_lanes, each_bit }
+import ./lane_sets { BitNumber, district_lanes, each_bit, has_lane }
 import ./layout { Layout, RowLanes, ends_before, long }
 import ./planes { CarByte, Planes, byte_at, byte_has }
 import ./rows { Row, WordRow, bytes_of, has_bit, load, pick, row_by, store, words_by, words_of }
@@ -227,6 +232,27 @@ pub spec fn Section.has_cell(self, lane: Int, cell: Int) -> Bool {
 pub spec fn Section.room_bits(self, lane: Int) -> Room {
   last = @layout.start(lane + 1) - 1
   lane_ends.room_of(byte_at(@occupied, last), byte_at(@layout.walls, last))
+}
+
+pub spec fn Section.queue_byte(self, lane: Int) -> Int {
+  if @lane(lane).size >= long { long } else { cells.stopped_cars(@lane(lane)) }
+}
+
+pub spec fn Section.exchange(self, lane: Int, departing: [u64], landings: [Landing]) -> Exchange {
+  lane_ends.exchange_of(has_lane(departing, lane), byte_at(landings, lane), @room_bits(lane))
+}
+
+// The departures and landings suit the section's lanes, and its spare lanes have none.
+pub spec fn Section.allows(self, departing: [u64], landings: [Landing]) -> Bool {
+  landings.size == 64 * departing.size
+    and @lane_count() <= landings.size
+    and every lane in 0..landings.size {
+      if lane < @lane_count() {
+        @exchange(lane, departing, landings).suits(@lane(lane))
+      } else {
+        landings[lane] == 0 and not has_lane(departing, lane)
+      }
+    }
 }
 
 spec fn Section.front_bits(self, lane: Int) -> Front {

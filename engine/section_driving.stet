@@ -21,12 +21,39 @@ pub simd fn Section.drive(
   edit queues: [u8],
   edit filled: [u64],
 ) {
+  proved require @is_valid(), @allows(departing, landings), filled.size == departing.size
+  claim @is_valid() and @lane_count() == (old self).lane_count()
+  claim every lane in 0..@lane_count() {
+    cells.is_driven(
+      (old self).lane(lane),
+      (old self).exchange(lane, departing, landings),
+      @lane(lane),
+    )
+  }
+
+  claim every lane in 0..@lane_count() {
+    rooms.get(lane) == @room_bits(lane) and byte_at(queues, lane) == @queue_byte(lane)
+  }
+
+  claim every lane in 0..@lane_count() {
+    if has_lane(old filled, lane) or landings[lane] != 0 and cells.is_full(@lane(lane)) {
+      has_lane(filled, lane)
+    }
+  }
+
   var moves = no_bytes(), new_rooms = no_bytes(), stopped_totals = no_bytes()
   for block, lanes in departing {
+    invariant every lane in 0..district_lanes + 64 {
+      moves[lane] == if lane < 64 * block { move_of(departing, landings, lane) } else { 0 }
+    }
+
     row = load(landings, 64 * block)
     store(edit moves, 64 * block, row_by(k => row[k] | if has_bit(lanes, k) { departs } else { 0 }))
   }
 
+  spec before = self
+  spec tick = tick_of(before, moves)
+  proof tick_is_valid(before, departing, landings, moves)
   drive_rows(
     @layout.walls,
     @layout.row_lanes,
@@ -38,11 +65,28 @@ pub simd fn Section.drive(
     edit @fronts,
     edit new_rooms,
     edit stopped_totals,
-    proof_only(Tick { layout: @layout, before: @planes(), moves }),
+    proof_only(tick),
   )
+
+  proof {
+    section_is_driven(before, departing, landings, moves, self)
+    ends_are_surveyed(before, departing, landings, moves, self, new_rooms, stopped_totals)
+  }
 
   var earlier_totals = [u8(0); 64]
   for block, edit lanes in filled {
+    invariant earlier_totals[63] == byte_at(stopped_totals, 64 * block - 1)
+    invariant every lane in 0..min(64 * block, @lane_count()) {
+      rooms.get(lane) == @room_bits(lane) and byte_at(queues, lane) == @queue_byte(lane)
+    }
+
+    invariant every lane in 0..@lane_count() {
+      if has_lane(old filled, lane)
+          or lane < 64 * block and landings[lane] != 0 and cells.is_full(@lane(lane)) {
+        has_lane(filled, lane)
+      }
+    }
+
     at = 64 * block
     (totals, lengths, row_moves) =
       (load(stopped_totals, at), load(@layout.lengths, at), load(moves, at))
@@ -53,10 +97,16 @@ pub simd fn Section.drive(
 
     // A car that has moved leaves its cell empty, so in a lane that has just filled, all have
     // stopped but the new one.
-    lanes |= masks.bitmask_x64(k => {
+    may_be_full = masks.bitmask_x64(k => {
       (row_moves[k] & ~departs != 0)
         & ((lengths[k] == long) | (lengths[k].saturating_sub(counts[k]) == 1))
     })
+
+    prove every k in 0..min(64, @lane_count() - at) {
+      if landings[at + k] != 0 and cells.is_full(@lane(at + k)) { has_bit(may_be_full, k) }
+    }
+
+    lanes |= may_be_full
   }
 }
 
