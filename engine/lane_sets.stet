@@ -29,6 +29,9 @@ pub fn LaneSet.of_all(lane_count: Size) -> LaneSet {
 // What `has` returns, for claims, which can't call code that might panic.
 pub spec fn LaneSet.holds(self, lane: Int) -> Bool { has_lane(@words, lane) }
 
+// The set has a word for each block of a town with this many lanes.
+pub spec fn LaneSet.fits(self, lane_count: Int) -> Bool { @words.size == (lane_count + 63) / 64 }
+
 pub spec fn has_lane(words: [u64], lane: Int) -> Bool {
   0 <= lane < 64 * words.size and has_bit(words[lane / 64], lane % 64)
 }

@@ -1,7 +1,10 @@
 // All of a town's lanes and cars, in a section for each district.
 //
 // What's read of many lanes at once, from any district, is kept here in lists that cover the town.
+part proofs/road
+
 import parallel
+import ./cells { Exchange, empty }
 import ./lane_ends { Front, Landing, Room }
 import ./lane_sets { LaneSet, block_count, district_blocks, district_count, district_lanes }
 import ./layout { long }
@@ -22,18 +25,56 @@ pub type Road {
 // Makes empty lanes with these numbers of cells.
 pub fn Road.new(lengths: [u32]) -> Road {
   proved require every length in lengths { length > 0 }
+  claim result.is_valid() and result.lane_count == lengths.size
+  claim every lane in 0..lengths.size {
+    result.lane(lane).size == lengths[lane] and cells.cars(result.lane(lane)) == 0
+  }
 
   sections = parallel.filled_by(district_count(lengths.size), district => {
     Section.new(lengths.chunk_up_to(district, district_lanes))
   })
 
+  prove every district, lanes in sections {
+    lanes.is_valid()
+      and lanes.lane_count() == min(district_lanes, lengths.size - district * district_lanes)
+  }
+
+  prove every lane, length in lengths {
+    sections[lane / district_lanes].lane(lane % district_lanes).size == length
+      and every car in sections[lane / district_lanes].lane(lane % district_lanes) { car == empty }
+  }
+
   var rooms = List.filled(64 * block_count(lengths.size), u8(0)), queues = copy rooms
   for lane, length in lengths {
+    invariant every done in 0..lane {
+      rooms[done] == sections[done / district_lanes].room_bits(done % district_lanes)
+    }
+
+    invariant every other in 0..lengths.size {
+      queues[other] == if other < lane and lengths[other] >= long { long } else { 0 }
+    }
+
     rooms[lane] = sections[lane / district_lanes].room(lane % district_lanes)
     if length >= long { queues[lane] = long }
   }
 
-  Road { lane_count: lengths.size, sections, rooms, has_long_lanes: queues.has(long), queues }
+  made = Road {
+    lane_count: lengths.size,
+    sections,
+    rooms,
+    has_long_lanes: queues.has(long),
+    queues,
+  }
+
+  prove every lane, length in lengths {
+    made.lane(lane).size == length and cells.cars(made.lane(lane)) == 0 and made.is_lane_valid(lane)
+  } by {
+    unfold made.lane(lane)
+    cells.fullness_shows(made.lane(lane))
+  }
+
+  proof unfold made.is_valid()
+  made
 }
 
 // The section that a lane is in, where its number is `local(lane)`.
@@ -41,27 +82,51 @@ inline fn Road.section(self, lane: Size) -> read Section { @sections[lane / dist
 
 inline fn local(lane: Size) -> Size { lane % district_lanes }
 
-pub inline fn Road.length(self, lane: Size) -> Int { @section(lane).layout.length(local(lane)) }
+pub inline fn Road.length(self, lane: Size) -> Int {
+  claim if @has_lane(lane) { result == @lane(lane).size }
+
+  proof if @has_lane(lane) { lane_is_in_section(self, lane) }
+  @section(lane).layout.length(local(lane))
+}
 
 // The fronts of a district's lanes, and at least enough spare ones to fill its last block.
-pub inline fn Road.fronts(self, district: Size) -> [Front] { @sections[district].fronts }
+pub inline fn Road.fronts(self, district: Size) -> [Front] {
+  claim every k in 0..min(district_lanes, result.size) {
+    result[k] == @front(district * district_lanes + k)
+  }
+
+  @sections[district].fronts
+}
 
 pub inline fn Road.has_car(self, lane: Size, cell: Size) -> Bool {
+  claim if @has_cell(lane, cell) { result == (@lane(lane)[cell] != empty) }
+
+  proof if @has_lane(lane) { lane_is_in_section(self, lane) }
   @section(lane).car_at(local(lane), cell) is not none
 }
 
 pub inline fn Road.put_car(edit self, lane: Size, cell: Size, speed: Speed) {
   require not @has_car(lane, cell)
+  proved require @has_cell(lane, cell)
+  claim @is_valid() and @is_changed_from(old self, lane, cell, speed)
 
+  spec before = self
+  proof lane_is_in_section(self, lane)
   if speed == 0 and @queues[lane] < long { @queues[lane] += 1 }
   @set_cell(lane, cell, true, speed)
+  proof one_cell_changes(before, self, lane, cell, speed)
 }
 
 pub fn Road.take_car(edit self, lane: Size, cell: Size) {
   require @has_car(lane, cell)
+  proved require @has_cell(lane, cell)
+  claim @is_valid() and @is_changed_from(old self, lane, cell, empty)
 
+  spec before = self
+  proof lane_is_in_section(self, lane)
   if @section(lane).car_at(local(lane), cell) == 0 and @queues[lane] < long { @queues[lane] -= 1 }
   @set_cell(lane, cell, false, 0)
+  proof one_cell_changes(before, self, lane, cell, empty)
 }
 
 inline fn Road.set_cell(edit self, lane: Size, cell: Size, has_car: Bool, speed: Speed) {
@@ -70,22 +135,56 @@ inline fn Road.set_cell(edit self, lane: Size, cell: Size, has_car: Bool, speed:
   @rooms[lane] = lanes.room(local(lane))
 }
 
-pub fn Road.car_count(self) -> Int { @sections.sum(lanes => lanes.car_count()) }
+pub fn Road.car_count(self) -> Int {
+  claim if @is_valid() { result == @cars() }
 
-pub fn Road.cars_in(self, lane: Size) -> Int { @section(lane).cars_in(local(lane)) }
+  var count = 0
+  for district, lanes in @sections {
+    invariant if @is_valid() {
+      count == @cars_before(min(district * district_lanes, @lane_count))
+    }
+
+    proof if @is_valid() { district_is_counted(self, district, lanes.lane_count()) }
+    count += lanes.car_count()
+  }
+
+  proof unfold @is_valid()
+  count
+}
+
+pub fn Road.cars_in(self, lane: Size) -> Int {
+  claim if @has_lane(lane) { result == cells.cars(@lane(lane)) }
+
+  proof if @has_lane(lane) { lane_is_in_section(self, lane) }
+  @section(lane).cars_in(local(lane))
+}
 
 // The first test is the same for every lane, which lets a caller's loop over lanes be vectorized.
 pub inline fn Road.queue(self, lane: Size) -> Int {
+  claim if @has_lane(lane) { result == cells.stopped_cars(@lane(lane)) }
+
+  proof if @has_lane(lane) { lane_is_in_section(self, lane) }
   if @has_long_lanes { @any_queue(lane) } else { @queues[lane] }
 }
 
 // Being `simd` keeps this from being inlined, which would stop that.
 simd fn Road.any_queue(self, lane: Size) -> Int {
+  claim if @has_lane(lane) { result == cells.stopped_cars(@lane(lane)) }
+
+  proof if @has_lane(lane) { lane_is_in_section(self, lane) }
   if @queues[lane] < long { @queues[lane] } else { @section(lane).stopped_cars_in(local(lane)) }
 }
 
 // Whether a lane has a car in every cell. Its queue often tells, and is quicker to read.
 pub fn Road.is_full(self, lane: Size) -> Bool {
+  claim if @has_lane(lane) { result == cells.is_full(@lane(lane)) }
+
+  proof if @has_lane(lane) {
+    lane_is_in_section(self, lane)
+    ends_show(self, lane)
+    cells.fullness_shows(@lane(lane))
+  }
+
   @rooms[lane] == 0
     and (@queues[lane] < long and @queues[lane] == @length(lane) or @cars_in(lane) == @length(lane))
 }
@@ -105,12 +204,63 @@ pub inline fn Road.each_car_in(self, lane: Size, visit: fn(Size, Speed)) {
 // the lanes that have become full.
 pub fn Road.drive(edit self, departing: LaneSet, landings: [Landing], edit filled: LaneSet) {
   require landings.size == @rooms.size
+  proved require @is_valid(), @allows(departing, landings), filled.fits(@lane_count)
+  claim @is_valid() and @lane_count == old @lane_count and filled.fits(@lane_count)
+  claim every lane in 0..@lane_count {
+    cells.is_driven(
+      (old self).lane(lane),
+      (old self).exchange(lane, departing, landings),
+      @lane(lane),
+    )
+  }
 
+  claim every lane in 0..@lane_count {
+    if (old filled).holds(lane) or landings[lane] != 0 and cells.is_full(@lane(lane)) {
+      filled.holds(lane)
+    }
+  }
+
+  spec before = self
+  spec filled_before = filled
+  proof districts_allow(self, departing, landings)
   edit sections = @sections[..]
   edit rooms = @rooms[..]
   edit queues = @queues[..]
   edit filled_words = filled.words[..]
   parallel.each_index(sections.size, district => {
+    invariant every later in district..sections.size {
+      identical(sections[later], before.sections[later])
+    }
+
+    invariant every block in district * district_blocks..filled_words.size {
+      filled_words[block] == filled_before.words[block]
+    }
+
+    invariant every done in 0..district {
+      sections[done].is_valid()
+        and sections[done].lane_count() == before.sections[done].lane_count()
+    }
+
+    invariant every lane in 0..min(district * district_lanes, before.lane_count) {
+      is_lane_driven(
+        before,
+        departing,
+        landings,
+        lane,
+        sections[lane / district_lanes],
+        rooms[lane],
+        queues[lane],
+      )
+    }
+
+    invariant every lane in 0..min(district * district_lanes, before.lane_count) {
+      if filled_before.holds(lane)
+          or landings[lane] != 0
+            and cells.is_full(sections[lane / district_lanes].lane(lane % district_lanes)) {
+        lane_sets.has_lane(filled_words, lane)
+      }
+    }
+
     sections[district].drive(
       departing.words.chunk_up_to(district, district_blocks),
       landings.chunk_up_to(district, district_lanes),
@@ -119,4 +269,68 @@ pub fn Road.drive(edit self, departing: LaneSet, landings: [Landing], edit fille
       edit filled_words.chunk_up_to(district, district_blocks),
     )
   })
+
+  proof road_is_driven(before, departing, landings, self)
+}
+
+// The claims are written in these terms.
+
+// A lane's cells, as cells.stet describes them.
+pub spec fn Road.lane(self, lane: Int) -> List<Int> {
+  opaque
+  if 0 <= lane < district_lanes * @sections.size {
+    @sections[lane / district_lanes].lane(lane % district_lanes)
+  } else {
+    []
+  }
+}
+
+pub spec fn Road.has_lane(self, lane: Int) -> Bool { @is_valid() and 0 <= lane < @lane_count }
+
+pub spec fn Road.has_cell(self, lane: Int, cell: Int) -> Bool {
+  @has_lane(lane) and 0 <= cell < @lane(lane).size
+}
+
+pub spec fn Road.cars(self) -> Int { @cars_before(@lane_count) }
+
+spec fn Road.cars_before(self, lanes: Int) -> Int {
+  range_list(0, lanes).sum(lane => cells.cars(@lane(lane)))
+}
+
+pub spec fn Road.front(self, lane: Int) -> Front {
+  if not 0 <= lane < district_lanes * @sections.size { return 0 }
+  @sections[lane / district_lanes].fronts.get(lane % district_lanes) else 0
+}
+
+pub spec fn Road.room(self, lane: Int) -> Room { @rooms.get(lane) else 0 }
+
+// Only this cell has changed, and it now holds `car`.
+pub spec fn Road.is_changed_from(self, before: Road, lane: Int, cell: Int, car: Int) -> Bool {
+  @lane_count == before.lane_count
+    and 0 <= cell < before.lane(lane).size
+    and @lane(lane) == before.lane(lane).with_item_at(cell, car)
+    and every other in 0..@lane_count { other == lane or @lane(other) == before.lane(other) }
+}
+
+pub spec fn Road.exchange(self, lane: Int, departing: LaneSet, landings: [Landing]) -> Exchange {
+  lane_ends.exchange_of(departing.holds(lane), landings.get(lane) else 0, @room(lane))
+}
+
+// The departures and landings suit the lanes, and the spare lanes of the last block have none.
+pub spec fn Road.allows(self, departing: LaneSet, landings: [Landing]) -> Bool {
+  departing.fits(@lane_count)
+    and landings.size == 64 * departing.words.size
+    and every lane in 0..landings.size {
+      if lane < @lane_count {
+        @exchange(lane, departing, landings).suits(@lane(lane))
+      } else {
+        landings[lane] == 0 and not departing.holds(lane)
+      }
+    }
+}
+
+// The sections are valid, and the rooms and queues are up to date.
+pub spec fn Road.is_valid(self) -> Bool {
+  opaque
+  @has_sections() and every lane in 0..@lane_count { @is_lane_valid(lane) }
 }

@@ -1,0 +1,225 @@
+// How a road's lanes follow from those of its sections.
+part of road
+
+spec fn Road.has_sections(self) -> Bool {
+  @sections.size == (@lane_count + district_lanes - 1) / district_lanes
+    and @rooms.size == 64 * ((@lane_count + 63) / 64)
+    and @queues.size == @rooms.size
+    and every district, lanes in @sections {
+      lanes.is_valid()
+        and lanes.lane_count() == min(district_lanes, @lane_count - district * district_lanes)
+    }
+}
+
+spec fn Road.is_lane_valid(self, lane: Int) -> Bool {
+  lane >= 0
+    and @sections.get(lane / district_lanes) is some(lanes)
+    and @rooms.get(lane) == lanes.room_bits(lane % district_lanes)
+    and @queues.get(lane) is some(queue)
+    and queue == lanes.queue_byte(lane % district_lanes)
+    and (@has_long_lanes or lanes.lane(lane % district_lanes).size < long)
+}
+
+pub proof fn rooms_fit(road: Road) {
+  require road.is_valid()
+  claim road.rooms.size == 64 * ((road.lane_count + 63) / 64)
+
+  unfold road.is_valid()
+}
+
+proof fn lane_is_in_section(road: Road, lane: Int) {
+  require road.has_lane(lane)
+  claim road.has_sections() and road.is_lane_valid(lane)
+  claim road.sections.get(lane / district_lanes) is some(lanes)
+    and lanes.has_lane(lane % district_lanes)
+    and lanes.layout.is_valid()
+    and road.lane(lane) == lanes.lane(lane % district_lanes)
+
+  unfold road.is_valid()
+  unfold road.lane(lane)
+  section.lane_has_cells(road.sections[lane / district_lanes], lane % district_lanes)
+}
+
+// What the junctions read of a lane is true of its cells.
+pub proof fn ends_show(road: Road, lane: Int) {
+  require road.has_lane(lane)
+  claim road.lane(lane).size > 0
+  claim road.room(lane).count_ones() == cells.room(road.lane(lane))
+  claim road.front(lane) % 4 == cells.overshoot(road.lane(lane))
+  claim road.front(lane) % 4 == 0 or road.front(lane) / 4 == cells.gap(road.lane(lane))
+
+  lane_is_in_section(road, lane)
+  lanes = road.sections[lane / district_lanes]
+  section.lane_has_cells(lanes, lane % district_lanes)
+  section.room_shows(lanes, lane % district_lanes)
+  section.front_shows(lanes, lane % district_lanes)
+}
+
+proof fn one_cell_changes(before: Road, after: Road, lane: Int, cell: Int, car: Int) {
+  spec district = lane / district_lanes
+  spec k = lane % district_lanes
+  spec was = before.sections[district]
+  spec now = after.sections[district]
+  spec queue = before.queues[lane]
+
+  require before.has_cell(lane, cell), before.has_sections(), after.lane_count == before.lane_count
+  require after.sections.size == before.sections.size, after.has_long_lanes == before.has_long_lanes
+  require every other in 0..after.sections.size {
+    other == district or identical(after.sections[other], before.sections[other])
+  }
+
+  require now.is_valid(), now.lane_count() == was.lane_count(), cell < was.lane(k).size
+  require now.lane(k) == was.lane(k).with_item_at(cell, car)
+  require every other in 0..now.lane_count() {
+    other == k
+      or now.lane(other) == was.lane(other) and now.room_bits(other) == was.room_bits(other)
+  }
+
+  require after.rooms == before.rooms.with_item_at(lane, now.room_bits(k))
+  require after.queues.size == before.queues.size
+  require every other in 0..after.queues.size {
+    other == lane or after.queues[other] == before.queues[other]
+  }
+
+  require after.queues[lane]
+    == if queue == long { long } else { queue + Int(car == 0) - Int(was.lane(k)[cell] == 0) }
+
+  claim after.is_valid() and after.is_changed_from(before, lane, cell, car)
+
+  cells.fullness_shows(was.lane(k))
+  prove cells.stopped_cars(now.lane(k))
+    == cells.stopped_cars(was.lane(k)) + Int(car == 0) - Int(was.lane(k)[cell] == 0)
+  prove every other in 0..after.lane_count {
+    after.is_lane_valid(other)
+      and after.lane(other)
+        == if other == lane {
+          before.lane(lane).with_item_at(cell, car)
+        } else {
+          before.lane(other)
+        }
+  } by {
+    lane_is_in_section(before, other)
+    unfold after.lane(other)
+  }
+
+  unfold after.is_valid()
+}
+
+pub proof fn one_change_is_counted(before: Road, after: Road, lane: Int, cell: Int, car: Int) {
+  require 0 <= lane < before.lane_count, after.is_changed_from(before, lane, cell, car)
+  claim after.cars() == before.cars() + Int(car != empty) - Int(before.lane(lane)[cell] != empty)
+
+  sum_differs_at(
+    range_list(0, before.lane_count),
+    lane,
+    other => cells.cars(after.lane(other)),
+    other => cells.cars(before.lane(other)),
+  )
+}
+
+proof fn district_is_counted(road: Road, district: Int, lanes: Int) {
+  spec first = district * district_lanes
+
+  require road.is_valid(),
+    0 <= district < road.sections.size,
+    0 <= lanes <= road.sections[district].lane_count()
+  decreases lanes
+
+  claim road.has_sections() by { unfold road.is_valid() }
+  claim road.cars_before(first + lanes)
+    == road.cars_before(first) + road.sections[district].cars_before(lanes)
+
+  if lanes > 0 {
+    district_is_counted(road, district, lanes - 1)
+    lane_is_in_section(road, first + lanes - 1)
+  }
+}
+
+proof fn districts_allow(road: Road, departing: LaneSet, landings: [Landing]) {
+  require road.is_valid(), road.allows(departing, landings)
+  claim road.has_sections()
+  claim every lane in 0..road.lane_count { road.is_lane_valid(lane) }
+  claim every district, lanes in road.sections {
+    lanes.allows(
+      departing.words[
+        district * district_blocks..min((district + 1) * district_blocks, departing.words.size)
+      ],
+      landings[district * district_lanes..min((district + 1) * district_lanes, landings.size)],
+    )
+  } by {
+    words = departing.words[
+      district * district_blocks..min((district + 1) * district_blocks, departing.words.size)
+    ]
+    own = landings[district * district_lanes..min((district + 1) * district_lanes, landings.size)]
+    prove every k in 0..own.size {
+      lane_sets.has_lane(words, k) == departing.holds(district * district_lanes + k)
+    }
+
+    prove every k in 0..lanes.lane_count() {
+      lanes.exchange(k, words, own).suits(lanes.lane(k))
+    } by {
+      lane = district * district_lanes + k
+      lane_is_in_section(road, lane)
+      prove lanes.exchange(k, words, own) == road.exchange(lane, departing, landings)
+    }
+  }
+
+  unfold road.is_valid()
+}
+
+spec fn is_lane_driven(
+  before: Road,
+  departing: LaneSet,
+  landings: [Landing],
+  lane: Int,
+  lanes: Section,
+  room: Room,
+  queue: u8,
+) -> Bool {
+  k = lane % district_lanes
+  before.sections.get(lane / district_lanes) is some(was)
+    and cells.is_driven(was.lane(k), before.exchange(lane, departing, landings), lanes.lane(k))
+    and room == lanes.room_bits(k)
+    and queue == lanes.queue_byte(k)
+}
+
+proof fn road_is_driven(before: Road, departing: LaneSet, landings: [Landing], after: Road) {
+  require before.is_valid(), after.has_sections(), after.lane_count == before.lane_count
+  require after.has_long_lanes == before.has_long_lanes
+  require every lane in 0..after.lane_count {
+    is_lane_driven(
+      before,
+      departing,
+      landings,
+      lane,
+      after.sections[lane / district_lanes],
+      after.rooms[lane],
+      after.queues[lane],
+    )
+  }
+
+  claim after.is_valid()
+  claim every lane in 0..after.lane_count {
+    after.lane(lane) == after.sections[lane / district_lanes].lane(lane % district_lanes)
+      and cells.is_driven(
+        before.lane(lane),
+        before.exchange(lane, departing, landings),
+        after.lane(lane),
+      )
+  } by {
+    lane_is_in_section(before, lane)
+    unfold after.lane(lane)
+  }
+
+  prove every lane in 0..after.lane_count { after.is_lane_valid(lane) } by {
+    lane_is_in_section(before, lane)
+    unfold after.lane(lane)
+    unfold cells.is_driven(
+      before.lane(lane),
+      before.exchange(lane, departing, landings),
+      after.lane(lane),
+    )
+  }
+
+  unfold after.is_valid()
+}
