@@ -163,5 +163,5 @@ inline fn settle(
 // Counts the cars whose claims stand, and chooses where the cars behind them will go.
 pub fn Junctions.send_off(edit self, tick: Int) {
   @crossings.add(@departing, tick)
-  @turns.deal(@departing)
+  @turns.deal(@departing, proof_only(@holders.size))
 }

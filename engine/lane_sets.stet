@@ -32,6 +32,10 @@ pub spec fn LaneSet.holds(self, lane: Int) -> Bool { has_lane(@words, lane) }
 // The set has a word for each block of a town with this many lanes.
 pub spec fn LaneSet.fits(self, lane_count: Int) -> Bool { @words.size == (lane_count + 63) / 64 }
 
+pub spec fn LaneSet.is_within(self, lane_count: Int) -> Bool {
+  every lane in lane_count..64 * @words.size { not @holds(lane) }
+}
+
 pub spec fn has_lane(words: [u64], lane: Int) -> Bool {
   0 <= lane < 64 * words.size and has_bit(words[lane / 64], lane % 64)
 }
@@ -69,6 +73,8 @@ pub type BitNumber = Int where 0 <= it < 64
 pub inline fn each_bit(word: u64, visit: fn(BitNumber)) {
   var remaining = word
   while remaining != 0 {
+    invariant remaining & ~word == 0
+
     visit(remaining.trailing_zeros())
     remaining &= remaining - 1
   }

@@ -6,6 +6,8 @@
 //
 // A narrow lane has at most four turns, whose shares each fit in a byte, and a block of those is
 // dealt at once. Any other lane is wide, and is dealt by itself.
+part proofs/turns
+
 import parallel
 import ../plan { Plan, out_of_town }
 import ./lane_sets { BitNumber, LaneSet, block_count, district_blocks, district_count, each_bit }
@@ -49,6 +51,8 @@ pub type Turns {
 }
 
 pub fn Turns.new(plan: Plan) -> Turns {
+  claim result.is_valid(plan.lane_count())
+
   count = block_count(plan.lane_count())
   var made = Turns {
     choices: List.filled(count, [u8(0); 64]),
@@ -58,11 +62,15 @@ pub fn Turns.new(plan: Plan) -> Turns {
 
   made.make_room(plan)
   made.add_turns(plan)
-  made.deal(LaneSet.of_all(plan.lane_count()))
+  made.deal(LaneSet.of_all(plan.lane_count()), proof_only(plan.lane_count()))
   made
 }
 
 fn Turns.make_room(edit self, plan: Plan) {
+  proved require @has_blocks(plan.lane_count())
+  proved require every lanes in @narrow { lanes == NarrowLanes {} }
+  claim @is_valid(plan.lane_count())
+
   var turn_counts = List.filled(plan.lane_count(), 0)
   plan.each_turn((lane, _, share) => {
     turn_counts[lane] += 1
@@ -72,19 +80,31 @@ fn Turns.make_room(edit self, plan: Plan) {
 
   var target_count = 0, wide_count = 0
   for lane, turn_count in turn_counts {
+    invariant every lanes in @narrow {
+      lanes.shares == NarrowLanes {}.shares and lanes.credits == NarrowLanes {}.credits
+    }
+
+    invariant every done in 0..lane {
+      @slot(done)
+        == @first_slot(done)
+        < if done + 1 < lane { @first_slot(done + 1) } else { target_count }
+    }
+
     edit block = @blocks[lane / 64]
     if lane % 64 == 0 {
       block.first_target = target_count
       block.wide_before = u32(@wide_starts.size - 1)
     }
 
-    @narrow[lane / 64].offsets[lane % 64] = u8(target_count - block.first_target)
+    offset = u8(target_count - block.first_target)
+    @narrow[lane / 64].offsets[lane % 64] = offset
+    @choices[lane / 64][lane % 64] = offset
     if has_bit(block.wide_lanes, lane % 64) {
       target_count += 1
       wide_count += turn_count
       @wide_starts.push(wide_count)
     } else {
-      target_count += turn_count
+      target_count += max(turn_count, 1)
     }
   }
 
@@ -93,20 +113,46 @@ fn Turns.make_room(edit self, plan: Plan) {
 }
 
 fn Turns.add_turns(edit self, plan: Plan) {
+  proved require @is_valid(plan.lane_count())
+  claim @is_valid(plan.lane_count())
+
   var wide_ends = copy @wide_starts
   plan.each_turn((lane, to, share) => {
+    invariant @is_valid(plan.lane_count())
+
     (block, k) = (@blocks[lane / 64], lane % 64)
     if has_bit(block.wide_lanes, k) {
       edit end = wide_ends[block.wide_number(k)]
       @wide_turns[end] = WideTurn { to, share }
       end += 1
     } else {
-      edit lanes = @narrow[lane / 64]
-      turn = lanes.shares.count(shares => shares[k] > 0)
-      lanes.shares[turn][k] = u8(share)
-      @targets[block.first_target + lanes.offsets[k] + turn] = to
+      @add_narrow_turn(lane, plan.lane_count(), to, u8(share))
     }
   })
+}
+
+fn Turns.add_narrow_turn(edit self, lane: Size, lane_count: Size, to: u32, share: u8) {
+  proved require @is_valid(lane_count)
+  claim @is_valid(lane_count)
+
+  spec before = self
+  start = @first_target(lane)
+  end = if lane + 1 < lane_count { @first_target(lane + 1) } else { @targets.size }
+  edit lanes = @narrow[lane / 64]
+  turn = lanes.shares.count(shares => shares[lane % 64] > 0)
+  lanes.shares[turn][lane % 64] = share
+
+  // A turn for which no room was made panics here, and can't take another lane's target.
+  @targets[start..end][turn] = to
+  prove every other in 0..lane_count {
+    @first_slot(other) == before.first_slot(other)
+      and @turn_count(other)
+        <= max(before.turn_count(other), if other == lane { turn + 1 } else { 0 })
+  }
+}
+
+inline fn Turns.first_target(self, lane: Size) -> Size {
+  @blocks[lane / 64].first_target + @narrow[lane / 64].offsets[lane % 64]
 }
 
 inline fn Block.wide_number(self, k: BitNumber) -> Size {
@@ -114,7 +160,11 @@ inline fn Block.wide_number(self, k: BitNumber) -> Size {
 }
 
 // Where a lane's front car will go, or the next car to come if it's empty.
-pub inline fn Turns.heading(self, lane: Size) -> u32 { @headings(lane / 64).of(lane % 64) }
+pub inline fn Turns.heading(self, lane: Size) -> u32 {
+  claim result == @target(lane)
+
+  @headings(lane / 64).of(lane % 64)
+}
 
 pub type Headings { targets: [u32], choices: read Row }
 
@@ -133,10 +183,35 @@ pub inline fn Turns.prefetch(self, block: Size) {
 pub inline fn Headings.of(self, k: BitNumber) -> u32 { @targets[@choices[k]] }
 
 // Chooses the heading of the next car in each of these lanes.
-pub fn Turns.deal(edit self, lanes: LaneSet) {
+pub fn Turns.deal(edit self, lanes: LaneSet, lane_count: ProofOnly<Size>) {
+  proved require @is_valid(lane_count)
+  claim @is_valid(lane_count)
+
+  // The other lanes' front cars don't change their minds.
+  claim if lanes.is_within(lane_count) {
+    every lane in 0..lane_count {
+      lanes.holds(lane) or @target(lane) == (old self).target(lane)
+    }
+  }
+
+  spec before = self
   edit narrow = @narrow[..]
   edit choices = @choices[..]
   parallel.each_index(district_count(64 * narrow.size), district => {
+    invariant every block in 0..narrow.size {
+      if block < district * district_blocks {
+        is_dealt(
+          before.narrow[block],
+          before.choices[block],
+          lanes.words.get(block) else 0,
+          narrow[block],
+          choices[block],
+        )
+      } else {
+        narrow[block] == before.narrow[block] and choices[block] == before.choices[block]
+      }
+    }
+
     deal_narrow(
       lanes.words.chunk_up_to(district, district_blocks),
       edit narrow.chunk_up_to(district, district_blocks),
@@ -144,9 +219,17 @@ pub fn Turns.deal(edit self, lanes: LaneSet) {
     )
   })
 
+  proof narrow_lanes_are_dealt(before, lanes, self, lane_count)
   if @wide_turns.is_empty() { return }
+  spec dealt = self
   for index, block in @blocks {
+    invariant dealt.keeps_targets(@targets, lanes, lane_count)
+
     each_bit(lanes.words[index] & block.wide_lanes, k => {
+      invariant dealt.keeps_targets(@targets, lanes, lane_count)
+
+      prove lanes.holds(64 * index + k)
+      proof slot_is_own(dealt, lane_count, 64 * index + k)
       number = block.wide_number(k)
       to = deal_wide(edit @wide_turns[@wide_starts[number]..@wide_starts[number + 1]])
       @targets[block.first_target + @choices[index][k]] = to
@@ -155,14 +238,50 @@ pub fn Turns.deal(edit self, lanes: LaneSet) {
 }
 
 simd fn deal_narrow(lanes: [u64], edit narrow: [NarrowLanes], edit choices: [Row]) {
+  proved require choices.size == narrow.size
+  claim every block in 0..narrow.size {
+    is_dealt(
+      (old narrow)[block],
+      (old choices)[block],
+      lanes.get(block) else 0,
+      narrow[block],
+      choices[block],
+    )
+  }
+
   for block, word in lanes {
+    invariant every other in 0..narrow.size {
+      if other < block {
+        is_dealt(
+          (old narrow)[other],
+          (old choices)[other],
+          lanes[other],
+          narrow[other],
+          choices[other],
+        )
+      } else {
+        narrow[other] == (old narrow)[other] and choices[other] == (old choices)[other]
+      }
+    }
+
     if word != 0 { narrow[block].deal(word, edit choices[block]) }
   }
 }
 
 // A wide lane has no shares here, so it always gets its first and only target.
 inline fn NarrowLanes.deal(edit self, lanes: u64, edit choices: Row) {
+  claim is_dealt(old self, old choices, lanes, self, choices)
+
   for half in 0..2 {
+    invariant every k in 0..32 * half {
+      is_lane_dealt(old self, old choices, lanes, self, choices, k)
+    }
+
+    invariant every k in 32 * half..64 {
+      choices[k] == (old choices)[k]
+        and every turn in 0..3 { @credits[turn][k] == (old @credits)[turn][k] }
+    }
+
     var credits = [[i16(0); 32]; 3], turns = [u8(0); 32]
     dealt = lanes >> (32 * half)
 
@@ -175,6 +294,17 @@ inline fn NarrowLanes.deal(edit self, lanes: u64, edit choices: Row) {
     }
 
     for k in 0..32 {
+      invariant every done in 0..k {
+        turns[done] < @turn_count(32 * half + done)
+          and turns_in_use(
+            @shares,
+            32 * half + done,
+            credits[0][done],
+            credits[1][done],
+            credits[2][done],
+          ) <= @turn_count(32 * half + done)
+      }
+
       total = earned[0][k] + earned[1][k] + earned[2][k] + earned[3][k]
       first = i16(@credits[0][32 * half + k]) + earned[0][k]
       second = i16(@credits[1][32 * half + k]) + earned[1][k]
@@ -212,4 +342,17 @@ inline fn deal_wide(edit turns: [WideTurn]) -> u32 {
 
   turns[richest].credit -= total
   turns[richest].to
+}
+
+// What `heading` returns, for claims.
+pub spec fn Turns.target(self, lane: Int) -> u32 { @targets.get(@slot(lane)) else out_of_town }
+
+// Each lane only ever chooses among targets of its own.
+pub spec fn Turns.is_valid(self, lane_count: Int) -> Bool {
+  @has_blocks(lane_count) and every lane in 0..lane_count {
+    @first_slot(lane) <= @slot(lane)
+      and if lane + 1 < lane_count {
+        max(@slot(lane) + 1, @first_slot(lane) + @turn_count(lane)) <= @first_slot(lane + 1)
+      }
+  }
 }

@@ -9,7 +9,7 @@ fn headings_of(shares: [u32], cars: Size) -> List<u32> {
   var turns = Turns.new(plan), headings = List<u32>()
   for _ in 0..cars {
     headings.push(turns.heading(0))
-    turns.deal(LaneSet { words: [1] })
+    turns.deal(LaneSet { words: [1] }, proof_only(lanes.size))
   }
 
   headings

@@ -1,0 +1,130 @@
+// Why dealing some lanes leaves the headings of the others alone.
+part of turns
+
+spec fn Turns.has_blocks(self, lane_count: Int) -> Bool {
+  @blocks.size == (lane_count + 63) / 64
+    and @narrow.size == @blocks.size
+    and @choices.size == @blocks.size
+}
+
+// A slot is a place in `targets`.
+spec fn Turns.first_slot(self, lane: Int) -> Int {
+  if not 0 <= lane < 64 * min(@blocks.size, @narrow.size) { return 0 }
+  @blocks[lane / 64].first_target + @narrow[lane / 64].offsets[lane % 64]
+}
+
+spec fn Turns.slot(self, lane: Int) -> Int {
+  if not 0 <= lane < 64 * min(@blocks.size, @choices.size) { return 0 }
+  @blocks[lane / 64].first_target + @choices[lane / 64][lane % 64]
+}
+
+// A lane's turns, up to the last that has a share or any credit, and at least one.
+spec fn turns_in_use(shares: [Row; 4], k: Int, first: Int, second: Int, third: Int) -> Int {
+  require 0 <= k < 64
+
+  if shares[3][k] != 0 or first + second + third != 3 * no_credit { return 4 }
+  if shares[2][k] != 0 or third != no_credit { return 3 }
+  if shares[1][k] != 0 or second != no_credit { 2 } else { 1 }
+}
+
+spec fn NarrowLanes.turn_count(self, k: Int) -> Int {
+  require 0 <= k < 64
+
+  turns_in_use(@shares, k, @credits[0][k], @credits[1][k], @credits[2][k])
+}
+
+spec fn Turns.turn_count(self, lane: Int) -> Int {
+  if 0 <= lane < 64 * @narrow.size { @narrow[lane / 64].turn_count(lane % 64) } else { 1 }
+}
+
+// A lane that's dealt gets one of the turns that are in use, and any other keeps its choice.
+spec fn is_lane_dealt(
+  before: NarrowLanes,
+  chosen: Row,
+  lanes: u64,
+  after: NarrowLanes,
+  choices: Row,
+  k: Int,
+) -> Bool {
+  require 0 <= k < 64
+
+  after.offsets[k] == before.offsets[k]
+    and after.turn_count(k) <= before.turn_count(k)
+    and if has_bit(lanes, k) {
+      0 <= choices[k] - before.offsets[k] < before.turn_count(k)
+    } else {
+      choices[k] == chosen[k]
+    }
+}
+
+spec fn is_dealt(
+  before: NarrowLanes,
+  chosen: Row,
+  lanes: u64,
+  after: NarrowLanes,
+  choices: Row,
+) -> Bool {
+  every k in 0..64 { is_lane_dealt(before, chosen, lanes, after, choices, k) }
+}
+
+proof fn narrow_lanes_are_dealt(before: Turns, lanes: LaneSet, after: Turns, lane_count: Int) {
+  require before.is_valid(lane_count), after.has_blocks(lane_count), after.blocks == before.blocks
+  require every block in 0..after.narrow.size {
+    is_dealt(
+      before.narrow[block],
+      before.choices[block],
+      lanes.words.get(block) else 0,
+      after.narrow[block],
+      after.choices[block],
+    )
+  }
+
+  claim after.is_valid(lane_count)
+  claim every lane in 0..lane_count { lanes.holds(lane) or after.slot(lane) == before.slot(lane) }
+
+  prove every lane in 0..lane_count {
+    after.first_slot(lane) == before.first_slot(lane)
+      and after.turn_count(lane) <= before.turn_count(lane)
+      and if lanes.holds(lane) {
+        0 <= after.slot(lane) - before.first_slot(lane) < before.turn_count(lane)
+      } else {
+        after.slot(lane) == before.slot(lane)
+      }
+  } by {
+    block = lane / 64
+    prove is_lane_dealt(
+      before.narrow[block],
+      before.choices[block],
+      lanes.words.get(block) else 0,
+      after.narrow[block],
+      after.choices[block],
+      lane % 64,
+    )
+  }
+}
+
+// These targets are as they were for all lanes but the ones that are dealt.
+spec fn Turns.keeps_targets(self, targets: [u32], lanes: LaneSet, lane_count: Int) -> Bool {
+  if lanes.is_within(lane_count) {
+    every lane in 0..lane_count {
+      lanes.holds(lane) or targets.get(@slot(lane)) == @targets.get(@slot(lane))
+    }
+  }
+}
+
+proof fn slots_rise(turns: Turns, lane_count: Int, first: Int, last: Int) {
+  require turns.is_valid(lane_count), 0 <= first < last < lane_count
+  decreases last
+  claim turns.slot(first) < turns.slot(last)
+
+  if first + 1 < last { slots_rise(turns, lane_count, first, last - 1) }
+}
+
+proof fn slot_is_own(turns: Turns, lane_count: Int, lane: Int) {
+  require turns.is_valid(lane_count), lane >= 0
+  claim every other in 0..lane_count {
+    if other != lane and lane < lane_count { turns.slot(other) != turns.slot(lane) }
+  } by {
+    slots_rise(turns, lane_count, min(lane, other), max(lane, other))
+  }
+}
