@@ -25,7 +25,14 @@ pub fn Crossings.new(lane_count: Size) -> Crossings {
 
 // The number of cars that have crossed a lane's stop line.
 pub inline fn Crossings.flow(self, lane: Size) -> Int {
+  claim result == @total(lane)
+
   if @earlier.is_empty() { @flows[lane] } else { @earlier[lane].flow + @flows[lane] }
+}
+
+// What `flow` returns, for claims.
+pub spec fn Crossings.total(self, lane: Int) -> Int {
+  Int(@flows.get(lane) else 0) + (@earlier.get(lane)?.flow else 0)
 }
 
 // When a car last crossed a lane's stop line, or -1 if none has.
@@ -36,11 +43,20 @@ pub inline fn Crossings.last_tick(self, lane: Size) -> Int {
 
 // Counts a car for each of these lanes. This has to be called once for every tick.
 pub fn Crossings.add(edit self, lanes: LaneSet, now: Int) {
+  claim every lane in 0..@lane_count {
+    @total(lane) == (old self).total(lane) + Int(lanes.holds(lane))
+  }
+
   if now - @era_start == era_ticks { @begin_era(now) }
   tick = u16(now - @era_start + 1)
+  spec before = @flows
   edit flows = @flows[..]
   edit last_ticks = @last_ticks[..]
   parallel.each_index(district_count(flows.size), district => {
+    invariant every lane in 0..flows.size {
+      flows[lane] == before[lane] + Int(lane < district * district_lanes and lanes.holds(lane))
+    }
+
     add_cars(
       lanes.words.chunk_up_to(district, district_blocks),
       tick,
@@ -51,6 +67,8 @@ pub fn Crossings.add(edit self, lanes: LaneSet, now: Int) {
 }
 
 fn Crossings.begin_era(edit self, now: Int) {
+  claim every lane in 0..@lane_count { @total(lane) == (old self).total(lane) }
+
   @earlier =
     List.filled_by(@lane_count, lane => Record { flow: @flow(lane), last_tick: @last_tick(lane) })
   @flows.fill(0)
@@ -59,7 +77,16 @@ fn Crossings.begin_era(edit self, now: Int) {
 }
 
 simd fn add_cars(lanes: [u64], tick: u16, edit all_flows: [u16], edit all_last_ticks: [u16]) {
+  claim every lane in 0..all_flows.size {
+    all_flows[lane] == (old all_flows)[lane] + Int(lane_sets.has_lane(lanes, lane))
+  }
+
   for block, word in lanes {
+    invariant every lane in 0..all_flows.size {
+      all_flows[lane]
+        == (old all_flows)[lane] + Int(lane < 64 * block and lane_sets.has_lane(lanes, lane))
+    }
+
     if word == 0 { continue }
     edit flows = all_flows.chunk(block, 64)
     edit last_ticks = all_last_ticks.chunk(block, 64)

@@ -6,17 +6,19 @@
 //
 // Of two claims on a lane, the same one wins whichever is made first. So each district settles the
 // claims between its own lanes on a core of its own, and the rest are settled afterward.
+part proofs/junctions
+
 import masks
 import parallel
-import ../plan { Plan, out_of_town }
+import ../plan { Plan }
 import ./crossings { Crossings }
-import ./lane_ends { Landing }
+import ./lane_ends { Landing, Room }
 import ./lane_sets {
-  LaneSet, block_count, district_blocks, district_count, district_lanes, each_bit,
+  LaneSet, block_count, district_blocks, district_count, district_lanes, has_lane,
 }
 import ./road { Road }
 import ./rows { load }
-import ./turns { Turns }
+import ./turns { Headings, Turns }
 
 type Claim { from: u32, to: u32, landing: Landing }
 
@@ -34,6 +36,8 @@ pub type Junctions {
 }
 
 pub fn Junctions.new(plan: Plan) -> Junctions {
+  claim result.is_valid(plan.lane_count())
+
   Junctions {
     turns: Turns.new(plan),
     crossings: Crossings.new(plan.lane_count()),
@@ -47,12 +51,28 @@ pub fn Junctions.new(plan: Plan) -> Junctions {
 // Lets each car that arrives at a green light claim the lane that it's heading for. Returns the
 // number of cars that leave town instead.
 pub fn Junctions.make_claims(edit self, road: Road, green: LaneSet) -> Int {
+  spec scene = Scene { road, turns: old @turns, green }
+
+  proved require @is_valid(road.lane_count)
+  claim @is_valid(road.lane_count) and @follows(scene)
+  claim every lane in 0..@landings.size { @landings[lane] == 0 or @is_fed_by_lane(scene, lane) }
+  claim result == scene.leavers(road.lane_count)
+
+  // No car crosses on red.
+  claim every lane in 0..road.lane_count { green.holds(lane) or not @departing.holds(lane) }
+
   (turns, crossings) = (@turns, @crossings)
   edit departing = @departing.words[..]
   edit landings = @landings[..]
   edit holders = @holders[..]
   edit outgoing = @outgoing[..]
   parallel.each_index(outgoing.size, district => {
+    spec end = min(district * district_lanes, landings.size)
+
+    invariant scene.is_kept_below(Book { first: 0, departing, landings, holders }, end)
+    invariant every done in 0..district { scene.is_outgoing(outgoing[done], done, landings.size) }
+
+    spec before = Book { first: 0, departing, landings, holders }
     claim_in_district(
       district,
       road,
@@ -63,16 +83,63 @@ pub fn Junctions.make_claims(edit self, road: Road, green: LaneSet) -> Int {
       edit landings.chunk_up_to(district, district_lanes),
       edit holders.chunk_up_to(district, district_lanes),
       edit outgoing[district],
+      scene_of(road, turns, green),
     )
+    proof district_is_kept(scene, before, Book { first: 0, departing, landings, holders }, district)
   })
 
-  for each in outgoing {
-    for bid in each.claims {
+  spec all = landings.size
+  var cars_leaving_town = 0
+  for district, each in outgoing {
+    spec start = min(district * district_lanes, all)
+
+    invariant scene.is_kept(Book { first: 0, departing, landings, holders }, all, Cursors {
+      near: all,
+      far: start,
+    })
+
+    invariant cars_leaving_town == scene.leavers(start)
+
+    spec stop = min(start + district_lanes, all)
+    spec var next = start
+    for index, bid in each.claims {
+      invariant next == if index == 0 { start } else { each.claims[index - 1].from + 1 }
+      invariant scene.is_kept(Book { first: 0, departing, landings, holders }, all, Cursors {
+        near: all,
+        far: next,
+      })
+
+      spec before = Book { first: 0, departing, landings, holders }
+      proof far_lanes_are_skipped(scene, before, all, next, bid.from)
       settle(bid, crossings, 0, edit departing, edit landings, edit holders)
+      proof claim_is_settled(
+        scene,
+        bid,
+        before,
+        Book { first: 0, departing, landings, holders },
+        all,
+        Cursors { near: all, far: bid.from },
+        Cursors { near: all, far: bid.from + 1 },
+      )
+      spec next = bid.from + 1
     }
+
+    proof far_lanes_are_skipped(
+      scene,
+      Book { first: 0, departing, landings, holders },
+      all,
+      next,
+      stop,
+    )
+    cars_leaving_town += each.cars_leaving_town
   }
 
-  outgoing.sum(each => each.cars_leaving_town)
+  proof {
+    lanes_stay(scene, road.lane_count, all)
+    claims_are_settled(scene, self)
+  }
+
+  cars_leaving_town
 }
 
 // A car that has room in the lane that it's heading for. `from` counts from its district's first
@@ -93,47 +160,208 @@ simd fn claim_in_district(
   edit landings: [Landing],
   edit holders: [u32],
   edit outgoing: Outgoing,
+  scene: ProofOnly<Scene>,
 ) {
-  (first_lane, fronts, rooms) = (district * district_lanes, road.fronts(district), road.rooms)
+  spec first = district * district_lanes
+  spec end = first + 64 * departing.size
+
+  proved require identical(scene.road, road), identical(scene.turns, turns)
+  proved require departing.size <= district_blocks, landings.size == 64 * departing.size
+  proved require every k in 0..64 * green.size {
+    has_lane(green, k) == scene.green.holds(first + k)
+  }
+
+  claim scene.is_kept(Book { first, departing, landings, holders }, end, Cursors { near: end })
+  claim scene.lists_claims(outgoing.claims, first, end)
+  claim outgoing.cars_leaving_town == scene.leavers(end) - scene.leavers(first)
+
+  (first_lane, fronts) = (district * district_lanes, road.fronts(district))
+  rooms = road.rooms[..road.lane_count]
   landings.fill(0)
   outgoing.claims.clear()
 
   var movers = [Mover {}; 64 * batch_blocks], cars_leaving_town = 0
-  for first_block in 0..green.size by batch_blocks {
-    // Whether there's room is hard to predict, so no branch depends on it.
+  for batch in 0..departing.size.ceil_div(batch_blocks) {
+    spec start = min(first + 64 * batch_blocks * batch, end)
+
+    invariant scene.is_kept(Book { first, departing, landings, holders }, start, Cursors {
+      near: start,
+    })
+
+    invariant scene.lists_claims(outgoing.claims, first, start)
+    invariant cars_leaving_town == scene.leavers(start) - scene.leavers(first)
+
+    (first_block, end_block) =
+      (batch_blocks * batch, min(batch_blocks * (batch + 1), departing.size))
+    spec stop = first + 64 * end_block
     var count: Size = 0
-    for block in first_block..min(first_block + batch_blocks, green.size) {
-      row = load(fronts, 64 * block)
-      headings = turns.headings(district * district_blocks + block)
-      turns.prefetch(district * district_blocks + block + prefetch_blocks)
-      var moving: u64 = 0
-      each_bit(green[block] & masks.bitmask_x64(k => lane_ends.is_arrival(row[k])), k => {
-        to = headings.of(k)
-        if to < rooms.size {  // Otherwise it's out_of_town.
-          movers[count] = Mover { from: u32(64 * block + k), to }
-          count += Int(rooms[to] != 0)
-          moving |= u64(rooms[to] != 0) << k
-        } else {
-          cars_leaving_town += 1
-          moving |= u64(1) << k
-        }
+    for block in first_block..end_block {
+      spec at = first + 64 * block
+
+      invariant scene.is_kept(Book { first, departing, landings, holders }, at, Cursors {
+        near: start,
       })
 
-      departing[block] = moving
+      invariant count <= movers.size and scene.lists_movers(movers[..count], first, start, at)
+      invariant cars_leaving_town == scene.leavers(at) - scene.leavers(first)
+
+      row = load(fronts, 64 * block)
+      town_block = district * district_blocks + block
+      headings = turns.headings(town_block)
+      turns.prefetch(town_block + prefetch_blocks)
+      arrivals = green[block]
+        & lane_sets.lanes_of(town_block, rooms.size)
+        & masks.bitmask_x64(k => lane_ends.is_arrival(row[k]))
+      prove every k in 0..64 { has_bit(arrivals, k) == scene.arrives(at + k) } by {
+        prove has_lane(green, 64 * block + k) == scene.green.holds(at + k)
+      }
+
+      spec before = Book { first, departing, landings, holders }
+      departing[block] = find_movers(
+        block,
+        arrivals,
+        headings,
+        rooms,
+        edit movers,
+        edit count,
+        edit cars_leaving_town,
+        scene,
+        proof_only((first, start)),
+      )
+      proof block_is_noted(scene, before, departing, block, Cursors { near: start })
     }
 
-    for mover in movers[..count] {
+    spec var next = start
+    for index, mover in movers[..count] {
+      invariant next == if index == 0 { start } else { first + movers[index - 1].from + 1 }
+      invariant scene.is_kept(Book { first, departing, landings, holders }, stop, Cursors {
+        near: next,
+      })
+
+      invariant scene.lists_claims(outgoing.claims, first, next)
+
       landing = lane_ends.landing(fronts[mover.from], rooms[mover.to])
       bid = Claim { from: u32(first_lane + mover.from), to: mover.to, landing }
+      spec before = Book { first, departing, landings, holders }
+      proof {
+        mover_is_next(scene, movers[..count], first, start, stop, index)
+        prove scene.is_claim(bid)
+        near_lanes_are_skipped(scene, before, stop, next, bid.from)
+        claims_go_on(scene, outgoing.claims, first, next, bid)
+      }
+
       if mover.to / district_lanes == district {
         settle(bid, crossings, first_lane, edit departing, edit landings, edit holders)
+        proof claim_is_settled(
+          scene,
+          bid,
+          before,
+          Book { first, departing, landings, holders },
+          stop,
+          Cursors { near: bid.from },
+          Cursors { near: bid.from + 1 },
+        )
       } else {
         outgoing.claims.push(bid)
+        proof near_lanes_are_skipped(scene, before, stop, bid.from, bid.from + 1)
       }
+
+      spec next = bid.from + 1
     }
+
+    proof near_lanes_are_skipped(
+      scene,
+      Book { first, departing, landings, holders },
+      stop,
+      next,
+      stop,
+    )
   }
 
   outgoing.cars_leaving_town = cars_leaving_town
+}
+
+// Of a block's cars that arrive at a green light, returns those that leave town or have room, and
+// counts or lists them.
+inline fn find_movers(
+  block: Size,
+  arrivals: u64,
+  headings: Headings,
+  rooms: [Room],
+  edit movers: [Mover; 64 * batch_blocks],
+  edit count: Size,
+  edit cars_leaving_town: Int,
+  scene: ProofOnly<Scene>,
+  firsts: ProofOnly<(Size, Size)>,  // The district's first lane, and the batch's.
+) -> u64 {
+  spec at = firsts.0 + 64 * block
+
+  proved require rooms.size == scene.road.lane_count
+  proved require every to in 0..rooms.size { rooms[to] == scene.road.room(to) }
+  proved require every k in 0..64 {
+    has_bit(arrivals, k) == scene.arrives(at + k)
+      and headings.target(k) == scene.turns.target(at + k)
+  }
+
+  proved require count <= movers.size
+    and scene.lists_movers(movers[..count], firsts.0, firsts.1, at)
+  claim count <= movers.size and scene.lists_movers(movers[..count], firsts.0, firsts.1, at + 64)
+  claim cars_leaving_town == old cars_leaving_town + scene.leavers(at + 64) - scene.leavers(at)
+  claim every k in 0..64 { has_bit(result, k) == (scene.goal(at + k) != stays) }
+
+  // Whether there's room is hard to predict, so no branch depends on it.
+  var remaining = arrivals, moving: u64 = 0
+  spec var next = 0
+  while remaining != 0 {
+    invariant 0 <= next <= 64
+    invariant every k in 0..64 {
+      has_bit(remaining, k) == (k >= next and has_bit(arrivals, k))
+    }
+
+    invariant every k in 0..64 {
+      has_bit(moving, k) == (k < next and scene.goal(at + k) != stays)
+    }
+
+    invariant count <= movers.size
+      and scene.lists_movers(movers[..count], firsts.0, firsts.1, at + next)
+    invariant cars_leaving_town
+      == old cars_leaving_town + scene.leavers(at + next) - scene.leavers(at)
+
+    k = masks.first_set_bit(remaining)
+    to = headings.of(k)
+    proof {
+      prove every lane in at + next..at + k { not scene.arrives(lane) } by {
+        prove not has_bit(remaining, lane - at)
+      }
+
+      lanes_stay(scene, at + next, at + k)
+      unfold scene.goal(at + k)
+    }
+
+    spec listed = movers[..count]
+    if to < rooms.size {  // Otherwise it's out_of_town.
+      movers[count] = Mover { from: u32(64 * block + k), to }
+      count += Int(rooms[to] != 0)
+      moving |= u64(rooms[to] != 0) << k
+    } else {
+      cars_leaving_town += 1
+      moving |= u64(1) << k
+    }
+
+    proof movers_go_on(scene, listed, movers[..count], firsts.0, firsts.1, at + next, at + k)
+    remaining = masks.clear_first_set_bit(remaining)
+    spec next = k + 1
+  }
+
+  proof {
+    prove every lane in at + next..at + 64 { not scene.arrives(lane) } by {
+      prove not has_bit(remaining, lane - at)
+    }
+
+    lanes_stay(scene, at + next, at + 64)
+  }
+
+  moving
 }
 
 // Gives a claim its lane, unless a better one has it, and takes the loser out of `departing`. The
@@ -147,6 +375,17 @@ inline fn settle(
   edit landings: [Landing],
   edit holders: [u32],
 ) {
+  claim is_settling(
+    bid,
+    Book {
+      first: first_lane,
+      departing: old departing,
+      landings: old landings,
+      holders: old holders,
+    },
+    Book { first: first_lane, departing, landings, holders },
+  )
+
   to = bid.to - first_lane
   if landings[to] != 0 {
     holder = holders[to]
@@ -162,6 +401,100 @@ inline fn settle(
 
 // Counts the cars whose claims stand, and chooses where the cars behind them will go.
 pub fn Junctions.send_off(edit self, tick: Int) {
+  spec lanes = old @holders.size
+
+  proved require @is_valid(lanes), @departing.is_within(lanes)
+  claim @is_valid(lanes)
+  claim every lane in 0..lanes {
+    @departing.holds(lane) or @turns.target(lane) == (old @turns).target(lane)
+  }
+
+  claim every lane in 0..@crossings.lane_count {
+    @crossings.total(lane) == (old @crossings).total(lane) + Int(@departing.holds(lane))
+  }
+
   @crossings.add(@departing, tick)
   @turns.deal(@departing, proof_only(@holders.size))
+}
+
+// The claims are written in these terms.
+
+// All that decides which cars may cross in a tick.
+pub spec data Scene { road: Road, turns: Turns, green: LaneSet }
+
+inline fn scene_of(road: Road, turns: Turns, green: LaneSet) -> ProofOnly<Scene> {
+  proof_only(Scene { road, turns, green })
+}
+
+// The lane's front car would pass the line, and its light is green.
+pub spec fn Scene.arrives(self, lane: Int) -> Bool {
+  0 <= lane < @road.lane_count and @green.holds(lane) and @road.front(lane) % 4 != 0
+}
+
+pub const stays = -1
+pub const leaves_town = -2
+
+// The lane that a lane's front car claims, or else one of those two.
+pub spec fn Scene.goal(self, lane: Int) -> Int {
+  opaque
+
+  claim leaves_town <= result < @road.lane_count
+  claim result == stays or @arrives(lane)
+  claim result < 0 or result == @turns.target(lane) and @road.room(result) != 0
+
+  if not @arrives(lane) { return stays }
+  to = Int(@turns.target(lane))
+  if to >= @road.lane_count { leaves_town } else if @road.room(to) != 0 { to } else { stays }
+}
+
+pub spec fn Scene.offer(self, lane: Int) -> Int {
+  lane_ends.landing_for(@road.front(lane), @road.room(@goal(lane)))
+}
+
+// The number of cars that leave town from the lanes before `end`.
+pub spec fn Scene.leavers(self, end: Int) -> Int {
+  decreases end
+
+  if end <= 0 { 0 } else { @leavers(end - 1) + Int(@goal(end - 1) == leaves_town) }
+}
+
+pub spec fn Junctions.is_valid(self, lane_count: Int) -> Bool {
+  @turns.is_valid(lane_count)
+    and @departing.fits(lane_count)
+    and @landings.size == 64 * @departing.words.size
+    and @holders.size == lane_count
+    and @outgoing.size == (lane_count + district_lanes - 1) / district_lanes
+}
+
+pub spec fn Junctions.landing(self, lane: Int) -> Landing { @landings.get(lane) else 0 }
+
+pub spec fn Junctions.holder(self, lane: Int) -> Int { Int(@holders.get(lane) else 0) }
+
+pub spec fn Junctions.is_fed_by_lane(self, scene: Scene, lane: Int) -> Bool {
+  @departing.holds(@holder(lane)) and scene.goal(@holder(lane)) == lane
+}
+
+// A car that's leaving town departs, and one that stays doesn't. Some car comes into a lane that's
+// claimed, and a car that departs for it is that one.
+pub spec fn Junctions.is_departure_right(self, scene: Scene, lane: Int) -> Bool {
+  goal = scene.goal(lane)
+  if goal < 0 { return @departing.holds(lane) == (goal == leaves_town) }
+  @landing(goal) != 0
+    and if @departing.holds(lane) {
+      @holder(goal) == lane and @landing(goal) == scene.offer(lane)
+    }
+}
+
+// A car that lands has either departed from a lane, or come in as from an entrance.
+pub spec fn Junctions.is_landing_right(self, scene: Scene, lane: Int) -> Bool {
+  @landing(lane) == 0
+    or @is_fed_by_lane(scene, lane)
+    or lane < scene.road.lane_count
+      and @landing(lane) == lane_ends.landing_for(lane_ends.entering, scene.road.room(lane))
+}
+
+pub spec fn Junctions.follows(self, scene: Scene) -> Bool {
+  every lane in 0..@landings.size {
+    @is_departure_right(scene, lane) and @is_landing_right(scene, lane)
+  }
 }

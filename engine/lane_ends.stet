@@ -67,7 +67,16 @@ const landings: List<Landing> =
   List.filled_by(12 * 256, i => work_out_landing(u8(i / 256), u8(i % 256)))
 
 // Where an arrival would land in a lane with this room.
-pub inline fn landing(front: Front, room: Room) -> Landing { landings[256 * Int(front) + room] }
+pub inline fn landing(front: Front, room: Room) -> Landing {
+  claim result == landing_for(front, room)
+
+  landings[256 * Int(front) + room]
+}
+
+pub spec fn landing_for(front: Front, room: Room) -> Int {
+  reach = min(Int(front % 4), room.count_ones())
+  if reach == 0 { 0 } else { 8 * (front / 4 + reach) + room.bit_width() - reach }
+}
 
 // What a landing means in a lane with this room, whose highest bit is that of cell 0.
 pub spec fn exchange_of(departs: Bool, landing: Landing, room: Room) -> Exchange {

@@ -18,12 +18,14 @@ pub fn LaneSet.new(lane_count: Size) -> LaneSet {
 }
 
 pub fn LaneSet.of_all(lane_count: Size) -> LaneSet {
-  LaneSet {
-    words: List.filled_by(
-      block_count(lane_count),
-      block => u64.max_value() >> max(0, 64 * (block + 1) - lane_count),
-    ),
-  }
+  LaneSet { words: List.filled_by(block_count(lane_count), block => lanes_of(block, lane_count)) }
+}
+
+// A bit for each lane of a block, but none for the spare ones that fill the last block.
+pub inline fn lanes_of(block: Size, lane_count: Size) -> u64 {
+  claim every k in 0..64 { has_bit(result, k) == (64 * block + k < lane_count) }
+
+  u64.max_value() >> max(0, 64 * (block + 1) - lane_count)
 }
 
 // What `has` returns, for claims, which can't call code that might panic.
@@ -53,6 +55,10 @@ pub inline fn LaneSet.add(edit self, lane: Size) {
 }
 
 pub inline fn LaneSet.set(edit self, lane: Size, is_in: Bool) {
+  claim every other: Size {
+    @holds(other) == if other == lane { is_in } else { (old self).holds(other) }
+  }
+
   edit word = @words[lane / 64]
   word = (word & ~(u64(1) << (lane % 64))) | (u64(is_in) << (lane % 64))
 }

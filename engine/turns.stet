@@ -169,6 +169,8 @@ pub inline fn Turns.heading(self, lane: Size) -> u32 {
 pub type Headings { targets: [u32], choices: read Row }
 
 pub inline fn Turns.headings(self, block: Size) -> Headings {
+  claim every k in 0..64 { result.target(k) == @target(64 * block + k) }
+
   Headings { targets: @targets[@blocks[block].first_target..], choices: @choices[block] }
 }
 
@@ -181,6 +183,10 @@ pub inline fn Turns.prefetch(self, block: Size) {
 }
 
 pub inline fn Headings.of(self, k: BitNumber) -> u32 { @targets[@choices[k]] }
+
+pub spec fn Headings.target(self, k: BitNumber) -> u32 {
+  @targets.get(@choices[k]) else out_of_town
+}
 
 // Chooses the heading of the next car in each of these lanes.
 pub fn Turns.deal(edit self, lanes: LaneSet, lane_count: ProofOnly<Size>) {
