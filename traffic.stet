@@ -5,7 +5,7 @@
 pub module
 
 import ./engine/entrances { Entrances }
-import ./engine/junctions { Junctions }
+import ./engine/junctions { Junctions, Scene }
 import ./engine/rings { Rings }
 import ./engine/road { Road }
 import ./engine/signals { Signals }
@@ -50,8 +50,10 @@ pub fn Town.new(plan: Plan) -> Town fails Problem {
 
 // Moves every car once.
 pub fn Town.step(edit self) {
+  scene: ProofOnly<Scene> =
+    proof_only(Scene { road: @road, turns: @junctions.turns, green: @signals.green })
   @left += @junctions.make_claims(@road, @signals.green)
-  @admitted += @entrances.make_claims(edit @junctions, @road, @tick)
+  @admitted += @entrances.make_claims(edit @junctions, @road, @tick, scene)
   @junctions.send_off(@tick)
   @road.drive(@junctions.departing, @junctions.landings, edit @rings.changed)
   @rings.update(@road, @junctions.turns)

@@ -1,7 +1,9 @@
 // The places where cars come into town, and wait outside while there's no room.
+part proofs/entrances
+
 import parallel
 import ./crossings { Crossings }
-import ./junctions { Junctions }
+import ./junctions { Junctions, Scene }
 import ./lane_ends { Landing, Room }
 import ./lane_sets { district_count, district_lanes }
 import ./road { Road }
@@ -27,17 +29,23 @@ type District {
   // These are about the latest tick.
   admitted: Int = 0,
   beaten_lanes: List<u32> = [],
+  entered: ProofOnly<List<Bool>> = proof_only([]),  // For each of its lanes, whether a car came in.
 }
 
 // `indexes` has each lane's place in its district's lists.
 pub type Entrances { districts: List<District>, indexes: Map<u32, u32> = Map() }
 
 pub fn Entrances.new(lane_count: Size) -> Entrances {
+  claim result.is_valid(lane_count)
+
   Entrances { districts: List.filled(district_count(lane_count), District {}) }
 }
 
 pub fn Entrances.set(edit self, lane: Size, cars: u32, ticks: u32, now: Int) {
   require ticks > 0
+  claim every lane_count: Size {
+    if (old self).is_valid(lane_count) and lane < lane_count { @is_valid(lane_count) }
+  }
 
   edit district = @districts[lane / district_lanes]
   index = copy @indexes.get_or_insert(u32(lane), u32(district.lanes.size))
@@ -62,43 +70,125 @@ pub fn Entrances.waiting(self, lane: Size, now: Int) -> Int {
 // Claims each entrance's lane for the first car there, and returns the number of claims that were
 // granted. This must come after the lanes' own claims, so that none can take the place of one of
 // these.
-pub fn Entrances.make_claims(edit self, edit junctions: Junctions, road: Road, now: Int) -> Int {
+pub fn Entrances.make_claims(
+  edit self,
+  edit junctions: Junctions,
+  road: Road,
+  now: Int,
+  scene: ProofOnly<Scene>,
+) -> Int {
+  spec lanes = road.lane_count
+
+  proved require @is_valid(lanes), junctions.is_valid(lanes), identical(scene.road, road)
+  proved require junctions.follows(scene), junctions.is_fed_by_lanes(scene)
+  claim @is_valid(lanes) and junctions.is_valid(lanes) and junctions.follows(scene)
+  claim result == junctions.entered_before(scene, junctions.landings.size)
+
+  proof none_has_entered(junctions, scene, junctions.landings.size)
   if @indexes.is_empty() { return 0 }
+  spec before = junctions
+  spec earlier = self
+  claimed = landings_of(junctions)
   (holders, crossings) = (junctions.holders, junctions.crossings)
   edit districts = @districts[..]
   edit landings = junctions.landings[..]
   parallel.each_index(districts.size, index => {
+    invariant every other in 0..districts.size {
+      districts[other].lanes == earlier.districts[other].lanes
+    }
+
+    invariant every lane in index * district_lanes..landings.size {
+      landings[lane] == before.landings[lane]
+    }
+
+    invariant every done in 0..index {
+      districts[done].has_admitted(done * district_lanes, road.rooms, holders, before.landings)
+    }
+
+    invariant every lane in 0..min(index * district_lanes, landings.size) {
+      landings[lane]
+        == if has_entered(districts, lane) {
+          entry(road.rooms, lane)
+        } else {
+          before.landings[lane]
+        }
+    }
+
     districts[index].make_claims(
+      index * district_lanes,
       road.rooms,
       holders,
       crossings,
       edit landings.chunk_up_to(index, district_lanes),
       now,
+      claimed,
     )
   })
 
-  for district in districts {
-    for lane in district.beaten_lanes { junctions.departing.set(lane, false) }
+  for index, district in districts {
+    invariant every lane in 0..before.landings.size {
+      junctions.departing.holds(lane)
+        == (before.departing.holds(lane) and not is_beaten(districts, index, lane))
+    }
+
+    for done, beaten in district.beaten_lanes {
+      invariant every lane in 0..before.landings.size {
+        junctions.departing.holds(lane)
+          == (before.departing.holds(lane)
+            and not is_beaten(districts, index, lane)
+            and not is_listed(district.beaten_lanes, done, lane))
+      }
+
+      junctions.departing.set(beaten, false)
+    }
+  }
+
+  proof {
+    entrances_follow(before, junctions, scene, districts)
+    districts_are_counted(junctions, scene, districts, districts.size)
   }
 
   districts.sum(district => district.admitted)
 }
 
+inline fn landings_of(junctions: Junctions) -> ProofOnly<List<Landing>> {
+  proof_only(junctions.landings)
+}
+
 // `landings` is the district's part of the town's.
 fn District.make_claims(
   edit self,
+  first_lane: Size,
   rooms: [Room],
   holders: [u32],
   crossings: Crossings,
   edit landings: [Landing],
   now: Int,
+  claimed: ProofOnly<List<Landing>>,  // The town's landings, as the lanes' claims left them.
 ) {
+  proved require @has_lanes(first_lane, holders.size)
+  proved require landings.size == min(district_lanes, claimed.size - first_lane)
+  proved require every k in 0..landings.size { landings[k] == claimed[first_lane + k] }
+  claim @has_admitted(first_lane, rooms, holders, claimed)
+  claim every k in 0..landings.size {
+    landings[k] == if @entered[k] { entry(rooms, first_lane + k) } else { claimed[first_lane + k] }
+  }
+
   @admitted = 0
   @beaten_lanes.clear()
+  @entered = proof_only(List.filled(landings.size, false))
   for index, lane in @lanes {
+    invariant @has_admitted(first_lane, rooms, holders, claimed)
+    invariant every k in 0..landings.size {
+      landings[k]
+        == if @entered[k] { entry(rooms, first_lane + k) } else { claimed[first_lane + k] }
+    }
+
+    invariant every later in index..@lanes.size { @entered.get(@lanes[later] - first_lane) != true }
+
     if not ((@due_ticks[index] <= now) & (rooms[lane] != 0)) { continue }
     edit entrance = @entrances[index]
-    edit landing = landings[lane % district_lanes]
+    edit landing = landings[lane - first_lane]
     if landing != 0 {
       // An entrance beats a lane only by having gone longer without sending a car.
       if entrance.last_tick >= crossings.last_tick(holders[lane]) { continue }
@@ -111,6 +201,7 @@ fn District.make_claims(
     entrance.last_tick = now
     @due_ticks[index] = entrance.due_tick()
     @admitted += 1
+    @entered = proof_only(@entered.with_item_at(lane - first_lane, true))
   }
 }
 
@@ -126,4 +217,20 @@ inline fn Entrance.at(self, now: Int) -> Entrance {
 fn Entrance.due_tick(self) -> Int {
   if @waiting > 0 { return @since }
   if @cars == 0 { no_car } else { @since + (@ticks - @credit - 1) / @cars }
+}
+
+// Each entrance is listed once, in the district of its lane.
+pub spec fn Entrances.is_valid(self, lane_count: Int) -> Bool {
+  @districts.size == (lane_count + district_lanes - 1) / district_lanes
+    and (every number, district in @districts {
+      every index, lane in district.lanes {
+        lane < lane_count
+          and lane / district_lanes == number
+          and @indexes.get(lane) is some(place)
+          and place == index
+      }
+    })
+    and every lane, index in @indexes {
+      @districts.get(lane / district_lanes) is some(district) and district.lanes.get(index) == lane
+    }
 }

@@ -55,7 +55,7 @@ pub fn Junctions.make_claims(edit self, road: Road, green: LaneSet) -> Int {
 
   proved require @is_valid(road.lane_count)
   claim @is_valid(road.lane_count) and @follows(scene)
-  claim every lane in 0..@landings.size { @landings[lane] == 0 or @is_fed_by_lane(scene, lane) }
+  claim @is_fed_by_lanes(scene)
   claim result == scene.leavers(road.lane_count)
 
   // No car crosses on red.
@@ -472,6 +472,25 @@ pub spec fn Junctions.holder(self, lane: Int) -> Int { Int(@holders.get(lane) el
 
 pub spec fn Junctions.is_fed_by_lane(self, scene: Scene, lane: Int) -> Bool {
   @departing.holds(@holder(lane)) and scene.goal(@holder(lane)) == lane
+}
+
+pub spec fn Junctions.is_fed_by_entrance(self, scene: Scene, lane: Int) -> Bool {
+  @landing(lane) != 0 and not @is_fed_by_lane(scene, lane)
+}
+
+pub spec fn Junctions.is_fed_by_lanes(self, scene: Scene) -> Bool {
+  every lane in 0..@landings.size { not @is_fed_by_entrance(scene, lane) }
+}
+
+// The number of cars that come in from entrances to the lanes before `end`.
+pub spec fn Junctions.entered_before(self, scene: Scene, end: Int) -> Int {
+  decreases end
+
+  if end <= 0 {
+    0
+  } else {
+    @entered_before(scene, end - 1) + Int(@is_fed_by_entrance(scene, end - 1))
+  }
 }
 
 // A car that's leaving town departs, and one that stays doesn't. Some car comes into a lane that's

@@ -302,9 +302,7 @@ proof fn claims_are_settled(scene: Scene, junctions: Junctions) {
   require scene.is_kept(book, all, done), scene.road.lane_count <= all
 
   claim junctions.follows(scene)
-  claim every lane in 0..all {
-    junctions.landings[lane] == 0 or junctions.is_fed_by_lane(scene, lane)
-  }
+  claim junctions.is_fed_by_lanes(scene)
 
   prove every lane in 0..all {
     junctions.is_departure_right(scene, lane)

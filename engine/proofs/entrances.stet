@@ -1,0 +1,207 @@
+// Why a car from an entrance takes the place of any that had claimed its lane, and is counted once.
+part of entrances
+
+spec fn District.has_lanes(self, first: Int, lane_count: Int) -> Bool {
+  every index, lane in @lanes {
+    first <= lane < lane_count and every earlier in 0..index { @lanes[earlier] != lane }
+  }
+}
+
+// The landing of a car that comes in from a lane's entrance.
+spec fn entry(rooms: [Room], lane: Int) -> Int {
+  lane_ends.landing_for(lane_ends.entering, rooms.get(lane) else 0)
+}
+
+spec fn is_listed(lanes: [u32], count: Int, lane: Int) -> Bool {
+  any index in 0..min(count, lanes.size) { lanes[index] == lane }
+}
+
+// The district has counted the cars that came in, and listed the lanes whose claims those beat.
+spec fn District.has_admitted(
+  self,
+  first: Int,
+  rooms: [Room],
+  holders: [u32],
+  claimed: [Landing],
+) -> Bool {
+  first >= 0
+    and @entered.size == min(district_lanes, claimed.size - first)
+    and @admitted == @entered.count(has_car => has_car)
+    and (every k, has_car in @entered {
+      if has_car {
+        first + k < holders.size
+          and entry(rooms, first + k) != 0
+          and (claimed[first + k] == 0 or @beaten_lanes.has(holders[first + k]))
+      }
+    })
+    and every beaten in @beaten_lanes {
+      any k in 0..@entered.size {
+        @entered[k] and claimed[first + k] != 0 and holders.get(first + k) == beaten
+      }
+    }
+}
+
+spec fn has_entered(districts: [District], lane: Int) -> Bool {
+  lane >= 0
+    and districts.get(lane / district_lanes) is some(district)
+    and district.entered.get(lane % district_lanes) == true
+}
+
+// One of the first so many districts has listed the lane.
+spec fn is_beaten(districts: [District], count: Int, lane: Int) -> Bool {
+  any index in 0..min(count, districts.size) {
+    is_listed(districts[index].beaten_lanes, districts[index].beaten_lanes.size, lane)
+  }
+}
+
+proof fn none_has_entered(junctions: Junctions, scene: Scene, end: Int) {
+  require junctions.is_fed_by_lanes(scene), end >= 0
+  decreases end
+  claim junctions.entered_before(scene, end) == 0
+
+  if end > 0 { none_has_entered(junctions, scene, end - 1) }
+}
+
+spec fn have_admitted(districts: [District], before: Junctions, scene: Scene) -> Bool {
+  before.is_valid(scene.road.lane_count)
+    and before.follows(scene)
+    and before.is_fed_by_lanes(scene)
+    and districts.size == (scene.road.lane_count + district_lanes - 1) / district_lanes
+    and every index, district in districts {
+      district.has_admitted(
+        index * district_lanes,
+        scene.road.rooms,
+        before.holders,
+        before.landings,
+      )
+    }
+}
+
+proof fn loser_is_beaten(districts: [District], before: Junctions, scene: Scene, lane: Int) {
+  spec goal = scene.goal(lane)
+
+  require have_admitted(districts, before, scene), before.departing.holds(lane)
+
+  claim is_beaten(districts, districts.size, lane) == has_entered(districts, goal)
+
+  prove before.is_departure_right(scene, lane)
+  prove every index, district in districts {
+    every beaten in district.beaten_lanes { has_entered(districts, scene.goal(beaten)) }
+  } by {
+    first = index * district_lanes
+    prove every k in 0..district.entered.size {
+      if district.entered[k] and before.landings[first + k] != 0 {
+        scene.goal(before.holder(first + k)) == first + k and has_entered(districts, first + k)
+      }
+    } by {
+      prove not before.is_fed_by_entrance(scene, first + k)
+    }
+  }
+
+  if has_entered(districts, goal) {
+    own = districts[goal / district_lanes]
+    prove own.entered[goal % district_lanes] and own.beaten_lanes.has(before.holders[goal])
+    prove is_listed(own.beaten_lanes, own.beaten_lanes.size, lane)
+  }
+}
+
+proof fn entrances_follow(
+  before: Junctions,
+  after: Junctions,
+  scene: Scene,
+  districts: [District],
+) {
+  require have_admitted(districts, before, scene), after.holders == before.holders
+  require after.landings.size == before.landings.size, after.departing.fits(scene.road.lane_count)
+  require every lane in 0..after.landings.size {
+    after.landings[lane]
+      == if has_entered(districts, lane) {
+        entry(scene.road.rooms, lane)
+      } else {
+        before.landings[lane]
+      }
+  }
+
+  require every lane in 0..before.landings.size {
+    after.departing.holds(lane)
+      == (before.departing.holds(lane) and not is_beaten(districts, districts.size, lane))
+  }
+
+  claim after.follows(scene)
+  claim every lane in 0..after.landings.size {
+    after.is_fed_by_entrance(scene, lane) == has_entered(districts, lane)
+  }
+
+  prove every lane in 0..after.landings.size {
+    after.departing.holds(lane)
+      == (before.departing.holds(lane) and not has_entered(districts, scene.goal(lane)))
+  } by {
+    if before.departing.holds(lane) { loser_is_beaten(districts, before, scene, lane) }
+  }
+
+  prove every lane in 0..after.landings.size {
+    if has_entered(districts, lane) {
+      lane < scene.road.lane_count and entry(scene.road.rooms, lane) != 0
+    }
+  } by {
+    prove districts[lane / district_lanes].entered[lane % district_lanes]
+  }
+
+  prove every lane in 0..after.landings.size {
+    after.is_departure_right(scene, lane)
+      and after.is_landing_right(scene, lane)
+      and after.is_fed_by_entrance(scene, lane) == has_entered(districts, lane)
+  } by {
+    prove before.is_departure_right(scene, lane) and not before.is_fed_by_entrance(scene, lane)
+  }
+}
+
+proof fn lanes_are_counted(
+  junctions: Junctions,
+  scene: Scene,
+  first: Int,
+  entered: [Bool],
+  count: Int,
+) {
+  require first >= 0, 0 <= count <= entered.size
+  require every k, has_car in entered { junctions.is_fed_by_entrance(scene, first + k) == has_car }
+  decreases count
+  claim junctions.entered_before(scene, first + count)
+    == junctions.entered_before(scene, first) + entered[..count].count(has_car => has_car)
+
+  if count > 0 {
+    lanes_are_counted(junctions, scene, first, entered, count - 1)
+  }
+}
+
+proof fn districts_are_counted(
+  junctions: Junctions,
+  scene: Scene,
+  districts: [District],
+  count: Int,
+) {
+  spec all = junctions.landings.size
+
+  require 0 <= count <= districts.size
+  require every lane in 0..all {
+    junctions.is_fed_by_entrance(scene, lane) == has_entered(districts, lane)
+  }
+
+  require every index, district in districts {
+    district.entered.size == min(district_lanes, all - index * district_lanes)
+      and district.admitted == district.entered.count(has_car => has_car)
+  }
+
+  decreases count
+
+  claim junctions.entered_before(scene, min(count * district_lanes, all))
+    == districts[..count].sum(district => district.admitted)
+
+  if count > 0 {
+    first = (count - 1) * district_lanes
+    entered = districts[count - 1].entered
+    districts_are_counted(junctions, scene, districts, count - 1)
+    prove every k, has_car in entered { has_entered(districts, first + k) == has_car }
+    lanes_are_counted(junctions, scene, first, entered, entered.size)
+  }
+}
