@@ -4,8 +4,12 @@
 
 pub module
 
+part proofs/step
+
+import ./engine/cells { empty }
 import ./engine/entrances { Entrances }
 import ./engine/junctions { Junctions, Scene }
+import ./engine/lane_ends
 import ./engine/rings { Rings }
 import ./engine/road { Road }
 import ./engine/signals { Signals }
@@ -34,6 +38,9 @@ pub type Town {
   entrances: Entrances,
   rings: Rings,
 } where road.lane_count == junctions.crossings.lane_count
+  claim @has_valid_parts()
+  // No car appears or vanishes.
+  claim @road.cars() == @admitted - @left
 
 // Makes a town with no cars, signals or entrances.
 pub fn Town.new(plan: Plan) -> Town fails Problem {
@@ -50,12 +57,55 @@ pub fn Town.new(plan: Plan) -> Town fails Problem {
 
 // Moves every car once.
 pub fn Town.step(edit self) {
+  spec before = old self
+
+  claim @lane_count() == before.lane_count() and @tick == before.tick + 1
+
+  // No car jumps over another, lands on one or is lost.
+  claim every lane in 0..@lane_count() {
+    cells.has_no_jump(before.cells(lane), @cells(lane))
+      and cells.has_no_loss(before.cells(lane), @has_crossed(before, lane), @cells(lane))
+  }
+
+  // No car crosses on red, and a lane's flow counts the one that does cross.
+  claim every lane in 0..@lane_count() {
+    @crossed(lane) == before.crossed(lane)
+      or @crossed(lane) == before.crossed(lane) + 1 and before.shows_green(lane)
+  }
+
+  // A car that crosses into a lane is in it, and no other car has crossed into that lane.
+  claim every lane in 0..@lane_count() {
+    if @has_crossed(before, lane) and before.heading(lane) < @lane_count() {
+      @has_taken_turn(before, lane)
+    }
+  }
+
+  // A car that could cross does, unless another one gets the lane that it's heading for.
+  claim every lane in 0..@lane_count() {
+    if before.could_cross(lane) and not @has_crossed(before, lane) {
+      before.heading(lane) < @lane_count() and cells.has_newcomer(@cells(before.heading(lane)))
+    }
+  }
+
+  // Cars drive exactly by the rule.
+  claim every lane in 0..@lane_count() {
+    exchange = before.road.exchange(lane, @junctions.departing, @junctions.landings)
+    cells.is_driven(before.cells(lane), exchange, @cells(lane))
+  }
+
   scene: ProofOnly<Scene> =
     proof_only(Scene { road: @road, turns: @junctions.turns, green: @signals.green })
   @left += @junctions.make_claims(@road, @signals.green)
   @admitted += @entrances.make_claims(edit @junctions, @road, @tick, scene)
+  spec decided = @junctions
+  proof claims_suit_road(decided, scene)
   @junctions.send_off(@tick)
   @road.drive(@junctions.departing, @junctions.landings, edit @rings.changed)
+  proof {
+    cars_are_kept(decided, scene, @road)
+    lanes_are_unharmed(decided, scene, @road)
+  }
+
   @rings.update(@road, @junctions.turns)
   @tick += 1
   @signals.advance(@tick)
@@ -84,18 +134,32 @@ pub fn Town.set_entrance(edit self, lane: LaneId, cars: u32, ticks: u32) fails P
 
 // Puts a car straight onto the road, and counts it as admitted. Cell 0 is the start of the lane.
 pub fn Town.place_car(edit self, lane: LaneId, cell: Int, speed: Speed = 0) fails Problem {
+  claim succeeds == (old self).has_cell(lane, cell, holds_car: false)
+  claim if fails { identical(self, old self) }
+  claim if succeeds {
+    @road.is_changed_from(old @road, Int(lane), cell, speed) and @left == old @left
+  }
+
   @check_cell(lane, cell)
   if @road.has_car(Int(lane), cell) { fail Problem.cell_is_taken(lane, cell) }
   @road.put_car(Int(lane), cell, speed)
+  proof road.one_change_is_counted(old @road, @road, Int(lane), cell, speed)
   @rings.changed.add(Int(lane))
   @admitted += 1
 }
 
 // Tows a car away, and counts it as having left.
 pub fn Town.remove_car(edit self, lane: LaneId, cell: Int) fails Problem {
+  claim succeeds == (old self).has_cell(lane, cell, holds_car: true)
+  claim if fails { identical(self, old self) }
+  claim if succeeds {
+    @road.is_changed_from(old @road, Int(lane), cell, empty) and @admitted == old @admitted
+  }
+
   @check_cell(lane, cell)
   if not @road.has_car(Int(lane), cell) { fail Problem.cell_is_empty(lane, cell) }
   @road.take_car(Int(lane), cell)
+  proof road.one_change_is_counted(old @road, @road, Int(lane), cell, empty)
   @rings.note_towing(Int(lane))
   @left += 1
 }
@@ -112,6 +176,7 @@ pub fn Town.has_lane(self, lane: LaneId) -> Bool { 0 <= Int(lane) < @lane_count(
 // The number of cells in a lane.
 pub fn Town.length(self, lane: LaneId) -> Int {
   require @has_lane(lane)
+  claim result == @cells(Int(lane)).size
 
   @road.length(Int(lane))
 }
@@ -119,16 +184,22 @@ pub fn Town.length(self, lane: LaneId) -> Int {
 // Whether the next step lets a car cross a lane's stop line.
 pub fn Town.is_green(self, lane: LaneId) -> Bool {
   require @has_lane(lane)
+  claim result == @shows_green(Int(lane))
 
   @signals.green.has(Int(lane))
 }
 
 // Counts the cars that are on the roads. It's always `admitted - left`.
-pub fn Town.car_count(self) -> Int { @road.car_count() }
+pub fn Town.car_count(self) -> Int {
+  claim result == @admitted - @left
+
+  @road.car_count()
+}
 
 // The number of cars that have ever crossed a lane's stop line. For a rate, read it at two ticks.
 pub fn Town.flow(self, lane: LaneId) -> Int {
   require @has_lane(lane)
+  claim result == @crossed(Int(lane))
 
   @junctions.crossings.flow(Int(lane))
 }
@@ -136,6 +207,7 @@ pub fn Town.flow(self, lane: LaneId) -> Int {
 // The number of cars in a lane.
 pub fn Town.cars_in(self, lane: LaneId) -> Int {
   require @has_lane(lane)
+  claim result == cells.cars(@cells(Int(lane)))
 
   @road.cars_in(Int(lane))
 }
@@ -144,6 +216,7 @@ pub fn Town.cars_in(self, lane: LaneId) -> Int {
 // queue drains from its front.
 pub fn Town.queue(self, lane: LaneId) -> Int {
   require @has_lane(lane)
+  claim result == cells.stopped_cars(@cells(Int(lane)))
 
   @road.queue(Int(lane))
 }
@@ -175,4 +248,50 @@ pub inline fn Town.each_car_in(self, lane: LaneId, visit: fn(Size, Speed)) {
   require @has_lane(lane)
 
   @road.each_car_in(Int(lane), visit)
+}
+
+// The claims are written in these terms, which take a lane's number.
+
+// The speed of the car in each of a lane's cells, or `empty`.
+spec fn Town.cells(self, lane: Int) -> List<Int> { @road.lane(lane) }
+
+spec fn Town.has_cell(self, lane: LaneId, cell: Int, holds_car: Bool) -> Bool {
+  @has_lane(lane) and @cells(Int(lane)).get(cell) is some(car) and (car != empty) == holds_car
+}
+
+spec fn Town.shows_green(self, lane: Int) -> Bool { @signals.green.holds(lane) }
+
+spec fn Town.crossed(self, lane: Int) -> Int { @junctions.crossings.total(lane) }
+
+spec fn Town.has_crossed(self, before: Town, lane: Int) -> Bool {
+  @crossed(lane) != before.crossed(lane)
+}
+
+// Where a lane's front car is heading. Anything but a lane's number is out of town.
+spec fn Town.heading(self, lane: Int) -> Int { @junctions.turns.target(lane) }
+
+spec fn Town.could_cross(self, lane: Int) -> Bool {
+  @shows_green(lane)
+    and cells.overshoot(@cells(lane)) > 0
+    and (@heading(lane) >= @lane_count() or cells.room(@cells(@heading(lane))) > 0)
+}
+
+// The lane's front car has driven on as far as it wanted and had room for, and is the only one to
+// have made for that lane.
+spec fn Town.has_taken_turn(self, before: Town, lane: Int) -> Bool {
+  to = before.heading(lane)
+  reach = min(cells.overshoot(before.cells(lane)), cells.room(before.cells(to)))
+  reach > 0
+    and cells.car_at(@cells(to), reach - 1) == cells.gap(before.cells(lane)) + reach
+    and every other in 0..@lane_count() {
+      other == lane or before.heading(other) != to or not @has_crossed(before, other)
+    }
+}
+
+spec fn Town.has_valid_parts(self) -> Bool {
+  lanes = @road.lane_count
+  @road.is_valid()
+    and @junctions.is_valid(lanes)
+    and @entrances.is_valid(lanes)
+    and @rings.changed.fits(lanes)
 }

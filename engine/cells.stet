@@ -81,6 +81,73 @@ pub spec fn is_driven(before: [Int], exchange: Exchange, after: [Int]) -> Bool {
     and every cell in 0..after.size { after[cell] == driven_car(before, exchange, cell) }
 }
 
+// These two say what must never happen, without the rule. A car that ends a tick in a cell with
+// some speed has come from that many cells back, so no cell can stand for two cars.
+
+// Each car has come from where one was, or from before the lane, and only through empty cells.
+pub spec fn has_no_jump(before: [Int], after: [Int]) -> Bool {
+  after.size == before.size and every cell, speed in after {
+    speed == empty
+      or 0 <= speed <= 3
+        and (cell - speed < 0 or before[cell - speed] != empty)
+        and every passed in max(0, cell - speed + 1)..=cell { before[passed] == empty }
+  }
+}
+
+// Each car is still in the lane, in a cell of its own, unless it was in front and has crossed.
+pub spec fn has_no_loss(before: [Int], has_crossed: Bool, after: [Int]) -> Bool {
+  every cell, car in before {
+    stays = any speed in 0..=3 { car_at(after, cell + speed) == speed }
+    is_in_front = every ahead in cell + 1..before.size { before[ahead] == empty }
+    car == empty or stays == not (has_crossed and is_in_front)
+  }
+}
+
+// A car in the lane has come from before it.
+pub spec fn has_newcomer(lane: [Int]) -> Bool {
+  any cell in 0..3 { car_at(lane, cell) > cell }
+}
+
+pub proof fn driving_is_harmless(before: [Int], exchange: Exchange, after: [Int]) {
+  require is_driven(before, exchange, after)
+  claim has_no_jump(before, after) and has_no_loss(before, exchange.departs, after)
+  claim has_newcomer(after) == (exchange.new_cell >= 0)
+  claim exchange.new_cell < 0 or car_at(after, exchange.new_cell) == exchange.new_speed
+
+  unfold is_driven(before, exchange, after)
+  exchange_is_safe(before, exchange)
+  prove every cell in 0..after.size {
+    after[cell]
+      == if cell == exchange.new_cell {
+        exchange.new_speed
+      } else if exchange.departs and cell == after.size - 1 {
+        empty
+      } else {
+        moved_car(before, cell)
+      }
+  } by {
+    unfold driven_car(before, exchange, cell)
+  }
+
+  prove every cell, car in before {
+    if car != empty {
+      is_in_front = every ahead in cell + 1..before.size { before[ahead] == empty }
+      (any speed in 0..=3 { car_at(after, cell + speed) == speed })
+        == not (exchange.departs and is_in_front)
+    }
+  } by {
+    speed = next_speed(before, cell)
+    prove moved_car(before, cell + speed) == speed
+    if exchange.departs and cell == before.size - 1 - gap(before) {
+      prove every other in 0..=3 { car_at(after, cell + other) != other }
+    } else {
+      prove car_at(after, cell + speed) == speed
+      prove not exchange.departs
+        or before[before.size - 1 - gap(before)] != empty and cell < before.size - 1 - gap(before)
+    }
+  }
+}
+
 // A departing car has just driven up to the line, and a new one's cell has stayed free.
 pub proof fn exchange_is_safe(lane: [Int], exchange: Exchange) {
   require exchange.suits(lane)

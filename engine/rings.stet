@@ -17,6 +17,8 @@ pub type Rings {
 }
 
 pub fn Rings.new(lane_count: Size) -> Rings {
+  claim result.changed.fits(lane_count)
+
   Rings { changed: LaneSet.new(lane_count), stuck: LaneSet.new(lane_count) }
 }
 

@@ -293,7 +293,7 @@ pub spec fn Road.has_cell(self, lane: Int, cell: Int) -> Bool {
 
 pub spec fn Road.cars(self) -> Int { @cars_before(@lane_count) }
 
-spec fn Road.cars_before(self, lanes: Int) -> Int {
+pub spec fn Road.cars_before(self, lanes: Int) -> Int {
   range_list(0, lanes).sum(lane => cells.cars(@lane(lane)))
 }
 
