@@ -4,15 +4,17 @@
 
 pub module
 
-part proofs/step
+part proofs/step, proofs/gridlocks
 
 import ./engine/cells { empty }
+import ./engine/cycles
 import ./engine/entrances { Entrances }
 import ./engine/junctions { Junctions, Scene }
 import ./engine/lane_ends
 import ./engine/rings { Rings }
 import ./engine/road { Road }
 import ./engine/signals { Signals }
+import ./engine/turns { Turns }
 import ./engine/words
 import ./plan as plans
 import ./problem
@@ -41,18 +43,30 @@ pub type Town {
   claim @has_valid_parts()
   // No car appears or vanishes.
   claim @road.cars() == @admitted - @left
+  claim @rings.is_right(@waits())
+  // Only a tow releases a gridlock. No step does, whatever the signals show.
+  claim every pub method except [remove_car] {
+    every ring: List<LaneId> {
+      if (old self).is_gridlock(ring) {
+        @is_gridlock(ring) and every lane in ring { not @has_crossed(old self, Int(lane)) }
+      }
+    }
+  }
 
 // Makes a town with no cars, signals or entrances.
 pub fn Town.new(plan: Plan) -> Town fails Problem {
   if plan.dead_end() is some(lane) { fail Problem.dead_end(lane) }
 
-  Town {
+  town = Town {
     junctions: Junctions.new(plan),
     road: Road.new(plan.lengths),
     signals: Signals.new(plan),
     entrances: Entrances.new(plan.lane_count()),
     rings: Rings.new(plan.lane_count()),
   }
+
+  proof new_town_has_no_rings(town.road, town.junctions.turns, town.rings)
+  town
 }
 
 // Moves every car once.
@@ -104,6 +118,7 @@ pub fn Town.step(edit self) {
   proof {
     cars_are_kept(decided, scene, @road)
     lanes_are_unharmed(decided, scene, @road)
+    step_is_noted(decided, scene, @road, @junctions.turns, before.rings, @rings)
   }
 
   @rings.update(@road, @junctions.turns)
@@ -145,6 +160,16 @@ pub fn Town.place_car(edit self, lane: LaneId, cell: Int, speed: Speed = 0) fail
   @road.put_car(Int(lane), cell, speed)
   proof road.one_change_is_counted(old @road, @road, Int(lane), cell, speed)
   @rings.changed.add(Int(lane))
+  proof change_is_noted(
+    old @road,
+    @road,
+    @junctions.turns,
+    Int(lane),
+    cell,
+    speed,
+    old @rings,
+    @rings,
+  )
   @admitted += 1
 }
 
@@ -161,6 +186,16 @@ pub fn Town.remove_car(edit self, lane: LaneId, cell: Int) fails Problem {
   @road.take_car(Int(lane), cell)
   proof road.one_change_is_counted(old @road, @road, Int(lane), cell, empty)
   @rings.note_towing(Int(lane))
+  proof change_is_noted(
+    old @road,
+    @road,
+    @junctions.turns,
+    Int(lane),
+    cell,
+    empty,
+    old @rings,
+    @rings,
+  )
   @left += 1
 }
 
@@ -234,7 +269,20 @@ pub fn Town.waiting(self, lane: LaneId) -> Int {
 // A ring lists its lanes in driving order, starting with the lowest, and the rings are sorted. So a
 // ring looks the same for as long as it lasts.
 pub fn Town.gridlocks(self) -> List<List<LaneId>> {
-  @rings.map(@road, @junctions.turns, ring => ring.map(lane => LaneId(Int(lane))))
+  claim every ring in result { @is_gridlock(ring) }
+
+  // None is missed.
+  claim every ring: List<LaneId> {
+    if @is_gridlock(ring) {
+      any found in result { rings.name_same_lanes(found, ring) }
+    }
+  }
+
+  prove every ring: List<LaneId> { @is_gridlock(ring) == rings.is_named_ring(@waits(), ring) } by {
+    gridlock_is_ring(self, ring)
+  }
+
+  @rings.list(@road, @junctions.turns)
 }
 
 // Calls visit with the lane, the cell and the speed of every car, a lane at a time and front first.
@@ -287,6 +335,17 @@ spec fn Town.has_taken_turn(self, before: Town, lane: Int) -> Bool {
       other == lane or before.heading(other) != to or not @has_crossed(before, other)
     }
 }
+
+// Each of these lanes has a car in every cell, and its front car is heading for the next of them.
+spec fn Town.is_gridlock(self, ring: [LaneId]) -> Bool {
+  ring.size > 0 and every i, lane in ring {
+    @has_lane(lane)
+      and cells.is_full(@cells(Int(lane)))
+      and @heading(Int(lane)) == Int(ring[if i + 1 == ring.size { 0 } else { i + 1 }])
+  }
+}
+
+spec fn Town.waits(self) -> List<Int> { rings.waits_of(@road, @junctions.turns) }
 
 spec fn Town.has_valid_parts(self) -> Bool {
   lanes = @road.lane_count

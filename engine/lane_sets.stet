@@ -2,6 +2,7 @@
 //
 // Lanes are grouped by their numbers. A block of 64 is what vector code takes at once, and a
 // district of 64 blocks is what one core takes at once.
+import masks
 
 pub const district_blocks = 64
 pub const district_lanes = 64 * district_blocks
@@ -38,6 +39,12 @@ pub spec fn LaneSet.is_within(self, lane_count: Int) -> Bool {
   every lane in lane_count..64 * @words.size { not @holds(lane) }
 }
 
+pub spec fn LaneSet.includes(self, other: LaneSet) -> Bool {
+  every lane in 0..64 * other.words.size {
+    if other.holds(lane) { @holds(lane) }
+  }
+}
+
 pub spec fn has_lane(words: [u64], lane: Int) -> Bool {
   0 <= lane < 64 * words.size and has_bit(words[lane / 64], lane % 64)
 }
@@ -63,13 +70,44 @@ pub inline fn LaneSet.set(edit self, lane: Size, is_in: Bool) {
   word = (word & ~(u64(1) << (lane % 64))) | (u64(is_in) << (lane % 64))
 }
 
-pub fn LaneSet.is_empty(self) -> Bool { @words.all(word => word == 0) }
+pub fn LaneSet.is_empty(self) -> Bool {
+  claim if result {
+    every lane: Size { not @holds(lane) }
+  }
 
-pub fn LaneSet.clear(edit self) { @words.fill(0) }
+  @words.all(word => word == 0)
+}
+
+pub fn LaneSet.clear(edit self) {
+  claim every lane: Int { not @holds(lane) }
+
+  @words.fill(0)
+}
 
 pub fn LaneSet.list(self) -> List<u32> {
+  claim every lane: u32 {
+    if @holds(lane) { result.has(lane) }
+  }
+
   var lanes = List<u32>()
-  for block, word in @words { each_bit(word, i => lanes.push(u32(64 * block + i))) }
+  for block, word in @words {
+    invariant every lane: u32 {
+      if @holds(lane) and lane < 64 * block { lanes.has(lane) }
+    }
+
+    var remaining = word
+    while remaining != 0 {
+      invariant every lane: u32 {
+        if @holds(lane) and lane < 64 * (block + 1) {
+          lanes.has(lane) or has_bit(remaining, lane - 64 * block)
+        }
+      }
+
+      lanes.push(u32(64 * block + masks.first_set_bit(remaining)))
+      remaining = masks.clear_first_set_bit(remaining)
+    }
+  }
+
   lanes
 }
 

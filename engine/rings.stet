@@ -3,6 +3,13 @@
 // Each lane's front car is heading for one place, so there's just one path to follow from a lane,
 // and no lane is in two rings. Nothing in a ring moves, so a ring can only form at a lane that has
 // just filled, and only break where a car is towed. The search starts from those lanes alone.
+part proofs/rings
+
+import ../problem { LaneId }
+import ./cells
+import ./cycles {
+  awaited, have_same_lanes, is_closed, is_inside, is_ring, leads_to, reports, touches,
+}
 import ./lane_sets { LaneSet }
 import ./road { Road }
 import ./turns { Turns }
@@ -17,48 +24,131 @@ pub type Rings {
 }
 
 pub fn Rings.new(lane_count: Size) -> Rings {
-  claim result.changed.fits(lane_count)
+  claim result.changed.fits(lane_count) and result.is_new()
 
   Rings { changed: LaneSet.new(lane_count), stuck: LaneSet.new(lane_count) }
 }
 
 pub fn Rings.note_towing(edit self, lane: Size) {
+  claim @has_noted(old self) and @may_release(lane) and @changed.holds(lane)
+
   @changed.add(lane)
   @has_towed = @has_towed or @stuck.has(lane)
 }
 
 pub fn Rings.update(edit self, road: Road, turns: Turns) {
-  if @has_towed {
-    @known.retain(ring => not ring.any(lane => @changed.has(lane)))
-    @stuck.clear()
-    for ring in @known { add_all(edit @stuck, ring) }
-    @has_towed = false
-  }
+  spec waits = waits_of(road, turns)
+
+  proved require road.is_valid(), @is_right(waits)
+  claim @is_right(waits) and are_all_rings(waits, @known)
+
+  if @has_towed { @forget_towed_rings(proof_only(waits)) }
+  prove is_closed(waits, @stuck) by { unfold @is_right(waits) }
 
   starts = @changed.list()
-  if starts.is_empty() { return }
+  if starts.is_empty() {
+    proof rings_are_known(self, waits)
+    return
+  }
+
+  spec before = self
   @changed.clear()
   found = find_rings(starts, road, turns, edit @stuck)
-  if found.is_empty() { return }
-  for ring in take found { @known.push(starting_at_lowest(ring)) }
-  @known.sort_by(ring => ring[0])
+  proof search_is_complete(before, waits, starts, found, @stuck)
+  if not found.is_empty() {
+    add_in_order(edit @known, found, proof_only(waits), proof_only(@stuck))
+  }
+
+  proof unfold @is_right(waits)
 }
 
-// Returns what `convert` makes of each ring as things stand, even if an update is due.
-pub inline fn Rings.map<T: Owned>(
-  self,
-  road: Road,
-  turns: Turns,
-  convert: fn([u32]) -> T,
-) -> List<T> {
-  if @changed.is_empty() { return @known.map(ring => convert(ring)) }
+fn Rings.forget_towed_rings(edit self, waits: ProofOnly<List<Int>>) {
+  proved require @is_right(waits), @has_towed
+  claim @is_right(waits) and not @has_towed
+
+  spec before = self
+  @known.retain(ring => not ring.any(lane => @changed.has(lane)))
+  @stuck.clear()
+  for index, ring in @known {
+    invariant every done in 0..index { is_inside(@known[done], @stuck) }
+    invariant every lane: u32 {
+      if @stuck.holds(lane) {
+        any other in @known { other.has(lane) }
+      }
+    }
+
+    invariant @stuck.is_within(1 << 32)
+
+    add_all(edit @stuck, ring)
+  }
+
+  @has_towed = false
+  proof towed_rings_are_forgotten(before, self, waits)
+}
+
+fn add_in_order(
+  edit known: List<List<u32>>,
+  take found: List<List<u32>>,
+  waits: ProofOnly<List<Int>>,
+  stuck: ProofOnly<LaneSet>,
+) {
+  proved require are_stuck_rings(waits, known, stuck), are_stuck_rings(waits, found, stuck)
+  claim are_stuck_rings(waits, known, stuck)
+  claim every ring: List<u32> {
+    if reports(old known, ring) or reports(old found, ring) { reports(known, ring) }
+  }
+
+  spec size = known.size
+  for index, ring in take found {
+    invariant known.size == size + index and known[..size] == old known
+    invariant are_stuck_rings(waits, known, stuck)
+    invariant every done in 0..index { have_same_lanes(known[size + done], (old found)[done]) }
+
+    known.push(starting_at_lowest(ring, waits))
+  }
+
+  spec unsorted = known
+  known.sort_by(ring => ring[0])
+  prove every ring: List<u32> {
+    if reports(old known, ring) or reports(old found, ring) { reports(known, ring) }
+  } by {
+    added_ring_is_reported(old known, old found, unsorted, known, ring)
+  }
+}
+
+// Returns the rings as things stand, even if an update is due.
+pub fn Rings.list(self, road: Road, turns: Turns) -> List<List<LaneId>> {
+  spec waits = waits_of(road, turns)
+
+  proved require road.is_valid(), @is_right(waits)
+  claim are_all_named(waits, result)
+
+  if @changed.is_empty() {
+    proof rings_are_known(self, waits)
+    return name_lanes(@known, proof_only(waits))
+  }
+
   var updated = copy self
   updated.update(road, turns)
-  updated.known.map(ring => convert(ring))
+  name_lanes(updated.known, proof_only(waits))
 }
 
-fn starting_at_lowest(take ring: List<u32>) -> List<u32> {
-  ring.rotate_left(ring.find_min_by(lane => lane) else panic("a ring has at least one lane"))
+fn name_lanes(rings: [List<u32>], waits: ProofOnly<List<Int>>) -> List<List<LaneId>> {
+  proved require are_all_rings(waits, rings), every to in waits { to < 1 << 32 }
+  claim are_all_named(waits, result)
+
+  named = rings.map(ring => ring.map(lane => LaneId(Int(lane))))
+  proof names_keep_rings(waits, rings, named)
+  named
+}
+
+fn starting_at_lowest(take ring: List<u32>, waits: ProofOnly<List<Int>>) -> List<u32> {
+  proved require is_ring(waits, ring)
+  claim is_ring(waits, result) and have_same_lanes(result, old ring)
+
+  lowest = ring.find_min_by(lane => lane) else panic("a ring has at least one lane")
+  proof cycles.ring_turns(waits, ring, lowest)
+  ring.rotate_left(lowest)
   ring
 }
 
@@ -66,17 +156,33 @@ fn starting_at_lowest(take ring: List<u32>) -> List<u32> {
 // its lanes in the order that cars would drive them. Adds to `stuck` the lanes that it finds to be
 // so. A heading that isn't a lane's number leads out of town.
 fn find_rings(starts: [u32], road: Road, turns: Turns, edit stuck: LaneSet) -> List<List<u32>> {
-  claim every ring in result { is_ring(ring, road, turns) }
+  spec waits = waits_of(road, turns)
+
+  proved require road.is_valid(), is_closed(waits, stuck)
+  claim are_stuck_rings(waits, result, stuck)
+  claim is_closed(waits, stuck) and stuck.includes(old stuck)
+  claim every ring: List<u32> {
+    is_sought = (any start in starts { ring.has(start) }) and not touches(ring, old stuck)
+    if is_ring(waits, ring) and is_sought { reports(result, ring) }
+  }
+
   claim terminates
 
   var visited = copy stuck, rings = List<List<u32>>(), path = List<u32>()
-  for start in starts {
-    invariant every ring in rings { is_ring(ring, road, turns) }
+  for index, start in starts {
+    invariant are_stuck_rings(waits, rings, stuck) and is_closed(waits, stuck)
+    invariant stuck.includes(old stuck) and visited.includes(stuck)
+    invariant has_found_all(waits, rings, old stuck, visited)
+    invariant every done in 0..index {
+      visited.holds(starts[done]) or awaited(waits, starts[done]) < 0
+    }
 
+    spec earlier = visited
     path.clear()
     var lane = start
     while lane < road.lane_count and not visited.has(lane) and road.is_full(lane) {
-      invariant leads_to(path, lane, road, turns)
+      invariant leads_to(waits, path, lane) and (path.first() else lane) == start
+      invariant is_extended(earlier, path, visited)
       decreases unvisited(visited, road.lane_count)
 
       spec before = visited
@@ -87,47 +193,90 @@ fn find_rings(starts: [u32], road: Road, turns: Turns, edit stuck: LaneSet) -> L
     }
 
     // The lanes before that place are stuck behind the ring, but aren't part of it.
+    spec (rings_before, stuck_before) = (rings, stuck)
     place = path.find(lane)
     if place is some(first) { rings.push(copy path[first..]) }
     if place is not none or lane < road.lane_count and stuck.has(lane) { add_all(edit stuck, path) }
+    proof {
+      if place is some(first) { prove is_ring(waits, path[first..]) }
+      path_is_followed(waits, path, lane, old stuck, earlier, visited, rings_before, rings)
+      if place is not none or lane < road.lane_count and stuck_before.holds(lane) {
+        path_is_stuck(waits, path, lane, stuck_before, stuck)
+      }
+    }
+  }
+
+  prove every ring: List<u32> {
+    if is_ring(waits, ring) and any start in starts { ring.has(start) } { touches(ring, visited) }
+  } by {
+    cycles.ring_is_blocked(waits, ring)
   }
 
   rings
 }
 
 fn add_all(edit set: LaneSet, lanes: [u32]) {
-  for lane in lanes { set.add(lane) }
-}
+  claim is_extended(old set, lanes, set)
 
-spec fn is_ring(ring: [u32], road: Road, turns: Turns) -> Bool {
-  ring.size > 0 and leads_to(ring, ring[0], road, turns)
-}
+  for index, lane in lanes {
+    invariant is_extended(old set, lanes[..index], set)
 
-// Every lane of the path is full and has its front car heading for the next, and the last for
-// `end`.
-spec fn leads_to(path: [u32], end: u32, road: Road, turns: Turns) -> Bool {
-  every i, lane in path {
-    lane < road.lane_count
-      and road.is_full(lane)
-      and turns.heading(lane) == if i + 1 == path.size { end } else { path[i + 1] }
+    set.add(lane)
   }
 }
 
-// The number of lanes below `end` that aren't in the set.
-spec fn unvisited(visited: LaneSet, end: Size) -> Int {
-  claim result >= 0
+// The claims are written in these terms, and in those of cycles.stet.
 
-  if end == 0 {
-    0
-  } else {
-    unvisited(visited, end - 1) + Int(not visited.holds(end - 1))
+pub spec fn waits_of(road: Road, turns: Turns) -> List<Int> {
+  opaque
+
+  claim result.size == road.lane_count
+  claim every lane, to in result {
+    to == if cells.is_full(road.lane(lane)) { Int(turns.target(lane)) } else { -1 }
+  }
+
+  range_list(0, road.lane_count)
+    .map(lane => if cells.is_full(road.lane(lane)) { Int(turns.target(lane)) } else { -1 })
+}
+
+// All of these are rings, and there's no other.
+pub spec fn are_all_rings(waits: [Int], rings: [List<u32>]) -> Bool {
+  (every ring in rings { is_ring(waits, ring) }) and every ring: List<u32> {
+    if is_ring(waits, ring) { reports(rings, ring) }
   }
 }
 
-proof fn visiting_counts(before: LaneSet, after: LaneSet, lane: Size, end: Size) {
-  require not before.holds(lane)
-  require every other in 0..end { after.holds(other) == (other == lane or before.holds(other)) }
-  claim unvisited(after, end) == unvisited(before, end) - Int(lane < end)
+pub spec fn is_named_ring(waits: [Int], ring: [LaneId]) -> Bool {
+  ring.size > 0 and every i, lane in ring {
+    Int(lane) >= 0
+      and awaited(waits, Int(lane)) == Int(ring[if i + 1 == ring.size { 0 } else { i + 1 }])
+  }
+}
 
-  if end > 0 { visiting_counts(before, after, lane, end - 1) }
+pub spec fn name_same_lanes(ring: [LaneId], other: [LaneId]) -> Bool {
+  (every lane in ring { other.has(lane) }) and every lane in other { ring.has(lane) }
+}
+
+pub spec fn are_all_named(waits: [Int], rings: [List<LaneId>]) -> Bool {
+  (every ring in rings { is_named_ring(waits, ring) }) and every ring: List<LaneId> {
+    if is_named_ring(waits, ring) {
+      any found in rings { name_same_lanes(found, ring) }
+    }
+  }
+}
+
+// An update would leave just the true rings.
+pub spec fn Rings.is_right(self, waits: [Int]) -> Bool {
+  opaque
+  (@has_towed or is_closed(waits, @stuck))
+    and (every ring in @known {
+      is_inside(ring, @stuck) and (is_ring(waits, ring) or @has_towed and touches(ring, @changed))
+    })
+    and every ring: List<u32> {
+      if is_ring(waits, ring) { @will_report(ring) }
+    }
+}
+
+spec fn Rings.will_report(self, ring: [u32]) -> Bool {
+  reports(@known, ring) or touches(ring, @changed) and (@has_towed or not touches(ring, @stuck))
 }

@@ -215,10 +215,10 @@ pub fn Road.drive(edit self, departing: LaneSet, landings: [Landing], edit fille
   }
 
   claim every lane in 0..@lane_count {
-    if (old filled).holds(lane) or landings[lane] != 0 and cells.is_full(@lane(lane)) {
-      filled.holds(lane)
-    }
+    if landings[lane] != 0 and cells.is_full(@lane(lane)) { filled.holds(lane) }
   }
+
+  claim filled.includes(old filled)
 
   spec before = self
   spec filled_before = filled
@@ -254,11 +254,14 @@ pub fn Road.drive(edit self, departing: LaneSet, landings: [Landing], edit fille
     }
 
     invariant every lane in 0..min(district * district_lanes, before.lane_count) {
-      if filled_before.holds(lane)
-          or landings[lane] != 0
-            and cells.is_full(sections[lane / district_lanes].lane(lane % district_lanes)) {
+      if landings[lane] != 0
+          and cells.is_full(sections[lane / district_lanes].lane(lane % district_lanes)) {
         lane_sets.has_lane(filled_words, lane)
       }
+    }
+
+    invariant every lane in 0..landings.size {
+      if filled_before.holds(lane) { lane_sets.has_lane(filled_words, lane) }
     }
 
     sections[district].drive(

@@ -36,9 +36,11 @@ pub simd fn Section.drive(
   }
 
   claim every lane in 0..@lane_count() {
-    if has_lane(old filled, lane) or landings[lane] != 0 and cells.is_full(@lane(lane)) {
-      has_lane(filled, lane)
-    }
+    if landings[lane] != 0 and cells.is_full(@lane(lane)) { has_lane(filled, lane) }
+  }
+
+  claim every lane in 0..landings.size {
+    if has_lane(old filled, lane) { has_lane(filled, lane) }
   }
 
   var moves = no_bytes(), new_rooms = no_bytes(), stopped_totals = no_bytes()
@@ -80,11 +82,12 @@ pub simd fn Section.drive(
       rooms.get(lane) == @room_bits(lane) and byte_at(queues, lane) == @queue_byte(lane)
     }
 
-    invariant every lane in 0..@lane_count() {
-      if has_lane(old filled, lane)
-          or lane < 64 * block and landings[lane] != 0 and cells.is_full(@lane(lane)) {
-        has_lane(filled, lane)
-      }
+    invariant every lane in 0..min(64 * block, @lane_count()) {
+      if landings[lane] != 0 and cells.is_full(@lane(lane)) { has_lane(filled, lane) }
+    }
+
+    invariant every lane in 0..landings.size {
+      if has_lane(old filled, lane) { has_lane(filled, lane) }
     }
 
     at = 64 * block

@@ -1,0 +1,323 @@
+// Why the known rings stay right as lanes fill and cars are towed, and why the search misses none.
+part of rings
+
+spec fn are_stuck_rings(waits: [Int], rings: [List<u32>], stuck: LaneSet) -> Bool {
+  every ring in rings { is_ring(waits, ring) and is_inside(ring, stuck) }
+}
+
+// The set has gained just these lanes.
+spec fn is_extended(before: LaneSet, lanes: [u32], after: LaneSet) -> Bool {
+  after.words.size == before.words.size
+    and is_inside(lanes, after)
+    and every lane in 0..64 * after.words.size {
+      if before.holds(lane) {
+        after.holds(lane)
+      } else if after.holds(lane) {
+        any added in lanes { added == lane }
+      }
+    }
+}
+
+// The search has reported each ring that it has come to, unless that was stuck from the start.
+spec fn has_found_all(waits: [Int], rings: [List<u32>], stuck: LaneSet, visited: LaneSet) -> Bool {
+  every ring: List<u32> {
+    if is_ring(waits, ring) and touches(ring, visited) and not touches(ring, stuck) {
+      reports(rings, ring)
+    }
+  }
+}
+
+proof fn path_is_followed(
+  waits: [Int],
+  path: [u32],
+  end: u32,
+  stuck: LaneSet,
+  earlier: LaneSet,
+  visited: LaneSet,
+  before: [List<u32>],
+  after: [List<u32>],
+) {
+  require leads_to(waits, path, end), is_extended(earlier, path, visited)
+  require visited.holds(end) or awaited(waits, end) < 0
+  require has_found_all(waits, before, stuck, earlier), before.is_prefix_of(after)
+  require if path.has(end) {
+    after.last() is some(found) and is_ring(waits, found) and found.has(end)
+  }
+
+  claim has_found_all(waits, after, stuck, visited)
+
+  prove every ring: List<u32> {
+    if is_ring(waits, ring) and touches(ring, visited) and not touches(ring, stuck) {
+      reports(after, ring)
+    }
+  } by {
+    if touches(ring, earlier) {
+      prove reports(before, ring)
+      prove every i in 0..before.size { after[i] == before[i] }
+    } else {
+      cycles.path_stays_on_ring(waits, path, end, ring)
+      cycles.rings_that_meet(waits, after[after.size - 1], ring, end)
+    }
+  }
+}
+
+proof fn path_is_stuck(waits: [Int], path: [u32], end: u32, before: LaneSet, after: LaneSet) {
+  require leads_to(waits, path, end), is_closed(waits, before), is_extended(before, path, after)
+  require before.holds(end) or path.has(end)
+  claim is_closed(waits, after)
+
+  prove every i, lane in path { after.holds(awaited(waits, lane)) } by {
+    if i + 1 < path.size { prove after.holds(path[i + 1]) }
+  }
+}
+
+proof fn search_is_complete(
+  rings: Rings,
+  waits: [Int],
+  starts: [u32],
+  found: [List<u32>],
+  stuck: LaneSet,
+) {
+  require rings.is_right(waits), not rings.has_towed, stuck.includes(rings.stuck)
+  require every lane: u32 {
+    if rings.changed.holds(lane) { starts.has(lane) }
+  }
+
+  require every ring: List<u32> {
+    is_sought = (any start in starts { ring.has(start) }) and not touches(ring, rings.stuck)
+    if is_ring(waits, ring) and is_sought { reports(found, ring) }
+  }
+
+  claim are_stuck_rings(waits, rings.known, stuck)
+  claim every ring: List<u32> {
+    if is_ring(waits, ring) { reports(rings.known, ring) or reports(found, ring) }
+  } by {
+    prove rings.will_report(ring)
+  }
+
+  unfold rings.is_right(waits)
+}
+
+proof fn added_ring_is_reported(
+  known: [List<u32>],
+  found: [List<u32>],
+  unsorted: [List<u32>],
+  sorted: [List<u32>],
+  ring: [u32],
+) {
+  require unsorted.size == known.size + found.size, unsorted[..known.size] == known
+  require every i, other in found { have_same_lanes(unsorted[known.size + i], other) }
+  require is_permutation(sorted, unsorted), reports(known, ring) or reports(found, ring)
+  claim reports(sorted, ring)
+
+  prove every i in 0..known.size { unsorted[i] == known[i] }
+  prove every i, other in found {
+    if have_same_lanes(other, ring) { have_same_lanes(unsorted[known.size + i], ring) }
+  }
+
+  prove reports(unsorted, ring)
+}
+
+proof fn rings_are_known(rings: Rings, waits: [Int]) {
+  require rings.is_right(waits), every lane: u32 { not rings.changed.holds(lane) }
+  claim are_all_rings(waits, rings.known)
+
+  unfold rings.is_right(waits)
+}
+
+proof fn towed_rings_are_forgotten(before: Rings, after: Rings, waits: [Int]) {
+  require before.is_right(waits),
+    before.has_towed,
+    not after.has_towed,
+    after.changed == before.changed
+  require every ring in after.known { before.known.has(ring) and not touches(ring, before.changed) }
+  require every ring in before.known { touches(ring, before.changed) or after.known.has(ring) }
+  require every ring in after.known { is_inside(ring, after.stuck) }
+  require every lane: u32 {
+    if after.stuck.holds(lane) {
+      any other in after.known { other.has(lane) }
+    }
+  }
+
+  require after.stuck.is_within(1 << 32)
+  claim after.is_right(waits)
+
+  unfold before.is_right(waits)
+  prove every ring in after.known {
+    is_ring(waits, ring) and every lane in ring { after.stuck.holds(awaited(waits, lane)) }
+  } by {
+    cycles.ring_is_blocked(waits, ring)
+  }
+
+  prove every lane in 0..64 * after.stuck.words.size {
+    if after.stuck.holds(lane) { after.stuck.holds(awaited(waits, lane)) }
+  } by {
+    prove any other in after.known { other.has(u32(lane)) }
+  }
+
+  prove every ring: List<u32> {
+    if is_ring(waits, ring) { after.will_report(ring) }
+  } by {
+    prove before.will_report(ring)
+    prove every other in after.known {
+      every lane in ring {
+        if other.has(lane) { have_same_lanes(other, ring) }
+      }
+    } by {
+      cycles.rings_that_meet(waits, other, ring, lane)
+    }
+
+    if not touches(ring, before.changed) {
+      prove every other in before.known {
+        if have_same_lanes(other, ring) { not touches(other, before.changed) }
+      }
+    }
+  }
+
+  unfold after.is_right(waits)
+}
+
+spec fn are_names(names: [LaneId], lanes: [u32]) -> Bool {
+  names.size == lanes.size and every i in 0..names.size { Int(names[i]) == lanes[i] }
+}
+
+proof fn names_keep_lanes(
+  names: [LaneId],
+  lanes: [u32],
+  other_names: [LaneId],
+  other_lanes: [u32],
+) {
+  require are_names(names, lanes),
+    are_names(other_names, other_lanes),
+    have_same_lanes(lanes, other_lanes)
+  claim name_same_lanes(names, other_names)
+
+  prove every i in 0..names.size { other_lanes.has(lanes[i]) and other_names.has(names[i]) }
+  prove every i in 0..other_names.size { lanes.has(other_lanes[i]) and names.has(other_names[i]) }
+}
+
+proof fn names_keep_rings(waits: [Int], rings: [List<u32>], named: [List<LaneId>]) {
+  require are_all_rings(waits, rings), every to in waits { to < 1 << 32 }
+  require named.size == rings.size, every i in 0..rings.size { are_names(named[i], rings[i]) }
+  claim are_all_named(waits, named)
+
+  prove every i in 0..rings.size { is_named_ring(waits, named[i]) } by {
+    cycles.ring_is_blocked(waits, rings[i])
+  }
+
+  prove every ring: List<LaneId> {
+    if is_named_ring(waits, ring) {
+      any found in named { name_same_lanes(found, ring) }
+    }
+  } by {
+    lanes = ring.map(lane => u32.wrap(Int(lane)))
+    prove every i in 0..ring.size { 0 <= Int(ring[i]) < 1 << 32 } by {
+      prove awaited(waits, Int(ring[if i == 0 { ring.size - 1 } else { i - 1 }])) == Int(ring[i])
+    }
+
+    prove are_names(ring, lanes) and is_ring(waits, lanes)
+    prove reports(rings, lanes)
+    prove every i in 0..rings.size {
+      if have_same_lanes(rings[i], lanes) { name_same_lanes(named[i], ring) }
+    } by {
+      names_keep_lanes(named[i], rings[i], ring, lanes)
+    }
+  }
+}
+
+pub spec fn Rings.is_new(self) -> Bool {
+  @known.is_empty() and every lane in 0..64 * @stuck.words.size { not @stuck.holds(lane) }
+}
+
+pub proof fn empty_town_has_no_rings(rings: Rings, waits: [Int]) {
+  require rings.is_new(), every to in waits { to == -1 }
+  claim rings.is_right(waits)
+
+  prove every ring: List<u32> { not is_ring(waits, ring) } by {
+    if ring.size > 0 { prove awaited(waits, ring[0]) == -1 }
+  }
+
+  unfold rings.is_right(waits)
+}
+
+// Nothing has happened to the rings but notes of changes and tows.
+pub spec fn Rings.has_noted(self, before: Rings) -> Bool {
+  @known == before.known
+    and @stuck == before.stuck
+    and (@has_towed or not before.has_towed)
+    and @changed.words.size == before.changed.words.size
+    and every lane: u32 {
+      if before.changed.holds(lane) { @changed.holds(lane) }
+    }
+}
+
+// The notes allow for this lane's no longer waiting.
+pub spec fn Rings.may_release(self, lane: Int) -> Bool {
+  not @stuck.holds(lane) or @has_towed and @changed.holds(lane)
+}
+
+// The rings stay right if each lane that starts to wait is noted, and one that waited for a full
+// lane still does, unless it's been towed from.
+pub proof fn changes_are_noted(before: Rings, after: Rings, waits: [Int], now: [Int]) {
+  require before.is_right(waits), after.has_noted(before), now.size == waits.size
+  require every lane, to in now { to < 0 or to == waits[lane] or after.changed.holds(lane) }
+  require every lane, to in waits {
+    awaited(waits, to) < 0 or now[lane] == to or after.may_release(lane)
+  }
+
+  claim after.is_right(now)
+
+  unfold before.is_right(waits)
+  if not after.has_towed {
+    prove every lane in 0..64 * after.stuck.words.size {
+      if after.stuck.holds(lane) { awaited(now, lane) == awaited(waits, lane) }
+    } by {
+      prove after.stuck.holds(awaited(waits, awaited(waits, lane)))
+    }
+
+    prove is_closed(now, after.stuck)
+  }
+
+  prove every ring in after.known {
+    is_ring(now, ring) or after.has_towed and touches(ring, after.changed)
+  } by {
+    if is_ring(waits, ring) and not (after.has_towed and touches(ring, after.changed)) {
+      cycles.ring_is_blocked(waits, ring)
+      prove every lane in ring { awaited(now, lane) == awaited(waits, lane) }
+    }
+  }
+
+  prove every ring: List<u32> {
+    if is_ring(now, ring) { after.will_report(ring) }
+  } by {
+    if not after.has_towed and touches(ring, after.stuck) {
+      cycles.ring_is_inside(now, ring, after.stuck)
+      prove is_ring(waits, ring) and before.will_report(ring)
+    } else {
+      if not touches(ring, after.changed) {
+        prove is_ring(waits, ring) and before.will_report(ring)
+      }
+    }
+  }
+
+  unfold after.is_right(now)
+}
+
+// The number of lanes below `end` that aren't in the set.
+spec fn unvisited(visited: LaneSet, end: Size) -> Int {
+  claim result >= 0
+
+  if end == 0 {
+    0
+  } else {
+    unvisited(visited, end - 1) + Int(not visited.holds(end - 1))
+  }
+}
+
+proof fn visiting_counts(before: LaneSet, after: LaneSet, lane: Size, end: Size) {
+  require not before.holds(lane)
+  require every other in 0..end { after.holds(other) == (other == lane or before.holds(other)) }
+  claim unvisited(after, end) == unvisited(before, end) - Int(lane < end)
+
+  if end > 0 { visiting_counts(before, after, lane, end - 1) }
+}
