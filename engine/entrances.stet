@@ -18,6 +18,8 @@ type Entrance {
   since: Int = 0,
   last_tick: Int = -1,
 }
+  // The cars are spaced as if the rate had held since tick 0.
+  claim @ticks > 0 and @credit == (@since * @cars).floor_mod(@ticks)
 
 const no_car = Int.max_value()
 
@@ -42,7 +44,7 @@ pub fn Entrances.new(lane_count: Size) -> Entrances {
 }
 
 pub fn Entrances.set(edit self, lane: Size, cars: u32, ticks: u32, now: Int) {
-  require ticks > 0
+  require ticks > 0, now >= 0
   claim every lane_count: Size {
     if (old self).is_valid(lane_count) and lane < lane_count { @is_valid(lane_count) }
   }
@@ -207,6 +209,9 @@ fn District.make_claims(
 
 // The entrance as it would be at a later tick, if no car came in from it.
 inline fn Entrance.at(self, now: Int) -> Entrance {
+  claim result.waiting == @waiting_at(now) and result.since == now
+  claim (result.cars, result.ticks, result.last_tick) == (@cars, @ticks, @last_tick)
+
   // Whole periods are taken out first, so that the product fits however long it has been.
   (periods, rest) = ((now - @since) / @ticks, (now - @since) % @ticks)
   credit = u64(@credit) + u64(rest) * u64(@cars)
@@ -215,8 +220,16 @@ inline fn Entrance.at(self, now: Int) -> Entrance {
 }
 
 fn Entrance.due_tick(self) -> Int {
+  // It's the first step by the end of which a car is waiting.
+  claim if @waiting > 0 { result == @since }
+  claim if @waiting == 0 and @cars > 0 { @waiting_at(result) == 0 and @waiting_at(result + 1) > 0 }
+
   if @waiting > 0 { return @since }
   if @cars == 0 { no_car } else { @since + (@ticks - @credit - 1) / @cars }
+}
+
+spec fn Entrance.waiting_at(self, now: Int) -> Int {
+  @waiting + (now * @cars).floor_div(@ticks) - (@since * @cars).floor_div(@ticks)
 }
 
 // Each entrance is listed once, in the district of its lane.

@@ -264,6 +264,7 @@ pub fn Road.drive(edit self, departing: LaneSet, landings: [Landing], edit fille
       if filled_before.holds(lane) { lane_sets.has_lane(filled_words, lane) }
     }
 
+    prove identical(sections[district], before.sections[district])
     sections[district].drive(
       departing.words.chunk_up_to(district, district_blocks),
       landings.chunk_up_to(district, district_lanes),
