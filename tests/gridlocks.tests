@@ -43,6 +43,16 @@ test "a ring forms when its last empty cell is driven into, in a lane of any len
   expect town.gridlocks() == [[b]]
 }
 
+// A lane is searched anyway in the step after a car is placed in it.
+test "it does so too when no car has just been placed" {
+  var town = network_of(["1", "." + "0".repeat(each(1, 253, 254, 255, 256, 600))], [b, b])
+  town.set_signal(hub, [Phase { ticks: 1, green: [] }, Phase { ticks: 1, green: [a] }])
+  town.step()
+  expect town.gridlocks().is_empty()
+  town.step()
+  expect town.gridlocks() == [[b]]
+}
+
 test "a lane that leads into itself isn't a gridlock while any cell is empty, however long it is" {
   cells = each(2, 254, 255, 256, 257, 300, 512)
   drawn = each("0" + ".".repeat(cells - 1), "0".repeat(cells - 1) + ".")
