@@ -69,10 +69,10 @@ pub fn Junctions.make_claims(edit self, road: Road, green: LaneSet) -> Int {
   parallel.each_index(outgoing.size, district => {
     spec end = min(district * district_lanes, landings.size)
 
-    invariant scene.is_kept_below(Book { first: 0, departing, landings, holders }, end)
+    invariant scene.is_kept_below(book_of(0, departing, landings, holders), end)
     invariant every done in 0..district { scene.is_outgoing(outgoing[done], done, landings.size) }
 
-    spec before = Book { first: 0, departing, landings, holders }
+    spec before = book_of(0, departing, landings, holders)
     claim_in_district(
       district,
       road,
@@ -85,60 +85,62 @@ pub fn Junctions.make_claims(edit self, road: Road, green: LaneSet) -> Int {
       edit outgoing[district],
       scene_of(road, turns, green),
     )
-    proof district_is_kept(scene, before, Book { first: 0, departing, landings, holders }, district)
+    proof district_is_kept(scene, before, book_of(0, departing, landings, holders), district)
   })
 
-  spec all = landings.size
+  cars_leaving_town = settle_far_claims(
+    outgoing,
+    crossings,
+    edit departing,
+    edit landings,
+    edit holders,
+    scene_of(road, turns, green),
+  )
+  proof claims_are_settled(scene, self)
+  cars_leaving_town
+}
+
+// Settles the claims between districts, and returns the number of cars that leave town.
+inline fn settle_far_claims(
+  outgoing: [Outgoing],
+  crossings: Crossings,
+  edit departing: [u64],
+  edit landings: [Landing],
+  edit holders: [u32],
+  scene: ProofOnly<Scene>,
+) -> Int {
+  spec all = old landings.size
+
+  proved require scene.road.lane_count <= all <= outgoing.size * district_lanes
+  proved require every district, each in outgoing { scene.is_outgoing(each, district, all) }
+  proved require scene.is_kept_far(book_of(0, departing, landings, holders), 0)
+  claim scene.is_kept_far(book_of(0, departing, landings, holders), all)
+  claim result == scene.leavers(scene.road.lane_count)
+
   var cars_leaving_town = 0
   for district, each in outgoing {
     spec start = min(district * district_lanes, all)
 
-    invariant scene.is_kept(Book { first: 0, departing, landings, holders }, all, Cursors {
-      near: all,
-      far: start,
-    })
-
+    invariant scene.is_kept_far(book_of(0, departing, landings, holders), start)
     invariant cars_leaving_town == scene.leavers(start)
 
     spec stop = min(start + district_lanes, all)
     spec var next = start
     for index, bid in each.claims {
-      invariant next == if index == 0 { start } else { each.claims[index - 1].from + 1 }
-      invariant scene.is_kept(Book { first: 0, departing, landings, holders }, all, Cursors {
-        near: all,
-        far: next,
-      })
+      invariant next == after_claims(each.claims, index, start)
+      invariant scene.is_kept_far(book_of(0, departing, landings, holders), next)
 
-      spec before = Book { first: 0, departing, landings, holders }
-      proof far_lanes_are_skipped(scene, before, all, next, bid.from)
+      spec before = book_of(0, departing, landings, holders)
       settle(bid, crossings, 0, edit departing, edit landings, edit holders)
-      proof claim_is_settled(
-        scene,
-        bid,
-        before,
-        Book { first: 0, departing, landings, holders },
-        all,
-        Cursors { near: all, far: bid.from },
-        Cursors { near: all, far: bid.from + 1 },
-      )
+      proof far_claim_is_settled(scene, bid, before, book_of(0, departing, landings, holders), next)
       spec next = bid.from + 1
     }
 
-    proof far_lanes_are_skipped(
-      scene,
-      Book { first: 0, departing, landings, holders },
-      all,
-      next,
-      stop,
-    )
+    proof far_lanes_are_skipped(scene, book_of(0, departing, landings, holders), next, stop)
     cars_leaving_town += each.cars_leaving_town
   }
 
-  proof {
-    lanes_stay(scene, road.lane_count, all)
-    claims_are_settled(scene, self)
-  }
-
+  proof lanes_stay(scene, scene.road.lane_count, all)
   cars_leaving_town
 }
 
@@ -171,7 +173,7 @@ simd fn claim_in_district(
     has_lane(green, k) == scene.green.holds(first + k)
   }
 
-  claim scene.is_kept(Book { first, departing, landings, holders }, end, Cursors { near: end })
+  claim scene.is_kept_near(book_of(first, departing, landings, holders), end, end)
   claim scene.lists_claims(outgoing.claims, first, end)
   claim outgoing.cars_leaving_town == scene.leavers(end) - scene.leavers(first)
 
@@ -184,9 +186,7 @@ simd fn claim_in_district(
   for batch in 0..departing.size.ceil_div(batch_blocks) {
     spec start = min(first + 64 * batch_blocks * batch, end)
 
-    invariant scene.is_kept(Book { first, departing, landings, holders }, start, Cursors {
-      near: start,
-    })
+    invariant scene.is_kept_near(book_of(first, departing, landings, holders), start, start)
 
     invariant scene.lists_claims(outgoing.claims, first, start)
     invariant cars_leaving_town == scene.leavers(start) - scene.leavers(first)
@@ -198,9 +198,7 @@ simd fn claim_in_district(
     for block in first_block..end_block {
       spec at = first + 64 * block
 
-      invariant scene.is_kept(Book { first, departing, landings, holders }, at, Cursors {
-        near: start,
-      })
+      invariant scene.is_kept_near(book_of(first, departing, landings, holders), at, start)
 
       invariant count <= movers.size and scene.lists_movers(movers[..count], first, start, at)
       invariant cars_leaving_town == scene.leavers(at) - scene.leavers(first)
@@ -216,7 +214,7 @@ simd fn claim_in_district(
         prove has_lane(green, 64 * block + k) == scene.green.holds(at + k)
       }
 
-      spec before = Book { first, departing, landings, holders }
+      spec before = book_of(first, departing, landings, holders)
       departing[block] = find_movers(
         block,
         arrivals,
@@ -228,54 +226,34 @@ simd fn claim_in_district(
         scene,
         proof_only((first, start)),
       )
-      proof block_is_noted(scene, before, departing, block, Cursors { near: start })
+      proof block_is_noted(scene, before, departing, block, start)
     }
 
     spec var next = start
     for index, mover in movers[..count] {
-      invariant next == if index == 0 { start } else { first + movers[index - 1].from + 1 }
-      invariant scene.is_kept(Book { first, departing, landings, holders }, stop, Cursors {
-        near: next,
-      })
-
+      invariant next == after_movers(movers[..count], index, first, start)
+      invariant scene.is_kept_near(book_of(first, departing, landings, holders), stop, next)
       invariant scene.lists_claims(outgoing.claims, first, next)
 
       landing = lane_ends.landing(fronts[mover.from], rooms[mover.to])
       bid = Claim { from: u32(first_lane + mover.from), to: mover.to, landing }
-      spec before = Book { first, departing, landings, holders }
-      proof {
-        mover_is_next(scene, movers[..count], first, start, stop, index)
-        prove scene.is_claim(bid)
-        near_lanes_are_skipped(scene, before, stop, next, bid.from)
-        claims_go_on(scene, outgoing.claims, first, next, bid)
-      }
-
+      spec before = book_of(first, departing, landings, holders)
+      proof mover_is_next(scene, movers[..count], first, start, stop, index)
+      proof claims_go_on(scene, outgoing.claims, first, next, bid)
       if mover.to / district_lanes == district {
         settle(bid, crossings, first_lane, edit departing, edit landings, edit holders)
-        proof claim_is_settled(
-          scene,
-          bid,
-          before,
-          Book { first, departing, landings, holders },
-          stop,
-          Cursors { near: bid.from },
-          Cursors { near: bid.from + 1 },
-        )
+        spec after = book_of(first, departing, landings, holders)
+        proof near_claim_is_settled(scene, bid, before, after, stop, next)
       } else {
         outgoing.claims.push(bid)
-        proof near_lanes_are_skipped(scene, before, stop, bid.from, bid.from + 1)
+        proof near_lanes_are_skipped(scene, before, stop, next, bid.from + 1)
       }
 
       spec next = bid.from + 1
     }
 
-    proof near_lanes_are_skipped(
-      scene,
-      Book { first, departing, landings, holders },
-      stop,
-      next,
-      stop,
-    )
+    spec settled = book_of(first, departing, landings, holders)
+    proof near_lanes_are_skipped(scene, settled, stop, next, stop)
   }
 
   outgoing.cars_leaving_town = cars_leaving_town
@@ -304,7 +282,7 @@ inline fn find_movers(
   }
 
   proved require count <= movers.size
-    and scene.lists_movers(movers[..count], firsts.0, firsts.1, at)
+  proved require scene.lists_movers(movers[..count], firsts.0, firsts.1, at)
   claim count <= movers.size and scene.lists_movers(movers[..count], firsts.0, firsts.1, at + 64)
   claim cars_leaving_town == old cars_leaving_town + scene.leavers(at + 64) - scene.leavers(at)
   claim every k in 0..64 { has_bit(result, k) == (scene.goal(at + k) != stays) }
@@ -323,21 +301,15 @@ inline fn find_movers(
     }
 
     invariant count <= movers.size
-      and scene.lists_movers(movers[..count], firsts.0, firsts.1, at + next)
+    invariant scene.lists_movers(movers[..count], firsts.0, firsts.1, at + next)
     invariant cars_leaving_town
       == old cars_leaving_town + scene.leavers(at + next) - scene.leavers(at)
 
     k = masks.first_set_bit(remaining)
     to = headings.of(k)
-    proof {
-      prove every lane in at + next..at + k { not scene.arrives(lane) } by {
-        prove not has_bit(remaining, lane - at)
-      }
-
-      lanes_stay(scene, at + next, at + k)
-      unfold scene.goal(at + k)
-    }
-
+    prove every skipped in next..k { not has_bit(remaining, skipped) }
+    proof bits_are_skipped(scene, at, next, k)
+    proof unfold scene.goal(at + k)
     spec listed = movers[..count]
     if to < rooms.size {  // Otherwise it's out_of_town.
       movers[count] = Mover { from: u32(64 * block + k), to }
@@ -353,13 +325,8 @@ inline fn find_movers(
     spec next = k + 1
   }
 
-  proof {
-    prove every lane in at + next..at + 64 { not scene.arrives(lane) } by {
-      prove not has_bit(remaining, lane - at)
-    }
-
-    lanes_stay(scene, at + next, at + 64)
-  }
+  prove every k in next..64 { not has_bit(remaining, k) }
+  proof bits_are_skipped(scene, at, next, 64)
 
   moving
 }

@@ -9,6 +9,10 @@ spec data Cursors { near: Int, far: Int = 0 }
 // The lists in which claims are settled, for the lanes from `first` on.
 spec data Book { first: Int, departing: List<u64>, landings: List<u8>, holders: List<u32> }
 
+spec fn book_of(first: Int, departing: [u64], landings: [u8], holders: [u32]) -> Book {
+  Book { first, departing, landings, holders }
+}
+
 spec fn Book.end(self) -> Int { @first + @landings.size }
 
 spec fn Book.departs(self, lane: Int) -> Bool { has_lane(@departing, lane - @first) }
@@ -48,6 +52,16 @@ spec fn Scene.is_target_kept(self, book: Book, done: Cursors, lane: Int) -> Bool
 spec fn Scene.is_kept(self, book: Book, noted: Int, done: Cursors) -> Bool {
   (every lane in book.first..noted { @is_source_kept(book, done, lane) })
     and every lane in book.first..book.end() { @is_target_kept(book, done, lane) }
+}
+
+// That's so of a district's book, whose near claims are settled for the lanes before `next`.
+spec fn Scene.is_kept_near(self, book: Book, noted: Int, next: Int) -> Bool {
+  @is_kept(book, noted, Cursors { near: next })
+}
+
+// That's so of the town's book, in which only the far claims from `next` on are left to settle.
+spec fn Scene.is_kept_far(self, book: Book, next: Int) -> Bool {
+  @is_kept(book, book.end(), Cursors { near: book.end(), far: next })
 }
 
 // The districts before `end` have settled their near claims.
@@ -127,6 +141,17 @@ proof fn lanes_stay(scene: Scene, start: Int, end: Int) {
   if start < end { lanes_stay(scene, start, end - 1) }
 }
 
+proof fn bits_are_skipped(scene: Scene, at: Int, from: Int, to: Int) {
+  require at >= 0, 0 <= from <= to, every k in from..to { not scene.arrives(at + k) }
+  claim every lane in at + from..at + to { not scene.arrives(lane) } by {
+    prove not scene.arrives(at + (lane - at))
+  }
+
+  claim scene.leavers(at + to) == scene.leavers(at + from) by {
+    lanes_stay(scene, at + from, at + to)
+  }
+}
+
 proof fn movers_go_on(
   scene: Scene,
   before: [Mover],
@@ -172,17 +197,17 @@ proof fn claims_go_on(scene: Scene, claims: [Claim], start: Int, next: Int, bid:
   )
 }
 
-proof fn block_is_noted(scene: Scene, before: Book, departing: [u64], block: Int, done: Cursors) {
+proof fn block_is_noted(scene: Scene, before: Book, departing: [u64], block: Int, next: Int) {
   spec at = before.first + 64 * block
 
-  require scene.is_kept(before, at, done), done.near <= at, done.far == 0
+  require scene.is_kept_near(before, at, next), next <= at
   require 0 <= block < departing.size,
     departing == before.departing.with_item_at(block, departing[block])
   require every k in 0..64 {
     has_bit(departing[block], k) == (scene.goal(at + k) != stays)
   }
 
-  claim scene.is_kept(Book { ..before, departing }, at + 64, done)
+  claim scene.is_kept_near(Book { ..before, departing }, at + 64, next)
 
   prove every lane in at..at + 64 {
     has_lane(departing, lane - before.first) == (scene.goal(lane) != stays)
@@ -192,15 +217,15 @@ proof fn block_is_noted(scene: Scene, before: Book, departing: [u64], block: Int
 }
 
 proof fn near_lanes_are_skipped(scene: Scene, book: Book, noted: Int, from: Int, to: Int) {
-  require scene.is_kept(book, noted, Cursors { near: from }), from <= to
+  require scene.is_kept_near(book, noted, from), from <= to
   require every lane in from..to { not scene.is_near(lane) }
-  claim scene.is_kept(book, noted, Cursors { near: to })
+  claim scene.is_kept_near(book, noted, to)
 }
 
-proof fn far_lanes_are_skipped(scene: Scene, book: Book, all: Int, from: Int, to: Int) {
-  require scene.is_kept(book, all, Cursors { near: all, far: from }), from <= to
+proof fn far_lanes_are_skipped(scene: Scene, book: Book, from: Int, to: Int) {
+  require scene.is_kept_far(book, from), from <= to
   require every lane in from..to { not scene.is_far(lane) }
-  claim scene.is_kept(book, all, Cursors { near: all, far: to })
+  claim scene.is_kept_far(book, to)
 }
 
 proof fn claim_is_settled(
@@ -235,6 +260,40 @@ proof fn claim_is_settled(
       scene.is_settled(before.holder(lane), next)
     }
   }
+}
+
+proof fn near_claim_is_settled(
+  scene: Scene,
+  bid: Claim,
+  before: Book,
+  after: Book,
+  noted: Int,
+  next: Int,
+) {
+  require scene.is_kept_near(before, noted, next), is_settling(bid, before, after)
+  require scene.is_claim(bid), scene.is_near(bid.from)
+  require 0 <= before.first <= next <= bid.from < noted <= before.end()
+  require every lane in next..bid.from { not scene.is_near(lane) }
+  claim scene.is_kept_near(after, noted, bid.from + 1)
+
+  near_lanes_are_skipped(scene, before, noted, next, bid.from)
+  done = Cursors { near: bid.from }
+  claim_is_settled(scene, bid, before, after, noted, done, Cursors { near: bid.from + 1 })
+}
+
+proof fn far_claim_is_settled(scene: Scene, bid: Claim, before: Book, after: Book, next: Int) {
+  require scene.is_kept_far(before, next), is_settling(bid, before, after)
+  require scene.is_claim(bid), scene.is_far(bid.from)
+  require before.first == 0, next <= bid.from < before.end()
+  require every lane in next..bid.from { not scene.is_far(lane) }
+  claim scene.is_kept_far(after, bid.from + 1)
+
+  far_lanes_are_skipped(scene, before, next, bid.from)
+  done = Cursors { near: before.end(), far: bid.from }
+  claim_is_settled(scene, bid, before, after, before.end(), done, Cursors {
+    ..done,
+    far: bid.from + 1,
+  })
 }
 
 spec fn Book.district(self, district: Int) -> Book {
