@@ -55,6 +55,14 @@ pub type Town {
 
 // Makes a town with no cars, signals or entrances.
 pub fn Town.new(plan: Plan) -> Town fails Problem {
+  claim if succeeds {
+    (result.admitted, result.left, result.lane_count()) == (0, 0, plan.lane_count())
+  }
+
+  claim if succeeds {
+    every lane, length in plan.lengths { result.cells(lane).size == length }
+  }
+
   if plan.dead_end() is some(lane) { fail Problem.dead_end(lane) }
 
   town = Town {

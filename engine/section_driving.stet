@@ -235,6 +235,8 @@ simd fn drive_rows(
   }
 
   proof layout.byte_is_before(tick.layout, 64 * row_lanes.size, tick.layout.lane_count())
+
+  // A town never comes to this panic, which is left for a caller that doesn't prove its moves.
   prove not faults.any(byte => byte != 0)
   if faults.any(byte => byte != 0) { panic("a car landed on another, or left from an empty cell") }
 }
