@@ -286,10 +286,6 @@ pub fn Town.gridlocks(self) -> List<List<LaneId>> {
     }
   }
 
-  prove every ring: List<LaneId> { @is_gridlock(ring) == rings.is_named_ring(@waits(), ring) } by {
-    gridlock_is_ring(self, ring)
-  }
-
   @rings.list(@road, @junctions.turns)
 }
 

@@ -113,39 +113,6 @@ pub proof fn driving_is_harmless(before: [Int], exchange: Exchange, after: [Int]
   claim has_no_jump(before, after) and has_no_loss(before, exchange.departs, after)
   claim has_newcomer(after) == (exchange.new_cell >= 0)
   claim exchange.new_cell < 0 or car_at(after, exchange.new_cell) == exchange.new_speed
-
-  unfold is_driven(before, exchange, after)
-  exchange_is_safe(before, exchange)
-  prove every cell in 0..after.size {
-    after[cell]
-      == if cell == exchange.new_cell {
-        exchange.new_speed
-      } else if exchange.departs and cell == after.size - 1 {
-        empty
-      } else {
-        moved_car(before, cell)
-      }
-  } by {
-    unfold driven_car(before, exchange, cell)
-  }
-
-  prove every cell, car in before {
-    if car != empty {
-      is_in_front = every ahead in cell + 1..before.size { before[ahead] == empty }
-      (any speed in 0..=3 { car_at(after, cell + speed) == speed })
-        == not (exchange.departs and is_in_front)
-    }
-  } by {
-    speed = next_speed(before, cell)
-    prove moved_car(before, cell + speed) == speed
-    if exchange.departs and cell == before.size - 1 - gap(before) {
-      prove every other in 0..=3 { car_at(after, cell + other) != other }
-    } else {
-      prove car_at(after, cell + speed) == speed
-      prove not exchange.departs
-        or before[before.size - 1 - gap(before)] != empty and cell < before.size - 1 - gap(before)
-    }
-  }
 }
 
 // A departing car has just driven up to the line, and a new one's cell has stayed free.
@@ -165,12 +132,6 @@ spec fn passing(lane: [Int], cell: Int) -> Int {
     + Int(next_speed(lane, cell - 3) >= 3)
 }
 
-proof fn cell_keeps_cars(lane: [Int], cell: Int) {
-  require 0 <= cell < lane.size
-  claim passing(lane, cell) + Int(lane[cell] != empty)
-    == Int(moved_car(lane, cell) != empty) + passing(lane, cell + 1)
-}
-
 proof fn start_keeps_cars(before: [Int], exchange: Exchange, after: [Int], end: Int) {
   require is_driven(before, exchange, after), 0 <= end <= before.size, after.size == before.size
   decreases end
@@ -179,14 +140,9 @@ proof fn start_keeps_cars(before: [Int], exchange: Exchange, after: [Int], end: 
       + Int(0 <= exchange.new_cell < end)
       - Int(exchange.departs and end == before.size)
 
-  unfold is_driven(before, exchange, after)
-  exchange_is_safe(before, exchange)
   if end > 0 {
     start_keeps_cars(before, exchange, after, end - 1)
-    cell_keeps_cars(before, end - 1)
     unfold driven_car(before, exchange, end - 1)
-    prove cars(after[..end]) == cars(after[..end - 1]) + Int(after[end - 1] != empty)
-    prove cars(before[..end]) == cars(before[..end - 1]) + Int(before[end - 1] != empty)
   }
 }
 
@@ -195,7 +151,6 @@ pub proof fn cars_are_kept(before: [Int], exchange: Exchange, after: [Int]) {
   require is_driven(before, exchange, after)
   claim cars(after) == cars(before) + Int(exchange.new_cell >= 0) - Int(exchange.departs)
 
-  unfold is_driven(before, exchange, after)
   start_keeps_cars(before, exchange, after, before.size)
 }
 
@@ -205,41 +160,16 @@ pub proof fn full_lane_has_stopped(before: [Int], exchange: Exchange, after: [In
   claim stopped_cars(after) == after.size - Int(exchange.new_cell >= 0)
   claim if exchange.new_cell < 0 { is_full(before) and not exchange.departs }
 
-  unfold is_driven(before, exchange, after)
-  exchange_is_safe(before, exchange)
   prove every cell in 0..after.size {
     (after[cell] == 0) == (cell != exchange.new_cell)
       and (cell == exchange.new_cell or before[cell] != empty)
-  } by {
-    unfold driven_car(before, exchange, cell)
-    if after[cell] > 0 and cell != exchange.new_cell {
-      prove after[cell - after[cell]] == driven_car(before, exchange, cell - after[cell])
-      unfold driven_car(before, exchange, cell - after[cell])
-    }
   }
-
-  unfold driven_car(before, exchange, before.size - 1)
-  all_but_one_stopped(after, exchange.new_cell, after.size)
-}
-
-proof fn all_but_one_stopped(lane: [Int], moving: Int, end: Int) {
-  require 0 <= end <= lane.size,
-    every cell in 0..lane.size { (lane[cell] == 0) == (cell != moving) }
-  decreases end
-  claim stopped_cars(lane[..end]) == end - Int(0 <= moving < end)
-
-  if end > 0 { all_but_one_stopped(lane, moving, end - 1) }
 }
 
 // A full lane stays full unless its front car departs.
 pub proof fn full_lane_stays(before: [Int], exchange: Exchange, after: [Int]) {
   require is_driven(before, exchange, after), is_full(before), not exchange.departs
   claim every car in after { car == 0 }
-
-  unfold is_driven(before, exchange, after)
-  prove every cell in 0..after.size { after[cell] == 0 } by {
-    unfold driven_car(before, exchange, cell)
-  }
 }
 
 pub proof fn fullness_shows(lane: [Int]) {

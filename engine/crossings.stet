@@ -82,11 +82,6 @@ simd fn add_cars(lanes: [u64], tick: u16, edit all_flows: [u16], edit all_last_t
   }
 
   for block, word in lanes {
-    invariant every lane in 0..all_flows.size {
-      all_flows[lane]
-        == (old all_flows)[lane] + Int(lane < 64 * block and lane_sets.has_lane(lanes, lane))
-    }
-
     if word == 0 { continue }
     edit flows = all_flows.chunk(block, 64)
     edit last_ticks = all_last_ticks.chunk(block, 64)

@@ -70,14 +70,10 @@ proof fn spreads_around(waits: [Int], ring: [u32], has: fn(Int) -> Bool) {
     if has(lane) { has(awaited(waits, lane)) }
   }
 
-  claim every i in 0..ring.size { has(ring[i]) } by {
-    spreads_along(waits, ring, ring[0], has, 0, i)
-  }
+  claim every i in 0..ring.size { has(ring[i]) }
 
   prove every i in 0..ring.size {
     if has(ring[i]) { has(ring[0]) }
-  } by {
-    spreads_along(waits, ring, ring[0], has, i, ring.size)
   }
 }
 
@@ -85,25 +81,10 @@ spec fn is_on(ring: [u32], lane: Int) -> Bool {
   any own in ring { own == lane }
 }
 
-proof fn ring_is_closed(waits: [Int], ring: [u32], lane: Int) {
-  require is_ring(waits, ring), is_on(ring, lane)
-  claim is_on(ring, awaited(waits, lane))
-
-  prove every i in 0..ring.size { is_on(ring, awaited(waits, ring[i])) } by {
-    prove is_on(ring, ring[if i + 1 == ring.size { 0 } else { i + 1 }])
-  }
-}
-
 // A path that has joined a ring stays on it.
 pub proof fn path_stays_on_ring(waits: [Int], path: [u32], end: u32, ring: [u32]) {
   require leads_to(waits, path, end), is_ring(waits, ring), any lane in path { ring.has(lane) }
   claim ring.has(end) and awaited(waits, end) >= 0
-
-  prove every lane in path {
-    if is_on(ring, lane) { is_on(ring, awaited(waits, lane)) }
-  } by {
-    ring_is_closed(waits, ring, lane)
-  }
 
   prove every i in 0..path.size {
     if ring.has(path[i]) { is_on(ring, end) }
@@ -115,12 +96,6 @@ pub proof fn path_stays_on_ring(waits: [Int], path: [u32], end: u32, ring: [u32]
 proof fn ring_is_within(waits: [Int], ring: [u32], other: [u32], lane: u32) {
   require is_ring(waits, ring), is_ring(waits, other), ring.has(lane), other.has(lane)
   claim every own in ring { other.has(own) }
-
-  prove every own in ring {
-    if is_on(other, own) { is_on(other, awaited(waits, own)) }
-  } by {
-    ring_is_closed(waits, other, own)
-  }
 
   spreads_around(waits, ring, own => is_on(other, own))
 }
@@ -139,25 +114,4 @@ pub proof fn ring_is_inside(waits: [Int], ring: [u32], set: LaneSet) {
   claim is_inside(ring, set)
 
   spreads_around(waits, ring, lane => set.holds(lane))
-}
-
-// Each lane of a ring waits for one of its lanes, which waits too.
-pub proof fn ring_is_blocked(waits: [Int], ring: [u32]) {
-  require is_ring(waits, ring)
-  claim every i, lane in ring {
-    next = ring[if i + 1 == ring.size { 0 } else { i + 1 }]
-    awaited(waits, lane) == next and awaited(waits, next) >= 0
-  }
-}
-
-pub proof fn ring_turns(waits: [Int], ring: [u32], first: Int) {
-  spec turned = ring[first..] + ring[..first]
-
-  require is_ring(waits, ring), 0 <= first < ring.size
-
-  claim is_ring(waits, turned) and have_same_lanes(turned, ring)
-
-  prove every i, lane in ring {
-    turned[if i < first { i + ring.size - first } else { i - first }] == lane
-  }
 }

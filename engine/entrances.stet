@@ -86,7 +86,6 @@ pub fn Entrances.make_claims(
   claim @is_valid(lanes) and junctions.is_valid(lanes) and junctions.follows(scene)
   claim result == junctions.entered_before(scene, junctions.landings.size)
 
-  proof none_has_entered(junctions, scene, junctions.landings.size)
   if @indexes.is_empty() { return 0 }
   spec before = junctions
   spec earlier = self

@@ -121,14 +121,14 @@ inline fn settle_far_claims(
   for district, each in outgoing {
     spec start = min(district * district_lanes, all)
 
-    invariant scene.is_kept_far(book_of(0, departing, landings, holders), start)
     invariant cars_leaving_town == scene.leavers(start)
 
     spec stop = min(start + district_lanes, all)
     spec var next = start
     for index, bid in each.claims {
-      invariant next == after_claims(each.claims, index, start)
+      // Each lane is held by one of the claims so far, and the others on it have been withdrawn.
       invariant scene.is_kept_far(book_of(0, departing, landings, holders), next)
+      invariant next == after_claims(each.claims, index, start)
 
       spec before = book_of(0, departing, landings, holders)
       settle(bid, crossings, 0, edit departing, edit landings, edit holders)
@@ -140,7 +140,6 @@ inline fn settle_far_claims(
     cars_leaving_town += each.cars_leaving_town
   }
 
-  proof lanes_stay(scene, scene.road.lane_count, all)
   cars_leaving_town
 }
 
@@ -186,9 +185,6 @@ simd fn claim_in_district(
   for batch in 0..departing.size.ceil_div(batch_blocks) {
     spec start = min(first + 64 * batch_blocks * batch, end)
 
-    invariant scene.is_kept_near(book_of(first, departing, landings, holders), start, start)
-
-    invariant scene.lists_claims(outgoing.claims, first, start)
     invariant cars_leaving_town == scene.leavers(start) - scene.leavers(first)
 
     (first_block, end_block) =
@@ -200,7 +196,6 @@ simd fn claim_in_district(
 
       invariant scene.is_kept_near(book_of(first, departing, landings, holders), at, start)
 
-      invariant count <= movers.size and scene.lists_movers(movers[..count], first, start, at)
       invariant cars_leaving_town == scene.leavers(at) - scene.leavers(first)
 
       row = load(fronts, 64 * block)
@@ -291,7 +286,6 @@ inline fn find_movers(
   var remaining = arrivals, moving: u64 = 0
   spec var next = 0
   while remaining != 0 {
-    invariant 0 <= next <= 64
     invariant every k in 0..64 {
       has_bit(remaining, k) == (k >= next and has_bit(arrivals, k))
     }
@@ -300,16 +294,12 @@ inline fn find_movers(
       has_bit(moving, k) == (k < next and scene.goal(at + k) != stays)
     }
 
-    invariant count <= movers.size
-    invariant scene.lists_movers(movers[..count], firsts.0, firsts.1, at + next)
     invariant cars_leaving_town
       == old cars_leaving_town + scene.leavers(at + next) - scene.leavers(at)
 
     k = masks.first_set_bit(remaining)
     to = headings.of(k)
-    prove every skipped in next..k { not has_bit(remaining, skipped) }
     proof bits_are_skipped(scene, at, next, k)
-    proof unfold scene.goal(at + k)
     spec listed = movers[..count]
     if to < rooms.size {  // Otherwise it's out_of_town.
       movers[count] = Mover { from: u32(64 * block + k), to }
@@ -325,7 +315,6 @@ inline fn find_movers(
     spec next = k + 1
   }
 
-  prove every k in next..64 { not has_bit(remaining, k) }
   proof bits_are_skipped(scene, at, next, 64)
 
   moving

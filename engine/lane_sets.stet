@@ -91,10 +91,6 @@ pub fn LaneSet.list(self) -> List<u32> {
 
   var lanes = List<u32>()
   for block, word in @words {
-    invariant every lane: u32 {
-      if @holds(lane) and lane < 64 * block { lanes.has(lane) }
-    }
-
     var remaining = word
     while remaining != 0 {
       invariant every lane: u32 {

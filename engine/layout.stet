@@ -80,7 +80,6 @@ pub fn Layout.new(lengths: [u32]) -> Layout {
 
   var starts = List.filled(lengths.size + 1, u32(0))
   for lane, length in lengths {
-    invariant starts[0] == 0
     invariant every i in 0..lane { starts[i + 1] == starts[i] + lengths[i] / 8 + 1 }
 
     starts[lane + 1] = starts[lane] + length / 8 + 1
@@ -106,12 +105,7 @@ pub fn Layout.new(lengths: [u32]) -> Layout {
     layout.lay_out(lane, length)
   }
 
-  spec uncounted = layout
   for index, edit row in layout.row_lanes {
-    invariant every i in 0..row_count {
-      layout.row_lanes[i].last_bytes == uncounted.row_lanes[i].last_bytes
-    }
-
     invariant every i in 0..index { layout.row_lanes[i].is_counted() }
 
     row.count_ends()
@@ -124,10 +118,6 @@ fn RowLanes.count_ends(edit self) {
   claim @is_counted() and @last_bytes == old @last_bytes
 
   for word in 0..8 {
-    invariant every earlier in 0..word {
-      @ended_before[earlier] == ends_before(@last_bytes, 8 * earlier)
-    }
-
     @ended_before[word] = u8((@last_bytes & ((u64(1) << (8 * word)) - 1)).count_ones())
   }
 }
@@ -156,7 +146,6 @@ fn Layout.lay_out(edit self, lane: Size, length: Int) {
 pub inline fn Layout.length(self, lane: Size) -> Int {
   claim if @has_lane(lane) { result == @cells(lane) }
 
-  proof if @has_lane(lane) { lane_is_placed(self, lane) }
   if @lengths[lane] < long {
     @lengths[lane]
   } else {

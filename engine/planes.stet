@@ -118,23 +118,11 @@ pub spec fn Planes.moved_byte(self, byte: Int) -> CarByte {
   byte_of(@moved(byte.floor_div(8)), byte.floor_mod(8))
 }
 
-pub proof fn word_is_loaded(plane: [u8], word: Int, bytes: [u8], at: Int) {
-  require 0 <= at, at + 8 <= bytes.size
-  require every k in 0..8 { bytes[at + k] == byte_at(plane, 8 * word + k) }
-  claim bytes.load_le64(at) == word_at(plane, word)
-
-  unfold word_at(plane, word)
-}
-
-pub proof fn no_word_is_ahead(plane: [u8]) {
-  claim word_at(plane, -1) == 0
-
-  unfold word_at(plane, -1)
-}
+pub proof fn no_word_is_ahead(plane: [u8]) { claim word_at(plane, -1) == 0 }
 
 proof fn bit_of_bytes(bytes: [u8; 8], k: Int, bit: Int) {
   require 0 <= k < 8, 0 <= bit < 8
-  claim has(word_of(bytes), 8 * k + bit) == has_bit(bytes[k], bit) by { cases k }
+  claim has(word_of(bytes), 8 * k + bit) == has_bit(bytes[k], bit)
 }
 
 proof fn bit_of_word(plane: [u8], word: Int, i: Int) {
@@ -142,7 +130,6 @@ proof fn bit_of_word(plane: [u8], word: Int, i: Int) {
   claim has(word_at(plane, word), i) == bit_at(plane, 64 * word + i)
 
   at = 8 * word
-  unfold word_at(plane, word)
   bit_of_bytes(
     [
       byte_at(plane, at),
@@ -172,7 +159,6 @@ proof fn car_of_word(planes: Planes, word: Int, i: Int) {
   bit_of_word(planes.low, word, i)
   bit_of_word(planes.high, word, i)
   bit_of_word(planes.walls, word, i)
-  unfold planes.car(64 * word + i)
 }
 
 proof fn obstacle_of_words(planes: Planes, word: Int, i: Int) {
@@ -192,7 +178,6 @@ proof fn speed_is_chosen(planes: Planes, word: Int, i: Int) {
   obstacle_of_words(planes, word, i - 2)
   obstacle_of_words(planes, word, i - 3)
   unfold planes.chosen(word)
-  unfold planes.next_speed(64 * word + i)
 }
 
 spec fn car_of_either(here: Cars, behind: Cars, i: Int) -> Int {
@@ -239,27 +224,11 @@ proof fn car_moves(planes: Planes, word: Int, i: Int) {
   claim has(planes.moved(word).occupied, i) or speed_of(planes.moved(word), i) == 0
 
   chosen_is_tidy(planes, word)
-  chosen_is_tidy(planes, word + 1)
   car_advances(planes.chosen(word), planes.chosen(word + 1), i)
   speed_of_words(planes, word, i)
   speed_of_words(planes, word, i + 1)
   speed_of_words(planes, word, i + 2)
   speed_of_words(planes, word, i + 3)
-  unfold planes.moved(word)
-  one_car_lands(planes, position)
-}
-
-proof fn one_car_lands(planes: Planes, position: Int) {
-  claim Int(planes.next_speed(position) == 0)
-      + Int(planes.next_speed(position + 1) == 1)
-      + Int(planes.next_speed(position + 2) == 2)
-      + Int(planes.next_speed(position + 3) == 3)
-    <= 1
-
-  unfold planes.next_speed(position)
-  unfold planes.next_speed(position + 1)
-  unfold planes.next_speed(position + 2)
-  unfold planes.next_speed(position + 3)
 }
 
 proof fn bit_of_byte(word: u64, k: Int, bit: Int) {
@@ -281,5 +250,4 @@ pub proof fn byte_moves(planes: Planes, byte: Int, bit: Int) {
   bit_of_byte(cars.occupied, byte % 8, bit)
   bit_of_byte(cars.low, byte % 8, bit)
   bit_of_byte(cars.high, byte % 8, bit)
-  unfold planes.moved_byte(byte)
 }

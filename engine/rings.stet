@@ -43,13 +43,9 @@ pub fn Rings.update(edit self, road: Road, turns: Turns) {
   claim @is_right(waits) and are_all_rings(waits, @known)
 
   if @has_towed { @forget_towed_rings(proof_only(waits)) }
-  prove is_closed(waits, @stuck) by { unfold @is_right(waits) }
 
   starts = @changed.list()
-  if starts.is_empty() {
-    proof rings_are_known(self, waits)
-    return
-  }
+  if starts.is_empty() { return }
 
   spec before = self
   @changed.clear()
@@ -58,8 +54,6 @@ pub fn Rings.update(edit self, road: Road, turns: Turns) {
   if not found.is_empty() {
     add_in_order(edit @known, found, proof_only(waits), proof_only(@stuck))
   }
-
-  proof unfold @is_right(waits)
 }
 
 fn Rings.forget_towed_rings(edit self, waits: ProofOnly<List<Int>>) {
@@ -69,18 +63,7 @@ fn Rings.forget_towed_rings(edit self, waits: ProofOnly<List<Int>>) {
   spec before = self
   @known.retain(ring => not ring.any(lane => @changed.has(lane)))
   @stuck.clear()
-  for index, ring in @known {
-    invariant every done in 0..index { is_inside(@known[done], @stuck) }
-    invariant every lane: u32 {
-      if @stuck.holds(lane) {
-        any other in @known { other.has(lane) }
-      }
-    }
-
-    invariant @stuck.is_within(1 << 32)
-
-    add_all(edit @stuck, ring)
-  }
+  for ring in @known { add_all(edit @stuck, ring) }
 
   @has_towed = false
   proof towed_rings_are_forgotten(before, self, waits)
@@ -98,11 +81,8 @@ fn add_in_order(
     if reports(old known, ring) or reports(old found, ring) { reports(known, ring) }
   }
 
-  spec size = known.size
-  for index, ring in take found {
-    invariant known.size == size + index and known[..size] == old known
+  for ring in take found {
     invariant are_stuck_rings(waits, known, stuck)
-    invariant every done in 0..index { have_same_lanes(known[size + done], (old found)[done]) }
 
     known.push(starting_at_lowest(ring, waits))
   }
@@ -123,10 +103,7 @@ pub fn Rings.list(self, road: Road, turns: Turns) -> List<List<LaneId>> {
   proved require road.is_valid(), @is_right(waits)
   claim are_all_named(waits, result)
 
-  if @changed.is_empty() {
-    proof rings_are_known(self, waits)
-    return name_lanes(@known, proof_only(waits))
-  }
+  if @changed.is_empty() { return name_lanes(@known, proof_only(waits)) }
 
   var updated = copy self
   updated.update(road, turns)
@@ -147,7 +124,6 @@ fn starting_at_lowest(take ring: List<u32>, waits: ProofOnly<List<Int>>) -> List
   claim is_ring(waits, result) and have_same_lanes(result, old ring)
 
   lowest = ring.find_min_by(lane => lane) else panic("a ring has at least one lane")
-  proof cycles.ring_turns(waits, ring, lowest)
   ring.rotate_left(lowest)
   ring
 }
@@ -169,13 +145,10 @@ fn find_rings(starts: [u32], road: Road, turns: Turns, edit stuck: LaneSet) -> L
   claim terminates
 
   var visited = copy stuck, rings = List<List<u32>>(), path = List<u32>()
-  for index, start in starts {
-    invariant are_stuck_rings(waits, rings, stuck) and is_closed(waits, stuck)
-    invariant stuck.includes(old stuck) and visited.includes(stuck)
+  for start in starts {
+    // A walk that comes to a ring goes all the way round it, so no later walk has to.
     invariant has_found_all(waits, rings, old stuck, visited)
-    invariant every done in 0..index {
-      visited.holds(starts[done]) or awaited(waits, starts[done]) < 0
-    }
+    invariant are_stuck_rings(waits, rings, stuck) and is_closed(waits, stuck)
 
     spec earlier = visited
     path.clear()
@@ -193,23 +166,11 @@ fn find_rings(starts: [u32], road: Road, turns: Turns, edit stuck: LaneSet) -> L
     }
 
     // The lanes before that place are stuck behind the ring, but aren't part of it.
-    spec (rings_before, stuck_before) = (rings, stuck)
+    spec rings_before = rings
     place = path.find(lane)
     if place is some(first) { rings.push(copy path[first..]) }
     if place is not none or lane < road.lane_count and stuck.has(lane) { add_all(edit stuck, path) }
-    proof {
-      if place is some(first) { prove is_ring(waits, path[first..]) }
-      path_is_followed(waits, path, lane, old stuck, earlier, visited, rings_before, rings)
-      if place is not none or lane < road.lane_count and stuck_before.holds(lane) {
-        path_is_stuck(waits, path, lane, stuck_before, stuck)
-      }
-    }
-  }
-
-  prove every ring: List<u32> {
-    if is_ring(waits, ring) and any start in starts { ring.has(start) } { touches(ring, visited) }
-  } by {
-    cycles.ring_is_blocked(waits, ring)
+    proof path_is_followed(waits, path, lane, old stuck, earlier, visited, rings_before, rings)
   }
 
   rings
@@ -218,11 +179,7 @@ fn find_rings(starts: [u32], road: Road, turns: Turns, edit stuck: LaneSet) -> L
 fn add_all(edit set: LaneSet, lanes: [u32]) {
   claim is_extended(old set, lanes, set)
 
-  for index, lane in lanes {
-    invariant is_extended(old set, lanes[..index], set)
-
-    set.add(lane)
-  }
+  for lane in lanes { set.add(lane) }
 }
 
 // The claims are written in these terms, and in those of cycles.stet.

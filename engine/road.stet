@@ -46,35 +46,11 @@ pub fn Road.new(lengths: [u32]) -> Road {
 
   var rooms = List.filled(64 * block_count(lengths.size), u8(0)), queues = copy rooms
   for lane, length in lengths {
-    invariant every done in 0..lane {
-      rooms[done] == sections[done / district_lanes].room_bits(done % district_lanes)
-    }
-
-    invariant every other in 0..lengths.size {
-      queues[other] == if other < lane and lengths[other] >= long { long } else { 0 }
-    }
-
     rooms[lane] = sections[lane / district_lanes].room(lane % district_lanes)
     if length >= long { queues[lane] = long }
   }
 
-  made = Road {
-    lane_count: lengths.size,
-    sections,
-    rooms,
-    has_long_lanes: queues.has(long),
-    queues,
-  }
-
-  prove every lane, length in lengths {
-    made.lane(lane).size == length and cells.cars(made.lane(lane)) == 0 and made.is_lane_valid(lane)
-  } by {
-    unfold made.lane(lane)
-    cells.fullness_shows(made.lane(lane))
-  }
-
-  proof unfold made.is_valid()
-  made
+  Road { lane_count: lengths.size, sections, rooms, has_long_lanes: queues.has(long), queues }
 }
 
 // The section that a lane is in, where its number is `local(lane)`.
@@ -101,7 +77,6 @@ pub inline fn Road.fronts(self, district: Size) -> [Front] {
 pub inline fn Road.has_car(self, lane: Size, cell: Size) -> Bool {
   claim if @has_cell(lane, cell) { result == (@lane(lane)[cell] != empty) }
 
-  proof if @has_lane(lane) { lane_is_in_section(self, lane) }
   @section(lane).car_at(local(lane), cell) is not none
 }
 
@@ -111,7 +86,6 @@ pub inline fn Road.put_car(edit self, lane: Size, cell: Size, speed: Speed) {
   claim @is_valid() and @is_changed_from(old self, lane, cell, speed)
 
   spec before = self
-  proof lane_is_in_section(self, lane)
   if speed == 0 and @queues[lane] < long { @queues[lane] += 1 }
   @set_cell(lane, cell, true, speed)
   proof one_cell_changes(before, self, lane, cell, speed)
@@ -123,7 +97,6 @@ pub fn Road.take_car(edit self, lane: Size, cell: Size) {
   claim @is_valid() and @is_changed_from(old self, lane, cell, empty)
 
   spec before = self
-  proof lane_is_in_section(self, lane)
   if @section(lane).car_at(local(lane), cell) == 0 and @queues[lane] < long { @queues[lane] -= 1 }
   @set_cell(lane, cell, false, 0)
   proof one_cell_changes(before, self, lane, cell, empty)
@@ -148,14 +121,12 @@ pub fn Road.car_count(self) -> Int {
     count += lanes.car_count()
   }
 
-  proof unfold @is_valid()
   count
 }
 
 pub fn Road.cars_in(self, lane: Size) -> Int {
   claim if @has_lane(lane) { result == cells.cars(@lane(lane)) }
 
-  proof if @has_lane(lane) { lane_is_in_section(self, lane) }
   @section(lane).cars_in(local(lane))
 }
 
@@ -163,7 +134,6 @@ pub fn Road.cars_in(self, lane: Size) -> Int {
 pub inline fn Road.queue(self, lane: Size) -> Int {
   claim if @has_lane(lane) { result == cells.stopped_cars(@lane(lane)) }
 
-  proof if @has_lane(lane) { lane_is_in_section(self, lane) }
   if @has_long_lanes { @any_queue(lane) } else { @queues[lane] }
 }
 
@@ -171,7 +141,6 @@ pub inline fn Road.queue(self, lane: Size) -> Int {
 simd fn Road.any_queue(self, lane: Size) -> Int {
   claim if @has_lane(lane) { result == cells.stopped_cars(@lane(lane)) }
 
-  proof if @has_lane(lane) { lane_is_in_section(self, lane) }
   if @queues[lane] < long { @queues[lane] } else { @section(lane).stopped_cars_in(local(lane)) }
 }
 
@@ -180,7 +149,6 @@ pub fn Road.is_full(self, lane: Size) -> Bool {
   claim if @has_lane(lane) { result == cells.is_full(@lane(lane)) }
 
   proof if @has_lane(lane) {
-    lane_is_in_section(self, lane)
     ends_show(self, lane)
     cells.fullness_shows(@lane(lane))
   }
@@ -264,7 +232,8 @@ pub fn Road.drive(edit self, departing: LaneSet, landings: [Landing], edit fille
       if filled_before.holds(lane) { lane_sets.has_lane(filled_words, lane) }
     }
 
-    prove identical(sections[district], before.sections[district])
+    // A pass has to meet drive's requirements even if it runs before the earlier ones.
+    prove identical(sections[district], before.sections[district]) and sections[district].is_valid()
     sections[district].drive(
       departing.words.chunk_up_to(district, district_blocks),
       landings.chunk_up_to(district, district_lanes),

@@ -54,7 +54,6 @@ pub inline fn running_totals(start: u8, row: Row) -> Row {
 pub inline fn totals_in_halves(row: Row) -> Row {
   claim are_totals(result, row, 32)
 
-  prove are_totals(row, row, 1)
   in_4 = add_earlier_half(add_earlier_half(row, 1), 2)
   add_earlier_half(add_earlier_half(add_earlier_half(in_4, 4), 8), 16)
 }

@@ -45,12 +45,7 @@ pub fn Section.new(lengths: [u32]) -> Section {
     layout: made,
   }
 
-  proof layout.sizes_fit(section.layout)
-  for lane in 0..lengths.size {
-    invariant section.has_fronts(lane)
-
-    section.survey_front(lane)
-  }
+  for lane in 0..lengths.size { section.survey_front(lane) }
 
   proof new_section_is_empty(section)
   section
@@ -121,7 +116,6 @@ pub simd fn Section.car_count(self) -> Int {
 
   proof if @is_valid() {
     cars_are_in_cells(self, 0)
-    layout.sizes_fit(@layout)
     all_lanes_are_counted(self, 8 * @occupied.size)
   }
 
@@ -147,7 +141,6 @@ inline fn Section.count_cars(self, lane: Size, kind: Kind) -> Int {
   claim if @has_lane(lane) { result == count_of(@lane(lane), kind) }
 
   proof if @has_lane(lane) {
-    cars_are_in_cells(self, 0)
     layout.lane_is_placed(@layout, lane)
     lane_is_counted(self, lane, kind)
   }

@@ -82,14 +82,6 @@ pub simd fn Section.drive(
       rooms.get(lane) == @room_bits(lane) and byte_at(queues, lane) == @queue_byte(lane)
     }
 
-    invariant every lane in 0..min(64 * block, @lane_count()) {
-      if landings[lane] != 0 and cells.is_full(@lane(lane)) { has_lane(filled, lane) }
-    }
-
-    invariant every lane in 0..landings.size {
-      if has_lane(old filled, lane) { has_lane(filled, lane) }
-    }
-
     at = 64 * block
     (totals, lengths, row_moves) =
       (load(stopped_totals, at), load(@layout.lengths, at), load(moves, at))
@@ -149,12 +141,12 @@ simd fn drive_rows(
   var lane: Size = 0, starts_lane: u64 = 1, faults = [u8(0); 64], totals = [u8(0); 64]
   var (here, obstacles) = choose_row_speeds(walls, occupied, low, high, 0, [0; 8], tick)
   for index, lanes in row_lanes {
-    invariant lane == tick.layout.lane_of(64 * index)
-    invariant starts_lane == u64(tick.starts_lane(64 * index))
-    invariant tick.has_chosen(here, obstacles, index)
+    // The earlier rows are done, and so are the fronts and backs of the lanes in them.
     invariant tick.has_driven(occupied, low, high, 64 * index)
     invariant tick.has_fronts(fronts, lane + 1 - Int(starts_lane))
     invariant tick.has_ends(rooms, stopped_totals, lane)
+    invariant lane == tick.layout.lane_of(64 * index)
+    invariant starts_lane == u64(tick.starts_lane(64 * index))
     invariant totals[63] == tick.stopped_before(64 * index) % 256
     invariant every k in 0..64 { faults[k] == 0 }
 
@@ -271,9 +263,6 @@ inline fn choose_row_speeds(
   ahead = words_by(k => if k == 0 { obstacles_ahead[7] } else { obstacles[k - 1] })
   for k in 0..8 {
     invariant cars.occupied == read_cars.occupied
-    invariant every j in 0..8 {
-      cars.word(j) == if j < k { tick.before.chosen(at / 8 + j) } else { read_cars.word(j) }
-    }
 
     proof unfold tick.before.chosen(at / 8 + k)
     chosen = words.choose_speeds(cars.word(k), Obstacles { here: obstacles[k], ahead: ahead[k] })
@@ -290,9 +279,7 @@ inline fn load_words(plane: [u8], at: Size, before: ProofOnly<List<u8>>) -> Word
   claim every k in 0..8 { result[k] == planes.word_at(before, at / 8 + k) }
 
   row = load(plane, at)
-  prove every k in 0..8 { row.load_le64(8 * k) == planes.word_at(before, at / 8 + k) } by {
-    planes.word_is_loaded(before, at / 8 + k, row, 8 * k)
-  }
+  prove every k in 0..8 { row.load_le64(8 * k) == planes.word_at(before, at / 8 + k) }
 
   words_of(row)
 }
@@ -311,8 +298,6 @@ inline fn advance_row(here: RowOfCars, behind: RowOfCars) -> RowOfCars {
 
   var moved = here
   for k in 0..8 {
-    invariant every j in 0..k { moved.word(j) == words.advance(here.word(j), next.word(j)) }
-
     cars = words.advance(here.word(k), next.word(k))
     (moved.occupied[k], moved.low[k], moved.high[k]) = (cars.occupied, cars.low, cars.high)
   }

@@ -80,10 +80,6 @@ fn Turns.make_room(edit self, plan: Plan) {
 
   var target_count = 0, wide_count = 0
   for lane, turn_count in turn_counts {
-    invariant every lanes in @narrow {
-      lanes.shares == NarrowLanes {}.shares and lanes.credits == NarrowLanes {}.credits
-    }
-
     invariant every done in 0..lane {
       @slot(done)
         == @first_slot(done)
@@ -118,8 +114,6 @@ fn Turns.add_turns(edit self, plan: Plan) {
 
   var wide_ends = copy @wide_starts
   plan.each_turn((lane, to, share) => {
-    invariant @is_valid(plan.lane_count())
-
     (block, k) = (@blocks[lane / 64], lane % 64)
     if has_bit(block.wide_lanes, k) {
       edit end = wide_ends[block.wide_number(k)]
@@ -135,7 +129,6 @@ fn Turns.add_narrow_turn(edit self, lane: Size, lane_count: Size, to: u32, share
   proved require @is_valid(lane_count)
   claim @is_valid(lane_count)
 
-  spec before = self
   start = @first_target(lane)
   end = if lane + 1 < lane_count { @first_target(lane + 1) } else { @targets.size }
   edit lanes = @narrow[lane / 64]
@@ -144,11 +137,6 @@ fn Turns.add_narrow_turn(edit self, lane: Size, lane_count: Size, to: u32, share
 
   // A turn for which no room was made panics here, and can't take another lane's target.
   @targets[start..end][turn] = to
-  prove every other in 0..lane_count {
-    @first_slot(other) == before.first_slot(other)
-      and @turn_count(other)
-        <= max(before.turn_count(other), if other == lane { turn + 1 } else { 0 })
-  }
 }
 
 inline fn Turns.first_target(self, lane: Size) -> Size {
@@ -229,8 +217,6 @@ pub fn Turns.deal(edit self, lanes: LaneSet, lane_count: ProofOnly<Size>) {
   if @wide_turns.is_empty() { return }
   spec dealt = self
   for index, block in @blocks {
-    invariant dealt.keeps_targets(@targets, lanes, lane_count)
-
     each_bit(lanes.words[index] & block.wide_lanes, k => {
       invariant dealt.keeps_targets(@targets, lanes, lane_count)
 
@@ -256,20 +242,6 @@ simd fn deal_narrow(lanes: [u64], edit narrow: [NarrowLanes], edit choices: [Row
   }
 
   for block, word in lanes {
-    invariant every other in 0..narrow.size {
-      if other < block {
-        is_dealt(
-          (old narrow)[other],
-          (old choices)[other],
-          lanes[other],
-          narrow[other],
-          choices[other],
-        )
-      } else {
-        narrow[other] == (old narrow)[other] and choices[other] == (old choices)[other]
-      }
-    }
-
     if word != 0 { narrow[block].deal(word, edit choices[block]) }
   }
 }

@@ -8,10 +8,7 @@ proof fn new_town_has_no_rings(empty_road: Road, choices: Turns, known: Rings) {
 
   prove every lane in 0..empty_road.lane_count { not cells.is_full(empty_road.lane(lane)) } by {
     road.ends_show(empty_road, lane)
-    cells.fullness_shows(empty_road.lane(lane))
   }
-
-  rings.empty_town_has_no_rings(known, rings.waits_of(empty_road, choices))
 }
 
 proof fn change_is_noted(
@@ -83,9 +80,7 @@ proof fn step_is_noted(
   } by {
     to = scene.turns.target(lane)
     road.ends_show(scene.road, to)
-    cells.fullness_shows(scene.road.lane(to))
     unfold scene.goal(lane)
-    prove junctions.is_departure_right(scene, lane)
     cells.full_lane_stays(
       scene.road.lane(lane),
       exchange_at(junctions, scene, lane),
@@ -111,14 +106,4 @@ proof fn step_is_noted(
     rings.waits_of(scene.road, scene.turns),
     rings.waits_of(after, choices),
   )
-}
-
-proof fn gridlock_is_ring(town: Town, ring: [LaneId]) {
-  claim town.is_gridlock(ring) == rings.is_named_ring(town.waits(), ring)
-
-  if rings.is_named_ring(town.waits(), ring) {
-    prove every i in 0..ring.size { cycles.awaited(town.waits(), Int(ring[i])) >= 0 } by {
-      prove Int(ring[if i + 1 == ring.size { 0 } else { i + 1 }]) >= 0
-    }
-  }
 }

@@ -34,7 +34,6 @@ proof fn car_lands(junctions: Junctions, scene: Scene, lane: Int) {
   claim junctions.holder(to) == lane and reach > 0 and exchange.new_cell == reach - 1
   claim exchange.new_speed == cells.gap(scene.road.lane(lane)) + reach
 
-  prove junctions.is_departure_right(scene, lane)
   road.ends_show(scene.road, lane)
   road.ends_show(scene.road, to)
   landing_means(
@@ -53,29 +52,11 @@ proof fn claims_suit_road(junctions: Junctions, scene: Scene) {
   claim scene.road.allows(junctions.departing, junctions.landings)
     and junctions.departing.is_within(lanes)
 
-  prove every lane in lanes..junctions.landings.size {
-    junctions.landings[lane] == 0 and not junctions.departing.holds(lane)
-  } by {
-    prove junctions.is_departure_right(scene, lane) and junctions.is_landing_right(scene, lane)
-  }
-
   prove every lane in 0..lanes {
     exchange_at(junctions, scene, lane).suits(scene.road.lane(lane))
   } by {
-    prove junctions.is_departure_right(scene, lane) and junctions.is_landing_right(scene, lane)
     road.ends_show(scene.road, lane)
-    if junctions.is_fed_by_lane(scene, lane) {
-      car_lands(junctions, scene, junctions.holder(lane))
-    } else {
-      if junctions.landing(lane) != 0 {
-        landing_means(
-          lane_ends.entering,
-          scene.road.room(lane),
-          junctions.landing(lane),
-          junctions.departing.holds(lane),
-        )
-      }
-    }
+    if junctions.is_fed_by_lane(scene, lane) { car_lands(junctions, scene, junctions.holder(lane)) }
   }
 }
 
@@ -94,8 +75,6 @@ proof fn one_more_feeds(junctions: Junctions, scene: Scene, lane: Int, lanes: In
   claim fed_from_before(junctions, scene, lane + 1, lanes)
     == fed_from_before(junctions, scene, lane, lanes)
       + Int(junctions.departing.holds(lane) and 0 <= scene.goal(lane) < lanes)
-
-  prove junctions.is_departure_right(scene, lane)
 
   if lanes > 0 { one_more_feeds(junctions, scene, lane, lanes - 1) }
 }
@@ -145,10 +124,7 @@ proof fn spare_lanes_are_idle(junctions: Junctions, scene: Scene, end: Int) {
   claim junctions.entered_before(scene, end)
     == junctions.entered_before(scene, scene.road.lane_count)
 
-  if end > scene.road.lane_count {
-    spare_lanes_are_idle(junctions, scene, end - 1)
-    prove junctions.is_landing_right(scene, end - 1)
-  }
+  if end > scene.road.lane_count { spare_lanes_are_idle(junctions, scene, end - 1) }
 }
 
 proof fn cars_are_kept(junctions: Junctions, scene: Scene, after: Road) {
@@ -197,9 +173,7 @@ proof fn lanes_are_unharmed(junctions: Junctions, scene: Scene, after: Road) {
     }
   } by {
     to = scene.goal(lane)
-    prove junctions.is_departure_right(scene, lane)
     road.ends_show(scene.road, lane)
-    unfold scene.goal(lane)
     if scene.turns.target(lane) < lanes { road.ends_show(scene.road, scene.turns.target(lane)) }
     if to >= 0 {
       cells.driving_is_harmless(

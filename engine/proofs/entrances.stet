@@ -54,14 +54,6 @@ spec fn is_beaten(districts: [District], count: Int, lane: Int) -> Bool {
   }
 }
 
-proof fn none_has_entered(junctions: Junctions, scene: Scene, end: Int) {
-  require junctions.is_fed_by_lanes(scene), end >= 0
-  decreases end
-  claim junctions.entered_before(scene, end) == 0
-
-  if end > 0 { none_has_entered(junctions, scene, end - 1) }
-}
-
 spec fn have_admitted(districts: [District], before: Junctions, scene: Scene) -> Bool {
   before.is_valid(scene.road.lane_count)
     and before.follows(scene)
@@ -83,26 +75,6 @@ proof fn loser_is_beaten(districts: [District], before: Junctions, scene: Scene,
   require have_admitted(districts, before, scene), before.departing.holds(lane)
 
   claim is_beaten(districts, districts.size, lane) == has_entered(districts, goal)
-
-  prove before.is_departure_right(scene, lane)
-  prove every index, district in districts {
-    every beaten in district.beaten_lanes { has_entered(districts, scene.goal(beaten)) }
-  } by {
-    first = index * district_lanes
-    prove every k in 0..district.entered.size {
-      if district.entered[k] and before.landings[first + k] != 0 {
-        scene.goal(before.holder(first + k)) == first + k and has_entered(districts, first + k)
-      }
-    } by {
-      prove not before.is_fed_by_entrance(scene, first + k)
-    }
-  }
-
-  if has_entered(districts, goal) {
-    own = districts[goal / district_lanes]
-    prove own.entered[goal % district_lanes] and own.beaten_lanes.has(before.holders[goal])
-    prove is_listed(own.beaten_lanes, own.beaten_lanes.size, lane)
-  }
 }
 
 proof fn entrances_follow(
@@ -143,16 +115,12 @@ proof fn entrances_follow(
     if has_entered(districts, lane) {
       lane < scene.road.lane_count and entry(scene.road.rooms, lane) != 0
     }
-  } by {
-    prove districts[lane / district_lanes].entered[lane % district_lanes]
   }
 
   prove every lane in 0..after.landings.size {
     after.is_departure_right(scene, lane)
       and after.is_landing_right(scene, lane)
       and after.is_fed_by_entrance(scene, lane) == has_entered(districts, lane)
-  } by {
-    prove before.is_departure_right(scene, lane) and not before.is_fed_by_entrance(scene, lane)
   }
 }
 
@@ -201,7 +169,6 @@ proof fn districts_are_counted(
     first = (count - 1) * district_lanes
     entered = districts[count - 1].entered
     districts_are_counted(junctions, scene, districts, count - 1)
-    prove every k, has_car in entered { has_entered(districts, first + k) == has_car }
     lanes_are_counted(junctions, scene, first, entered, entered.size)
   }
 }

@@ -133,23 +133,11 @@ spec fn is_settling(bid: Claim, before: Book, after: Book) -> Bool {
     }
 }
 
-proof fn lanes_stay(scene: Scene, start: Int, end: Int) {
-  require 0 <= start <= end, every lane in start..end { not scene.arrives(lane) }
-  decreases end
-  claim scene.leavers(end) == scene.leavers(start)
-
-  if start < end { lanes_stay(scene, start, end - 1) }
-}
-
 proof fn bits_are_skipped(scene: Scene, at: Int, from: Int, to: Int) {
   require at >= 0, 0 <= from <= to, every k in from..to { not scene.arrives(at + k) }
-  claim every lane in at + from..at + to { not scene.arrives(lane) } by {
-    prove not scene.arrives(at + (lane - at))
-  }
+  claim every lane in at + from..at + to { not scene.arrives(lane) }
 
-  claim scene.leavers(at + to) == scene.leavers(at + from) by {
-    lanes_stay(scene, at + from, at + to)
-  }
+  claim scene.leavers(at + to) == scene.leavers(at + from)
 }
 
 proof fn movers_go_on(
@@ -208,12 +196,6 @@ proof fn block_is_noted(scene: Scene, before: Book, departing: [u64], block: Int
   }
 
   claim scene.is_kept_near(Book { ..before, departing }, at + 64, next)
-
-  prove every lane in at..at + 64 {
-    has_lane(departing, lane - before.first) == (scene.goal(lane) != stays)
-  } by {
-    prove has_bit(departing[block], lane - at) == (scene.goal(lane) != stays)
-  }
 }
 
 proof fn near_lanes_are_skipped(scene: Scene, book: Book, noted: Int, from: Int, to: Int) {
@@ -248,18 +230,6 @@ proof fn claim_is_settled(
   claim scene.is_kept(after, noted, next)
 
   prove bid.landing != 0
-  prove scene.is_source_kept(before, done, bid.from) and scene.is_target_kept(before, done, bid.to)
-  prove every lane in after.first..noted { scene.is_source_kept(after, next, lane) } by {
-    prove scene.is_source_kept(before, done, lane)
-    prove scene.is_settled(lane, next) == (lane == bid.from or scene.is_settled(lane, done))
-  }
-
-  prove every lane in after.first..after.end() { scene.is_target_kept(after, next, lane) } by {
-    prove scene.is_target_kept(before, done, lane)
-    prove if scene.is_settled(before.holder(lane), done) {
-      scene.is_settled(before.holder(lane), next)
-    }
-  }
 }
 
 proof fn near_claim_is_settled(
@@ -276,7 +246,6 @@ proof fn near_claim_is_settled(
   require every lane in next..bid.from { not scene.is_near(lane) }
   claim scene.is_kept_near(after, noted, bid.from + 1)
 
-  near_lanes_are_skipped(scene, before, noted, next, bid.from)
   done = Cursors { near: bid.from }
   claim_is_settled(scene, bid, before, after, noted, done, Cursors { near: bid.from + 1 })
 }
@@ -288,7 +257,6 @@ proof fn far_claim_is_settled(scene: Scene, bid: Claim, before: Book, after: Boo
   require every lane in next..bid.from { not scene.is_far(lane) }
   claim scene.is_kept_far(after, bid.from + 1)
 
-  far_lanes_are_skipped(scene, before, next, bid.from)
   done = Cursors { near: before.end(), far: bid.from }
   claim_is_settled(scene, bid, before, after, before.end(), done, Cursors {
     ..done,
@@ -333,19 +301,6 @@ proof fn district_is_kept(scene: Scene, before: Book, after: Book, district: Int
       and own.landing(lane) == after.landing(lane)
       and own.holder(lane) == after.holder(lane)
   }
-
-  prove every lane in 0..end {
-    scene.is_source_kept(after, Cursors { near: end }, lane)
-      and scene.is_target_kept(after, Cursors { near: end }, lane)
-  } by {
-    if lane < start {
-      prove scene.is_source_kept(before, Cursors { near: start }, lane)
-      prove scene.is_target_kept(before, Cursors { near: start }, lane)
-    } else {
-      prove scene.is_source_kept(own, Cursors { near: end }, lane)
-      prove scene.is_target_kept(own, Cursors { near: end }, lane)
-    }
-  }
 }
 
 proof fn claims_are_settled(scene: Scene, junctions: Junctions) {
@@ -362,13 +317,4 @@ proof fn claims_are_settled(scene: Scene, junctions: Junctions) {
 
   claim junctions.follows(scene)
   claim junctions.is_fed_by_lanes(scene)
-
-  prove every lane in 0..all {
-    junctions.is_departure_right(scene, lane)
-      and (junctions.landing(lane) == 0 or junctions.is_fed_by_lane(scene, lane))
-  } by {
-    prove scene.is_source_kept(book, done, lane) and scene.is_target_kept(book, done, lane)
-    if scene.goal(lane) >= 0 { prove scene.is_target_kept(book, done, scene.goal(lane)) }
-    if book.landing(lane) != 0 { prove scene.is_source_kept(book, done, book.holder(lane)) }
-  }
 }

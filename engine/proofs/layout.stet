@@ -89,14 +89,6 @@ proof fn one_more_byte(last_bytes: u64, k: Int) {
   claim ends_before(last_bytes, k + 1) == ends_before(last_bytes, k) + Int(has_bit(last_bytes, k))
 }
 
-proof fn starts_rise(starts: [u32], given: [u32], first: Int, last: Int) {
-  require are_end_to_end(starts, given), 0 <= first <= last <= given.size
-  decreases last
-  claim starts[last] - starts[first] >= last - first
-
-  if first < last { starts_rise(starts, given, first, last - 1) }
-}
-
 proof fn owner_has_byte(starts: [u32], given: [u32], byte: Int) {
   require are_end_to_end(starts, given), byte >= 0
   decreases byte
@@ -111,11 +103,6 @@ proof fn compare_owner(starts: [u32], given: [u32], lane: Int, byte: Int) {
   claim (owner(starts, byte) < lane) == (byte < starts[lane])
 
   owner_has_byte(starts, given, byte)
-  if owner(starts, byte) < lane {
-    starts_rise(starts, given, owner(starts, byte) + 1, lane)
-  } else {
-    starts_rise(starts, given, lane, owner(starts, byte))
-  }
 }
 
 proof fn bytes_of_lane(starts: [u32], given: [u32], lane: Int) {
@@ -127,8 +114,6 @@ proof fn bytes_of_lane(starts: [u32], given: [u32], lane: Int) {
     compare_owner(starts, given, lane, byte)
     compare_owner(starts, given, lane + 1, byte)
   }
-
-  starts_rise(starts, given, lane + 1, given.size)
 }
 
 proof fn no_lane_is_laid_out(layout: Layout) {
@@ -146,8 +131,6 @@ pub proof fn sizes_fit(layout: Layout) {
   claim layout.lengths.size >= layout.lane_count() + 64
   claim layout.ends.size == layout.lengths.size + 1 and layout.ends[0] == 63
   claim layout.lane_of(0) == 0
-
-  unfold layout.is_valid()
 }
 
 // A byte is before a lane's start exactly when it's in an earlier lane.
@@ -155,7 +138,6 @@ pub proof fn byte_is_before(layout: Layout, byte: Int, lane: Int) {
   require layout.is_valid(), 0 <= lane <= layout.lane_count(), byte >= 0
   claim (layout.lane_of(byte) < lane) == (byte < layout.start(lane))
 
-  unfold layout.is_valid()
   compare_owner(layout.starts, layout.given, lane, byte)
 }
 
@@ -173,10 +155,6 @@ pub proof fn byte_is_placed(layout: Layout, byte: Int) {
   claim layout.ends_lane(byte)
     == (lane < layout.lane_count() and byte + 1 == layout.start(lane + 1))
   claim layout.lane_of(byte + 1) == lane + Int(layout.ends_lane(byte))
-
-  unfold layout.is_valid()
-  owner_has_byte(layout.starts, layout.given, byte)
-  prove layout.is_byte_laid_out(byte, layout.lane_count())
 }
 
 pub proof fn byte_of_lane(layout: Layout, lane: Int, byte: Int) {
@@ -185,9 +163,7 @@ pub proof fn byte_of_lane(layout: Layout, lane: Int, byte: Int) {
   claim layout.walls.get(byte) == walls_of(layout.cells(lane), byte - layout.start(lane))
   claim layout.ends_lane(byte) == (byte + 1 == layout.start(lane + 1))
 
-  unfold layout.is_valid()
   bytes_of_lane(layout.starts, layout.given, lane)
-  byte_is_placed(layout, byte)
 }
 
 pub proof fn lane_is_placed(layout: Layout, lane: Int) {
@@ -205,11 +181,9 @@ pub proof fn lane_is_placed(layout: Layout, lane: Int) {
     and (~walls).trailing_zeros() == walls_in_front(cells)
   claim layout.walls.get(last) is some(walls) and (~walls).bit_width() - 1 == layout.back(lane) % 8
 
-  prove cells > 0 and last == first + cells / 8 by { unfold layout.is_valid() }
   byte_of_lane(layout, lane, first)
   byte_of_lane(layout, lane, last)
   walls_at_ends(cells)
-  unfold layout.is_valid()
 }
 
 proof fn walls_at_ends(cells: Int) {
@@ -226,13 +200,6 @@ pub proof fn wall_is_placed(layout: Layout, lane: Int, position: Int) {
 
   lane_is_placed(layout, lane)
   byte_of_lane(layout, lane, position / 8)
-  wall_bit(layout.cells(lane), position / 8 - layout.start(lane), position % 8)
-}
-
-proof fn wall_bit(cells: Int, byte: Int, bit: Int) {
-  require cells > 0, 0 <= byte <= cells / 8, 0 <= bit < 8
-  claim has_bit(walls_of(cells, byte), bit)
-    == not 0 <= 8 * byte + bit - walls_in_front(cells) < cells
 }
 
 // Counting the ends in a row tells which lane one of its bytes is in.
@@ -245,9 +212,7 @@ pub proof fn lanes_in_row(layout: Layout, row: Int, k: Int) {
   claim 0 <= ends_before(layout.row_lanes[row].last_bytes, k) <= k
 
   if k > 0 {
-    sizes_fit(layout)
     lanes_in_row(layout, row, k - 1)
-    byte_is_placed(layout, 64 * row + k - 1)
     one_more_byte(layout.row_lanes[row].last_bytes, k - 1)
   }
 }

@@ -51,23 +51,10 @@ proof fn path_is_followed(
       reports(after, ring)
     }
   } by {
-    if touches(ring, earlier) {
-      prove reports(before, ring)
-      prove every i in 0..before.size { after[i] == before[i] }
-    } else {
+    if touches(ring, earlier) {} else {
       cycles.path_stays_on_ring(waits, path, end, ring)
       cycles.rings_that_meet(waits, after[after.size - 1], ring, end)
     }
-  }
-}
-
-proof fn path_is_stuck(waits: [Int], path: [u32], end: u32, before: LaneSet, after: LaneSet) {
-  require leads_to(waits, path, end), is_closed(waits, before), is_extended(before, path, after)
-  require before.holds(end) or path.has(end)
-  claim is_closed(waits, after)
-
-  prove every i, lane in path { after.holds(awaited(waits, lane)) } by {
-    if i + 1 < path.size { prove after.holds(path[i + 1]) }
   }
 }
 
@@ -91,11 +78,7 @@ proof fn search_is_complete(
   claim are_stuck_rings(waits, rings.known, stuck)
   claim every ring: List<u32> {
     if is_ring(waits, ring) { reports(rings.known, ring) or reports(found, ring) }
-  } by {
-    prove rings.will_report(ring)
   }
-
-  unfold rings.is_right(waits)
 }
 
 proof fn added_ring_is_reported(
@@ -110,19 +93,9 @@ proof fn added_ring_is_reported(
   require is_permutation(sorted, unsorted), reports(known, ring) or reports(found, ring)
   claim reports(sorted, ring)
 
-  prove every i in 0..known.size { unsorted[i] == known[i] }
   prove every i, other in found {
     if have_same_lanes(other, ring) { have_same_lanes(unsorted[known.size + i], ring) }
   }
-
-  prove reports(unsorted, ring)
-}
-
-proof fn rings_are_known(rings: Rings, waits: [Int]) {
-  require rings.is_right(waits), every lane: u32 { not rings.changed.holds(lane) }
-  claim are_all_rings(waits, rings.known)
-
-  unfold rings.is_right(waits)
 }
 
 proof fn towed_rings_are_forgotten(before: Rings, after: Rings, waits: [Int]) {
@@ -143,22 +116,10 @@ proof fn towed_rings_are_forgotten(before: Rings, after: Rings, waits: [Int]) {
   claim after.is_right(waits)
 
   unfold before.is_right(waits)
-  prove every ring in after.known {
-    is_ring(waits, ring) and every lane in ring { after.stuck.holds(awaited(waits, lane)) }
-  } by {
-    cycles.ring_is_blocked(waits, ring)
-  }
-
-  prove every lane in 0..64 * after.stuck.words.size {
-    if after.stuck.holds(lane) { after.stuck.holds(awaited(waits, lane)) }
-  } by {
-    prove any other in after.known { other.has(u32(lane)) }
-  }
 
   prove every ring: List<u32> {
     if is_ring(waits, ring) { after.will_report(ring) }
   } by {
-    prove before.will_report(ring)
     prove every other in after.known {
       every lane in ring {
         if other.has(lane) { have_same_lanes(other, ring) }
@@ -166,15 +127,7 @@ proof fn towed_rings_are_forgotten(before: Rings, after: Rings, waits: [Int]) {
     } by {
       cycles.rings_that_meet(waits, other, ring, lane)
     }
-
-    if not touches(ring, before.changed) {
-      prove every other in before.known {
-        if have_same_lanes(other, ring) { not touches(other, before.changed) }
-      }
-    }
   }
-
-  unfold after.is_right(waits)
 }
 
 spec fn are_names(names: [LaneId], lanes: [u32]) -> Bool {
@@ -191,19 +144,12 @@ proof fn names_keep_lanes(
     are_names(other_names, other_lanes),
     have_same_lanes(lanes, other_lanes)
   claim name_same_lanes(names, other_names)
-
-  prove every i in 0..names.size { other_lanes.has(lanes[i]) and other_names.has(names[i]) }
-  prove every i in 0..other_names.size { lanes.has(other_lanes[i]) and names.has(other_names[i]) }
 }
 
 proof fn names_keep_rings(waits: [Int], rings: [List<u32>], named: [List<LaneId>]) {
   require are_all_rings(waits, rings), every to in waits { to < 1 << 32 }
   require named.size == rings.size, every i in 0..rings.size { are_names(named[i], rings[i]) }
   claim are_all_named(waits, named)
-
-  prove every i in 0..rings.size { is_named_ring(waits, named[i]) } by {
-    cycles.ring_is_blocked(waits, rings[i])
-  }
 
   prove every ring: List<LaneId> {
     if is_named_ring(waits, ring) {
@@ -215,8 +161,6 @@ proof fn names_keep_rings(waits: [Int], rings: [List<u32>], named: [List<LaneId>
       prove awaited(waits, Int(ring[if i == 0 { ring.size - 1 } else { i - 1 }])) == Int(ring[i])
     }
 
-    prove are_names(ring, lanes) and is_ring(waits, lanes)
-    prove reports(rings, lanes)
     prove every i in 0..rings.size {
       if have_same_lanes(rings[i], lanes) { name_same_lanes(named[i], ring) }
     } by {
@@ -227,17 +171,6 @@ proof fn names_keep_rings(waits: [Int], rings: [List<u32>], named: [List<LaneId>
 
 pub spec fn Rings.is_new(self) -> Bool {
   @known.is_empty() and every lane in 0..64 * @stuck.words.size { not @stuck.holds(lane) }
-}
-
-pub proof fn empty_town_has_no_rings(rings: Rings, waits: [Int]) {
-  require rings.is_new(), every to in waits { to == -1 }
-  claim rings.is_right(waits)
-
-  prove every ring: List<u32> { not is_ring(waits, ring) } by {
-    if ring.size > 0 { prove awaited(waits, ring[0]) == -1 }
-  }
-
-  unfold rings.is_right(waits)
 }
 
 // Nothing has happened to the rings but notes of changes and tows.
@@ -267,24 +200,14 @@ pub proof fn changes_are_noted(before: Rings, after: Rings, waits: [Int], now: [
 
   claim after.is_right(now)
 
-  unfold before.is_right(waits)
   if not after.has_towed {
     prove every lane in 0..64 * after.stuck.words.size {
       if after.stuck.holds(lane) { awaited(now, lane) == awaited(waits, lane) }
-    } by {
-      prove after.stuck.holds(awaited(waits, awaited(waits, lane)))
     }
-
-    prove is_closed(now, after.stuck)
   }
 
   prove every ring in after.known {
     is_ring(now, ring) or after.has_towed and touches(ring, after.changed)
-  } by {
-    if is_ring(waits, ring) and not (after.has_towed and touches(ring, after.changed)) {
-      cycles.ring_is_blocked(waits, ring)
-      prove every lane in ring { awaited(now, lane) == awaited(waits, lane) }
-    }
   }
 
   prove every ring: List<u32> {
@@ -292,15 +215,8 @@ pub proof fn changes_are_noted(before: Rings, after: Rings, waits: [Int], now: [
   } by {
     if not after.has_towed and touches(ring, after.stuck) {
       cycles.ring_is_inside(now, ring, after.stuck)
-      prove is_ring(waits, ring) and before.will_report(ring)
-    } else {
-      if not touches(ring, after.changed) {
-        prove is_ring(waits, ring) and before.will_report(ring)
-      }
     }
   }
-
-  unfold after.is_right(now)
 }
 
 // The number of lanes below `end` that aren't in the set.

@@ -20,13 +20,6 @@ spec fn Road.is_lane_valid(self, lane: Int) -> Bool {
     and (@has_long_lanes or lanes.lane(lane % district_lanes).size < long)
 }
 
-pub proof fn rooms_fit(road: Road) {
-  require road.is_valid()
-  claim road.rooms.size == 64 * ((road.lane_count + 63) / 64)
-
-  unfold road.is_valid()
-}
-
 proof fn lane_is_in_section(road: Road, lane: Int) {
   require road.has_lane(lane)
   claim road.has_sections() and road.is_lane_valid(lane)
@@ -34,10 +27,6 @@ proof fn lane_is_in_section(road: Road, lane: Int) {
     and lanes.has_lane(lane % district_lanes)
     and lanes.layout.is_valid()
     and road.lane(lane) == lanes.lane(lane % district_lanes)
-
-  unfold road.is_valid()
-  unfold road.lane(lane)
-  section.lane_has_cells(road.sections[lane / district_lanes], lane % district_lanes)
 }
 
 // What the junctions read of a lane is true of its cells.
@@ -50,7 +39,6 @@ pub proof fn ends_show(road: Road, lane: Int) {
 
   lane_is_in_section(road, lane)
   lanes = road.sections[lane / district_lanes]
-  section.lane_has_cells(lanes, lane % district_lanes)
   section.room_shows(lanes, lane % district_lanes)
   section.front_shows(lanes, lane % district_lanes)
 }
@@ -86,9 +74,6 @@ proof fn one_cell_changes(before: Road, after: Road, lane: Int, cell: Int, car: 
 
   claim after.is_valid() and after.is_changed_from(before, lane, cell, car)
 
-  cells.fullness_shows(was.lane(k))
-  prove cells.stopped_cars(now.lane(k))
-    == cells.stopped_cars(was.lane(k)) + Int(car == 0) - Int(was.lane(k)[cell] == 0)
   prove every other in 0..after.lane_count {
     after.is_lane_valid(other)
       and after.lane(other)
@@ -99,10 +84,7 @@ proof fn one_cell_changes(before: Road, after: Road, lane: Int, cell: Int, car: 
         }
   } by {
     lane_is_in_section(before, other)
-    unfold after.lane(other)
   }
-
-  unfold after.is_valid()
 }
 
 pub proof fn one_change_is_counted(before: Road, after: Road, lane: Int, cell: Int, car: Int) {
@@ -125,14 +107,11 @@ proof fn district_is_counted(road: Road, district: Int, lanes: Int) {
     0 <= lanes <= road.sections[district].lane_count()
   decreases lanes
 
-  claim road.has_sections() by { unfold road.is_valid() }
+  claim road.has_sections()
   claim road.cars_before(first + lanes)
     == road.cars_before(first) + road.sections[district].cars_before(lanes)
 
-  if lanes > 0 {
-    district_is_counted(road, district, lanes - 1)
-    lane_is_in_section(road, first + lanes - 1)
-  }
+  if lanes > 0 { district_is_counted(road, district, lanes - 1) }
 }
 
 proof fn districts_allow(road: Road, departing: LaneSet, landings: [Landing]) {
@@ -146,25 +125,7 @@ proof fn districts_allow(road: Road, departing: LaneSet, landings: [Landing]) {
       ],
       landings[district * district_lanes..min((district + 1) * district_lanes, landings.size)],
     )
-  } by {
-    words = departing.words[
-      district * district_blocks..min((district + 1) * district_blocks, departing.words.size)
-    ]
-    own = landings[district * district_lanes..min((district + 1) * district_lanes, landings.size)]
-    prove every k in 0..own.size {
-      lane_sets.has_lane(words, k) == departing.holds(district * district_lanes + k)
-    }
-
-    prove every k in 0..lanes.lane_count() {
-      lanes.exchange(k, words, own).suits(lanes.lane(k))
-    } by {
-      lane = district * district_lanes + k
-      lane_is_in_section(road, lane)
-      prove lanes.exchange(k, words, own) == road.exchange(lane, departing, landings)
-    }
   }
-
-  unfold road.is_valid()
 }
 
 spec fn is_lane_driven(
@@ -206,20 +167,5 @@ proof fn road_is_driven(before: Road, departing: LaneSet, landings: [Landing], a
         before.exchange(lane, departing, landings),
         after.lane(lane),
       )
-  } by {
-    lane_is_in_section(before, lane)
-    unfold after.lane(lane)
   }
-
-  prove every lane in 0..after.lane_count { after.is_lane_valid(lane) } by {
-    lane_is_in_section(before, lane)
-    unfold after.lane(lane)
-    unfold cells.is_driven(
-      before.lane(lane),
-      before.exchange(lane, departing, landings),
-      after.lane(lane),
-    )
-  }
-
-  unfold after.is_valid()
 }

@@ -48,8 +48,6 @@ proof fn bits_are_counted(all: Planes, byte: Int, bits: Int, kind: Kind) {
   if bits > 0 {
     bits_are_counted(all, byte, bits - 1, kind)
     one_more_bit(all.byte(byte), bits - 1, kind)
-    unfold tally(all, 8 * byte + bits, kind)
-    unfold all.car(8 * byte + bits - 1)
   }
 }
 
@@ -68,14 +66,7 @@ spec fn first_bytes(bytes: Int) -> u64 {
 proof fn one_more_byte(word: u64, k: Int) {
   require 0 <= k < 8
   claim (word & first_bytes(k + 1)).count_ones()
-      == (word & first_bytes(k)).count_ones() + u8.wrap(word >> (8 * k)).count_ones() by {
-    cases k
-  }
-}
-
-proof fn byte_of_load(plane: [u8], at: Int, k: Int) {
-  require 0 <= at, at + 8 <= plane.size, 0 <= k < 8
-  claim u8.wrap(plane.load_le64(at) >> (8 * k)) == plane[at + k] by { cases k }
+    == (word & first_bytes(k)).count_ones() + u8.wrap(word >> (8 * k)).count_ones()
 }
 
 proof fn bytes_are_counted(all: Planes, at: Int, cars: Cars, bytes: Int, kind: Kind) {
@@ -101,11 +92,6 @@ proof fn word_is_counted(section: Section, at: Int, bytes: Int, kind: Kind) {
       + bits_of(section.cars_at(at, first_bytes(bytes)), kind).count_ones()
 
   cars = section.cars_at(at, u64.max_value())
-  prove every k in 0..8 { planes.byte_of(cars, k) == section.planes().byte(at + k) } by {
-    byte_of_load(section.occupied, at, k)
-    byte_of_load(section.low, at, k)
-    byte_of_load(section.high, at, k)
-  }
 
   bytes_are_counted(section.planes(), at, cars, bytes, kind)
   prove bits_of(section.cars_at(at, first_bytes(bytes)), kind)
@@ -122,16 +108,9 @@ proof fn positions_are_counted(section: Section, lane: Int, end: Int, kind: Kind
   claim tally(section.planes(), end, kind) - tally(section.planes(), start, kind)
     == count_of(cars[(section.layout.back(lane) + 1 - end).clamp(0, cars.size)..], kind)
 
-  lane_has_cells(section, lane)
   if end > start {
     positions_are_counted(section, lane, end - 1, kind)
     position_shows(section, lane, end - 1)
-    unfold tally(section.planes(), end, kind)
-    cell = section.layout.back(lane) + 1 - end
-    if 0 <= cell < cars.size {
-      prove count_of(cars[cell..], kind)
-        == count_of(cars[cell + 1..], kind) + Int(is_of_kind(cars[cell], kind))
-    }
   }
 }
 
@@ -142,7 +121,6 @@ proof fn lane_is_counted(section: Section, lane: Int, kind: Kind) {
       + count_of(section.lane(lane), kind)
 
   lane_has_cells(section, lane)
-  layout.lane_is_placed(section.layout, lane)
   positions_are_counted(section, lane, 8 * section.layout.start(lane + 1), kind)
 }
 
@@ -154,10 +132,6 @@ proof fn lanes_are_counted(section: Section, lanes: Int) {
   if lanes > 0 {
     lanes_are_counted(section, lanes - 1)
     lane_is_counted(section, lanes - 1, :all)
-  } else {
-    cars_are_in_cells(section, 0)
-    layout.sizes_fit(section.layout)
-    unfold tally(section.planes(), 0, :all)
   }
 }
 
@@ -168,8 +142,6 @@ proof fn all_lanes_are_counted(section: Section, end: Int) {
 
   if end > 8 * section.layout.start(section.lane_count()) {
     all_lanes_are_counted(section, end - 1)
-    cars_are_in_cells(section, end - 1)
-    unfold tally(section.planes(), end, :all)
   } else {
     lanes_are_counted(section, section.lane_count())
   }

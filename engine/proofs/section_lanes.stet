@@ -4,9 +4,6 @@ part of section
 pub proof fn lane_has_cells(section: Section, lane: Int) {
   require section.has_lane(lane)
   claim section.layout.has_lane(lane) and section.lane(lane).size > 0
-
-  unfold section.is_valid()
-  layout.lane_is_placed(section.layout, lane)
 }
 
 proof fn cell_is_placed(section: Section, lane: Int, cell: Int) {
@@ -16,20 +13,12 @@ proof fn cell_is_placed(section: Section, lane: Int, cell: Int) {
 
   claim section.has_planes() and 0 <= position < 8 * section.occupied.size
   claim section.lane(lane)[cell] == section.planes().byte(position / 8).car(position % 8)
-
-  unfold section.is_valid()
-  layout.sizes_fit(section.layout)
-  layout.lane_is_placed(section.layout, lane)
-  unfold section.planes().car(position)
 }
 
 proof fn cars_are_in_cells(section: Section, position: Int) {
   require section.is_valid()
   claim section.has_planes()
   claim section.planes().car(position) == empty or section.is_cell(position)
-
-  unfold section.is_valid()
-  if not 0 <= position < 8 * section.occupied.size { unfold section.planes().car(position) }
 }
 
 // What's at a position in one of a lane's bytes.
@@ -42,7 +31,6 @@ proof fn position_shows(section: Section, lane: Int, position: Int) {
   claim section.planes().car(position) == cells.car_at(section.lane(lane), cell)
   claim planes.bit_at(section.layout.walls, position) == not 0 <= cell < section.lane(lane).size
 
-  cars_are_in_cells(section, position)
   layout.wall_is_placed(section.layout, lane, position)
 }
 
@@ -53,12 +41,6 @@ proof fn new_section_is_empty(section: Section) {
   claim every lane in 0..section.lane_count() {
     every car in section.lane(lane) { car == empty }
   }
-
-  prove every position: Int { section.planes().car(position) == empty } by {
-    unfold section.planes().car(position)
-  }
-
-  unfold section.is_valid()
 }
 
 // The planes differ at most in the bit at this position.
@@ -116,7 +98,6 @@ proof fn one_cell_changes(before: Section, after: Section, lane: Int, cell: Int,
     after.planes().car(p) == if p == position { car } else { before.planes().car(p) }
   } by {
     unfold after.planes().car(p)
-    unfold before.planes().car(p)
   }
 
   prove every other in 0..after.lane_count() {
@@ -126,13 +107,9 @@ proof fn one_cell_changes(before: Section, after: Section, lane: Int, cell: Int,
         and after.front_bits(other) == before.front_bits(other)
     }
   } by {
-    layout.sizes_fit(before.layout)
     layout.lane_is_placed(before.layout, other)
     lanes_are_apart(before, lane, other)
   }
-
-  unfold before.is_valid()
-  unfold after.is_valid()
 }
 
 proof fn front_of_byte(cars: CarByte, length: Int) {
@@ -164,8 +141,7 @@ pub proof fn front_shows(section: Section, lane: Int) {
 
   first = section.layout.start(lane)
   cars = section.planes().byte(first)
-  prove section.fronts.get(lane) == section.front_bits(lane) by { unfold section.is_valid() }
-  lane_has_cells(section, lane)
+  prove section.fronts.get(lane) == section.front_bits(lane)
   layout.lane_is_placed(section.layout, lane)
   layout.byte_of_lane(section.layout, lane, first)
   byte_shows(section, lane, first)
@@ -184,7 +160,6 @@ proof fn byte_shows(section: Section, lane: Int, byte: Int) {
         == not 0 <= back - bit < section.lane(lane).size
   } by {
     position_shows(section, lane, 8 * byte + bit)
-    unfold section.planes().car(8 * byte + bit)
   }
 }
 

@@ -113,12 +113,6 @@ proof fn row_moves_on(
 
   claim every k in 0..64 {
     tick.before.moved_byte(64 * row + k) == planes.byte_of(moved.word(k / 8), k % 8)
-  } by {
-    unfold tick.before.moved_byte(64 * row + k)
-  }
-
-  prove every k in 0..8 { moved.word(k) == tick.before.moved(8 * row + k) } by {
-    unfold tick.before.moved(8 * row + k)
   }
 }
 
@@ -141,8 +135,6 @@ proof fn moves_are_spread(tick: Tick, row: Int, k: Int, starts_lane: u64) {
   layout.lanes_in_row(tick.layout, row, k)
   prove has_bit((last_bytes <<% 1) | starts_lane, k)
     == if k == 0 { starts_lane == 1 } else { has_bit(last_bytes, k - 1) }
-  unfold tick.landing(64 * row + k)
-  unfold tick.leaving(64 * row + k)
 }
 
 proof fn totals_run_on(tick: Tick, at: Int, start: u8, totals: Row, last: Int) {
@@ -157,7 +149,6 @@ proof fn totals_run_on(tick: Tick, at: Int, start: u8, totals: Row, last: Int) {
   claim every k in 0..=last { totals[k] == tick.stopped_before(at + k + 1) % 256 }
 
   if last > 0 { totals_run_on(tick, at, start, totals, last - 1) }
-  prove totals[last] == tick.stopped_before(at + last + 1) % 256
 }
 
 proof fn row_ends(tick: Tick, row: Int) {
@@ -179,11 +170,7 @@ proof fn lane_has_started(tick: Tick, lane: Int, byte: Int) {
   require tick.layout.has_lane(lane), 0 <= byte <= 64 * tick.layout.row_lanes.size
   claim (lane < tick.started(byte)) == (tick.layout.start(lane) < byte)
 
-  layout.sizes_fit(tick.layout)
-  if byte > 0 {
-    layout.byte_is_placed(tick.layout, byte - 1)
-    layout.byte_is_before(tick.layout, byte - 1, lane)
-  }
+  if byte > 0 { layout.byte_is_before(tick.layout, byte - 1, lane) }
 }
 
 proof fn fronts_are_stored(
@@ -213,15 +200,11 @@ proof fn fronts_are_stored(
 
   layout.sizes_fit(tick.layout)
   layout.lanes_in_row(tick.layout, row, 63)
-  layout.byte_is_placed(tick.layout, 64 * row + 63)
-  prove tick.started(64 * row + 64) <= first + 64
   prove every lane in first..min(tick.started(64 * row + 64), tick.layout.lane_count()) {
     after.get(lane) == tick.front_at(tick.layout.start(lane))
   } by {
     lane_has_started(tick, lane, 64 * row)
-    lane_has_started(tick, lane, 64 * row + 64)
     if lane > 0 { layout.lane_is_placed(tick.layout, lane - 1) }
-    prove (byte_at(tick.layout.ends, lane) +% 1) % 64 == tick.layout.start(lane) - 64 * row
   }
 }
 

@@ -38,7 +38,6 @@ proof fn speed_shows(section: Section, lane: Int, position: Int) {
   if position - 1 >= start { position_shows(section, lane, position - 1) }
   if position - 2 >= start { position_shows(section, lane, position - 2) }
   if position - 3 >= start { position_shows(section, lane, position - 3) }
-  unfold section.planes().next_speed(position)
 }
 
 // No car drives past the start of a lane, or comes from beyond the last one.
@@ -50,12 +49,7 @@ proof fn no_car_passes(section: Section, lane: Int, position: Int) {
   claim position - section.planes().next_speed(position) >= line
   claim lane < section.lane_count() or section.planes().next_speed(position) == empty
 
-  cars_are_in_cells(section, position)
-  unfold section.planes().next_speed(position)
-  if lane < section.lane_count() {
-    layout.lane_is_placed(section.layout, lane)
-    position_shows(section, lane, line)
-  }
+  if lane < section.lane_count() { position_shows(section, lane, line) }
 }
 
 proof fn move_shows(section: Section, lane: Int, position: Int) {
@@ -67,7 +61,6 @@ proof fn move_shows(section: Section, lane: Int, position: Int) {
   claim section.planes().moved_car(position) == cells.moved_car(section.lane(lane), back - position)
 
   end = 8 * section.layout.start(lane + 1)
-  lane_has_cells(section, lane)
   layout.lane_is_placed(section.layout, lane)
   prove every ahead in 0..=3 {
     (section.planes().next_speed(position + ahead) == ahead)
@@ -138,24 +131,16 @@ proof fn exchange_shows(
   claim byte_has(tick.leaving(byte), bit)
     == (exchange.departs and cell == section.lane(lane).size - 1)
 
-  lane_has_cells(section, lane)
-  layout.sizes_fit(section.layout)
   layout.lane_is_placed(section.layout, lane)
   layout.byte_of_lane(section.layout, lane, byte)
   room_shows(section, lane)
-  prove exchange.suits(section.lane(lane))
   prove landings[lane] < 32 and (landings[lane] == 0 or landings[lane] >= 8)
   move_has_parts(departing, landings, lane)
   prove tick.starts_lane(byte) == (byte == section.layout.start(lane)) by {
-    if byte > 0 {
-      layout.byte_is_placed(section.layout, byte - 1)
-      layout.byte_is_before(section.layout, byte - 1, lane)
-    }
+    if byte > 0 { layout.byte_is_placed(section.layout, byte - 1) }
   }
 
   front_cell_is_at_line(section.layout.cells(lane), bit)
-  unfold tick.landing(byte)
-  unfold tick.leaving(byte)
 }
 
 spec fn Tick.is_safe_at(self, byte: Int, bit: Int) -> Bool {
@@ -189,26 +174,21 @@ proof fn bit_is_driven(
 
   position = 8 * byte + bit
   exchange = section.exchange(lane, departing, landings)
-  cars_are_in_cells(section, position)
   layout.byte_is_placed(section.layout, byte)
   planes.byte_moves(section.planes(), byte, bit)
   if lane < section.lane_count() {
     exchange_shows(section, departing, landings, moves, lane, byte, bit)
     move_shows(section, lane, position)
     cells.exchange_is_safe(section.lane(lane), exchange)
-    unfold cells.driven_car(section.lane(lane), exchange, cell)
   } else {
     no_car_passes(section, lane, position)
     no_car_passes(section, lane, position + 1)
     no_car_passes(section, lane, position + 2)
     no_car_passes(section, lane, position + 3)
     prove tick.move(byte) == 0
-    unfold tick.landing(byte)
-    unfold tick.leaving(byte)
   }
 
   bit_is_exchanged(tick.before.moved_byte(byte), tick.leaving(byte), tick.landing(byte), bit)
-  unfold tick.after(byte)
 }
 
 proof fn bytes_are_safe(cars: u8, coming: u8, leaving: u8) {
@@ -226,8 +206,6 @@ proof fn tick_is_valid(section: Section, departing: [u64], landings: [Landing], 
 
   claim tick.is_valid() and tick.has_driven(section.occupied, section.low, section.high, 0)
 
-  cars_are_in_cells(section, 0)
-  layout.sizes_fit(section.layout)
   prove every byte in 0..64 * section.layout.row_lanes.size { tick.is_safe(byte) } by {
     coming = lane_ends.landed_occupied[tick.landing(byte) % 32]
     prove every bit in 0..8 {
@@ -239,8 +217,6 @@ proof fn tick_is_valid(section: Section, departing: [u64], landings: [Landing], 
 
     bytes_are_safe(tick.before.moved_byte(byte).occupied, coming, tick.leaving(byte))
   }
-
-  unfold tick.are_moves_safe()
 }
 
 // `after` is what drive_rows leaves of `before`.
@@ -278,8 +254,6 @@ proof fn position_is_driven(
   bit_is_driven(before, departing, landings, moves, position / 8, position % 8)
   cars_are_in_cells(before, position)
   if lane < before.lane_count() { position_shows(before, lane, position) }
-  unfold after.planes().car(position)
-  unfold before.planes().car(position)
 }
 
 proof fn section_is_driven(
@@ -303,8 +277,6 @@ proof fn section_is_driven(
       layout.byte_of_lane(before.layout, lane, position / 8)
       position_is_driven(before, departing, landings, moves, after, position)
     }
-
-    unfold cells.is_driven(before.lane(lane), exchange, after.lane(lane))
   }
 
   layout.sizes_fit(before.layout)
@@ -319,8 +291,6 @@ proof fn section_is_driven(
   } by {
     layout.lane_is_placed(before.layout, lane)
   }
-
-  unfold after.is_valid()
 }
 
 proof fn stopped_cars_are_counted(before: Section, moves: [u8], after: Section, byte: Int) {
@@ -329,11 +299,8 @@ proof fn stopped_cars_are_counted(before: Section, moves: [u8], after: Section, 
   claim tick_of(before, moves).stopped_before(byte) == tally(after.planes(), 8 * byte, :stopped)
 
   if byte > 0 {
-    layout.sizes_fit(after.layout)
     stopped_cars_are_counted(before, moves, after, byte - 1)
     byte_is_counted(after.planes(), byte - 1, :stopped)
-  } else {
-    unfold tally(after.planes(), 0, :stopped)
   }
 }
 

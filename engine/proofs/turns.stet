@@ -81,26 +81,6 @@ proof fn narrow_lanes_are_dealt(before: Turns, lanes: LaneSet, after: Turns, lan
 
   claim after.is_valid(lane_count)
   claim every lane in 0..lane_count { lanes.holds(lane) or after.slot(lane) == before.slot(lane) }
-
-  prove every lane in 0..lane_count {
-    after.first_slot(lane) == before.first_slot(lane)
-      and after.turn_count(lane) <= before.turn_count(lane)
-      and if lanes.holds(lane) {
-        0 <= after.slot(lane) - before.first_slot(lane) < before.turn_count(lane)
-      } else {
-        after.slot(lane) == before.slot(lane)
-      }
-  } by {
-    block = lane / 64
-    prove is_lane_dealt(
-      before.narrow[block],
-      before.choices[block],
-      lanes.words.get(block) else 0,
-      after.narrow[block],
-      after.choices[block],
-      lane % 64,
-    )
-  }
 }
 
 // These targets are as they were for all lanes but the ones that are dealt.
