@@ -7,7 +7,6 @@ pub module
 part proofs/step, proofs/gridlocks
 
 import ./engine/cells { empty }
-import ./engine/cycles
 import ./engine/entrances { Entrances }
 import ./engine/junctions { Junctions, Scene }
 import ./engine/lane_ends
@@ -44,6 +43,9 @@ pub type Town {
   // No car appears or vanishes.
   claim @road.cars() == @admitted - @left
   claim @rings.is_right(@waits())
+  // Cars only cross in a step, and no other call moves one that it doesn't name.
+  claim every pub method except [step] { identical(@junctions, old @junctions) }
+  claim every pub method except [step, place_car, remove_car] { identical(@road, old @road) }
   // Only a tow releases a gridlock. No step does, whatever the signals show.
   claim every pub method except [remove_car] {
     every ring: List<LaneId> {
@@ -100,6 +102,11 @@ pub fn Town.step(edit self) {
     if @has_crossed(before, lane) and before.heading(lane) < @lane_count() {
       @has_taken_turn(before, lane)
     }
+  }
+
+  // Only a car that has reached the line crosses, and only if there's room.
+  claim every lane in 0..@lane_count() {
+    if @has_crossed(before, lane) { before.could_cross(lane) }
   }
 
   // A car that could cross does, unless another one gets the lane that it's heading for.

@@ -232,7 +232,7 @@ pub fn Road.drive(edit self, departing: LaneSet, landings: [Landing], edit fille
       if filled_before.holds(lane) { lane_sets.has_lane(filled_words, lane) }
     }
 
-    // A pass has to meet drive's requirements even if it runs before the earlier ones.
+    // This pass's section is untouched, whichever of the others have run.
     prove identical(sections[district], before.sections[district]) and sections[district].is_valid()
     sections[district].drive(
       departing.words.chunk_up_to(district, district_blocks),

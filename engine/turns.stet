@@ -100,7 +100,7 @@ fn Turns.make_room(edit self, plan: Plan) {
       wide_count += turn_count
       @wide_starts.push(wide_count)
     } else {
-      target_count += max(turn_count, 1)
+      target_count += max(turn_count, 1)  // So that no two lanes could ever share a target.
     }
   }
 

@@ -163,6 +163,7 @@ proof fn lanes_are_unharmed(junctions: Junctions, scene: Scene, after: Road) {
     reach = min(cells.overshoot(scene.road.lane(lane)), cells.room(scene.road.lane(to)))
     if junctions.departing.holds(lane) {
       scene.green.holds(lane)
+        and cells.overshoot(scene.road.lane(lane)) > 0
         and if to < lanes {
           junctions.holder(to) == lane
             and reach > 0
