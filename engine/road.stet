@@ -6,7 +6,9 @@ part proofs/road
 import parallel
 import ./cells { Exchange, empty }
 import ./lane_ends { Front, Landing, Room }
-import ./lane_sets { LaneSet, block_count, district_blocks, district_count, district_lanes }
+import ./lane_sets {
+  LaneSet, block_count, district_blocks, district_count, district_lanes, has_lane,
+}
 import ./layout { long }
 import ./section { Section }
 import ./words { Speed }
@@ -191,59 +193,83 @@ pub fn Road.drive(edit self, departing: LaneSet, landings: [Landing], edit fille
   spec before = self
   spec filled_before = filled
   proof districts_allow(self, departing, landings)
-  edit sections = @sections[..]
-  edit rooms = @rooms[..]
-  edit queues = @queues[..]
-  edit filled_words = filled.words[..]
+  drive_districts(edit @sections, departing, landings, edit @rooms, edit @queues, edit filled.words)
+  proof districts_are_driven(before, departing, landings, self, filled_before, filled)
+  proof road_is_driven(before, departing, landings, self)
+}
+
+// A pass has to meet its requirement whichever others have run. With more than these two opaque
+// facts in sight, that takes a longer search than an importer gets (see slow/importer.sh).
+inline fn drive_districts(
+  edit sections: [Section],
+  departing: LaneSet,
+  landings: [Landing],
+  edit rooms: [Room],
+  edit queues: [u8],
+  edit filled: [u64],
+) {
+  proved require every district, lanes in sections {
+    is_ready(lanes, district, departing, landings)
+  }
+
+  claim every district, lanes in sections {
+    is_district_driven(
+      (old sections)[district],
+      district,
+      departing,
+      landings,
+      part_of(old filled, district, district_blocks),
+      lanes,
+      part_of(rooms, district, district_lanes),
+      part_of(queues, district, district_lanes),
+      part_of(filled, district, district_blocks),
+    )
+  }
+
   parallel.each_index(sections.size, district => {
-    invariant every later in district..sections.size {
-      identical(sections[later], before.sections[later])
-    }
-
-    invariant every block in district * district_blocks..filled_words.size {
-      filled_words[block] == filled_before.words[block]
-    }
-
-    invariant every done in 0..district {
-      sections[done].is_valid()
-        and sections[done].lane_count() == before.sections[done].lane_count()
-    }
-
-    invariant every lane in 0..min(district * district_lanes, before.lane_count) {
-      is_lane_driven(
-        before,
-        departing,
-        landings,
-        lane,
-        sections[lane / district_lanes],
-        rooms[lane],
-        queues[lane],
-      )
-    }
-
-    invariant every lane in 0..min(district * district_lanes, before.lane_count) {
-      if landings[lane] != 0
-          and cells.is_full(sections[lane / district_lanes].lane(lane % district_lanes)) {
-        lane_sets.has_lane(filled_words, lane)
-      }
-    }
-
-    invariant every lane in 0..landings.size {
-      if filled_before.holds(lane) { lane_sets.has_lane(filled_words, lane) }
-    }
-
-    // This pass's section is untouched, whichever of the others have run.
-    prove identical(sections[district], before.sections[district]) and sections[district].is_valid()
-    sections[district].drive(
-      departing.words.chunk_up_to(district, district_blocks),
-      landings.chunk_up_to(district, district_lanes),
+    drive_district(
+      edit sections[district],
+      district,
+      departing,
+      landings,
       edit rooms.chunk_up_to(district, district_lanes),
       edit queues.chunk_up_to(district, district_lanes),
-      edit filled_words.chunk_up_to(district, district_blocks),
+      edit filled.chunk_up_to(district, district_blocks),
     )
   })
+}
 
-  proof road_is_driven(before, departing, landings, self)
+// The last three lists are the district's parts of the town's.
+inline fn drive_district(
+  edit lanes: Section,
+  district: Size,
+  departing: LaneSet,
+  landings: [Landing],
+  edit rooms: [Room],
+  edit queues: [u8],
+  edit filled: [u64],
+) {
+  proved require is_ready(lanes, district, departing, landings)
+  claim is_district_driven(
+    old lanes,
+    district,
+    departing,
+    landings,
+    old filled,
+    lanes,
+    rooms,
+    queues,
+    filled,
+  )
+
+  proof unfold is_ready(lanes, district, departing, landings)
+  lanes.drive(
+    departing.words.chunk_up_to(district, district_blocks),
+    landings.chunk_up_to(district, district_lanes),
+    edit rooms,
+    edit queues,
+    edit filled,
+  )
 }
 
 // The claims are written in these terms.

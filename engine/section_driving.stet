@@ -21,7 +21,8 @@ pub simd fn Section.drive(
   edit queues: [u8],
   edit filled: [u64],
 ) {
-  proved require @is_valid(), @allows(departing, landings), filled.size == departing.size
+  require filled.size == departing.size
+  proved require @is_valid(), @allows(departing, landings)
   claim @is_valid() and @lane_count() == (old self).lane_count()
   claim every lane in 0..@lane_count() {
     cells.is_driven(

@@ -119,12 +119,105 @@ proof fn districts_allow(road: Road, departing: LaneSet, landings: [Landing]) {
   claim road.has_sections()
   claim every lane in 0..road.lane_count { road.is_lane_valid(lane) }
   claim every district, lanes in road.sections {
-    lanes.allows(
-      departing.words[
-        district * district_blocks..min((district + 1) * district_blocks, departing.words.size)
-      ],
-      landings[district * district_lanes..min((district + 1) * district_lanes, landings.size)],
+    is_ready(lanes, district, departing, landings)
+  } by {
+    unfold is_ready(lanes, district, departing, landings)
+  }
+}
+
+spec fn is_ready(lanes: Section, district: Int, departing: LaneSet, landings: [Landing]) -> Bool {
+  opaque
+  (block, lane) = (district * district_blocks, district * district_lanes)
+  lanes.is_valid()
+    and 0 <= block <= departing.words.size
+    and lane <= landings.size
+    and lanes.allows(
+      departing.words[block..min(block + district_blocks, departing.words.size)],
+      landings[lane..min(lane + district_lanes, landings.size)],
     )
+}
+
+spec fn part_of<T: Exact>(items: [T], number: Int, size: Int) -> [T] {
+  start = (number * size).clamp(0, items.size)
+  items[start..(start + size).clamp(start, items.size)]
+}
+
+spec fn is_district_driven(
+  before: Section,
+  district: Int,
+  departing: LaneSet,
+  landings: [Landing],
+  filled_before: [u64],
+  after: Section,
+  rooms: [Room],
+  queues: [u8],
+  filled: [u64],
+) -> Bool {
+  opaque
+  first = district * district_lanes
+  after.is_valid()
+    and after.lane_count() == before.lane_count()
+    and (every k in 0..64 * filled.size {
+      if has_lane(filled_before, k) { has_lane(filled, k) }
+    })
+    and every k in 0..after.lane_count() {
+      landing = landings.get(first + k) else 0
+      exchange = lane_ends.exchange_of(departing.holds(first + k), landing, before.room_bits(k))
+      cells.is_driven(before.lane(k), exchange, after.lane(k))
+        and rooms.get(k) == after.room_bits(k)
+        and Int(queues.get(k) else 0) == after.queue_byte(k)
+        and if landing != 0 and cells.is_full(after.lane(k)) { has_lane(filled, k) }
+    }
+}
+
+proof fn districts_are_driven(
+  before: Road,
+  departing: LaneSet,
+  landings: [Landing],
+  after: Road,
+  filled_before: LaneSet,
+  filled: LaneSet,
+) {
+  require before.is_valid(), before.has_sections(), after.lane_count == before.lane_count
+  require after.sections.size == before.sections.size, landings.size == before.rooms.size
+  require after.rooms.size == landings.size, after.queues.size == landings.size
+  require filled_before.fits(after.lane_count), filled.fits(after.lane_count)
+  require every district, lanes in after.sections {
+    is_district_driven(
+      before.sections[district],
+      district,
+      departing,
+      landings,
+      part_of(filled_before.words, district, district_blocks),
+      lanes,
+      part_of(after.rooms, district, district_lanes),
+      part_of(after.queues, district, district_lanes),
+      part_of(filled.words, district, district_blocks),
+    )
+  }
+
+  claim after.has_sections()
+  claim every lane in 0..landings.size {
+    if filled_before.holds(lane) { filled.holds(lane) }
+  } by {
+    prove has_lane(
+      part_of(filled_before.words, lane / district_lanes, district_blocks),
+      lane % district_lanes,
+    )
+    prove has_lane(
+      part_of(filled.words, lane / district_lanes, district_blocks),
+      lane % district_lanes,
+    )
+  }
+
+  claim every lane in 0..after.lane_count {
+    lanes = after.sections[lane / district_lanes]
+    is_lane_driven(before, departing, landings, lane, lanes, after.rooms[lane], after.queues[lane])
+      and if landings[lane] != 0 and cells.is_full(lanes.lane(lane % district_lanes)) {
+        filled.holds(lane)
+      }
+  } by {
+    lane_is_in_section(before, lane)
   }
 }
 
