@@ -68,3 +68,12 @@ test "every car is visited, a lane at a time and front first" {
   town.each_car((lane, cell, speed) => cars.push((lane, cell, speed)))
   expect cars == [(a, 2, 2), (a, 0, 1), (c, 0, 3)]
 }
+
+test "cars are carried over to a new town, and one that no longer fits is reported" {
+  town = street_of(["1.2", "..3"])
+  var longer = street_of(["....", "...."]), shorter = street_of(["...", ".."])
+  town.each_car((lane, cell, speed) => longer.place_car(lane, cell, speed))
+  expect drawing(longer) == "1.2. ..3."
+  expect town.each_car((lane, cell, speed) => shorter.place_car(lane, cell, speed))
+    fails :unknown_cell(LaneId(1), 2)
+}
