@@ -298,12 +298,14 @@ pub fn Town.gridlocks(self) -> List<List<LaneId>> {
 
 // Calls visit with the lane, the cell and the speed of every car, a lane at a time and front first.
 // A car has just come from `cell - speed`, or from before its lane if that's negative.
-pub inline fn Town.each_car(self, visit: fn(LaneId, Size, Speed)) {
+// If visit fails, the call stops there, and fails in the same way.
+pub inline fn Town.each_car<E>(self, visit: fn(LaneId, Size, Speed) fails E) fails E {
   @road.each_car((lane, cell, speed) => visit(LaneId(lane), cell, speed))
 }
 
 // Calls visit with the cell and the speed of each car in a lane, starting with the front one.
-pub inline fn Town.each_car_in(self, lane: LaneId, visit: fn(Size, Speed)) {
+// It stops if visit fails, as each_car does.
+pub inline fn Town.each_car_in<E>(self, lane: LaneId, visit: fn(Size, Speed) fails E) fails E {
   require @has_lane(lane)
 
   @road.each_car_in(Int(lane), visit)

@@ -110,7 +110,7 @@ pub fn LaneSet.list(self) -> List<u32> {
 pub type BitNumber = Int where 0 <= it < 64
 
 // Visits the bits that are set, starting with the lowest.
-pub inline fn each_bit(word: u64, visit: fn(BitNumber)) {
+pub inline fn each_bit<E>(word: u64, visit: fn(BitNumber) fails E) {
   var remaining = word
   while remaining != 0 {
     invariant remaining & ~word == 0

@@ -160,12 +160,12 @@ pub fn Road.is_full(self, lane: Size) -> Bool {
 }
 
 // Calls visit with the lane, the cell and the speed of every car, a lane at a time and front first.
-pub inline fn Road.each_car(self, visit: fn(Size, Size, Speed)) {
+pub inline fn Road.each_car<E>(self, visit: fn(Size, Size, Speed) fails E) {
   for district, lanes in @sections { lanes.each_car(district * district_lanes, visit) }
 }
 
 // Calls visit with the cell and the speed of each car in a lane, starting with the front one.
-pub inline fn Road.each_car_in(self, lane: Size, visit: fn(Size, Speed)) {
+pub inline fn Road.each_car_in<E>(self, lane: Size, visit: fn(Size, Speed) fails E) {
   @section(lane).each_car_in(local(lane), visit)
 }
 

@@ -169,19 +169,19 @@ inline fn bits_of(cars: Cars, kind: Kind) -> u64 {
 }
 
 // Calls visit with the cell and the speed of each car in a lane, starting with the front one.
-pub inline fn Section.each_car_in(self, lane: Size, visit: fn(Size, Speed)) {
+pub inline fn Section.each_car_in<E>(self, lane: Size, visit: fn(Size, Speed) fails E) {
   back = @layout.position(lane, 0)
   @each_word(lane, (position, cars) => {
     each_car_of(cars, (i, speed) => visit(back - position - i, speed))
   })
 }
 
-inline fn each_car_of(cars: Cars, visit: fn(BitNumber, Speed)) {
+inline fn each_car_of<E>(cars: Cars, visit: fn(BitNumber, Speed) fails E) {
   each_bit(cars.occupied, i => visit(i, Int(2 * ((cars.high >> i) & 1) + ((cars.low >> i) & 1))))
 }
 
 // Calls visit with a lane's cars, 64 positions at a time, and with the first of those positions.
-inline fn Section.each_word(self, lane: Size, visit: fn(Int, Cars)) {
+inline fn Section.each_word<E>(self, lane: Size, visit: fn(Int, Cars) fails E) {
   end = Int(@layout.starts[lane + 1])
   for at in @layout.first_byte(lane)..end by 8 {
     visit(8 * at, @cars_at(at, u64.max_value() >> (8 * max(0, at + 8 - end))))

@@ -26,7 +26,11 @@ type Cursor { row: Size = 0, lane: LaneCount = 0 }
 
 // Calls visit with the lane, the cell and the speed of every car, in the order of their positions.
 // The lanes are numbered from `first_lane`.
-pub inline fn Section.each_car(self, first_lane: FirstLane, visit: fn(Size, Size, Speed)) {
+pub inline fn Section.each_car<E>(
+  self,
+  first_lane: FirstLane,
+  visit: fn(Size, Size, Speed) fails E,
+) {
   var batch = Batch {}, cursor = Cursor {}
   while cursor.row < @layout.row_lanes.size {
     if @layout.has_long_lane[cursor.row] {
@@ -39,7 +43,11 @@ pub inline fn Section.each_car(self, first_lane: FirstLane, visit: fn(Size, Size
   }
 }
 
-inline fn Section.each_car_of_row(self, edit cursor: Cursor, visit: fn(Size, Size, Speed)) {
+inline fn Section.each_car_of_row<E>(
+  self,
+  edit cursor: Cursor,
+  visit: fn(Size, Size, Speed) fails E,
+) {
   last_bytes = @layout.row_lanes[cursor.row].last_bytes
   for word in 0..8 {
     at = 64 * cursor.row + 8 * word

@@ -74,6 +74,7 @@ test "cars are carried over to a new town, and one that no longer fits is report
   var longer = street_of(["....", "...."]), shorter = street_of(["...", ".."])
   town.each_car((lane, cell, speed) => longer.place_car(lane, cell, speed))
   expect drawing(longer) == "1.2. ..3."
-  expect town.each_car((lane, cell, speed) => shorter.place_car(lane, cell, speed))
-    fails :unknown_cell(LaneId(1), 2)
+  expect town.each_car(
+    (lane, cell, speed) => shorter.place_car(lane, cell, speed)
+  ) fails :unknown_cell(LaneId(1), 2)
 }
