@@ -83,7 +83,9 @@ test "a signal that's refused leaves the old one running" {
   far = plan.add_junction()
   for end in [hub, hub, far] { plan.add_exit(plan.add_lane(hub, end, 1)) }
   var town = Town.new(plan)
-  town.set_signal(hub, a_then_b)
+
+  // With the phases given twice, each light is green twice in a cycle, which timers can't run.
+  town.set_signal(hub, each(a_then_b, a_then_b + a_then_b))
 
   expect town.set_signal(hub, []) fails :no_ticks
   expect town.set_signal(hub, [Phase { ticks: 0, green: [a] }]) fails :no_ticks
