@@ -97,6 +97,9 @@ pub fn Town.step(edit self) {
       or @crossed(lane) == before.crossed(lane) + 1 and before.shows_green(lane)
   }
 
+  // A car counts as having left exactly if it crosses a line while heading out of town.
+  claim @left == before.left + @exits_since(before, @lane_count())
+
   // A car that crosses into a lane is in it, and no other car has crossed into that lane.
   claim every lane in 0..@lane_count() {
     if @has_crossed(before, lane) and before.heading(lane) < @lane_count() {
@@ -139,6 +142,7 @@ pub fn Town.step(edit self) {
   @rings.update(@road, @junctions.turns)
   @tick += 1
   @signals.advance(@tick)
+  proof exits_are_counted(decided, scene, before, self, @lane_count())
 }
 
 // Gives a junction a signal that repeats these phases, in place of any that it had. The first phase
@@ -330,6 +334,15 @@ spec fn Town.has_crossed(self, before: Town, lane: Int) -> Bool {
 
 // Where a lane's front car is heading. Anything but a lane's number is out of town.
 spec fn Town.heading(self, lane: Int) -> Int { @junctions.turns.target(lane) }
+
+// The number of cars that have crossed out of town from the lanes before `end`, in one step.
+spec fn Town.exits_since(self, before: Town, end: Int) -> Int {
+  decreases end
+
+  if end <= 0 { return 0 }
+  has_left = @has_crossed(before, end - 1) and before.heading(end - 1) >= @lane_count()
+  @exits_since(before, end - 1) + Int(has_left)
+}
 
 spec fn Town.could_cross(self, lane: Int) -> Bool {
   @shows_green(lane)

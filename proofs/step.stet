@@ -138,6 +138,30 @@ proof fn cars_are_kept(junctions: Junctions, scene: Scene, after: Road) {
   spare_lanes_are_idle(junctions, scene, junctions.landings.size)
 }
 
+proof fn exits_are_counted(
+  junctions: Junctions,
+  scene: Scene,
+  before: Town,
+  after: Town,
+  end: Int,
+) {
+  require is_decided(junctions, scene), 0 <= end <= after.lane_count()
+  require after.lane_count() == scene.road.lane_count
+  require every lane in 0..end {
+    after.has_crossed(before, lane) == junctions.departing.holds(lane)
+      and before.heading(lane) == scene.turns.target(lane)
+  }
+
+  decreases end
+  claim after.exits_since(before, end) == scene.leavers(end)
+
+  if end > 0 {
+    exits_are_counted(junctions, scene, before, after, end - 1)
+    prove junctions.is_departure_right(scene, end - 1)
+    unfold scene.goal(end - 1)
+  }
+}
+
 proof fn lanes_are_unharmed(junctions: Junctions, scene: Scene, after: Road) {
   spec lanes = scene.road.lane_count
 
