@@ -88,16 +88,11 @@ pub fn Entrances.make_claims(
 
   if @indexes.is_empty() { return 0 }
   spec before = junctions
-  spec earlier = self
   claimed = landings_of(junctions)
   (holders, crossings) = (junctions.holders, junctions.crossings)
   edit districts = @districts[..]
   edit landings = junctions.landings[..]
   parallel.each_index(districts.size, index => {
-    invariant every other in 0..districts.size {
-      districts[other].lanes == earlier.districts[other].lanes
-    }
-
     invariant every lane in index * district_lanes..landings.size {
       landings[lane] == before.landings[lane]
     }
@@ -127,6 +122,7 @@ pub fn Entrances.make_claims(
   })
 
   for index, district in districts {
+    // The cars that lost to the earlier districts' entrances stay at their lines.
     invariant every lane in 0..before.landings.size {
       junctions.departing.holds(lane)
         == (before.departing.holds(lane) and not is_beaten(districts, index, lane))

@@ -194,8 +194,8 @@ simd fn claim_in_district(
     for block in first_block..end_block {
       spec at = first + 64 * block
 
+      // The batch's earlier blocks are noted, but none of its claims is settled yet.
       invariant scene.is_kept_near(book_of(first, departing, landings, holders), at, start)
-
       invariant cars_leaving_town == scene.leavers(at) - scene.leavers(first)
 
       row = load(fronts, 64 * block)
@@ -226,6 +226,7 @@ simd fn claim_in_district(
 
     spec var next = start
     for index, mover in movers[..count] {
+      // Each earlier mover's claim is settled, or listed if it's on another district's lane.
       invariant next == after_movers(movers[..count], index, first, start)
       invariant scene.is_kept_near(book_of(first, departing, landings, holders), stop, next)
       invariant scene.lists_claims(outgoing.claims, first, next)

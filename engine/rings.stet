@@ -154,6 +154,7 @@ fn find_rings(starts: [u32], road: Road, turns: Turns, edit stuck: LaneSet) -> L
     path.clear()
     var lane = start
     while lane < road.lane_count and not visited.has(lane) and road.is_full(lane) {
+      // The path leads from the start to this lane, and it's all that this walk has visited.
       invariant leads_to(waits, path, lane) and (path.first() else lane) == start
       invariant is_extended(earlier, path, visited)
       decreases unvisited(visited, road.lane_count)

@@ -36,11 +36,6 @@ pub fn Road.new(lengths: [u32]) -> Road {
     Section.new(lengths.chunk_up_to(district, district_lanes))
   })
 
-  prove every district, lanes in sections {
-    lanes.is_valid()
-      and lanes.lane_count() == min(district_lanes, lengths.size - district * district_lanes)
-  }
-
   prove every lane, length in lengths {
     sections[lane / district_lanes].lane(lane % district_lanes).size == length
       and every car in sections[lane / district_lanes].lane(lane % district_lanes) { car == empty }
@@ -195,7 +190,6 @@ pub fn Road.drive(edit self, departing: LaneSet, landings: [Landing], edit fille
   proof districts_allow(self, departing, landings)
   drive_districts(edit @sections, departing, landings, edit @rooms, edit @queues, edit filled.words)
   proof districts_are_driven(before, departing, landings, self, filled_before, filled)
-  proof road_is_driven(before, departing, landings, self)
 }
 
 // A pass has to meet its requirement whichever others have run. With more than these two opaque
@@ -262,7 +256,6 @@ inline fn drive_district(
     filled,
   )
 
-  proof unfold is_ready(lanes, district, departing, landings)
   lanes.drive(
     departing.words.chunk_up_to(district, district_blocks),
     landings.chunk_up_to(district, district_lanes),

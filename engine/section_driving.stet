@@ -134,7 +134,6 @@ simd fn drive_rows(
   claim tick.has_ends(rooms, stopped_totals, tick.layout.lane_count())
 
   proof {
-    layout.sizes_fit(tick.layout)
     planes.no_word_is_ahead(walls)
     planes.no_word_is_ahead(tick.before.occupied)
   }
@@ -258,7 +257,6 @@ inline fn choose_row_speeds(
 
   var obstacles = load_words(walls, at, proof_only(walls))
   spec read_cars = cars
-  prove every k in 0..8 { cars.word(k) == tick.before.cars(at / 8 + k) }
   for k in 0..8 { obstacles[k] |= cars.occupied[k] }
   prove every k in 0..8 { obstacles[k] == tick.before.obstacles(at / 8 + k) }
   ahead = words_by(k => if k == 0 { obstacles_ahead[7] } else { obstacles[k - 1] })

@@ -80,7 +80,6 @@ proof fn step_is_noted(
   } by {
     to = scene.turns.target(lane)
     road.ends_show(scene.road, to)
-    unfold scene.goal(lane)
     cells.full_lane_stays(
       scene.road.lane(lane),
       exchange_at(junctions, scene, lane),

@@ -155,11 +155,7 @@ proof fn exits_are_counted(
   decreases end
   claim after.exits_since(before, end) == scene.leavers(end)
 
-  if end > 0 {
-    exits_are_counted(junctions, scene, before, after, end - 1)
-    prove junctions.is_departure_right(scene, end - 1)
-    unfold scene.goal(end - 1)
-  }
+  if end > 0 { exits_are_counted(junctions, scene, before, after, end - 1) }
 }
 
 proof fn lanes_are_unharmed(junctions: Junctions, scene: Scene, after: Road) {

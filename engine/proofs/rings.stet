@@ -115,8 +115,6 @@ proof fn towed_rings_are_forgotten(before: Rings, after: Rings, waits: [Int]) {
   require after.stuck.is_within(1 << 32)
   claim after.is_right(waits)
 
-  unfold before.is_right(waits)
-
   prove every ring: List<u32> {
     if is_ring(waits, ring) { after.will_report(ring) }
   } by {
@@ -204,10 +202,6 @@ pub proof fn changes_are_noted(before: Rings, after: Rings, waits: [Int], now: [
     prove every lane in 0..64 * after.stuck.words.size {
       if after.stuck.holds(lane) { awaited(now, lane) == awaited(waits, lane) }
     }
-  }
-
-  prove every ring in after.known {
-    is_ring(now, ring) or after.has_towed and touches(ring, after.changed)
   }
 
   prove every ring: List<u32> {

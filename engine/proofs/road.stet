@@ -37,7 +37,6 @@ pub proof fn ends_show(road: Road, lane: Int) {
   claim road.front(lane) % 4 == cells.overshoot(road.lane(lane))
   claim road.front(lane) % 4 == 0 or road.front(lane) / 4 == cells.gap(road.lane(lane))
 
-  lane_is_in_section(road, lane)
   lanes = road.sections[lane / district_lanes]
   section.room_shows(lanes, lane % district_lanes)
   section.front_shows(lanes, lane % district_lanes)
@@ -204,10 +203,6 @@ proof fn districts_are_driven(
       part_of(filled_before.words, lane / district_lanes, district_blocks),
       lane % district_lanes,
     )
-    prove has_lane(
-      part_of(filled.words, lane / district_lanes, district_blocks),
-      lane % district_lanes,
-    )
   }
 
   claim every lane in 0..after.lane_count {
@@ -216,8 +211,6 @@ proof fn districts_are_driven(
       and if landings[lane] != 0 and cells.is_full(lanes.lane(lane % district_lanes)) {
         filled.holds(lane)
       }
-  } by {
-    lane_is_in_section(before, lane)
   }
 }
 
@@ -235,30 +228,4 @@ spec fn is_lane_driven(
     and cells.is_driven(was.lane(k), before.exchange(lane, departing, landings), lanes.lane(k))
     and room == lanes.room_bits(k)
     and queue == lanes.queue_byte(k)
-}
-
-proof fn road_is_driven(before: Road, departing: LaneSet, landings: [Landing], after: Road) {
-  require before.is_valid(), after.has_sections(), after.lane_count == before.lane_count
-  require after.has_long_lanes == before.has_long_lanes
-  require every lane in 0..after.lane_count {
-    is_lane_driven(
-      before,
-      departing,
-      landings,
-      lane,
-      after.sections[lane / district_lanes],
-      after.rooms[lane],
-      after.queues[lane],
-    )
-  }
-
-  claim after.is_valid()
-  claim every lane in 0..after.lane_count {
-    after.lane(lane) == after.sections[lane / district_lanes].lane(lane % district_lanes)
-      and cells.is_driven(
-        before.lane(lane),
-        before.exchange(lane, departing, landings),
-        after.lane(lane),
-      )
-  }
 }

@@ -67,7 +67,6 @@ proof fn lanes_are_apart(section: Section, lane: Int, other: Int) {
   layout.byte_of_lane(section.layout, lane, start)
   layout.byte_of_lane(section.layout, other, other_start)
   layout.byte_is_before(section.layout, start, other + 1)
-  layout.byte_is_before(section.layout, other_start, lane + 1)
 }
 
 proof fn one_cell_changes(before: Section, after: Section, lane: Int, cell: Int, car: Int) {
