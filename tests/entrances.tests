@@ -1,4 +1,4 @@
-import traffic { LaneId, Phase }
+import traffic { LaneId, Phase, Town }
 import ./helpers { a, b, drawing, film, hub, street_of }
 
 test "an entrance admits evenly spaced cars" {
@@ -62,4 +62,92 @@ test "an entrance needs a known lane and at least one tick" {
   expect town.set_entrance(b, cars: 1, ticks: 1) fails :unknown_lane(LaneId(1))
   expect town.set_entrance(a, cars: 1, ticks: 0) fails :no_ticks
   expect film(edit town, 1) == ["."] and town.waiting(a) == 0
+}
+
+fn cars_come(town: Town) -> Int { town.admitted + town.waiting(a) }
+
+// Takes some steps at a rate, and returns the tick after each step in which a car came.
+fn run_at(edit town: Town, cars: u32, ticks: u32, steps: Size) -> List<Int> {
+  town.set_entrance(a, cars, ticks)
+  var arrivals = List<Int>()
+  for _ in 0..steps {
+    before = cars_come(town)
+    town.step()
+    if cars_come(town) > before { arrivals.push(town.tick) }
+  }
+
+  arrivals
+}
+
+test "an entrance that's open half of the time sends half of its cars" {
+  (halves, first_arrival) = each(([(1, 60), (0, 1)], 90), ([(0, 1), (1, 60)], 120))
+  var town = street_of([".........."]), arrivals = List<Int>()
+  for _ in 0..1000 {
+    for (cars, ticks) in halves {
+      arrivals += run_at(edit town, u32(cars), u32(ticks), steps: 30)
+    }
+  }
+
+  expect arrivals.first() == first_arrival and cars_come(town) == 500
+}
+
+test "a fading rate sends all of its cars" {
+  var town = street_of([".........."])
+  for ticks in 10..=4009 { _ = run_at(edit town, 1, u32(ticks), steps: 5) }
+  expect (town.tick, cars_come(town)) == (20_000, 30)
+}
+
+test "a closed entrance keeps its part of a car" {
+  var town = street_of([".........."])
+  _ = run_at(edit town, 1, 3, steps: 1)
+  _ = run_at(edit town, 0, 1, steps: 100)
+  expect run_at(edit town, 1, 6, steps: 4) == [105] and cars_come(town) == 1
+}
+
+test "a new entrance starts with nothing, however late it's set" {
+  var town = street_of([".........."])
+  for _ in 0..59 { town.step() }
+  expect run_at(edit town, 1, 60, steps: 60) == [119] and cars_come(town) == 1
+}
+
+test "rates that change before every step add up" {
+  var town = street_of([".........."])
+  for _ in 0..21_000 {
+    _ = run_at(edit town, 1, 3, steps: 1)
+    _ = run_at(edit town, 1, 7, steps: 1)
+  }
+
+  expect cars_come(town) == 10_000
+}
+
+test "1 in 7 and 2 in 14 are the same rate" {
+  var town = street_of([".........."]), arrivals = List<Int>()
+  for _ in 0..350 {
+    arrivals += run_at(edit town, 1, 7, steps: 1)
+    arrivals += run_at(edit town, 2, 14, steps: 1)
+  }
+
+  expect arrivals == List.filled_by(100, car => 7 * (car + 1)) and cars_come(town) == 100
+}
+
+fn one_cell_at_a_red_light() -> Town {
+  var town = street_of(["."])
+  town.set_signal(hub, [Phase { ticks: 1, green: [] }])
+  town
+}
+
+test "the waiting cars and the part of one outlast a refusal and a change" {
+  var town = one_cell_at_a_red_light()
+  _ = run_at(edit town, 3, 2, steps: 3)
+  expect (town.admitted, town.waiting(a)) == (1, 3)
+  expect town.set_entrance(a, cars: 1, ticks: 0) fails :no_ticks
+  expect run_at(edit town, 1, 4, steps: 2) == [5] and town.waiting(a) == 4
+}
+
+test "the part of a car is carried between the largest rates and the smallest" {
+  var town = one_cell_at_a_red_light()
+  _ = run_at(edit town, u32.max_value(), 2, steps: 1)
+  expect (town.admitted, town.waiting(a)) == (1, 2_147_483_646)
+  town.set_entrance(a, cars: 1, ticks: u32.max_value())
+  expect run_at(edit town, 1, 4, steps: 2) == [3] and town.waiting(a) == 2_147_483_647
 }
