@@ -1,4 +1,5 @@
 import traffic { LaneId, Phase, Town }
+import ./fractions { Fraction }
 import ./helpers { a, b, drawing, film, hub, street_of }
 
 test "an entrance admits evenly spaced cars" {
@@ -150,4 +151,45 @@ test "the part of a car is carried between the largest rates and the smallest" {
   expect (town.admitted, town.waiting(a)) == (1, 2_147_483_646)
   town.set_entrance(a, cars: 1, ticks: u32.max_value())
   expect run_at(edit town, 1, 4, steps: 2) == [3] and town.waiting(a) == 2_147_483_647
+}
+
+// Small rates often add up to exactly a whole car, and large ones need rounding.
+type Few = u32 where it <= 12
+type Rate = small(Few, Few) | slow(Few, u32) | large(u32, u32)
+data Spell { rate: Rate, steps: Few }
+
+fn Rate.cars_and_ticks(self) -> (u32, u32) {
+  match self {
+    :small(cars, ticks) => (cars, ticks)
+    :slow(cars, ticks) => (cars, ticks)
+    :large(cars, ticks) => (cars, ticks)
+  }
+}
+
+test "the cars that have come are the sum of the rates so far" (start: Few, spells: List<Spell>) {
+  var town = each(street_of([".........."]), one_cell_at_a_red_light())
+  for _ in 0..start { town.step() }
+
+  // `most` has a billionth of a car for each change, which is more than it may round up by.
+  var least = Fraction.zero(), most = Fraction.zero(), rate = (u32(0), u32(1))
+  for spell in spells {
+    (cars, ticks) = spell.rate.cars_and_ticks()
+    before = (town.admitted, town.waiting(a))
+    if ticks == 0 {
+      expect town.set_entrance(a, cars, ticks) fails :no_ticks
+    } else {
+      town.set_entrance(a, cars, ticks)
+      if (cars, ticks) != rate { most = most.plus(1, 1_000_000_000) }
+      rate = (cars, ticks)
+    }
+
+    expect (town.admitted, town.waiting(a)) == before
+    for _ in 0..spell.steps {
+      town.step()
+      least = least.plus(rate.0, rate.1)
+      most = most.plus(rate.0, rate.1)
+      expect least.floor() <= cars_come(town) <= most.floor()
+      expect town.car_count() == town.admitted - town.left
+    }
+  }
 }

@@ -1,5 +1,6 @@
 // A plain version of a town, which looks at one cell at a time. It calls nothing of the package's,
 // and is kept to check the bit planes against.
+import ./fractions { Fraction }
 
 // `to` is none for an exit.
 pub data Turn { to: Int?, share: Int, taken: Int = 0 }
@@ -12,7 +13,13 @@ pub data Lane {
   entrance: Entrance = Entrance {},
 }
 
-pub data Entrance { cars: Int = 0, ticks: Int = 1, waiting: Int = 0, last_sent: Int = -1 }
+pub data Entrance {
+  cars: Int = 0,
+  ticks: Int = 1,
+  total: Fraction = Fraction.zero(),  // The sum of its rates over the steps so far.
+  waiting: Int = 0,
+  last_sent: Int = -1,
+}
 
 pub data Phase { ticks: Int, green: List<Int> }
 
@@ -97,8 +104,10 @@ fn Model.winner(self, target: Int, rivals: [Int]) -> Source? {
 pub fn Model.step(edit self) {
   for edit lane in @lanes {
     edit entrance = lane.entrance
-    entrance.waiting += (@tick + 1) * entrance.cars / entrance.ticks
-    entrance.waiting -= @tick * entrance.cars / entrance.ticks
+    if entrance.cars == 0 { continue }
+    total = entrance.total.plus(entrance.cars, entrance.ticks)
+    entrance.waiting += total.floor() - entrance.total.floor()
+    entrance.total = total
   }
 
   before = copy self
