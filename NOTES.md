@@ -1,7 +1,6 @@
 # Notes
 
 ## Open questions
-- **Should an entrance keep its part of a car when its rate changes?** Here it doesn't: cars come at the ticks that the new rate would have given since tick 0. So each change can gain or lose up to one car, and frequent changes add up. A rate of 1 in 60 that's on for the first 30 ticks of every 60 sends no cars in 60,000 ticks, where 500 would be expected. One that fades from 1 in 10, by adding 1 to `ticks` every fifth tick, sends 10 cars in 20,000 ticks instead of 30. Carrying the part over would get those totals right, but a car's tick would then depend on the earlier rates.
 - **Should a town survive a new road, or a saved game?** Here only its cars can be carried over, and each lane starts its turns again. So a rebuild can release a gridlock with no tow, and drops the cars that were waiting outside. A turn with a share of 1 in 10 gets no cars if the town is rebuilt after every third. The alternative is a call that makes a town from an old one and a new plan.
 - **Do cars collide inside a junction?** The spec doesn't give a junction a size, so here it has no cells. Two cars conflict only when they want the same lane. Keeping crossing streams apart is the job of the caller's signals.
 - **May a blocked driver change their mind?** Here they may not: the front car of a lane keeps its turn until it has made it. That's what makes a ring of full lanes permanent, even beside an empty side street.
@@ -14,6 +13,7 @@
 5. A reported gridlock is a real cycle of blocked lanes that no signal change can release, and every such cycle is reported.
 6. Cars take only the turns that the caller gave, in the shares that the caller gave.
 7. A town with a million cars is quick enough to run every frame.
+8. However often its rate changes, the cars that have come to an entrance, admitted or still waiting, are the sum of its rates over the steps so far, rounded down. Each change may add less than a billionth of a car to that sum.
 
 ## Other rules
 - A car crosses at most one junction in a tick, however short the lanes are.
@@ -21,7 +21,9 @@
 - A car that can't cross drives up to the stop line. It stops at once for a red light, from any speed. There's no amber, so use a phase with no green lanes for a pause.
 - An exit is at a lane's stop line, and obeys its light. Any number of lanes may send a car out of town in one tick.
 - A lane that's in none of its junction's phases is always red. A jam behind it isn't a gridlock.
-- A signal's offset and an entrance's spacing count from tick 0, and not from when they were set.
+- A signal's offset counts from tick 0, and not from when it was set.
+- Only a step brings a car to an entrance. A change of rate never rounds a part up to a whole car.
+- Equal fractions, such as 1 in 7 and 2 in 14, are the same rate, so going from one to the other changes nothing.
 - If two rivals for a lane have gone equally long without sending a car, the lower lane wins, and an entrance comes last.
 - A car comes in from an entrance at cell 0, with speed 1. Until then it isn't admitted, and it never gives up waiting.
 - Every lane needs a turn or an exit. A share of 0 is the same as no turn, and a turn that's added twice gets both shares.

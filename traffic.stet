@@ -159,7 +159,8 @@ pub fn Town.remove_signal(edit self, junction: JunctionId) fails Problem {
 }
 
 // Has this many cars come to the start of a lane in every so many ticks, evenly spaced, in place of
-// any rate that it had. A car waits outside until there's room, even if the rate is then set to 0.
+// any rate that it had. The part of a car that has built up is kept, and a new entrance has none.
+// A car waits outside until there's room, even if the rate is then set to 0.
 pub fn Town.set_entrance(edit self, lane: LaneId, cars: u32, ticks: u32) fails Problem {
   if not @has_lane(lane) { fail Problem.unknown_lane(lane) }
   if ticks == 0 { fail Problem.no_ticks }

@@ -7,7 +7,7 @@ test "the rush hour locks one block, and towing clears the town" {
 
   printed = stdout.out.utf8_lossy()
   expect printed.count("gridlock in lanes") == 1
-  expect printed.contains("gridlock in lanes [27, 32, 51, 48]\n")
-  expect printed.count("#") == 1 + 2 * (6 + 5)  // One is in the caption.
-  expect printed.ends_with("2240 left = 0 cars, with 0 queued and 0 waiting outside\n")
+  expect printed.contains("gridlock in lanes [9, 14, 33, 30]\n")
+  expect printed.count("#") == 1 + 2 * (6 + 4)  // One is in the caption.
+  expect printed.ends_with("5376 left = 0 cars, with 0 queued and 0 waiting outside\n")
 }

@@ -10,16 +10,22 @@ import ./road { Road }
 
 // Each tick adds `cars` to the credit, and each `ticks` of credit makes a car. That's only worked
 // out when it's needed, so `credit` and `waiting` are as they were at the tick `since`.
+//
+// A change of rate seldom leaves a whole number of credits, so `grains` has what's over. A step
+// needn't look at them, as it only adds whole credits.
 type Entrance {
-  cars: u32 = 0,
-  ticks: u32 = 1,
+  cars: u32,
+  ticks: u32,
   credit: u32 = 0,
+  grains: u32 = 0,
   waiting: Int = 0,
-  since: Int = 0,
+  since: Int,
   last_tick: Int = -1,
 }
-  // The cars are spaced as if the rate had held since tick 0.
-  claim @ticks > 0 and @credit == (@since * @cars).floor_mod(@ticks)
+  claim @credit < @ticks
+
+// A credit is at most a car, so a grain is less than a billionth of one.
+const grains_per_credit = 1 << 32
 
 const no_car = Int.max_value()
 
@@ -52,15 +58,13 @@ pub fn Entrances.set(edit self, lane: Size, cars: u32, ticks: u32, now: Int) {
   edit district = @districts[lane / district_lanes]
   index = copy @indexes.get_or_insert(u32(lane), u32(district.lanes.size))
   if index == district.lanes.size {
-    district.entrances.push(Entrance {})
+    district.entrances.push(Entrance { cars, ticks, since: now })
     district.lanes.push(u32(lane))
     district.due_ticks.push(no_car)
   }
 
-  // The credit is what this rate would have left since tick 0. If it started from nothing, a game
-  // that set a low rate on every frame would never get a car.
   edit entrance = district.entrances[index]
-  entrance = Entrance { ..entrance.at(now), cars, ticks, credit: u32(i128(now) * cars % ticks) }
+  entrance = entrance.at(now).with_rate(cars, ticks)
   district.due_ticks[index] = entrance.due_tick()
 }
 
@@ -214,6 +218,25 @@ inline fn Entrance.at(self, now: Int) -> Entrance {
   Entrance { ..self, credit: u32(credit % @ticks), waiting, since: now }
 }
 
+// The entrance with another rate, and its part of a car in that rate's credits.
+fn Entrance.with_rate(self, cars: u32, ticks: u32) -> Entrance {
+  require ticks > 0
+  claim (result.waiting, result.since, result.last_tick) == (@waiting, @since, @last_tick)
+  claim result.cars * ticks == cars * result.ticks
+
+  // The same rate changes nothing, even if it's written as 2 in 14 for 1 in 7.
+  claim if cars * @ticks == @cars * ticks { identical(result, self) }
+
+  if u64(cars) * @ticks == u64(@cars) * ticks { return self }
+
+  // The part counts as being just short of its next grain. So it's never rounded down, and never up
+  // to a whole car, which only a step may bring.
+  next_grain = i128(@credit) * grains_per_credit + @grains + 1
+  all_grains = (next_grain * ticks - 1) / @ticks
+  (credit, grains) = (all_grains / grains_per_credit, all_grains % grains_per_credit)
+  Entrance { ..self, cars, ticks, credit: u32(credit), grains: u32(grains) }
+}
+
 fn Entrance.due_tick(self) -> Int {
   // It's the first step by the end of which a car is waiting.
   claim if @waiting > 0 { result == @since }
@@ -224,7 +247,7 @@ fn Entrance.due_tick(self) -> Int {
 }
 
 spec fn Entrance.waiting_at(self, now: Int) -> Int {
-  @waiting + (now * @cars).floor_div(@ticks) - (@since * @cars).floor_div(@ticks)
+  @waiting + (@credit + (now - @since) * @cars).floor_div(@ticks)
 }
 
 // Each entrance is listed once, in the district of its lane.

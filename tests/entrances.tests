@@ -51,11 +51,11 @@ test "the highest rate is counted exactly" {
   expect town.admitted + town.waiting(a) == 3 * Int(u32.max_value())
 }
 
-test "a large rate that's set late counts from tick 0" {
+test "a large rate that's set late counts from then" {
   var town = street_of(["..."])
   for _ in 0..5000 { town.step() }
   town.set_entrance(a, cars: 1_000_000, ticks: 3_000_000)
-  expect film(edit town, 4) == ["1..", "..2", "...", "1.."]
+  expect film(edit town, 4) == ["...", "...", "1..", "..2"]
 }
 
 test "an entrance needs a known lane and at least one tick" {
@@ -151,6 +151,20 @@ test "the part of a car is carried between the largest rates and the smallest" {
   expect (town.admitted, town.waiting(a)) == (1, 2_147_483_646)
   town.set_entrance(a, cars: 1, ticks: u32.max_value())
   expect run_at(edit town, 1, 4, steps: 2) == [3] and town.waiting(a) == 2_147_483_647
+}
+
+test "rounding up a part that's very nearly a car doesn't bring one" {
+  // These leave it short by about a trillionth of a car, which is less than a change may round by.
+  var town = one_cell_at_a_red_light()
+  _ = run_at(edit town, 999_999, 1_000_000, steps: 1)
+  _ = run_at(edit town, 1, 1_000_001, steps: 1)
+  for _ in 0..10 {
+    town.set_entrance(a, cars: 1, ticks: 1)
+    _ = run_at(edit town, 0, 1, steps: 5)
+  }
+
+  expect cars_come(town) == 0
+  expect run_at(edit town, 1, u32.max_value(), steps: 1) == [53]
 }
 
 // Small rates often add up to exactly a whole car, and large ones need rounding.
