@@ -1,5 +1,5 @@
 // The places where cars come into town, and wait outside while there's no room.
-part proofs/entrances
+part proofs/entrances, proofs/rates
 
 import parallel
 import ./crossings { Crossings }
@@ -21,8 +21,12 @@ type Entrance {
   waiting: Int = 0,
   since: Int,
   last_tick: Int = -1,
+  history: ProofOnly<History> = proof_only(History {}),
 }
-  claim @credit < @ticks
+  claim @credit < @ticks and @history.is_near(@total(), @ticks)
+  // The cars that have come are the sum of the rates, rounded down. Each change of rate may have
+  // added less than a billionth of a car to it.
+  claim @history.is_rounded_to(@history.admitted + @waiting)
 
 // A credit is at most a car, so a grain is less than a billionth of one.
 const grains_per_credit = 1 << 32
@@ -197,9 +201,7 @@ fn District.make_claims(
     }
 
     landing = lane_ends.landing(lane_ends.entering, rooms[lane])
-    entrance = entrance.at(now + 1)
-    entrance.waiting -= 1
-    entrance.last_tick = now
+    entrance = entrance.at(now + 1).after_admitting(now)
     @due_ticks[index] = entrance.due_tick()
     @admitted += 1
     @entered = proof_only(@entered.with_item_at(lane - first_lane, true))
@@ -215,7 +217,20 @@ inline fn Entrance.at(self, now: Int) -> Entrance {
   (periods, rest) = ((now - @since) / @ticks, (now - @since) % @ticks)
   credit = u64(@credit) + u64(rest) * u64(@cars)
   waiting = @waiting + periods * @cars + Int(credit / @ticks)
-  Entrance { ..self, credit: u32(credit % @ticks), waiting, since: now }
+  spec history = @history.after_steps(now - @since, @cars, @ticks)
+  proof steps_stay_near(self, now - @since, waiting, credit % @ticks)
+  Entrance {
+    ..self,
+    credit: u32(credit % @ticks),
+    waiting,
+    since: now,
+    history: proof_only(history),
+  }
+}
+
+inline fn Entrance.after_admitting(self, now: Int) -> Entrance {
+  spec history = History { ..@history, admitted: @history.admitted + 1 }
+  Entrance { ..self, waiting: @waiting - 1, last_tick: now, history: proof_only(history) }
 }
 
 // The entrance with another rate, and its part of a car in that rate's credits.
@@ -234,7 +249,16 @@ fn Entrance.with_rate(self, cars: u32, ticks: u32) -> Entrance {
   next_grain = i128(@credit) * grains_per_credit + @grains + 1
   all_grains = (next_grain * ticks - 1) / @ticks
   (credit, grains) = (all_grains / grains_per_credit, all_grains % grains_per_credit)
-  Entrance { ..self, cars, ticks, credit: u32(credit), grains: u32(grains) }
+  spec history = History { ..@history, changes: @history.changes + 1 }
+  proof change_stays_near(self, ticks, credit, grains)
+  Entrance {
+    ..self,
+    cars,
+    ticks,
+    credit: u32(credit),
+    grains: u32(grains),
+    history: proof_only(history),
+  }
 }
 
 fn Entrance.due_tick(self) -> Int {
@@ -248,6 +272,20 @@ fn Entrance.due_tick(self) -> Int {
 
 spec fn Entrance.waiting_at(self, now: Int) -> Int {
   @waiting + (@credit + (now - @since) * @cars).floor_div(@ticks)
+}
+
+// The exact sum of an entrance's rates over the steps so far, and what else has happened to it.
+spec data History { numerator: Int = 0, denominator: Int = 1, changes: Int = 0, admitted: Int = 0 }
+
+spec fn History.after_steps(self, steps: Int, cars: Int, ticks: Int) -> History {
+  numerator = @numerator * ticks + steps * cars * @denominator
+  History { ..self, numerator, denominator: @denominator * ticks }
+}
+
+// This says that sum - 1 < cars <= sum + changes / 1,000,000,001, without dividing.
+spec fn History.is_rounded_to(self, cars: Int) -> Bool {
+  excess = cars * @denominator - @numerator
+  -@denominator < excess and excess * 1_000_000_001 <= @changes * @denominator
 }
 
 // Each entrance is listed once, in the district of its lane.
