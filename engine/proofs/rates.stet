@@ -39,8 +39,6 @@ proof fn sum_stays_near(history: History, total: Int, steps: Int, cars: Int, tic
 
   // Steps add the same to both, so only the denominator changes.
   prove later.excess(later_total, ticks) == history.excess(total, ticks) * ticks
-  mul_monotonic(1 - history.denominator, history.excess(total, ticks), ticks)
-  mul_monotonic(history.excess(total, ticks), history.changes * history.denominator * ticks, ticks)
 }
 
 proof fn steps_stay_near(before: Entrance, steps: Int, waiting: Int, credit: Int) {
@@ -53,7 +51,6 @@ proof fn steps_stay_near(before: Entrance, steps: Int, waiting: Int, credit: Int
 
   claim history.is_near(total, before.ticks) and history.is_rounded_to(cars)
 
-  prove total == before.total() + steps * before.cars * grains_per_credit
   sum_stays_near(before.history, before.total(), steps, before.cars, before.ticks)
   near_is_rounded(history, cars, before.ticks, credit, before.grains)
 }
@@ -76,16 +73,11 @@ proof fn rescaling_stays_near(
 
   // The next grain is no lower than it was.
   prove new_excess > -denominator by {
-    mul_monotonic((total + 1) * new_ticks, (new_total + 1) * ticks, denominator)
     prove (new_excess + denominator) * ticks >= (excess + denominator) * new_ticks
-    mul_monotonic(1, excess + denominator, new_ticks)
   }
 
   // The total has risen by less than one of the old grains.
   prove new_excess <= (allowance + denominator) * new_ticks by {
-    mul_monotonic(new_total * ticks, (total + 1) * new_ticks, denominator)
-    prove new_excess * ticks <= (excess + denominator) * new_ticks
-    mul_monotonic(1, ticks, denominator)
     mul_monotonic(excess + denominator, (allowance + denominator) * ticks, new_ticks)
   }
 }
@@ -108,5 +100,4 @@ proof fn change_stays_near(before: Entrance, ticks: Int, credit: Int, grains: In
     total_grains(cars, ticks, credit, grains),
     ticks,
   )
-  near_is_rounded(history, cars, ticks, credit, grains)
 }
