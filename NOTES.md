@@ -1,9 +1,7 @@
 # Notes
 
 ## Open questions
-- **Should a town survive a new road, or a saved game?** Here only its cars can be carried over, and each lane starts its turns again. So a rebuild can release a gridlock with no tow, and drops the cars that were waiting outside. A turn with a share of 1 in 10 gets no cars if the town is rebuilt after every third. The alternative is a call that makes a town from an old one and a new plan.
-- **Do cars collide inside a junction?** The spec doesn't give a junction a size, so here it has no cells. Two cars conflict only when they want the same lane. Keeping crossing streams apart is the job of the caller's signals.
-- **May a blocked driver change their mind?** Here they may not: the front car of a lane keeps its turn until it has made it. That's what makes a ring of full lanes permanent, even beside an empty side street.
+None.
 
 ## Rules that must always hold
 1. No car appears or vanishes. The cars on the roads equal those admitted minus those that left.
@@ -16,6 +14,9 @@
 8. However often its rate changes, the cars that have come to an entrance, admitted or still waiting, are the sum of its rates over the steps so far, rounded down. Each change may add less than a billionth of a car to that sum.
 
 ## Other rules
+- A junction has no cells, so two cars conflict only when they want the same lane. Keeping crossing streams apart is the job of the caller's signals.
+- A blocked driver doesn't change their mind: the front car of a lane keeps its turn until it has made it. So a ring of full lanes is permanent, even beside an empty side street.
+- A town made from a plan is a new town, and starts its turns and counts afresh. A running town's roads can't be changed.
 - A car crosses at most one junction in a tick, however short the lanes are.
 - Room is judged from where cars were before the tick, so a full ring doesn't turn as one.
 - A car that can't cross drives up to the stop line. It stops at once for a red light, from any speed. There's no amber, so use a phase with no green lanes for a pause.
