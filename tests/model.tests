@@ -13,6 +13,8 @@ pub data Lane {
   entrance: Entrance = Entrance {},
 }
 
+// This never rounds its total. A town may, so the two could differ if a total ever fell short of a
+// whole car by under a billionth for each change of rate.
 pub data Entrance {
   cars: Int = 0,
   ticks: Int = 1,
