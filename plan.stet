@@ -2,72 +2,46 @@
 //
 // A game may keep its plan for as long as its town, so a plan is stored compactly too.
 import leb128
-import ./engine/road { max_positions }
 import ./problem { JunctionId, LaneId, Problem }
+import ./streets { Streets }
 
 // Stands in for the number of a lane. No lane has it, since each takes two positions or more.
 internal const out_of_town: u32 = 0xffff_ffff
 
 pub type Plan {
-  internal readonly junction_count: Int,
-  // These have an item for each lane.
-  internal readonly lengths: List<u32>,
-  starts: JunctionList,
-  ends: JunctionList,
-  has_turn: List<Bool>,
+  internal readonly streets: Streets,
+  has_turn: List<Bool>,  // For each lane.
   // Each turn is three LEB128 numbers: its lane less the previous turn's, the lane that it leads to
   // less its own, and its share.
   turns: List<u8>,
   last_turn_lane: Int,
-  positions: Int,  // Each lane takes its cells, and one more for its stop line.
 }
-  claim every length in @lengths { length > 0 }
+  claim every length in @streets.lengths { length > 0 }
 
 pub fn Plan.new() -> Plan {
-  Plan {
-    junction_count: 0,
-    lengths: [],
-    starts: JunctionList {},
-    ends: JunctionList {},
-    has_turn: [],
-    turns: [],
-    last_turn_lane: 0,
-    positions: 0,
-  }
+  Plan { streets: Streets.new(), has_turn: [], turns: [], last_turn_lane: 0 }
 }
 
-pub fn Plan.add_junction(edit self) -> JunctionId {
-  @junction_count += 1
-  JunctionId(@junction_count - 1)
-}
+pub fn Plan.add_junction(edit self) -> JunctionId { @streets.add_junction() }
 
 // Adds a one-way lane. A cell is the room that one car takes in a queue.
 pub fn Plan.add_lane(edit self, from: JunctionId, to: JunctionId, cells: Int) -> LaneId
     fails Problem {
-  for junction in [from, to] {
-    if not 0 <= Int(junction) < @junction_count { fail Problem.unknown_junction(junction) }
-  }
-
-  if cells < 1 { fail Problem.no_cells }
-  if cells >= max_positions - @positions { fail Problem.too_large }
-  @positions += cells + 1
-  @lengths.push(u32(cells))
-  @starts.push(Int(from))
-  @ends.push(Int(to))
+  lane = @streets.add_lane(from, to, cells)
   @has_turn.push(false)
-  LaneId(@lengths.size - 1)
+  lane
 }
 
 // Sends some of a lane's cars into a lane that starts where it ends. Shares are relative, so turns
 // with shares of 3 and 1 get three cars and one car of every four.
 pub fn Plan.add_turn(edit self, from: LaneId, to: LaneId, share: u32 = 1) fails Problem {
-  if @ends.at(@index(from)) != @starts.at(@index(to)) { fail Problem.lanes_dont_meet(from, to) }
+  @streets.check_turn(from, to)
   @add_way(Int(from), u32(Int(to)), share)
 }
 
 // Lets some of a lane's cars leave town at its end. The share is weighed with those of its turns.
 pub fn Plan.add_exit(edit self, from: LaneId, share: u32 = 1) fails Problem {
-  @add_way(@index(from), out_of_town, share)
+  @add_way(@streets.index(from), out_of_town, share)
 }
 
 fn Plan.add_way(edit self, lane: Size, to: u32, share: u32) {
@@ -79,15 +53,7 @@ fn Plan.add_way(edit self, lane: Size, to: u32, share: u32) {
   @has_turn[lane] = true
 }
 
-fn Plan.index(self, lane: LaneId) -> Size fails Problem {
-  if not 0 <= Int(lane) < @lane_count() { fail Problem.unknown_lane(lane) }
-  Int(lane)
-}
-
-internal fn Plan.lane_count(self) -> Size { @lengths.size }
-
-// The number of the junction that a lane ends at.
-internal fn Plan.end_of(self, lane: Size) -> Size { @ends.at(lane) }
+internal fn Plan.lane_count(self) -> Size { @streets.lane_count() }
 
 // The first lane that has no turn and no exit.
 internal fn Plan.dead_end(self) -> LaneId? { LaneId(try @has_turn.find(false)) }
@@ -105,20 +71,4 @@ internal inline fn Plan.each_turn(self, visit: fn(Size, u32, u32)) {
 
 inline fn next_number(bytes: [u8], edit at: Int) -> u64 {
   leb128.read(bytes, edit at) else panic("a plan's turns are whole")
-}
-
-// The numbers of junctions, in two halves. `high` stops at the last one that isn't 0.
-type JunctionList { low: List<u32> = [], high: List<u32> = [] }
-
-fn JunctionList.push(edit self, junction: Size) {
-  if junction >> 32 > 0 {
-    @high.grow_to(@low.size, 0)
-    @high.push(u32(junction >> 32))
-  }
-
-  @low.push(u32.wrap(junction))
-}
-
-fn JunctionList.at(self, index: Size) -> Size {
-  if index < @high.size { (Int(@high[index]) << 32) + @low[index] } else { @low[index] }
 }

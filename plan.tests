@@ -1,3 +1,5 @@
+import ./engine/road { max_positions }
+
 test "a lane needs two known junctions and a cell" {
   var plan = Plan.new()
   here = plan.add_junction()
@@ -54,17 +56,4 @@ test "turns come back as they were added, in any order of lanes" (turns: List<(u
   }
 
   expect plan.turn_list() == expected
-}
-
-test "junctions whose numbers differ only above 32 bits aren't confused" {
-  var plan = Plan { ..Plan.new(), junction_count: 1 << 33 }
-  (near, far) = (JunctionId(5), JunctionId((1 << 32) + 5))
-  [around, out, back] = [
-    plan.add_lane(near, near, 1),
-    plan.add_lane(near, far, 1),
-    plan.add_lane(far, near, 1),
-  ]
-  expect plan.add_turn(out, around) fails :lanes_dont_meet(..)
-  plan.add_turn(out, back)
-  plan.add_turn(back, around)
 }

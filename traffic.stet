@@ -62,15 +62,15 @@ pub fn Town.new(plan: Plan) -> Town fails Problem {
   }
 
   claim if succeeds {
-    every lane, length in plan.lengths { result.cells(lane).size == length }
+    every lane, length in plan.streets.lengths { result.cells(lane).size == length }
   }
 
   if plan.dead_end() is some(lane) { fail Problem.dead_end(lane) }
 
   town = Town {
     junctions: Junctions.new(plan),
-    road: Road.new(plan.lengths),
-    signals: Signals.new(plan),
+    road: Road.new(plan.streets.lengths),
+    signals: Signals.new(plan.streets),
     entrances: Entrances.new(plan.lane_count()),
     rings: Rings.new(plan.lane_count()),
   }

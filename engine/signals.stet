@@ -1,8 +1,8 @@
 // Runs each junction's signal through its phases, and keeps its lanes' lights in step with it.
 //
 // If each of a signal's lights can be left to a timer, it is, and the phases aren't kept.
-import ../plan { Plan }
 import ../problem { JunctionId, LaneId, Problem }
+import ../streets { Streets }
 import ./lane_sets { LaneSet }
 import ./timers { Timer, Timers }
 
@@ -29,24 +29,24 @@ pub type Signals {
   phased: PhasedSignals = PhasedSignals {},
 }
 
-pub fn Signals.new(plan: Plan) -> Signals {
+pub fn Signals.new(streets: Streets) -> Signals {
   // Each junction's number is first where its approaches end, and moves back as they're filled in.
-  var starts = List.filled(plan.junction_count + 1, u32(0))
-  for lane in 0..plan.lane_count() { starts[plan.end_of(lane)] += 1 }
-  for junction in 0..plan.junction_count { starts[junction + 1] += starts[junction] }
+  var starts = List.filled(streets.junction_count + 1, u32(0))
+  for lane in 0..streets.lane_count() { starts[streets.end_of(lane)] += 1 }
+  for junction in 0..streets.junction_count { starts[junction + 1] += starts[junction] }
 
-  var approaches = List.filled(plan.lane_count(), u32(0))
-  for lane in reverse 0..plan.lane_count() {
-    edit start = starts[plan.end_of(lane)]
+  var approaches = List.filled(streets.lane_count(), u32(0))
+  for lane in reverse 0..streets.lane_count() {
+    edit start = starts[streets.end_of(lane)]
     start -= 1
     approaches[start] = u32(lane)
   }
 
   Signals {
-    green: LaneSet.of_all(plan.lane_count()),
+    green: LaneSet.of_all(streets.lane_count()),
     approaches,
     approach_starts: starts,
-    timers: Timers.new(plan.lane_count()),
+    timers: Timers.new(streets.lane_count()),
   }
 }
 

@@ -1,0 +1,74 @@
+// The junctions of a plan or a town, and where its lanes run between them.
+import ./engine/road { max_positions }
+import ./problem { JunctionId, LaneId, Problem }
+
+internal type Streets {
+  internal readonly junction_count: Size,
+  // These have an item for each lane.
+  internal readonly lengths: List<u32>,
+  starts: JunctionList,
+  ends: JunctionList,
+  positions: Int,  // Each lane takes its cells, and one more for its stop line.
+}
+
+internal fn Streets.new() -> Streets {
+  Streets {
+    junction_count: 0,
+    lengths: [],
+    starts: JunctionList {},
+    ends: JunctionList {},
+    positions: 0,
+  }
+}
+
+internal fn Streets.add_junction(edit self) -> JunctionId {
+  @junction_count += 1
+  JunctionId(@junction_count - 1)
+}
+
+internal fn Streets.add_lane(edit self, from: JunctionId, to: JunctionId, cells: Int) -> LaneId
+    fails Problem {
+  for junction in [from, to] { @check_junction(junction) }
+  if cells < 1 { fail Problem.no_cells }
+  if cells >= max_positions - @positions { fail Problem.too_large }
+  @positions += cells + 1
+  @lengths.push(u32(cells))
+  @starts.push(Int(from))
+  @ends.push(Int(to))
+  LaneId(@lengths.size - 1)
+}
+
+fn Streets.check_junction(self, junction: JunctionId) fails Problem {
+  if not 0 <= Int(junction) < @junction_count { fail Problem.unknown_junction(junction) }
+}
+
+internal fn Streets.check_turn(self, from: LaneId, to: LaneId) fails Problem {
+  if @ends.at(@index(from)) != @starts.at(@index(to)) { fail Problem.lanes_dont_meet(from, to) }
+}
+
+// The number of a lane that a caller has named.
+internal fn Streets.index(self, lane: LaneId) -> Size fails Problem {
+  if not 0 <= Int(lane) < @lane_count() { fail Problem.unknown_lane(lane) }
+  Int(lane)
+}
+
+internal fn Streets.lane_count(self) -> Size { @lengths.size }
+
+// The number of the junction that a lane ends at.
+internal fn Streets.end_of(self, lane: Size) -> Size { @ends.at(lane) }
+
+// The numbers of junctions, in two halves. `high` stops at the last one that isn't 0.
+type JunctionList { low: List<u32> = [], high: List<u32> = [] }
+
+fn JunctionList.push(edit self, junction: Size) {
+  if junction >> 32 > 0 {
+    @high.grow_to(@low.size, 0)
+    @high.push(u32(junction >> 32))
+  }
+
+  @low.push(u32.wrap(junction))
+}
+
+fn JunctionList.at(self, index: Size) -> Size {
+  if index < @high.size { (Int(@high[index]) << 32) + @low[index] } else { @low[index] }
+}

@@ -1,0 +1,12 @@
+test "junctions whose numbers differ only above 32 bits aren't confused" {
+  var streets = Streets { ..Streets.new(), junction_count: 1 << 33 }
+  (near, far) = (JunctionId(5), JunctionId((1 << 32) + 5))
+  [around, out, back] = [
+    streets.add_lane(near, near, 1),
+    streets.add_lane(near, far, 1),
+    streets.add_lane(far, near, 1),
+  ]
+  expect streets.check_turn(out, around) fails :lanes_dont_meet(..)
+  streets.check_turn(out, back)
+  streets.check_turn(back, around)
+}
