@@ -6,8 +6,9 @@
 //
 // A narrow lane has at most four turns, whose shares each fit in a byte, and a block of those is
 // dealt at once. Any other lane is wide, and is dealt by itself.
-part proofs/turns
+part deals, proofs/turns
 
+import arrays
 import parallel
 import ../plan { Plan, out_of_town }
 import ./lane_sets { BitNumber, LaneSet, block_count, district_blocks, district_count, each_bit }
