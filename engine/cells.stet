@@ -11,8 +11,9 @@ pub spec fn is_free(lane: [Int], cell: Int) -> Bool {
   0 <= cell < lane.size and lane[cell] == empty
 }
 
+// A lane that's been removed has no cells, and isn't full.
 pub spec fn is_full(lane: [Int]) -> Bool {
-  every car in lane { car != empty }
+  lane.size > 0 and every car in lane { car != empty }
 }
 
 pub spec fn cars(lane: [Int]) -> Int { lane.count(car => car != empty) }
@@ -174,6 +175,6 @@ pub proof fn full_lane_stays(before: [Int], exchange: Exchange, after: [Int]) {
 
 pub proof fn fullness_shows(lane: [Int]) {
   claim 0 <= stopped_cars(lane) <= cars(lane) <= lane.size
-  claim is_full(lane) == (cars(lane) == lane.size)
+  claim is_full(lane) == (cars(lane) == lane.size > 0)
   claim if is_full(lane) { room(lane) == 0 }
 }

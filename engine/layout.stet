@@ -12,7 +12,8 @@
 // know where lanes begin and end. Spare bits go in front where that leaves three cells in the last
 // byte, so that all that happens at a junction is in a lane's first byte or its last.
 //
-// A layout numbers its lanes from 0.
+// A layout numbers its lanes from 0. One that's been removed has no cells, and so is a byte of
+// walls.
 part proofs/layout
 
 import ./lane_sets { block_count }
@@ -74,7 +75,6 @@ pub type Layout {
 
 // Lays out lanes with these numbers of cells.
 pub fn Layout.new(lengths: [u32]) -> Layout {
-  proved require every length in lengths { length > 0 }
   claim result.is_valid() and result.lane_count() == lengths.size
   claim every lane in 0..lengths.size { result.cells(lane) == lengths[lane] }
 
@@ -153,17 +153,30 @@ pub inline fn Layout.length(self, lane: Size) -> Int {
   }
 }
 
+// Whether these are the lengths of all of its lanes.
+pub fn Layout.has_lengths(self, lengths: [u32]) -> Bool {
+  if lengths.size != @size() { return false }
+  for lane, length in lengths {
+    if @length(lane) != length { return false }
+  }
+
+  true
+}
+
+// The number of lanes.
+pub inline fn Layout.size(self) -> Size { @starts.size - 1 }
+
 pub inline fn Layout.first_byte(self, lane: Size) -> Size { @starts[lane] }
 
 pub inline fn Layout.last_byte(self, lane: Size) -> Size { @starts[lane + 1] - 1 }
 
-// Cell 0 is where cars come into the lane.
+// Cell 0 is where cars come into the lane. If there are no cells, it's taken to be the stop line.
 pub inline fn Layout.position(self, lane: Size, cell: Size) -> Size {
   claim if @has_lane(lane) { result == @back(lane) - cell }
 
   proof if @has_lane(lane) { lane_is_placed(self, lane) }
   last = @last_byte(lane)
-  8 * last + (~@walls[last]).bit_width() - 1 - cell
+  8 * last + (~@walls[last] | 1).bit_width() - 1 - cell
 }
 
 // The position of the cell at a lane's stop line.

@@ -26,7 +26,6 @@ pub type Road {
 
 // Makes empty lanes with these numbers of cells.
 pub fn Road.new(lengths: [u32]) -> Road {
-  proved require every length in lengths { length > 0 }
   claim result.is_valid() and result.lane_count == lengths.size
   claim every lane in 0..lengths.size {
     result.lane(lane).size == lengths[lane] and cells.cars(result.lane(lane)) == 0
@@ -48,6 +47,32 @@ pub fn Road.new(lengths: [u32]) -> Road {
   }
 
   Road { lane_count: lengths.size, sections, rooms, has_long_lanes: queues.has(long), queues }
+}
+
+// Gives the lanes these numbers of cells, and adds empty lanes for any more. A lane gains or loses
+// cells at its stop line, and mustn't lose one that has a car.
+pub fn Road.resize(edit self, lengths: [u32]) {
+  require @lane_count <= lengths.size
+
+  @rooms.grow_to(64 * block_count(lengths.size), 0)
+  @queues.grow_to(64 * block_count(lengths.size), 0)
+  @sections.grow_to(district_count(lengths.size), Section.new([]))
+  @lane_count = lengths.size
+  for district, edit lanes in @sections {
+    own = lengths.chunk_up_to(district, district_lanes)
+    if lanes.layout.has_lengths(own) { continue }
+    lanes = lanes.resized(own)
+    for k, length in own {
+      @rooms[district * district_lanes + k] = lanes.room(k)
+      @queues[district * district_lanes + k] = if length >= long {
+        long
+      } else {
+        u8(lanes.stopped_cars_in(k))
+      }
+    }
+  }
+
+  @has_long_lanes = @queues.has(long)
 }
 
 // The section that a lane is in, where its number is `local(lane)`.
@@ -141,7 +166,7 @@ simd fn Road.any_queue(self, lane: Size) -> Int {
   if @queues[lane] < long { @queues[lane] } else { @section(lane).stopped_cars_in(local(lane)) }
 }
 
-// Whether a lane has a car in every cell. Its queue often tells, and is quicker to read.
+// Whether a lane has cells, and a car in each. Its queue often tells, and is quicker to read.
 pub fn Road.is_full(self, lane: Size) -> Bool {
   claim if @has_lane(lane) { result == cells.is_full(@lane(lane)) }
 
@@ -151,6 +176,7 @@ pub fn Road.is_full(self, lane: Size) -> Bool {
   }
 
   @rooms[lane] == 0
+    and @length(lane) > 0
     and (@queues[lane] < long and @queues[lane] == @length(lane) or @cars_in(lane) == @length(lane))
 }
 

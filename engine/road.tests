@@ -135,3 +135,35 @@ test "all the cars of a road are those of its lanes, in order" (seed: u64) {
   road.each_car((lane, cell, speed) => visited.push((lane, cell, speed)))
   expect visited == expected
 }
+
+test "a lane with no cells has no room, isn't full, and leaves its neighbors alone" {
+  before = ".".repeat(each(0, 1, 503, 504, 600))
+  var road = road_of([before, "", "3.0", "", "", "1...", ""])
+  road.drive_within_lanes()
+  expect List.filled_by(6, lane => road.drawing(lane + 1)) == ["", ".10", "", "", "..2.", ""]
+  expect road.full_lanes().is_empty() and road.rooms[1] == 0 and road.queue(1) == 0
+
+  var visited = List<(Int, Int)>()
+  road.each_car((lane, cell, _) => visited.push((lane, cell)))
+  expect visited == [(2, 2), (2, 1), (5, 2)]
+}
+
+test "a road that's resized is as if it had been made that way" {
+  (was, now) = each(("0.1....", "0.1"), ("...", ""), ("", "."), ("20" + ".".repeat(300), "20."))
+  added = List.filled(each(0, 1, 70), "....")
+  var road = road_of(["3.00", was, "1.2.3.0.1.2"])
+  drawings: List<Str> = ["3.00", now, "1.2.3.0.1.2"] + added
+  road.resize(drawings.map(drawing => u32(drawing.size)))
+  expect road.contents() == road_of(drawings).contents()
+  expect not road.has_long_lanes
+}
+
+test "a road can grow into a new district" {
+  count = each(0, 1, district_lanes - 1, district_lanes)
+  var road = road_of(List.filled(count, "1.0"))
+  road.resize(List.filled(count, u32(3)) + List.filled(district_lanes, u32(300)))
+  last = road.lane_count - 1
+  road.put_car(last, 299, 0)
+  road.drive_within_lanes()
+  expect road.car_count() == 2 * count + 1 and road.queue(last) == 1
+}

@@ -29,7 +29,6 @@ pub type Section {
 
 // Makes empty lanes with these numbers of cells.
 pub fn Section.new(lengths: [u32]) -> Section {
-  proved require every length in lengths { length > 0 }
   proved require lengths.size <= district_lanes
   claim result.is_valid() and result.lane_count() == lengths.size
   claim every lane in 0..lengths.size {
@@ -49,6 +48,44 @@ pub fn Section.new(lengths: [u32]) -> Section {
 
   proof new_section_is_empty(section)
   section
+}
+
+// The same cars in lanes with these numbers of cells, which may be more lanes. A lane gains or
+// loses cells at its stop line, and mustn't lose one that has a car.
+pub fn Section.resized(self, lengths: [u32]) -> Section {
+  require @layout.size() <= lengths.size
+
+  var made = Section.new(lengths)
+  for lane in 0..@layout.size() {
+    if lengths[lane] == @layout.length(lane) {
+      made.copy_bytes(self, lane)
+    } else {
+      made.copy_cars(self, lane)
+    }
+  }
+
+  made
+}
+
+// Lanes of the same length lie in their bytes in the same way.
+inline fn Section.copy_bytes(edit self, source: Section, lane: Size) {
+  (from, to) = (source.layout.first_byte(lane), @layout.first_byte(lane))
+  for byte in 0..@layout.last_byte(lane) + 1 - to {
+    @occupied[to + byte] = source.occupied[from + byte]
+    @low[to + byte] = source.low[from + byte]
+    @high[to + byte] = source.high[from + byte]
+  }
+
+  @survey_front(lane)
+}
+
+fn Section.copy_cars(edit self, source: Section, lane: Size) {
+  if source.cars_in(lane) == 0 { return }
+  for cell in 0..source.layout.length(lane) {
+    speed = source.car_at(lane, cell) else continue
+    if cell >= @layout.length(lane) { panic("a lane lost a cell that had a car") }
+    @set_cell(lane, cell, true, speed)
+  }
 }
 
 // The speed of the car in a cell, if there is one.
