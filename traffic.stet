@@ -6,7 +6,9 @@ pub module
 
 part proofs/step, proofs/gridlocks
 
+import ./change as changes
 import ./engine/cells { empty }
+import ./engine/draft { Draft }
 import ./engine/entrances { Entrances }
 import ./engine/junctions { Junctions, Scene }
 import ./engine/lane_ends
@@ -17,12 +19,15 @@ import ./engine/turns { Turns }
 import ./engine/words
 import ./plan as plans
 import ./problem
+import ./streets { Streets }
 
+pub type Change = changes.Change
 pub type JunctionId = problem.JunctionId
 pub type LaneId = problem.LaneId
 pub type Phase = signals.Phase
 pub type Plan = plans.Plan
 pub type Problem = problem.Problem
+pub type Turn = changes.Turn
 
 // The number of cells that a car moved in the last tick, from 0 to 3.
 pub type Speed = words.Speed
@@ -33,6 +38,7 @@ pub type Town {
   pub readonly tick: Int = 0,  // The number of steps so far.
   pub readonly admitted: Int = 0,
   pub readonly left: Int = 0,
+  streets: Streets,
   road: Road,
   junctions: Junctions,
   signals: Signals,
@@ -44,10 +50,11 @@ pub type Town {
   claim @road.cars() == @admitted - @left
   claim @rings.is_right(@waits())
   // Cars only cross in a step, and no other call moves one that it doesn't name.
-  claim every pub method except [step] { identical(@junctions, old @junctions) }
-  claim every pub method except [step, place_car, remove_car] { identical(@road, old @road) }
-  // Only a tow releases a gridlock. No step does, whatever the signals show.
-  claim every pub method except [remove_car] {
+  claim every pub method except [step, apply] { identical(@junctions, old @junctions) }
+  claim every pub method except [step, place_car, remove_car, apply] { identical(@road, old @road) }
+  // Only a tow or a change to the roads releases a gridlock. No step does, whatever the signals
+  // show.
+  claim every pub method except [remove_car, apply] {
     every ring: List<LaneId> {
       if (old self).is_gridlock(ring) {
         @is_gridlock(ring) and every lane in ring { not @has_crossed(old self, Int(lane)) }
@@ -68,6 +75,7 @@ pub fn Town.new(plan: Plan) -> Town fails Problem {
   if plan.dead_end() is some(lane) { fail Problem.dead_end(lane) }
 
   town = Town {
+    streets: plan.streets,
     junctions: Junctions.new(plan),
     road: Road.new(plan.streets.lengths),
     signals: Signals.new(plan.streets),
@@ -219,6 +227,17 @@ pub fn Town.remove_car(edit self, lane: LaneId, cell: Int) fails Problem {
   @left += 1
 }
 
+// Starts a list of edits to the roads, for `apply`.
+pub fn Town.new_change(self) -> Change { Change.new() }
+
+// Makes all of a change's edits, or none of them if any is refused or they leave a dead end.
+pub fn Town.apply(edit self, change: Change) fails Problem {
+  draft = Draft.new(change, @streets, @junctions.turns)
+  deals = draft.deals(@road)
+  @junctions.set_deals(deals, @lane_count())
+  for lane, _ in deals { @rings.note_towing(lane) }
+}
+
 fn Town.check_cell(self, lane: LaneId, cell: Int) {
   if not @has_lane(lane) { fail Problem.unknown_lane(lane) }
   if not 0 <= cell < @length(lane) { fail Problem.unknown_cell(lane, cell) }
@@ -284,7 +303,7 @@ pub fn Town.waiting(self, lane: LaneId) -> Int {
 }
 
 // Finds every ring of full lanes in which each front car is waiting for room in the next lane. No
-// signal can release one, so it lasts until one of its cars is removed.
+// signal can release one, so it lasts until one of its cars, lanes or turns is removed.
 //
 // A ring lists its lanes in driving order, starting with the lowest, and the rings are sorted. So a
 // ring looks the same for as long as it lasts.

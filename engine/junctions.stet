@@ -18,7 +18,7 @@ import ./lane_sets {
 }
 import ./road { Road }
 import ./rows { load }
-import ./turns { Headings, Turns }
+import ./turns { Deal, Headings, Turns }
 
 type Claim { from: u32, to: u32, landing: Landing }
 
@@ -46,6 +46,11 @@ pub fn Junctions.new(plan: Plan) -> Junctions {
     holders: List.filled(plan.lane_count(), u32(0)),
     outgoing: List.filled(district_count(plan.lane_count()), Outgoing {}),
   }
+}
+
+// Gives some lanes other deals.
+pub fn Junctions.set_deals(edit self, deals: Map<Size, Deal>, lane_count: Size) {
+  @turns = @turns.with_deals(deals, lane_count)
 }
 
 // Lets each car that arrives at a green light claim the lane that it's heading for. Returns the

@@ -2,7 +2,8 @@
 //
 // Each lane's front car is heading for one place, so there's just one path to follow from a lane,
 // and no lane is in two rings. Nothing in a ring moves, so a ring can only form at a lane that has
-// just filled, and only break where a car is towed. The search starts from those lanes alone.
+// just filled or been changed, and only break where a car is towed or a lane changed. The search
+// starts from those lanes alone.
 part proofs/rings
 
 import ../problem { LaneId }
@@ -29,6 +30,7 @@ pub fn Rings.new(lane_count: Size) -> Rings {
   Rings { changed: LaneSet.new(lane_count), stuck: LaneSet.new(lane_count) }
 }
 
+// Notes that a lane may have stopped waiting, or be waiting for another, through a tow or a change.
 pub fn Rings.note_towing(edit self, lane: Size) {
   claim @has_noted(old self) and @may_release(lane) and @changed.holds(lane)
 

@@ -54,3 +54,14 @@ pub fn film(edit town: Town, ticks: Size) -> List<Text> {
 
   frames
 }
+
+pub fn fill(edit town: Town, lane: LaneId) {
+  for cell in 0..town.length(lane) { town.place_car(lane, cell) }
+}
+
+// Makes a change of one edit.
+pub fn give_turns(edit town: Town, lane: LaneId, turns: [traffic.Turn]) {
+  var change = town.new_change()
+  change.set_turns(lane, turns)
+  town.apply(change)
+}

@@ -1,0 +1,91 @@
+import traffic { JunctionId, LaneId, Phase, Plan, Town, Turn }
+import ./helpers { a, b, c, drawing, fill, film, give_turns, town_of }
+
+// Lane 0 turns only into lane 1, which is always red, as is lane 2 beside it.
+fn fork() -> Town {
+  var plan = Plan.new()
+  [west, middle, east] = [plan.add_junction(), plan.add_junction(), plan.add_junction()]
+  _ = plan.add_lane(west, middle, 9)
+  for _ in 0..2 { plan.add_exit(plan.add_lane(middle, east, 9)) }
+  plan.add_turn(a, b)
+  var town = Town.new(plan)
+  town.set_signal(east, [Phase { ticks: 1, green: [] }])
+  town
+}
+
+// Takes 50 steps, and returns the lane that the first car went into, and where all of them are.
+fn outcome(edit town: Town) -> (LaneId?, Int, Int, Int) {
+  town.step()
+  first = [b, c].first_where(lane => town.cars_in(lane) > 0)
+  for _ in 1..50 { town.step() }
+  (first, town.cars_in(b), town.cars_in(c), town.left)
+}
+
+test "case 3: a front car keeps its turn, and the new shares start behind it" {
+  var town = fork()
+  fill(edit town, a)
+  give_turns(edit town, a, [:into(b, 1), :into(c, 3)])
+  expect outcome(edit town) == (b, 3, 6, 0)
+}
+
+test "case 3: in an empty lane, the new shares start with the first car" {
+  var town = fork()
+  give_turns(edit town, a, [:into(b, 1), :into(c, 3)])
+  fill(edit town, a)
+  expect outcome(edit town) == (c, 2, 7, 0)
+}
+
+test "case 3: so they do if the front car's turn is gone" {
+  var town = fork()
+  fill(edit town, a)
+  give_turns(
+    edit town,
+    a,
+    if each(false, true) { [:into(c, 3), :exit(1)] } else { [:into(b, 0), :into(c, 3), :exit(1)] },
+  )
+  expect outcome(edit town) == (c, 0, 7, 2)
+}
+
+test "turns are compared before and after the whole change" {
+  var town = town_of(["000000000", ".", "."], (edit plan) => {
+    plan.add_turn(a, b, 2)
+    plan.add_turn(a, c, 2)
+    plan.add_exit(a, 6)
+    for lane in [b, c] { plan.add_exit(lane) }
+  })
+
+  _ = film(edit town, each(0..6))
+  var twin = copy town, change = town.new_change()
+  change.set_turns(a, [:exit(1)])
+  change.set_turns(a, [])
+  change.set_turns(a, [:exit(1000), :into(c, 1000), :into(b, 1000), :exit(2000)])
+  town.apply(change)
+  expect film(edit town, 25) == film(edit twin, 25)
+}
+
+test "turns are refused as a plan's would be" {
+  var town = fork()
+  expect give_turns(edit town, LaneId(3), [:exit(1)]) fails :unknown_lane(LaneId(3))
+  expect give_turns(edit town, a, [:into(LaneId(-1), 0)]) fails :unknown_lane(LaneId(-1))
+  expect give_turns(edit town, b, [:exit(1), :into(c, 1)]) fails :lanes_dont_meet(
+    LaneId(1),
+    LaneId(2),
+  )
+  expect give_turns(edit town, b, []) fails :dead_end(LaneId(1))
+  expect give_turns(edit town, a, [:into(b, 0), :exit(0)]) fails :dead_end(LaneId(0))
+}
+
+test "new turns make a gridlock or release it at once, but new shares don't" {
+  var town = town_of(["00", "0"], (edit plan) => {
+    plan.add_turn(a, b)
+    plan.add_exit(b)
+  })
+
+  give_turns(edit town, b, [:into(a, 1)])
+  if each(false, true) { town.step() }
+  expect town.gridlocks() == [[a, b]]
+  give_turns(edit town, b, [:into(a, 1), :exit(each(u32(100), 1000))])
+  expect town.gridlocks() == [[a, b]]
+  give_turns(edit town, b, [:exit(1)])
+  expect town.gridlocks().is_empty()
+}
