@@ -1,16 +1,42 @@
 // A list of edits to a running town's roads, which Town.apply makes all at once or not at all.
 //
 // Nothing is checked until then, so a game can go on reading its town while it lists the edits.
-import ./problem { LaneId }
+import ./problem { JunctionId, LaneId }
 
 // Where some of a lane's cars go, and their share. Shares are relative, as in a plan.
 pub type Turn = into(LaneId, u32) | exit(u32)
 
-internal type Edit = set_turns(LaneId, List<Turn>)
+// An edit that adds something starts with the number that the game was told it would have.
+internal type Edit =
+  | add_junction(JunctionId)
+  | add_lane(LaneId, JunctionId, JunctionId, Int)
+  | set_turns(LaneId, List<Turn>)
 
-pub type Change { internal readonly edits: List<Edit> = [] }
+pub type Change { internal readonly edits: List<Edit> = [], junction_count: Size, lane_count: Size }
 
-internal fn Change.new() -> Change { Change {} }
+internal fn Change.new(junction_count: Size, lane_count: Size) -> Change {
+  Change { junction_count, lane_count }
+}
+
+pub fn Change.add_junction(edit self) -> JunctionId {
+  junction = JunctionId(@junction_count)
+  @junction_count += 1
+  @edits.push(:add_junction(junction))
+  junction
+}
+
+// Adds an empty one-way lane, which needs turns by the end of the change. If it ends at a signal,
+// it's red until that's set again.
+pub fn Change.add_lane(edit self, from: JunctionId, to: JunctionId, cells: Int) -> LaneId {
+  lane = @next_lane()
+  @edits.push(:add_lane(lane, from, to, cells))
+  lane
+}
+
+fn Change.next_lane(edit self) -> LaneId {
+  @lane_count += 1
+  LaneId(@lane_count - 1)
+}
 
 // Gives a lane these turns and exits in place of its own. Its front car keeps its turn if that's
 // among them, and if they're the same ones in the same proportions, nothing changes.

@@ -228,14 +228,20 @@ pub fn Town.remove_car(edit self, lane: LaneId, cell: Int) fails Problem {
 }
 
 // Starts a list of edits to the roads, for `apply`.
-pub fn Town.new_change(self) -> Change { Change.new() }
+pub fn Town.new_change(self) -> Change { Change.new(@streets.junction_count, @lane_count()) }
 
 // Makes all of a change's edits, or none of them if any is refused or they leave a dead end.
 pub fn Town.apply(edit self, change: Change) fails Problem {
   draft = Draft.new(change, @streets, @junctions.turns)
+  lane_count = draft.streets.lane_count()
+  @road.resize(draft.streets.lengths)
   deals = draft.deals(@road)
-  @junctions.set_deals(deals, @lane_count())
+  @junctions.change(deals, lane_count)
+  @signals.change(@streets, draft.streets)
+  @entrances.grow_to(lane_count)
+  @rings.grow_to(lane_count)
   for lane, _ in deals { @rings.note_towing(lane) }
+  @streets = draft.streets
 }
 
 fn Town.check_cell(self, lane: LaneId, cell: Int) {

@@ -23,6 +23,14 @@ pub fn Crossings.new(lane_count: Size) -> Crossings {
   Crossings { lane_count, flows: zeros, last_ticks: zeros }
 }
 
+// Adds lanes that have never sent a car.
+pub fn Crossings.grow_to(edit self, lane_count: Size) {
+  @flows.grow_to(64 * block_count(lane_count), 0)
+  @last_ticks.grow_to(64 * block_count(lane_count), 0)
+  if not @earlier.is_empty() { @earlier.grow_to(lane_count, Record {}) }
+  @lane_count = lane_count
+}
+
 // The number of cars that have crossed a lane's stop line.
 pub inline fn Crossings.flow(self, lane: Size) -> Int {
   claim result == @total(lane)

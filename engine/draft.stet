@@ -4,7 +4,7 @@
 // town then takes up in one go, however many edits led to it.
 import ../change { Change }
 import ../plan { out_of_town }
-import ../problem { LaneId, Problem }
+import ../problem { JunctionId, LaneId, Problem }
 import ../streets { Streets }
 import ./road { Road }
 import ./turns { Deal, Turn, Turns }
@@ -22,12 +22,24 @@ pub fn Draft.new(change: Change, streets: Streets, turns: Turns) -> Draft fails 
   var draft = Draft { streets }
   for each in change.edits {
     match each {
+      :add_junction(junction) => draft.add_junction(junction)
+      :add_lane(lane, from, to, cells) => draft.add_lane(lane, from, to, cells)
       :set_turns(lane, given) => draft.set_turns(lane, given, turns)
     }
   }
 
   if draft.dead_end() is some(lane) { fail Problem.dead_end(LaneId(lane)) }
   draft
+}
+
+fn Draft.add_junction(edit self, id: JunctionId) fails Problem {
+  if @streets.add_junction() != id { fail Problem.out_of_date }
+}
+
+fn Draft.add_lane(edit self, id: LaneId, from: JunctionId, to: JunctionId, cells: Int)
+    fails Problem {
+  if @streets.add_lane(from, to, cells) != id { fail Problem.out_of_date }
+  @lanes[Int(id)] = Lane { deal: Deal.new([]), turns: [] }
 }
 
 fn Draft.touch(edit self, lane: Size, before: Turns) -> edit Lane {

@@ -53,6 +53,10 @@ pub fn Entrances.new(lane_count: Size) -> Entrances {
   Entrances { districts: List.filled(district_count(lane_count), District {}) }
 }
 
+pub fn Entrances.grow_to(edit self, lane_count: Size) {
+  @districts.grow_to(district_count(lane_count), District {})
+}
+
 pub fn Entrances.set(edit self, lane: Size, cars: u32, ticks: u32, now: Int) {
   require ticks > 0, now >= 0
   claim every lane_count: Size {

@@ -48,9 +48,14 @@ pub fn Junctions.new(plan: Plan) -> Junctions {
   }
 }
 
-// Gives some lanes other deals.
-pub fn Junctions.set_deals(edit self, deals: Map<Size, Deal>, lane_count: Size) {
+// Gives some lanes other deals. Each lane that makes up the new count has to be among them.
+pub fn Junctions.change(edit self, deals: Map<Size, Deal>, lane_count: Size) {
   @turns = @turns.with_deals(deals, lane_count)
+  @crossings.grow_to(lane_count)
+  @departing.grow_to(lane_count)
+  @landings.grow_to(64 * block_count(lane_count), 0)
+  @holders.grow_to(lane_count, 0)
+  @outgoing.grow_to(district_count(lane_count), Outgoing {})
 }
 
 // Lets each car that arrives at a green light claim the lane that it's heading for. Returns the

@@ -22,6 +22,9 @@ pub fn LaneSet.of_all(lane_count: Size) -> LaneSet {
   LaneSet { words: List.filled_by(block_count(lane_count), block => lanes_of(block, lane_count)) }
 }
 
+// Makes room for more lanes, which aren't in the set.
+pub fn LaneSet.grow_to(edit self, lane_count: Size) { @words.grow_to(block_count(lane_count), 0) }
+
 // A bit for each lane of a block, but none for the spare ones that fill the last block.
 pub inline fn lanes_of(block: Size, lane_count: Size) -> u64 {
   claim every k in 0..64 { has_bit(result, k) == (64 * block + k < lane_count) }

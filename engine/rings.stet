@@ -30,6 +30,11 @@ pub fn Rings.new(lane_count: Size) -> Rings {
   Rings { changed: LaneSet.new(lane_count), stuck: LaneSet.new(lane_count) }
 }
 
+pub fn Rings.grow_to(edit self, lane_count: Size) {
+  @changed.grow_to(lane_count)
+  @stuck.grow_to(lane_count)
+}
+
 // Notes that a lane may have stopped waiting, or be waiting for another, through a tow or a change.
 pub fn Rings.note_towing(edit self, lane: Size) {
   claim @has_noted(old self) and @may_release(lane) and @changed.holds(lane)

@@ -25,11 +25,23 @@ pub type Signals {
   pub readonly green: LaneSet,
   approaches: List<u32>,       // The lanes that end at each junction, in order.
   approach_starts: List<u32>,  // Where each junction's start, and then where the last one's end.
+  has_signal: List<Bool>,      // For each junction.
   timers: Timers,
   phased: PhasedSignals = PhasedSignals {},
 }
 
 pub fn Signals.new(streets: Streets) -> Signals {
+  (approaches, approach_starts) = approaches_in(streets)
+  Signals {
+    green: LaneSet.of_all(streets.lane_count()),
+    approaches,
+    approach_starts,
+    has_signal: List.filled(streets.junction_count, false),
+    timers: Timers.new(streets.lane_count()),
+  }
+}
+
+fn approaches_in(streets: Streets) -> (List<u32>, List<u32>) {
   // Each junction's number is first where its approaches end, and moves back as they're filled in.
   var starts = List.filled(streets.junction_count + 1, u32(0))
   for lane in 0..streets.lane_count() { starts[streets.end_of(lane)] += 1 }
@@ -42,12 +54,21 @@ pub fn Signals.new(streets: Streets) -> Signals {
     approaches[start] = u32(lane)
   }
 
-  Signals {
-    green: LaneSet.of_all(streets.lane_count()),
-    approaches,
-    approach_starts: starts,
-    timers: Timers.new(streets.lane_count()),
-  }
+  (approaches, starts)
+}
+
+// Follows a change to the streets. Every signal keeps its timing.
+pub fn Signals.change(edit self, before: Streets, after: Streets) {
+  (@approaches, @approach_starts) = approaches_in(after)
+  @has_signal.grow_to(after.junction_count, false)
+  @green.grow_to(after.lane_count())
+  @timers.grow_to(after.lane_count())
+  for lane in before.lane_count()..after.lane_count() { @light_as_new(lane, after) }
+}
+
+fn Signals.light_as_new(edit self, lane: Size, streets: Streets) {
+  @green.set(lane, not @has_signal[streets.end_of(lane)])
+  @timers.set(lane, Timer {})
 }
 
 // Gives a junction a cycle whose first phase starts at the tick `offset`, and shows the phase that
@@ -70,6 +91,7 @@ pub fn Signals.set(edit self, junction: JunctionId, phases: [Phase], offset: Int
 
   elapsed = (now - offset.floor_mod(cycle)).floor_mod(cycle)
   is_timed = lights.all(light => light.fits_timer(cycle))
+  @has_signal[Int(junction)] = true
   @phased.remove(junction)
   for index, lane in approaches {
     (is_green, timer) = if is_timed { lights[index].at(elapsed, cycle) } else { (false, Timer {}) }
@@ -84,6 +106,7 @@ pub fn Signals.set(edit self, junction: JunctionId, phases: [Phase], offset: Int
 
 pub fn Signals.remove(edit self, junction: JunctionId) fails Problem {
   (start, end) = @approach_range(junction)
+  @has_signal[Int(junction)] = false
   @phased.remove(junction)
   for lane in @approaches[start..end] {
     @green.add(lane)

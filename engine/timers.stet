@@ -21,6 +21,10 @@ pub fn Timers.new(lane_count: Size) -> Timers {
   Timers { blocks: List.filled(block_count(lane_count), Block {}) }
 }
 
+pub fn Timers.grow_to(edit self, lane_count: Size) {
+  @blocks.grow_to(block_count(lane_count), Block {})
+}
+
 pub fn Timers.set(edit self, lane: Size, timer: Timer) {
   edit block = @blocks[lane / 64]
   block.remaining[lane % 64] = timer.remaining
