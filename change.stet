@@ -11,6 +11,7 @@ internal type Edit =
   | add_junction(JunctionId)
   | add_lane(LaneId, JunctionId, JunctionId, Int)
   | set_turns(LaneId, List<Turn>)
+  | remove_lane(LaneId)
 
 pub type Change { internal readonly edits: List<Edit> = [], junction_count: Size, lane_count: Size }
 
@@ -43,3 +44,7 @@ fn Change.next_lane(edit self) -> LaneId {
 pub fn Change.set_turns(edit self, lane: LaneId, turns: [Turn]) {
   @edits.push(:set_turns(lane, turns))
 }
+
+// Takes away a lane, its entrance and every turn into it. Its cars are towed, and count as having
+// left. Its number stays taken.
+pub fn Change.remove_lane(edit self, lane: LaneId) { @edits.push(:remove_lane(lane)) }

@@ -5,7 +5,7 @@ import leb128
 import ./problem { JunctionId, LaneId, Problem }
 import ./streets { Streets }
 
-// Stands in for the number of a lane. No lane has it, since each takes two positions or more.
+// Stands in for the number of a lane. No lane has it, since each takes a position or more.
 internal const out_of_town: u32 = 0xffff_ffff
 
 pub type Plan {

@@ -17,6 +17,7 @@ pub type Problem =
   | unknown_cell(LaneId, Int)
   | cell_is_taken(LaneId, Int)
   | cell_is_empty(LaneId, Int)
+  | removed_lane(LaneId)
   | out_of_date
 
 Problem is Shown {
@@ -33,6 +34,7 @@ Problem is Shown {
       :unknown_cell(lane, cell) => "lane {lane} has no cell {cell}"
       :cell_is_taken(lane, cell) => "there's already a car in cell {cell} of lane {lane}"
       :cell_is_empty(lane, cell) => "there's no car in cell {cell} of lane {lane}"
+      :removed_lane(lane) => "lane {lane} has been removed"
       :out_of_date => "the numbers that this change gave out aren't the town's next ones"
     }
   }

@@ -4,7 +4,7 @@ import ./problem { JunctionId, LaneId, Problem }
 
 internal type Streets {
   internal readonly junction_count: Size,
-  // These have an item for each lane.
+  // These have an item for each lane. One that's been removed has no cells.
   internal readonly lengths: List<u32>,
   starts: JunctionList,
   ends: JunctionList,
@@ -38,6 +38,11 @@ internal fn Streets.add_lane(edit self, from: JunctionId, to: JunctionId, cells:
   LaneId(@lengths.size - 1)
 }
 
+internal fn Streets.remove_lane(edit self, lane: Size) {
+  @positions -= @lengths[lane]
+  @lengths[lane] = 0
+}
+
 fn Streets.check_junction(self, junction: JunctionId) fails Problem {
   if not 0 <= Int(junction) < @junction_count { fail Problem.unknown_junction(junction) }
 }
@@ -46,15 +51,20 @@ internal fn Streets.check_turn(self, from: LaneId, to: LaneId) fails Problem {
   if @ends.at(@index(from)) != @starts.at(@index(to)) { fail Problem.lanes_dont_meet(from, to) }
 }
 
-// The number of a lane that a caller has named.
+// The number of a lane that a caller has named, to change it or send cars into it.
 internal fn Streets.index(self, lane: LaneId) -> Size fails Problem {
   if not 0 <= Int(lane) < @lane_count() { fail Problem.unknown_lane(lane) }
+  if @is_removed(Int(lane)) { fail Problem.removed_lane(lane) }
   Int(lane)
 }
 
 internal fn Streets.lane_count(self) -> Size { @lengths.size }
 
-// The number of the junction that a lane ends at.
+internal fn Streets.is_removed(self, lane: Size) -> Bool { @lengths[lane] == 0 }
+
+// The numbers of the junctions that a lane starts and ends at.
+internal fn Streets.start_of(self, lane: Size) -> Size { @starts.at(lane) }
+
 internal fn Streets.end_of(self, lane: Size) -> Size { @ends.at(lane) }
 
 // The numbers of junctions, in two halves. `high` stops at the last one that isn't 0.

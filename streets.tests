@@ -10,3 +10,12 @@ test "junctions whose numbers differ only above 32 bits aren't confused" {
   streets.check_turn(out, back)
   streets.check_turn(back, around)
 }
+
+test "a removed lane's cells stop counting toward the size limit" {
+  var streets = Streets.new()
+  here = streets.add_junction()
+  _ = streets.add_lane(here, here, max_positions - 1)
+  streets.remove_lane(0)
+  expect streets.add_lane(here, here, max_positions - 1) fails :too_large
+  expect streets.add_lane(here, here, max_positions - 2) == LaneId(1)
+}

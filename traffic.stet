@@ -158,7 +158,7 @@ pub fn Town.step(edit self) {
 // signals with the same cycle stay in step.
 pub fn Town.set_signal(edit self, junction: JunctionId, phases: [Phase], offset: Int = 0)
     fails Problem {
-  @signals.set(junction, phases, offset, @tick)
+  @signals.set(junction, phases, offset, @tick, @streets)
 }
 
 // Takes away a junction's signal, if it has one, so that all of its lanes are always green.
@@ -170,9 +170,9 @@ pub fn Town.remove_signal(edit self, junction: JunctionId) fails Problem {
 // any rate that it had. The part of a car that has built up is kept, and a new entrance has none.
 // A car waits outside until there's room, even if the rate is then set to 0.
 pub fn Town.set_entrance(edit self, lane: LaneId, cars: u32, ticks: u32) fails Problem {
-  if not @has_lane(lane) { fail Problem.unknown_lane(lane) }
+  index = @streets.index(lane)
   if ticks == 0 { fail Problem.no_ticks }
-  @entrances.set(Int(lane), cars, ticks, @tick)
+  @entrances.set(index, cars, ticks, @tick)
 }
 
 // Puts a car straight onto the road, and counts it as admitted. Cell 0 is the start of the lane.
@@ -232,13 +232,15 @@ pub fn Town.new_change(self) -> Change { Change.new(@streets.junction_count, @la
 
 // Makes all of a change's edits, or none of them if any is refused or they leave a dead end.
 pub fn Town.apply(edit self, change: Change) fails Problem {
-  draft = Draft.new(change, @streets, @junctions.turns)
+  draft = Draft.new(change, @streets, @junctions.turns, @signals)
   lane_count = draft.streets.lane_count()
-  @road.resize(draft.streets.lengths)
+  removed = draft.removed_lanes()
+  @left += draft.rebuild(edit @road)
   deals = draft.deals(@road)
   @junctions.change(deals, lane_count)
-  @signals.change(@streets, draft.streets)
+  @signals.change(@streets, draft.streets, removed)
   @entrances.grow_to(lane_count)
+  for lane in removed { @entrances.remove(lane) }
   @rings.grow_to(lane_count)
   for lane, _ in deals { @rings.note_towing(lane) }
   @streets = draft.streets
@@ -246,12 +248,22 @@ pub fn Town.apply(edit self, change: Change) fails Problem {
 
 fn Town.check_cell(self, lane: LaneId, cell: Int) {
   if not @has_lane(lane) { fail Problem.unknown_lane(lane) }
-  if not 0 <= cell < @length(lane) { fail Problem.unknown_cell(lane, cell) }
+  if 0 <= cell < @length(lane) { return }
+  fail if @is_removed(lane) { Problem.removed_lane(lane) } else { Problem.unknown_cell(lane, cell) }
 }
 
+// Counts every lane that the town has ever had, so that a loop up to this meets them all.
 pub fn Town.lane_count(self) -> Int { @road.lane_count }
 
 pub fn Town.has_lane(self, lane: LaneId) -> Bool { 0 <= Int(lane) < @lane_count() }
+
+// A removed lane can still be read. It has its last flow, a red light, and no cells or cars.
+pub fn Town.is_removed(self, lane: LaneId) -> Bool {
+  require @has_lane(lane)
+  claim result == @cells(Int(lane)).is_empty()
+
+  @length(lane) == 0
+}
 
 // The number of cells in a lane.
 pub fn Town.length(self, lane: LaneId) -> Int {

@@ -76,6 +76,16 @@ pub fn Entrances.set(edit self, lane: Size, cars: u32, ticks: u32, now: Int) {
   district.due_ticks[index] = entrance.due_tick()
 }
 
+// Takes away a lane's entrance, if it has one, with the cars that are waiting there.
+pub fn Entrances.remove(edit self, lane: Size) {
+  index = @indexes.swap_remove(u32(lane)) else return
+  edit district = @districts[lane / district_lanes]
+  district.entrances.swap_remove(index)
+  district.lanes.swap_remove(index)
+  district.due_ticks.swap_remove(index)
+  if district.lanes.get(index) is some(moved) { @indexes[moved] = index }
+}
+
 pub fn Entrances.waiting(self, lane: Size, now: Int) -> Int {
   index = @indexes.get(u32(lane)) else return 0
   @districts[lane / district_lanes].entrances[index].at(now).waiting

@@ -18,8 +18,8 @@ type Batch {
 
 type LaneCount = Int where 0 <= it <= district_lanes
 
-// Each lane of a town takes two positions or more.
-pub type FirstLane = Int where 0 <= it < 1 << 31
+// Each lane of a town takes a position, even once it's removed. A district's lanes fit in a u32.
+pub type FirstLane = Int where 0 <= it <= (1 << 32) - district_lanes
 
 // How far the unpacking has got: a row, and the lane of its first byte.
 type Cursor { row: Size = 0, lane: LaneCount = 0 }

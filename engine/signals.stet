@@ -23,7 +23,7 @@ type PhasedSignals {
 
 pub type Signals {
   pub readonly green: LaneSet,
-  approaches: List<u32>,       // The lanes that end at each junction, in order.
+  approaches: List<u32>,       // The lanes that end at each junction, in order, unless removed.
   approach_starts: List<u32>,  // Where each junction's start, and then where the last one's end.
   has_signal: List<Bool>,      // For each junction.
   timers: Timers,
@@ -44,11 +44,15 @@ pub fn Signals.new(streets: Streets) -> Signals {
 fn approaches_in(streets: Streets) -> (List<u32>, List<u32>) {
   // Each junction's number is first where its approaches end, and moves back as they're filled in.
   var starts = List.filled(streets.junction_count + 1, u32(0))
-  for lane in 0..streets.lane_count() { starts[streets.end_of(lane)] += 1 }
+  for lane in 0..streets.lane_count() {
+    starts[streets.end_of(lane)] += u32(not streets.is_removed(lane))
+  }
+
   for junction in 0..streets.junction_count { starts[junction + 1] += starts[junction] }
 
-  var approaches = List.filled(streets.lane_count(), u32(0))
+  var approaches = List.filled(starts[streets.junction_count], u32(0))
   for lane in reverse 0..streets.lane_count() {
+    if streets.is_removed(lane) { continue }
     edit start = starts[streets.end_of(lane)]
     start -= 1
     approaches[start] = u32(lane)
@@ -58,23 +62,33 @@ fn approaches_in(streets: Streets) -> (List<u32>, List<u32>) {
 }
 
 // Follows a change to the streets. Every signal keeps its timing.
-pub fn Signals.change(edit self, before: Streets, after: Streets) {
+pub fn Signals.change(edit self, before: Streets, after: Streets, removed: [Size]) {
   (@approaches, @approach_starts) = approaches_in(after)
   @has_signal.grow_to(after.junction_count, false)
   @green.grow_to(after.lane_count())
   @timers.grow_to(after.lane_count())
   for lane in before.lane_count()..after.lane_count() { @light_as_new(lane, after) }
+  for lane in removed { @light_as_new(lane, after) }
+  for junction in Set.of(removed.map(lane => JunctionId(after.end_of(lane)))) {
+    @phased.drop_removed(junction, after)
+  }
 }
 
 fn Signals.light_as_new(edit self, lane: Size, streets: Streets) {
-  @green.set(lane, not @has_signal[streets.end_of(lane)])
+  @green.set(lane, not streets.is_removed(lane) and not @has_signal[streets.end_of(lane)])
   @timers.set(lane, Timer {})
 }
 
 // Gives a junction a cycle whose first phase starts at the tick `offset`, and shows the phase that
 // the tick `now` falls in.
-pub fn Signals.set(edit self, junction: JunctionId, phases: [Phase], offset: Int, now: Int)
-    fails Problem {
+pub fn Signals.set(
+  edit self,
+  junction: JunctionId,
+  phases: [Phase],
+  offset: Int,
+  now: Int,
+  streets: Streets,
+) fails Problem {
   (start, end) = @approach_range(junction)
   approaches = @approaches[start..end]
   if phases.is_empty() or phases.any(phase => phase.ticks == 0) { fail Problem.no_ticks }
@@ -82,7 +96,7 @@ pub fn Signals.set(edit self, junction: JunctionId, phases: [Phase], offset: Int
   var lights = List.filled(approaches.size, Light {}), cycle = 0
   for phase in phases {
     for lane in phase.green {
-      index = place_of(lane, approaches) else fail Problem.not_an_approach(lane, junction)
+      index = place_of(lane, approaches) else fail refusal_of(lane, junction, streets)
       lights[index].add_green(cycle, cycle + phase.ticks)
     }
 
@@ -104,6 +118,12 @@ pub fn Signals.set(edit self, junction: JunctionId, phases: [Phase], offset: Int
   }
 }
 
+// Why a lane that isn't one of a junction's approaches can't have a green light there.
+fn refusal_of(lane: LaneId, junction: JunctionId, streets: Streets) -> Problem {
+  is_removed = 0 <= Int(lane) < streets.lane_count() and streets.is_removed(Int(lane))
+  if is_removed { :removed_lane(lane) } else { :not_an_approach(lane, junction) }
+}
+
 pub fn Signals.remove(edit self, junction: JunctionId) fails Problem {
   (start, end) = @approach_range(junction)
   @has_signal[Int(junction)] = false
@@ -118,6 +138,10 @@ pub fn Signals.remove(edit self, junction: JunctionId) fails Problem {
 pub fn Signals.advance(edit self, now: Int) {
   @timers.advance(edit @green)
   @phased.advance(edit @green, now)
+}
+
+pub fn Signals.approaches_of(self, junction: Size) -> [u32] {
+  @approaches[@approach_starts[junction]..@approach_starts[junction + 1]]
 }
 
 fn Signals.approach_range(self, junction: JunctionId) -> (Size, Size) fails Problem {
@@ -200,6 +224,13 @@ fn PhasedSignals.remove(edit self, junction: JunctionId) {
   @signals.swap_remove(index)
   @change_ticks.swap_remove(index)
   if @signals.get(index) is some(moved) { @indexes[moved.junction] = index }
+}
+
+fn PhasedSignals.drop_removed(edit self, junction: JunctionId, streets: Streets) {
+  index = @indexes.get(junction) else return
+  for edit phase in @signals[index].phases {
+    phase.green.retain(lane => not streets.is_removed(Int(lane)))
+  }
 }
 
 fn PhasedSignals.advance(edit self, edit green: LaneSet, now: Int) {

@@ -65,3 +65,15 @@ pub fn give_turns(edit town: Town, lane: LaneId, turns: [traffic.Turn]) {
   change.set_turns(lane, turns)
   town.apply(change)
 }
+
+// Lane 0 goes from junction 0 to junction 1, and lane 1 back. Both are full, and turn only into
+// each other.
+pub fn locked_pair() -> Town {
+  var plan = Plan.new()
+  (west, east) = (plan.add_junction(), plan.add_junction())
+  plan.add_turn(plan.add_lane(west, east, 2), plan.add_lane(east, west, 2))
+  plan.add_turn(b, a)
+  var town = Town.new(plan)
+  for lane in [a, b] { fill(edit town, lane) }
+  town
+}

@@ -1,0 +1,160 @@
+import traffic { JunctionId, LaneId, Phase, Plan, Town }
+import ./helpers { a, b, c, d, drawing, film, give_turns, hub, locked_pair, town_of }
+
+fn bulldoze(edit town: Town, lane: LaneId) {
+  var change = town.new_change()
+  change.remove_lane(lane)
+  town.apply(change)
+}
+
+fn exits_of(drawings: [Str]) -> Town {
+  town_of(drawings, (edit plan) => {
+    for lane in 0..drawings.size { plan.add_exit(LaneId(lane)) }
+  })
+}
+
+// The street in README.md.
+fn high_street() -> Town {
+  var plan = Plan.new()
+  [west, middle, east] = [plan.add_junction(), plan.add_junction(), plan.add_junction()]
+  plan.add_turn(plan.add_lane(west, middle, 20), plan.add_lane(middle, east, 30), share: 3)
+  for lane in [a, b] { plan.add_exit(lane) }
+  var town = Town.new(plan)
+  town.set_signal(middle, [Phase { ticks: 10, green: [a] }, Phase { ticks: 15, green: [] }])
+  town.set_entrance(a, cars: 1, ticks: 4)
+  town
+}
+
+// All that a game can read of a lane.
+fn readings(town: Town, lane: LaneId) -> List<Int> {
+  var all = [town.length(lane), town.flow(lane), town.queue(lane), town.cars_in(lane)].map(n => n)
+  all.extend([town.waiting(lane), Int(town.is_green(lane))])
+  town.each_car_in(lane, (cell, speed) => all.extend([cell, speed]))
+  all
+}
+
+test "case 1: work elsewhere leaves a street exactly as it was" {
+  set_time_limit(120s)
+  var town = high_street()
+  for _ in 0..70_000 { town.step() }
+
+  var twin = copy town, change = town.new_change()
+  depot = change.add_junction()
+  loops = List.filled_by(5000, _ => change.add_lane(depot, depot, 5))
+  for lane in loops { change.set_turns(lane, [:exit(1)]) }
+  town.apply(change)
+
+  for round in 0..100 {
+    change = town.new_change()
+    change.remove_lane(loops[50 * round])
+    change.set_turns(a, [:exit(2), :into(b, 6)])
+    town.apply(change)
+    town.step()
+    twin.step()
+    for lane in [a, b] { expect readings(town, lane) == readings(twin, lane) }
+  }
+
+  expect (town.lane_count(), town.admitted, town.left, town.flow(b))
+    == (5002, 17_525, 17_519, 13_139)
+}
+
+test "case 2: a lane is removed with its cars and its entrance, and can't be used again" {
+  var plan = Plan.new()
+  [west, middle, east] = [plan.add_junction(), plan.add_junction(), plan.add_junction()]
+  plan.add_turn(plan.add_lane(west, middle, 3), plan.add_lane(middle, east, 2))
+  plan.add_exit(b)
+  var town = Town.new(plan)
+  town.set_signal(east, [Phase { ticks: 1, green: [] }])
+  town.set_entrance(b, cars: 1, ticks: 1)
+  _ = film(edit town, 10)
+  expect (town.cars_in(b), town.waiting(b)) == (2, 8)
+  town.place_car(a, 2)
+  expect bulldoze(edit town, b) fails :dead_end(LaneId(0))
+
+  var change = town.new_change()
+  change.remove_lane(b)
+  change.set_turns(a, [:exit(1)])
+  town.apply(change)
+  expect (town.tick, town.admitted, town.left, town.length(b), town.waiting(b)) == (10, 3, 2, 0, 0)
+  town.step()
+  expect (town.admitted, town.left) == (3, 3) and town.is_removed(b) and not town.is_removed(a)
+
+  expect town.place_car(b, 0) fails :removed_lane(LaneId(1))
+  expect town.remove_car(b, 0) fails :removed_lane(LaneId(1))
+  expect town.set_entrance(b, cars: each(u32(0), 1), ticks: 1) fails :removed_lane(LaneId(1))
+  expect town.set_signal(east, [Phase { ticks: 1, green: [b] }]) fails :removed_lane(LaneId(1))
+  expect bulldoze(edit town, b) fails :removed_lane(LaneId(1))
+  expect give_turns(edit town, b, [:exit(1)]) fails :removed_lane(LaneId(1))
+  expect give_turns(edit town, a, [:exit(1), :into(b, 0)]) fails :removed_lane(LaneId(1))
+}
+
+test "case 7: a change that's refused leaves everything, and uses no numbers" {
+  var town = locked_pair()
+  var change = town.new_change()
+  junction = change.add_junction()
+  lane = change.add_lane(JunctionId(1), junction, 5)
+  change.remove_lane(b)
+  change.set_turns(a, [:into(lane, 1)])
+  expect town.apply(change) fails :dead_end(LaneId(2))
+  expect (town.lane_count(), town.car_count(), town.left) == (2, 4, 0)
+  expect town.gridlocks() == [[a, b]]
+
+  change.set_turns(lane, [:exit(1)])
+  town.apply(change)
+  expect (junction, lane, town.left) == (JunctionId(2), c, 2) and town.gridlocks().is_empty()
+}
+
+test "a removed lane keeps its flow, and stays red whatever its junction's signal does" {
+  var town = exits_of(["..3", "."])
+  town.step()
+  bulldoze(edit town, a)
+  expect readings(town, a) == [0, 1, 0, 0, 0, 0]
+  town.set_signal(hub, [Phase { ticks: 1, green: [b] }])
+  town.remove_signal(hub)
+  town.step()
+  expect readings(town, a) == [0, 1, 0, 0, 0, 0] and town.has_lane(a)
+}
+
+test "a signal keeps its timing when one of its lanes is removed" {
+  var town = exits_of([".", "."])
+  phases = [Phase { ticks: 2, green: [a] }, Phase { ticks: 3, green: [b] }]
+  town.set_signal(hub, (phases[..] + phases + phases[..1])[..each(2, 5)])
+  _ = film(edit town, each(0..5))
+  var twin = copy town
+  bulldoze(edit town, a)
+  for _ in 0..25 {
+    expect town.is_green(b) == twin.is_green(b) and not town.is_green(a)
+    town.step()
+    twin.step()
+  }
+}
+
+test "the other entrances go on when one is removed" {
+  var town = exits_of(["0", "0", "0"])
+  town.set_signal(hub, [Phase { ticks: 1, green: [] }])
+  for index, lane in [a, b, c] { town.set_entrance(lane, cars: u32(index + 1), ticks: 1) }
+  town.step()
+  removed = each(a, b, c)
+  bulldoze(edit town, removed)
+  town.step()
+  for index, lane in [a, b, c] {
+    expect town.waiting(lane) == if lane == removed { 0 } else { 2 * (index + 1) }
+  }
+}
+
+test "a turn into a removed lane is dropped, even one that the same change gave" {
+  var town = town_of(["00", "0", "0"], (edit plan) => {
+    plan.add_turn(a, b, 9)
+    plan.add_exit(a)
+    for lane in [b, c] { plan.add_turn(lane, lane) }
+  })
+
+  var change = town.new_change()
+  expect change.add_lane(hub, hub, 3) == d
+  change.set_turns(c, [:into(d, 5), :into(b, 5), :exit(1)])
+  for lane in [b, d] { change.remove_lane(lane) }
+  town.apply(change)
+  expect drawing(town) == "00  0 " and town.gridlocks().is_empty()
+  _ = film(edit town, 3)
+  expect (town.car_count(), town.left) == (0, 4)
+}
