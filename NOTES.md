@@ -1,7 +1,7 @@
 # Notes
 
 ## Open questions
-1. One change splits a lane and gives its first part more turns, as when a side street is built. Which way does that part's front car go? For now it carries on into the second part, as it would if the split were a change of its own. Dealing it afresh could release a gridlock without dropping a turn.
+1. One change splits a lane and gives its first part more turns, as when a side street is built. Which way does that part's front car go? For now it carries on into the second part, as it would if the split were a change of its own. Dealing it afresh could release a gridlock without dropping a turn. If the change drops that turn too, the part's turns are compared with those that the whole lane had.
 2. Which part of a split lane remembers when it last sent a car? For now the first does, along with its flow. The second is a new lane, so it has never sent one, and goes before the rivals that have.
 
 ## Rules that must always hold

@@ -11,6 +11,7 @@ internal type Edit =
   | add_junction(JunctionId)
   | add_lane(LaneId, JunctionId, JunctionId, Int)
   | set_turns(LaneId, List<Turn>)
+  | split_lane(LaneId, LaneId, JunctionId, Int)
   | remove_lane(LaneId)
 
 pub type Change { internal readonly edits: List<Edit> = [], junction_count: Size, lane_count: Size }
@@ -43,6 +44,14 @@ fn Change.next_lane(edit self) -> LaneId {
 // among them, and if they're the same ones in the same proportions, nothing changes.
 pub fn Change.set_turns(edit self, lane: LaneId, turns: [Turn]) {
   @edits.push(:set_turns(lane, turns))
+}
+
+// Ends a lane at a junction after this many cells, and returns a new lane with the rest, which is
+// its one turn. The new lane takes over the old turns and light, and no car moves.
+pub fn Change.split_lane(edit self, lane: LaneId, at: JunctionId, cells: Int) -> LaneId {
+  rest = @next_lane()
+  @edits.push(:split_lane(rest, lane, at, cells))
+  rest
 }
 
 // Takes away a lane, its entrance and every turn into it. Its cars are towed, and count as having

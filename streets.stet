@@ -38,6 +38,22 @@ internal fn Streets.add_lane(edit self, from: JunctionId, to: JunctionId, cells:
   LaneId(@lengths.size - 1)
 }
 
+// Ends a lane at a junction after this many cells, and returns a new lane with the rest.
+internal fn Streets.split_lane(edit self, id: LaneId, at: JunctionId, cells: Int) -> LaneId
+    fails Problem {
+  lane = @index(id)
+  @check_junction(at)
+  if not 0 < cells < @lengths[lane] { fail Problem.no_cells }
+  if @positions == max_positions { fail Problem.too_large }
+  @positions += 1
+  @lengths.push(@lengths[lane] - u32(cells))
+  @starts.push(Int(at))
+  @ends.push(@end_of(lane))
+  @lengths[lane] = u32(cells)
+  @ends.set(lane, Int(at))
+  LaneId(@lengths.size - 1)
+}
+
 internal fn Streets.remove_lane(edit self, lane: Size) {
   @positions -= @lengths[lane]
   @lengths[lane] = 0
@@ -67,16 +83,18 @@ internal fn Streets.start_of(self, lane: Size) -> Size { @starts.at(lane) }
 
 internal fn Streets.end_of(self, lane: Size) -> Size { @ends.at(lane) }
 
-// The numbers of junctions, in two halves. `high` stops at the last one that isn't 0.
+// The numbers of junctions, in two halves. `high` is only as long as it has needed to be.
 type JunctionList { low: List<u32> = [], high: List<u32> = [] }
 
 fn JunctionList.push(edit self, junction: Size) {
-  if junction >> 32 > 0 {
-    @high.grow_to(@low.size, 0)
-    @high.push(u32(junction >> 32))
-  }
+  @low.push(0)
+  @set(@low.size - 1, junction)
+}
 
-  @low.push(u32.wrap(junction))
+fn JunctionList.set(edit self, index: Size, junction: Size) {
+  if junction >> 32 > 0 { @high.grow_to(index + 1, 0) }
+  if index < @high.size { @high[index] = u32(junction >> 32) }
+  @low[index] = u32.wrap(junction)
 }
 
 fn JunctionList.at(self, index: Size) -> Size {

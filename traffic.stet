@@ -234,13 +234,12 @@ pub fn Town.new_change(self) -> Change { Change.new(@streets.junction_count, @la
 pub fn Town.apply(edit self, change: Change) fails Problem {
   draft = Draft.new(change, @streets, @junctions.turns, @signals)
   lane_count = draft.streets.lane_count()
-  removed = draft.removed_lanes()
-  @left += draft.rebuild(edit @road)
+  @left += draft.rebuild(edit @road, @streets)
   deals = draft.deals(@road)
   @junctions.change(deals, lane_count)
-  @signals.change(@streets, draft.streets, removed)
+  @signals.change(@streets, draft.streets, draft.heirs(@streets))
   @entrances.grow_to(lane_count)
-  for lane in removed { @entrances.remove(lane) }
+  for lane in draft.removed_lanes() { @entrances.remove(lane) }
   @rings.grow_to(lane_count)
   for lane, _ in deals { @rings.note_towing(lane) }
   @streets = draft.streets

@@ -10,10 +10,16 @@ import ./road { Road }
 import ./signals { Signals }
 import ./turns { Deal, Turn, Turns }
 
+// Some of the cells of a lane, as it was before the change.
+type Stretch { lane: Size, start: Size, end: Size }
+
 // A lane that the change touches.
 type Lane {
-  deal: Deal,  // The one that its turns are compared with at the end.
-  turns: List<Turn>,
+  turns: List<Turn> = [],
+  // These two are of the town's lane that it is, or is part of. New road has neither.
+  stretch: Stretch? = none,
+  deal: Deal = Deal.new([]),
+  next_part: u32? = none,  // The lane that a split has put after it.
 }
 
 pub type Draft { pub readonly streets: Streets, lanes: Map<Size, Lane> = Map() }
@@ -27,6 +33,7 @@ pub fn Draft.new(change: Change, streets: Streets, turns: Turns, signals: Signal
       :add_junction(junction) => draft.add_junction(junction)
       :add_lane(lane, from, to, cells) => draft.add_lane(lane, from, to, cells)
       :set_turns(lane, given) => draft.set_turns(lane, given, turns)
+      :split_lane(rest, lane, at, cells) => draft.split_lane(rest, lane, at, cells, turns)
       :remove_lane(lane) => draft.remove_lane(lane, turns)
     }
   }
@@ -43,13 +50,15 @@ fn Draft.add_junction(edit self, id: JunctionId) fails Problem {
 fn Draft.add_lane(edit self, id: LaneId, from: JunctionId, to: JunctionId, cells: Int)
     fails Problem {
   if @streets.add_lane(from, to, cells) != id { fail Problem.out_of_date }
-  @lanes[Int(id)] = Lane { deal: Deal.new([]), turns: [] }
+  @lanes[Int(id)] = Lane {}
 }
 
+// This has to come before any edit to a lane's length.
 fn Draft.touch(edit self, lane: Size, before: Turns) -> edit Lane {
+  length = @streets.lengths[lane]
   @lanes.get_or_insert_by(lane, () => {
     deal = before.deal_of(lane)
-    Lane { turns: deal.list(), deal }
+    Lane { stretch: Stretch { lane, start: 0, end: length }, turns: deal.list(), deal }
   })
 }
 
@@ -68,6 +77,26 @@ fn Draft.set_turns(edit self, id: LaneId, given: [change.Turn], before: Turns) f
 
   turns.retain(turn => turn.share > 0)
   @touch(lane, before).turns = turns
+}
+
+fn Draft.split_lane(edit self, rest: LaneId, id: LaneId, at: JunctionId, cells: Int, before: Turns)
+    fails Problem {
+  lane = @streets.index(id)
+  whole = copy @touch(lane, before)
+  if @streets.split_lane(id, at, cells) != rest { fail Problem.out_of_date }
+
+  next_part = u32(Int(rest))
+  @lanes[lane] = Lane {
+    turns: [Turn { to: next_part, share: 1 }],
+    stretch: whole.stretch.map(stretch => Stretch { ..stretch, end: stretch.start + cells }),
+    deal: whole.deal,
+    next_part,
+  }
+
+  @lanes[Int(rest)] = Lane {
+    ..whole,
+    stretch: whole.stretch.map(stretch => Stretch { ..stretch, start: stretch.start + cells }),
+  }
 }
 
 fn Draft.remove_lane(edit self, id: LaneId, before: Turns) fails Problem {
@@ -106,14 +135,16 @@ fn Draft.dead_end(self) -> Size? {
 }
 
 // Gives the town's road the lanes that the change leaves, and returns the number of cars towed.
-pub fn Draft.rebuild(self, edit road: Road) -> Int {
+pub fn Draft.rebuild(self, edit road: Road, before: Streets) -> Int {
+  // The old lanes keep their cells until the cars have been moved out of them.
+  road.resize(before.lengths + @streets.lengths[before.lane_count()..])
   var towed = 0
-  for lane in @removed_lanes() {
-    if lane >= road.lane_count { continue }
-    for cell in 0..road.length(lane) {
-      if not road.has_car(lane, cell) { continue }
-      road.take_car(lane, cell)
-      towed += 1
+  for number, lane in @lanes {
+    stretch = lane.stretch else continue
+    if @streets.is_removed(number) {
+      towed += tow(edit road, stretch)
+    } else if number != stretch.lane {
+      move(edit road, stretch, number)
     }
   }
 
@@ -121,12 +152,57 @@ pub fn Draft.rebuild(self, edit road: Road) -> Int {
   towed
 }
 
+fn tow(edit road: Road, stretch: Stretch) -> Int {
+  var towed = 0
+  for cell in stretch.start..stretch.end {
+    if not road.has_car(stretch.lane, cell) { continue }
+    road.take_car(stretch.lane, cell)
+    towed += 1
+  }
+
+  towed
+}
+
+fn move(edit road: Road, stretch: Stretch, to: Size) {
+  for cell in stretch.start..stretch.end {
+    speed = road.car_at(stretch.lane, cell) else continue
+    road.take_car(stretch.lane, cell)
+    road.put_car(to, cell - stretch.start, speed)
+  }
+}
+
+// For each of the town's lanes that loses its stop line, the new lane that has it, if any does.
+pub fn Draft.heirs(self, before: Streets) -> Map<Size, Size?> {
+  var heirs = Map<Size, Size?>()
+  for number, lane in @lanes {
+    stretch = lane.stretch else continue
+    if stretch.end < before.lengths[stretch.lane] { continue }
+    if @streets.is_removed(number) {
+      heirs[stretch.lane] = none
+    } else if number != stretch.lane {
+      heirs[stretch.lane] = number
+    }
+  }
+
+  heirs
+}
+
 // The deal of each lane that the change touches, once its cars are on this road.
 pub fn Draft.deals(self, road: Road) -> Map<Size, Deal> {
   var deals = Map<Size, Deal>()
   for number, lane in @lanes {
-    deals[number] = lane.deal.with_turns(lane.turns, has_car: road.cars_in(number) > 0)
+    deals[number] = lane.final_deal(has_car: road.cars_in(number) > 0)
   }
 
   deals
+}
+
+// A car that was only driving along a lane carries on through a split, even if the same change adds
+// a side street there. Dealing it afresh could release a gridlock.
+fn Lane.final_deal(self, has_car: Bool) -> Deal {
+  if @next_part is some(to) and @turns.any(turn => turn.to == to) {
+    Deal.new([Turn { to, share: 1 }]).with_turns(@turns, has_car)
+  } else {
+    @deal.with_turns(@turns, has_car)
+  }
 }

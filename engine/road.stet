@@ -102,6 +102,13 @@ pub inline fn Road.has_car(self, lane: Size, cell: Size) -> Bool {
   @section(lane).car_at(local(lane), cell) is not none
 }
 
+// The speed of the car in a cell, if there is one.
+pub inline fn Road.car_at(self, lane: Size, cell: Size) -> Speed? {
+  claim if @has_cell(lane, cell) { (result else empty) == @lane(lane)[cell] }
+
+  @section(lane).car_at(local(lane), cell)
+}
+
 pub inline fn Road.put_car(edit self, lane: Size, cell: Size, speed: Speed) {
   require not @has_car(lane, cell)
   proved require @has_cell(lane, cell)

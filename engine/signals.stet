@@ -61,16 +61,25 @@ fn approaches_in(streets: Streets) -> (List<u32>, List<u32>) {
   (approaches, starts)
 }
 
-// Follows a change to the streets. Every signal keeps its timing.
-pub fn Signals.change(edit self, before: Streets, after: Streets, removed: [Size]) {
+// Follows a change to the streets. Each lane in `heirs` gives up its light, and the lane that's
+// listed for it, if any, takes that over. Every signal keeps its timing.
+pub fn Signals.change(edit self, before: Streets, after: Streets, heirs: Map<Size, Size?>) {
   (@approaches, @approach_starts) = approaches_in(after)
   @has_signal.grow_to(after.junction_count, false)
   @green.grow_to(after.lane_count())
   @timers.grow_to(after.lane_count())
   for lane in before.lane_count()..after.lane_count() { @light_as_new(lane, after) }
-  for lane in removed { @light_as_new(lane, after) }
-  for junction in Set.of(removed.map(lane => JunctionId(after.end_of(lane)))) {
-    @phased.drop_removed(junction, after)
+  for lane, heir in heirs {
+    if heir is some(rest) {
+      @green.set(rest, @green.has(lane))
+      @timers.set(rest, @timers.get(lane))
+    }
+
+    @light_as_new(lane, after)
+  }
+
+  for junction in Set.of(heirs.map((lane, _) => JunctionId(before.end_of(lane)))) {
+    @phased.hand_over(junction, heirs)
   }
 }
 
@@ -226,10 +235,12 @@ fn PhasedSignals.remove(edit self, junction: JunctionId) {
   if @signals.get(index) is some(moved) { @indexes[moved.junction] = index }
 }
 
-fn PhasedSignals.drop_removed(edit self, junction: JunctionId, streets: Streets) {
+fn PhasedSignals.hand_over(edit self, junction: JunctionId, heirs: Map<Size, Size?>) {
   index = @indexes.get(junction) else return
   for edit phase in @signals[index].phases {
-    phase.green.retain(lane => not streets.is_removed(Int(lane)))
+    phase.green = phase.green.filter_map(lane => {
+      if heirs.get(Int(lane)) is some(heir) { LaneId(try heir) } else { lane }
+    })
   }
 }
 

@@ -25,6 +25,15 @@ pub fn Timers.grow_to(edit self, lane_count: Size) {
   @blocks.grow_to(block_count(lane_count), Block {})
 }
 
+pub fn Timers.get(self, lane: Size) -> Timer {
+  (block, k) = (@blocks[lane / 64], lane % 64)
+  Timer {
+    remaining: block.remaining[k],
+    green_ticks: block.green_ticks[k],
+    red_ticks: block.red_ticks[k],
+  }
+}
+
 pub fn Timers.set(edit self, lane: Size, timer: Timer) {
   edit block = @blocks[lane / 64]
   block.remaining[lane % 64] = timer.remaining
