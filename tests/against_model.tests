@@ -62,6 +62,49 @@ test "it agrees before and after tick 65,535" {
   expect late_departures > 500
 }
 
+test "it agrees through changes to the roads" (seed: u64) {
+  shape = each(Shape {}, Shape { max_lanes: 8, extreme_chance: 0.3 }, Shape { max_spares: 80 })
+  var rng = random.new(seed)
+  var twins = Twins.new(edit rng, Shape { ..shape, change_chance: 0.5 })
+  play(edit twins, edit rng, rounds: 40, disturbance: 0.5)
+}
+
+test "it agrees through changes that are far enough apart for their new deals to show" {
+  var rng = random.new(each(0..40))
+  var twins = Twins.new(edit rng, Shape { max_lanes: 6, extreme_chance: 0.1, change_chance: 0.5 })
+  for _ in 0..10 {
+    twins.tow_rings()
+    play(edit twins, edit rng, rounds: 30, disturbance: 0.1)
+  }
+}
+
+test "it agrees through changes in several districts, and ones that start a new district" {
+  set_time_limit(120s)
+  shape = each(city, Shape { min_lanes: 4090, max_lanes: 4096 }, Shape { max_spares: 4000 })
+  var rng = random.new(each(0..2))
+  var twins = Twins.new(edit rng, shape)
+  twins.shape.change_chance = 0.5
+  for _ in 0..12 {
+    for _ in 0..4 { twins.disturb(edit rng) }
+    expect_agreement(twins)
+    twins.step()
+  }
+
+  expect_agreement(twins)
+}
+
+test "it agrees through changes before and after tick 65,535" {
+  set_time_limit(120s)
+  var rng = random.new(each(0..3))
+  var twins = Twins.new(edit rng, Shape { max_lanes: 5 })
+  for _ in 0..65_450 { twins.step() }
+  twins.shape.change_chance = 0.4
+  for _ in 0..5 {
+    twins.tow_rings()
+    play(edit twins, edit rng, rounds: 40, disturbance: 0.4)
+  }
+}
+
 fn compare(seed: u64, shape: Shape, rounds: Size) {
   var rng = random.new(seed)
   var twins = Twins.new(edit rng, shape)
@@ -96,8 +139,9 @@ fn expect_agreement(twins: Twins) {
     expect speeds == lane.speeds
     expect town.cars_in(id) == lane.speeds.count(speed => speed is not none)
     expect town.queue(id) == lane.speeds.count(speed => speed == 0)
-    expect town.flow(id) == lane.flow()
+    expect town.flow(id) == lane.flow
     expect town.waiting(id) == lane.entrance.waiting
+    expect town.is_removed(id) == lane.is_removed()
     expect town.is_green(id) == model.is_green(index)
   }
 }

@@ -6,9 +6,12 @@ import ./fractions { Fraction }
 pub data Turn { to: Int?, share: Int, taken: Int = 0 }
 
 pub data Lane {
+  start: Int,
   junction: Int,  // The one at its end.
   speeds: List<Int?>,
   turns: List<Turn>,
+  kept_turn: Int? = none,  // The front car's, if it chose that before these turns were given.
+  flow: Int = 0,
   last_sent: Int = -1,
   entrance: Entrance = Entrance {},
 }
@@ -28,6 +31,7 @@ pub data Phase { ticks: Int, green: List<Int> }
 pub data Signal { phases: List<Phase>, offset: Int }
 
 pub data Model {
+  junction_count: Int,
   lanes: List<Lane>,
   signals: Map<Int, Signal> = Map(),
   tick: Int = 0,
@@ -37,13 +41,13 @@ pub data Model {
 
 type Source = lane(Int) | entrance
 
-pub fn Lane.flow(self) -> Int { @turns.sum(turn => turn.taken) }
+pub fn Lane.is_removed(self) -> Bool { @speeds.is_empty() }
 
 // The turn that would be furthest behind its share if the next car didn't take it.
 fn Lane.next_turn(self) -> Int {
-  total = @turns.sum(turn => turn.share)
+  (total, dealt) = (@turns.sum(turn => turn.share), @turns.sum(turn => turn.taken))
   var best = 0
-  owed = @turns.map(turn => turn.share * (@flow() + 1) - turn.taken * total)
+  owed = @turns.map(turn => turn.share * (dealt + 1) - turn.taken * total)
   for index, amount in owed {
     if amount > owed[best] { best = index }
   }
@@ -51,7 +55,9 @@ fn Lane.next_turn(self) -> Int {
   best
 }
 
-fn Lane.heading(self) -> Int? { @turns[@next_turn()].to }
+pub fn Lane.heading(self) -> Int? {
+  if @is_removed() { none } else { @turns[@kept_turn else @next_turn()].to }
+}
 
 // The number of empty cells in a row, starting with this one.
 fn Lane.free_from(self, cell: Int) -> Int {
@@ -61,6 +67,7 @@ fn Lane.free_from(self, cell: Int) -> Int {
 }
 
 pub fn Model.is_green(self, lane: Int) -> Bool {
+  if @lanes[lane].is_removed() { return false }
   signal = @signals.get(@lanes[lane].junction) else return true
   cycle = signal.phases.sum(phase => phase.ticks)
   var elapsed = (i128(@tick) - signal.offset).floor_mod(cycle)
@@ -90,7 +97,7 @@ fn Model.winners(self) -> List<Source?> {
 }
 
 fn Model.winner(self, target: Int, rivals: [Int]) -> Source? {
-  if @lanes[target].speeds[0] is not none { return none }
+  if @lanes[target].is_removed() or @lanes[target].speeds[0] is not none { return none }
   var winner: Source? = none, last_sent = Int.max_value()
   for index in rivals {
     if @lanes[index].last_sent < last_sent {
@@ -158,7 +165,9 @@ fn Model.move_car(
     @left += 1
   }
 
-  @lanes[index].turns[lane.next_turn()].taken += 1
+  if lane.kept_turn is none { @lanes[index].turns[lane.next_turn()].taken += 1 }
+  @lanes[index].kept_turn = none
+  @lanes[index].flow += 1
   @lanes[index].last_sent = @tick
 }
 

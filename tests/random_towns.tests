@@ -2,6 +2,7 @@
 import random { Rng }
 import traffic { JunctionId, LaneId, Phase, Plan, Town }
 import ./model { Model }
+import ./random_changes
 
 // The model's lane i is the town's lane ids[i].
 pub data Twins { town: Town, model: Model, ids: List<LaneId>, shape: Shape }
@@ -12,6 +13,7 @@ pub data Shape {
   max_spares: Size = 0,  // Up to this many unused lanes come before each lane of the model.
   // The chance that a length, a share, a phase, an offset or a rate is one of the extremes below.
   extreme_chance: F64 = 0.0,
+  change_chance: F64 = 0.0,  // The chance that a disturbance is a change to the roads.
 }
 
 // Most lanes are short, so that they fill up, and some are about as long as one or two words.
@@ -45,7 +47,12 @@ fn Shape.draw(self, edit rng: Rng, usual: Int, extremes: [Int]) -> Int {
   }
 }
 
-fn Shape.between(self, edit rng: Rng, low: Int, high: Int) -> Int {
+pub fn Shape.length(self, edit rng: Rng, choices: Size = lengths.size) -> Int {
+  usual = lengths[rng.below(choices)]
+  @draw(edit rng, usual, extreme_lengths)
+}
+
+pub fn Shape.between(self, edit rng: Rng, low: Int, high: Int) -> Int {
   usual = low + rng.below(high + 1 - low)
   @draw(edit rng, usual, extreme_numbers)
 }
@@ -61,15 +68,19 @@ pub fn Twins.new(edit rng: Rng, shape: Shape = Shape {}) -> Twins {
   var lanes = List<model.Lane>(), ids = List<LaneId>()
   for _ in 0..shape.min_lanes + rng.below(shape.max_lanes + 1 - shape.min_lanes) {
     (from, to) = (rng.below(junction_count), rng.below(junction_count))
-    usual_cells = lengths[rng.below(choices)]
-    cells = shape.draw(edit rng, usual_cells, extreme_lengths)
+    cells = shape.length(edit rng, choices)
     for _ in 0..if rng.chance(0.5) { rng.below(shape.max_spares + 1) } else { 0 } {
       plan.add_exit(plan.add_lane(elsewhere, elsewhere, 1 + rng.below(10)))
     }
 
     ids.push(plan.add_lane(JunctionId(from), JunctionId(to), cells))
     lanes_from[from].push(lanes.size)
-    lanes.push(model.Lane { junction: to, speeds: List<Int?>.filled(cells, none), turns: [] })
+    lanes.push(model.Lane {
+      start: from,
+      junction: to,
+      speeds: List<Int?>.filled(cells, none),
+      turns: [],
+    })
   }
 
   exit_chance = rng.float() / 2.0
@@ -88,7 +99,13 @@ pub fn Twins.new(edit rng: Rng, shape: Shape = Shape {}) -> Twins {
     }
   }
 
-  var twins = Twins { town: Town.new(plan), model: Model { lanes }, ids, shape }
+  var twins = Twins {
+    town: Town.new(plan),
+    model: Model { junction_count: junction_count + 1, lanes },
+    ids,
+    shape,
+  }
+
   density = rng.float() * 1.1
   for index, lane in lanes {
     for cell in 0..lane.speeds.size {
@@ -106,7 +123,13 @@ pub fn Twins.step(edit self) {
 }
 
 pub fn Twins.disturb(edit self, edit rng: Rng) {
+  if @shape.change_chance > 0.0 and rng.chance(@shape.change_chance) {
+    _ = random_changes.change_roads(edit self, edit rng)
+    return
+  }
+
   lane = rng.below(@model.lanes.size)
+  if @model.lanes[lane].is_removed() { return @change_signal(edit rng) }
   match rng.below(4) {
     0 => @toggle_car(lane, rng.below(@model.lanes[lane].speeds.size), rng.below(4))
     1 => @change_entrance(edit rng, lane)
@@ -154,7 +177,9 @@ pub fn Twins.change_signal(edit self, edit rng: Rng) {
   for _ in 0..1 + rng.below(5) {
     var green = List<Int>()
     for index, lane in @model.lanes {
-      if lane.junction == junction and rng.chance(0.6) { green.push(index) }
+      if lane.junction == junction and not lane.is_removed() and rng.chance(0.6) {
+        green.push(index)
+      }
     }
 
     ticks = @shape.between(edit rng, 1, 6)
