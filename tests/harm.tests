@@ -2,9 +2,11 @@
 // speeds, turns or claims are chosen, so a mistake that the plain version shares would still show.
 import random { Rng }
 import traffic { JunctionId, LaneId, Town }
+import ./helpers { readings }
+import ./random_changes { Asked, change_roads }
 import ./random_towns { Shape, Twins, city }
 
-const shapes: List<Shape> = [Shape {}, Shape { extreme_chance: 0.2 }]
+const shapes: List<Shape> = [Shape {}, Shape { extreme_chance: 0.2 }, Shape { change_chance: 0.6 }]
 
 data Car { cell: Int, speed: Int }
 
@@ -124,4 +126,76 @@ test "a town that stands still with every light green reports a gridlock" {
   }
 
   expect standstills > 30
+}
+
+fn all_readings(town: Town) -> List<List<Int>> {
+  List.filled_by(town.lane_count(), lane => readings(town, LaneId(lane)))
+}
+
+// The lane that this one was part of before a change.
+fn Asked.whole_of(self, lane: LaneId) -> LaneId {
+  var whole = lane
+  while @split.get(whole) is some(earlier) { whole = earlier }
+  whole
+}
+
+fn Asked.cuts(self, lane: LaneId) -> Bool {
+  (@split.keys() + @removed).any(part => @whole_of(part) == lane)
+}
+
+// Whether the change may have taken away a lane, or its way into the next.
+fn Asked.may_block(self, lane: LaneId, next: LaneId) -> Bool {
+  @removed.any(part => @whole_of(part) == lane) or @given_turns.any((part, turns) => {
+    is_offered = turns.any(turn => turn is :into(to, share) and to == next and share > 0)
+    @whole_of(part) == lane and (@cuts(lane) or not is_offered)
+  })
+}
+
+test "a change disturbs no lane that it doesn't cut, and one that's refused disturbs nothing" {
+  shape = each(shapes)
+  var refusals = 0
+  for seed in 0..300 {
+    var rng = random.new(seed)
+    var twins = Twins.new(edit rng, shape)
+    for _ in 0..rng.below(20) { twins.step() }
+    var before = copy twins.town
+    asked = change_roads(edit twins, edit rng)
+    edit town = twins.town
+    expect (town.tick, town.admitted) == (before.tick, before.admitted)
+    expect town.car_count() == town.admitted - town.left
+    expect town.left == before.left or not asked.removed.is_empty()
+    for index, read_before in all_readings(before) {
+      expect asked.cuts(LaneId(index)) or readings(town, LaneId(index)) == read_before
+    }
+
+    if asked.is_made { continue }
+    refusals += 1
+    for _ in 0..10 {
+      expect all_readings(town) == all_readings(before) and town.left == before.left
+      town.step()
+      before.step()
+    }
+  }
+
+  expect 30 < refusals < 150
+}
+
+test "a change releases a gridlock only by removing one of its lanes or turns" {
+  shape = each(shapes)
+  var rings_kept = 0
+  for seed in 0..400 {
+    var rng = random.new(seed)
+    var twins = Twins.new(edit rng, shape)
+    for _ in 0..rng.below(40) { twins.step() }
+    rings = twins.town.gridlocks()
+    asked = change_roads(edit twins, edit rng)
+    after = twins.town.gridlocks().map(ring => ring.map(lane => asked.whole_of(lane)))
+    for ring in rings {
+      if any i in 0..ring.size { asked.may_block(ring[i], ring[(i + 1) % ring.size]) } { continue }
+      expect after.any(found => Set.of(found) == Set.of(ring))
+      rings_kept += 1
+    }
+  }
+
+  expect rings_kept > 100
 }

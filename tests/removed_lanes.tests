@@ -1,5 +1,5 @@
 import traffic { JunctionId, LaneId, Phase, Plan, Town }
-import ./helpers { a, b, c, d, drawing, film, give_turns, hub, locked_pair, town_of }
+import ./helpers { a, b, c, d, drawing, film, give_turns, hub, locked_pair, readings, town_of }
 
 fn bulldoze(edit town: Town, lane: LaneId) {
   var change = town.new_change()
@@ -23,14 +23,6 @@ fn high_street() -> Town {
   town.set_signal(middle, [Phase { ticks: 10, green: [a] }, Phase { ticks: 15, green: [] }])
   town.set_entrance(a, cars: 1, ticks: 4)
   town
-}
-
-// All that a game can read of a lane.
-fn readings(town: Town, lane: LaneId) -> List<Int> {
-  var all = [town.length(lane), town.flow(lane), town.queue(lane), town.cars_in(lane)].map(n => n)
-  all.extend([town.waiting(lane), Int(town.is_green(lane))])
-  town.each_car_in(lane, (cell, speed) => all.extend([cell, speed]))
-  all
 }
 
 test "case 1: work elsewhere leaves a street exactly as it was" {
