@@ -12,6 +12,7 @@ import ./lane_ends { Front, Landing, Room }
 import ./lane_sets { BitNumber, district_lanes, each_bit, has_lane }
 import ./layout { Layout, RowLanes, ends_before, long }
 import ./planes { CarByte, Planes, byte_at, byte_has }
+import ./road
 import ./rows { Row, WordRow, bytes_of, has_bit, load, pick, row_by, store, words_by, words_of }
 import ./words { Cars, Obstacles, Speed }
 

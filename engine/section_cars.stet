@@ -18,8 +18,9 @@ type Batch {
 
 type LaneCount = Int where 0 <= it <= district_lanes
 
-// Each lane of a town takes a position, even once it's removed. A district's lanes fit in a u32.
-pub type FirstLane = Int where 0 <= it <= (1 << 32) - district_lanes
+// The first lane of a district or a row. Each lane of a town takes a position, even once it's
+// removed, and the limit on those leaves room in a u32 for the rest of a row.
+pub type FirstLane = Int where 0 <= it <= road.max_positions
 
 // How far the unpacking has got: a row, and the lane of its first byte.
 type Cursor { row: Size = 0, lane: LaneCount = 0 }
@@ -86,7 +87,7 @@ simd fn Section.unpack(
     for plane in [@occupied[..], @low[..], @high[..]] { plane.prefetch(at + 64 * prefetch_rows) }
     (occupied, low, high) = (load(@occupied, at), load(@low, at), load(@high, at))
     offsets = @layout.row_lanes[row].offsets()
-    row_lane = u32(first_lane + lane)
+    row_lane: FirstLane = first_lane + lane
 
     // A cell is its distance from the back of its lane, which is worked out modulo 256.
     backs = pick(load(@layout.backs, lane), offsets)
@@ -106,7 +107,7 @@ simd fn Section.unpack(
           + if highs[k] & car_bits[k] != 0 { 2 } else { 0 }
       }
 
-      for k in 0..64 { batch.lanes[start + k] = row_lane + lanes[k] }
+      for k in 0..64 { batch.lanes[start + k] = u32(row_lane) + lanes[k] }
     }
 
     count += cars
