@@ -57,3 +57,31 @@ pub fn Change.split_lane(edit self, lane: LaneId, at: JunctionId, cells: Int) ->
 // Takes away a lane, its entrance and every turn into it. Its cars are towed, and count as having
 // left. Its number stays taken.
 pub fn Change.remove_lane(edit self, lane: LaneId) { @edits.push(:remove_lane(lane)) }
+
+// The claims are written in these terms, which take a lane's number.
+
+internal spec fn Edit.removes(self, lane: Int) -> Bool {
+  self is :remove_lane(id) and Int(id) == lane
+}
+
+// It splits the lane or removes it.
+internal spec fn Edit.cuts(self, lane: Int) -> Bool {
+  @removes(lane) or self is :split_lane(_, id, _, _) and Int(id) == lane
+}
+
+// It splits the lane, removes it or sets its turns.
+internal spec fn Edit.alters(self, lane: Int) -> Bool {
+  @cuts(lane) or self is :set_turns(id, _) and Int(id) == lane
+}
+
+internal spec fn Change.cuts(self, lane: Int) -> Bool {
+  any each in @edits { each.cuts(lane) }
+}
+
+internal spec fn Change.alters(self, lane: Int) -> Bool {
+  any each in @edits { each.alters(lane) }
+}
+
+internal spec fn Change.removes(self, lane: Int) -> Bool {
+  any each in @edits { each.removes(lane) }
+}

@@ -10,6 +10,8 @@ internal type Streets {
   ends: JunctionList,
   positions: Int,  // Each lane takes its cells, and one more for its stop line.
 }
+  claim @positions == @lengths.size + @lengths.sum()
+    and @lengths.size <= @positions <= max_positions
 
 internal fn Streets.new() -> Streets {
   Streets {
@@ -48,7 +50,7 @@ internal fn Streets.split_lane(edit self, id: LaneId, at: JunctionId, cells: Int
   @positions += 1
   @lengths.push(@lengths[lane] - u32(cells))
   @starts.push(Int(at))
-  @ends.push(@end_of(lane))
+  @ends.push(@ends.at(lane))
   @lengths[lane] = u32(cells)
   @ends.set(lane, Int(at))
   LaneId(@lengths.size - 1)

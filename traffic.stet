@@ -186,7 +186,6 @@ pub fn Town.place_car(edit self, lane: LaneId, cell: Int, speed: Speed = 0) fail
   @check_cell(lane, cell)
   if @road.has_car(Int(lane), cell) { fail Problem.cell_is_taken(lane, cell) }
   @road.put_car(Int(lane), cell, speed)
-  proof road.one_change_is_counted(old @road, @road, Int(lane), cell, speed)
   @rings.changed.add(Int(lane))
   proof change_is_noted(
     old @road,
@@ -212,7 +211,6 @@ pub fn Town.remove_car(edit self, lane: LaneId, cell: Int) fails Problem {
   @check_cell(lane, cell)
   if not @road.has_car(Int(lane), cell) { fail Problem.cell_is_empty(lane, cell) }
   @road.take_car(Int(lane), cell)
-  proof road.one_change_is_counted(old @road, @road, Int(lane), cell, empty)
   @rings.note_towing(Int(lane))
   proof change_is_noted(
     old @road,
@@ -232,16 +230,61 @@ pub fn Town.new_change(self) -> Change { Change.new(@streets.junction_count, @la
 
 // Makes all of a change's edits, or none of them if any is refused or they leave a dead end.
 pub fn Town.apply(edit self, change: Change) fails Problem {
+  spec before = old self
+
+  claim if fails { identical(self, before) }
+  claim (@tick, @admitted) == (before.tick, before.admitted)
+    and @lane_count() >= before.lane_count()
+  claim every lane in 0..before.lane_count() { @crossed(lane) == before.crossed(lane) }
+
+  // No car is towed unless a lane is removed.
+  claim @left == before.left
+    or @left > before.left and any lane in 0..@lane_count() { change.removes(lane) }
+
+  // No lane gains cells, and one that isn't split or removed has exactly the cars that it had.
+  claim every lane in 0..before.lane_count() {
+    if change.cuts(lane) {
+      @cells(lane).size <= before.cells(lane).size
+    } else {
+      @cells(lane) == before.cells(lane)
+    }
+  }
+
+  // A front car that's heading for a lane still is, unless that lane goes or its own is altered.
+  claim every lane in 0..before.lane_count() {
+    to = before.heading(lane)
+    is_on_its_way =
+      cells.cars(before.cells(lane)) > 0 and to < @lane_count() and not @cells(to).is_empty()
+    if is_on_its_way and not change.alters(lane) { @heading(lane) == to }
+  }
+
+  // A gridlock lasts unless the change splits or removes one of its lanes, or gives one turns.
+  claim every ring: List<LaneId> {
+    if before.is_gridlock(ring) and every lane in ring { not change.alters(Int(lane)) } {
+      @is_gridlock(ring)
+    }
+  }
+
   draft = Draft.new(change, @streets, @junctions.turns, @signals)
   lane_count = draft.streets.lane_count()
+  waits: ProofOnly<List<Int>> = proof_only(@waits())
   @left += draft.rebuild(edit @road, @streets)
   deals = draft.deals(@road)
   @junctions.change(deals, lane_count)
   @signals.change(@streets, draft.streets, draft.heirs(@streets))
   @entrances.grow_to(lane_count)
-  for lane in draft.removed_lanes() { @entrances.remove(lane) }
-  @rings.grow_to(lane_count)
-  for lane, _ in deals { @rings.note_towing(lane) }
+  for lane in draft.removed_lanes() {
+    invariant @entrances.is_valid(lane_count)
+
+    @entrances.remove(lane)
+  }
+
+  @rings.note_change(
+    deals.keys(),
+    lane_count,
+    waits,
+    proof_only(rings.waits_of(@road, @junctions.turns)),
+  )
   @streets = draft.streets
 }
 
@@ -413,6 +456,7 @@ spec fn Town.waits(self) -> List<Int> { rings.waits_of(@road, @junctions.turns) 
 spec fn Town.has_valid_parts(self) -> Bool {
   lanes = @road.lane_count
   @road.is_valid()
+    and @road.has_lengths(@streets.lengths)
     and @junctions.is_valid(lanes)
     and @entrances.is_valid(lanes)
     and @rings.changed.fits(lanes)

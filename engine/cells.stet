@@ -20,6 +20,11 @@ pub spec fn cars(lane: [Int]) -> Int { lane.count(car => car != empty) }
 
 pub spec fn stopped_cars(lane: [Int]) -> Int { lane.count(car => car == 0) }
 
+// The two have the same cars in the same cells, though one may have more cells.
+pub spec fn have_same_cars(lane: [Int], other: [Int]) -> Bool {
+  every cell in 0..max(lane.size, other.size) { car_at(lane, cell) == car_at(other, cell) }
+}
+
 // The free cells at the start of the lane, counted up to 3.
 pub spec fn room(lane: [Int]) -> Int {
   if not is_free(lane, 0) { return 0 }
@@ -177,4 +182,18 @@ pub proof fn fullness_shows(lane: [Int]) {
   claim 0 <= stopped_cars(lane) <= cars(lane) <= lane.size
   claim is_full(lane) == (cars(lane) == lane.size > 0)
   claim if is_full(lane) { room(lane) == 0 }
+}
+
+pub proof fn same_cars_show(lane: [Int], other: [Int]) {
+  spec shared = min(lane.size, other.size)
+
+  require have_same_cars(lane, other)
+
+  claim cars(lane) == cars(other)
+  claim if lane.size == other.size { lane == other }
+
+  prove lane[..shared] == other[..shared]
+  prove cars(lane[shared..]) == 0 and cars(other[shared..]) == 0
+  prove cars(lane) == cars(lane[..shared]) + cars(lane[shared..])
+  prove cars(other) == cars(other[..shared]) + cars(other[shared..])
 }

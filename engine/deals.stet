@@ -6,6 +6,7 @@ pub data Turn { to: u32, share: u32 }
 
 // One lane's turns, and where its deal has got to. A new or removed lane has no turns.
 pub type Deal { turns: List<WideTurn> = [], pub readonly heading: u32 = out_of_town }
+  where heading == out_of_town or turns.any(turn => turn.to == heading)
 
 // Deals the first car, as a new town does.
 pub fn Deal.new(turns: [Turn]) -> Deal {
@@ -19,10 +20,16 @@ fn without_credit(turns: [Turn]) -> List<WideTurn> {
   turns.map(turn => WideTurn { to: turn.to, share: turn.share })
 }
 
-pub fn Deal.list(self) -> List<Turn> { @turns.map(turn => Turn { to: turn.to, share: turn.share }) }
+pub fn Deal.list(self) -> List<Turn> {
+  claim @heading == out_of_town or result.any(turn => turn.to == @heading)
+
+  @turns.map(turn => Turn { to: turn.to, share: turn.share })
+}
 
 // The deal of a lane that's been given these turns in place of its own.
 pub fn Deal.with_turns(self, turns: [Turn], has_car: Bool) -> Deal {
+  claim if has_car and turns.any(turn => turn.to == @heading) { result.heading == @heading }
+
   if proportions(turns) == proportions(@list()) { return self }
   keeps_heading = has_car and turns.any(turn => turn.to == @heading)
   if keeps_heading {
@@ -42,6 +49,8 @@ fn proportions(turns: [Turn]) -> Map<u32, Int> {
 }
 
 pub fn Turns.deal_of(self, lane: Size) -> Deal {
+  claim result.heading == @target(lane)
+
   (block, lanes, k) = (@blocks[lane / 64], @narrow[lane / 64], lane % 64)
   if has_bit(block.wide_lanes, k) {
     return Deal { turns: copy @wide_lane(block.wide_number(k)), heading: @heading(lane) }
@@ -63,24 +72,52 @@ inline fn Turns.wide_lane(self, number: Size) -> [WideTurn] {
 }
 
 // Gives some lanes other deals. Each lane that makes up the new count has to be among them.
-pub fn Turns.with_deals(self, deals: Map<Size, Deal>, lane_count: Size) -> Turns {
+pub fn Turns.with_deals(
+  self,
+  deals: Map<Size, Deal>,
+  lane_count: Size,
+  old_count: ProofOnly<Size>,
+) -> Turns {
+  proved require @is_valid(old_count), old_count <= lane_count
+  proved require every lane in old_count..lane_count { deals.has(lane) }
+  claim result.is_valid(lane_count)
+  claim every lane in 0..lane_count { result.target(lane) == @target_with(deals, lane) }
+
   var changed = LaneSet.new(lane_count)
   for lane, _ in deals { changed.add(lane) }
+
+  prove every lane in 0..lane_count {
+    if deals.has(lane) { changed.holds(lane) }
+  }
 
   var made = Turns { choices: [], blocks: [], narrow: [] }
   made.reserve(changed.words.size, @targets.size + max_narrow_turns * deals.size)
   for block, lanes in changed.words {
+    spec done = min(64 * block, lane_count)
+
+    invariant made.is_valid(done)
+    invariant every lane in 0..done { made.target(lane) == @target_with(deals, lane) }
+
     if lanes == 0 {
-      made.push_block(self, block)
+      prove every lane in 64 * block..min(64 * (block + 1), lane_count) { not changed.holds(lane) }
+      prove not deals.has(min(64 * (block + 1), lane_count) - 1)
+      made.push_block(self, block, old_count)
       continue
     }
 
     for lane in 64 * block..min(64 * (block + 1), lane_count) {
+      invariant made.is_valid(lane)
+      invariant every other in 0..lane { made.target(other) == @target_with(deals, other) }
+
       made.push_lane(lane, deals.get(lane) else @deal_of(lane))
     }
   }
 
   made
+}
+
+pub spec fn Turns.target_with(self, deals: Map<Size, Deal>, lane: Size) -> u32 {
+  if deals.get(lane) is some(deal) { deal.heading } else { @target(lane) }
 }
 
 fn Turns.reserve(edit self, blocks: Size, targets: Size) {
@@ -91,7 +128,19 @@ fn Turns.reserve(edit self, blocks: Size, targets: Size) {
 }
 
 // Adds the next block, as it is in `source`.
-fn Turns.push_block(edit self, source: Turns, index: Size) {
+fn Turns.push_block(edit self, source: Turns, index: Size, lane_count: ProofOnly<Size>) {
+  spec first = 64 * index
+  spec stop = min(first + 64, lane_count)
+
+  proved require @is_valid(first), source.is_valid(lane_count), first < lane_count
+
+  claim @is_valid(stop)
+  claim every lane in 0..stop {
+    @target(lane) == if lane < first { (old self).target(lane) } else { source.target(lane) }
+  }
+
+  spec before = self
+  proof slots_end(source, lane_count, stop)
   block = source.blocks[index]
   is_last = index + 1 == source.blocks.size
   end = if is_last { source.targets.size } else { source.first_target(64 * (index + 1)) }
@@ -100,6 +149,14 @@ fn Turns.push_block(edit self, source: Turns, index: Size) {
   @choices.push(source.choices[index])
   @targets.extend(source.targets[block.first_target..end])
   each_bit(block.wide_lanes, k => @push_wide_lane(source.wide_lane(block.wide_number(k))))
+  prove every lane in first..stop {
+    shift = before.targets.size - block.first_target
+    @first_slot(lane) == source.first_slot(lane) + shift
+      and @slot(lane) == source.slot(lane) + shift
+      and @turn_count(lane) == source.turn_count(lane)
+  }
+
+  proof headings_are_kept(before, self, first)
 }
 
 fn Turns.next_block(self) -> Block {
@@ -113,6 +170,11 @@ fn Turns.push_wide_lane(edit self, turns: [WideTurn]) {
 
 // Adds the next lane.
 fn Turns.push_lane(edit self, lane: Size, deal: Deal) {
+  proved require @is_valid(lane)
+  claim @is_valid(lane + 1) and @target(lane) == deal.heading
+  claim every other in 0..lane { @target(other) == (old self).target(other) }
+
+  spec before = self
   if lane % 64 == 0 {
     @blocks.push(@next_block())
     @narrow.push(NarrowLanes {})
@@ -123,23 +185,33 @@ fn Turns.push_lane(edit self, lane: Size, deal: Deal) {
   offset = u8(@targets.size - @blocks[block].first_target)
   @narrow[block].offsets[k] = offset
   @choices[block][k] = offset
-  if deal.turns.size > max_narrow_turns or deal.turns.any(turn => turn.share > 255) {
+  is_wide = deal.turns.size > max_narrow_turns or deal.turns.any(turn => turn.share > 255)
+  if is_wide {
     @blocks[block].wide_lanes |= u64(1) << k
     @push_wide_lane(deal.turns)
-    @targets.push(deal.heading)
-  } else if deal.turns.is_empty() {
+  }
+
+  narrow_turns = if is_wide { deal.turns[..0] } else { deal.turns[..] }
+  @narrow[block].set_turns(k, narrow_turns)
+  if narrow_turns.is_empty() {
     @targets.push(deal.heading)
   } else {
     choice =
-      deal.turns.find_where(turn => turn.to == deal.heading) else panic("a heading is a turn")
+      narrow_turns.find_where(turn => turn.to == deal.heading) else panic("a heading is a turn")
     @choices[block][k] += u8(choice)
-    @narrow[block].set_turns(k, deal.turns)
-    for turn in deal.turns { @targets.push(turn.to) }
+    @targets.extend(narrow_turns.map(turn => turn.to))
   }
+
+  prove @first_slot(lane) == before.targets.size and @end_slot(lane) <= @targets.size
+  proof headings_are_kept(before, self, lane)
 }
 
 fn NarrowLanes.set_turns(edit self, k: BitNumber, turns: [WideTurn]) {
-  require 1 <= turns.size <= max_narrow_turns, turns.sum(turn => turn.credit) == 0
+  require turns.size <= max_narrow_turns, turns.sum(turn => turn.credit) == 0
+  claim @offsets == old @offsets and @turn_count(k) <= max(1, turns.size)
+  claim every other in 0..64 {
+    other == k or @turn_count(other) == (old self).turn_count(other)
+  }
 
   for index in 0..4 {
     @shares[index][k] = if index < turns.size { u8(turns[index].share) } else { 0 }

@@ -2,10 +2,13 @@
 //
 // All that can refuse a change happens here. What's left is an end result, which each part of the
 // town then takes up in one go, however many edits led to it.
-import ../change { Change }
+part proofs/draft
+
+import ../change { Change, Edit }
 import ../plan { out_of_town }
 import ../problem { JunctionId, LaneId, Problem }
 import ../streets { Streets }
+import ./cells as rules
 import ./road { Road }
 import ./signals { Signals }
 import ./turns { Deal, Turn, Turns }
@@ -27,20 +30,51 @@ pub type Draft { pub readonly streets: Streets, lanes: Map<Size, Lane> = Map() }
 // The rest are the town's, from before the change.
 pub fn Draft.new(change: Change, streets: Streets, turns: Turns, signals: Signals) -> Draft
     fails Problem {
+  claim if succeeds {
+    result.is_of(streets)
+      and result.cuts_only(change.edits, streets)
+      and every lane in 0..streets.lane_count() {
+        change.alters(lane) or result.keeps_heading(lane, turns)
+      }
+  }
+
   var draft = Draft { streets }
   for each in change.edits {
-    match each {
-      :add_junction(junction) => draft.add_junction(junction)
-      :add_lane(lane, from, to, cells) => draft.add_lane(lane, from, to, cells)
-      :set_turns(lane, given) => draft.set_turns(lane, given, turns)
-      :split_lane(rest, lane, at, cells) => draft.split_lane(rest, lane, at, cells, turns)
-      :remove_lane(lane) => draft.remove_lane(lane, turns)
+    invariant draft.is_of(streets) and draft.cuts_only(change.edits, streets)
+    invariant every lane in 0..streets.lane_count() {
+      change.alters(lane) or not draft.lanes.has(lane)
     }
+
+    draft.add(each, turns, proof_only(streets))
   }
 
   draft.drop_lost_turns(streets, turns, signals)
   if draft.dead_end() is some(lane) { fail Problem.dead_end(LaneId(lane)) }
   draft
+}
+
+fn Draft.add(edit self, each: Edit, turns: Turns, before: ProofOnly<Streets>) fails Problem {
+  proved require @is_of(before)
+  claim if succeeds { @is_of(before) }
+  claim if succeeds {
+    every lane in 0..@streets.lane_count() {
+      (each.cuts(lane)
+          or lane >= (old @streets).lane_count()
+          or @length(lane) == (old self).length(lane))
+        and (each.removes(lane) or not @has_removed(lane) or (old self).has_removed(lane))
+        and (each.alters(lane)
+          or lane >= before.lane_count()
+          or @lanes.has(lane) == (old @lanes).has(lane))
+    }
+  }
+
+  match each {
+    :add_junction(junction) => @add_junction(junction)
+    :add_lane(lane, from, to, length) => @add_lane(lane, from, to, length)
+    :set_turns(lane, given) => @set_turns(lane, given, turns)
+    :split_lane(rest, lane, at, length) => @split_lane(rest, lane, at, length, turns)
+    :remove_lane(lane) => @remove_lane(lane, turns)
+  }
 }
 
 fn Draft.add_junction(edit self, id: JunctionId) fails Problem {
@@ -108,10 +142,26 @@ fn Draft.remove_lane(edit self, id: LaneId, before: Turns) fails Problem {
 // Drops every turn into a lane that's been removed. If the edits haven't touched the lane that has
 // such a turn, it's among the approaches of the junction that the removed one started at.
 fn Draft.drop_lost_turns(edit self, streets: Streets, turns: Turns, signals: Signals) {
+  proved require @is_of(streets)
+  claim @is_of(streets) and identical(@streets, old @streets)
+  claim every lane in 0..@streets.lane_count() {
+    if @has_removed(lane) { (old self).has_removed(lane) }
+  }
+
+  claim every lane in 0..streets.lane_count() {
+    (old @lanes).has(lane) or @keeps_heading(lane, turns)
+  }
+
+  spec before = self
   removed = @removed_lanes().filter(lane => lane < streets.lane_count())
   for junction in Set.of(removed.map(lane => streets.start_of(lane))) {
+    invariant @has_only_touched(before, streets, turns)
+
     for lane in signals.approaches_of(junction) {
-      if turns.deal_of(lane).list().any(turn => is_lost(turn, @streets)) { _ = @touch(lane, turns) }
+      invariant @has_only_touched(before, streets, turns)
+
+      has_lost_turn = turns.deal_of(lane).list().any(turn => is_lost(turn, @streets))
+      if has_lost_turn and not @streets.is_removed(lane) { _ = @touch(lane, turns) }
     }
   }
 
@@ -136,10 +186,30 @@ fn Draft.dead_end(self) -> Size? {
 
 // Gives the town's road the lanes that the change leaves, and returns the number of cars towed.
 pub fn Draft.rebuild(self, edit road: Road, before: Streets) -> Int {
+  spec was = old road
+
+  proved require @is_of(before), road.is_valid(), road.has_lengths(before.lengths)
+
+  claim road.is_valid()
+    and road.has_lengths(@streets.lengths)
+    and road.cars() == was.cars() - result
+  claim result == 0 or result > 0 and any lane in 0..@streets.lane_count() { @has_removed(lane) }
+  claim every lane, length in before.lengths {
+    if @length(lane) == length { road.lane(lane) == was.lane(lane) }
+  }
+
   // The old lanes keep their cells until the cars have been moved out of them.
   road.resize(before.lengths + @streets.lengths[before.lane_count()..])
+  spec grown = road
   var towed = 0
   for number, lane in @lanes {
+    invariant road.is_valid() and road.has_lanes_of(grown) and road.cars() == grown.cars() - towed
+    invariant towed == 0
+      or towed > 0 and any other in 0..@streets.lane_count() { @has_removed(other) }
+    invariant every other, length in before.lengths {
+      if @length(other) == length { road.lane(other) == grown.lane(other) }
+    }
+
     stretch = lane.stretch else continue
     if @streets.is_removed(number) {
       towed += tow(edit road, stretch)
@@ -148,13 +218,35 @@ pub fn Draft.rebuild(self, edit road: Road, before: Streets) -> Int {
     }
   }
 
+  spec emptied = road
   road.resize(@streets.lengths)
+  prove every lane, length in before.lengths {
+    if @length(lane) == length { road.lane(lane) == was.lane(lane) }
+  } by {
+    rules.same_cars_show(grown.lane(lane), was.lane(lane))
+    rules.same_cars_show(road.lane(lane), emptied.lane(lane))
+  }
+
   towed
 }
 
 fn tow(edit road: Road, stretch: Stretch) -> Int {
+  require stretch.lane < road.lane_count, stretch.end <= road.length(stretch.lane)
+  proved require road.is_valid()
+  claim road.is_valid() and road.has_lanes_of(old road)
+  claim result >= 0 and road.cars() == (old road).cars() - result
+  claim every lane in 0..road.lane_count {
+    lane == stretch.lane or road.lane(lane) == (old road).lane(lane)
+  }
+
   var towed = 0
   for cell in stretch.start..stretch.end {
+    invariant road.is_valid() and road.has_lanes_of(old road)
+    invariant towed >= 0 and road.cars() == (old road).cars() - towed
+    invariant every lane in 0..road.lane_count {
+      lane == stretch.lane or road.lane(lane) == (old road).lane(lane)
+    }
+
     if not road.has_car(stretch.lane, cell) { continue }
     road.take_car(stretch.lane, cell)
     towed += 1
@@ -164,7 +256,20 @@ fn tow(edit road: Road, stretch: Stretch) -> Int {
 }
 
 fn move(edit road: Road, stretch: Stretch, to: Size) {
+  require stretch.lane < road.lane_count, stretch.end <= road.length(stretch.lane)
+  require to < road.lane_count, stretch.end - stretch.start == road.length(to)
+  proved require road.is_valid()
+  claim road.is_valid() and road.has_lanes_of(old road) and road.cars() == (old road).cars()
+  claim every lane in 0..road.lane_count {
+    lane == stretch.lane or lane == to or road.lane(lane) == (old road).lane(lane)
+  }
+
   for cell in stretch.start..stretch.end {
+    invariant road.is_valid() and road.has_lanes_of(old road) and road.cars() == (old road).cars()
+    invariant every lane in 0..road.lane_count {
+      lane == stretch.lane or lane == to or road.lane(lane) == (old road).lane(lane)
+    }
+
     speed = road.car_at(stretch.lane, cell) else continue
     road.take_car(stretch.lane, cell)
     road.put_car(to, cell - stretch.start, speed)
@@ -189,8 +294,23 @@ pub fn Draft.heirs(self, before: Streets) -> Map<Size, Size?> {
 
 // The deal of each lane that the change touches, once its cars are on this road.
 pub fn Draft.deals(self, road: Road) -> Map<Size, Deal> {
+  proved require road.is_valid()
+  claim every number: Size { result.has(number) == @touches(number) }
+  claim every number in 0..road.lane_count {
+    if result.get(number) is some(deal) and rules.cars(road.lane(number)) > 0 {
+      @offered_heading(number) is none or @offered_heading(number) == deal.heading
+    }
+  }
+
   var deals = Map<Size, Deal>()
   for number, lane in @lanes {
+    invariant every done: Size { deals.has(done) == (@touches(done) and not _rest.has(done)) }
+    invariant every done in 0..road.lane_count {
+      if deals.get(done) is some(deal) and rules.cars(road.lane(done)) > 0 {
+        @offered_heading(done) is none or @offered_heading(done) == deal.heading
+      }
+    }
+
     deals[number] = lane.final_deal(has_car: road.cars_in(number) > 0)
   }
 

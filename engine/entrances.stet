@@ -54,6 +54,10 @@ pub fn Entrances.new(lane_count: Size) -> Entrances {
 }
 
 pub fn Entrances.grow_to(edit self, lane_count: Size) {
+  claim every count in 0..=lane_count {
+    if (old self).is_valid(count) { @is_valid(lane_count) }
+  }
+
   @districts.grow_to(district_count(lane_count), District {})
 }
 
@@ -78,6 +82,10 @@ pub fn Entrances.set(edit self, lane: Size, cars: u32, ticks: u32, now: Int) {
 
 // Takes away a lane's entrance, if it has one, with the cars that are waiting there.
 pub fn Entrances.remove(edit self, lane: Size) {
+  claim every lane_count: Size {
+    if (old self).is_valid(lane_count) { @is_valid(lane_count) }
+  }
+
   index = @indexes.swap_remove(u32(lane)) else return
   edit district = @districts[lane / district_lanes]
   district.entrances.swap_remove(index)

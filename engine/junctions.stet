@@ -50,7 +50,16 @@ pub fn Junctions.new(plan: Plan) -> Junctions {
 
 // Gives some lanes other deals. Each lane that makes up the new count has to be among them.
 pub fn Junctions.change(edit self, deals: Map<Size, Deal>, lane_count: Size) {
-  @turns = @turns.with_deals(deals, lane_count)
+  spec old_count = old @holders.size
+
+  proved require @is_valid(old_count), old_count <= lane_count, @crossings.lane_count == old_count
+  proved require every lane in old_count..lane_count { deals.has(lane) }
+
+  claim @is_valid(lane_count) and @crossings.lane_count == lane_count
+  claim every lane in 0..old_count { @crossings.total(lane) == (old @crossings).total(lane) }
+  claim every lane in 0..lane_count { @turns.target(lane) == (old @turns).target_with(deals, lane) }
+
+  @turns = @turns.with_deals(deals, lane_count, proof_only(@holders.size))
   @crossings.grow_to(lane_count)
   @departing.grow_to(lane_count)
   @landings.grow_to(64 * block_count(lane_count), 0)

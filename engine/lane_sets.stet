@@ -23,7 +23,12 @@ pub fn LaneSet.of_all(lane_count: Size) -> LaneSet {
 }
 
 // Makes room for more lanes, which aren't in the set.
-pub fn LaneSet.grow_to(edit self, lane_count: Size) { @words.grow_to(block_count(lane_count), 0) }
+pub fn LaneSet.grow_to(edit self, lane_count: Size) {
+  claim @words.size == max(old @words.size, (lane_count + 63) / 64)
+  claim every lane: Int { @holds(lane) == (old self).holds(lane) }
+
+  @words.grow_to(block_count(lane_count), 0)
+}
 
 // A bit for each lane of a block, but none for the spare ones that fill the last block.
 pub inline fn lanes_of(block: Size, lane_count: Size) -> u64 {

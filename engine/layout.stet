@@ -155,6 +155,10 @@ pub inline fn Layout.length(self, lane: Size) -> Int {
 
 // Whether these are the lengths of all of its lanes.
 pub fn Layout.has_lengths(self, lengths: [u32]) -> Bool {
+  claim if result and @is_valid() {
+    lengths.size == @lane_count() and every lane, length in lengths { @cells(lane) == length }
+  }
+
   if lengths.size != @size() { return false }
   for lane, length in lengths {
     if @length(lane) != length { return false }
@@ -164,7 +168,11 @@ pub fn Layout.has_lengths(self, lengths: [u32]) -> Bool {
 }
 
 // The number of lanes.
-pub inline fn Layout.size(self) -> Size { @starts.size - 1 }
+pub inline fn Layout.size(self) -> Size {
+  claim if @is_valid() { result == @lane_count() }
+
+  @starts.size - 1
+}
 
 pub inline fn Layout.first_byte(self, lane: Size) -> Size { @starts[lane] }
 
@@ -181,7 +189,7 @@ pub inline fn Layout.position(self, lane: Size, cell: Size) -> Size {
 
 // The position of the cell at a lane's stop line.
 inline fn Layout.front_position(self, lane: Size) -> Size {
-  claim if @has_lane(lane) { result == @front(lane) }
+  claim if @has_lane(lane) and @cells(lane) > 0 { result == @front(lane) }
 
   proof if @has_lane(lane) { lane_is_placed(self, lane) }
   first = @first_byte(lane)

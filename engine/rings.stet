@@ -30,12 +30,36 @@ pub fn Rings.new(lane_count: Size) -> Rings {
   Rings { changed: LaneSet.new(lane_count), stuck: LaneSet.new(lane_count) }
 }
 
-pub fn Rings.grow_to(edit self, lane_count: Size) {
+// Notes that each of these lanes may have started or stopped waiting, or be waiting for another.
+// Each lane that makes up the new count has to be among them.
+pub fn Rings.note_change(
+  edit self,
+  lanes: [Size],
+  lane_count: Size,
+  before: ProofOnly<List<Int>>,
+  after: ProofOnly<List<Int>>,
+) {
+  proved require @is_right(before),
+    @changed.fits(before.size),
+    before.size <= after.size == lane_count
+  proved require every lane, to in after { before.get(lane) == to or lanes.has(lane) }
+  claim @is_right(after) and @changed.fits(lane_count)
+
+  spec small = self
   @changed.grow_to(lane_count)
   @stuck.grow_to(lane_count)
+  proof growth_changes_nothing(small, self, before)
+  spec grown = self
+  for index, lane in lanes {
+    invariant @has_noted(grown)
+    invariant every done in lanes[..index] { @may_release(done) and @changed.holds(done) }
+
+    @note_towing(lane)
+  }
+
+  proof changes_are_noted(grown, self, before, after)
 }
 
-// Notes that a lane may have stopped waiting, or be waiting for another, through a tow or a change.
 pub fn Rings.note_towing(edit self, lane: Size) {
   claim @has_noted(old self) and @may_release(lane) and @changed.holds(lane)
 

@@ -53,26 +53,64 @@ pub fn Road.new(lengths: [u32]) -> Road {
 // cells at its stop line, and mustn't lose one that has a car.
 pub fn Road.resize(edit self, lengths: [u32]) {
   require @lane_count <= lengths.size
+  proved require @is_valid()
+  claim @is_valid() and @lane_count == lengths.size and @cars() == (old self).cars()
+  claim every lane, length in lengths {
+    @lane(lane).size == length and cells.have_same_cars(@lane(lane), (old self).lane(lane))
+  }
 
+  spec before = self
+  proof districts_are_surveyed(self)
   @rooms.grow_to(64 * block_count(lengths.size), 0)
   @queues.grow_to(64 * block_count(lengths.size), 0)
   @sections.grow_to(district_count(lengths.size), Section.new([]))
   @lane_count = lengths.size
+  spec grown = @sections
   for district, edit lanes in @sections {
+    invariant every each, section in @sections { is_surveyed(section, each, @rooms, @queues) }
+    invariant every each, section in @sections {
+      if each < district {
+        is_resized(grown[each], part_of(lengths, each, district_lanes), section)
+      } else {
+        identical(section, grown[each])
+      }
+    }
+
     own = lengths.chunk_up_to(district, district_lanes)
     if lanes.layout.has_lengths(own) { continue }
     lanes = lanes.resized(own)
-    for k, length in own {
-      @rooms[district * district_lanes + k] = lanes.room(k)
-      @queues[district * district_lanes + k] = if length >= long {
-        long
-      } else {
-        u8(lanes.stopped_cars_in(k))
-      }
-    }
+    survey(lanes, district, edit @rooms, edit @queues)
   }
 
   @has_long_lanes = @queues.has(long)
+  proof {
+    districts_are_resized(before, grown, lengths, self)
+    same_cars_are_counted(before, self, @lane_count)
+  }
+}
+
+// Brings a district's part of the town's rooms and queues up to date.
+fn survey(lanes: Section, district: Size, edit rooms: [Room], edit queues: [u8]) {
+  spec first = district * district_lanes
+
+  proved require lanes.is_valid(), lanes.lane_count() <= district_lanes
+  claim is_surveyed(lanes, district, rooms, queues)
+  claim every lane: Size {
+    lane / district_lanes == district
+      or rooms.get(lane) == (old rooms).get(lane) and queues.get(lane) == (old queues).get(lane)
+  }
+
+  for k in 0..lanes.layout.size() {
+    invariant every done in 0..k {
+      rooms.get(first + done) == lanes.room_bits(done)
+        and queues.get(first + done) is some(queue)
+        and queue == lanes.queue_byte(done)
+    }
+
+    lane = district * district_lanes + k
+    rooms[lane] = lanes.room(k)
+    queues[lane] = if lanes.layout.length(k) >= long { long } else { u8(lanes.stopped_cars_in(k)) }
+  }
 }
 
 // The section that a lane is in, where its number is `local(lane)`.
@@ -113,22 +151,26 @@ pub inline fn Road.put_car(edit self, lane: Size, cell: Size, speed: Speed) {
   require not @has_car(lane, cell)
   proved require @has_cell(lane, cell)
   claim @is_valid() and @is_changed_from(old self, lane, cell, speed)
+  claim @cars() == (old self).cars() + 1
 
   spec before = self
   if speed == 0 and @queues[lane] < long { @queues[lane] += 1 }
   @set_cell(lane, cell, true, speed)
   proof one_cell_changes(before, self, lane, cell, speed)
+  proof one_change_is_counted(before, self, lane, cell, speed)
 }
 
 pub fn Road.take_car(edit self, lane: Size, cell: Size) {
   require @has_car(lane, cell)
   proved require @has_cell(lane, cell)
   claim @is_valid() and @is_changed_from(old self, lane, cell, empty)
+  claim @cars() == (old self).cars() - 1
 
   spec before = self
   if @section(lane).car_at(local(lane), cell) == 0 and @queues[lane] < long { @queues[lane] -= 1 }
   @set_cell(lane, cell, false, 0)
   proof one_cell_changes(before, self, lane, cell, empty)
+  proof one_change_is_counted(before, self, lane, cell, empty)
 }
 
 inline fn Road.set_cell(edit self, lane: Size, cell: Size, has_car: Bool, speed: Speed) {
@@ -314,6 +356,15 @@ pub spec fn Road.has_lane(self, lane: Int) -> Bool { @is_valid() and 0 <= lane <
 
 pub spec fn Road.has_cell(self, lane: Int, cell: Int) -> Bool {
   @has_lane(lane) and 0 <= cell < @lane(lane).size
+}
+
+pub spec fn Road.has_lengths(self, lengths: [u32]) -> Bool {
+  @lane_count == lengths.size and every lane, length in lengths { @lane(lane).size == length }
+}
+
+pub spec fn Road.has_lanes_of(self, other: Road) -> Bool {
+  @lane_count == other.lane_count
+    and every lane in 0..@lane_count { @lane(lane).size == other.lane(lane).size }
 }
 
 pub spec fn Road.cars(self) -> Int { @cars_before(@lane_count) }

@@ -55,9 +55,20 @@ pub fn Section.new(lengths: [u32]) -> Section {
 // loses cells at its stop line, and mustn't lose one that has a car.
 pub fn Section.resized(self, lengths: [u32]) -> Section {
   require @layout.size() <= lengths.size
+  proved require @is_valid(), lengths.size <= district_lanes
+  claim result.is_valid() and result.lane_count() == lengths.size
+  claim every lane, length in lengths {
+    result.lane(lane).size == length and cells.have_same_cars(result.lane(lane), @lane(lane))
+  }
 
   var made = Section.new(lengths)
   for lane in 0..@layout.size() {
+    invariant made.is_valid() and made.lane_count() == lengths.size
+    invariant every other, length in lengths {
+      made.lane(other).size == length
+        and cells.have_same_cars(made.lane(other), if other < lane { @lane(other) } else { [] })
+    }
+
     if lengths[lane] == @layout.length(lane) {
       made.copy_bytes(self, lane)
     } else {
@@ -70,19 +81,41 @@ pub fn Section.resized(self, lengths: [u32]) -> Section {
 
 // Lanes of the same length lie in their bytes in the same way.
 inline fn Section.copy_bytes(edit self, source: Section, lane: Size) {
+  proved require @has_lane(lane), source.has_lane(lane), source.lane(lane).size == @lane(lane).size
+  claim @is_valid()
+    and @lane_count() == (old self).lane_count()
+    and @lane(lane) == source.lane(lane)
+  claim every other in 0..@lane_count() { other == lane or @lane(other) == (old self).lane(other) }
+
+  spec before = self
   (from, to) = (source.layout.first_byte(lane), @layout.first_byte(lane))
   for byte in 0..@layout.last_byte(lane) + 1 - to {
+    invariant @has_bytes_of(source, before, lane, to + byte)
+
     @occupied[to + byte] = source.occupied[from + byte]
     @low[to + byte] = source.low[from + byte]
     @high[to + byte] = source.high[from + byte]
   }
 
   @survey_front(lane)
+  proof one_lane_changes(before, source, self, lane)
 }
 
 fn Section.copy_cars(edit self, source: Section, lane: Size) {
+  proved require @has_lane(lane), source.has_lane(lane), cells.have_same_cars(@lane(lane), [])
+  claim @is_valid() and @lane_count() == (old self).lane_count()
+  claim @lane(lane).size == (old self).lane(lane).size
+  claim cells.have_same_cars(@lane(lane), source.lane(lane))
+  claim every other in 0..@lane_count() { other == lane or @lane(other) == (old self).lane(other) }
+
   if source.cars_in(lane) == 0 { return }
   for cell in 0..source.layout.length(lane) {
+    invariant @has_lane(lane) and identical(@layout, old @layout)
+    invariant cells.have_same_cars(@lane(lane), source.lane(lane)[..cell])
+    invariant every other in 0..@lane_count() {
+      other == lane or @lane(other) == (old self).lane(other)
+    }
+
     speed = source.car_at(lane, cell) else continue
     if cell >= @layout.length(lane) { panic("a lane lost a cell that had a car") }
     @set_cell(lane, cell, true, speed)

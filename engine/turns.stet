@@ -330,8 +330,7 @@ pub spec fn Turns.target(self, lane: Int) -> u32 { @targets.get(@slot(lane)) els
 pub spec fn Turns.is_valid(self, lane_count: Int) -> Bool {
   @has_blocks(lane_count) and every lane in 0..lane_count {
     @first_slot(lane) <= @slot(lane)
-      and if lane + 1 < lane_count {
-        max(@slot(lane) + 1, @first_slot(lane) + @turn_count(lane)) <= @first_slot(lane + 1)
-      }
+      and @end_slot(lane)
+        <= if lane + 1 < lane_count { @first_slot(lane + 1) } else { @targets.size }
   }
 }

@@ -7,7 +7,7 @@ proof fn new_town_has_no_rings(empty_road: Road, choices: Turns, known: Rings) {
   claim known.is_right(rings.waits_of(empty_road, choices))
 
   prove every lane in 0..empty_road.lane_count { not cells.is_full(empty_road.lane(lane)) } by {
-    road.ends_show(empty_road, lane)
+    cells.fullness_shows(empty_road.lane(lane))
   }
 }
 

@@ -21,9 +21,9 @@ pub spec fn walls_of(cells: Int, byte: Int) -> u8 {
 }
 
 spec fn are_end_to_end(starts: [u32], given: [u32]) -> Bool {
-  starts.size == given.size + 1 and starts[0] == 0 and every lane in 0..given.size {
-    given[lane] > 0 and starts[lane + 1] == starts[lane] + given[lane] / 8 + 1
-  }
+  starts.size == given.size + 1
+    and starts[0] == 0
+    and every lane in 0..given.size { starts[lane + 1] == starts[lane] + given[lane] / 8 + 1 }
 }
 
 spec fn owner(starts: [u32], byte: Int) -> Int {
@@ -173,13 +173,14 @@ pub proof fn lane_is_placed(layout: Layout, lane: Int) {
 
   require layout.has_lane(lane)
 
-  claim cells > 0 and last == first + cells / 8 and last < 64 * layout.row_lanes.size
+  claim last == first + cells / 8 and last < 64 * layout.row_lanes.size
   claim layout.front(lane) / 8 == first and layout.back(lane) / 8 == last
   claim layout.lengths.get(lane) == u8(min(cells, long))
   claim layout.ends.get(lane + 1) == u8(last % 64)
   claim layout.walls.get(first) is some(walls)
-    and (~walls).trailing_zeros() == walls_in_front(cells)
-  claim layout.walls.get(last) is some(walls) and (~walls).bit_width() - 1 == layout.back(lane) % 8
+    and (cells == 0 or (~walls).trailing_zeros() == walls_in_front(cells))
+  claim layout.walls.get(last) is some(walls)
+    and (~walls | 1).bit_width() - 1 == layout.back(lane) % 8
 
   byte_of_lane(layout, lane, first)
   byte_of_lane(layout, lane, last)
@@ -187,9 +188,9 @@ pub proof fn lane_is_placed(layout: Layout, lane: Int) {
 }
 
 proof fn walls_at_ends(cells: Int) {
-  require cells > 0
-  claim (~walls_of(cells, 0)).trailing_zeros() == walls_in_front(cells)
-  claim (~walls_of(cells, cells / 8)).bit_width() - 1 == (walls_in_front(cells) + cells - 1) % 8
+  require cells >= 0
+  claim cells == 0 or (~walls_of(cells, 0)).trailing_zeros() == walls_in_front(cells)
+  claim (~walls_of(cells, cells / 8) | 1).bit_width() - 1 == (walls_in_front(cells) + cells - 1) % 8
 }
 
 // A lane's bytes hold walls, apart from its cells.

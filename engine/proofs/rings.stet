@@ -190,8 +190,11 @@ pub spec fn Rings.may_release(self, lane: Int) -> Bool {
 // The rings stay right if each lane that starts to wait is noted, and one that waited for a full
 // lane still does, unless it's been towed from.
 pub proof fn changes_are_noted(before: Rings, after: Rings, waits: [Int], now: [Int]) {
-  require before.is_right(waits), after.has_noted(before), now.size == waits.size
-  require every lane, to in now { to < 0 or to == waits[lane] or after.changed.holds(lane) }
+  require before.is_right(waits), after.has_noted(before), now.size >= waits.size
+  require every lane, to in now {
+    to < 0 or to == awaited(waits, lane) or after.changed.holds(lane)
+  }
+
   require every lane, to in waits {
     awaited(waits, to) < 0 or now[lane] == to or after.may_release(lane)
   }
@@ -211,6 +214,16 @@ pub proof fn changes_are_noted(before: Rings, after: Rings, waits: [Int], now: [
       cycles.ring_is_inside(now, ring, after.stuck)
     }
   }
+}
+
+proof fn growth_changes_nothing(before: Rings, after: Rings, waits: [Int]) {
+  require before.is_right(waits), after.known == before.known, after.has_towed == before.has_towed
+  require every lane: Int {
+    after.changed.holds(lane) == before.changed.holds(lane)
+      and after.stuck.holds(lane) == before.stuck.holds(lane)
+  }
+
+  claim after.is_right(waits)
 }
 
 // The number of lanes below `end` that aren't in the set.

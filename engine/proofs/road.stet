@@ -32,7 +32,6 @@ proof fn lane_is_in_section(road: Road, lane: Int) {
 // What the junctions read of a lane is true of its cells.
 pub proof fn ends_show(road: Road, lane: Int) {
   require road.has_lane(lane)
-  claim road.lane(lane).size > 0
   claim road.room(lane).count_ones() == cells.room(road.lane(lane))
   claim road.front(lane) % 4 == cells.overshoot(road.lane(lane))
   claim road.front(lane) % 4 == 0 or road.front(lane) / 4 == cells.gap(road.lane(lane))
@@ -86,7 +85,7 @@ proof fn one_cell_changes(before: Road, after: Road, lane: Int, cell: Int, car: 
   }
 }
 
-pub proof fn one_change_is_counted(before: Road, after: Road, lane: Int, cell: Int, car: Int) {
+proof fn one_change_is_counted(before: Road, after: Road, lane: Int, cell: Int, car: Int) {
   require 0 <= lane < before.lane_count, after.is_changed_from(before, lane, cell, car)
   claim after.cars() == before.cars() + Int(car != empty) - Int(before.lane(lane)[cell] != empty)
 
@@ -96,6 +95,84 @@ pub proof fn one_change_is_counted(before: Road, after: Road, lane: Int, cell: I
     other => cells.cars(after.lane(other)),
     other => cells.cars(before.lane(other)),
   )
+}
+
+// The section is valid, and its lanes' rooms and queues are up to date.
+spec fn is_surveyed(lanes: Section, district: Int, rooms: [Room], queues: [u8]) -> Bool {
+  lanes.is_valid() and lanes.lane_count() <= district_lanes and every k in 0..lanes.lane_count() {
+    rooms.get(district * district_lanes + k) == lanes.room_bits(k)
+      and queues.get(district * district_lanes + k) is some(queue)
+      and queue == lanes.queue_byte(k)
+  }
+}
+
+proof fn districts_are_surveyed(road: Road) {
+  require road.is_valid()
+  claim road.has_sections()
+  claim every district, lanes in road.sections {
+    is_surveyed(lanes, district, road.rooms, road.queues)
+  } by {
+    prove every k in 0..lanes.lane_count() { road.is_lane_valid(district * district_lanes + k) }
+  }
+}
+
+spec fn is_resized(before: Section, lengths: [u32], after: Section) -> Bool {
+  after.lane_count() == lengths.size and every k, length in lengths {
+    after.lane(k).size == length and cells.have_same_cars(after.lane(k), before.lane(k))
+  }
+}
+
+// `grown` is the sections of `before`, and then empty ones.
+proof fn districts_are_resized(before: Road, grown: [Section], lengths: [u32], after: Road) {
+  require after.lane_count == lengths.size, after.has_long_lanes == after.queues.has(long)
+  require after.sections.size == (lengths.size + district_lanes - 1) / district_lanes
+  require after.rooms.size == 64 * ((lengths.size + 63) / 64), after.queues.size == after.rooms.size
+  require grown.size == after.sections.size
+  require every district, lanes in grown {
+    if district < before.sections.size {
+      identical(lanes, before.sections[district])
+    } else {
+      lanes.lane_count() == 0
+    }
+  }
+
+  require every district, lanes in after.sections {
+    is_surveyed(lanes, district, after.rooms, after.queues)
+      and is_resized(grown[district], part_of(lengths, district, district_lanes), lanes)
+  }
+
+  claim after.is_valid()
+  claim every lane, length in lengths {
+    after.lane(lane).size == length and cells.have_same_cars(after.lane(lane), before.lane(lane))
+  } by {
+    (district, k) = (lane / district_lanes, lane % district_lanes)
+    prove part_of(lengths, district, district_lanes)[k] == length
+    prove before.lane(lane) == grown[district].lane(k)
+    prove after.lane(lane) == after.sections[district].lane(k)
+  }
+
+  prove after.has_sections()
+  prove every lane in 0..after.lane_count { after.is_lane_valid(lane) } by {
+    prove lane % district_lanes < after.sections[lane / district_lanes].lane_count()
+  }
+}
+
+pub proof fn later_lane_is_empty(road: Road, lane: Int) {
+  require road.is_valid(), lane >= road.lane_count
+  claim road.lane(lane).is_empty()
+}
+
+proof fn same_cars_are_counted(before: Road, after: Road, end: Int) {
+  require before.is_valid(), end >= 0
+  require every lane in 0..end { cells.have_same_cars(after.lane(lane), before.lane(lane)) }
+  decreases end
+  claim after.cars_before(end) == before.cars_before(min(end, before.lane_count))
+
+  if end > 0 {
+    same_cars_are_counted(before, after, end - 1)
+    cells.same_cars_show(after.lane(end - 1), before.lane(end - 1))
+    if end > before.lane_count { later_lane_is_empty(before, end - 1) }
+  }
 }
 
 proof fn district_is_counted(road: Road, district: Int, lanes: Int) {

@@ -120,7 +120,7 @@ proof fn lane_is_counted(section: Section, lane: Int, kind: Kind) {
     == tally(section.planes(), 8 * section.layout.start(lane), kind)
       + count_of(section.lane(lane), kind)
 
-  lane_has_cells(section, lane)
+  lane_is_laid_out(section, lane)
   positions_are_counted(section, lane, 8 * section.layout.start(lane + 1), kind)
 }
 

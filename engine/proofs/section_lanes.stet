@@ -1,9 +1,9 @@
 // How a lane's cells show in a section's planes.
 part of section
 
-pub proof fn lane_has_cells(section: Section, lane: Int) {
+pub proof fn lane_is_laid_out(section: Section, lane: Int) {
   require section.has_lane(lane)
-  claim section.layout.has_lane(lane) and section.lane(lane).size > 0
+  claim section.layout.has_lane(lane)
 }
 
 proof fn cell_is_placed(section: Section, lane: Int, cell: Int) {
@@ -111,6 +111,69 @@ proof fn one_cell_changes(before: Section, after: Section, lane: Int, cell: Int,
   }
 }
 
+// The lane's bytes have been copied from `source`, and no others have changed.
+spec fn Section.has_bytes_of(self, source: Section, before: Section, lane: Int, end: Int) -> Bool {
+  start = @layout.start(lane)
+  every byte in 0..@layout.walls.size {
+    @planes().byte(byte)
+      == if start <= byte < end {
+        source.planes().byte(byte - start + source.layout.start(lane))
+      } else {
+        before.planes().byte(byte)
+      }
+  }
+}
+
+proof fn one_lane_changes(before: Section, source: Section, after: Section, lane: Int) {
+  spec start = 8 * before.layout.start(lane)
+  spec end = 8 * before.layout.start(lane + 1)
+  spec shift = 8 * source.layout.start(lane) - start
+
+  require before.has_lane(lane), source.has_lane(lane), identical(after.layout, before.layout)
+  require source.layout.cells(lane) == before.layout.cells(lane), after.has_planes()
+  require after.has_bytes_of(source, before, lane, end / 8), lane < before.fronts.size
+  require after.fronts == before.fronts.with_item_at(lane, after.front_bits(lane))
+
+  claim after.is_valid() and after.lane(lane) == source.lane(lane)
+  claim every other in 0..after.lane_count() {
+    other == lane or after.lane(other) == before.lane(other)
+  }
+
+  layout.sizes_fit(before.layout)
+  layout.lane_is_placed(before.layout, lane)
+  layout.lane_is_placed(source.layout, lane)
+  prove every p in 0..8 * after.occupied.size {
+    after.planes().car(p)
+      == if start <= p < end { source.planes().car(p + shift) } else { before.planes().car(p) }
+  } by {
+    unfold after.planes().car(p)
+    unfold before.planes().car(p)
+    unfold source.planes().car(p + shift)
+  }
+
+  prove every p in 0..8 * after.occupied.size {
+    after.planes().car(p) == empty or after.is_cell(p)
+  } by {
+    cars_are_in_cells(before, p)
+    if start <= p < end {
+      position_shows(before, lane, p)
+      position_shows(source, lane, p + shift)
+      layout.byte_of_lane(before.layout, lane, p / 8)
+      layout.byte_is_before(before.layout, p / 8, before.lane_count())
+    }
+  }
+
+  prove every other in 0..after.lane_count() {
+    if other != lane {
+      after.lane(other) == before.lane(other)
+        and after.front_bits(other) == before.front_bits(other)
+    }
+  } by {
+    layout.lane_is_placed(before.layout, other)
+    lanes_are_apart(before, lane, other)
+  }
+}
+
 proof fn front_of_byte(cars: CarByte, length: Int) {
   spec walls = layout.walls_of(length, 0)
   spec line = layout.walls_in_front(length)
@@ -125,7 +188,7 @@ proof fn front_of_byte(cars: CarByte, length: Int) {
     3
   }
 
-  require length > 0, every bit in 0..8 { cars.car(bit) == empty or not byte_has(walls, bit) }
+  require length >= 0, every bit in 0..8 { cars.car(bit) == empty or not byte_has(walls, bit) }
 
   claim front % 4 == max(0, cells.wanted_speed(cars.car(line + gap)) - gap)
   claim front % 4 == 0 or front / 4 == gap
@@ -167,10 +230,10 @@ proof fn room_of_byte(occupied: u8, length: Int) {
   spec back = (layout.walls_in_front(length) + length - 1) % 8
   spec room = lane_ends.room_of(occupied, walls)
 
-  require length > 0
+  require length >= 0
 
   claim room.count_ones()
-    == if byte_has(occupied, back) {
+    == if length == 0 or byte_has(occupied, back) {
       0
     } else if length == 1 or byte_has(occupied, back - 1) {
       1
@@ -196,7 +259,7 @@ pub proof fn room_shows(section: Section, lane: Int) {
 
   last = section.layout.start(lane + 1) - 1
   back = section.layout.back(lane) % 8
-  lane_has_cells(section, lane)
+  lane_is_laid_out(section, lane)
   layout.lane_is_placed(section.layout, lane)
   layout.byte_of_lane(section.layout, lane, last)
   byte_shows(section, lane, last)

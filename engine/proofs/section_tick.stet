@@ -103,9 +103,9 @@ proof fn bit_is_exchanged(moved: CarByte, leaving: u8, move: u8, bit: Int) {
 }
 
 proof fn front_cell_is_at_line(length: Int, bit: Int) {
-  require length > 0, 0 <= bit < 8
+  require length >= 0, 0 <= bit < 8
   claim byte_has(lane_ends.front_cell(layout.walls_of(length, 0)), bit)
-    == (bit == layout.walls_in_front(length))
+    == (length > 0 and bit == layout.walls_in_front(length))
 }
 
 // Where the moves of a lane act on its bytes.

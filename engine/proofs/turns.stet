@@ -37,6 +37,11 @@ spec fn Turns.turn_count(self, lane: Int) -> Int {
   if 0 <= lane < 64 * @narrow.size { @narrow[lane / 64].turn_count(lane % 64) } else { 1 }
 }
 
+// Where the slots that a lane may use end.
+spec fn Turns.end_slot(self, lane: Int) -> Int {
+  max(@slot(lane) + 1, @first_slot(lane) + @turn_count(lane))
+}
+
 // A lane that's dealt gets one of the turns that are in use, and any other keeps its choice.
 spec fn is_lane_dealt(
   before: NarrowLanes,
@@ -69,6 +74,7 @@ spec fn is_dealt(
 
 proof fn narrow_lanes_are_dealt(before: Turns, lanes: LaneSet, after: Turns, lane_count: Int) {
   require before.is_valid(lane_count), after.has_blocks(lane_count), after.blocks == before.blocks
+  require after.targets.size == before.targets.size
   require every block in 0..after.narrow.size {
     is_dealt(
       before.narrow[block],
@@ -107,4 +113,32 @@ proof fn slot_is_own(turns: Turns, lane_count: Int, lane: Int) {
   } by {
     slots_rise(turns, lane_count, min(lane, other), max(lane, other))
   }
+}
+
+// The lanes before `end` use only slots before that lane's, or if there's none, before the last.
+proof fn slots_end(turns: Turns, lane_count: Int, end: Int) {
+  require turns.is_valid(lane_count), 0 <= end <= lane_count
+  decreases end
+  claim every lane in 0..end {
+    turns.end_slot(lane)
+      <= if end < lane_count { turns.first_slot(end) } else { turns.targets.size }
+  }
+
+  if end > 0 { slots_end(turns, lane_count, end - 1) }
+}
+
+// The first `count` lanes have the slots and the headings that they had.
+spec fn Turns.extends(self, before: Turns, count: Int) -> Bool {
+  before.targets.is_prefix_of(@targets) and every lane in 0..count {
+    @first_slot(lane) == before.first_slot(lane)
+      and @slot(lane) == before.slot(lane)
+      and @turn_count(lane) == before.turn_count(lane)
+  }
+}
+
+proof fn headings_are_kept(before: Turns, after: Turns, count: Int) {
+  require before.is_valid(count), count >= 0, after.extends(before, count)
+  claim every lane in 0..count { after.target(lane) == before.target(lane) }
+
+  slots_end(before, count, count)
 }
