@@ -185,15 +185,8 @@ pub proof fn fullness_shows(lane: [Int]) {
 }
 
 pub proof fn same_cars_show(lane: [Int], other: [Int]) {
-  spec shared = min(lane.size, other.size)
-
   require have_same_cars(lane, other)
 
   claim cars(lane) == cars(other)
   claim if lane.size == other.size { lane == other }
-
-  prove lane[..shared] == other[..shared]
-  prove cars(lane[shared..]) == 0 and cars(other[shared..]) == 0
-  prove cars(lane) == cars(lane[..shared]) + cars(lane[shared..])
-  prove cars(other) == cars(other[..shared]) + cars(other[shared..])
 }

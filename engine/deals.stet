@@ -106,7 +106,6 @@ pub fn Turns.with_deals(
     }
 
     for lane in 64 * block..min(64 * (block + 1), lane_count) {
-      invariant made.is_valid(lane)
       invariant every other in 0..lane { made.target(other) == @target_with(deals, other) }
 
       made.push_lane(lane, deals.get(lane) else @deal_of(lane))
@@ -149,12 +148,6 @@ fn Turns.push_block(edit self, source: Turns, index: Size, lane_count: ProofOnly
   @choices.push(source.choices[index])
   @targets.extend(source.targets[block.first_target..end])
   each_bit(block.wide_lanes, k => @push_wide_lane(source.wide_lane(block.wide_number(k))))
-  prove every lane in first..stop {
-    shift = before.targets.size - block.first_target
-    @first_slot(lane) == source.first_slot(lane) + shift
-      and @slot(lane) == source.slot(lane) + shift
-      and @turn_count(lane) == source.turn_count(lane)
-  }
 
   proof headings_are_kept(before, self, first)
 }
@@ -202,7 +195,6 @@ fn Turns.push_lane(edit self, lane: Size, deal: Deal) {
     @targets.extend(narrow_turns.map(turn => turn.to))
   }
 
-  prove @first_slot(lane) == before.targets.size and @end_slot(lane) <= @targets.size
   proof headings_are_kept(before, self, lane)
 }
 

@@ -242,10 +242,6 @@ fn tow(edit road: Road, stretch: Stretch) -> Int {
   var towed = 0
   for cell in stretch.start..stretch.end {
     invariant road.is_valid() and road.has_lanes_of(old road)
-    invariant towed >= 0 and road.cars() == (old road).cars() - towed
-    invariant every lane in 0..road.lane_count {
-      lane == stretch.lane or road.lane(lane) == (old road).lane(lane)
-    }
 
     if not road.has_car(stretch.lane, cell) { continue }
     road.take_car(stretch.lane, cell)
@@ -266,9 +262,6 @@ fn move(edit road: Road, stretch: Stretch, to: Size) {
 
   for cell in stretch.start..stretch.end {
     invariant road.is_valid() and road.has_lanes_of(old road) and road.cars() == (old road).cars()
-    invariant every lane in 0..road.lane_count {
-      lane == stretch.lane or lane == to or road.lane(lane) == (old road).lane(lane)
-    }
 
     speed = road.car_at(stretch.lane, cell) else continue
     road.take_car(stretch.lane, cell)

@@ -45,13 +45,10 @@ pub fn Rings.note_change(
   proved require every lane, to in after { before.get(lane) == to or lanes.has(lane) }
   claim @is_right(after) and @changed.fits(lane_count)
 
-  spec small = self
   @changed.grow_to(lane_count)
   @stuck.grow_to(lane_count)
-  proof growth_changes_nothing(small, self, before)
   spec grown = self
   for index, lane in lanes {
-    invariant @has_noted(grown)
     invariant every done in lanes[..index] { @may_release(done) and @changed.holds(done) }
 
     @note_towing(lane)

@@ -60,7 +60,6 @@ pub fn Road.resize(edit self, lengths: [u32]) {
   }
 
   spec before = self
-  proof districts_are_surveyed(self)
   @rooms.grow_to(64 * block_count(lengths.size), 0)
   @queues.grow_to(64 * block_count(lengths.size), 0)
   @sections.grow_to(district_count(lengths.size), Section.new([]))
@@ -91,8 +90,6 @@ pub fn Road.resize(edit self, lengths: [u32]) {
 
 // Brings a district's part of the town's rooms and queues up to date.
 fn survey(lanes: Section, district: Size, edit rooms: [Room], edit queues: [u8]) {
-  spec first = district * district_lanes
-
   proved require lanes.is_valid(), lanes.lane_count() <= district_lanes
   claim is_surveyed(lanes, district, rooms, queues)
   claim every lane: Size {
@@ -101,12 +98,6 @@ fn survey(lanes: Section, district: Size, edit rooms: [Room], edit queues: [u8])
   }
 
   for k in 0..lanes.layout.size() {
-    invariant every done in 0..k {
-      rooms.get(first + done) == lanes.room_bits(done)
-        and queues.get(first + done) is some(queue)
-        and queue == lanes.queue_byte(done)
-    }
-
     lane = district * district_lanes + k
     rooms[lane] = lanes.room(k)
     queues[lane] = if lanes.layout.length(k) >= long { long } else { u8(lanes.stopped_cars_in(k)) }

@@ -63,7 +63,6 @@ pub fn Section.resized(self, lengths: [u32]) -> Section {
 
   var made = Section.new(lengths)
   for lane in 0..@layout.size() {
-    invariant made.is_valid() and made.lane_count() == lengths.size
     invariant every other, length in lengths {
       made.lane(other).size == length
         and cells.have_same_cars(made.lane(other), if other < lane { @lane(other) } else { [] })
@@ -111,10 +110,9 @@ fn Section.copy_cars(edit self, source: Section, lane: Size) {
   if source.cars_in(lane) == 0 { return }
   for cell in 0..source.layout.length(lane) {
     invariant @has_lane(lane) and identical(@layout, old @layout)
+
+    // The cars before this cell have been copied, and there are no others yet.
     invariant cells.have_same_cars(@lane(lane), source.lane(lane)[..cell])
-    invariant every other in 0..@lane_count() {
-      other == lane or @lane(other) == (old self).lane(other)
-    }
 
     speed = source.car_at(lane, cell) else continue
     if cell >= @layout.length(lane) { panic("a lane lost a cell that had a car") }

@@ -5,10 +5,6 @@ proof fn new_town_has_no_rings(empty_road: Road, choices: Turns, known: Rings) {
   require empty_road.is_valid(), known.is_new()
   require every lane in 0..empty_road.lane_count { cells.cars(empty_road.lane(lane)) == 0 }
   claim known.is_right(rings.waits_of(empty_road, choices))
-
-  prove every lane in 0..empty_road.lane_count { not cells.is_full(empty_road.lane(lane)) } by {
-    cells.fullness_shows(empty_road.lane(lane))
-  }
 }
 
 proof fn change_is_noted(

@@ -216,16 +216,6 @@ pub proof fn changes_are_noted(before: Rings, after: Rings, waits: [Int], now: [
   }
 }
 
-proof fn growth_changes_nothing(before: Rings, after: Rings, waits: [Int]) {
-  require before.is_right(waits), after.known == before.known, after.has_towed == before.has_towed
-  require every lane: Int {
-    after.changed.holds(lane) == before.changed.holds(lane)
-      and after.stuck.holds(lane) == before.stuck.holds(lane)
-  }
-
-  claim after.is_right(waits)
-}
-
 // The number of lanes below `end` that aren't in the set.
 spec fn unvisited(visited: LaneSet, end: Size) -> Int {
   claim result >= 0

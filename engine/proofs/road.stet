@@ -106,16 +106,6 @@ spec fn is_surveyed(lanes: Section, district: Int, rooms: [Room], queues: [u8]) 
   }
 }
 
-proof fn districts_are_surveyed(road: Road) {
-  require road.is_valid()
-  claim road.has_sections()
-  claim every district, lanes in road.sections {
-    is_surveyed(lanes, district, road.rooms, road.queues)
-  } by {
-    prove every k in 0..lanes.lane_count() { road.is_lane_valid(district * district_lanes + k) }
-  }
-}
-
 spec fn is_resized(before: Section, lengths: [u32], after: Section) -> Bool {
   after.lane_count() == lengths.size and every k, length in lengths {
     after.lane(k).size == length and cells.have_same_cars(after.lane(k), before.lane(k))
@@ -147,13 +137,6 @@ proof fn districts_are_resized(before: Road, grown: [Section], lengths: [u32], a
   } by {
     (district, k) = (lane / district_lanes, lane % district_lanes)
     prove part_of(lengths, district, district_lanes)[k] == length
-    prove before.lane(lane) == grown[district].lane(k)
-    prove after.lane(lane) == after.sections[district].lane(k)
-  }
-
-  prove after.has_sections()
-  prove every lane in 0..after.lane_count { after.is_lane_valid(lane) } by {
-    prove lane % district_lanes < after.sections[lane / district_lanes].lane_count()
   }
 }
 

@@ -145,16 +145,11 @@ proof fn one_lane_changes(before: Section, source: Section, after: Section, lane
   prove every p in 0..8 * after.occupied.size {
     after.planes().car(p)
       == if start <= p < end { source.planes().car(p + shift) } else { before.planes().car(p) }
-  } by {
-    unfold after.planes().car(p)
-    unfold before.planes().car(p)
-    unfold source.planes().car(p + shift)
   }
 
   prove every p in 0..8 * after.occupied.size {
     after.planes().car(p) == empty or after.is_cell(p)
   } by {
-    cars_are_in_cells(before, p)
     if start <= p < end {
       position_shows(before, lane, p)
       position_shows(source, lane, p + shift)
