@@ -56,8 +56,8 @@ pub fn Turns.deal_of(self, lane: Size) -> Deal {
     return Deal { turns: copy @wide_lane(block.wide_number(k)), heading: @heading(lane) }
   }
 
-  [first, second, third] = arrays.map(lanes.credits, credits => Int(credits[k]) - no_credit)
-  credits = [first, second, third, -(first + second + third)]
+  var credits = lanes.credits.map(row => Int(row[k]) - no_credit)
+  credits.push(-credits.sum())
   turns = List.filled_by(lanes.shares.count(shares => shares[k] > 0), turn => WideTurn {
     to: @targets[@first_target(lane) + turn],
     share: lanes.shares[turn][k],

@@ -8,7 +8,6 @@
 // dealt at once. Any other lane is wide, and is dealt by itself.
 part deals, proofs/turns
 
-import arrays
 import parallel
 import ../plan { Plan, out_of_town }
 import ./lane_sets { BitNumber, LaneSet, block_count, district_blocks, district_count, each_bit }
