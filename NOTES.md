@@ -1,29 +1,34 @@
 # Notes
 
 ## Open questions
-1. One change splits a lane and gives its first part more turns, as when a side street is built. Which way does that part's front car go? For now it carries on into the second part, as it would if the split were a change of its own. Dealing it afresh could release a gridlock without dropping a turn. If the change drops that turn too, the part's turns are compared with those that the whole lane had.
-2. Which part of a split lane remembers when it last sent a car? For now the first does, along with its flow. The second is a new lane, so it has never sent one, and goes before the rivals that have.
+None.
 
 ## Rules that must always hold
 1. No car appears or vanishes. Through any changes to the roads, the cars on them equal those admitted minus those that left, and none is in or heading for a removed lane.
 2. No two cars are ever in the same cell.
 3. No car jumps over another.
 4. No car enters a junction on red.
-5. A reported gridlock is a real cycle of blocked lanes that no signal change can release, and every such cycle is reported, even straight after a change to the roads. A change releases one only by removing one of its lanes, or dropping a turn that it waits on.
-6. Cars take only the turns that the caller gave, in the shares that the caller gave.
-7. A town with a million cars is quick enough to run every frame. A change of a few of its lanes takes under 16 ms, and a step is about as fast after a thousand of those.
+5. A reported gridlock is a real cycle of blocked lanes that no signal change can release, and every such cycle is reported, even straight after a change to the roads. A change releases one only by removing one of its lanes, or dropping a turn that it waits on. A green light would release a ring that has a car park, so that isn't a gridlock, whatever its lights show now.
+6. Cars take only the turns that the caller gave, in the shares that the caller gave. A car that parks uses up its turn, as if it had taken it.
+7. A town with a million cars is quick enough to run every frame. A change of a few of its lanes takes under 16 ms, and a step is about as fast after a thousand of those, or with a thousand car parks.
 8. However often its rate changes, the cars that have come to an entrance, admitted or still waiting, are the sum of its rates over the steps so far, rounded down. Each change may add less than a billionth of a car to that sum.
-9. A change to the roads is made whole or refused whole, and disturbs only what it touches. The tick, and every other car, turn, light, entrance, count and wait at a junction, are exactly as they were.
+9. A change to the roads is made whole or refused whole, and disturbs only what it touches. The tick, and every other car, turn, light, entrance, car park, count and wait at a junction, are exactly as they were.
 10. The numbers of lanes and junctions never shift, and are never reused. A refused change uses none.
+11. A car parks only at a car park, on green, and when the lane that it's heading for was full before the step. Then it always does, if it's near enough to the line to cross.
+12. The total of parked cars never falls, and counts no exit or tow.
+13. A town that has never had a car park behaves exactly as it would if there were no such thing.
 
 ## Other rules
 - A junction has no cells, so two cars conflict only when they want the same lane. Keeping crossing streams apart is the job of the caller's signals.
-- A blocked driver doesn't change their mind: the front car of a lane keeps its turn until it has made it, or a change drops that turn. So a ring of full lanes is permanent, even beside an empty side street.
+- A blocked driver doesn't change their mind: the front car of a lane keeps its turn until it has made it or parked, or a change drops that turn. So a ring of full lanes with no car park is permanent, even beside an empty side street.
 - A town made from a plan is a new town, and starts its turns and counts afresh.
 - A change's edits are checked in order, so the size limit holds after each one, and an edit can't name a lane that an earlier one removed. Only dead ends are judged at the end.
 - A change is refused if the town has since given one of its new numbers to something else, so one that adds anything can't be made twice.
 - A new lane is red at a junction with any signal, even one whose lights are all always green.
 - A lane may be split at any junction, even one of its own ends.
+- If one change splits a lane and gives its first part more turns, as when a side street is built, that part's front car carries on into the second part, as it would if the split were a change of its own. If the change drops that turn too, the part's turns are compared with those that the whole lane had.
+- The first part of a split lane remembers when it last sent a car, along with its flow. The second is a new lane, so it has never sent one, and goes before the rivals that have.
+- If one change splits a lane and removes the part with the old stop line, the car park goes too.
 - If a lane is given the turns that it has, it keeps their old order too, which breaks ties in the deal. A turn that's listed twice is compared by the sum of its shares.
 - A car crosses at most one junction in a tick, however short the lanes are.
 - Room is judged from where cars were before the tick, so a full ring doesn't turn as one.
@@ -36,7 +41,8 @@
 - If two rivals for a lane have gone equally long without sending a car, the lower lane wins, and an entrance comes last.
 - A car comes in from an entrance at cell 0, with speed 1. Until then it isn't admitted, and it never gives up waiting.
 - Every lane needs a turn or an exit, unless it's been removed. A share of 0 is the same as no turn, and a turn that's added twice gets both shares.
-- A lane may lead into itself, and if it's full, that's a gridlock.
+- A lane may lead into itself, and if it's full and has no car park, that's a gridlock.
+- Any number of lanes may park a car in one tick, even if they're all heading for the same lane, or are all in one ring.
 - If a lane's front car is towed, the next one takes over its turn.
 - A ring leaves out the lanes that are only stuck behind it.
 - A town's cells and lanes add up to at most 4,294,967,040, because lanes, their lengths and their places in the planes are stored in 32 bits. A removed lane still counts as a lane, but has no cells.
