@@ -47,15 +47,15 @@ pub fn Change.set_turns(edit self, lane: LaneId, turns: [Turn]) {
 }
 
 // Ends a lane at a junction after this many cells, and returns a new lane with the rest, which is
-// its one turn. The new lane takes over the old turns and light, and no car moves.
+// its one turn. The new lane takes over the old turns, light and car park, and no car moves.
 pub fn Change.split_lane(edit self, lane: LaneId, at: JunctionId, cells: Int) -> LaneId {
   rest = @next_lane()
   @edits.push(:split_lane(rest, lane, at, cells))
   rest
 }
 
-// Takes away a lane, its entrance and every turn into it. Its cars are towed, and count as having
-// left. Its number stays taken.
+// Takes away a lane, its entrance, its car park and every turn into it. Its cars are towed, and
+// count as having left. Its number stays taken.
 pub fn Change.remove_lane(edit self, lane: LaneId) { @edits.push(:remove_lane(lane)) }
 
 // The claims are written in these terms, which take a lane's number.

@@ -12,6 +12,7 @@ import ./engine/draft { Draft }
 import ./engine/entrances { Entrances }
 import ./engine/junctions { Junctions, Scene }
 import ./engine/lane_ends
+import ./engine/lane_sets { LaneSet }
 import ./engine/rings { Rings }
 import ./engine/road { Road }
 import ./engine/signals { Signals }
@@ -43,6 +44,7 @@ pub type Town {
   junctions: Junctions,
   signals: Signals,
   entrances: Entrances,
+  car_parks: LaneSet,
   rings: Rings,
 } where road.lane_count == junctions.crossings.lane_count
   claim @has_valid_parts()
@@ -62,7 +64,7 @@ pub type Town {
     }
   }
 
-// Makes a town with no cars, signals or entrances.
+// Makes a town with no cars, signals, entrances or car parks.
 pub fn Town.new(plan: Plan) -> Town fails Problem {
   claim if succeeds {
     (result.admitted, result.left, result.lane_count()) == (0, 0, plan.lane_count())
@@ -80,6 +82,7 @@ pub fn Town.new(plan: Plan) -> Town fails Problem {
     road: Road.new(plan.streets.lengths),
     signals: Signals.new(plan.streets),
     entrances: Entrances.new(plan.lane_count()),
+    car_parks: LaneSet.new(plan.lane_count()),
     rings: Rings.new(plan.lane_count()),
   }
 
@@ -173,6 +176,16 @@ pub fn Town.set_entrance(edit self, lane: LaneId, cars: u32, ticks: u32) fails P
   index = @streets.index(lane)
   if ticks == 0 { fail Problem.no_ticks }
   @entrances.set(index, cars, ticks, @tick)
+}
+
+// Gives a lane a car park at its stop line, if it has none.
+pub fn Town.open_car_park(edit self, lane: LaneId) fails Problem {
+  @car_parks.add(@streets.index(lane))
+}
+
+// Takes away a lane's car park, if it has one.
+pub fn Town.close_car_park(edit self, lane: LaneId) fails Problem {
+  @car_parks.set(@streets.index(lane), false)
 }
 
 // Puts a car straight onto the road, and counts it as admitted. Cell 0 is the start of the lane.
@@ -271,7 +284,9 @@ pub fn Town.apply(edit self, change: Change) fails Problem {
   @left += draft.rebuild(edit @road, @streets)
   deals = draft.deals(@road)
   @junctions.change(deals, lane_count)
-  @signals.change(@streets, draft.streets, draft.heirs(@streets))
+  heirs = draft.heirs(@streets)
+  @signals.change(@streets, draft.streets, heirs)
+  hand_over(edit @car_parks, heirs, lane_count)
   @entrances.grow_to(lane_count)
   for lane in draft.removed_lanes() {
     invariant @entrances.is_valid(lane_count)
@@ -288,6 +303,15 @@ pub fn Town.apply(edit self, change: Change) fails Problem {
   @streets = draft.streets
 }
 
+// A car park stays with its stop line, which a change may give to a new lane or remove.
+fn hand_over(edit car_parks: LaneSet, heirs: Map<Size, Size?>, lane_count: Size) {
+  car_parks.grow_to(lane_count)
+  for lane, heir in heirs {
+    if heir is some(rest) { car_parks.set(rest, car_parks.has(lane)) }
+    car_parks.set(lane, false)
+  }
+}
+
 fn Town.check_cell(self, lane: LaneId, cell: Int) {
   if not @has_lane(lane) { fail Problem.unknown_lane(lane) }
   if 0 <= cell < @length(lane) { return }
@@ -299,7 +323,8 @@ pub fn Town.lane_count(self) -> Int { @road.lane_count }
 
 pub fn Town.has_lane(self, lane: LaneId) -> Bool { 0 <= Int(lane) < @lane_count() }
 
-// A removed lane can still be read. It has its last flow, a red light, and no cells or cars.
+// A removed lane can still be read. It has its last flow, a red light, and no cells, cars or car
+// park.
 pub fn Town.is_removed(self, lane: LaneId) -> Bool {
   require @has_lane(lane)
   claim result == @cells(Int(lane)).is_empty()
@@ -321,6 +346,12 @@ pub fn Town.is_green(self, lane: LaneId) -> Bool {
   claim result == @shows_green(Int(lane))
 
   @signals.green.has(Int(lane))
+}
+
+pub fn Town.has_car_park(self, lane: LaneId) -> Bool {
+  require @has_lane(lane)
+
+  @car_parks.has(Int(lane))
 }
 
 // Counts the cars that are on the roads. It's always `admitted - left`.

@@ -81,7 +81,7 @@ pub fn locked_pair() -> Town {
 // All that a game can read of a lane.
 pub fn readings(town: Town, lane: LaneId) -> List<Int> {
   var all = [town.length(lane), town.flow(lane), town.queue(lane), town.cars_in(lane)].map(n => n)
-  all.extend([town.waiting(lane), Int(town.is_green(lane))])
+  all.extend([town.waiting(lane), Int(town.is_green(lane)), Int(town.has_car_park(lane))])
   town.each_car_in(lane, (cell, speed) => all.extend([cell, speed]))
   all
 }

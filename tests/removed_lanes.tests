@@ -100,11 +100,11 @@ test "a removed lane keeps its flow, and stays red whatever its junction's signa
   var town = exits_of(["..3", "."])
   town.step()
   bulldoze(edit town, a)
-  expect readings(town, a) == [0, 1, 0, 0, 0, 0]
+  expect readings(town, a) == [0, 1, 0, 0, 0, 0, 0]
   town.set_signal(hub, [Phase { ticks: 1, green: [b] }])
   town.remove_signal(hub)
   town.step()
-  expect readings(town, a) == [0, 1, 0, 0, 0, 0] and town.has_lane(a)
+  expect readings(town, a) == [0, 1, 0, 0, 0, 0, 0] and town.has_lane(a)
 }
 
 test "a signal keeps its timing when one of its lanes is removed" {
