@@ -39,6 +39,7 @@ pub type Town {
   pub readonly tick: Int = 0,  // The number of steps so far.
   pub readonly admitted: Int = 0,
   pub readonly left: Int = 0,
+  pub readonly parked: Int = 0,  // These cars count in `left` too.
   streets: Streets,
   road: Road,
   junctions: Junctions,
@@ -138,7 +139,9 @@ pub fn Town.step(edit self) {
 
   scene: ProofOnly<Scene> =
     proof_only(Scene { road: @road, turns: @junctions.turns, green: @signals.green })
-  @left += @junctions.make_claims(@road, @signals.green)
+  (exits, parked) = @junctions.make_claims(@road, @signals.green, @car_parks)
+  @left += exits + parked
+  @parked += parked
   @admitted += @entrances.make_claims(edit @junctions, @road, @tick, scene)
   spec decided = @junctions
   proof claims_suit_road(decided, scene)
@@ -178,7 +181,8 @@ pub fn Town.set_entrance(edit self, lane: LaneId, cars: u32, ticks: u32) fails P
   @entrances.set(index, cars, ticks, @tick)
 }
 
-// Gives a lane a car park at its stop line, if it has none.
+// Gives a lane a car park at its stop line, if it has none. A car that reaches the line on green
+// parks there, and counts as having left, if the lane that it's heading for is full.
 pub fn Town.open_car_park(edit self, lane: LaneId) fails Problem {
   @car_parks.add(@streets.index(lane))
 }

@@ -23,7 +23,7 @@ import ./turns { Deal, Headings, Turns }
 type Claim { from: u32, to: u32, landing: Landing }
 
 // What a district's cars do in a tick, other than cross into one of its own lanes.
-type Outgoing { claims: List<Claim> = [], cars_leaving_town: Int = 0 }
+type Outgoing { claims: List<Claim> = [], cars_leaving_town: Int = 0, cars_parking: Int = 0 }
 
 pub type Junctions {
   pub readonly turns: Turns,
@@ -68,14 +68,19 @@ pub fn Junctions.change(edit self, deals: Map<Size, Deal>, lane_count: Size) {
 }
 
 // Lets each car that arrives at a green light claim the lane that it's heading for. Returns the
-// number of cars that leave town instead.
-pub fn Junctions.make_claims(edit self, road: Road, green: LaneSet) -> Int {
+// numbers of cars that leave town and that park instead.
+pub fn Junctions.make_claims(
+  edit self,
+  road: Road,
+  green: LaneSet,
+  car_parks: LaneSet,
+) -> (Int, Int) {
   spec scene = Scene { road, turns: old @turns, green }
 
   proved require @is_valid(road.lane_count)
   claim @is_valid(road.lane_count) and @follows(scene)
   claim @is_fed_by_lanes(scene)
-  claim result == scene.leavers(road.lane_count)
+  claim result.0 == scene.leavers(road.lane_count)
 
   // No car crosses on red.
   claim every lane in 0..road.lane_count { green.holds(lane) or not @departing.holds(lane) }
@@ -98,6 +103,7 @@ pub fn Junctions.make_claims(edit self, road: Road, green: LaneSet) -> Int {
       turns,
       crossings,
       green.words.chunk_up_to(district, district_blocks),
+      car_parks.words.chunk_up_to(district, district_blocks),
       edit departing.chunk_up_to(district, district_blocks),
       edit landings.chunk_up_to(district, district_lanes),
       edit holders.chunk_up_to(district, district_lanes),
@@ -116,7 +122,7 @@ pub fn Junctions.make_claims(edit self, road: Road, green: LaneSet) -> Int {
     scene_of(road, turns, green),
   )
   proof claims_are_settled(scene, self)
-  cars_leaving_town
+  (cars_leaving_town, @outgoing.sum(each => each.cars_parking))
 }
 
 // Settles the claims between districts, and returns the number of cars that leave town.
@@ -176,6 +182,7 @@ simd fn claim_in_district(
   turns: Turns,
   crossings: Crossings,
   green: [u64],
+  car_parks: [u64],
   edit departing: [u64],
   edit landings: [Landing],
   edit holders: [u32],
@@ -200,7 +207,7 @@ simd fn claim_in_district(
   landings.fill(0)
   outgoing.claims.clear()
 
-  var movers = [Mover {}; 64 * batch_blocks], cars_leaving_town = 0
+  var movers = [Mover {}; 64 * batch_blocks], cars_leaving_town = 0, cars_parking = 0
   for batch in 0..departing.size.ceil_div(batch_blocks) {
     spec start = min(first + 64 * batch_blocks * batch, end)
 
@@ -229,7 +236,7 @@ simd fn claim_in_district(
       }
 
       spec before = book_of(first, departing, landings, holders)
-      departing[block] = find_movers(
+      moving = find_movers(
         block,
         arrivals,
         headings,
@@ -240,6 +247,8 @@ simd fn claim_in_district(
         scene,
         proof_only((first, start)),
       )
+      parking = find_parkers(arrivals & car_parks[block], headings, road, edit cars_parking)
+      departing[block] = moving | parking
       proof block_is_noted(scene, before, departing, block, start)
     }
 
@@ -272,6 +281,7 @@ simd fn claim_in_district(
   }
 
   outgoing.cars_leaving_town = cars_leaving_town
+  outgoing.cars_parking = cars_parking
 }
 
 // Of a block's cars that arrive at a green light, returns those that leave town or have room, and
@@ -338,6 +348,29 @@ inline fn find_movers(
   proof bits_are_skipped(scene, at, next, 64)
 
   moving
+}
+
+// Of a block's cars that arrive at a car park on green, returns those that are heading for a full
+// lane, and counts them. They claim no lane, so no rival can stop them.
+inline fn find_parkers(
+  arrivals: u64,
+  headings: Headings,
+  road: Road,
+  edit cars_parking: Int,
+) -> u64 {
+  var remaining = arrivals, parking: u64 = 0
+  while remaining != 0 {
+    k = masks.first_set_bit(remaining)
+    to = headings.of(k)
+    if to < road.lane_count and road.is_full(to) {
+      cars_parking += 1
+      parking |= u64(1) << k
+    }
+
+    remaining = masks.clear_first_set_bit(remaining)
+  }
+
+  parking
 }
 
 // Gives a claim its lane, unless a better one has it, and takes the loser out of `departing`. The
