@@ -55,9 +55,9 @@ pub type Town {
   // Cars only cross in a step, and no other call moves one that it doesn't name.
   claim every pub method except [step, apply] { identical(@junctions, old @junctions) }
   claim every pub method except [step, place_car, remove_car, apply] { identical(@road, old @road) }
-  // Only a tow or a change to the roads releases a gridlock. No step does, whatever the signals
-  // show.
-  claim every pub method except [remove_car, apply] {
+  // Only a tow, a new car park or a change to the roads releases a gridlock. No step does, whatever
+  // the signals show.
+  claim every pub method except [remove_car, open_car_park, apply] {
     every ring: List<LaneId> {
       if (old self).is_gridlock(ring) {
         @is_gridlock(ring) and every lane in ring { not @has_crossed(old self, Int(lane)) }
@@ -87,7 +87,7 @@ pub fn Town.new(plan: Plan) -> Town fails Problem {
     rings: Rings.new(plan.lane_count()),
   }
 
-  proof new_town_has_no_rings(town.road, town.junctions.turns, town.rings)
+  proof new_town_has_no_rings(town.road, town.junctions.turns, town.car_parks, town.rings)
   town
 }
 
@@ -137,8 +137,9 @@ pub fn Town.step(edit self) {
     cells.is_driven(before.cells(lane), exchange, @cells(lane))
   }
 
-  scene: ProofOnly<Scene> =
-    proof_only(Scene { road: @road, turns: @junctions.turns, green: @signals.green })
+  scene: ProofOnly<Scene> = proof_only(
+    Scene { road: @road, turns: @junctions.turns, green: @signals.green, car_parks: @car_parks }
+  )
   (exits, parked) = @junctions.make_claims(@road, @signals.green, @car_parks)
   @left += exits + parked
   @parked += parked
@@ -153,7 +154,7 @@ pub fn Town.step(edit self) {
     step_is_noted(decided, scene, @road, @junctions.turns, before.rings, @rings)
   }
 
-  @rings.update(@road, @junctions.turns)
+  @rings.update(@road, @junctions.turns, @car_parks)
   @tick += 1
   @signals.advance(@tick)
   proof exits_are_counted(decided, scene, before, self, @lane_count())
@@ -184,12 +185,19 @@ pub fn Town.set_entrance(edit self, lane: LaneId, cars: u32, ticks: u32) fails P
 // Gives a lane a car park at its stop line, if it has none. A car that reaches the line on green
 // parks there, and counts as having left, if the lane that it's heading for is full.
 pub fn Town.open_car_park(edit self, lane: LaneId) fails Problem {
-  @car_parks.add(@streets.index(lane))
+  @set_car_park(lane, is_open: true)
 }
 
 // Takes away a lane's car park, if it has one.
 pub fn Town.close_car_park(edit self, lane: LaneId) fails Problem {
-  @car_parks.set(@streets.index(lane), false)
+  @set_car_park(lane, is_open: false)
+}
+
+fn Town.set_car_park(edit self, lane: LaneId, is_open: Bool) fails Problem {
+  index = @streets.index(lane)
+  if @car_parks.has(index) == is_open { return }
+  @car_parks.set(index, is_open)
+  @rings.note_towing(index)  // Like a tow, this may break a ring. It may also make one.
 }
 
 // Puts a car straight onto the road, and counts it as admitted. Cell 0 is the start of the lane.
@@ -208,6 +216,7 @@ pub fn Town.place_car(edit self, lane: LaneId, cell: Int, speed: Speed = 0) fail
     old @road,
     @road,
     @junctions.turns,
+    @car_parks,
     Int(lane),
     cell,
     speed,
@@ -233,6 +242,7 @@ pub fn Town.remove_car(edit self, lane: LaneId, cell: Int) fails Problem {
     old @road,
     @road,
     @junctions.turns,
+    @car_parks,
     Int(lane),
     cell,
     empty,
@@ -302,7 +312,7 @@ pub fn Town.apply(edit self, change: Change) fails Problem {
     deals.keys(),
     lane_count,
     waits,
-    proof_only(rings.waits_of(@road, @junctions.turns)),
+    proof_only(rings.waits_of(@road, @junctions.turns, @car_parks)),
   )
   @streets = draft.streets
 }
@@ -397,8 +407,9 @@ pub fn Town.waiting(self, lane: LaneId) -> Int {
   @entrances.waiting(Int(lane), @tick)
 }
 
-// Finds every ring of full lanes in which each front car is waiting for room in the next lane. No
-// signal can release one, so it lasts until one of its cars, lanes or turns is removed.
+// Finds every ring of full lanes in which each front car is waiting for room in the next lane, and
+// has no car park to turn into. No signal can release one, so it lasts until one of its cars, lanes
+// or turns is removed, or a car park is opened on it.
 //
 // A ring lists its lanes in driving order, starting with the lowest, and the rings are sorted. So a
 // ring looks the same for as long as it lasts.
@@ -412,7 +423,7 @@ pub fn Town.gridlocks(self) -> List<List<LaneId>> {
     }
   }
 
-  @rings.list(@road, @junctions.turns)
+  @rings.list(@road, @junctions.turns, @car_parks)
 }
 
 // Calls visit with the lane, the cell and the speed of every car, a lane at a time and front first.
@@ -440,6 +451,8 @@ spec fn Town.has_cell(self, lane: LaneId, cell: Int, holds_car: Bool) -> Bool {
 }
 
 spec fn Town.shows_green(self, lane: Int) -> Bool { @signals.green.holds(lane) }
+
+spec fn Town.offers_parking(self, lane: Int) -> Bool { @car_parks.holds(lane) }
 
 spec fn Town.crossed(self, lane: Int) -> Int { @junctions.crossings.total(lane) }
 
@@ -477,16 +490,18 @@ spec fn Town.has_taken_turn(self, before: Town, lane: Int) -> Bool {
     }
 }
 
-// Each of these lanes has a car in every cell, and its front car is heading for the next of them.
+// Each of these lanes has a car in every cell and no car park, and its front car is heading for the
+// next of them.
 spec fn Town.is_gridlock(self, ring: [LaneId]) -> Bool {
   ring.size > 0 and every i, lane in ring {
     @has_lane(lane)
       and cells.is_full(@cells(Int(lane)))
+      and not @offers_parking(Int(lane))
       and @heading(Int(lane)) == Int(ring[if i + 1 == ring.size { 0 } else { i + 1 }])
   }
 }
 
-spec fn Town.waits(self) -> List<Int> { rings.waits_of(@road, @junctions.turns) }
+spec fn Town.waits(self) -> List<Int> { rings.waits_of(@road, @junctions.turns, @car_parks) }
 
 spec fn Town.has_valid_parts(self) -> Bool {
   lanes = @road.lane_count

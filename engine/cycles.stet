@@ -1,7 +1,7 @@
 // Cycles among lanes that wait for one another. This is all for proofs.
 //
-// `waits` has an item for each lane. If the lane is full, that's where its front car is heading,
-// and otherwise it's -1.
+// `waits` has an item for each lane. If the lane is full and has no car park, that's where its
+// front car is heading, and otherwise it's -1.
 import ./lane_sets { LaneSet }
 
 pub spec fn awaited(waits: [Int], lane: Int) -> Int { waits.get(lane) else -1 }

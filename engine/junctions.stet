@@ -75,7 +75,7 @@ pub fn Junctions.make_claims(
   green: LaneSet,
   car_parks: LaneSet,
 ) -> (Int, Int) {
-  spec scene = Scene { road, turns: old @turns, green }
+  spec scene = Scene { road, turns: old @turns, green, car_parks }
 
   proved require @is_valid(road.lane_count)
   claim @is_valid(road.lane_count) and @follows(scene)
@@ -108,7 +108,7 @@ pub fn Junctions.make_claims(
       edit landings.chunk_up_to(district, district_lanes),
       edit holders.chunk_up_to(district, district_lanes),
       edit outgoing[district],
-      scene_of(road, turns, green),
+      scene_of(road, turns, green, car_parks),
     )
     proof district_is_kept(scene, before, book_of(0, departing, landings, holders), district)
   })
@@ -119,7 +119,7 @@ pub fn Junctions.make_claims(
     edit departing,
     edit landings,
     edit holders,
-    scene_of(road, turns, green),
+    scene_of(road, turns, green, car_parks),
   )
   proof claims_are_settled(scene, self)
   (cars_leaving_town, @outgoing.sum(each => each.cars_parking))
@@ -429,10 +429,15 @@ pub fn Junctions.send_off(edit self, tick: Int) {
 // The claims are written in these terms.
 
 // All that decides which cars may cross in a tick.
-pub spec data Scene { road: Road, turns: Turns, green: LaneSet }
+pub spec data Scene { road: Road, turns: Turns, green: LaneSet, car_parks: LaneSet }
 
-inline fn scene_of(road: Road, turns: Turns, green: LaneSet) -> ProofOnly<Scene> {
-  proof_only(Scene { road, turns, green })
+inline fn scene_of(
+  road: Road,
+  turns: Turns,
+  green: LaneSet,
+  car_parks: LaneSet,
+) -> ProofOnly<Scene> {
+  proof_only(Scene { road, turns, green, car_parks })
 }
 
 // The lane's front car would pass the line, and its light is green.

@@ -1,9 +1,10 @@
-// Keeps track of the rings among the full lanes.
+// Keeps track of the rings among the full lanes. A lane with a car park is in none, since a green
+// light would let its front car park.
 //
 // Each lane's front car is heading for one place, so there's just one path to follow from a lane,
 // and no lane is in two rings. Nothing in a ring moves, so a ring can only form at a lane that has
-// just filled or been changed, and only break where a car is towed or a lane changed. The search
-// starts from those lanes alone.
+// just filled or been changed, and only break where a car is towed or a lane changed, as by
+// opening a car park. The search starts from those lanes alone.
 part proofs/rings
 
 import ../problem { LaneId }
@@ -64,8 +65,8 @@ pub fn Rings.note_towing(edit self, lane: Size) {
   @has_towed = @has_towed or @stuck.has(lane)
 }
 
-pub fn Rings.update(edit self, road: Road, turns: Turns) {
-  spec waits = waits_of(road, turns)
+pub fn Rings.update(edit self, road: Road, turns: Turns, car_parks: LaneSet) {
+  spec waits = waits_of(road, turns, car_parks)
 
   proved require road.is_valid(), @is_right(waits)
   claim @is_right(waits) and are_all_rings(waits, @known)
@@ -77,7 +78,7 @@ pub fn Rings.update(edit self, road: Road, turns: Turns) {
 
   spec before = self
   @changed.clear()
-  found = find_rings(starts, road, turns, edit @stuck)
+  found = find_rings(starts, road, turns, car_parks, edit @stuck)
   proof search_is_complete(before, waits, starts, found, @stuck)
   if not found.is_empty() {
     add_in_order(edit @known, found, proof_only(waits), proof_only(@stuck))
@@ -125,8 +126,8 @@ fn add_in_order(
 }
 
 // Returns the rings as things stand, even if an update is due.
-pub fn Rings.list(self, road: Road, turns: Turns) -> List<List<LaneId>> {
-  spec waits = waits_of(road, turns)
+pub fn Rings.list(self, road: Road, turns: Turns, car_parks: LaneSet) -> List<List<LaneId>> {
+  spec waits = waits_of(road, turns, car_parks)
 
   proved require road.is_valid(), @is_right(waits)
   claim are_all_named(waits, result)
@@ -134,7 +135,7 @@ pub fn Rings.list(self, road: Road, turns: Turns) -> List<List<LaneId>> {
   if @changed.is_empty() { return name_lanes(@known, proof_only(waits)) }
 
   var updated = copy self
-  updated.update(road, turns)
+  updated.update(road, turns, car_parks)
   name_lanes(updated.known, proof_only(waits))
 }
 
@@ -159,8 +160,14 @@ fn starting_at_lowest(take ring: List<u32>, waits: ProofOnly<List<Int>>) -> List
 // Returns once each ring that one of these lanes is in or leads to, unless it's in `stuck`, with
 // its lanes in the order that cars would drive them. Adds to `stuck` the lanes that it finds to be
 // so. A heading that isn't a lane's number leads out of town.
-fn find_rings(starts: [u32], road: Road, turns: Turns, edit stuck: LaneSet) -> List<List<u32>> {
-  spec waits = waits_of(road, turns)
+fn find_rings(
+  starts: [u32],
+  road: Road,
+  turns: Turns,
+  car_parks: LaneSet,
+  edit stuck: LaneSet,
+) -> List<List<u32>> {
+  spec waits = waits_of(road, turns, car_parks)
 
   proved require road.is_valid(), is_closed(waits, stuck)
   claim are_stuck_rings(waits, result, stuck)
@@ -181,7 +188,10 @@ fn find_rings(starts: [u32], road: Road, turns: Turns, edit stuck: LaneSet) -> L
     spec earlier = visited
     path.clear()
     var lane = start
-    while lane < road.lane_count and not visited.has(lane) and road.is_full(lane) {
+    while lane < road.lane_count
+        and not visited.has(lane)
+        and road.is_full(lane)
+        and not car_parks.has(lane) {
       // The path leads from the start to this lane, and it's all that this walk has visited.
       invariant leads_to(waits, path, lane) and (path.first() else lane) == start
       invariant is_extended(earlier, path, visited)
@@ -213,16 +223,20 @@ fn add_all(edit set: LaneSet, lanes: [u32]) {
 
 // The claims are written in these terms, and in those of cycles.stet.
 
-pub spec fn waits_of(road: Road, turns: Turns) -> List<Int> {
+spec fn is_waiting(road: Road, car_parks: LaneSet, lane: Int) -> Bool {
+  cells.is_full(road.lane(lane)) and not car_parks.holds(lane)
+}
+
+pub spec fn waits_of(road: Road, turns: Turns, car_parks: LaneSet) -> List<Int> {
   opaque
 
   claim result.size == road.lane_count
   claim every lane, to in result {
-    to == if cells.is_full(road.lane(lane)) { Int(turns.target(lane)) } else { -1 }
+    to == if is_waiting(road, car_parks, lane) { Int(turns.target(lane)) } else { -1 }
   }
 
   range_list(0, road.lane_count)
-    .map(lane => if cells.is_full(road.lane(lane)) { Int(turns.target(lane)) } else { -1 })
+    .map(lane => if is_waiting(road, car_parks, lane) { Int(turns.target(lane)) } else { -1 })
 }
 
 // All of these are rings, and there's no other.

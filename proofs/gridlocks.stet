@@ -1,16 +1,17 @@
 // Why the town tells its rings of every change that matters to them.
 part of traffic
 
-proof fn new_town_has_no_rings(empty_road: Road, choices: Turns, known: Rings) {
+proof fn new_town_has_no_rings(empty_road: Road, choices: Turns, car_parks: LaneSet, known: Rings) {
   require empty_road.is_valid(), known.is_new()
   require every lane in 0..empty_road.lane_count { cells.cars(empty_road.lane(lane)) == 0 }
-  claim known.is_right(rings.waits_of(empty_road, choices))
+  claim known.is_right(rings.waits_of(empty_road, choices, car_parks))
 }
 
 proof fn change_is_noted(
   before: Road,
   after: Road,
   choices: Turns,
+  car_parks: LaneSet,
   lane: Int,
   cell: Int,
   car: Int,
@@ -18,24 +19,25 @@ proof fn change_is_noted(
   noted: Rings,
 ) {
   require 0 <= lane < before.lane_count, after.is_changed_from(before, lane, cell, car)
-  require known.is_right(rings.waits_of(before, choices)),
+  require known.is_right(rings.waits_of(before, choices, car_parks)),
     noted.has_noted(known),
     noted.changed.holds(lane)
   require before.lane(lane)[cell] == empty or noted.may_release(lane)
-  claim noted.is_right(rings.waits_of(after, choices))
+  claim noted.is_right(rings.waits_of(after, choices, car_parks))
 
   rings.changes_are_noted(
     known,
     noted,
-    rings.waits_of(before, choices),
-    rings.waits_of(after, choices),
+    rings.waits_of(before, choices, car_parks),
+    rings.waits_of(after, choices, car_parks),
   )
 }
 
-// The lane is full, and so is the one that its front car is heading for.
+// The lane is full and has no car park, and the one that its front car is heading for is full too.
 spec fn is_blocked(scene: Scene, lane: Int) -> Bool {
   to = scene.turns.target(lane)
   cells.is_full(scene.road.lane(lane))
+    and not scene.car_parks.holds(lane)
     and to < scene.road.lane_count
     and cells.is_full(scene.road.lane(to))
 }
@@ -51,7 +53,8 @@ proof fn step_is_noted(
   spec lanes = scene.road.lane_count
 
   require is_decided(junctions, scene), is_driven(junctions, scene, after)
-  require known.is_right(rings.waits_of(scene.road, scene.turns)), noted.has_noted(known)
+  require known.is_right(rings.waits_of(scene.road, scene.turns, scene.car_parks)),
+    noted.has_noted(known)
   require every lane in 0..lanes {
     junctions.departing.holds(lane) or choices.target(lane) == scene.turns.target(lane)
   }
@@ -62,7 +65,7 @@ proof fn step_is_noted(
     }
   }
 
-  claim noted.is_right(rings.waits_of(after, choices))
+  claim noted.is_right(rings.waits_of(after, choices, scene.car_parks))
   claim every lane in 0..lanes {
     if is_blocked(scene, lane) {
       cells.is_full(after.lane(lane)) and not junctions.departing.holds(lane)
@@ -98,7 +101,7 @@ proof fn step_is_noted(
   rings.changes_are_noted(
     known,
     noted,
-    rings.waits_of(scene.road, scene.turns),
-    rings.waits_of(after, choices),
+    rings.waits_of(scene.road, scene.turns, scene.car_parks),
+    rings.waits_of(after, choices, scene.car_parks),
   )
 }

@@ -102,3 +102,63 @@ test "rings are sorted, and one lane can be a ring" {
   town = network_of(["0", "0", "0", "0"], [d, c, b, d])
   expect town.gridlocks() == [[b, c], [d]]
 }
+
+test "a ring with a car park isn't a gridlock, even on red, as a green light releases it" {
+  var town = network_of(["000", "00", "0"], [b, c, a])
+  town.set_signal(hub, [Phase { ticks: 1, green: [] }])
+  if each(false, true) { town.step() }
+  town.open_car_park(each(a, b, c))
+  expect town.gridlocks().is_empty()
+  expect film(edit town, 3).last() == "000 00 0" and town.gridlocks().is_empty()
+
+  town.remove_signal(hub)
+  _ = film(edit town, 20)
+  expect town.parked > 0 and [a, b, c].all(lane => town.flow(lane) > 0)
+}
+
+test "closing a ring's last car park makes it a gridlock at once" {
+  var town = network_of(["00", "00"], [b, a])
+  town.set_signal(hub, [Phase { ticks: 1, green: [] }])
+  for lane in [a, b] { town.open_car_park(lane) }
+  if each(false, true) { town.step() }
+  town.close_car_park(a)
+  expect town.gridlocks().is_empty()
+  town.close_car_park(b)
+  expect town.gridlocks() == [[a, b]]
+
+  town.remove_signal(hub)
+  expect film(edit town, 3).last() == "00 00" and town.gridlocks() == [[a, b]]
+}
+
+test "a car park behind a ring empties its own lane, and leaves the gridlock" {
+  var town = network_of(["0", "0", "00", "0"], [b, a, a, c])
+  town.step()
+  town.open_car_park(c)
+  for _ in 0..10 {
+    expect town.gridlocks() == [[a, b]]
+    town.step()
+  }
+
+  expect drawing(town) == "0 0 .. ." and town.parked == 3
+}
+
+test "every lane of a ring can park a car in one step, as can one that leads into itself" {
+  var town = network_of(["0", "0", "00"], [b, a, c])
+  for lane in [a, b, c] { town.open_car_park(lane) }
+  expect film(edit town, 1) == [". . 0."] and town.parked == 3
+}
+
+test "a split ring is no gridlock until it loses the part that has its car park" {
+  var town = network_of(["00", "00"], [b, a])
+  town.open_car_park(a)
+  var change = town.new_change()
+  rest = change.split_lane(a, hub, 1)
+  town.apply(change)
+  expect town.gridlocks().is_empty()
+
+  change = town.new_change()
+  change.remove_lane(rest)
+  change.set_turns(a, [:into(b, 1)])
+  town.apply(change)
+  expect town.gridlocks() == [[a, b]]
+}
