@@ -87,6 +87,27 @@ test "the first part keeps its entrance and its flow, and is red at a signal" {
     == [(1, 2, false), (0, 0, true)]
 }
 
+test "the first part remembers when it last sent a car, and the second has never sent one" {
+  var town = town_of(["..0", "0", "..."], (edit plan) => {
+    for lane in [a, b] { plan.add_turn(lane, c) }
+    plan.add_exit(c)
+  })
+
+  // Lane b sends a car, and then lane a does, so b would go first next time.
+  town.remove_car(a, 2)
+  _ = film(edit town, 5)
+  town.place_car(a, 2)
+  _ = film(edit town, 5)
+  expect split(edit town, a, hub, 1) == d
+  give_turns(edit town, a, [:into(c, 1)])
+
+  part = each(a, d)
+  town.place_car(part, town.length(part) - 1)
+  town.place_car(b, 0)
+  town.step()
+  expect (town.cars_in(part), town.cars_in(b)) == if part == a { (1, 0) } else { (0, 1) }
+}
+
 test "the second part takes the old place in a signal that timers can't run" {
   var town = street_of(["....."])
   town.set_signal(hub, [1, 2, 3, 4].map(n => Phase { ticks: u32(n), green: [a][..n % 2] }))
