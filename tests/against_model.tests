@@ -105,6 +105,33 @@ test "it agrees through changes before and after tick 65,535" {
   }
 }
 
+test "it agrees as car parks open and close" (seed: u64) {
+  shape = each(
+    Shape {},
+    Shape { max_lanes: 8, extreme_chance: 0.3 },
+    Shape { max_spares: 80 },
+    Shape { change_chance: 0.4 },
+  )
+
+  var rng = random.new(seed)
+  var twins = Twins.new(edit rng, Shape { ..shape, park_chance: 0.4 })
+  play(edit twins, edit rng, rounds: 40, disturbance: 0.5)
+}
+
+test "it agrees when cars park in several districts at once" {
+  set_time_limit(120s)
+  var rng = random.new(each(0..3))
+  var twins = Twins.new(edit rng, Shape { ..city, park_chance: 0.3 })
+  twins.shape.change_chance = 0.2
+  for _ in 0..15 {
+    for _ in 0..4 { twins.disturb(edit rng) }
+    twins.step()
+    expect_agreement(twins)
+  }
+
+  expect twins.town.parked > 100
+}
+
 fn compare(seed: u64, shape: Shape, rounds: Size) {
   var rng = random.new(seed)
   var twins = Twins.new(edit rng, shape)
@@ -122,6 +149,7 @@ fn play(edit twins: Twins, edit rng: Rng, rounds: Size, disturbance: F64 = 0.15)
 fn expect_agreement(twins: Twins) {
   Twins { town, model, ids, .. } = twins
   expect (town.tick, town.admitted, town.left) == (model.tick, model.admitted, model.left)
+  expect town.parked == model.parked
   expect town.gridlocks() == model.gridlocks().map(ring => ring.map(lane => ids[lane]))
 
   var all_speeds = model.lanes.map(lane => List<Int?>.filled(lane.speeds.size, none))
@@ -142,6 +170,7 @@ fn expect_agreement(twins: Twins) {
     expect town.flow(id) == lane.flow
     expect town.waiting(id) == lane.entrance.waiting
     expect town.is_removed(id) == lane.is_removed()
+    expect town.has_car_park(id) == lane.has_car_park
     expect town.is_green(id) == model.is_green(index)
   }
 }

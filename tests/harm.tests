@@ -6,7 +6,12 @@ import ./helpers { readings }
 import ./random_changes { Asked, change_roads }
 import ./random_towns { Shape, Twins, city }
 
-const shapes: List<Shape> = [Shape {}, Shape { extreme_chance: 0.2 }, Shape { change_chance: 0.6 }]
+const shapes: List<Shape> = [
+  Shape {},
+  Shape { extreme_chance: 0.2 },
+  Shape { change_chance: 0.6 },
+  Shape { change_chance: 0.3, park_chance: 0.2 },
+]
 
 data Car { cell: Int, speed: Int }
 
@@ -54,6 +59,12 @@ fn follow_town(edit twins: Twins, edit rng: Rng, ticks: Size) {
 
     expect after.car_count() == after.admitted - after.left
     expect newcomers - (after.admitted - before.admitted) == departures - (after.left - before.left)
+
+    // Only a car that has crossed the line at a car park can have parked.
+    at_car_parks = List
+      .filled_by(after.lane_count(), index => LaneId(index))
+      .count(lane => before.has_car_park(lane) and after.flow(lane) > before.flow(lane))
+    expect 0 <= after.parked - before.parked <= min(at_car_parks, after.left - before.left)
   }
 }
 
@@ -161,7 +172,7 @@ test "a change disturbs no lane that it doesn't cut, and one that's refused dist
     var before = copy twins.town
     asked = change_roads(edit twins, edit rng)
     edit town = twins.town
-    expect (town.tick, town.admitted) == (before.tick, before.admitted)
+    expect (town.tick, town.admitted, town.parked) == (before.tick, before.admitted, before.parked)
     expect town.car_count() == town.admitted - town.left
     expect town.left == before.left or not asked.removed.is_empty()
     for index, read_before in all_readings(before) {

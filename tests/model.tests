@@ -14,6 +14,7 @@ pub data Lane {
   flow: Int = 0,
   last_sent: Int = -1,
   entrance: Entrance = Entrance {},
+  has_car_park: Bool = false,
 }
 
 // This never rounds its total. A town may, so the two could differ if a total ever fell short of a
@@ -37,11 +38,14 @@ pub data Model {
   tick: Int = 0,
   admitted: Int = 0,
   left: Int = 0,
+  parked: Int = 0,
 }
 
 type Source = lane(Int) | entrance
 
 pub fn Lane.is_removed(self) -> Bool { @speeds.is_empty() }
+
+fn Lane.is_full(self) -> Bool { @speeds.all(car => car is not none) }
 
 // The turn that would be furthest behind its share if the next car didn't take it.
 fn Lane.next_turn(self) -> Int {
@@ -148,17 +152,23 @@ fn Model.move_car(
 ) {
   lane = before.lanes[index]
   gap = lane.free_from(cell + 1)
+  would_park = lane.has_car_park and lane.heading() is some(to) and before.lanes[to].is_full()
   may_cross = gap < wanted
     and cell + gap + 1 == lane.speeds.size
     and before.is_green(index)
-    and (lane.heading() is none or lane.heading() is some(to) and winners[to] == :lane(index))
+    and (would_park
+      or lane.heading() is none
+      or lane.heading() is some(to) and winners[to] == :lane(index))
 
   if not may_cross {
     @lanes[index].speeds[cell + min(wanted, gap)] = min(wanted, gap)
     return
   }
 
-  if lane.heading() is some(to) {
+  if would_park {
+    @left += 1
+    @parked += 1
+  } else if lane.heading() is some(to) {
     speed = min(wanted, gap + before.lanes[to].free_from(0))
     @lanes[to].speeds[speed - gap - 1] = speed
   } else {
@@ -175,10 +185,11 @@ pub fn Model.gridlocks(self) -> List<List<Int>> {
   List.filled_by(@lanes.size, lane => lane).filter_map(lane => @ring_from(lane))
 }
 
-// The ring of full lanes whose lowest is `first`, if there is one.
+// The ring of full lanes whose lowest is `first`, if there is one and it has no car park.
 fn Model.ring_from(self, first: Int) -> List<Int>? {
   var ring = List<Int>(), lane = first
-  while lane >= first and not ring.has(lane) and @lanes[lane].speeds.all(car => car is not none) {
+  while lane >= first and not ring.has(lane) and @lanes[lane].is_full() {
+    if @lanes[lane].has_car_park { return none }
     ring.push(lane)
     lane = try @lanes[lane].heading()
     if lane == first { return ring }

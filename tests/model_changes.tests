@@ -44,13 +44,20 @@ pub fn Works.split_lane(edit self, index: Int, at: Int, cells: Int) {
   }
 
   rest = @model.lanes.size
-  @model.lanes[index] = Lane { ..whole, junction: at, speeds: whole.speeds[..cells] }
+  @model.lanes[index] = Lane {
+    ..whole,
+    junction: at,
+    speeds: whole.speeds[..cells],
+    has_car_park: false,
+  }
+
   @model.lanes.push(Lane {
     start: at,
     junction: whole.junction,
     speeds: whole.speeds[cells..],
     turns: whole.turns,
     kept_turn: whole.kept_turn,
+    has_car_park: whole.has_car_park,
   })
 
   @offered.push(replace(edit @offered[index], [Turn { to: rest, share: 1 }]))
@@ -69,6 +76,7 @@ pub fn Works.remove_lane(edit self, index: Int) {
   cars = lane.speeds.count(speed => speed is not none)
   lane.speeds = []
   lane.entrance = model.Entrance {}
+  lane.has_car_park = false
   @model.left += cars
   for edit turns in @offered { turns.retain(turn => turn.to != index) }
 }

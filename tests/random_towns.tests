@@ -14,6 +14,8 @@ pub data Shape {
   // The chance that a length, a share, a phase, an offset or a rate is one of the extremes below.
   extreme_chance: F64 = 0.0,
   change_chance: F64 = 0.0,  // The chance that a disturbance is a change to the roads.
+  // The chance that a lane starts with a car park, and that a disturbance opens or closes one.
+  park_chance: F64 = 0.0,
 }
 
 // Most lanes are short, so that they fill up, and some are about as long as one or two words.
@@ -55,6 +57,10 @@ pub fn Shape.length(self, edit rng: Rng, choices: Size = lengths.size) -> Int {
 pub fn Shape.between(self, edit rng: Rng, low: Int, high: Int) -> Int {
   usual = low + rng.below(high + 1 - low)
   @draw(edit rng, usual, extreme_numbers)
+}
+
+fn Shape.picks_car_park(self, edit rng: Rng) -> Bool {
+  @park_chance > 0.0 and rng.chance(@park_chance)
 }
 
 pub fn Twins.new(edit rng: Rng, shape: Shape = Shape {}) -> Twins {
@@ -113,6 +119,10 @@ pub fn Twins.new(edit rng: Rng, shape: Shape = Shape {}) -> Twins {
     }
   }
 
+  for index in 0..lanes.size {
+    if shape.picks_car_park(edit rng) { twins.set_car_park(index, is_open: true) }
+  }
+
   for _ in 0..shape.min_lanes / 2 + rng.below(8) { twins.disturb(edit rng) }
   twins
 }
@@ -130,6 +140,7 @@ pub fn Twins.disturb(edit self, edit rng: Rng) {
 
   lane = rng.below(@model.lanes.size)
   if @model.lanes[lane].is_removed() { return @change_signal(edit rng) }
+  if @shape.picks_car_park(edit rng) { return @set_car_park(lane, is_open: rng.chance(0.5)) }
   match rng.below(4) {
     0 => @toggle_car(lane, rng.below(@model.lanes[lane].speeds.size), rng.below(4))
     1 => @change_entrance(edit rng, lane)
@@ -155,6 +166,11 @@ fn Twins.toggle_car(edit self, lane: Int, cell: Int, speed: Int) {
     @model.lanes[lane].speeds[cell] = none
     @model.left += 1
   }
+}
+
+fn Twins.set_car_park(edit self, lane: Int, is_open: Bool) {
+  if is_open { @town.open_car_park(@ids[lane]) } else { @town.close_car_park(@ids[lane]) }
+  @model.lanes[lane].has_car_park = is_open
 }
 
 fn Twins.change_entrance(edit self, edit rng: Rng, lane: Int) {
