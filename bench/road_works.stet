@@ -3,6 +3,7 @@
 import random
 import traffic { Change, JunctionId, Town }
 import ./city { lane_from, neighbor }
+import ./timing { median, time }
 
 const changes = 1000
 const frame = 16ms
@@ -57,11 +58,3 @@ fn build_side_street(edit change: Change, junction: Int) {
   change.set_turns(out, [:into(lane_from(south, 2), 3), :into(back, 1), :exit(1)])
   change.set_turns(back, [:into(rest, 1)])
 }
-
-fn time<E>(work: fn() fails E) -> Duration fails E {
-  start = Clock.monotonic()
-  work()
-  Clock.monotonic() - start
-}
-
-fn median(times: [Duration]) -> Duration { times.sorted()[times.size / 2] }

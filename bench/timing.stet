@@ -1,0 +1,9 @@
+// Times the benchmarks' work.
+
+pub fn time<E>(work: fn() fails E) -> Duration fails E {
+  start = Clock.monotonic()
+  work()
+  Clock.monotonic() - start
+}
+
+pub fn median(times: [Duration]) -> Duration { times.sorted()[times.size / 2] }
