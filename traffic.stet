@@ -10,7 +10,7 @@ import ./change as changes
 import ./engine/cells { empty }
 import ./engine/draft { Draft }
 import ./engine/entrances { Entrances }
-import ./engine/junctions { Junctions, Scene }
+import ./engine/junctions { Junctions, Scene, parks }
 import ./engine/lane_ends
 import ./engine/lane_sets { LaneSet }
 import ./engine/rings { Rings }
@@ -55,6 +55,12 @@ pub type Town {
   // Cars only cross in a step, and no other call moves one that it doesn't name.
   claim every pub method except [step, apply] { identical(@junctions, old @junctions) }
   claim every pub method except [step, place_car, remove_car, apply] { identical(@road, old @road) }
+  // The total of parked cars never falls, and only a step adds to it.
+  claim every pub method { @parked >= old @parked }
+  claim every pub method except [step] { @parked == old @parked }
+  claim every pub method except [open_car_park, close_car_park, apply] {
+    identical(@car_parks, old @car_parks)
+  }
   // Only a tow, a new car park or a change to the roads releases a gridlock. No step does, whatever
   // the signals show.
   claim every pub method except [remove_car, open_car_park, apply] {
@@ -73,6 +79,10 @@ pub fn Town.new(plan: Plan) -> Town fails Problem {
 
   claim if succeeds {
     every lane, length in plan.streets.lengths { result.cells(lane).size == length }
+  }
+
+  claim if succeeds {
+    result.parked == 0 and every lane in 0..result.lane_count() { not result.offers_parking(lane) }
   }
 
   if plan.dead_end() is some(lane) { fail Problem.dead_end(lane) }
@@ -109,19 +119,24 @@ pub fn Town.step(edit self) {
       or @crossed(lane) == before.crossed(lane) + 1 and before.shows_green(lane)
   }
 
-  // A car counts as having left exactly if it crosses a line while heading out of town.
-  claim @left == before.left + @exits_since(before, @lane_count())
+  // A car parks only at a car park, on green, and if the lane that it's heading for is full. Then
+  // it always does.
+  claim every lane in 0..@lane_count() { @has_parked(before, lane) == before.could_park(lane) }
+  claim @parked == before.parked + @parked_since(before, @lane_count())
+
+  // A car counts as having left exactly if it parks, or crosses a line while heading out of town.
+  claim @left == before.left + @exits_since(before, @lane_count()) + @parked - before.parked
 
   // A car that crosses into a lane is in it, and no other car has crossed into that lane.
   claim every lane in 0..@lane_count() {
     if @has_crossed(before, lane) and before.heading(lane) < @lane_count() {
-      @has_taken_turn(before, lane)
+      @has_parked(before, lane) or @has_taken_turn(before, lane)
     }
   }
 
-  // Only a car that has reached the line crosses, and only if there's room.
+  // Only a car that has reached the line crosses, and only if there's room or it parks.
   claim every lane in 0..@lane_count() {
-    if @has_crossed(before, lane) { before.could_cross(lane) }
+    if @has_crossed(before, lane) { before.could_cross(lane) or before.could_park(lane) }
   }
 
   // A car that could cross does, unless another one gets the lane that it's heading for.
@@ -151,6 +166,7 @@ pub fn Town.step(edit self) {
   proof {
     cars_are_kept(decided, scene, @road)
     lanes_are_unharmed(decided, scene, @road)
+    only_parkers_face_full_lanes(decided, scene)
     step_is_noted(decided, scene, @road, @junctions.turns, before.rings, @rings)
   }
 
@@ -158,6 +174,7 @@ pub fn Town.step(edit self) {
   @tick += 1
   @signals.advance(@tick)
   proof exits_are_counted(decided, scene, before, self, @lane_count())
+  proof parked_cars_are_counted(scene, before, self, @lane_count())
 }
 
 // Gives a junction a signal that repeats these phases, in place of any that it had. The first phase
@@ -185,11 +202,24 @@ pub fn Town.set_entrance(edit self, lane: LaneId, cars: u32, ticks: u32) fails P
 // Gives a lane a car park at its stop line, if it has none. A car that reaches the line on green
 // parks there, and counts as having left, if the lane that it's heading for is full.
 pub fn Town.open_car_park(edit self, lane: LaneId) fails Problem {
+  claim succeeds == (@has_lane(lane) and not @cells(Int(lane)).is_empty())
+  claim if fails or (old self).offers_parking(Int(lane)) { identical(self, old self) }
+  claim if succeeds { @has_car_parks_of(old self, Int(lane), is_open: true) }
+
+  // It releases no gridlock but the lane's own.
+  claim every ring: List<LaneId> {
+    if (old self).is_gridlock(ring) and not ring.has(lane) { @is_gridlock(ring) }
+  }
+
   @set_car_park(lane, is_open: true)
 }
 
 // Takes away a lane's car park, if it has one.
 pub fn Town.close_car_park(edit self, lane: LaneId) fails Problem {
+  claim succeeds == (@has_lane(lane) and not @cells(Int(lane)).is_empty())
+  claim if fails or not (old self).offers_parking(Int(lane)) { identical(self, old self) }
+  claim if succeeds { @has_car_parks_of(old self, Int(lane), is_open: false) }
+
   @set_car_park(lane, is_open: false)
 }
 
@@ -198,6 +228,15 @@ fn Town.set_car_park(edit self, lane: LaneId, is_open: Bool) fails Problem {
   if @car_parks.has(index) == is_open { return }
   @car_parks.set(index, is_open)
   @rings.note_towing(index)  // Like a tow, this may break a ring. It may also make one.
+  proof car_park_is_noted(
+    @road,
+    @junctions.turns,
+    old @car_parks,
+    @car_parks,
+    index,
+    old @rings,
+    @rings,
+  )
 }
 
 // Puts a car straight onto the road, and counts it as admitted. Cell 0 is the start of the lane.
@@ -277,6 +316,13 @@ pub fn Town.apply(edit self, change: Change) fails Problem {
     }
   }
 
+  // Such a lane keeps its car park too, and none of the town's lanes gains one.
+  claim every lane in 0..before.lane_count() {
+    if @offers_parking(lane) != before.offers_parking(lane) {
+      change.cuts(lane) and not @offers_parking(lane)
+    }
+  }
+
   // A front car that's heading for a lane still is, unless that lane goes or its own is altered.
   claim every lane in 0..before.lane_count() {
     to = before.heading(lane)
@@ -319,6 +365,13 @@ pub fn Town.apply(edit self, change: Change) fails Problem {
 
 // A car park stays with its stop line, which a change may give to a new lane or remove.
 fn hand_over(edit car_parks: LaneSet, heirs: Map<Size, Size?>, lane_count: Size) {
+  claim car_parks.words.size == max(old car_parks.words.size, (lane_count + 63) / 64)
+  claim every lane: Size {
+    car_parks.holds(lane) == (old car_parks).holds(lane)
+      or heirs.has(lane) and not car_parks.holds(lane)
+      or any _, heir in heirs { heir == lane }
+  }
+
   car_parks.grow_to(lane_count)
   for lane, heir in heirs {
     if heir is some(rest) { car_parks.set(rest, car_parks.has(lane)) }
@@ -364,6 +417,7 @@ pub fn Town.is_green(self, lane: LaneId) -> Bool {
 
 pub fn Town.has_car_park(self, lane: LaneId) -> Bool {
   require @has_lane(lane)
+  claim result == @offers_parking(Int(lane))
 
   @car_parks.has(Int(lane))
 }
@@ -454,6 +508,13 @@ spec fn Town.shows_green(self, lane: Int) -> Bool { @signals.green.holds(lane) }
 
 spec fn Town.offers_parking(self, lane: Int) -> Bool { @car_parks.holds(lane) }
 
+// This lane has a car park or not, as given, and the others are as they were.
+spec fn Town.has_car_parks_of(self, before: Town, lane: Int, is_open: Bool) -> Bool {
+  every each in 0..@lane_count() {
+    @offers_parking(each) == if each == lane { is_open } else { before.offers_parking(each) }
+  }
+}
+
 spec fn Town.crossed(self, lane: Int) -> Int { @junctions.crossings.total(lane) }
 
 spec fn Town.has_crossed(self, before: Town, lane: Int) -> Bool {
@@ -470,6 +531,33 @@ spec fn Town.exits_since(self, before: Town, end: Int) -> Int {
   if end <= 0 { return 0 }
   has_left = @has_crossed(before, end - 1) and before.heading(end - 1) >= @lane_count()
   @exits_since(before, end - 1) + Int(has_left)
+}
+
+spec fn Town.is_heading_for_full_lane(self, lane: Int) -> Bool {
+  @heading(lane) < @lane_count() and cells.is_full(@cells(@heading(lane)))
+}
+
+// The lane's front car has crossed its line, though there was no room where it was heading.
+spec fn Town.has_parked(self, before: Town, lane: Int) -> Bool {
+  @has_crossed(before, lane) and before.is_heading_for_full_lane(lane)
+}
+
+// The number of cars that have parked from the lanes before `end`, in one step.
+spec fn Town.parked_since(self, before: Town, end: Int) -> Int {
+  decreases end
+
+  if end <= 0 {
+    0
+  } else {
+    @parked_since(before, end - 1) + Int(@has_parked(before, end - 1))
+  }
+}
+
+spec fn Town.could_park(self, lane: Int) -> Bool {
+  @offers_parking(lane)
+    and @shows_green(lane)
+    and cells.overshoot(@cells(lane)) > 0
+    and @is_heading_for_full_lane(lane)
 }
 
 spec fn Town.could_cross(self, lane: Int) -> Bool {

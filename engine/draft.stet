@@ -271,8 +271,13 @@ fn move(edit road: Road, stretch: Stretch, to: Size) {
 
 // For each of the town's lanes that loses its stop line, the new lane that has it, if any does.
 pub fn Draft.heirs(self, before: Streets) -> Map<Size, Size?> {
+  proved require @is_of(before)
+  claim @are_heirs(result, before)
+
   var heirs = Map<Size, Size?>()
   for number, lane in @lanes {
+    invariant @are_heirs(heirs, before)
+
     stretch = lane.stretch else continue
     if stretch.end < before.lengths[stretch.lane] { continue }
     if @streets.is_removed(number) {

@@ -11,6 +11,7 @@ part proofs/junctions
 import masks
 import parallel
 import ../plan { Plan }
+import ./cells
 import ./crossings { Crossings }
 import ./lane_ends { Landing, Room }
 import ./lane_sets {
@@ -77,10 +78,10 @@ pub fn Junctions.make_claims(
 ) -> (Int, Int) {
   spec scene = Scene { road, turns: old @turns, green, car_parks }
 
-  proved require @is_valid(road.lane_count)
+  proved require @is_valid(road.lane_count), road.is_valid()
   claim @is_valid(road.lane_count) and @follows(scene)
   claim @is_fed_by_lanes(scene)
-  claim result.0 == scene.leavers(road.lane_count)
+  claim result.0 == scene.leavers(road.lane_count) and result.1 == scene.parkers(road.lane_count)
 
   // No car crosses on red.
   claim every lane in 0..road.lane_count { green.holds(lane) or not @departing.holds(lane) }
@@ -113,7 +114,7 @@ pub fn Junctions.make_claims(
     proof district_is_kept(scene, before, book_of(0, departing, landings, holders), district)
   })
 
-  cars_leaving_town = settle_far_claims(
+  totals = settle_far_claims(
     outgoing,
     crossings,
     edit departing,
@@ -122,10 +123,10 @@ pub fn Junctions.make_claims(
     scene_of(road, turns, green, car_parks),
   )
   proof claims_are_settled(scene, self)
-  (cars_leaving_town, @outgoing.sum(each => each.cars_parking))
+  totals
 }
 
-// Settles the claims between districts, and returns the number of cars that leave town.
+// Settles the claims between districts, and returns the numbers of cars that leave town and park.
 inline fn settle_far_claims(
   outgoing: [Outgoing],
   crossings: Crossings,
@@ -133,20 +134,21 @@ inline fn settle_far_claims(
   edit landings: [Landing],
   edit holders: [u32],
   scene: ProofOnly<Scene>,
-) -> Int {
+) -> (Int, Int) {
   spec all = old landings.size
 
   proved require scene.road.lane_count <= all <= outgoing.size * district_lanes
   proved require every district, each in outgoing { scene.is_outgoing(each, district, all) }
   proved require scene.is_kept_far(book_of(0, departing, landings, holders), 0)
   claim scene.is_kept_far(book_of(0, departing, landings, holders), all)
-  claim result == scene.leavers(scene.road.lane_count)
+  claim result.0 == scene.leavers(scene.road.lane_count)
+  claim result.1 == scene.parkers(scene.road.lane_count)
 
-  var cars_leaving_town = 0
+  var cars_leaving_town = 0, cars_parking = 0
   for district, each in outgoing {
     spec start = min(district * district_lanes, all)
 
-    invariant cars_leaving_town == scene.leavers(start)
+    invariant cars_leaving_town == scene.leavers(start) and cars_parking == scene.parkers(start)
 
     spec stop = min(start + district_lanes, all)
     spec var next = start
@@ -163,9 +165,10 @@ inline fn settle_far_claims(
 
     proof far_lanes_are_skipped(scene, book_of(0, departing, landings, holders), next, stop)
     cars_leaving_town += each.cars_leaving_town
+    cars_parking += each.cars_parking
   }
 
-  cars_leaving_town
+  (cars_leaving_town, cars_parking)
 }
 
 // A car that has room in the lane that it's heading for. `from` counts from its district's first
@@ -192,15 +195,20 @@ simd fn claim_in_district(
   spec first = district * district_lanes
   spec end = first + 64 * departing.size
 
-  proved require identical(scene.road, road), identical(scene.turns, turns)
+  proved require identical(scene.road, road), identical(scene.turns, turns), road.is_valid()
   proved require departing.size <= district_blocks, landings.size == 64 * departing.size
   proved require every k in 0..64 * green.size {
     has_lane(green, k) == scene.green.holds(first + k)
   }
 
+  proved require every k in 0..64 * car_parks.size {
+    has_lane(car_parks, k) == scene.car_parks.holds(first + k)
+  }
+
   claim scene.is_kept_near(book_of(first, departing, landings, holders), end, end)
   claim scene.lists_claims(outgoing.claims, first, end)
   claim outgoing.cars_leaving_town == scene.leavers(end) - scene.leavers(first)
+  claim outgoing.cars_parking == scene.parkers(end) - scene.parkers(first)
 
   (first_lane, fronts) = (district * district_lanes, road.fronts(district))
   rooms = road.rooms[..road.lane_count]
@@ -212,6 +220,7 @@ simd fn claim_in_district(
     spec start = min(first + 64 * batch_blocks * batch, end)
 
     invariant cars_leaving_town == scene.leavers(start) - scene.leavers(first)
+    invariant cars_parking == scene.parkers(start) - scene.parkers(first)
 
     (first_block, end_block) =
       (batch_blocks * batch, min(batch_blocks * (batch + 1), departing.size))
@@ -223,6 +232,7 @@ simd fn claim_in_district(
       // The batch's earlier blocks are noted, but none of its claims is settled yet.
       invariant scene.is_kept_near(book_of(first, departing, landings, holders), at, start)
       invariant cars_leaving_town == scene.leavers(at) - scene.leavers(first)
+      invariant cars_parking == scene.parkers(at) - scene.parkers(first)
 
       row = load(fronts, 64 * block)
       town_block = district * district_blocks + block
@@ -247,7 +257,14 @@ simd fn claim_in_district(
         scene,
         proof_only((first, start)),
       )
-      parking = find_parkers(arrivals & car_parks[block], headings, road, edit cars_parking)
+      at_car_parks = arrivals & car_parks[block]
+      prove every k in 0..64 {
+        has_bit(at_car_parks, k) == scene.arrives_at_car_park(at + k)
+      } by {
+        prove has_lane(car_parks, 64 * block + k) == scene.car_parks.holds(at + k)
+      }
+
+      parking = find_parkers(at_car_parks, headings, road, edit cars_parking, scene, proof_only(at))
       departing[block] = moving | parking
       proof block_is_noted(scene, before, departing, block, start)
     }
@@ -310,7 +327,7 @@ inline fn find_movers(
   proved require scene.lists_movers(movers[..count], firsts.0, firsts.1, at)
   claim count <= movers.size and scene.lists_movers(movers[..count], firsts.0, firsts.1, at + 64)
   claim cars_leaving_town == old cars_leaving_town + scene.leavers(at + 64) - scene.leavers(at)
-  claim every k in 0..64 { has_bit(result, k) == (scene.goal(at + k) != stays) }
+  claim every k in 0..64 { has_bit(result, k) == scene.drives_on(at + k) }
 
   // Whether there's room is hard to predict, so no branch depends on it.
   var remaining = arrivals, moving: u64 = 0
@@ -320,9 +337,7 @@ inline fn find_movers(
       has_bit(remaining, k) == (k >= next and has_bit(arrivals, k))
     }
 
-    invariant every k in 0..64 {
-      has_bit(moving, k) == (k < next and scene.goal(at + k) != stays)
-    }
+    invariant every k in 0..64 { has_bit(moving, k) == (k < next and scene.drives_on(at + k)) }
 
     invariant cars_leaving_town
       == old cars_leaving_town + scene.leavers(at + next) - scene.leavers(at)
@@ -357,18 +372,45 @@ inline fn find_parkers(
   headings: Headings,
   road: Road,
   edit cars_parking: Int,
+  scene: ProofOnly<Scene>,
+  at: ProofOnly<Size>,  // The block's first lane.
 ) -> u64 {
+  proved require identical(scene.road, road), road.is_valid()
+  proved require every k in 0..64 {
+    has_bit(arrivals, k) == scene.arrives_at_car_park(at + k)
+      and headings.target(k) == scene.turns.target(at + k)
+  }
+
+  claim cars_parking == old cars_parking + scene.parkers(at + 64) - scene.parkers(at)
+  claim every k in 0..64 { has_bit(result, k) == (scene.goal(at + k) == parks) }
+
   var remaining = arrivals, parking: u64 = 0
+  spec var next = 0
   while remaining != 0 {
+    invariant every k in 0..64 {
+      has_bit(remaining, k) == (k >= next and has_bit(arrivals, k))
+    }
+
+    invariant every k in 0..64 {
+      has_bit(parking, k) == (k < next and scene.goal(at + k) == parks)
+    }
+
+    invariant cars_parking == old cars_parking + scene.parkers(at + next) - scene.parkers(at)
+
     k = masks.first_set_bit(remaining)
     to = headings.of(k)
+    proof no_car_parks_between(scene, at, next, k)
+    proof parking_shows(scene, at + k)
     if to < road.lane_count and road.is_full(to) {
       cars_parking += 1
       parking |= u64(1) << k
     }
 
     remaining = masks.clear_first_set_bit(remaining)
+    spec next = k + 1
   }
+
+  proof no_car_parks_between(scene, at, next, 64)
 
   parking
 }
@@ -445,21 +487,38 @@ pub spec fn Scene.arrives(self, lane: Int) -> Bool {
   0 <= lane < @road.lane_count and @green.holds(lane) and @road.front(lane) % 4 != 0
 }
 
+spec fn Scene.arrives_at_car_park(self, lane: Int) -> Bool {
+  @arrives(lane) and @car_parks.holds(lane)
+}
+
+// The lane has a car park, and its front car is heading for a full lane.
+pub spec fn Scene.would_park(self, lane: Int) -> Bool {
+  opaque
+
+  claim if result { @car_parks.holds(lane) }
+
+  @car_parks.holds(lane) and cells.is_full(@road.lane(@turns.target(lane)))
+}
+
 pub const stays = -1
 pub const leaves_town = -2
+pub const parks = -3
 
-// The lane that a lane's front car claims, or else one of those two.
+// The lane that a lane's front car claims, or else one of those three.
 pub spec fn Scene.goal(self, lane: Int) -> Int {
   opaque
 
-  claim leaves_town <= result < @road.lane_count
+  claim parks <= result < @road.lane_count
   claim result == stays or @arrives(lane)
   claim result < 0 or result == @turns.target(lane) and @road.room(result) != 0
 
   if not @arrives(lane) { return stays }
   to = Int(@turns.target(lane))
-  if to >= @road.lane_count { leaves_town } else if @road.room(to) != 0 { to } else { stays }
+  if to >= @road.lane_count { return leaves_town }
+  if @road.room(to) != 0 { to } else if @would_park(lane) { parks } else { stays }
 }
+
+spec fn Scene.drives_on(self, lane: Int) -> Bool { @goal(lane) >= 0 or @goal(lane) == leaves_town }
 
 pub spec fn Scene.offer(self, lane: Int) -> Int {
   lane_ends.landing_for(@road.front(lane), @road.room(@goal(lane)))
@@ -470,6 +529,14 @@ pub spec fn Scene.leavers(self, end: Int) -> Int {
   decreases end
 
   if end <= 0 { 0 } else { @leavers(end - 1) + Int(@goal(end - 1) == leaves_town) }
+}
+
+// The number of cars that park from the lanes before `end`.
+pub spec fn Scene.parkers(self, end: Int) -> Int {
+  decreases end
+  claim result >= 0
+
+  if end <= 0 { 0 } else { @parkers(end - 1) + Int(@goal(end - 1) == parks) }
 }
 
 pub spec fn Junctions.is_valid(self, lane_count: Int) -> Bool {
@@ -507,11 +574,11 @@ pub spec fn Junctions.entered_before(self, scene: Scene, end: Int) -> Int {
   }
 }
 
-// A car that's leaving town departs, and one that stays doesn't. Some car comes into a lane that's
-// claimed, and a car that departs for it is that one.
+// A car that's leaving town or parking departs, and one that stays doesn't. Some car comes into a
+// lane that's claimed, and a car that departs for it is that one.
 pub spec fn Junctions.is_departure_right(self, scene: Scene, lane: Int) -> Bool {
   goal = scene.goal(lane)
-  if goal < 0 { return @departing.holds(lane) == (goal == leaves_town) }
+  if goal < 0 { return @departing.holds(lane) == (goal != stays) }
   @landing(goal) != 0
     and if @departing.holds(lane) {
       @holder(goal) == lane and @landing(goal) == scene.offer(lane)

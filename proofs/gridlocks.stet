@@ -33,6 +33,31 @@ proof fn change_is_noted(
   )
 }
 
+proof fn car_park_is_noted(
+  lanes: Road,
+  choices: Turns,
+  before: LaneSet,
+  after: LaneSet,
+  lane: Int,
+  known: Rings,
+  noted: Rings,
+) {
+  require every other in 0..lanes.lane_count {
+    other == lane or after.holds(other) == before.holds(other)
+  }
+
+  require known.is_right(rings.waits_of(lanes, choices, before)), noted.has_noted(known)
+  require noted.changed.holds(lane), noted.may_release(lane)
+  claim noted.is_right(rings.waits_of(lanes, choices, after))
+
+  rings.changes_are_noted(
+    known,
+    noted,
+    rings.waits_of(lanes, choices, before),
+    rings.waits_of(lanes, choices, after),
+  )
+}
+
 // The lane is full and has no car park, and the one that its front car is heading for is full too.
 spec fn is_blocked(scene: Scene, lane: Int) -> Bool {
   to = scene.turns.target(lane)
@@ -79,6 +104,7 @@ proof fn step_is_noted(
   } by {
     to = scene.turns.target(lane)
     road.ends_show(scene.road, to)
+    prove junctions.is_departure_right(scene, lane)
     cells.full_lane_stays(
       scene.road.lane(lane),
       exchange_at(junctions, scene, lane),

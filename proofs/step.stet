@@ -86,8 +86,8 @@ proof fn none_feeds_at_first(junctions: Junctions, scene: Scene, lanes: Int) {
   if lanes > 0 { none_feeds_at_first(junctions, scene, lanes - 1) }
 }
 
-// Of the lanes before `end`, each that sends a car off sends it out of town or into a lane, and
-// each that gets a car gets it from a lane or from its entrance.
+// Of the lanes before `end`, each that sends a car off parks it or sends it out of town or into a
+// lane, and each that gets a car gets it from a lane or from its entrance.
 proof fn first_lanes_balance(junctions: Junctions, scene: Scene, after: Road, end: Int) {
   spec lanes = scene.road.lane_count
 
@@ -98,6 +98,7 @@ proof fn first_lanes_balance(junctions: Junctions, scene: Scene, after: Road, en
     == junctions.entered_before(scene, end)
       + fed_from_before(junctions, scene, lanes, end)
       - scene.leavers(end)
+      - scene.parkers(end)
       - fed_from_before(junctions, scene, end, lanes)
 
   if end > 0 {
@@ -133,6 +134,7 @@ proof fn cars_are_kept(junctions: Junctions, scene: Scene, after: Road) {
     == scene.road.cars()
       + junctions.entered_before(scene, junctions.landings.size)
       - scene.leavers(after.lane_count)
+      - scene.parkers(after.lane_count)
 
   first_lanes_balance(junctions, scene, after, after.lane_count)
   spare_lanes_are_idle(junctions, scene, junctions.landings.size)
@@ -156,6 +158,44 @@ proof fn exits_are_counted(
   claim after.exits_since(before, end) == scene.leavers(end)
 
   if end > 0 { exits_are_counted(junctions, scene, before, after, end - 1) }
+}
+
+proof fn parked_cars_are_counted(scene: Scene, before: Town, after: Town, end: Int) {
+  require end >= 0
+  require every lane in 0..end {
+    after.has_parked(before, lane) == (scene.goal(lane) == parks)
+  }
+
+  decreases end
+  claim after.parked_since(before, end) == scene.parkers(end)
+
+  if end > 0 { parked_cars_are_counted(scene, before, after, end - 1) }
+}
+
+// A car departs for a full lane exactly if it parks.
+proof fn only_parkers_face_full_lanes(decided: Junctions, scene: Scene) {
+  spec lanes = scene.road.lane_count
+
+  require is_decided(decided, scene)
+
+  claim every lane in 0..lanes {
+    to = Int(scene.turns.target(lane))
+    faces_full_lane = to < lanes and cells.is_full(scene.road.lane(to))
+    is_at_car_park = scene.green.holds(lane)
+      and cells.overshoot(scene.road.lane(lane)) > 0
+      and scene.car_parks.holds(lane)
+    (scene.goal(lane) == parks) == (faces_full_lane and decided.departing.holds(lane))
+      and (scene.goal(lane) == parks) == (faces_full_lane and is_at_car_park)
+  } by {
+    to = Int(scene.turns.target(lane))
+    junctions.parking_shows(scene, lane)
+    road.ends_show(scene.road, lane)
+    prove decided.is_departure_right(scene, lane)
+    if to < lanes {
+      road.ends_show(scene.road, to)
+      cells.fullness_shows(scene.road.lane(to))
+    }
+  }
 }
 
 proof fn lanes_are_unharmed(junctions: Junctions, scene: Scene, after: Road) {
@@ -184,7 +224,7 @@ proof fn lanes_are_unharmed(junctions: Junctions, scene: Scene, after: Road) {
     if junctions.departing.holds(lane) {
       scene.green.holds(lane)
         and cells.overshoot(scene.road.lane(lane)) > 0
-        and if to < lanes {
+        and if to < lanes and scene.goal(lane) != parks {
           junctions.holder(to) == lane
             and reach > 0
             and cells.car_at(after.lane(to), reach - 1) == cells.gap(scene.road.lane(lane)) + reach

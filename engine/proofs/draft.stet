@@ -38,6 +38,15 @@ pub spec fn Draft.cuts_only(self, edits: [Edit], before: Streets) -> Bool {
     }
 }
 
+// Only a lane that has lost cells has lost its stop line, and only to a new lane.
+pub spec fn Draft.are_heirs(self, heirs: Map<Size, Size?>, before: Streets) -> Bool {
+  every lane, heir in heirs {
+    lane < before.lengths.size
+      and @length(lane) < before.lengths[lane]
+      and if heir is some(rest) { rest >= before.lengths.size }
+  }
+}
+
 // The heading that a touched lane had, if it's still offered and the lane hasn't been split.
 pub spec fn Draft.offered_heading(self, number: Size) -> u32? {
   lane = try @lanes.get(number)

@@ -111,6 +111,7 @@ spec fn Scene.is_outgoing(self, outgoing: Outgoing, district: Int, lanes: Int) -
   end = min(start + district_lanes, lanes)
   @lists_claims(outgoing.claims, start, end)
     and outgoing.cars_leaving_town == @leavers(end) - @leavers(start)
+    and outgoing.cars_parking == @parkers(end) - @parkers(start)
 }
 
 // What `settle` does, whichever claim wins.
@@ -138,6 +139,31 @@ proof fn bits_are_skipped(scene: Scene, at: Int, from: Int, to: Int) {
   claim every lane in at + from..at + to { not scene.arrives(lane) }
 
   claim scene.leavers(at + to) == scene.leavers(at + from)
+}
+
+proof fn no_car_parks_between(scene: Scene, at: Int, from: Int, to: Int) {
+  require at >= 0, 0 <= from <= to, every k in from..to { not scene.arrives_at_car_park(at + k) }
+  claim every lane in at + from..at + to { scene.goal(lane) != parks }
+
+  claim scene.parkers(at + to) == scene.parkers(at + from)
+}
+
+// A full lane has no room, so a car that would park has no other way to go.
+pub proof fn parking_shows(scene: Scene, lane: Int) {
+  spec to = Int(scene.turns.target(lane))
+
+  require scene.road.is_valid()
+
+  claim (scene.goal(lane) == parks)
+    == (scene.arrives(lane)
+      and scene.car_parks.holds(lane)
+      and to < scene.road.lane_count
+      and cells.is_full(scene.road.lane(to)))
+
+  if to < scene.road.lane_count {
+    road.ends_show(scene.road, to)
+    cells.fullness_shows(scene.road.lane(to))
+  }
 }
 
 proof fn movers_go_on(
