@@ -18,7 +18,7 @@ import ./lane_sets {
   LaneSet, block_count, district_blocks, district_count, district_lanes, has_lane,
 }
 import ./road { Road }
-import ./rows { load }
+import ./rows { Row, load }
 import ./turns { Deal, Headings, Turns }
 
 type Claim { from: u32, to: u32, landing: Landing }
@@ -214,13 +214,20 @@ simd fn claim_in_district(
   rooms = road.rooms[..road.lane_count]
   landings.fill(0)
   outgoing.claims.clear()
+  (parking, cars_parking) = parkers_in_district(
+    district,
+    road,
+    turns,
+    green[..departing.size],
+    car_parks[..departing.size],
+    scene,
+  )
 
-  var movers = [Mover {}; 64 * batch_blocks], cars_leaving_town = 0, cars_parking = 0
+  var movers = [Mover {}; 64 * batch_blocks], cars_leaving_town = 0
   for batch in 0..departing.size.ceil_div(batch_blocks) {
     spec start = min(first + 64 * batch_blocks * batch, end)
 
     invariant cars_leaving_town == scene.leavers(start) - scene.leavers(first)
-    invariant cars_parking == scene.parkers(start) - scene.parkers(first)
 
     (first_block, end_block) =
       (batch_blocks * batch, min(batch_blocks * (batch + 1), departing.size))
@@ -232,21 +239,17 @@ simd fn claim_in_district(
       // The batch's earlier blocks are noted, but none of its claims is settled yet.
       invariant scene.is_kept_near(book_of(first, departing, landings, holders), at, start)
       invariant cars_leaving_town == scene.leavers(at) - scene.leavers(first)
-      invariant cars_parking == scene.parkers(at) - scene.parkers(first)
 
-      row = load(fronts, 64 * block)
       town_block = district * district_blocks + block
       headings = turns.headings(town_block)
       turns.prefetch(town_block + prefetch_blocks)
-      arrivals = green[block]
-        & lane_sets.lanes_of(town_block, rooms.size)
-        & masks.bitmask_x64(k => lane_ends.is_arrival(row[k]))
+      arrivals = green[block] & arrivals_in(load(fronts, 64 * block), town_block, rooms.size)
       prove every k in 0..64 { has_bit(arrivals, k) == scene.arrives(at + k) } by {
         prove has_lane(green, 64 * block + k) == scene.green.holds(at + k)
       }
 
       spec before = book_of(first, departing, landings, holders)
-      moving = find_movers(
+      departing[block] = parking[block] | find_movers(
         block,
         arrivals,
         headings,
@@ -257,15 +260,6 @@ simd fn claim_in_district(
         scene,
         proof_only((first, start)),
       )
-      at_car_parks = arrivals & car_parks[block]
-      prove every k in 0..64 {
-        has_bit(at_car_parks, k) == scene.arrives_at_car_park(at + k)
-      } by {
-        prove has_lane(car_parks, 64 * block + k) == scene.car_parks.holds(at + k)
-      }
-
-      parking = find_parkers(at_car_parks, headings, road, edit cars_parking, scene, proof_only(at))
-      departing[block] = moving | parking
       proof block_is_noted(scene, before, departing, block, start)
     }
 
@@ -299,6 +293,11 @@ simd fn claim_in_district(
 
   outgoing.cars_leaving_town = cars_leaving_town
   outgoing.cars_parking = cars_parking
+}
+
+// The lanes of a block whose front cars would pass the line.
+inline fn arrivals_in(fronts: Row, block: Size, lane_count: Size) -> u64 {
+  lane_sets.lanes_of(block, lane_count) & masks.bitmask_x64(k => lane_ends.is_arrival(fronts[k]))
 }
 
 // Of a block's cars that arrive at a green light, returns those that leave town or have room, and
@@ -365,6 +364,66 @@ inline fn find_movers(
   moving
 }
 
+// Returns the district's lanes whose front cars park, and their number. Few blocks have a car park,
+// so this is kept out of the loop that makes the claims, which it would slow.
+simd fn parkers_in_district(
+  district: Size,
+  road: Road,
+  turns: Turns,
+  green: [u64],
+  car_parks: [u64],
+  scene: ProofOnly<Scene>,
+) -> ([u64; district_blocks], Int) {
+  spec first = district * district_lanes
+  spec end = first + 64 * car_parks.size
+
+  proved require identical(scene.road, road), identical(scene.turns, turns), road.is_valid()
+  proved require green.size == car_parks.size <= district_blocks
+  proved require every k in 0..64 * car_parks.size {
+    has_lane(green, k) == scene.green.holds(first + k)
+      and has_lane(car_parks, k) == scene.car_parks.holds(first + k)
+  }
+
+  claim every block in 0..car_parks.size { scene.are_parkers(result.0[block], first + 64 * block) }
+  claim result.1 == scene.parkers(end) - scene.parkers(first)
+
+  var parking = [u64(0); district_blocks], cars_parking = 0
+  for block, word in car_parks {
+    spec at = first + 64 * block
+
+    invariant every done in 0..block { scene.are_parkers(parking[done], first + 64 * done) }
+    invariant every later in block..district_blocks { parking[later] == 0 }
+    invariant cars_parking == scene.parkers(at) - scene.parkers(first)
+
+    prove every k in 0..64 {
+      has_bit(word & green[block], k)
+        == (scene.green.holds(at + k) and scene.car_parks.holds(at + k))
+    } by {
+      prove has_lane(green, 64 * block + k) == scene.green.holds(at + k)
+      prove has_lane(car_parks, 64 * block + k) == scene.car_parks.holds(at + k)
+    }
+
+    if word & green[block] == 0 {
+      proof no_car_parks_between(scene, at, 0, 64)
+      continue
+    }
+
+    town_block = district * district_blocks + block
+    row = load(road.fronts(district), 64 * block)
+    arrivals = word & green[block] & arrivals_in(row, town_block, road.lane_count)
+    parking[block] = find_parkers(
+      arrivals,
+      turns.headings(town_block),
+      road,
+      edit cars_parking,
+      scene,
+      proof_only(at),
+    )
+  }
+
+  (parking, cars_parking)
+}
+
 // Of a block's cars that arrive at a car park on green, returns those that are heading for a full
 // lane, and counts them. They claim no lane, so no rival can stop them.
 inline fn find_parkers(
@@ -382,7 +441,7 @@ inline fn find_parkers(
   }
 
   claim cars_parking == old cars_parking + scene.parkers(at + 64) - scene.parkers(at)
-  claim every k in 0..64 { has_bit(result, k) == (scene.goal(at + k) == parks) }
+  claim scene.are_parkers(result, at)
 
   var remaining = arrivals, parking: u64 = 0
   spec var next = 0

@@ -76,6 +76,11 @@ spec fn Scene.is_claim(self, bid: Claim) -> Bool {
   bid.to == @goal(bid.from) and bid.landing == @offer(bid.from)
 }
 
+// The word has a bit for each car that parks, from the block whose first lane is `at`.
+spec fn Scene.are_parkers(self, word: u64, at: Int) -> Bool {
+  every k in 0..64 { has_bit(word, k) == (@goal(at + k) == parks) }
+}
+
 spec fn after_movers(movers: [Mover], count: Int, first: Int, start: Int) -> Int {
   if 0 < count <= movers.size { first + movers[count - 1].from + 1 } else { start }
 }
