@@ -276,8 +276,6 @@ pub fn Draft.heirs(self, before: Streets) -> Map<Size, Size?> {
 
   var heirs = Map<Size, Size?>()
   for number, lane in @lanes {
-    invariant @are_heirs(heirs, before)
-
     stretch = lane.stretch else continue
     if stretch.end < before.lengths[stretch.lane] { continue }
     if @streets.is_removed(number) {

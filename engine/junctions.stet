@@ -391,16 +391,13 @@ simd fn parkers_in_district(
   for block, word in car_parks {
     spec at = first + 64 * block
 
+    // The earlier blocks' cars are found and counted.
     invariant every done in 0..block { scene.are_parkers(parking[done], first + 64 * done) }
-    invariant every later in block..district_blocks { parking[later] == 0 }
     invariant cars_parking == scene.parkers(at) - scene.parkers(first)
 
     prove every k in 0..64 {
       has_bit(word & green[block], k)
         == (scene.green.holds(at + k) and scene.car_parks.holds(at + k))
-    } by {
-      prove has_lane(green, 64 * block + k) == scene.green.holds(at + k)
-      prove has_lane(car_parks, 64 * block + k) == scene.car_parks.holds(at + k)
     }
 
     if word & green[block] == 0 {

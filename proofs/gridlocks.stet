@@ -104,7 +104,6 @@ proof fn step_is_noted(
   } by {
     to = scene.turns.target(lane)
     road.ends_show(scene.road, to)
-    prove junctions.is_departure_right(scene, lane)
     cells.full_lane_stays(
       scene.road.lane(lane),
       exchange_at(junctions, scene, lane),

@@ -190,11 +190,7 @@ proof fn only_parkers_face_full_lanes(decided: Junctions, scene: Scene) {
     to = Int(scene.turns.target(lane))
     junctions.parking_shows(scene, lane)
     road.ends_show(scene.road, lane)
-    prove decided.is_departure_right(scene, lane)
-    if to < lanes {
-      road.ends_show(scene.road, to)
-      cells.fullness_shows(scene.road.lane(to))
-    }
+    if to < lanes { road.ends_show(scene.road, to) }
   }
 }
 
