@@ -2,7 +2,12 @@ import random
 import ./tests/random_changes { change_roads }
 import ./tests/random_towns { Shape, Twins }
 
-// A game can't see where a car is heading, so this looks inside the town.
+// A game can't see where a car is heading, so this looks inside the town. It's none for an exit.
+pub fn heading_of(town: Town, lane: LaneId) -> LaneId? {
+  to = town.junctions.turns.heading(Int(lane))
+  if to == plans.out_of_town { none } else { LaneId(Int(to)) }
+}
+
 test "no car is heading for a removed lane, and no turn leads into one" (seed: u64) {
   var rng = random.new(seed)
   var twins = Twins.new(edit rng, Shape { max_spares: 20, extreme_chance: 0.1 })

@@ -132,6 +132,22 @@ test "it agrees when cars park in several districts at once" {
   expect twins.town.parked > 100
 }
 
+test "it agrees while shares keep changing, and each turn gets the cars that it's owed" {
+  set_time_limit(120s)
+  shape = each(
+    Shape {},
+    Shape { extreme_chance: 0.2 },
+    Shape { max_spares: 80, change_chance: 0.1, park_chance: 0.4 },
+  )
+
+  var rng = random.new(each(0..12))
+  var twins = Twins.new(edit rng, Shape { ..shape, max_lanes: 8, steering_chance: 0.7 })
+  for _ in 0..30 {
+    twins.tow_rings()
+    play(edit twins, edit rng, rounds: 12, disturbance: 0.8)
+  }
+}
+
 fn compare(seed: u64, shape: Shape, rounds: Size) {
   var rng = random.new(seed)
   var twins = Twins.new(edit rng, shape)

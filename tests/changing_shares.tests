@@ -1,5 +1,6 @@
-import traffic { Plan, Town }
-import ./helpers { a, b, give_turns }
+import random { Rng }
+import traffic { LaneId, Plan, Town, Turn }
+import ./helpers { a, b, give_turns, town_of }
 
 // The shares of the fork's exit, and of its side street.
 type Shares = (u32, u32)
@@ -57,4 +58,40 @@ test "case 4: a car counts by the shares that it was dealt by" {
 
   expect town.flow(a) == 400
   expect 299 <= side_street_cars(town) <= 301
+}
+
+// Lane 0 has an exit and a turn into each other lane, and all of those lead out of town. Its cars
+// come one at a time, so it's plain which shares each was dealt by.
+test "however the shares change, each turn gets the cars that it's owed" (seed: u64) {
+  var rng = random.new(seed)
+  (count, largest) = (2 + rng.below(6), [3, 255, 1000, (1 << 32) - 1][rng.below(4)])
+  choices =
+    List.filled_by(2 + rng.below(3), _ => List.filled_by(count, _ => 1 + rng.below(largest)))
+  var town = town_of(List.filled(count, "."), (edit plan) => {
+    for lane in 0..count { plan.add_exit(LaneId(lane)) }
+  })
+
+  var owed = List.filled(count, 0.0), shares = List<Int>()
+  for car in 0..150 {
+    if car == 0 or rng.chance(0.7) { shares = steer(edit town, edit rng, choices) }
+    town.place_car(a, 0)
+    for turn, share in shares { owed[turn] += F64(share) / F64(shares.sum()) }
+    while rng.chance(0.4) { shares = steer(edit town, edit rng, choices) }
+    for _ in 0..2 { town.step() }
+
+    var taken = List.filled_by(count, lane => town.flow(LaneId(lane)))
+    taken[0] -= taken[1..].sum()
+    expect every turn in 0..count { (owed[turn] - F64(taken[turn])).abs() < F64(count) }
+  }
+}
+
+// Gives lane 0 one of these lists of shares, and returns it.
+fn steer(edit town: Town, edit rng: Rng, choices: [List<Int>]) -> List<Int> {
+  shares = choices[rng.below(choices.size)]
+  turns: List<Turn> = List.filled_by(shares.size, lane => {
+    if lane == 0 { :exit(u32(shares[0])) } else { :into(LaneId(lane), u32(shares[lane])) }
+  })
+
+  give_turns(edit town, a, turns)
+  shares
 }

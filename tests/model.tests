@@ -5,12 +5,21 @@ import ./fractions { Fraction }
 // `to` is none for an exit.
 pub data Turn { to: Int?, share: Int, taken: Int = 0 }
 
+// Where a lane's next car is heading, and the turns that it was dealt by. It has none if it chose
+// before the lane started afresh, and then it owes nothing.
+pub data Choice { to: Int?, dealt_by: List<Turn> }
+
+// What a lane whose proportions have changed still owes each of its destinations, in cars. That has
+// to stay under `limit`, either way.
+pub data Account { debts: Map<Int?, F64>, limit: Int }
+
 pub data Lane {
   start: Int,
   junction: Int,  // The one at its end.
   speeds: List<Int?>,
   turns: List<Turn>,
-  kept_turn: Int? = none,  // The front car's, if it chose that before these turns were given.
+  choice: Choice? = none,  // The next car's, unless that's dealt as in a new town.
+  account: Account? = none,
   flow: Int = 0,
   last_sent: Int = -1,
   entrance: Entrance = Entrance {},
@@ -60,7 +69,46 @@ fn Lane.next_turn(self) -> Int {
 }
 
 pub fn Lane.heading(self) -> Int? {
-  if @is_removed() { none } else { @turns[@kept_turn else @next_turn()].to }
+  if @is_removed() { return none }
+  if @choice is some(choice) { choice.to } else { @turns[@next_turn()].to }
+}
+
+// Once a lane's proportions have changed, its cars may go in any order that keeps its debts small.
+// So the model is told where each is heading as it's dealt, and checks the debts as it crosses.
+pub fn Model.deal_as_told(edit self, heading_of: fn(Int) -> Int?) {
+  for index, edit lane in @lanes {
+    if lane.account is none or lane.choice is not none or lane.is_removed() { continue }
+    lane.choice = Choice { to: heading_of(index), dealt_by: lane.turns }
+  }
+}
+
+// Counts the front car as having crossed or parked.
+fn Lane.use_turn(edit self) {
+  choice = @choice.take() else {
+    @turns[@next_turn()].taken += 1
+    return
+  }
+
+  if edit @account is some(account) and not choice.dealt_by.is_empty() {
+    account.add_cars(choice.dealt_by, 1)
+    account.debts[choice.to] -= 1.0
+    expect account.debts.all((_, debt) => debt.abs() < F64(account.limit))
+  }
+}
+
+// The debts that a new town's deal has left.
+pub fn Account.of(turns: [Turn]) -> Account {
+  var account = Account { debts: Map(), limit: turns.size }
+  account.add_cars(turns, turns.sum(turn => turn.taken))
+  for turn in turns { account.debts[turn.to] -= F64(turn.taken) }
+  account
+}
+
+fn Account.add_cars(edit self, dealt_by: [Turn], cars: Int) {
+  total = F64(dealt_by.sum(turn => turn.share))
+  for turn in dealt_by {
+    @debts.get_or_insert(turn.to, 0.0) += F64(cars * turn.share) / total
+  }
 }
 
 // The number of empty cells in a row, starting with this one.
@@ -175,8 +223,7 @@ fn Model.move_car(
     @left += 1
   }
 
-  if lane.kept_turn is none { @lanes[index].turns[lane.next_turn()].taken += 1 }
-  @lanes[index].kept_turn = none
+  @lanes[index].use_turn()
   @lanes[index].flow += 1
   @lanes[index].last_sent = @tick
 }

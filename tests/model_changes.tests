@@ -1,5 +1,5 @@
 // A plain version of a change to the roads, which makes each edit at once in a copy of the model.
-import ./model { Lane, Model, Turn }
+import ./model { Account, Choice, Lane, Model, Turn }
 
 pub data Works {
   model: Model,  // Its lanes' turns are those from before the change, until that's finished.
@@ -56,7 +56,8 @@ pub fn Works.split_lane(edit self, index: Int, at: Int, cells: Int) {
     junction: whole.junction,
     speeds: whole.speeds[cells..],
     turns: whole.turns,
-    kept_turn: whole.kept_turn,
+    choice: whole.choice,
+    account: whole.account,
     has_car_park: whole.has_car_park,
   })
 
@@ -95,15 +96,21 @@ pub fn Works.finish(self) -> Model? {
     if lane.is_removed() { continue }
     turns = @offered[index]
     if @next_parts.get(index) is some(next) and share_of(turns, next) > 0 {
-      (lane.turns, lane.kept_turn) = ([Turn { to: next, share: 1 }], none)
+      (lane.turns, lane.choice, lane.account) = ([Turn { to: next, share: 1 }], none, none)
     }
 
     if are_in_proportion(lane.turns, turns) { continue }
     has_car = lane.speeds.any(speed => speed is not none)
-    lane.kept_turn = if has_car {
-      turns.find_where(turn => turn.to == lane.heading())
+    keeps_turn = has_car and share_of(turns, lane.heading()) > 0
+    has_old_stop_line = not @next_parts.has(index)
+    if has_old_stop_line and destinations(lane.turns) == destinations(turns) {
+      account = lane.account else Account.of(lane.turns)
+      choice = lane.choice else Choice { to: lane.heading(), dealt_by: lane.turns }
+      lane.account = Account { ..account, limit: max(account.limit, turns.size) }
+      lane.choice = if keeps_turn { choice } else { none }
     } else {
-      none
+      lane.choice = if keeps_turn { Choice { to: lane.heading(), dealt_by: [] } } else { none }
+      lane.account = none
     }
 
     lane.turns = turns
@@ -111,6 +118,8 @@ pub fn Works.finish(self) -> Model? {
 
   after
 }
+
+fn destinations(turns: [Turn]) -> Set<Int?> { Set.of(turns.map(turn => turn.to)) }
 
 fn share_of(turns: [Turn], to: Int?) -> Int {
   turns.sum(turn => if turn.to == to { turn.share } else { 0 })

@@ -21,15 +21,18 @@ type Player {
   asked: Asked = Asked {},
 }
 
-// About one change in four is refused.
-pub fn change_roads(edit twins: Twins, edit rng: Rng) -> Asked {
-  var player = Player {
+fn Player.new(twins: Twins) -> Player {
+  Player {
     change: twins.town.new_change(),
     works: Works.new(twins.model),
     ids: twins.ids,
     shape: twins.shape,
   }
+}
 
+// About one change in four is refused.
+pub fn change_roads(edit twins: Twins, edit rng: Rng) -> Asked {
+  var player = Player.new(twins)
   var lane = player.any_lane(edit rng)
   for _ in 0..1 + rng.below(6) {
     if player.works.is_refused { break }
@@ -54,12 +57,38 @@ pub fn change_roads(edit twins: Twins, edit rng: Rng) -> Asked {
     for dead_end in player.works.dead_ends() { player.draw_turns(edit rng, dead_end) }
   }
 
+  player.finish(edit twins)
+}
+
+// Gives about half of the lanes other shares for the turns that they have.
+pub fn steer(edit twins: Twins, edit rng: Rng) {
+  var player = Player.new(twins)
+  for index, lane in twins.model.lanes {
+    if lane.is_removed() or rng.chance(0.5) { continue }
+    var turns = lane.turns.map(turn => {
+      // A share that's only nudged stays large or small for long enough to starve a turn.
+      nudged = (turn.share + rng.below(3) - 1).clamp(1, u32.max_value())
+      Turn {
+        to: turn.to,
+        share: if rng.chance(0.02) { twins.shape.between(edit rng, 1, 40) } else { nudged },
+      }
+    })
+
+    rng.shuffle(edit turns)
+    player.set_turns(index, turns)
+  }
+
+  expect player.finish(edit twins).is_made
+}
+
+fn Player.finish(self, edit twins: Twins) -> Asked {
   var is_made = true
-  twins.town.apply(player.change) catch _ { is_made = false }
-  after = player.works.finish()
+  twins.town.apply(@change) catch _ { is_made = false }
+  after = @works.finish()
   expect is_made == (after is not none)
-  if after is some(changed) { (twins.model, twins.ids) = (changed, player.ids) }
-  Asked { ..player.asked, is_made }
+  if after is some(changed) { (twins.model, twins.ids) = (changed, @ids) }
+  twins.deal_as_town()
+  Asked { ..@asked, is_made }
 }
 
 // It's seldom one that's been removed, unless nearly all have.

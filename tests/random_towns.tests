@@ -1,6 +1,7 @@
 // Makes a random town and its model, and disturbs both in the same way, as a player would.
 import random { Rng }
 import traffic { JunctionId, LaneId, Phase, Plan, Town }
+import ../traffic as inside { heading_of }
 import ./model { Model }
 import ./random_changes
 
@@ -16,6 +17,7 @@ pub data Shape {
   change_chance: F64 = 0.0,  // The chance that a disturbance is a change to the roads.
   // The chance that a lane starts with a car park, and that a disturbance opens or closes one.
   park_chance: F64 = 0.0,
+  steering_chance: F64 = 0.0,  // The chance that a disturbance gives lanes other shares.
 }
 
 // Most lanes are short, so that they fill up, and some are about as long as one or two words.
@@ -130,9 +132,22 @@ pub fn Twins.new(edit rng: Rng, shape: Shape = Shape {}) -> Twins {
 pub fn Twins.step(edit self) {
   @town.step()
   @model.step()
+  @deal_as_town()
+}
+
+// This has to follow each step and each change.
+pub fn Twins.deal_as_town(edit self) {
+  @model.deal_as_told(lane => {
+    to = try heading_of(@town, @ids[lane])
+    @ids.find(to) else panic("a car is heading for a spare lane")
+  })
 }
 
 pub fn Twins.disturb(edit self, edit rng: Rng) {
+  if @shape.steering_chance > 0.0 and rng.chance(@shape.steering_chance) {
+    return random_changes.steer(edit self, edit rng)
+  }
+
   if @shape.change_chance > 0.0 and rng.chance(@shape.change_chance) {
     _ = random_changes.change_roads(edit self, edit rng)
     return
