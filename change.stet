@@ -41,7 +41,8 @@ fn Change.next_lane(edit self) -> LaneId {
 }
 
 // Gives a lane these turns and exits in place of its own. Its front car keeps its turn if that's
-// among them, and if they're the same ones in the same proportions, nothing changes.
+// among them, and if they're the same ones in the same proportions, nothing changes. In other
+// proportions, each is still owed the cars that it was.
 pub fn Change.set_turns(edit self, lane: LaneId, turns: [Turn]) {
   @edits.push(:set_turns(lane, turns))
 }

@@ -2,11 +2,21 @@
 part of turns
 
 // `to` is out_of_town for an exit.
-pub data Turn { to: u32, share: u32 }
+pub data Turn { to: u32, share: Size }
+
+// What a lane's credits don't say about what it owes. Its lists follow the lane's destinations.
+type Carry {
+  rests: Rests,
+  // What was owed before the front car was dealt, if that was by earlier shares.
+  before_front: List<Int>? = none,
+}
 
 // One lane's turns, and where its deal has got to. A new or removed lane has no turns.
-pub type Deal { turns: List<WideTurn> = [], pub readonly heading: u32 = out_of_town }
-  where heading == out_of_town or turns.any(turn => turn.to == heading)
+pub type Deal {
+  turns: List<WideTurn> = [],
+  pub readonly heading: u32 = out_of_town,
+  carry: Carry? = none,
+} where heading == out_of_town or turns.any(turn => turn.to == heading)
 
 // Deals the first car, as a new town does.
 pub fn Deal.new(turns: [Turn]) -> Deal {
@@ -26,17 +36,70 @@ pub fn Deal.list(self) -> List<Turn> {
   @turns.map(turn => Turn { to: turn.to, share: turn.share })
 }
 
-// The deal of a lane that's been given these turns in place of its own.
+// The deal of a lane that's been given these turns in place of its own. If they lead to the same
+// places, each is still owed what it was.
 pub fn Deal.with_turns(self, turns: [Turn], has_car: Bool) -> Deal {
   claim if has_car and turns.any(turn => turn.to == @heading) { result.heading == @heading }
 
-  if proportions(turns) == proportions(@list()) { return self }
+  (had, given) = (proportions(@list()), proportions(turns))
+  if given == had { return self }
+  has_same_places = given.size == had.size and given.all((to, _) => had.has(to))
+  if has_same_places { @with_shares(given, has_car) } else { @afresh(turns, has_car) }
+}
+
+// The same for a lane that has lost its stop line, and with it what was owed there.
+pub fn Deal.with_turns_afresh(self, turns: [Turn], has_car: Bool) -> Deal {
+  if proportions(turns) == proportions(@list()) { self } else { @afresh(turns, has_car) }
+}
+
+// Nothing is owed, even for a front car that keeps its turn.
+fn Deal.afresh(self, turns: [Turn], has_car: Bool) -> Deal {
+  claim if has_car and turns.any(turn => turn.to == @heading) { result.heading == @heading }
+
   keeps_heading = has_car and turns.any(turn => turn.to == @heading)
-  if keeps_heading {
-    Deal { turns: without_credit(turns), heading: @heading }
-  } else {
-    Deal.new(turns)
+  if not keeps_heading { return Deal.new(turns) }
+  places = proportions(turns).size
+  carry = Carry { rests: Rests.none_for(places), before_front: List.filled(places, 0) }
+  Deal { turns: without_credit(turns), heading: @heading, carry }
+}
+
+// Gives each of the lane's destinations another share. The next car has been dealt already, so if
+// it hasn't come yet, it's taken back and dealt by these.
+fn Deal.with_shares(self, shares: Map<u32, Int>, has_car: Bool) -> Deal {
+  claim if has_car { result.heading == @heading }
+
+  var turns = merged(@turns)
+  total = turns.sum(turn => turn.share)
+  carry = @carry else Carry { rests: Rests.none_for(turns.size) }
+  owed = carry.rests.debts_with(turns.map(turn => turn.credit), total)
+  before_front = carry.before_front else carry.rests.debts_with(
+    turns.map(turn => turn.credit - turn.share + if turn.to == @heading { total } else { 0 }),
+    total,
+  )
+
+  (credits, rests) = debts.divide(if has_car { owed } else { before_front }, shares.values().sum())
+  for index, edit turn in turns {
+    (turn.share, turn.credit) = (shares[turn.to], credits[index])
   }
+
+  if has_car {
+    return Deal { turns, heading: @heading, carry: Carry { rests, before_front } }
+  }
+
+  heading = deal_wide(edit turns)
+  Deal { turns, heading, carry: Carry { rests } }
+}
+
+// One turn for each place that these lead to, with all of their shares and credits.
+fn merged(turns: [WideTurn]) -> List<WideTurn> {
+  var places = Map<u32, WideTurn>()
+  for turn in turns {
+    edit place = places.get_or_insert(turn.to, WideTurn { to: turn.to })
+    place.share += turn.share
+    place.credit += turn.credit
+  }
+
+  places.values()
 }
 
 // The share of each place that the turns lead to, in lowest terms.
@@ -52,8 +115,10 @@ pub fn Turns.deal_of(self, lane: Size) -> Deal {
   claim result.heading == @target(lane)
 
   (block, lanes, k) = (@blocks[lane / 64], @narrow[lane / 64], lane % 64)
+  var carry = copy @carries.get(lane)
+  if not @kept_fronts.has(lane) and edit carry is some(own) { own.before_front = none }
   if has_bit(block.wide_lanes, k) {
-    return Deal { turns: copy @wide_lane(block.wide_number(k)), heading: @heading(lane) }
+    return Deal { turns: copy @wide_lane(block.wide_number(k)), heading: @heading(lane), carry }
   }
 
   var credits = lanes.credits.map(row => Int(row[k]) - no_credit)
@@ -64,7 +129,7 @@ pub fn Turns.deal_of(self, lane: Size) -> Deal {
     credit: credits[turn],
   })
 
-  Deal { turns, heading: @heading(lane) }
+  Deal { turns, heading: @heading(lane), carry }
 }
 
 inline fn Turns.wide_lane(self, number: Size) -> [WideTurn] {
@@ -73,7 +138,7 @@ inline fn Turns.wide_lane(self, number: Size) -> [WideTurn] {
 
 // Gives some lanes other deals. Each lane that makes up the new count has to be among them.
 pub fn Turns.with_deals(
-  self,
+  take self,
   deals: Map<Size, Deal>,
   lane_count: Size,
   old_count: ProofOnly<Size>,
@@ -90,7 +155,7 @@ pub fn Turns.with_deals(
     if deals.has(lane) { changed.holds(lane) }
   }
 
-  var made = Turns { choices: [], blocks: [], narrow: [] }
+  var made = Turns { choices: [], blocks: [], narrow: [], kept_fronts: @kept_fronts }
   made.reserve(changed.words.size, @targets.size + max_narrow_turns * deals.size)
   for block, lanes in changed.words {
     spec done = min(64 * block, lane_count)
@@ -112,7 +177,15 @@ pub fn Turns.with_deals(
     }
   }
 
+  made.carries = take @carries
+  made.kept_fronts.grow_to(lane_count)
+  for lane, deal in deals { made.set_carry(lane, deal.carry) }
   made
+}
+
+fn Turns.set_carry(edit self, lane: Size, carry: Carry?) {
+  @kept_fronts.set(lane, carry is some(own) and own.before_front is not none)
+  if carry is some(own) { @carries[lane] = own } else { _ = @carries.swap_remove(lane) }
 }
 
 pub spec fn Turns.target_with(self, deals: Map<Size, Deal>, lane: Size) -> u32 {
@@ -178,7 +251,8 @@ fn Turns.push_lane(edit self, lane: Size, deal: Deal) {
   offset = u8(@targets.size - @blocks[block].first_target)
   @narrow[block].offsets[k] = offset
   @choices[block][k] = offset
-  is_wide = deal.turns.size > max_narrow_turns or deal.turns.any(turn => turn.share > 255)
+  is_wide = deal.turns.size > max_narrow_turns
+    or deal.turns.any(turn => turn.share > 255 or turn.credit < -no_credit)
   if is_wide {
     @blocks[block].wide_lanes |= u64(1) << k
     @push_wide_lane(deal.turns)

@@ -316,9 +316,10 @@ pub fn Draft.deals(self, road: Road) -> Map<Size, Deal> {
 // A car that was only driving along a lane carries on through a split, even if the same change adds
 // a side street there. Dealing it afresh could release a gridlock.
 fn Lane.final_deal(self, has_car: Bool) -> Deal {
-  if @next_part is some(to) and @turns.any(turn => turn.to == to) {
+  to = @next_part else return @deal.with_turns(@turns, has_car)
+  if @turns.any(turn => turn.to == to) {
     Deal.new([Turn { to, share: 1 }]).with_turns(@turns, has_car)
   } else {
-    @deal.with_turns(@turns, has_car)
+    @deal.with_turns_afresh(@turns, has_car)
   }
 }

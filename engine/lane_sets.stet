@@ -78,6 +78,12 @@ pub inline fn LaneSet.set(edit self, lane: Size, is_in: Bool) {
   word = (word & ~(u64(1) << (lane % 64))) | (u64(is_in) << (lane % 64))
 }
 
+pub fn LaneSet.remove_all(edit self, other: LaneSet) {
+  require other.words.size == @words.size
+
+  for block, edit word in @words { word &= ~other.words[block] }
+}
+
 pub fn LaneSet.is_empty(self) -> Bool {
   claim if result {
     every lane: Size { not @holds(lane) }

@@ -4,19 +4,25 @@
 // car, the earliest on a tie, and pays the total of the shares. This is smooth weighted
 // round-robin: it spreads each turn's cars evenly, and gives exact shares over every `total` cars.
 //
+// A turn's credit is what it's owed, in parts of a car. Only a turn that's owed something gets a
+// car, so none is ever a whole car ahead, and as the debts add up to 0, none is as many cars behind
+// as there are turns. That holds whatever the shares are at each deal.
+//
 // A narrow lane has at most four turns, whose shares each fit in a byte, and a block of those is
 // dealt at once. Any other lane is wide, and is dealt by itself.
 part deals, proofs/turns
 
 import parallel
 import ../plan { Plan, out_of_town }
+import ./debts { Rests }
 import ./lane_sets { BitNumber, LaneSet, block_count, district_blocks, district_count, each_bit }
 import ./rows { Row, has_bit }
 
 const max_narrow_turns = 4
 
-// A lane's credits add up to 0, and none falls as low as minus the total of its shares. A narrow
-// lane's are stored with this added, so that none is negative.
+// A lane's credits add up to 0, and no deal takes one as low as minus the total of its shares. A
+// narrow lane's are stored with this added, so that none is negative. A turn that was listed
+// several times can bring a lower one to new shares, and that makes the lane wide.
 const no_credit = 255 * max_narrow_turns
 
 type Credit = u16 where it <= 4 * no_credit
@@ -37,7 +43,7 @@ type Block {
   wide_before: u32 = 0,  // The number of wide lanes in earlier blocks.
 }
 
-type WideTurn { to: u32 = 0, share: u32 = 0, credit: Int = 0 }
+type WideTurn { to: u32 = 0, share: Size = 0, credit: Int = 0 }
 
 pub type Turns {
   // Where each turn of a narrow lane leads. A wide lane has one, which each deal overwrites.
@@ -48,6 +54,8 @@ pub type Turns {
   wide_turns: List<WideTurn> = [],
   // Where each wide lane's turns start, and where the last one's end.
   wide_starts: List<Size> = [0],
+  carries: Map<Size, Carry> = Map(),
+  kept_fronts: LaneSet,  // The lanes whose carries' `before_front` is of the car that's next.
 }
 
 pub fn Turns.new(plan: Plan) -> Turns {
@@ -58,6 +66,7 @@ pub fn Turns.new(plan: Plan) -> Turns {
     choices: List.filled(count, [u8(0); 64]),
     blocks: List.filled(count, Block {}),
     narrow: List.filled(count, NarrowLanes {}),
+    kept_fronts: LaneSet.new(plan.lane_count()),
   }
 
   made.make_room(plan)
@@ -188,6 +197,7 @@ pub fn Turns.deal(edit self, lanes: LaneSet, lane_count: ProofOnly<Size>) {
     }
   }
 
+  if not @carries.is_empty() { @kept_fronts.remove_all(lanes) }
   spec before = self
   edit narrow = @narrow[..]
   edit choices = @choices[..]

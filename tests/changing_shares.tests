@@ -95,3 +95,60 @@ fn steer(edit town: Town, edit rng: Rng, choices: [List<Int>]) -> List<Int> {
   give_turns(edit town, a, turns)
   shares
 }
+
+test "a towed car's turn is dealt again if other shares come before the next car does" {
+  var town = fork((1, 1))
+  for _ in 0..400 {
+    set_shares(edit town, (1, 3))
+    town.place_car(a, 0)
+    set_shares(edit town, (1, 99))
+    town.remove_car(a, 0)
+    set_shares(edit town, (9, 1))
+    town.place_car(a, 0)
+    for _ in 0..20 { town.step() }
+  }
+
+  expect 39 <= side_street_cars(town) <= 41
+}
+
+test "a split hands what's owed to the part with the old stop line" {
+  var town = fork((9, 1)), last_part = a
+  for _ in 0..19 {
+    town.place_car(last_part, 0)
+    for _ in 0..20 { town.step() }
+    var change = town.new_change()
+    last_part = change.split_lane(last_part, change.add_junction(), cells: 1)
+    change.set_turns(last_part, [:exit(u32(4 + Int(last_part) % 2)), :into(b, 1)])
+    town.apply(change)
+  }
+
+  // It's owed a tenth of the first car, and then nine fifths and nine sixths.
+  expect 2 <= side_street_cars(town) <= 5
+}
+
+test "a change that drops a destination starts afresh, even by a share of 0" {
+  var town = fork((9, 1))
+  for _ in 0..50 {
+    set_shares(edit town, (9, 0))
+    set_shares(edit town, (9, 1))
+    town.place_car(a, 0)
+    for _ in 0..20 { town.step() }
+  }
+
+  expect side_street_cars(town) == 0
+}
+
+// Such a lane is dealt as if it had as many turns as it lists, so it can owe more than two cars.
+test "a lane that listed its turns many times pays what it owes under other shares" {
+  (repeats, scale) = (each(4, 30), each(u32(1), u32.max_value()))
+  var town = fork((1, 0))
+  exits: List<Turn> = List.filled(repeats, :exit(scale))
+  give_turns(edit town, a, exits + List<Turn>.filled(repeats, :into(b, scale)))
+  for car in 0..repeats + 101 {
+    if car == repeats { set_shares(edit town, (51, 50)) }
+    town.place_car(a, 0)
+    for _ in 0..20 { town.step() }
+  }
+
+  expect (side_street_cars(town) - (repeats / 2 + 50)).abs() < 2
+}
