@@ -8,6 +8,13 @@ const always_red: List<Phase> = [Phase { ticks: 1, green: [] }]
 
 fn main() {
   var rng = random.new(5)
+  for merges in [0.0, 0.001, 0.3] {
+    for gaps in [0.00001, 0.002, 0.03] {
+      var jam = random_jam(edit rng, merges, gaps)
+      check_steps("a jam with merges of {merges} and gaps of {gaps}", edit jam, 40)
+    }
+  }
+
   var town = long_queue(edit rng, is_loop: false)
   check_steps("a long queue", edit town, 1069)
   ensure(town.car_count() == 1_000_535, "the queue has {town.car_count()} cars")
@@ -80,5 +87,34 @@ fn jamming_grid(edit rng: Rng) -> Town {
 
   for _ in 0..10 { town.step() }
   town.set_signal(JunctionId(outside), always_red)
+  town
+}
+
+// One long road, from which some lanes turn into a lane further on in place of the next. Gaps open
+// at its end and pass back through it, while cars from entrances and rival lanes close them.
+// `merges` and `gaps` are the chances that a lane does that, and that it's empty.
+fn random_jam(edit rng: Rng, merges: F64, gaps: F64) -> Town {
+  var plan = Plan.new()
+  (hub, end) = (plan.add_junction(), plan.add_junction())
+  ends = List.filled_by(million, at => (Int(hub), Int(if at + 1 < million { hub } else { end })))
+  lanes = add_lanes(edit plan, edit rng, ends)
+  reach = [3, 1000, million][rng.below(3)]
+  for at, lane in lanes[..million - 1] {
+    skipped = if rng.chance(merges) { rng.below(min(reach, million - at - 1)) } else { 0 }
+    plan.add_turn(lane, lanes[at + 1 + skipped])
+  }
+
+  plan.add_exit(lanes[million - 1])
+  var town = Town.new(plan)
+  green = Phase { ticks: 1, green: [lanes[million - 1]] }
+  town.set_signal(end, [green, Phase { ticks: u32(rng.between(1, 9)), green: [] }])
+  for lane in lanes {
+    if not rng.chance(gaps) { town.place_car(lane, 0) }
+    if rng.chance(0.02) {
+      town.set_entrance(lane, cars: 1, ticks: u32(rng.between(1, 20)))
+    }
+  }
+
+  town.step()
   town
 }
