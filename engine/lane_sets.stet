@@ -78,11 +78,25 @@ pub inline fn LaneSet.set(edit self, lane: Size, is_in: Bool) {
   word = (word & ~(u64(1) << (lane % 64))) | (u64(is_in) << (lane % 64))
 }
 
+pub fn LaneSet.add_all(edit self, other: LaneSet) {
+  require other.words.size == @words.size
+
+  for block, edit word in @words { word |= other.words[block] }
+}
+
+pub fn LaneSet.keep_only(edit self, other: LaneSet) {
+  require other.words.size == @words.size
+
+  for block, edit word in @words { word &= other.words[block] }
+}
+
 pub fn LaneSet.remove_all(edit self, other: LaneSet) {
   require other.words.size == @words.size
 
   for block, edit word in @words { word &= ~other.words[block] }
 }
+
+pub simd fn LaneSet.count(self) -> Int { @words.sum(word => word.count_ones()) }
 
 pub fn LaneSet.is_empty(self) -> Bool {
   claim if result {

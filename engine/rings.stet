@@ -4,7 +4,8 @@
 // Each lane's front car is heading for one place, so there's just one path to follow from a lane,
 // and no lane is in two rings. Nothing in a ring moves, so a ring can only form at a lane that has
 // just filled or been changed, and only break where a car is towed or a lane changed, as by
-// opening a car park. The search starts from those lanes alone.
+// opening a car park. The search starts from those lanes alone, and if it gets long, suspects.stet
+// rules most of them out.
 part proofs/rings
 
 import ../problem { LaneId }
@@ -14,6 +15,7 @@ import ./cycles {
 }
 import ./lane_sets { LaneSet }
 import ./road { Road }
+import ./suspects
 import ./turns { Turns }
 
 pub type Rings {
@@ -73,16 +75,48 @@ pub fn Rings.update(edit self, road: Road, turns: Turns, car_parks: LaneSet) {
 
   if @has_towed { @forget_towed_rings(proof_only(waits)) }
 
-  starts = @changed.list()
-  if starts.is_empty() { return }
+  // Where each step waits for memory, this many take about as long as a pass over the town.
+  limit = 1024 + road.lane_count / 256
+  if @search(road, turns, car_parks, limit) { return }
+
+  // This is enough for a queue that nothing merges into, however long it is.
+  candidates = suspects.candidates(road, turns, car_parks, @stuck)
+  @changed.keep_only(candidates)
+  if @search(road, turns, car_parks, limit) { return }
+
+  @changed = suspects.on_rings(@changed, candidates, turns, road.lane_count)
+  _ = @search(road, turns, car_parks, limit: none)
+}
+
+// Finds the rings that the changed lanes are in, and returns true. If that would take more steps
+// than the limit, it changes nothing, and returns false.
+fn Rings.search(edit self, road: Road, turns: Turns, car_parks: LaneSet, limit: Size?) -> Bool {
+  spec waits = waits_of(road, turns, car_parks)
+
+  proved require road.is_valid(), @is_right(waits), not @has_towed
+  claim @is_right(waits) and not @has_towed
+  claim if result {
+    are_all_rings(waits, @known)
+  } else {
+    limit is not none and identical(self, old self)
+  }
+
+  count = @changed.count()
+  if count == 0 { return true }
+  if limit is some(steps) and count > steps { return false }
 
   spec before = self
+  starts = @changed.list()
+  var stuck = copy @stuck
+  found = find_rings(starts, road, turns, car_parks, edit stuck, limit) else return false
+  @stuck = stuck
   @changed.clear()
-  found = find_rings(starts, road, turns, car_parks, edit @stuck)
   proof search_is_complete(before, waits, starts, found, @stuck)
   if not found.is_empty() {
     add_in_order(edit @known, found, proof_only(waits), proof_only(@stuck))
   }
+
+  true
 }
 
 fn Rings.forget_towed_rings(edit self, waits: ProofOnly<List<Int>>) {
@@ -159,27 +193,28 @@ fn starting_at_lowest(take ring: List<u32>, waits: ProofOnly<List<Int>>) -> List
 
 // Returns once each ring that one of these lanes is in or leads to, unless it's in `stuck`, with
 // its lanes in the order that cars would drive them. Adds to `stuck` the lanes that it finds to be
-// so. A heading that isn't a lane's number leads out of town.
+// so. A heading that isn't a lane's number leads out of town. It gives up after `limit` steps.
 fn find_rings(
   starts: [u32],
   road: Road,
   turns: Turns,
   car_parks: LaneSet,
   edit stuck: LaneSet,
-) -> List<List<u32>> {
+  limit: Size?,
+) -> List<List<u32>>? {
   spec waits = waits_of(road, turns, car_parks)
 
   proved require road.is_valid(), is_closed(waits, stuck)
-  claim are_stuck_rings(waits, result, stuck)
+  claim if result is some(found) { are_stuck_rings(waits, found, stuck) } else { limit is not none }
   claim is_closed(waits, stuck) and stuck.includes(old stuck)
   claim every ring: List<u32> {
     is_sought = (any start in starts { ring.has(start) }) and not touches(ring, old stuck)
-    if is_ring(waits, ring) and is_sought { reports(result, ring) }
+    if is_ring(waits, ring) and is_sought and result is some(found) { reports(found, ring) }
   }
 
   claim terminates
 
-  var visited = copy stuck, rings = List<List<u32>>(), path = List<u32>()
+  var visited = copy stuck, rings = List<List<u32>>(), path = List<u32>(), steps = 0
   for start in starts {
     // A walk that comes to a ring goes all the way round it, so no later walk has to.
     invariant has_found_all(waits, rings, old stuck, visited)
@@ -197,6 +232,8 @@ fn find_rings(
       invariant is_extended(earlier, path, visited)
       decreases unvisited(visited, road.lane_count)
 
+      if steps == limit { return none }
+      steps += 1
       spec before = visited
       visited.add(lane)
       proof visiting_counts(before, visited, lane, road.lane_count)

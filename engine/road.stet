@@ -3,13 +3,16 @@
 // What's read of many lanes at once, from any district, is kept here in lists that cover the town.
 part proofs/road
 
+import masks
 import parallel
 import ./cells { Exchange, empty }
 import ./lane_ends { Front, Landing, Room }
 import ./lane_sets {
-  LaneSet, block_count, district_blocks, district_count, district_lanes, has_lane,
+  LaneSet, block_count, district_blocks, district_count, district_lanes, each_bit, has_lane,
+  lanes_of,
 }
 import ./layout { long }
+import ./rows { load }
 import ./section { Section }
 import ./words { Speed }
 
@@ -218,6 +221,19 @@ pub fn Road.is_full(self, lane: Size) -> Bool {
   @rooms[lane] == 0
     and @length(lane) > 0
     and (@queues[lane] < long and @queues[lane] == @length(lane) or @cars_in(lane) == @length(lane))
+}
+
+// A bit for each full lane of a block, and for any that's been removed.
+pub inline fn Road.full_lanes_of(self, block: Size) -> u64 {
+  at = 64 * block
+  (rooms, queues) = (load(@rooms, at), load(@queues, at))
+  lengths = load(@section(at).layout.lengths, local(at))
+  blocked = lanes_of(block, @lane_count) & masks.bitmask_x64(k => rooms[k] == 0)
+  evident =
+    masks.bitmask_x64(k => (lengths[k] == 1) | ((lengths[k] < long) & (queues[k] == lengths[k])))
+  var full = blocked
+  each_bit(blocked & ~evident, k => { full &= ~(u64(not @is_full(at + k)) << k) })
+  full
 }
 
 // Calls visit with the lane, the cell and the speed of every car, a lane at a time and front first.
