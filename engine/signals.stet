@@ -3,6 +3,7 @@
 // If each of a signal's lights can be left to a timer, it is, and the phases aren't kept.
 import ../problem { JunctionId, LaneId, Problem }
 import ../streets { Streets }
+import ./approaches { Approaches }
 import ./lane_sets { LaneSet }
 import ./timers { Timer, Timers }
 
@@ -23,48 +24,25 @@ type PhasedSignals {
 
 pub type Signals {
   pub readonly green: LaneSet,
-  approaches: List<u32>,       // The lanes that end at each junction, in order, unless removed.
-  approach_starts: List<u32>,  // Where each junction's start, and then where the last one's end.
-  has_signal: List<Bool>,      // For each junction.
+  approaches: Approaches,
+  has_signal: List<Bool>,  // For each junction.
   timers: Timers,
   phased: PhasedSignals = PhasedSignals {},
 }
 
 pub fn Signals.new(streets: Streets) -> Signals {
-  (approaches, approach_starts) = approaches_in(streets)
   Signals {
     green: LaneSet.of_all(streets.lane_count()),
-    approaches,
-    approach_starts,
+    approaches: Approaches.new(streets),
     has_signal: List.filled(streets.junction_count, false),
     timers: Timers.new(streets.lane_count()),
   }
 }
 
-fn approaches_in(streets: Streets) -> (List<u32>, List<u32>) {
-  // Each junction's number is first where its approaches end, and moves back as they're filled in.
-  var starts = List.filled(streets.junction_count + 1, u32(0))
-  for lane in 0..streets.lane_count() {
-    starts[streets.end_of(lane)] += u32(not streets.is_removed(lane))
-  }
-
-  for junction in 0..streets.junction_count { starts[junction + 1] += starts[junction] }
-
-  var approaches = List.filled(starts[streets.junction_count], u32(0))
-  for lane in reverse 0..streets.lane_count() {
-    if streets.is_removed(lane) { continue }
-    edit start = starts[streets.end_of(lane)]
-    start -= 1
-    approaches[start] = u32(lane)
-  }
-
-  (approaches, starts)
-}
-
 // Follows a change to the streets. Each lane in `heirs` gives up its light, and the lane that's
 // listed for it, if any, takes that over. Every signal keeps its timing.
 pub fn Signals.change(edit self, before: Streets, after: Streets, heirs: Map<Size, Size?>) {
-  (@approaches, @approach_starts) = approaches_in(after)
+  @approaches.change(before, after, heirs.keys())
   @has_signal.grow_to(after.junction_count, false)
   @green.grow_to(after.lane_count())
   @timers.grow_to(after.lane_count())
@@ -98,8 +76,8 @@ pub fn Signals.set(
   now: Int,
   streets: Streets,
 ) fails Problem {
-  (start, end) = @approach_range(junction)
-  approaches = @approaches[start..end]
+  @check_junction(junction)
+  approaches = @approaches.of(Int(junction))
   if phases.is_empty() or phases.any(phase => phase.ticks == 0) { fail Problem.no_ticks }
 
   var lights = List.filled(approaches.size, Light {}), cycle = 0
@@ -134,10 +112,10 @@ fn refusal_of(lane: LaneId, junction: JunctionId, streets: Streets) -> Problem {
 }
 
 pub fn Signals.remove(edit self, junction: JunctionId) fails Problem {
-  (start, end) = @approach_range(junction)
+  @check_junction(junction)
   @has_signal[Int(junction)] = false
   @phased.remove(junction)
-  for lane in @approaches[start..end] {
+  for lane in @approaches.of(Int(junction)) {
     @green.add(lane)
     @timers.set(lane, Timer {})
   }
@@ -149,13 +127,10 @@ pub fn Signals.advance(edit self, now: Int) {
   @phased.advance(edit @green, now)
 }
 
-pub fn Signals.approaches_of(self, junction: Size) -> [u32] {
-  @approaches[@approach_starts[junction]..@approach_starts[junction + 1]]
-}
+pub fn Signals.approaches_of(self, junction: Size) -> [u32] { @approaches.of(junction) }
 
-fn Signals.approach_range(self, junction: JunctionId) -> (Size, Size) fails Problem {
-  if not 0 <= Int(junction) < @approach_starts.size - 1 { fail Problem.unknown_junction(junction) }
-  (@approach_starts[Int(junction)], @approach_starts[Int(junction) + 1])
+fn Signals.check_junction(self, junction: JunctionId) fails Problem {
+  if not 0 <= Int(junction) < @has_signal.size { fail Problem.unknown_junction(junction) }
 }
 
 // The approaches are in order, so this is a binary search.
