@@ -114,6 +114,12 @@ fn proportions(turns: [Turn]) -> Map<u32, Int> {
 pub fn Turns.deal_of(self, lane: Size) -> Deal {
   claim result.heading == @target(lane)
 
+  @districts[lane / district_lanes].deal_of(lane % district_lanes)
+}
+
+fn District.deal_of(self, lane: Size) -> Deal {
+  claim result.heading == @target(lane)
+
   (block, lanes, k) = (@blocks[lane / 64], @narrow[lane / 64], lane % 64)
   var carry = copy @carries.get(lane)
   if not @kept_fronts.has(lane) and edit carry is some(own) { own.before_front = none }
@@ -132,21 +138,21 @@ pub fn Turns.deal_of(self, lane: Size) -> Deal {
   Deal { turns, heading: @heading(lane), carry }
 }
 
-inline fn Turns.wide_lane(self, number: Size) -> [WideTurn] {
+inline fn District.wide_lane(self, number: Size) -> [WideTurn] {
   @wide_turns[@wide_starts[number]..@wide_starts[number + 1]]
 }
 
 // Gives some lanes other deals. Each lane that makes up the new count has to be among them.
-pub fn Turns.with_deals(
-  take self,
+pub fn Turns.change(
+  edit self,
   deals: Map<Size, Deal>,
   lane_count: Size,
   old_count: ProofOnly<Size>,
-) -> Turns {
+) {
   proved require @is_valid(old_count), old_count <= lane_count
   proved require every lane in old_count..lane_count { deals.has(lane) }
-  claim result.is_valid(lane_count)
-  claim every lane in 0..lane_count { result.target(lane) == @target_with(deals, lane) }
+  claim @is_valid(lane_count)
+  claim every lane in 0..lane_count { @target(lane) == (old self).target_with(deals, lane) }
 
   var changed = LaneSet.new(lane_count)
   for lane, _ in deals { changed.add(lane) }
@@ -155,44 +161,94 @@ pub fn Turns.with_deals(
     if deals.has(lane) { changed.holds(lane) }
   }
 
-  var made = Turns { choices: [], blocks: [], narrow: [], kept_fronts: @kept_fronts }
-  made.reserve(changed.words.size, @targets.size + max_narrow_turns * deals.size)
-  for block, lanes in changed.words {
-    spec done = min(64 * block, lane_count)
-
-    invariant made.is_valid(done)
-    invariant every lane in 0..done { made.target(lane) == @target_with(deals, lane) }
-
-    if lanes == 0 {
-      prove every lane in 64 * block..min(64 * (block + 1), lane_count) { not changed.holds(lane) }
-      prove not deals.has(min(64 * (block + 1), lane_count) - 1)
-      made.push_block(self, block, old_count)
-      continue
-    }
-
-    for lane in 64 * block..min(64 * (block + 1), lane_count) {
-      invariant every other in 0..lane { made.target(other) == @target_with(deals, other) }
-
-      made.push_lane(lane, deals.get(lane) else @deal_of(lane))
-    }
+  @districts.grow_to(district_count(lane_count), District.empty())
+  for number, edit district in @districts {
+    lanes = changed.words.chunk_up_to(number, district_blocks)
+    if lanes.all(word => word == 0) { continue }
+    first = number * district_lanes
+    var made = district.with_deals(
+      deals,
+      first,
+      lanes,
+      lanes_in(number, lane_count),
+      known_lanes_in(number, old_count),
+    )
+    swap(edit made.carries, edit district.carries)
+    district = made
   }
 
-  made.carries = take @carries
-  made.kept_fronts.grow_to(lane_count)
-  for lane, deal in deals { made.set_carry(lane, deal.carry) }
-  made
-}
-
-fn Turns.set_carry(edit self, lane: Size, carry: Carry?) {
-  @kept_fronts.set(lane, carry is some(own) and own.before_front is not none)
-  if carry is some(own) { @carries[lane] = own } else { _ = @carries.swap_remove(lane) }
+  for lane, deal in deals {
+    @districts[lane / district_lanes].set_carry(lane % district_lanes, deal.carry)
+  }
 }
 
 pub spec fn Turns.target_with(self, deals: Map<Size, Deal>, lane: Size) -> u32 {
   if deals.get(lane) is some(deal) { deal.heading } else { @target(lane) }
 }
 
-fn Turns.reserve(edit self, blocks: Size, targets: Size) {
+// The same with no carries, and with these deals for the lanes that have one. `first` is the town's
+// number for the first lane.
+fn District.with_deals(
+  self,
+  deals: Map<Size, Deal>,
+  first: Size,
+  changed: [u64],
+  lane_count: Size,
+  old_count: ProofOnly<Size>,
+) -> District {
+  proved require @is_valid(old_count),
+    old_count <= lane_count,
+    changed.size == (lane_count + 63) / 64
+  proved require every lane in old_count..lane_count { deals.has(first + lane) }
+  proved require every lane in 0..lane_count {
+    if deals.has(first + lane) { has_lane(changed, lane) }
+  }
+
+  claim result.is_valid(lane_count)
+  claim every lane in 0..lane_count { result.target(lane) == @target_with(deals, first, lane) }
+
+  var made = District { ..District.empty(), kept_fronts: @kept_fronts }
+  made.kept_fronts.grow_to(lane_count)
+  made.reserve(
+    changed.size,
+    @targets.size + max_narrow_turns * changed.sum(word => word.count_ones()),
+  )
+  for block, lanes in changed {
+    spec done = min(64 * block, lane_count)
+
+    invariant made.is_valid(done)
+    invariant every lane in 0..done { made.target(lane) == @target_with(deals, first, lane) }
+
+    if lanes == 0 {
+      prove every lane in 64 * block..min(64 * (block + 1), lane_count) {
+        not has_lane(changed, lane)
+      }
+
+      prove not deals.has(first + min(64 * (block + 1), lane_count) - 1)
+      made.push_block(self, block, old_count)
+      continue
+    }
+
+    for lane in 64 * block..min(64 * (block + 1), lane_count) {
+      invariant every other in 0..lane { made.target(other) == @target_with(deals, first, other) }
+
+      made.push_lane(lane, deals.get(first + lane) else @deal_of(lane))
+    }
+  }
+
+  made
+}
+
+spec fn District.target_with(self, deals: Map<Size, Deal>, first: Size, lane: Size) -> u32 {
+  if deals.get(first + lane) is some(deal) { deal.heading } else { @target(lane) }
+}
+
+fn District.set_carry(edit self, lane: Size, carry: Carry?) {
+  @kept_fronts.set(lane, carry is some(own) and own.before_front is not none)
+  if carry is some(own) { @carries[lane] = own } else { _ = @carries.swap_remove(lane) }
+}
+
+fn District.reserve(edit self, blocks: Size, targets: Size) {
   @targets.reserve(targets)
   @choices.reserve(blocks)
   @blocks.reserve(blocks)
@@ -200,7 +256,7 @@ fn Turns.reserve(edit self, blocks: Size, targets: Size) {
 }
 
 // Adds the next block, as it is in `source`.
-fn Turns.push_block(edit self, source: Turns, index: Size, lane_count: ProofOnly<Size>) {
+fn District.push_block(edit self, source: District, index: Size, lane_count: ProofOnly<Size>) {
   spec first = 64 * index
   spec stop = min(first + 64, lane_count)
 
@@ -225,17 +281,17 @@ fn Turns.push_block(edit self, source: Turns, index: Size, lane_count: ProofOnly
   proof headings_are_kept(before, self, first)
 }
 
-fn Turns.next_block(self) -> Block {
+fn District.next_block(self) -> Block {
   Block { first_target: @targets.size, wide_before: u32(@wide_starts.size - 1) }
 }
 
-fn Turns.push_wide_lane(edit self, turns: [WideTurn]) {
+fn District.push_wide_lane(edit self, turns: [WideTurn]) {
   @wide_turns.extend(turns)
   @wide_starts.push(@wide_turns.size)
 }
 
 // Adds the next lane.
-fn Turns.push_lane(edit self, lane: Size, deal: Deal) {
+fn District.push_lane(edit self, lane: Size, deal: Deal) {
   proved require @is_valid(lane)
   claim @is_valid(lane + 1) and @target(lane) == deal.heading
   claim every other in 0..lane { @target(other) == (old self).target(other) }

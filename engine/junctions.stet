@@ -60,7 +60,7 @@ pub fn Junctions.change(edit self, deals: Map<Size, Deal>, lane_count: Size) {
   claim every lane in 0..old_count { @crossings.total(lane) == (old @crossings).total(lane) }
   claim every lane in 0..lane_count { @turns.target(lane) == (old @turns).target_with(deals, lane) }
 
-  @turns = @turns.with_deals(deals, lane_count, proof_only(@holders.size))
+  @turns.change(deals, lane_count, proof_only(@holders.size))
   @crossings.grow_to(lane_count)
   @departing.grow_to(lane_count)
   @landings.grow_to(64 * block_count(lane_count), 0)

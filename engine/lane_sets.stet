@@ -90,12 +90,6 @@ pub fn LaneSet.keep_only(edit self, other: LaneSet) {
   for block, edit word in @words { word &= other.words[block] }
 }
 
-pub fn LaneSet.remove_all(edit self, other: LaneSet) {
-  require other.words.size == @words.size
-
-  for block, edit word in @words { word &= ~other.words[block] }
-}
-
 pub simd fn LaneSet.count(self) -> Int { @words.sum(word => word.count_ones()) }
 
 pub fn LaneSet.is_empty(self) -> Bool {

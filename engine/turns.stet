@@ -15,7 +15,10 @@ part deals, proofs/turns
 import parallel
 import ../plan { Plan, out_of_town }
 import ./debts { Rests }
-import ./lane_sets { BitNumber, LaneSet, block_count, district_blocks, district_count, each_bit }
+import ./lane_sets {
+  BitNumber, LaneSet, block_count, district_blocks, district_count, district_lanes, each_bit,
+  has_lane,
+}
 import ./rows { Row, has_bit }
 
 const max_narrow_turns = 4
@@ -45,7 +48,11 @@ type Block {
 
 type WideTurn { to: u32 = 0, share: Size = 0, credit: Int = 0 }
 
-pub type Turns {
+// A change to the roads packs again only the districts that it touches.
+pub type Turns { districts: List<District> }
+
+// A district numbers its lanes and blocks from 0, but its turns lead to the town's numbers.
+type District {
   // Where each turn of a narrow lane leads. A wide lane has one, which each deal overwrites.
   targets: List<u32> = [],
   choices: List<Row>,  // For each lane, the place of its heading among its block's targets.
@@ -61,31 +68,74 @@ pub type Turns {
 pub fn Turns.new(plan: Plan) -> Turns {
   claim result.is_valid(plan.lane_count())
 
-  count = block_count(plan.lane_count())
+  lane_count = plan.lane_count()
+  var turn_counts = List.filled(lane_count, 0), wide_lanes = LaneSet.new(lane_count)
+  plan.each_turn((lane, _, share) => {
+    turn_counts[lane] += 1
+    if turn_counts[lane] > max_narrow_turns or share > 255 { wide_lanes.add(lane) }
+  })
+
   var made = Turns {
-    choices: List.filled(count, [u8(0); 64]),
-    blocks: List.filled(count, Block {}),
-    narrow: List.filled(count, NarrowLanes {}),
-    kept_fronts: LaneSet.new(plan.lane_count()),
+    districts: List.filled_by(
+      district_count(lane_count),
+      district => District.with_room(
+        turn_counts.chunk_up_to(district, district_lanes),
+        wide_lanes.words.chunk_up_to(district, district_blocks),
+      ),
+    ),
   }
 
-  made.make_room(plan)
-  made.add_turns(plan)
-  made.deal(LaneSet.of_all(plan.lane_count()), proof_only(plan.lane_count()))
+  turn_counts.fill(0)
+  plan.each_turn((lane, to, share) => {
+    invariant made.is_valid(lane_count)
+
+    (district, turn) = (lane / district_lanes, turn_counts[lane])
+    made.districts[district].add_turn(
+      lane % district_lanes,
+      lanes_in(district, lane_count),
+      turn,
+      to,
+      share,
+    )
+    turn_counts[lane] += 1
+  })
+
+  made.deal(LaneSet.of_all(lane_count), proof_only(lane_count))
   made
 }
 
-fn Turns.make_room(edit self, plan: Plan) {
-  proved require @has_blocks(plan.lane_count())
-  proved require every lanes in @narrow { lanes == NarrowLanes {} }
-  claim @is_valid(plan.lane_count())
+// The number of lanes in a district of a town that has this many.
+fn lanes_in(district: Size, lane_count: Size) -> Size {
+  (lane_count - district * district_lanes).clamp(0, district_lanes)
+}
 
-  var turn_counts = List.filled(plan.lane_count(), 0)
-  plan.each_turn((lane, _, share) => {
-    turn_counts[lane] += 1
-    is_wide = turn_counts[lane] > max_narrow_turns or share > 255
-    @blocks[lane / 64].wide_lanes |= u64(is_wide) << (lane % 64)
-  })
+inline fn known_lanes_in(district: Size, lane_count: ProofOnly<Size>) -> ProofOnly<Size> {
+  proof_only(lanes_in(district, lane_count))
+}
+
+fn District.empty() -> District {
+  District { choices: [], blocks: [], narrow: [], kept_fronts: LaneSet.new(0) }
+}
+
+fn District.with_room(turn_counts: [Int], wide_lanes: [u64]) -> District {
+  claim result.is_valid(turn_counts.size)
+
+  count = block_count(turn_counts.size)
+  var made = District {
+    choices: List.filled(count, [u8(0); 64]),
+    blocks: List.filled_by(count, block => Block { wide_lanes: wide_lanes[block] }),
+    narrow: List.filled(count, NarrowLanes {}),
+    kept_fronts: LaneSet.new(turn_counts.size),
+  }
+
+  made.make_room(turn_counts)
+  made
+}
+
+fn District.make_room(edit self, turn_counts: [Int]) {
+  proved require @has_blocks(turn_counts.size)
+  proved require every lanes in @narrow { lanes == NarrowLanes {} }
+  claim @is_valid(turn_counts.size)
 
   var target_count = 0, wide_count = 0
   for lane, turn_count in turn_counts {
@@ -117,38 +167,26 @@ fn Turns.make_room(edit self, plan: Plan) {
   @wide_turns = List.filled(wide_count, WideTurn {})
 }
 
-fn Turns.add_turns(edit self, plan: Plan) {
-  proved require @is_valid(plan.lane_count())
-  claim @is_valid(plan.lane_count())
-
-  var wide_ends = copy @wide_starts
-  plan.each_turn((lane, to, share) => {
-    (block, k) = (@blocks[lane / 64], lane % 64)
-    if has_bit(block.wide_lanes, k) {
-      edit end = wide_ends[block.wide_number(k)]
-      @wide_turns[end] = WideTurn { to, share }
-      end += 1
-    } else {
-      @add_narrow_turn(lane, plan.lane_count(), to, u8(share))
-    }
-  })
-}
-
-fn Turns.add_narrow_turn(edit self, lane: Size, lane_count: Size, to: u32, share: u8) {
+// `turn` is the number of turns that the lane has been given so far.
+fn District.add_turn(edit self, lane: Size, lane_count: Size, turn: Size, to: u32, share: u32) {
   proved require @is_valid(lane_count)
   claim @is_valid(lane_count)
 
+  (block, k) = (@blocks[lane / 64], lane % 64)
+  if has_bit(block.wide_lanes, k) {
+    @wide_turns[@wide_starts[block.wide_number(k)] + turn] = WideTurn { to, share }
+    return
+  }
+
   start = @first_target(lane)
   end = if lane + 1 < lane_count { @first_target(lane + 1) } else { @targets.size }
-  edit lanes = @narrow[lane / 64]
-  turn = lanes.shares.count(shares => shares[lane % 64] > 0)
-  lanes.shares[turn][lane % 64] = share
+  @narrow[lane / 64].shares[turn][k] = u8(share)
 
   // A turn for which no room was made panics here, and can't take another lane's target.
   @targets[start..end][turn] = to
 }
 
-inline fn Turns.first_target(self, lane: Size) -> Size {
+inline fn District.first_target(self, lane: Size) -> Size {
   @blocks[lane / 64].first_target + @narrow[lane / 64].offsets[lane % 64]
 }
 
@@ -160,6 +198,12 @@ inline fn Block.wide_number(self, k: BitNumber) -> Size {
 pub inline fn Turns.heading(self, lane: Size) -> u32 {
   claim result == @target(lane)
 
+  @districts[lane / district_lanes].heading(lane % district_lanes)
+}
+
+inline fn District.heading(self, lane: Size) -> u32 {
+  claim result == @target(lane)
+
   @headings(lane / 64).of(lane % 64)
 }
 
@@ -168,15 +212,21 @@ pub type Headings { targets: [u32], choices: read Row }
 pub inline fn Turns.headings(self, block: Size) -> Headings {
   claim every k in 0..64 { result.target(k) == @target(64 * block + k) }
 
+  @districts[block / district_blocks].headings(block % district_blocks)
+}
+
+inline fn District.headings(self, block: Size) -> Headings {
+  claim every k in 0..64 { result.target(k) == @target(64 * block + k) }
+
   Headings { targets: @targets[@blocks[block].first_target..], choices: @choices[block] }
 }
 
-// Starts loading a block's targets, unless it's the last block or beyond it.
+// Starts loading a block's targets, if there is such a block.
 pub inline fn Turns.prefetch(self, block: Size) {
-  if block + 1 >= @blocks.size { return }
-  for at in @blocks[block].first_target..@blocks[block + 1].first_target by 16 {
-    @targets.prefetch(at)
-  }
+  district = @districts.get(block / district_blocks) else return
+  own = district.blocks.get(block % district_blocks) else return
+  end = district.blocks.get(block % district_blocks + 1)?.first_target else district.targets.size
+  for at in own.first_target..end by 16 { district.targets.prefetch(at) }
 }
 
 pub inline fn Headings.of(self, k: BitNumber) -> u32 { @targets[@choices[k]] }
@@ -197,40 +247,38 @@ pub fn Turns.deal(edit self, lanes: LaneSet, lane_count: ProofOnly<Size>) {
     }
   }
 
-  if not @carries.is_empty() { @kept_fronts.remove_all(lanes) }
-  spec before = self
-  edit narrow = @narrow[..]
-  edit choices = @choices[..]
-  parallel.each_index(district_count(64 * narrow.size), district => {
-    invariant every block in 0..narrow.size {
-      if block < district * district_blocks {
-        is_dealt(
-          before.narrow[block],
-          before.choices[block],
-          lanes.words.get(block) else 0,
-          narrow[block],
-          choices[block],
-        )
-      } else {
-        narrow[block] == before.narrow[block] and choices[block] == before.choices[block]
-      }
-    }
-
-    deal_narrow(
+  edit districts = @districts[..]
+  parallel.each_index(districts.size, district => {
+    districts[district].deal(
       lanes.words.chunk_up_to(district, district_blocks),
-      edit narrow.chunk_up_to(district, district_blocks),
-      edit choices.chunk_up_to(district, district_blocks),
+      known_lanes_in(district, lane_count),
     )
   })
+}
 
+fn District.deal(edit self, lanes: [u64], lane_count: ProofOnly<Size>) {
+  proved require @is_valid(lane_count)
+  claim @is_valid(lane_count)
+  claim if is_within(lanes, lane_count) {
+    every lane in 0..lane_count {
+      has_lane(lanes, lane) or @target(lane) == (old self).target(lane)
+    }
+  }
+
+  if not @carries.is_empty() {
+    for block, edit word in @kept_fronts.words { word &= ~lanes[block] }
+  }
+
+  spec before = self
+  deal_narrow(lanes, edit @narrow, edit @choices)
   proof narrow_lanes_are_dealt(before, lanes, self, lane_count)
   if @wide_turns.is_empty() { return }
   spec dealt = self
   for index, block in @blocks {
-    each_bit(lanes.words[index] & block.wide_lanes, k => {
+    each_bit(lanes[index] & block.wide_lanes, k => {
       invariant dealt.keeps_targets(@targets, lanes, lane_count)
 
-      prove lanes.holds(64 * index + k)
+      prove has_lane(lanes, 64 * index + k)
       proof slot_is_own(dealt, lane_count, 64 * index + k)
       number = block.wide_number(k)
       to = deal_wide(edit @wide_turns[@wide_starts[number]..@wide_starts[number + 1]])
@@ -333,10 +381,22 @@ inline fn deal_wide(edit turns: [WideTurn]) -> u32 {
 }
 
 // What `heading` returns, for claims.
-pub spec fn Turns.target(self, lane: Int) -> u32 { @targets.get(@slot(lane)) else out_of_town }
+pub spec fn Turns.target(self, lane: Int) -> u32 {
+  if not 0 <= lane < district_lanes * @districts.size { return out_of_town }
+  @districts[lane / district_lanes].target(lane % district_lanes)
+}
+
+pub spec fn Turns.is_valid(self, lane_count: Int) -> Bool {
+  @districts.size == (lane_count + district_lanes - 1) / district_lanes
+    and every number, district in @districts {
+      district.is_valid(min(district_lanes, lane_count - number * district_lanes))
+    }
+}
+
+spec fn District.target(self, lane: Int) -> u32 { @targets.get(@slot(lane)) else out_of_town }
 
 // Each lane only ever chooses among targets of its own.
-pub spec fn Turns.is_valid(self, lane_count: Int) -> Bool {
+spec fn District.is_valid(self, lane_count: Int) -> Bool {
   @has_blocks(lane_count) and every lane in 0..lane_count {
     @first_slot(lane) <= @slot(lane)
       and @end_slot(lane)

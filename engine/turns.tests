@@ -83,19 +83,19 @@ test "a lane's new deal is a new town's, and every other lane carries on" {
   (lane, shares) = (each(0, 2, 63, 64, 199), each(mixed_shares))
   var turns = Turns.new(plan_of(mixed_shares, 200))
   _ = turns.deal_all(200, cars: 7)
-  var changed =
-    turns.with_deals(Map.of_pairs([(lane, Deal.new(turns_of(shares)))]), 200, proof_only(200))
+  var changed = copy turns
+  changed.change(Map.of_pairs([(lane, Deal.new(turns_of(shares)))]), 200, proof_only(200))
   var expected = turns.deal_all(200, cars: 40)
   expected[lane] = headings_of(shares, 40)
   expect changed.deal_all(200, cars: 40) == expected
 }
 
 test "a new lane can take over another's deal where it had got to" {
-  (count, source) = (each(63, 64, 65), each(0..5))
+  (count, source) = (each(63, 64, 65, 4095, 4096, 4097), each(0..5))
   var turns = Turns.new(plan_of(mixed_shares, count))
   _ = turns.deal_all(count, cars: 7)
-  var changed =
-    turns.with_deals(Map.of_pairs([(count, turns.deal_of(source))]), count + 1, proof_only(count))
+  var changed = copy turns
+  changed.change(Map.of_pairs([(count, turns.deal_of(source))]), count + 1, proof_only(count))
   expected = turns.deal_all(count, cars: 40)
   expect changed.deal_all(count + 1, cars: 40) == expected + [expected[source]]
 }

@@ -1,19 +1,19 @@
 // Why dealing some lanes leaves the headings of the others alone.
 part of turns
 
-spec fn Turns.has_blocks(self, lane_count: Int) -> Bool {
+spec fn District.has_blocks(self, lane_count: Int) -> Bool {
   @blocks.size == (lane_count + 63) / 64
     and @narrow.size == @blocks.size
     and @choices.size == @blocks.size
 }
 
 // A slot is a place in `targets`.
-spec fn Turns.first_slot(self, lane: Int) -> Int {
+spec fn District.first_slot(self, lane: Int) -> Int {
   if not 0 <= lane < 64 * min(@blocks.size, @narrow.size) { return 0 }
   @blocks[lane / 64].first_target + @narrow[lane / 64].offsets[lane % 64]
 }
 
-spec fn Turns.slot(self, lane: Int) -> Int {
+spec fn District.slot(self, lane: Int) -> Int {
   if not 0 <= lane < 64 * min(@blocks.size, @choices.size) { return 0 }
   @blocks[lane / 64].first_target + @choices[lane / 64][lane % 64]
 }
@@ -33,12 +33,12 @@ spec fn NarrowLanes.turn_count(self, k: Int) -> Int {
   turns_in_use(@shares, k, @credits[0][k], @credits[1][k], @credits[2][k])
 }
 
-spec fn Turns.turn_count(self, lane: Int) -> Int {
+spec fn District.turn_count(self, lane: Int) -> Int {
   if 0 <= lane < 64 * @narrow.size { @narrow[lane / 64].turn_count(lane % 64) } else { 1 }
 }
 
 // Where the slots that a lane may use end.
-spec fn Turns.end_slot(self, lane: Int) -> Int {
+spec fn District.end_slot(self, lane: Int) -> Int {
   max(@slot(lane) + 1, @first_slot(lane) + @turn_count(lane))
 }
 
@@ -72,33 +72,39 @@ spec fn is_dealt(
   every k in 0..64 { is_lane_dealt(before, chosen, lanes, after, choices, k) }
 }
 
-proof fn narrow_lanes_are_dealt(before: Turns, lanes: LaneSet, after: Turns, lane_count: Int) {
+proof fn narrow_lanes_are_dealt(before: District, lanes: [u64], after: District, lane_count: Int) {
   require before.is_valid(lane_count), after.has_blocks(lane_count), after.blocks == before.blocks
   require after.targets.size == before.targets.size
   require every block in 0..after.narrow.size {
     is_dealt(
       before.narrow[block],
       before.choices[block],
-      lanes.words.get(block) else 0,
+      lanes.get(block) else 0,
       after.narrow[block],
       after.choices[block],
     )
   }
 
   claim after.is_valid(lane_count)
-  claim every lane in 0..lane_count { lanes.holds(lane) or after.slot(lane) == before.slot(lane) }
+  claim every lane in 0..lane_count {
+    has_lane(lanes, lane) or after.slot(lane) == before.slot(lane)
+  }
+}
+
+spec fn is_within(lanes: [u64], lane_count: Int) -> Bool {
+  every lane in lane_count..64 * lanes.size { not has_lane(lanes, lane) }
 }
 
 // These targets are as they were for all lanes but the ones that are dealt.
-spec fn Turns.keeps_targets(self, targets: [u32], lanes: LaneSet, lane_count: Int) -> Bool {
-  if lanes.is_within(lane_count) {
+spec fn District.keeps_targets(self, targets: [u32], lanes: [u64], lane_count: Int) -> Bool {
+  if is_within(lanes, lane_count) {
     every lane in 0..lane_count {
-      lanes.holds(lane) or targets.get(@slot(lane)) == @targets.get(@slot(lane))
+      has_lane(lanes, lane) or targets.get(@slot(lane)) == @targets.get(@slot(lane))
     }
   }
 }
 
-proof fn slots_rise(turns: Turns, lane_count: Int, first: Int, last: Int) {
+proof fn slots_rise(turns: District, lane_count: Int, first: Int, last: Int) {
   require turns.is_valid(lane_count), 0 <= first < last < lane_count
   decreases last
   claim turns.slot(first) < turns.slot(last)
@@ -106,7 +112,7 @@ proof fn slots_rise(turns: Turns, lane_count: Int, first: Int, last: Int) {
   if first + 1 < last { slots_rise(turns, lane_count, first, last - 1) }
 }
 
-proof fn slot_is_own(turns: Turns, lane_count: Int, lane: Int) {
+proof fn slot_is_own(turns: District, lane_count: Int, lane: Int) {
   require turns.is_valid(lane_count), lane >= 0
   claim every other in 0..lane_count {
     if other != lane and lane < lane_count { turns.slot(other) != turns.slot(lane) }
@@ -116,7 +122,7 @@ proof fn slot_is_own(turns: Turns, lane_count: Int, lane: Int) {
 }
 
 // The lanes before `end` use only slots before that lane's, or if there's none, before the last.
-proof fn slots_end(turns: Turns, lane_count: Int, end: Int) {
+proof fn slots_end(turns: District, lane_count: Int, end: Int) {
   require turns.is_valid(lane_count), 0 <= end <= lane_count
   decreases end
   claim every lane in 0..end {
@@ -128,7 +134,7 @@ proof fn slots_end(turns: Turns, lane_count: Int, end: Int) {
 }
 
 // The first `count` lanes have the slots and the headings that they had.
-spec fn Turns.extends(self, before: Turns, count: Int) -> Bool {
+spec fn District.extends(self, before: District, count: Int) -> Bool {
   before.targets.is_prefix_of(@targets) and every lane in 0..count {
     @first_slot(lane) == before.first_slot(lane)
       and @slot(lane) == before.slot(lane)
@@ -136,7 +142,7 @@ spec fn Turns.extends(self, before: Turns, count: Int) -> Bool {
   }
 }
 
-proof fn headings_are_kept(before: Turns, after: Turns, count: Int) {
+proof fn headings_are_kept(before: District, after: District, count: Int) {
   require before.is_valid(count), count >= 0, after.extends(before, count)
   claim every lane in 0..count { after.target(lane) == before.target(lane) }
 
