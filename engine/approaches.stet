@@ -1,6 +1,5 @@
 // The lanes that end at each junction, in order, unless they've been removed.
 import ../streets { Streets }
-import ./lane_sets { LaneSet }
 
 pub type Approaches {
   // These two are of the town as it was made.
@@ -26,38 +25,42 @@ pub fn Approaches.new(streets: Streets) -> Approaches {
 }
 
 pub fn Approaches.of(self, junction: Size) -> [u32] {
-  @changed.get(junction) else first_approaches(@lanes, @starts, junction)
-}
-
-fn first_approaches(lanes: [u32], starts: [u32], junction: Size) -> [u32] {
-  if junction + 1 < starts.size {
-    lanes[starts[junction]..starts[junction + 1]]
-  } else {
-    lanes[..0]
-  }
+  if @changed.get(junction) is some(lanes) { return lanes }
+  if junction + 1 >= @starts.size { return @lanes[..0] }
+  @lanes[@starts[junction]..@starts[junction + 1]]
 }
 
 // Follows a change to the streets. `cut` has the lanes that it has split or removed.
 pub fn Approaches.change(edit self, before: Streets, after: Streets, cut: [Size]) {
-  var leaving = LaneSet.new(before.lane_count()), junctions = Set<Size>()
+  var touched = Map<Size, List<Size>>()
   for lane in cut {
-    leaving.add(lane)
-    junctions.add(before.end_of(lane))
+    for junction in [before.end_of(lane), after.end_of(lane)] {
+      touched.get_or_insert(junction, []).push(lane)
+    }
   }
 
-  for junction in junctions { @own_list(junction).retain(lane => not leaving.has(lane)) }
-
-  var arriving = copy cut
-  for lane in before.lane_count()..after.lane_count() { arriving.push(lane) }
-  for lane in arriving {
-    if after.is_removed(lane) { continue }
-    @own_list(after.end_of(lane)).push(u32(lane))
-    junctions.add(after.end_of(lane))
+  for lane in before.lane_count()..after.lane_count() {
+    touched.get_or_insert(after.end_of(lane), []).push(lane)
   }
 
-  for junction in junctions { @own_list(junction).sort() }
+  for junction, edit lanes in touched {
+    lanes.sort()
+    lanes.dedup()
+    @changed[junction] = @updated(junction, lanes, after)
+  }
 }
 
-fn Approaches.own_list(edit self, junction: Size) -> edit List<u32> {
-  @changed.get_or_insert_by(junction, () => copy first_approaches(@lanes, @starts, junction))
+// A junction's approaches in these streets, given the lanes that may have come or gone, in order.
+// It may have very many others, so those are copied in runs.
+fn Approaches.updated(self, junction: Size, touched: [Size], streets: Streets) -> List<u32> {
+  var rest = @of(junction), lanes = List<u32>()
+  lanes.reserve(rest.size + touched.size)
+  for lane in touched {
+    lanes.extend(rest[..rest.partition_point(other => other < lane)])
+    rest = rest[rest.partition_point(other => other <= lane)..]
+    if streets.end_of(lane) == junction and not streets.is_removed(lane) { lanes.push(u32(lane)) }
+  }
+
+  lanes.extend(rest)
+  lanes
 }
