@@ -23,6 +23,28 @@ internal fn Streets.new() -> Streets {
   }
 }
 
+// A copy that can take this many more lanes without being copied again.
+internal fn Streets.with_room_for(self, lanes: Size) -> Streets {
+  claim identical(result, self)
+
+  Streets {
+    junction_count: @junction_count,
+    lengths: with_room(@lengths, lanes),
+    starts: JunctionList { low: with_room(@starts.low, lanes), high: @starts.high },
+    ends: JunctionList { low: with_room(@ends.low, lanes), high: @ends.high },
+    positions: @positions,
+  }
+}
+
+fn with_room(items: [u32], room: Size) -> List<u32> {
+  claim result == items
+
+  var list = List<u32>()
+  list.reserve(items.size + room)
+  list.extend(items)
+  list
+}
+
 internal fn Streets.add_junction(edit self) -> JunctionId {
   @junction_count += 1
   JunctionId(@junction_count - 1)

@@ -38,7 +38,7 @@ pub fn Draft.new(change: Change, streets: Streets, turns: Turns, signals: Signal
       }
   }
 
-  var draft = Draft { streets }
+  var draft = Draft { streets: streets.with_room_for(change.edits.size) }
   for each in change.edits {
     invariant draft.is_of(streets) and draft.cuts_only(change.edits, streets)
     invariant every lane in 0..streets.lane_count() {
@@ -199,7 +199,7 @@ pub fn Draft.rebuild(self, edit road: Road, before: Streets) -> Int {
   }
 
   // The old lanes keep their cells until the cars have been moved out of them.
-  road.resize(before.lengths + @streets.lengths[before.lane_count()..])
+  road.resize(@lengths_from(before.lane_count()), @streets.lane_count())
   spec grown = road
   var towed = 0
   for number, lane in @lanes {
@@ -219,7 +219,7 @@ pub fn Draft.rebuild(self, edit road: Road, before: Streets) -> Int {
   }
 
   spec emptied = road
-  road.resize(@streets.lengths)
+  road.resize(@lengths_from(0), @streets.lane_count())
   prove every lane, length in before.lengths {
     if @length(lane) == length { road.lane(lane) == was.lane(lane) }
   } by {
@@ -228,6 +228,19 @@ pub fn Draft.rebuild(self, edit road: Road, before: Streets) -> Int {
   }
 
   towed
+}
+
+// The lengths of the touched lanes that have this number or a higher one.
+fn Draft.lengths_from(self, first: Size) -> Map<Size, u32> {
+  claim every lane: Size { result.has(lane) == (@touches(lane) and lane >= first) }
+  claim every lane, length in result { length == @length(lane) }
+
+  var lengths = Map<Size, u32>()
+  for lane, _ in @lanes {
+    if lane >= first { lengths[lane] = @streets.lengths[lane] }
+  }
+
+  lengths
 }
 
 fn tow(edit road: Road, stretch: Stretch) -> Int {

@@ -52,21 +52,25 @@ pub fn Road.new(lengths: [u32]) -> Road {
   Road { lane_count: lengths.size, sections, rooms, has_long_lanes: queues.has(long), queues }
 }
 
-// Gives the lanes these numbers of cells, and adds empty lanes for any more. A lane gains or loses
-// cells at its stop line, and mustn't lose one that has a car.
-pub fn Road.resize(edit self, lengths: [u32]) {
-  require @lane_count <= lengths.size
-  proved require @is_valid()
-  claim @is_valid() and @lane_count == lengths.size and @cars() == (old self).cars()
+// Gives some lanes these numbers of cells. Each lane that makes up the new count has to be among
+// them, and starts empty. A lane gains or loses cells at its stop line, and mustn't lose one that
+// has a car.
+pub fn Road.resize(edit self, given: Map<Size, u32>, lane_count: Size) {
+  spec before = old self
+  spec lengths = before.lengths_with(given, lane_count)
+
+  require @lane_count <= lane_count
+  proved require @is_valid(), every lane in @lane_count..lane_count { given.has(lane) }
+  claim @is_valid() and @lane_count == lane_count and @cars() == before.cars()
   claim every lane, length in lengths {
-    @lane(lane).size == length and cells.have_same_cars(@lane(lane), (old self).lane(lane))
+    @lane(lane).size == length and cells.have_same_cars(@lane(lane), before.lane(lane))
   }
 
-  spec before = self
-  @rooms.grow_to(64 * block_count(lengths.size), 0)
-  @queues.grow_to(64 * block_count(lengths.size), 0)
-  @sections.grow_to(district_count(lengths.size), Section.new([]))
-  @lane_count = lengths.size
+  touched = Set.of(given.map((lane, _) => lane / district_lanes))
+  @rooms.grow_to(64 * block_count(lane_count), 0)
+  @queues.grow_to(64 * block_count(lane_count), 0)
+  @sections.grow_to(district_count(lane_count), Section.new([]))
+  @lane_count = lane_count
   spec grown = @sections
   for district, edit lanes in @sections {
     invariant every each, section in @sections { is_surveyed(section, each, @rooms, @queues) }
@@ -78,7 +82,12 @@ pub fn Road.resize(edit self, lengths: [u32]) {
       }
     }
 
-    own = lengths.chunk_up_to(district, district_lanes)
+    if not touched.has(district) { continue }
+    first = district * district_lanes
+    own = List.filled_by(min(district_lanes, lane_count - first), k => {
+      given.get(first + k) else u32(lanes.layout.length(k))
+    })
+
     if lanes.layout.has_lengths(own) { continue }
     lanes = lanes.resized(own)
     survey(lanes, district, edit @rooms, edit @queues)
@@ -367,6 +376,11 @@ pub spec fn Road.has_cell(self, lane: Int, cell: Int) -> Bool {
 
 pub spec fn Road.has_lengths(self, lengths: [u32]) -> Bool {
   @lane_count == lengths.size and every lane, length in lengths { @lane(lane).size == length }
+}
+
+// The length of each lane, once some have been given others.
+pub spec fn Road.lengths_with(self, given: Map<Size, u32>, lane_count: Size) -> List<u32> {
+  range_list(0, lane_count).map(lane => given.get(lane) else u32.wrap(@lane(lane).size))
 }
 
 pub spec fn Road.has_lanes_of(self, other: Road) -> Bool {

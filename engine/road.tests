@@ -148,12 +148,16 @@ test "a lane with no cells has no room, isn't full, and leaves its neighbors alo
   expect visited == [(2, 2), (2, 1), (5, 2)]
 }
 
+fn Road.resize_all(edit self, lengths: [u32]) {
+  @resize(Map.of_pairs(List.filled_by(lengths.size, lane => (lane, lengths[lane]))), lengths.size)
+}
+
 test "a road that's resized is as if it had been made that way" {
   (was, now) = each(("0.1....", "0.1"), ("...", ""), ("", "."), ("20" + ".".repeat(300), "20."))
   added = List.filled(each(0, 1, 70), "....")
   var road = road_of(["3.00", was, "1.2.3.0.1.2"])
   drawings: List<Str> = ["3.00", now, "1.2.3.0.1.2"] + added
-  road.resize(drawings.map(drawing => u32(drawing.size)))
+  road.resize_all(drawings.map(drawing => u32(drawing.size)))
   expect road.contents() == road_of(drawings).contents()
   expect not road.has_long_lanes
 }
@@ -161,7 +165,7 @@ test "a road that's resized is as if it had been made that way" {
 test "a road can grow into a new district" {
   count = each(0, 1, district_lanes - 1, district_lanes)
   var road = road_of(List.filled(count, "1.0"))
-  road.resize(List.filled(count, u32(3)) + List.filled(district_lanes, u32(300)))
+  road.resize_all(List.filled(count, u32(3)) + List.filled(district_lanes, u32(300)))
   last = road.lane_count - 1
   road.put_car(last, 299, 0)
   road.drive_within_lanes()
