@@ -1,0 +1,36 @@
+// Times the steps of towns in which many lanes wait for a road of a million cells.
+import traffic { LaneId, Phase, Plan, Town }
+import ./frames { check_steps, ensure }
+
+const million = 1_000_000
+
+fn main() {
+  for has_car_parks in [true, false] {
+    var town = fed_road(feeders: 1000, gap: million - 1)
+    for lane in 1..town.lane_count() {
+      if has_car_parks { town.open_car_park(LaneId(lane)) }
+    }
+
+    check_steps("a long road, where car parks are {has_car_parks}", edit town, 100)
+    ensure(town.car_count() == 1_000_999 and town.parked == 0, "a car has left the long road")
+  }
+}
+
+// Lane 0 is at a red light, and has a car in every cell but `gap`. Each other lane has one cell,
+// and a car that's heading for it.
+fn fed_road(feeders: Size, gap: Size?) -> Town {
+  var plan = Plan.new()
+  [west, middle, east] = [plan.add_junction(), plan.add_junction(), plan.add_junction()]
+  road = plan.add_lane(middle, east, million)
+  plan.add_exit(road)
+  for _ in 0..feeders { plan.add_turn(plan.add_lane(west, middle, 1), road) }
+
+  var town = Town.new(plan)
+  town.set_signal(east, [Phase { ticks: 1, green: [] }])
+  for cell in 0..million {
+    if cell != gap { town.place_car(road, cell) }
+  }
+
+  for lane in 1..=feeders { town.place_car(LaneId(lane), 0) }
+  town
+}
