@@ -1,4 +1,5 @@
 // Times the steps of towns in which many lanes wait for a road of a million cells.
+import random
 import traffic { LaneId, Phase, Plan, Town }
 import ./frames { check_steps, ensure }
 
@@ -13,6 +14,23 @@ fn main() {
 
     check_steps("a long road, where car parks are {has_car_parks}", edit town, 100)
     ensure(town.car_count() == 1_000_999 and town.parked == 0, "a car has left the long road")
+  }
+
+  // A count that stopped at the first gap, or was shared by a district, would only pass some of
+  // these.
+  var rng = random.new(7)
+  for feeders in [5000, 200_000] {
+    for gap in [none, 200, rng.between(200, million - 1), million - 1] {
+      var town = fed_road(feeders, gap)
+      for lane in 1..town.lane_count() {
+        if rng.chance(0.5) { town.open_car_park(LaneId(lane)) }
+        if rng.chance(0.1) { town.set_entrance(LaneId(lane), cars: 1, ticks: 1) }
+      }
+
+      name = "{feeders} lanes and " + if gap is some(cell) { "a gap at {cell}" } else { "no gap" }
+      check_steps(name, edit town, 100)
+      ensure((town.parked > 0) == (gap is none), "{name}: {town.parked} cars parked")
+    }
   }
 }
 
