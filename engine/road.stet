@@ -14,6 +14,7 @@ import ./lane_sets {
 import ./layout { long }
 import ./rows { load }
 import ./section { Section }
+import ./tallies { Tallies }
 import ./words { Speed }
 
 // The most that a town's cells and lanes may add up to. A byte's number then fits in a u32.
@@ -25,6 +26,7 @@ pub type Road {
   pub readonly rooms: List<Room>,
   queues: List<u8>,  // A long lane's queue may not fit, so it's counted when it's asked for.
   has_long_lanes: Bool,
+  tallies: Tallies,  // Of each lane that has ever been long.
 } where lane_count <= queues.size
 
 // Makes empty lanes with these numbers of cells.
@@ -43,13 +45,24 @@ pub fn Road.new(lengths: [u32]) -> Road {
       and every car in sections[lane / district_lanes].lane(lane % district_lanes) { car == empty }
   }
 
-  var rooms = List.filled(64 * block_count(lengths.size), u8(0)), queues = copy rooms
+  var rooms = List.filled(64 * block_count(lengths.size), u8(0))
+  var queues = copy rooms
+  var tallies = Tallies.new()
   for lane, length in lengths {
     rooms[lane] = sections[lane / district_lanes].room(lane % district_lanes)
-    if length >= long { queues[lane] = long }
+    if length < long { continue }
+    queues[lane] = long
+    tallies.start(lane, cars: 0)
   }
 
-  Road { lane_count: lengths.size, sections, rooms, has_long_lanes: queues.has(long), queues }
+  Road {
+    lane_count: lengths.size,
+    sections,
+    rooms,
+    has_long_lanes: queues.has(long),
+    queues,
+    tallies,
+  }
 }
 
 // Gives some lanes these numbers of cells. Each lane that makes up the new count has to be among
@@ -97,6 +110,10 @@ pub fn Road.resize(edit self, given: Map<Size, u32>, lane_count: Size) {
   proof {
     districts_are_resized(before, grown, lengths, self)
     same_cars_are_counted(before, self, @lane_count)
+  }
+
+  for lane, length in given {
+    if length >= long { @tallies.start(lane, @cars_in(lane)) }
   }
 }
 
@@ -158,6 +175,7 @@ pub inline fn Road.put_car(edit self, lane: Size, cell: Size, speed: Speed) {
 
   spec before = self
   if speed == 0 and @queues[lane] < long { @queues[lane] += 1 }
+  @tallies.add(lane, 1)
   @set_cell(lane, cell, true, speed)
   proof one_cell_changes(before, self, lane, cell, speed)
   proof one_change_is_counted(before, self, lane, cell, speed)
@@ -171,6 +189,7 @@ pub fn Road.take_car(edit self, lane: Size, cell: Size) {
 
   spec before = self
   if @section(lane).car_at(local(lane), cell) == 0 and @queues[lane] < long { @queues[lane] -= 1 }
+  @tallies.add(lane, -1)
   @set_cell(lane, cell, false, 0)
   proof one_cell_changes(before, self, lane, cell, empty)
   proof one_change_is_counted(before, self, lane, cell, empty)
@@ -201,7 +220,7 @@ pub fn Road.car_count(self) -> Int {
 pub fn Road.cars_in(self, lane: Size) -> Int {
   claim if @has_lane(lane) { result == cells.cars(@lane(lane)) }
 
-  @section(lane).cars_in(local(lane))
+  @tallies.get(lane) else @section(lane).cars_in(local(lane))
 }
 
 // The first test is the same for every lane, which lets a caller's loop over lanes be vectorized.
@@ -280,6 +299,7 @@ pub fn Road.drive(edit self, departing: LaneSet, landings: [Landing], edit fille
   spec filled_before = filled
   proof districts_allow(self, departing, landings)
   drive_districts(edit @sections, departing, landings, edit @rooms, edit @queues, edit filled.words)
+  @tallies.follow(departing, landings)
   proof districts_are_driven(before, departing, landings, self, filled_before, filled)
 }
 
