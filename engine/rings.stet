@@ -107,6 +107,13 @@ fn Rings.search(edit self, road: Road, turns: Turns, car_parks: LaneSet, limit: 
 
   spec before = self
   starts = @changed.list()
+
+  // A short loop lets these cache misses overlap.
+  for lane in starts {
+    road.prefetch(lane)
+    turns.prefetch_heading(lane)
+  }
+
   var stuck = copy @stuck
   found = find_rings(starts, road, turns, car_parks, edit stuck, limit) else return false
   @stuck = stuck

@@ -251,6 +251,13 @@ pub fn Road.is_full(self, lane: Size) -> Bool {
     and (@queues[lane] < long and @queues[lane] == @length(lane) or @cars_in(lane) == @length(lane))
 }
 
+// Starts loading what `is_full` reads of a lane.
+pub inline fn Road.prefetch(self, lane: Size) {
+  lanes = @section(lane)
+  lanes.layout.lengths.prefetch(local(lane))
+  lanes.occupied.prefetch(lanes.layout.first_byte(local(lane)))
+}
+
 // A bit for each full lane of a block, and for any that's been removed.
 pub inline fn Road.full_lanes_of(self, block: Size) -> u64 {
   at = 64 * block

@@ -207,6 +207,11 @@ inline fn District.heading(self, lane: Size) -> u32 {
   @headings(lane / 64).of(lane % 64)
 }
 
+pub inline fn Turns.prefetch_heading(self, lane: Size) {
+  headings = @headings(lane / 64)
+  headings.targets.prefetch(headings.choices[lane % 64])
+}
+
 pub type Headings { targets: [u32], choices: read Row }
 
 pub inline fn Turns.headings(self, block: Size) -> Headings {
