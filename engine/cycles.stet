@@ -77,7 +77,7 @@ proof fn spreads_around(waits: [Int], ring: [u32], has: fn(Int) -> Bool) {
   }
 }
 
-spec fn is_on(ring: [u32], lane: Int) -> Bool {
+pub spec fn is_on(ring: [u32], lane: Int) -> Bool {
   any own in ring { own == lane }
 }
 

@@ -11,6 +11,28 @@ type Carry {
   before_front: List<Int>? = none,
 }
 
+// The carries of a district's lanes. Few lanes have one.
+type Carries {
+  by_lane: Map<Size, Carry> = Map(),
+  // The lanes that haven't been dealt a car since, so that `before_front` is still of the next one.
+  undealt: [u64; district_blocks] = [0; district_blocks],
+}
+
+fn Carries.get(self, lane: Size) -> Carry? {
+  carry = try @by_lane.get(lane)
+  if has_bit(@undealt[lane / 64], lane % 64) { carry } else { Carry { rests: carry.rests } }
+}
+
+fn Carries.set(edit self, lane: Size, carry: Carry?) {
+  if carry is some(own) { @by_lane[lane] = own } else { _ = @by_lane.swap_remove(lane) }
+  @undealt[lane / 64] |= u64(1) << (lane % 64)
+}
+
+inline fn Carries.note_dealt(edit self, lanes: [u64]) {
+  if @by_lane.is_empty() { return }
+  for block, word in lanes { @undealt[block] &= ~word }
+}
+
 // One lane's turns, and where its deal has got to. A new or removed lane has no turns.
 pub type Deal {
   turns: List<WideTurn> = [],
@@ -121,8 +143,7 @@ fn District.deal_of(self, lane: Size) -> Deal {
   claim result.heading == @target(lane)
 
   (block, lanes, k) = (@blocks[lane / 64], @narrow[lane / 64], lane % 64)
-  var carry = copy @carries.get(lane)
-  if not @kept_fronts.has(lane) and edit carry is some(own) { own.before_front = none }
+  carry = @carries.get(lane)
   if has_bit(block.wide_lanes, k) {
     return Deal { turns: copy @wide_lane(block.wide_number(k)), heading: @heading(lane), carry }
   }
@@ -162,32 +183,63 @@ pub fn Turns.change(
   }
 
   @districts.grow_to(district_count(lane_count), District.empty())
+  spec grown = @districts
   for number, edit district in @districts {
+    invariant every each, own in @districts {
+      if each < number {
+        is_changed(grown[each], deals, each * district_lanes, lanes_in(each, lane_count), own)
+      } else {
+        identical(own, grown[each])
+      }
+    }
+
     lanes = changed.words.chunk_up_to(number, district_blocks)
-    if lanes.all(word => word == 0) { continue }
-    first = number * district_lanes
-    var made = district.with_deals(
+    prove every lane in 0..lanes_in(number, lane_count) {
+      has_lane(lanes, lane) == changed.holds(number * district_lanes + lane)
+    }
+
+    district.change(
       deals,
-      first,
+      number * district_lanes,
       lanes,
       lanes_in(number, lane_count),
       known_lanes_in(number, old_count),
     )
-    swap(edit made.carries, edit district.carries)
-    district = made
+  }
+}
+
+// `first` is the town's number for the district's first lane, and `changed` has those with a deal.
+fn District.change(
+  edit self,
+  deals: Map<Size, Deal>,
+  first: Size,
+  changed: [u64],
+  lane_count: Size,
+  old_count: ProofOnly<Size>,
+) {
+  proved require @can_change(deals, first, changed, lane_count, old_count)
+  claim is_changed(old self, deals, first, lane_count, self)
+
+  if changed.all(word => word == 0) {
+    prove every lane in 0..lane_count { not has_lane(changed, lane) }
+    prove lane_count == 0 or not deals.has(first + lane_count - 1)
+    return
   }
 
-  for lane, deal in deals {
-    @districts[lane / district_lanes].set_carry(lane % district_lanes, deal.carry)
+  var made = @with_deals(deals, first, changed, lane_count, old_count)
+  swap(edit made.carries, edit @carries)
+  for block, word in changed {
+    each_bit(word, k => made.carries.set(64 * block + k, deals[first + 64 * block + k].carry))
   }
+
+  self = made
 }
 
 pub spec fn Turns.target_with(self, deals: Map<Size, Deal>, lane: Size) -> u32 {
   if deals.get(lane) is some(deal) { deal.heading } else { @target(lane) }
 }
 
-// The same with no carries, and with these deals for the lanes that have one. `first` is the town's
-// number for the first lane.
+// The district with these deals, but with no carries.
 fn District.with_deals(
   self,
   deals: Map<Size, Deal>,
@@ -196,19 +248,10 @@ fn District.with_deals(
   lane_count: Size,
   old_count: ProofOnly<Size>,
 ) -> District {
-  proved require @is_valid(old_count),
-    old_count <= lane_count,
-    changed.size == (lane_count + 63) / 64
-  proved require every lane in old_count..lane_count { deals.has(first + lane) }
-  proved require every lane in 0..lane_count {
-    if deals.has(first + lane) { has_lane(changed, lane) }
-  }
+  proved require @can_change(deals, first, changed, lane_count, old_count)
+  claim is_changed(self, deals, first, lane_count, result)
 
-  claim result.is_valid(lane_count)
-  claim every lane in 0..lane_count { result.target(lane) == @target_with(deals, first, lane) }
-
-  var made = District { ..District.empty(), kept_fronts: @kept_fronts }
-  made.kept_fronts.grow_to(lane_count)
+  var made = District.empty()
   made.reserve(
     changed.size,
     @targets.size + max_narrow_turns * changed.sum(word => word.count_ones()),
@@ -237,15 +280,6 @@ fn District.with_deals(
   }
 
   made
-}
-
-spec fn District.target_with(self, deals: Map<Size, Deal>, first: Size, lane: Size) -> u32 {
-  if deals.get(first + lane) is some(deal) { deal.heading } else { @target(lane) }
-}
-
-fn District.set_carry(edit self, lane: Size, carry: Carry?) {
-  @kept_fronts.set(lane, carry is some(own) and own.before_front is not none)
-  if carry is some(own) { @carries[lane] = own } else { _ = @carries.swap_remove(lane) }
 }
 
 fn District.reserve(edit self, blocks: Size, targets: Size) {

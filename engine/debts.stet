@@ -17,6 +17,9 @@ pub fn Rests.none_for(destinations: Size) -> Rests {
 
 // Divides debts into the credits of a deal whose shares add up to `total`, and what's left.
 pub fn divide(debts: [Int], total: Int) -> (List<Int>, Rests) {
+  // No grain is lost.
+  claim if result.1.debts_with(result.0, total) returns whole { whole == debts }
+
   credits = rescale(debts, from: grains_per_car, to: total)
   covered = rescale(credits, from: total, to: grains_per_car)
   (credits, Rests { grains: List.filled_by(debts.size, i => debts[i] - covered[i]) })
@@ -32,9 +35,19 @@ pub fn Rests.debts_with(self, credits: [Int], total: Int) -> List<Int> {
 // `to` do. It rounds their running totals, so that amounts that add up to 0 still do.
 fn rescale(amounts: [Int], from: Int, to: Int) -> List<Int> {
   require from > 0
+  claim result.size == amounts.size and (amounts.sum() != 0 or result.sum() == 0)
+
+  // Each is off by less than one of the new units.
+  claim every i, amount in amounts { -from < result[i] * from - amount * to < from }
 
   var rescaled = List<Int>(), total: i128 = 0, rounded: i128 = 0
-  for amount in amounts {
+  for index, amount in amounts {
+    invariant total == amounts[..index].sum()
+      and rounded == rescaled.sum()
+      and rescaled.size == index
+    invariant 0 <= total * to - rounded * from < from
+    invariant every i in 0..index { -from < rescaled[i] * from - amounts[i] * to < from }
+
     total += amount
     next = (total * to).floor_div(from)
     rescaled.push(Int(next - rounded))

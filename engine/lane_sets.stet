@@ -80,12 +80,18 @@ pub inline fn LaneSet.set(edit self, lane: Size, is_in: Bool) {
 
 pub fn LaneSet.add_all(edit self, other: LaneSet) {
   require other.words.size == @words.size
+  claim every lane: Int {
+    @holds(lane) == ((old self).holds(lane) or other.holds(lane))
+  }
 
   for block, edit word in @words { word |= other.words[block] }
 }
 
 pub fn LaneSet.keep_only(edit self, other: LaneSet) {
   require other.words.size == @words.size
+  claim every lane: Int {
+    @holds(lane) == ((old self).holds(lane) and other.holds(lane))
+  }
 
   for block, edit word in @words { word &= other.words[block] }
 }

@@ -6,16 +6,17 @@
 // just filled or been changed, and only break where a car is towed or a lane changed, as by
 // opening a car park. The search starts from those lanes alone, and if it gets long, suspects.stet
 // rules most of them out.
-part proofs/rings
+part suspects, proofs/rings, proofs/suspects
 
+import masks
+import parallel
 import ../problem { LaneId }
 import ./cells
 import ./cycles {
-  awaited, have_same_lanes, is_closed, is_inside, is_ring, leads_to, reports, touches,
+  awaited, have_same_lanes, is_closed, is_inside, is_on, is_ring, leads_to, reports, touches,
 }
-import ./lane_sets { LaneSet }
+import ./lane_sets { BitNumber, LaneSet, district_blocks, district_count, each_bit, has_lane }
 import ./road { Road }
-import ./suspects
 import ./turns { Turns }
 
 pub type Rings {
@@ -72,6 +73,7 @@ pub fn Rings.update(edit self, road: Road, turns: Turns, car_parks: LaneSet) {
 
   proved require road.is_valid(), @is_right(waits)
   claim @is_right(waits) and are_all_rings(waits, @known)
+  claim @changed.words.size == old @changed.words.size
 
   if @has_towed { @forget_towed_rings(proof_only(waits)) }
 
@@ -80,11 +82,15 @@ pub fn Rings.update(edit self, road: Road, turns: Turns, car_parks: LaneSet) {
   if @search(road, turns, car_parks, limit) { return }
 
   // This is enough for a queue that nothing merges into, however long it is.
-  candidates = suspects.candidates(road, turns, car_parks, @stuck)
+  candidates = find_candidates(road, turns, car_parks, @stuck)
+  spec unnarrowed = self
   @changed.keep_only(candidates)
+  proof starts_are_narrowed(unnarrowed, self, waits, candidates)
   if @search(road, turns, car_parks, limit) { return }
 
-  @changed = suspects.on_rings(@changed, candidates, turns, road.lane_count)
+  spec narrowed = self
+  @changed = find_suspects(@changed, candidates, turns, road.lane_count, proof_only(waits))
+  proof starts_are_narrowed(narrowed, self, waits, candidates)
   _ = @search(road, turns, car_parks, limit: none)
 }
 

@@ -49,6 +49,10 @@ pub fn Road.new(lengths: [u32]) -> Road {
   var queues = copy rooms
   var tallies = Tallies.new()
   for lane, length in lengths {
+    invariant every other: Int {
+      tallies.count(other) < 0 or other < lane and tallies.count(other) == 0
+    }
+
     rooms[lane] = sections[lane / district_lanes].room(lane % district_lanes)
     if length < long { continue }
     queues[lane] = long
@@ -79,7 +83,9 @@ pub fn Road.resize(edit self, given: Map<Size, u32>, lane_count: Size) {
     @lane(lane).size == length and cells.have_same_cars(@lane(lane), before.lane(lane))
   }
 
-  touched = Set.of(given.map((lane, _) => lane / district_lanes))
+  var touched = Set<Size>()
+  for lane, _ in given { touched.add(lane / district_lanes) }
+  prove every lane, _ in given { touched.has(lane / district_lanes) }
   @rooms.grow_to(64 * block_count(lane_count), 0)
   @queues.grow_to(64 * block_count(lane_count), 0)
   @sections.grow_to(district_count(lane_count), Section.new([]))
@@ -95,12 +101,17 @@ pub fn Road.resize(edit self, given: Map<Size, u32>, lane_count: Size) {
       }
     }
 
-    if not touched.has(district) { continue }
     first = district * district_lanes
+    if not touched.has(district) {
+      proof district_is_untouched(before, given, lane_count, district, lanes)
+      continue
+    }
+
     own = List.filled_by(min(district_lanes, lane_count - first), k => {
       given.get(first + k) else u32(lanes.layout.length(k))
     })
 
+    proof district_has_lengths(before, given, lane_count, district, lanes, own)
     if lanes.layout.has_lengths(own) { continue }
     lanes = lanes.resized(own)
     survey(lanes, district, edit @rooms, edit @queues)
@@ -112,9 +123,23 @@ pub fn Road.resize(edit self, given: Map<Size, u32>, lane_count: Size) {
     same_cars_are_counted(before, self, @lane_count)
   }
 
+  spec resized = self
   for lane, length in given {
-    if length >= long { @tallies.start(lane, @cars_in(lane)) }
+    invariant @is_valid() and identical(self, Road { ..resized, tallies: @tallies })
+
+    if length >= long { @start_tally(lane) }
   }
+
+  proof lanes_are_kept(resized, self)
+}
+
+fn Road.start_tally(edit self, lane: Size) {
+  require lane < @lane_count
+  proved require @is_valid()
+  claim @is_valid() and identical(self, Road { ..old self, tallies: @tallies })
+
+  @tallies.start(lane, @cars_in(lane))
+  proof lanes_are_kept(old self, self)
 }
 
 // Brings a district's part of the town's rooms and queues up to date.
@@ -260,14 +285,32 @@ pub inline fn Road.prefetch(self, lane: Size) {
 
 // A bit for each full lane of a block, and for any that's been removed.
 pub inline fn Road.full_lanes_of(self, block: Size) -> u64 {
+  claim every k in 0..64 {
+    if @has_lane(64 * block + k) and cells.is_full(@lane(64 * block + k)) { has_bit(result, k) }
+  }
+
   at = 64 * block
+  prove every k in 0..64 {
+    if @has_lane(at + k) and cells.is_full(@lane(at + k)) { @room(at + k) == 0 }
+  } by {
+    ends_show(self, at + k)
+    cells.fullness_shows(@lane(at + k))
+  }
+
   (rooms, queues) = (load(@rooms, at), load(@queues, at))
   lengths = load(@section(at).layout.lengths, local(at))
   blocked = lanes_of(block, @lane_count) & masks.bitmask_x64(k => rooms[k] == 0)
   evident =
     masks.bitmask_x64(k => (lengths[k] == 1) | ((lengths[k] < long) & (queues[k] == lengths[k])))
   var full = blocked
-  each_bit(blocked & ~evident, k => { full &= ~(u64(not @is_full(at + k)) << k) })
+  each_bit(blocked & ~evident, k => {
+    invariant every other in 0..64 {
+      if @has_lane(at + other) and cells.is_full(@lane(at + other)) { has_bit(full, other) }
+    }
+
+    full &= ~(u64(not @is_full(at + k)) << k)
+  })
+
   full
 }
 
@@ -307,7 +350,10 @@ pub fn Road.drive(edit self, departing: LaneSet, landings: [Landing], edit fille
   proof districts_allow(self, departing, landings)
   drive_districts(edit @sections, departing, landings, edit @rooms, edit @queues, edit filled.words)
   @tallies.follow(departing, landings)
-  proof districts_are_driven(before, departing, landings, self, filled_before, filled)
+  proof {
+    districts_are_driven(before, departing, landings, self, filled_before, filled)
+    tallies_follow(before, departing, landings, self)
+  }
 }
 
 // A pass has to meet its requirement whichever others have run. With more than these two opaque
@@ -407,6 +453,8 @@ pub spec fn Road.has_lengths(self, lengths: [u32]) -> Bool {
 
 // The length of each lane, once some have been given others.
 pub spec fn Road.lengths_with(self, given: Map<Size, u32>, lane_count: Size) -> List<u32> {
+  claim result.size == lane_count
+
   range_list(0, lane_count).map(lane => given.get(lane) else u32.wrap(@lane(lane).size))
 }
 
@@ -453,8 +501,8 @@ pub spec fn Road.allows(self, departing: LaneSet, landings: [Landing]) -> Bool {
     }
 }
 
-// The sections are valid, and the rooms and queues are up to date.
+// The sections are valid, and the rooms, queues and tallies are up to date.
 pub spec fn Road.is_valid(self) -> Bool {
   opaque
-  @has_sections() and every lane in 0..@lane_count { @is_lane_valid(lane) }
+  @has_sections() and @is_tallied() and every lane in 0..@lane_count { @is_lane_valid(lane) }
 }

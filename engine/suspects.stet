@@ -4,41 +4,53 @@
 // These passes read many lanes at once, on several cores, so they take about as long as a step
 // does, whatever the jam's shape and however its lanes are numbered. They needn't be exact, as the
 // search in rings.stet has the last word. They only have to leave it a lane of each new ring.
-import parallel
-import ./lane_sets { LaneSet, district_blocks, each_bit }
-import ./road { Road }
-import ./turns { Turns }
+part of rings
 
-// Each part of the town marks lanes in a set of its own.
+// Each part of the town marks the lanes that it waits for in a set of its own.
 const parts = 8
 
 // Returns at least the lanes of each ring that isn't stuck. Those are full, have no car park, and
 // have a lane like that waiting for them.
-pub fn candidates(road: Road, turns: Turns, car_parks: LaneSet, stuck: LaneSet) -> LaneSet {
+fn find_candidates(road: Road, turns: Turns, car_parks: LaneSet, stuck: LaneSet) -> LaneSet {
+  proved require road.is_valid()
+  claim are_candidates(waits_of(road, turns, car_parks), stuck, result)
+
   var waiting = LaneSet.new(road.lane_count)
-  waiting.words.parallel_chunks(district_blocks, (first, edit words) => {
-    find_waiting(road, car_parks, stuck, first, edit words)
+  edit words = waiting.words[..]
+  parallel.each_index(district_count(road.lane_count), district => {
+    invariant every block in 0..min(district * district_blocks, words.size) {
+      has_waiting(words[block], block, road, car_parks, stuck)
+    }
+
+    find_waiting(
+      road,
+      car_parks,
+      stuck,
+      district * district_blocks,
+      edit words.chunk_up_to(district, district_blocks),
+    )
   })
 
   blocks = waiting.words.size
-  awaited = parallel.fold(
-    parts,
-    parts,
-    LaneSet.new(road.lane_count),
-    (edit set, part) => add_awaited(
-      edit set,
-      waiting,
-      turns,
-      part * blocks / parts,
-      (part + 1) * blocks / parts,
-    ),
-    (edit set, take other) => set.add_all(other),
-  )
+  sets = parallel.filled_by(parts, part => {
+    awaited_by(waiting, turns, part * blocks / parts, (part + 1) * blocks / parts)
+  })
 
-  waiting.keep_only(awaited)
+  var marked = LaneSet.new(road.lane_count)
+  for part, set in sets {
+    invariant marked.words.size == blocks
+      and has_awaited(marked, waiting, turns, 0, 64 * (part * blocks / parts))
+
+    marked.add_all(set)
+  }
+
+  spec all_waiting = waiting
+  waiting.keep_only(marked)
+  proof rings_are_candidates(road, turns, car_parks, stuck, all_waiting, marked, waiting)
   waiting
 }
 
+// `waiting` has a word for each block from the `first`.
 simd fn find_waiting(
   road: Road,
   car_parks: LaneSet,
@@ -46,20 +58,51 @@ simd fn find_waiting(
   first: Size,
   edit waiting: [u64],
 ) {
+  proved require road.is_valid()
+  claim every index, word in waiting { has_waiting(word, first + index, road, car_parks, stuck) }
+  claim terminates
+
   for index, edit word in waiting {
+    invariant every done in 0..index {
+      has_waiting(waiting[done], first + done, road, car_parks, stuck)
+    }
+
     block = first + index
     word = road.full_lanes_of(block) & ~car_parks.words[block] & ~stuck.words[block]
   }
 }
 
-fn add_awaited(edit awaited: LaneSet, waiting: LaneSet, turns: Turns, first: Size, end: Size) {
+// The lanes that the waiting lanes of these blocks are heading for.
+fn awaited_by(waiting: LaneSet, turns: Turns, first: Size, end: Size) -> LaneSet {
+  claim result.words.size == waiting.words.size
+  claim has_awaited(result, waiting, turns, 64 * first, 64 * end)
+  claim terminates
+
+  var marked = LaneSet.new(64 * waiting.words.size)
   for block in first..end {
+    invariant has_awaited(marked, waiting, turns, 64 * first, 64 * block)
+
     headings = turns.headings(block)
-    each_bit(waiting.words[block], k => {
+    var remaining = waiting.words[block]
+    spec var next = 0
+    while remaining != 0 {
+      invariant every k in 0..64 {
+        has_bit(remaining, k) == (k >= next and has_bit(waiting.words[block], k))
+      }
+
+      invariant 0 <= next <= 64
+        and has_awaited(marked, waiting, turns, 64 * first, 64 * block + next)
+      decreases 64 - next
+
+      k = masks.first_set_bit(remaining)
       to = headings.of(k)
-      if to / 64 < awaited.words.size { awaited.add(to) }
-    })
+      if to / 64 < marked.words.size { marked.add(to) }
+      remaining = masks.clear_first_set_bit(remaining)
+      spec next = k + 1
+    }
   }
+
+  marked
 }
 
 const region_blocks = 512
@@ -72,34 +115,82 @@ const max_hop = 1024
 //
 // The starts are posts, and so is one lane of each block. A hop leads from each post to the next
 // one down its queue, and then a search only has to follow the hops.
-pub fn on_rings(starts: LaneSet, candidates: LaneSet, turns: Turns, lane_count: Size) -> LaneSet {
+fn find_suspects(
+  starts: LaneSet,
+  candidates: LaneSet,
+  turns: Turns,
+  lane_count: Size,
+  waits: ProofOnly<List<Int>>,
+) -> LaneSet {
+  proved require waits.size == lane_count, are_headings(waits, turns)
+  claim result.words.size == starts.words.size and keeps_rings(waits, candidates, starts, result)
+
   var passed = copy candidates
   for block, edit word in passed.words {
     word &= ~starts.words[block] & ~(u64(1) << post_of(block))
   }
 
   hops = parallel.filled_by(lane_count.ceil_div(region_lanes), region => {
-    hops_in(region, candidates, passed, turns, lane_count)
+    hops_in(region, candidates, passed, turns, lane_count, waits)
   })
 
-  var found = LaneSet.new(lane_count), unvisited = copy candidates, path = List<u32>()
-  for start in starts.list() {
+  follow_hops(starts, hops, candidates, lane_count, waits)
+}
+
+// Returns a lane of each loop that the hops lead to from these starts.
+fn follow_hops(
+  starts: LaneSet,
+  hops: [List<u32>],
+  candidates: LaneSet,
+  lane_count: Size,
+  waits: ProofOnly<List<Int>>,
+) -> LaneSet {
+  proved require waits.size == lane_count
+  proved require every region, own in hops {
+    every k, to in own { stays_on_rings(waits, region * region_lanes + k, to) }
+  }
+
+  claim result.words.size == starts.words.size and keeps_rings(waits, candidates, starts, result)
+  claim terminates
+
+  var found = LaneSet.new(64 * starts.words.size)
+  var visited = LaneSet.new(lane_count)
+  var path = List<u32>()
+  lanes = starts.list()
+  for index, start in lanes {
+    // A walk that comes to a ring stays on it, until it comes back to a lane that it has visited.
+    invariant keeps_rings(waits, candidates, visited, found)
+    invariant every done in lanes[..index] {
+      done >= lane_count or visited.holds(done) or not candidates.holds(done)
+    }
+
+    spec (earlier, found_earlier) = (visited, found)
     path.clear()
     var lane = start
-    while lane < lane_count and unvisited.has(lane) {
-      unvisited.set(lane, false)
+    while lane < lane_count and candidates.has(lane) and not visited.has(lane) {
+      invariant is_extended(earlier, path, visited) and (path.first() else lane) == start
+      invariant every passed_lane in path { stays_on_rings(waits, passed_lane, lane) }
+      decreases unvisited(visited, lane_count)
+
+      spec before = visited
+      visited.add(lane)
+      proof visiting_counts(before, visited, lane, lane_count)
+      to = hops[lane / region_lanes][lane % region_lanes]
+      proof hop_is_taken(waits, path, lane, to)
       path.push(lane)
-      lane = hops[lane / region_lanes][lane % region_lanes]
+      lane = to
     }
 
     if path.has(lane) { found.add(lane) }
+    proof hops_are_followed(waits, candidates, path, lane, earlier, visited, found_earlier, found)
   }
 
+  proof starts_are_followed(waits, candidates, starts, lanes, visited, found)
   found
 }
 
 // This is scattered, so that a street doesn't miss the posts by having regular numbers.
-fn post_of(block: Size) -> lane_sets.BitNumber { Int((u64(block) *% 0x9e37_79b9_7f4a_7c15) >> 58) }
+fn post_of(block: Size) -> BitNumber { Int((u64(block) *% 0x9e37_79b9_7f4a_7c15) >> 58) }
 
 // For each lane of a region, one that's further down its queue. A post's is the first that isn't
 // `passed`, and any other lane's is just the next.
@@ -109,22 +200,40 @@ simd fn hops_in(
   passed: LaneSet,
   turns: Turns,
   lane_count: Size,
+  waits: ProofOnly<List<Int>>,
 ) -> List<u32> {
+  proved require are_headings(waits, turns)
+  claim every k, to in result { stays_on_rings(waits, region * region_lanes + k, to) }
+  claim terminates
+
   first = region * region_blocks
   blocks = min(region_blocks, candidates.words.size - first)
   var hops = List.filled(64 * blocks, u32(0)), going = List<u32>()
   for block in 0..blocks {
+    invariant every k in 0..64 * block { hops[k] == turns.target(region * region_lanes + k) }
+
     headings = turns.headings(first + block)
-    edit own = hops.chunk(block, 64)
-    for k in 0..64 { own[k] = headings.of(k) }
+    for k in 0..64 { hops[64 * block + k] = headings.of(k) }
     posts = candidates.words[first + block] & ~passed.words[first + block]
     each_bit(posts, k => going.push(u32(64 * block + k)))
   }
 
+  prove every k, to in hops { stays_on_rings(waits, region * region_lanes + k, to) } by {
+    heading_stays(waits, turns, region * region_lanes + k, region * region_lanes + k)
+  }
+
   // The hops all grow together, so that their waits for memory overlap.
   for _ in 0..max_hop {
+    invariant every k, to in hops { stays_on_rings(waits, region * region_lanes + k, to) }
+
     going.retain(post => hops[post] < lane_count and passed.has(hops[post]))
-    for post in going { hops[post] = turns.heading(hops[post]) }
+    for post in going {
+      invariant every k, to in hops { stays_on_rings(waits, region * region_lanes + k, to) }
+
+      lane = hops[post]
+      proof heading_stays(waits, turns, region * region_lanes + post, lane)
+      hops[post] = turns.heading(lane)
+    }
   }
 
   hops

@@ -61,8 +61,7 @@ type District {
   wide_turns: List<WideTurn> = [],
   // Where each wide lane's turns start, and where the last one's end.
   wide_starts: List<Size> = [0],
-  carries: Map<Size, Carry> = Map(),
-  kept_fronts: LaneSet,  // The lanes whose carries' `before_front` is of the car that's next.
+  carries: Carries,
 }
 
 pub fn Turns.new(plan: Plan) -> Turns {
@@ -114,7 +113,7 @@ inline fn known_lanes_in(district: Size, lane_count: ProofOnly<Size>) -> ProofOn
 }
 
 fn District.empty() -> District {
-  District { choices: [], blocks: [], narrow: [], kept_fronts: LaneSet.new(0) }
+  District { choices: [], blocks: [], narrow: [], carries: Carries {} }
 }
 
 fn District.with_room(turn_counts: [Int], wide_lanes: [u64]) -> District {
@@ -125,7 +124,7 @@ fn District.with_room(turn_counts: [Int], wide_lanes: [u64]) -> District {
     choices: List.filled(count, [u8(0); 64]),
     blocks: List.filled_by(count, block => Block { wide_lanes: wide_lanes[block] }),
     narrow: List.filled(count, NarrowLanes {}),
-    kept_fronts: LaneSet.new(turn_counts.size),
+    carries: Carries {},
   }
 
   made.make_room(turn_counts)
@@ -270,10 +269,7 @@ fn District.deal(edit self, lanes: [u64], lane_count: ProofOnly<Size>) {
     }
   }
 
-  if not @carries.is_empty() {
-    for block, edit word in @kept_fronts.words { word &= ~lanes[block] }
-  }
-
+  @carries.note_dealt(lanes)
   spec before = self
   deal_narrow(lanes, edit @narrow, edit @choices)
   proof narrow_lanes_are_dealt(before, lanes, self, lane_count)
@@ -387,11 +383,13 @@ inline fn deal_wide(edit turns: [WideTurn]) -> u32 {
 
 // What `heading` returns, for claims.
 pub spec fn Turns.target(self, lane: Int) -> u32 {
+  opaque
   if not 0 <= lane < district_lanes * @districts.size { return out_of_town }
   @districts[lane / district_lanes].target(lane % district_lanes)
 }
 
 pub spec fn Turns.is_valid(self, lane_count: Int) -> Bool {
+  opaque
   @districts.size == (lane_count + district_lanes - 1) / district_lanes
     and every number, district in @districts {
       district.is_valid(min(district_lanes, lane_count - number * district_lanes))

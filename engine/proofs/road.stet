@@ -20,6 +20,46 @@ spec fn Road.is_lane_valid(self, lane: Int) -> Bool {
     and (@has_long_lanes or lanes.lane(lane % district_lanes).size < long)
 }
 
+spec fn Road.is_tallied(self) -> Bool {
+  opaque
+  every lane: Int {
+    @tallies.count(lane) < 0
+      or lane < @lane_count and @tallies.count(lane) == cells.cars(@lane(lane))
+  }
+}
+
+proof fn lanes_are_kept(before: Road, after: Road) {
+  require identical(after.sections, before.sections), after.lane_count == before.lane_count
+  claim every lane: Int { after.lane(lane) == before.lane(lane) }
+  claim after.cars() == before.cars()
+}
+
+proof fn tallies_follow(before: Road, departing: LaneSet, landings: [Landing], after: Road) {
+  require before.is_valid(), after.lane_count == before.lane_count
+  require every lane: Int {
+    after.tallies.count(lane) == before.tallies.count_after(lane, departing, landings)
+  }
+
+  require every lane in 0..after.lane_count {
+    cells.is_driven(before.lane(lane), before.exchange(lane, departing, landings), after.lane(lane))
+  }
+
+  claim after.is_tallied()
+
+  prove every lane in 0..after.lane_count {
+    cells.cars(after.lane(lane))
+      == cells.cars(before.lane(lane))
+        + Int((landings.get(lane) else 0) != 0)
+        - Int(departing.holds(lane))
+  } by {
+    cells.cars_are_kept(
+      before.lane(lane),
+      before.exchange(lane, departing, landings),
+      after.lane(lane),
+    )
+  }
+}
+
 proof fn lane_is_in_section(road: Road, lane: Int) {
   require road.has_lane(lane)
   claim road.has_sections() and road.is_lane_valid(lane)
@@ -70,6 +110,12 @@ proof fn one_cell_changes(before: Road, after: Road, lane: Int, cell: Int, car: 
   require after.queues[lane]
     == if queue == long { long } else { queue + Int(car == 0) - Int(was.lane(k)[cell] == 0) }
 
+  require every other: Int {
+    count = before.tallies.count(other)
+    gain = Int(car != empty) - Int(was.lane(k)[cell] != empty)
+    after.tallies.count(other) == if other == lane and count >= 0 { count + gain } else { count }
+  }
+
   claim after.is_valid() and after.is_changed_from(before, lane, cell, car)
 
   prove every other in 0..after.lane_count {
@@ -112,12 +158,64 @@ spec fn is_resized(before: Section, lengths: [u32], after: Section) -> Bool {
   }
 }
 
+// The section is the one that this district had, or an empty one if it's new.
+spec fn Road.had_section(self, district: Int, lanes: Section) -> Bool {
+  if @sections.get(district) is some(own) {
+    identical(lanes, own)
+  } else {
+    lanes.is_valid() and lanes.lane_count() == 0
+  }
+}
+
+proof fn district_has_lengths(
+  before: Road,
+  given: Map<Size, u32>,
+  lane_count: Size,
+  district: Size,
+  lanes: Section,
+  own: [u32],
+) {
+  spec first = district * district_lanes
+
+  require before.is_valid(), before.had_section(district, lanes), before.lane_count <= lane_count
+  require every lane in before.lane_count..lane_count { given.has(lane) }
+  require own.size == min(district_lanes, lane_count - first)
+  require every k, length in own {
+    if given.get(first + k) is some(new) { length == new } else { length == lanes.layout.cells(k) }
+  }
+
+  claim own == part_of(before.lengths_with(given, lane_count), district, district_lanes)
+}
+
+proof fn district_is_untouched(
+  before: Road,
+  given: Map<Size, u32>,
+  lane_count: Size,
+  district: Size,
+  lanes: Section,
+) {
+  spec first = district * district_lanes
+
+  require before.is_valid(), before.had_section(district, lanes), before.lane_count <= lane_count
+  require every lane in before.lane_count..lane_count { given.has(lane) }
+  require first < lane_count, every lane, _ in given { lane / district_lanes != district }
+
+  claim is_resized(
+    lanes,
+    part_of(before.lengths_with(given, lane_count), district, district_lanes),
+    lanes,
+  )
+
+  prove not given.has(min(first + district_lanes, lane_count) - 1)
+}
+
 // `grown` is the sections of `before`, and then empty ones.
 proof fn districts_are_resized(before: Road, grown: [Section], lengths: [u32], after: Road) {
   require after.lane_count == lengths.size, after.has_long_lanes == after.queues.has(long)
   require after.sections.size == (lengths.size + district_lanes - 1) / district_lanes
   require after.rooms.size == 64 * ((lengths.size + 63) / 64), after.queues.size == after.rooms.size
-  require grown.size == after.sections.size
+  require grown.size == after.sections.size, before.lane_count <= after.lane_count
+  require before.is_valid(), identical(after.tallies, before.tallies)
   require every district, lanes in grown {
     if district < before.sections.size {
       identical(lanes, before.sections[district])
@@ -134,9 +232,19 @@ proof fn districts_are_resized(before: Road, grown: [Section], lengths: [u32], a
   claim after.is_valid()
   claim every lane, length in lengths {
     after.lane(lane).size == length and cells.have_same_cars(after.lane(lane), before.lane(lane))
+  }
+
+  prove every lane, length in lengths {
+    after.lane(lane).size == length and cells.have_same_cars(after.lane(lane), before.lane(lane))
   } by {
     (district, k) = (lane / district_lanes, lane % district_lanes)
     prove part_of(lengths, district, district_lanes)[k] == length
+  }
+
+  prove every lane in 0..before.lane_count {
+    cells.cars(after.lane(lane)) == cells.cars(before.lane(lane))
+  } by {
+    cells.same_cars_show(after.lane(lane), before.lane(lane))
   }
 }
 

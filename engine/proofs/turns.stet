@@ -148,3 +148,35 @@ proof fn headings_are_kept(before: District, after: District, count: Int) {
 
   slots_end(before, count, count)
 }
+
+spec fn District.target_with(self, deals: Map<Size, Deal>, first: Size, lane: Size) -> u32 {
+  if deals.get(first + lane) is some(deal) { deal.heading } else { @target(lane) }
+}
+
+spec fn District.can_change(
+  self,
+  deals: Map<Size, Deal>,
+  first: Size,
+  changed: [u64],
+  lane_count: Size,
+  old_count: Size,
+) -> Bool {
+  @is_valid(old_count)
+    and old_count <= lane_count
+    and changed.size == (lane_count + 63) / 64
+    and (every lane in old_count..lane_count { deals.has(first + lane) })
+    and every lane in 0..lane_count {
+      if deals.has(first + lane) { has_lane(changed, lane) }
+    }
+}
+
+spec fn is_changed(
+  before: District,
+  deals: Map<Size, Deal>,
+  first: Size,
+  lane_count: Size,
+  after: District,
+) -> Bool {
+  after.is_valid(lane_count)
+    and every lane in 0..lane_count { after.target(lane) == before.target_with(deals, first, lane) }
+}
