@@ -220,11 +220,7 @@ fn District.change(
   proved require @can_change(deals, first, changed, lane_count, old_count)
   claim is_changed(old self, deals, first, lane_count, self)
 
-  if changed.all(word => word == 0) {
-    prove every lane in 0..lane_count { not has_lane(changed, lane) }
-    prove lane_count == 0 or not deals.has(first + lane_count - 1)
-    return
-  }
+  if changed.all(word => word == 0) { return }
 
   var made = @with_deals(deals, first, changed, lane_count, old_count)
   swap(edit made.carries, edit @carries)

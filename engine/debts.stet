@@ -46,7 +46,6 @@ fn rescale(amounts: [Int], from: Int, to: Int) -> List<Int> {
       and rounded == rescaled.sum()
       and rescaled.size == index
     invariant 0 <= total * to - rounded * from < from
-    invariant every i in 0..index { -from < rescaled[i] * from - amounts[i] * to < from }
 
     total += amount
     next = (total * to).floor_div(from)

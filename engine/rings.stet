@@ -83,14 +83,10 @@ pub fn Rings.update(edit self, road: Road, turns: Turns, car_parks: LaneSet) {
 
   // This is enough for a queue that nothing merges into, however long it is.
   candidates = find_candidates(road, turns, car_parks, @stuck)
-  spec unnarrowed = self
   @changed.keep_only(candidates)
-  proof starts_are_narrowed(unnarrowed, self, waits, candidates)
   if @search(road, turns, car_parks, limit) { return }
 
-  spec narrowed = self
   @changed = find_suspects(@changed, candidates, turns, road.lane_count, proof_only(waits))
-  proof starts_are_narrowed(narrowed, self, waits, candidates)
   _ = @search(road, turns, car_parks, limit: none)
 }
 

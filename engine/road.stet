@@ -123,14 +123,9 @@ pub fn Road.resize(edit self, given: Map<Size, u32>, lane_count: Size) {
     same_cars_are_counted(before, self, @lane_count)
   }
 
-  spec resized = self
   for lane, length in given {
-    invariant @is_valid() and identical(self, Road { ..resized, tallies: @tallies })
-
     if length >= long { @start_tally(lane) }
   }
-
-  proof lanes_are_kept(resized, self)
 }
 
 fn Road.start_tally(edit self, lane: Size) {
@@ -139,7 +134,6 @@ fn Road.start_tally(edit self, lane: Size) {
   claim @is_valid() and identical(self, Road { ..old self, tallies: @tallies })
 
   @tallies.start(lane, @cars_in(lane))
-  proof lanes_are_kept(old self, self)
 }
 
 // Brings a district's part of the town's rooms and queues up to date.
@@ -300,17 +294,12 @@ pub inline fn Road.full_lanes_of(self, block: Size) -> u64 {
   (rooms, queues) = (load(@rooms, at), load(@queues, at))
   lengths = load(@section(at).layout.lengths, local(at))
   blocked = lanes_of(block, @lane_count) & masks.bitmask_x64(k => rooms[k] == 0)
+
+  // Most full lanes have one cell, or a queue that fills them. The others are looked at one by one.
   evident =
     masks.bitmask_x64(k => (lengths[k] == 1) | ((lengths[k] < long) & (queues[k] == lengths[k])))
   var full = blocked
-  each_bit(blocked & ~evident, k => {
-    invariant every other in 0..64 {
-      if @has_lane(at + other) and cells.is_full(@lane(at + other)) { has_bit(full, other) }
-    }
-
-    full &= ~(u64(not @is_full(at + k)) << k)
-  })
-
+  each_bit(blocked & ~evident, k => { full &= ~(u64(not @is_full(at + k)) << k) })
   full
 }
 

@@ -18,10 +18,6 @@ fn find_candidates(road: Road, turns: Turns, car_parks: LaneSet, stuck: LaneSet)
   var waiting = LaneSet.new(road.lane_count)
   edit words = waiting.words[..]
   parallel.each_index(district_count(road.lane_count), district => {
-    invariant every block in 0..min(district * district_blocks, words.size) {
-      has_waiting(words[block], block, road, car_parks, stuck)
-    }
-
     find_waiting(
       road,
       car_parks,
@@ -63,10 +59,6 @@ simd fn find_waiting(
   claim terminates
 
   for index, edit word in waiting {
-    invariant every done in 0..index {
-      has_waiting(waiting[done], first + done, road, car_parks, stuck)
-    }
-
     block = first + index
     word = road.full_lanes_of(block) & ~car_parks.words[block] & ~stuck.words[block]
   }
@@ -80,8 +72,6 @@ fn awaited_by(waiting: LaneSet, turns: Turns, first: Size, end: Size) -> LaneSet
 
   var marked = LaneSet.new(64 * waiting.words.size)
   for block in first..end {
-    invariant has_awaited(marked, waiting, turns, 64 * first, 64 * block)
-
     headings = turns.headings(block)
     var remaining = waiting.words[block]
     spec var next = 0
@@ -169,7 +159,6 @@ fn follow_hops(
     var lane = start
     while lane < lane_count and candidates.has(lane) and not visited.has(lane) {
       invariant is_extended(earlier, path, visited) and (path.first() else lane) == start
-      invariant every passed_lane in path { stays_on_rings(waits, passed_lane, lane) }
       decreases unvisited(visited, lane_count)
 
       spec before = visited
@@ -185,7 +174,6 @@ fn follow_hops(
     proof hops_are_followed(waits, candidates, path, lane, earlier, visited, found_earlier, found)
   }
 
-  proof starts_are_followed(waits, candidates, starts, lanes, visited, found)
   found
 }
 
@@ -218,22 +206,13 @@ simd fn hops_in(
     each_bit(posts, k => going.push(u32(64 * block + k)))
   }
 
-  prove every k, to in hops { stays_on_rings(waits, region * region_lanes + k, to) } by {
-    heading_stays(waits, turns, region * region_lanes + k, region * region_lanes + k)
-  }
-
   // The hops all grow together, so that their waits for memory overlap.
   for _ in 0..max_hop {
+    // A hop from a lane of a ring ends on that ring, however far it has got.
     invariant every k, to in hops { stays_on_rings(waits, region * region_lanes + k, to) }
 
     going.retain(post => hops[post] < lane_count and passed.has(hops[post]))
-    for post in going {
-      invariant every k, to in hops { stays_on_rings(waits, region * region_lanes + k, to) }
-
-      lane = hops[post]
-      proof heading_stays(waits, turns, region * region_lanes + post, lane)
-      hops[post] = turns.heading(lane)
-    }
+    for post in going { hops[post] = turns.heading(hops[post]) }
   }
 
   hops

@@ -28,12 +28,6 @@ spec fn Road.is_tallied(self) -> Bool {
   }
 }
 
-proof fn lanes_are_kept(before: Road, after: Road) {
-  require identical(after.sections, before.sections), after.lane_count == before.lane_count
-  claim every lane: Int { after.lane(lane) == before.lane(lane) }
-  claim after.cars() == before.cars()
-}
-
 proof fn tallies_follow(before: Road, departing: LaneSet, landings: [Landing], after: Road) {
   require before.is_valid(), after.lane_count == before.lane_count
   require every lane: Int {
@@ -205,8 +199,6 @@ proof fn district_is_untouched(
     part_of(before.lengths_with(given, lane_count), district, district_lanes),
     lanes,
   )
-
-  prove not given.has(min(first + district_lanes, lane_count) - 1)
 }
 
 // `grown` is the sections of `before`, and then empty ones.

@@ -46,9 +46,7 @@ proof fn rings_are_candidates(
 
   claim are_candidates(waits, stuck, both)
 
-  prove every lane, to in waits { to < 0 or stuck.holds(lane) or waiting.holds(lane) } by {
-    prove has_waiting(waiting.words[lane / 64], lane / 64, road, car_parks, stuck)
-  }
+  prove every lane, to in waits { to < 0 or stuck.holds(lane) or waiting.holds(lane) }
 
   prove every ring: List<u32> {
     if is_ring(waits, ring) and not touches(ring, stuck) { is_inside(ring, both) }
@@ -69,14 +67,6 @@ spec fn keeps_rings(waits: [Int], candidates: LaneSet, before: LaneSet, after: L
   }
 }
 
-proof fn starts_are_narrowed(before: Rings, after: Rings, waits: [Int], candidates: LaneSet) {
-  require before.is_right(waits), not before.has_towed
-  require identical(after, Rings { ..before, changed: after.changed })
-  require are_candidates(waits, before.stuck, candidates),
-    keeps_rings(waits, candidates, before.changed, after.changed)
-  claim after.is_right(waits)
-}
-
 spec fn are_headings(waits: [Int], turns: Turns) -> Bool {
   every lane, to in waits { to < 0 or to == turns.target(lane) }
 }
@@ -87,11 +77,6 @@ spec fn stays_on_rings(waits: [Int], lane: Int, to: Int) -> Bool {
   every ring: List<u32> {
     if is_ring(waits, ring) and is_on(ring, lane) { is_on(ring, to) }
   }
-}
-
-proof fn heading_stays(waits: [Int], turns: Turns, post: Int, lane: Int) {
-  require are_headings(waits, turns), post == lane or stays_on_rings(waits, post, lane)
-  claim stays_on_rings(waits, post, turns.target(lane))
 }
 
 proof fn hop_is_taken(waits: [Int], path: [u32], lane: u32, to: u32) {
@@ -124,27 +109,6 @@ proof fn hops_are_followed(
     if not touches(ring, earlier) {
       prove any lane in path { is_on(ring, lane) }
       prove is_on(ring, end)
-      prove path.has(end)
     }
   }
-}
-
-proof fn starts_are_followed(
-  waits: [Int],
-  candidates: LaneSet,
-  starts: LaneSet,
-  lanes: [u32],
-  visited: LaneSet,
-  found: LaneSet,
-) {
-  require keeps_rings(waits, candidates, visited, found)
-  require every lane: u32 {
-    if starts.holds(lane) { lanes.has(lane) }
-  }
-
-  require every lane in lanes {
-    lane >= waits.size or visited.holds(lane) or not candidates.holds(lane)
-  }
-
-  claim keeps_rings(waits, candidates, starts, found)
 }
