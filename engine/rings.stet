@@ -84,7 +84,7 @@ pub fn Rings.update(edit self, road: Road, turns: Turns, car_parks: LaneSet) {
   // This is enough for a queue that nothing merges into, however long it is.
   candidates = find_candidates(road, turns, car_parks, @stuck)
   @changed.keep_only(candidates)
-  if @search(road, turns, car_parks, limit) { return }
+  if @search(road, turns, car_parks, limit / 2) { return }
 
   @changed = find_suspects(@changed, candidates, turns, road.lane_count, proof_only(waits))
   _ = @search(road, turns, car_parks, limit: none)

@@ -6,7 +6,7 @@
 // search in rings.stet has the last word. They only have to leave it a lane of each new ring.
 part of rings
 
-// Each part of the town marks the lanes that it waits for in a set of its own.
+// The cores share a town in this many parts. More would each have fewer reads to overlap.
 const parts = 8
 
 // Returns at least the lanes of each ring that isn't stuck. Those are full, have no car park, and
@@ -95,8 +95,11 @@ fn awaited_by(waiting: LaneSet, turns: Turns, first: Size, end: Size) -> LaneSet
   marked
 }
 
-const region_blocks = 512
-const region_lanes = 64 * region_blocks
+// For each lane of a block, one that's further down its queue.
+type Leads = [u32; 64]
+
+// From a post to a lane that's further down its queue.
+type Hop { from: u32, to: u32 }
 
 // A hop is 64 lanes long on average, so this is hardly ever reached.
 const max_hop = 1024
@@ -120,26 +123,44 @@ fn find_suspects(
     word &= ~starts.words[block] & ~(u64(1) << post_of(block))
   }
 
-  hops = parallel.filled_by(lane_count.ceil_div(region_lanes), region => {
-    hops_in(region, candidates, passed, turns, lane_count, waits)
+  // A heading takes several reads to find, and a lead only one.
+  blocks = candidates.words.size
+  var leads = parallel.filled_by(blocks, block => leads_of(turns, block))
+  all_hops = parallel.filled_by(parts, part => {
+    hops_from(part * blocks / parts, (part + 1) * blocks / parts, candidates, passed, leads, waits)
   })
 
-  follow_hops(starts, hops, candidates, lane_count, waits)
+  for hops in all_hops {
+    invariant are_leads(waits, leads)
+
+    for hop in hops {
+      invariant are_leads(waits, leads)
+
+      leads[hop.from / 64][hop.from % 64] = hop.to
+    }
+  }
+
+  follow_leads(starts, leads, candidates, lane_count, waits)
 }
 
-// Returns a lane of each loop that the hops lead to from these starts.
-fn follow_hops(
+inline fn leads_of(turns: Turns, block: Size) -> Leads {
+  claim every k in 0..64 { result[k] == turns.target(64 * block + k) }
+
+  headings = turns.headings(block)
+  var leads = [u32(0); 64]
+  for k in 0..64 { leads[k] = headings.of(k) }
+  leads
+}
+
+// Returns a lane of each loop that the leads come to from these starts.
+fn follow_leads(
   starts: LaneSet,
-  hops: [List<u32>],
+  leads: [Leads],
   candidates: LaneSet,
   lane_count: Size,
   waits: ProofOnly<List<Int>>,
 ) -> LaneSet {
-  proved require waits.size == lane_count
-  proved require every region, own in hops {
-    every k, to in own { stays_on_rings(waits, region * region_lanes + k, to) }
-  }
-
+  proved require waits.size == lane_count, are_leads(waits, leads)
   claim result.words.size == starts.words.size and keeps_rings(waits, candidates, starts, result)
   claim terminates
 
@@ -164,7 +185,7 @@ fn follow_hops(
       spec before = visited
       visited.add(lane)
       proof visiting_counts(before, visited, lane, lane_count)
-      to = hops[lane / region_lanes][lane % region_lanes]
+      to = leads[lane / 64][lane % 64]
       proof hop_is_taken(waits, path, lane, to)
       path.push(lane)
       lane = to
@@ -180,39 +201,36 @@ fn follow_hops(
 // This is scattered, so that a street doesn't miss the posts by having regular numbers.
 fn post_of(block: Size) -> BitNumber { Int((u64(block) *% 0x9e37_79b9_7f4a_7c15) >> 58) }
 
-// For each lane of a region, one that's further down its queue. A post's is the first that isn't
-// `passed`, and any other lane's is just the next.
-simd fn hops_in(
-  region: Size,
+// The hop from each post of these blocks to the first lane after it that isn't `passed`.
+fn hops_from(
+  first: Size,
+  end: Size,
   candidates: LaneSet,
   passed: LaneSet,
-  turns: Turns,
-  lane_count: Size,
+  leads: [Leads],
   waits: ProofOnly<List<Int>>,
-) -> List<u32> {
-  proved require are_headings(waits, turns)
-  claim every k, to in result { stays_on_rings(waits, region * region_lanes + k, to) }
+) -> List<Hop> {
+  proved require are_leads(waits, leads)
+  claim are_hops(waits, result)
   claim terminates
 
-  first = region * region_blocks
-  blocks = min(region_blocks, candidates.words.size - first)
-  var hops = List.filled(64 * blocks, u32(0)), going = List<u32>()
-  for block in 0..blocks {
-    invariant every k in 0..64 * block { hops[k] == turns.target(region * region_lanes + k) }
-
-    headings = turns.headings(first + block)
-    for k in 0..64 { hops[64 * block + k] = headings.of(k) }
-    posts = candidates.words[first + block] & ~passed.words[first + block]
-    each_bit(posts, k => going.push(u32(64 * block + k)))
+  var hops = List<Hop>()
+  for block in first..end {
+    posts = candidates.words[block] & ~passed.words[block]
+    each_bit(posts, k => hops.push(Hop { from: u32(64 * block + k), to: leads[block][k] }))
   }
 
   // The hops all grow together, so that their waits for memory overlap.
+  var going = List.filled_by(hops.size, index => index)
   for _ in 0..max_hop {
     // A hop from a lane of a ring ends on that ring, however far it has got.
-    invariant every k, to in hops { stays_on_rings(waits, region * region_lanes + k, to) }
+    invariant are_hops(waits, hops)
 
-    going.retain(post => hops[post] < lane_count and passed.has(hops[post]))
-    for post in going { hops[post] = turns.heading(hops[post]) }
+    going.retain(index => hops[index].to / 64 < leads.size and passed.has(hops[index].to))
+    for index in going {
+      edit hop = hops[index]
+      hop.to = leads[hop.to / 64][hop.to % 64]
+    }
   }
 
   hops

@@ -79,6 +79,14 @@ spec fn stays_on_rings(waits: [Int], lane: Int, to: Int) -> Bool {
   }
 }
 
+spec fn are_leads(waits: [Int], leads: [Leads]) -> Bool {
+  every lane in 0..64 * leads.size { stays_on_rings(waits, lane, leads[lane / 64][lane % 64]) }
+}
+
+spec fn are_hops(waits: [Int], hops: [Hop]) -> Bool {
+  every hop in hops { stays_on_rings(waits, hop.from, hop.to) }
+}
+
 proof fn hop_is_taken(waits: [Int], path: [u32], lane: u32, to: u32) {
   require stays_on_rings(waits, lane, to),
     every passed in path { stays_on_rings(waits, passed, lane) }
