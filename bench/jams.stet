@@ -1,4 +1,5 @@
-// Times the steps of towns that jam, which have a million lanes of one cell.
+// Times the steps of towns that jam, which have a million lanes of one cell. An argument gives
+// the random ones another number.
 import random { Rng }
 import traffic { JunctionId, LaneId, Phase, Plan, Town }
 import ./frames { check_steps, ensure }
@@ -7,10 +8,16 @@ const million = 1_000_000
 const always_red: List<Phase> = [Phase { ticks: 1, green: [] }]
 
 fn main() {
+  jam_lanes = if Env.args() is [given] {
+    given.to_int() else panic("give a number of lanes")
+  } else {
+    million
+  }
+
   var rng = random.new(5)
   for merges in [0.0, 0.001, 0.3] {
     for gaps in [0.00001, 0.002, 0.03] {
-      var jam = random_jam(edit rng, merges, gaps)
+      var jam = random_jam(edit rng, jam_lanes, merges, gaps)
       check_steps("a jam with merges of {merges} and gaps of {gaps}", edit jam, 40)
     }
   }
@@ -93,20 +100,20 @@ fn jamming_grid(edit rng: Rng) -> Town {
 // One long road, from which some lanes turn into a lane further on in place of the next. Gaps open
 // at its end and pass back through it, while cars from entrances and rival lanes close them.
 // `merges` and `gaps` are the chances that a lane does that, and that it's empty.
-fn random_jam(edit rng: Rng, merges: F64, gaps: F64) -> Town {
+fn random_jam(edit rng: Rng, count: Size, merges: F64, gaps: F64) -> Town {
   var plan = Plan.new()
   (hub, end) = (plan.add_junction(), plan.add_junction())
-  ends = List.filled_by(million, at => (Int(hub), Int(if at + 1 < million { hub } else { end })))
+  ends = List.filled_by(count, at => (Int(hub), Int(if at + 1 < count { hub } else { end })))
   lanes = add_lanes(edit plan, edit rng, ends)
-  reach = [3, 1000, million][rng.below(3)]
-  for at, lane in lanes[..million - 1] {
-    skipped = if rng.chance(merges) { rng.below(min(reach, million - at - 1)) } else { 0 }
+  reach = [3, 1000, count][rng.below(3)]
+  for at, lane in lanes[..count - 1] {
+    skipped = if rng.chance(merges) { rng.below(min(reach, count - at - 1)) } else { 0 }
     plan.add_turn(lane, lanes[at + 1 + skipped])
   }
 
-  plan.add_exit(lanes[million - 1])
+  plan.add_exit(lanes[count - 1])
   var town = Town.new(plan)
-  green = Phase { ticks: 1, green: [lanes[million - 1]] }
+  green = Phase { ticks: 1, green: [lanes[count - 1]] }
   town.set_signal(end, [green, Phase { ticks: u32(rng.between(1, 9)), green: [] }])
   for lane in lanes {
     if not rng.chance(gaps) { town.place_car(lane, 0) }
