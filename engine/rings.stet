@@ -77,7 +77,7 @@ pub fn Rings.update(edit self, road: Road, turns: Turns, car_parks: LaneSet) {
 
   if @has_towed { @forget_towed_rings(proof_only(waits)) }
 
-  // Where each step waits for memory, this many take about as long as a pass over the town.
+  // If each visit waits for memory, this many take about as long as a pass over the town.
   limit = 1024 + road.lane_count / 256
   if @search(road, turns, car_parks, limit) { return }
 
@@ -90,8 +90,8 @@ pub fn Rings.update(edit self, road: Road, turns: Turns, car_parks: LaneSet) {
   _ = @search(road, turns, car_parks, limit: none)
 }
 
-// Finds the rings that the changed lanes are in, and returns true. If that would take more steps
-// than the limit, it changes nothing, and returns false.
+// Finds the rings that the changed lanes are in, and returns true. If that would visit more
+// lanes than the limit, it changes nothing, and returns false.
 fn Rings.search(edit self, road: Road, turns: Turns, car_parks: LaneSet, limit: Size?) -> Bool {
   spec waits = waits_of(road, turns, car_parks)
 
@@ -105,7 +105,7 @@ fn Rings.search(edit self, road: Road, turns: Turns, car_parks: LaneSet, limit: 
 
   count = @changed.count()
   if count == 0 { return true }
-  if limit is some(steps) and count > steps { return false }
+  if limit is some(visits) and count > visits { return false }
 
   spec before = self
   starts = @changed.list()
@@ -202,7 +202,7 @@ fn starting_at_lowest(take ring: List<u32>, waits: ProofOnly<List<Int>>) -> List
 
 // Returns once each ring that one of these lanes is in or leads to, unless it's in `stuck`, with
 // its lanes in the order that cars would drive them. Adds to `stuck` the lanes that it finds to be
-// so. A heading that isn't a lane's number leads out of town. It gives up after `limit` steps.
+// so. A heading that isn't a lane's number leads out of town. It gives up after `limit` visits.
 fn find_rings(
   starts: [u32],
   road: Road,
@@ -223,7 +223,7 @@ fn find_rings(
 
   claim terminates
 
-  var visited = copy stuck, rings = List<List<u32>>(), path = List<u32>(), steps = 0
+  var visited = copy stuck, rings = List<List<u32>>(), path = List<u32>(), visits = 0
   for start in starts {
     // A walk that comes to a ring goes all the way round it, so no later walk has to.
     invariant has_found_all(waits, rings, old stuck, visited)
@@ -241,8 +241,8 @@ fn find_rings(
       invariant is_extended(earlier, path, visited)
       decreases unvisited(visited, road.lane_count)
 
-      if steps == limit { return none }
-      steps += 1
+      if visits == limit { return none }
+      visits += 1
       spec before = visited
       visited.add(lane)
       proof visiting_counts(before, visited, lane, road.lane_count)
