@@ -8,9 +8,9 @@
 2. No two cars are ever in the same cell.
 3. No car jumps over another.
 4. No car enters a junction on red.
-5. A reported gridlock is a real cycle of blocked lanes that no signal change can release, and every such cycle is reported, even straight after a change to the roads. A change releases one only by removing one of its lanes, or dropping a turn that it waits on. A green light would release a ring that has a car park, so that isn't a gridlock, whatever its lights show now.
+5. A reported gridlock is a real cycle of blocked lanes that no signal change can release, and every such cycle is reported as soon as it forms, even straight after a change to the roads. A change releases one only by removing one of its lanes, or dropping a turn that it waits on. A green light would release a ring that has a car park, so that isn't a gridlock, whatever its lights show now.
 6. Cars take only the turns that the caller gave, in the shares that the caller gave. However often a lane's shares change, the cars that have taken a turn differ from what it's been owed by less than the lane's number of turns and exits. Each change may add less than a billionth of a car to that, and one that adds or drops a destination starts afresh. A car that parks uses up its turn, as if it had taken it.
-7. A town with a million cars is quick enough to run every frame. A change of a few of its lanes takes under 16 ms, and a step is about as fast after a thousand of those, or with a thousand car parks.
+7. A town with a million cars is quick enough to run every frame, even if it has a million lanes. A step and its gridlocks take under 16 ms, even as a jam grows through lanes that are numbered at random, or many lanes wait for one long road. So does a change of a few lanes. A step is about as fast after a thousand of those, after new shares under 256 for every lane, or with a thousand car parks. README.md lists what stays slow.
 8. However often its rate changes, the cars that have come to an entrance, admitted or still waiting, are the sum of its rates over the steps so far, rounded down. Each change may add less than a billionth of a car to that sum.
 9. A change to the roads is made whole or refused whole, and disturbs only what it touches. The tick, and every other car, turn, light, entrance, car park, count and wait at a junction, are exactly as they were.
 10. The numbers of lanes and junctions never shift, and are never reused. A refused change uses none.
