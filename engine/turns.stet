@@ -6,7 +6,9 @@
 //
 // A turn's credit is what it's owed, in parts of a car. Only a turn that's owed something gets a
 // car, so none is ever a whole car ahead, and as the debts add up to 0, none is as many cars behind
-// as there are turns. That holds whatever the shares are at each deal.
+// as there are turns. That holds whatever the shares are at each deal. A lane keeps what it owes
+// through new shares, so the bound counts the longest list of turns and exits that it has had since
+// it last started afresh.
 //
 // A narrow lane has at most four turns, whose shares each fit in a byte, and a block of those is
 // dealt at once. Any other lane is wide, and is dealt by itself.

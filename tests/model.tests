@@ -10,7 +10,8 @@ pub data Turn { to: Int?, share: Int, taken: Int = 0 }
 pub data Choice { to: Int?, dealt_by: List<Turn> }
 
 // What a lane whose proportions have changed still owes each of its destinations, in cars. That has
-// to stay under `limit`, either way.
+// to stay under `limit`, either way, which is the length of the longest list of turns and exits
+// that the lane has had since it last started afresh.
 pub data Account { debts: Map<Int?, F64>, limit: Int }
 
 pub data Lane {
