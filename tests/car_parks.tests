@@ -1,5 +1,5 @@
 import traffic { LaneId, Town }
-import ./helpers { a, b, c, d, give_turns, hub, street_of }
+import ./helpers { a, b, bulldoze, c, d, give_turns, hub, street_of }
 
 fn car_parks(town: Town) -> List<LaneId> {
   List.filled_by(town.lane_count(), lane => LaneId(lane)).filter(lane => town.has_car_park(lane))
@@ -21,9 +21,7 @@ test "opening a car park twice, or closing one that isn't there, changes nothing
 test "opening and closing are refused for an unknown or removed lane" {
   var town = street_of(["...", ".."])
   town.open_car_park(a)
-  var change = town.new_change()
-  change.remove_lane(a)
-  town.apply(change)
+  bulldoze(edit town, a)
   expect town.open_car_park(a) fails :removed_lane(LaneId(0))
   expect town.close_car_park(a) fails :removed_lane(LaneId(0))
 

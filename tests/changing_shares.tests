@@ -1,18 +1,16 @@
 import random { Rng }
-import traffic { LaneId, Plan, Town, Turn }
-import ./helpers { a, b, give_turns, town_of }
+import traffic { LaneId, Town, Turn }
+import ./helpers { a, b, crossing_of, give_turns, town_of }
 
 // The shares of the fork's exit, and of its side street.
 type Shares = (u32, u32)
 
-// Lane 0 has an exit, and then a turn into lane 1, which is the side street.
+// Lane a has an exit, and then a turn into lane b, which is the side street.
 fn fork(shares: Shares) -> Town {
-  var plan = Plan.new()
-  [west, middle, east] = [plan.add_junction(), plan.add_junction(), plan.add_junction()]
-  plan.add_exit(plan.add_lane(west, middle, 20), shares.0)
-  plan.add_exit(plan.add_lane(middle, east, 20))
-  plan.add_turn(a, b, shares.1)
-  Town.new(plan)
+  crossing_of([20], [20], (edit plan) => {
+    plan.add_exit(a, shares.0)
+    plan.add_turn(a, b, shares.1)
+  })
 }
 
 fn set_shares(edit town: Town, shares: Shares) {
@@ -73,10 +71,10 @@ test "however the shares change, each turn gets the cars that it's owed" (seed: 
 
   var owed = List.filled(count, 0.0), shares = List<Int>()
   for car in 0..150 {
-    if car == 0 or rng.chance(0.7) { shares = steer(edit town, edit rng, choices) }
+    if car == 0 or rng.chance(0.7) { shares = pick_shares(edit town, edit rng, choices) }
     town.place_car(a, 0)
     for turn, share in shares { owed[turn] += F64(share) / F64(shares.sum()) }
-    while rng.chance(0.4) { shares = steer(edit town, edit rng, choices) }
+    while rng.chance(0.4) { shares = pick_shares(edit town, edit rng, choices) }
     for _ in 0..2 { town.step() }
 
     var taken = List.filled_by(count, lane => town.flow(LaneId(lane)))
@@ -86,7 +84,7 @@ test "however the shares change, each turn gets the cars that it's owed" (seed: 
 }
 
 // Gives lane 0 one of these lists of shares, and returns it.
-fn steer(edit town: Town, edit rng: Rng, choices: [List<Int>]) -> List<Int> {
+fn pick_shares(edit town: Town, edit rng: Rng, choices: [List<Int>]) -> List<Int> {
   shares = choices[rng.below(choices.size)]
   turns: List<Turn> = List.filled_by(shares.size, lane => {
     if lane == 0 { :exit(u32(shares[0])) } else { :into(LaneId(lane), u32(shares[lane])) }

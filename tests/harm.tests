@@ -2,7 +2,7 @@
 // speeds, turns or claims are chosen, so a mistake that the plain version shares would still show.
 import random { Rng }
 import traffic { JunctionId, LaneId, Town }
-import ./helpers { readings }
+import ./helpers { cars_of, readings }
 import ./random_changes { Asked, change_roads }
 import ./random_towns { Shape, Twins, city }
 
@@ -12,15 +12,6 @@ const shapes: List<Shape> = [
   Shape { change_chance: 0.6 },
   Shape { change_chance: 0.3, park_chance: 0.2 },
 ]
-
-data Car { cell: Int, speed: Int }
-
-// A lane's cars, starting with the front one.
-fn cars_of(town: Town, lane: LaneId) -> List<Car> {
-  var cars = List<Car>()
-  town.each_car_in(lane, (cell, speed) => cars.push(Car { cell, speed }))
-  cars
-}
 
 // Follows each of a lane's cars through a step, and returns the number of cars that came into it.
 fn follow_lane(before: Town, after: Town, lane: LaneId) -> Int {

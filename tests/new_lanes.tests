@@ -1,21 +1,8 @@
 import traffic { JunctionId, LaneId, Phase, Plan, Town }
-import ./helpers { a, b, c, drawing, film, hub, street_of }
-
-// Adds a lane from the hub to a junction, with an exit.
-fn build(edit town: Town, to: JunctionId, cells: Int) -> LaneId {
-  var change = town.new_change()
-  lane = change.add_lane(hub, to, cells)
-  change.set_turns(lane, [:exit(1)])
-  town.apply(change)
-  lane
-}
+import ./helpers { a, b, build, c, crossing_of, drawing, film, hub, middle, street_of, west }
 
 test "case 6: a new lane is red until its signal is set again, and has never sent a car" {
-  var plan = Plan.new()
-  [west, middle, east] = [plan.add_junction(), plan.add_junction(), plan.add_junction()]
-  plan.add_turn(plan.add_lane(west, middle, 1), plan.add_lane(middle, east, 10))
-  plan.add_exit(b)
-  var town = Town.new(plan)
+  var town = crossing_of([1], [10], (edit plan) => plan.add_turn(a, b))
   town.set_signal(middle, [Phase { ticks: 1, green: [a] }])
   town.place_car(a, 0)
   _ = film(edit town, 10)
@@ -46,14 +33,14 @@ test "a new lane is green where there's no signal, or once it's been removed" {
 test "a town can be built from nothing, and each edit can name what earlier ones added" {
   var town = Town.new(Plan.new())
   var change = town.new_change()
-  (west, east) = (change.add_junction(), change.add_junction())
-  (out, back) = (change.add_lane(west, east, 2), change.add_lane(east, west, 3))
+  (near, far) = (change.add_junction(), change.add_junction())
+  (out, back) = (change.add_lane(near, far, 2), change.add_lane(far, near, 3))
   change.set_turns(out, [:into(back, 1)])
   change.set_turns(back, [:exit(1)])
   town.apply(change)
-  expect (west, east, out, back) == (JunctionId(0), JunctionId(1), a, b)
+  expect (near, far, out, back) == (JunctionId(0), JunctionId(1), a, b)
 
-  town.set_signal(east, [Phase { ticks: 2, green: [] }, Phase { ticks: 9, green: [a] }])
+  town.set_signal(far, [Phase { ticks: 2, green: [] }, Phase { ticks: 9, green: [a] }])
   town.set_entrance(a, cars: 1, ticks: 1)
   expect film(edit town, 3) == ["1. ...", ".1 ...", "1. .2."]
 }

@@ -1,14 +1,9 @@
-import traffic { JunctionId, LaneId, Phase, Plan, Town, Turn }
-import ./helpers { a, b, c, drawing, fill, film, give_turns, town_of }
+import traffic { LaneId, Phase, Town }
+import ./helpers { a, b, c, crossing_of, east, fill, film, give_turns, town_of }
 
-// Lane 0 turns only into lane 1, which is always red, as is lane 2 beside it.
-fn fork() -> Town {
-  var plan = Plan.new()
-  [west, middle, east] = [plan.add_junction(), plan.add_junction(), plan.add_junction()]
-  _ = plan.add_lane(west, middle, 9)
-  for _ in 0..2 { plan.add_exit(plan.add_lane(middle, east, 9)) }
-  plan.add_turn(a, b)
-  var town = Town.new(plan)
+// Lane a turns only into lane b, which is always red, as is lane c beside it.
+fn two_red_streets() -> Town {
+  var town = crossing_of([9], [9, 9], (edit plan) => plan.add_turn(a, b))
   town.set_signal(east, [Phase { ticks: 1, green: [] }])
   town
 }
@@ -22,21 +17,21 @@ fn outcome(edit town: Town) -> (LaneId?, Int, Int, Int) {
 }
 
 test "case 3: a front car keeps its turn, and the new shares start behind it" {
-  var town = fork()
+  var town = two_red_streets()
   fill(edit town, a)
   give_turns(edit town, a, [:into(b, 1), :into(c, 3)])
   expect outcome(edit town) == (b, 3, 6, 0)
 }
 
 test "case 3: in an empty lane, the new shares start with the first car" {
-  var town = fork()
+  var town = two_red_streets()
   give_turns(edit town, a, [:into(b, 1), :into(c, 3)])
   fill(edit town, a)
   expect outcome(edit town) == (c, 2, 7, 0)
 }
 
 test "case 3: so they do if the front car's turn is gone" {
-  var town = fork()
+  var town = two_red_streets()
   fill(edit town, a)
   give_turns(
     edit town,
@@ -64,7 +59,7 @@ test "turns are compared before and after the whole change" {
 }
 
 test "turns are refused as a plan's would be" {
-  var town = fork()
+  var town = two_red_streets()
   expect give_turns(edit town, LaneId(3), [:exit(1)]) fails :unknown_lane(LaneId(3))
   expect give_turns(edit town, a, [:into(LaneId(-1), 0)]) fails :unknown_lane(LaneId(-1))
   expect give_turns(edit town, b, [:exit(1), :into(c, 1)]) fails :lanes_dont_meet(

@@ -1,22 +1,10 @@
-import traffic { JunctionId, LaneId, Phase, Plan, Town }
-import ./helpers { a, b, c, d, drawing, fill, film, give_turns, hub, town_of }
-
-const middle = JunctionId(1)
-const end = JunctionId(2)
-
-fn plan_of_three_junctions() -> Plan {
-  var plan = Plan.new()
-  for _ in 0..3 { _ = plan.add_junction() }
-  plan
-}
+import traffic { LaneId, Phase, Town }
+import ./helpers { a, b, c, crossing_of, d, east, fill, film, give_turns, middle, town_of }
 
 // Lane a turns only into lane b, which has 2 cells and an exit, and is always red.
 fn empty_street(cells: Int) -> Town {
-  var plan = plan_of_three_junctions()
-  plan.add_turn(plan.add_lane(hub, middle, cells), plan.add_lane(middle, end, 2))
-  plan.add_exit(b)
-  var town = Town.new(plan)
-  town.set_signal(end, [Phase { ticks: 1, green: [] }])
+  var town = crossing_of([cells], [2], (edit plan) => plan.add_turn(a, b))
+  town.set_signal(east, [Phase { ticks: 1, green: [] }])
   town
 }
 
@@ -76,18 +64,17 @@ test "case 4: a car waits for a lane that only has its start taken" {
 test "case 4: it parks if the lane was full, even as that lane's front car exits" {
   var town = empty_street(1)
   town.open_car_park(a)
-  town.remove_signal(end)
+  town.remove_signal(east)
   for lane in [a, b] { fill(edit town, lane) }
   expect film(edit town, 1) == [". 0."] and (town.left, town.parked) == (2, 1)
 }
 
 test "case 5: a car that loses to a rival waits, and parks once the lane is full" {
-  var plan = plan_of_three_junctions()
-  for _ in 0..2 { _ = plan.add_lane(hub, middle, 1) }
-  plan.add_exit(plan.add_lane(middle, end, 1))
-  for lane in [a, b] { plan.add_turn(lane, c) }
-  var town = Town.new(plan)
-  town.set_signal(end, [Phase { ticks: 1, green: [] }])
+  var town = crossing_of([1, 1], [1], (edit plan) => {
+    for lane in [a, b] { plan.add_turn(lane, c) }
+  })
+
+  town.set_signal(east, [Phase { ticks: 1, green: [] }])
   for lane in [a, b] { fill(edit town, lane) }
   town.open_car_park(b)
   expect film(edit town, 1) == [". 0 1"] and town.parked == 0
@@ -95,14 +82,13 @@ test "case 5: a car that loses to a rival waits, and parks once the lane is full
 }
 
 test "case 6: a car park keeps a main road moving past a full side street" {
-  var plan = plan_of_three_junctions()
-  _ = plan.add_lane(hub, middle, 20)
-  plan.add_turn(a, plan.add_lane(middle, end, 20), 9)
-  plan.add_turn(a, plan.add_lane(middle, end, 5), 1)
-  for lane in [b, c] { plan.add_exit(lane) }
-  var town = Town.new(plan)
+  var town = crossing_of([20], [20, 5], (edit plan) => {
+    plan.add_turn(a, b, 9)
+    plan.add_turn(a, c, 1)
+  })
+
   town.set_entrance(a, cars: 1, ticks: 3)
-  town.set_signal(end, [Phase { ticks: 2, green: [b, c] }, Phase { ticks: 198, green: [b] }])
+  town.set_signal(east, [Phase { ticks: 2, green: [b, c] }, Phase { ticks: 198, green: [b] }])
 
   var twin = copy town
   twin.open_car_park(a)

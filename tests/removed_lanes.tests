@@ -1,10 +1,7 @@
-import traffic { JunctionId, LaneId, Phase, Plan, Town }
-import ./helpers { a, b, c, d, drawing, film, give_turns, hub, locked_pair, readings, town_of }
-
-fn bulldoze(edit town: Town, lane: LaneId) {
-  var change = town.new_change()
-  change.remove_lane(lane)
-  town.apply(change)
+import traffic { JunctionId, LaneId, Phase, Town }
+import ./helpers {
+  a, b, bulldoze, c, crossing_of, d, drawing, east, film, give_turns, hub, locked_pair, middle,
+  readings, town_of,
 }
 
 fn exits_of(drawings: [Str]) -> Town {
@@ -13,13 +10,13 @@ fn exits_of(drawings: [Str]) -> Town {
   })
 }
 
-// The street in README.md.
+// Three cars in four go on at a signal, and the fourth leaves town.
 fn high_street() -> Town {
-  var plan = Plan.new()
-  [west, middle, east] = [plan.add_junction(), plan.add_junction(), plan.add_junction()]
-  plan.add_turn(plan.add_lane(west, middle, 20), plan.add_lane(middle, east, 30), share: 3)
-  for lane in [a, b] { plan.add_exit(lane) }
-  var town = Town.new(plan)
+  var town = crossing_of([20], [30], (edit plan) => {
+    plan.add_turn(a, b, share: 3)
+    plan.add_exit(a)
+  })
+
   town.set_signal(middle, [Phase { ticks: 10, green: [a] }, Phase { ticks: 15, green: [] }])
   town.set_entrance(a, cars: 1, ticks: 4)
   town
@@ -51,11 +48,7 @@ test "case 1: work elsewhere leaves a street exactly as it was" {
 }
 
 test "case 2: a lane is removed with its cars and its entrance, and can't be used again" {
-  var plan = Plan.new()
-  [west, middle, east] = [plan.add_junction(), plan.add_junction(), plan.add_junction()]
-  plan.add_turn(plan.add_lane(west, middle, 3), plan.add_lane(middle, east, 2))
-  plan.add_exit(b)
-  var town = Town.new(plan)
+  var town = crossing_of([3], [2], (edit plan) => plan.add_turn(a, b))
   town.set_signal(east, [Phase { ticks: 1, green: [] }])
   town.set_entrance(b, cars: 1, ticks: 1)
   _ = film(edit town, 10)
@@ -84,7 +77,7 @@ test "case 7: a change that's refused leaves everything, and uses no numbers" {
   var town = locked_pair()
   var change = town.new_change()
   junction = change.add_junction()
-  lane = change.add_lane(JunctionId(1), junction, 5)
+  lane = change.add_lane(middle, junction, 5)
   change.remove_lane(b)
   change.set_turns(a, [:into(lane, 1)])
   expect town.apply(change) fails :dead_end(LaneId(2))

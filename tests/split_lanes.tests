@@ -1,24 +1,14 @@
-import traffic { JunctionId, LaneId, Phase, Plan, Town }
-import ./helpers { a, b, c, d, drawing, film, give_turns, hub, locked_pair, street_of, town_of }
-
-fn split(edit town: Town, lane: LaneId, at: JunctionId, cells: Int) -> LaneId {
-  var change = town.new_change()
-  rest = change.split_lane(lane, at, cells)
-  town.apply(change)
-  rest
-}
-
-fn cars_of(town: Town, lane: LaneId) -> List<(Int, Int)> {
-  var cars = List<(Int, Int)>()
-  town.each_car_in(lane, (cell, speed) => cars.push((cell, speed)))
-  cars.reversed()
+import traffic { JunctionId, LaneId, Phase }
+import ./helpers {
+  Car, a, b, c, cars_of, d, drawing, film, give_turns, hub, locked_pair, middle, split, street_of,
+  town_of,
 }
 
 test "case 4: a gridlock is right after each change, with no step" {
   var town = locked_pair()
   var change = town.new_change()
   corner = change.add_junction()
-  change.set_turns(change.add_lane(JunctionId(1), corner, 5), [:exit(1)])
+  change.set_turns(change.add_lane(middle, corner, 5), [:exit(1)])
   change.set_turns(a, [:into(b, 1), :into(c, 100)])
   town.apply(change)
   expect film(edit town, 10).all(frame => frame == "00 00 .....") and town.gridlocks() == [[a, b]]
@@ -52,11 +42,14 @@ test "case 5: a split lane's cars keep their places, and its second part has its
   var change = town.new_change()
   expect change.split_lane(a, change.add_junction(), 70) == b
   town.apply(change)
-  expect town.is_green(a) and town.length(a) == 70 and cars_of(town, a) == [(69, 2)]
-  expect not town.is_green(b) and town.length(b) == 230 and cars_of(town, b) == [(5, 0), (229, 0)]
+  expect town.is_green(a) and town.length(a) == 70
+  expect cars_of(town, a) == [Car { cell: 69, speed: 2 }]
+  expect not town.is_green(b) and town.length(b) == 230
+  expect cars_of(town, b) == [Car { cell: 229, speed: 0 }, Car { cell: 5, speed: 0 }]
 
   town.step()
-  expect cars_of(town, b) == [(2, 3), (6, 1), (229, 0)] and town.flow(a) == 1
+  expect cars_of(town, b).map(car => (car.cell, car.speed)) == [(229, 0), (6, 1), (2, 3)]
+  expect town.flow(a) == 1
   town.step()
   expect town.left == 0
   town.step()

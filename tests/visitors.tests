@@ -3,27 +3,27 @@ import random { Rng }
 import traffic { LaneId, Town }
 import ./random_towns { Shape, Twins, city }
 
-data Car { lane: LaneId, cell: Int, speed: Int }
+data Visit { lane: LaneId, cell: Int, speed: Int }
 
-data NoRoom { car: Car }
+data NoRoom { car: Visit }
 
 // Takes cars until it has no room for more, and records those that it refuses too.
-type Notebook { room: Int, offered: List<Car> = [] }
+type Notebook { room: Int, offered: List<Visit> = [] }
 
-fn Notebook.add(edit self, car: Car) {
+fn Notebook.add(edit self, car: Visit) {
   @offered.push(car)
   if @offered.size > @room { fail NoRoom { car } }
 }
 
-fn cars_of(town: Town) -> List<Car> {
-  var cars = List<Car>()
-  town.each_car((lane, cell, speed) => cars.push(Car { lane, cell, speed }))
+fn all_visits(town: Town) -> List<Visit> {
+  var cars = List<Visit>()
+  town.each_car((lane, cell, speed) => cars.push(Visit { lane, cell, speed }))
   cars
 }
 
 // The visit has to end at the first car that's refused, with the visitor's own failure.
-fn expect_stop(edit rng: Rng, cars: [Car], visit: fn(edit Notebook) fails NoRoom) {
-  var notebook = Notebook { room: rng.below(cars.size + 1) }, refused: Car? = none
+fn expect_stop(edit rng: Rng, cars: [Visit], visit: fn(edit Notebook) fails NoRoom) {
+  var notebook = Notebook { room: rng.below(cars.size + 1) }, refused: Visit? = none
   visit(edit notebook) catch failure { refused = failure.car }
   expect refused == cars.get(notebook.room)
   expect notebook.offered == cars.first_items(notebook.room + 1)
@@ -31,15 +31,15 @@ fn expect_stop(edit rng: Rng, cars: [Car], visit: fn(edit Notebook) fails NoRoom
 
 fn stop_visits(edit rng: Rng, shape: Shape) {
   town = Twins.new(edit rng, shape).town
-  cars = cars_of(town)
+  cars = all_visits(town)
   for _ in 0..8 {
     expect_stop(edit rng, cars, (edit notebook) => {
-      town.each_car((lane, cell, speed) => notebook.add(Car { lane, cell, speed }))
+      town.each_car((lane, cell, speed) => notebook.add(Visit { lane, cell, speed }))
     })
 
     lane = LaneId(rng.below(town.lane_count()))
     expect_stop(edit rng, cars.filter(car => car.lane == lane), (edit notebook) => {
-      town.each_car_in(lane, (cell, speed) => notebook.add(Car { lane, cell, speed }))
+      town.each_car_in(lane, (cell, speed) => notebook.add(Visit { lane, cell, speed }))
     })
   }
 }
