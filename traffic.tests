@@ -1,6 +1,6 @@
 import random
-import ./tests/random_changes { change_roads }
-import ./tests/random_towns { Shape, Twins }
+import ./tests/support/random_changes { change_roads }
+import ./tests/support/random_towns { Shape, Twins }
 
 // A game can't see where a car is heading, so this looks inside the town. It's none for an exit.
 pub fn heading_of(town: Town, lane: LaneId) -> LaneId? {

@@ -1,5 +1,6 @@
+// Compares random towns with the plain version in support/model.tests, after every tick.
 import random { Rng }
-import ./random_towns { Shape, Twins, city }
+import ./support/random_towns { Shape, Twins, city }
 
 test "a town agrees with the plain version in all that it reports" (seed: u64) {
   compare(seed, Shape {}, rounds: 70)

@@ -1,5 +1,6 @@
+// Placing, towing, counting and listing cars.
 import traffic { LaneId, Phase, Plan, Town }
-import ./helpers { a, b, c, drawing, film, hub, street_of, town_of }
+import ./support/helpers { a, b, c, drawing, film, hub, street_of, town_of }
 
 test "a step moves the cars of every lane" {
   var town = street_of(["0......", "3..0..."])

@@ -1,6 +1,7 @@
+// What each turn is owed, and gets, as a lane's shares change.
 import random { Rng }
 import traffic { LaneId, Town, Turn }
-import ./helpers { a, b, crossing_of, give_turns, town_of }
+import ./support/helpers { a, b, crossing_of, give_turns, town_of }
 
 // The shares of the fork's exit, and of its side street.
 type Shares = (u32, u32)
@@ -32,20 +33,20 @@ fn cars_that_turn(first: Shares, second: Shares, period: Int) -> Int {
   side_street_cars(town)
 }
 
-test "case 1: a side street gets its cars while the shares keep changing" {
+test "a side street gets its cars while the shares keep changing" {
   expect 197 <= cars_that_turn((90, 10), (91, 10), period: each(1, 10, 20)) <= 200
 }
 
-test "case 2: so it does with small shares, and with huge ones" {
+test "a side street gets its cars with small shares too, and with huge ones" {
   expect 581 <= cars_that_turn((2, 1), (3, 1), period: 3) <= 584
   expect 531 <= cars_that_turn((2, 1), (4_000_000_000, 1_000_000_000), period: 3) <= 534
 }
 
-test "case 3: so does a rare turn" {
+test "a rare turn gets its cars while the shares keep changing" {
   expect 18 <= cars_that_turn((990, 10), (991, 10), period: 60) <= 21
 }
 
-test "case 4: a car counts by the shares that it was dealt by" {
+test "a car counts by the shares that it was dealt by" {
   var town = fork((9, 1))
   for _ in 0..400 {
     set_shares(edit town, (1, 3))

@@ -1,6 +1,7 @@
+// When cars come to an entrance and are admitted, at a steady rate and as it changes.
 import traffic { LaneId, Phase, Town }
-import ./fractions { Fraction }
-import ./helpers { a, b, drawing, film, hub, street_of }
+import ./support/fractions { Fraction }
+import ./support/helpers { a, b, drawing, film, hub, street_of }
 
 test "an entrance admits evenly spaced cars" {
   var town = street_of(["........"])

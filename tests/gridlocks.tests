@@ -1,5 +1,8 @@
+// Which rings are reported, as cars drive and are towed, car parks open and the roads change.
 import traffic { LaneId, Phase, Town }
-import ./helpers { a, b, c, d, drawing, film, hub, street_of, town_of }
+import ./support/helpers {
+  a, b, c, d, drawing, film, give_turns, hub, locked_pair, middle, split, street_of, town_of,
+}
 
 // Lane i leads into the lane next[i].
 fn network_of(drawings: [Str], next: [LaneId]) -> Town {
@@ -161,4 +164,60 @@ test "a split ring is no gridlock until it loses the part that has its car park"
   change.set_turns(a, [:into(b, 1)])
   town.apply(change)
   expect town.gridlocks() == [[a, b]]
+}
+
+test "a gridlock is right after each change, with no step" {
+  var town = locked_pair()
+  var change = town.new_change()
+  corner = change.add_junction()
+  change.set_turns(change.add_lane(middle, corner, 5), [:exit(1)])
+  change.set_turns(a, [:into(b, 1), :into(c, 100)])
+  town.apply(change)
+  expect film(edit town, 10).all(frame => frame == "00 00 .....") and town.gridlocks() == [[a, b]]
+
+  give_turns(edit town, a, [:into(c, 1)])
+  expect town.gridlocks().is_empty()
+
+  change = town.new_change()
+  change.remove_lane(c)
+  change.set_turns(a, [:into(b, 1)])
+  town.apply(change)
+  expect town.gridlocks() == [[a, b]]
+
+  expect split(edit town, a, corner, 1) == d and town.gridlocks() == [[a, d, b]]
+
+  change = town.new_change()
+  change.remove_lane(d)
+  change.set_turns(a, [:exit(1)])
+  town.apply(change)
+  expect town.gridlocks().is_empty() and town.left == 1
+  _ = film(edit town, 20)
+  expect town.left == 4
+}
+
+test "new turns make a gridlock or release it at once, but new shares don't" {
+  var town = town_of(["00", "0"], (edit plan) => {
+    plan.add_turn(a, b)
+    plan.add_exit(b)
+  })
+
+  give_turns(edit town, b, [:into(a, 1)])
+  if each(false, true) { town.step() }
+  expect town.gridlocks() == [[a, b]]
+  give_turns(edit town, b, [:into(a, 1), :exit(each(u32(100), 1000))])
+  expect town.gridlocks() == [[a, b]]
+  give_turns(edit town, b, [:exit(1)])
+  expect town.gridlocks().is_empty()
+}
+
+test "a side street doesn't release a gridlock, even if it's built in the change that splits it" {
+  var town = locked_pair()
+  var change = town.new_change()
+  corner = change.add_junction()
+  rest = change.split_lane(a, corner, 1)
+  side = change.add_lane(corner, change.add_junction(), 5)
+  change.set_turns(side, [:exit(1)])
+  change.set_turns(a, [:into(side, 100), :into(rest, 1)])
+  town.apply(change)
+  expect town.gridlocks() == [[a, rest, b]]
 }

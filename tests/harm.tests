@@ -2,9 +2,9 @@
 // speeds, turns or claims are chosen, so a mistake that the plain version shares would still show.
 import random { Rng }
 import traffic { JunctionId, LaneId, Town }
-import ./helpers { cars_of, readings }
-import ./random_changes { Asked, change_roads }
-import ./random_towns { Shape, Twins, city }
+import ./support/helpers { cars_of, readings }
+import ./support/random_changes { Asked, change_roads }
+import ./support/random_towns { Shape, Twins, city }
 
 const shapes: List<Shape> = [
   Shape {},

@@ -1,5 +1,6 @@
+// How cars cross from one lane into the next, and which of two rivals goes first.
 import traffic { Town }
-import ./helpers { a, b, c, film, street_of, town_of }
+import ./support/helpers { a, b, c, film, street_of, town_of }
 
 // Lanes a and b both lead into c, which leads out of town.
 fn merge_of(drawings: [Str]) -> Town {

@@ -1,5 +1,6 @@
+// Giving a lane other turns, and where its next cars go. changing_shares.tests has what they owe.
 import traffic { LaneId, Phase, Town }
-import ./helpers { a, b, c, crossing_of, east, fill, film, give_turns, town_of }
+import ./support/helpers { a, b, c, crossing_of, east, fill, film, give_turns, town_of }
 
 // Lane a turns only into lane b, which is always red, as is lane c beside it.
 fn two_red_streets() -> Town {
@@ -16,21 +17,21 @@ fn outcome(edit town: Town) -> (LaneId?, Int, Int, Int) {
   (first, town.cars_in(b), town.cars_in(c), town.left)
 }
 
-test "case 3: a front car keeps its turn, and the new shares start behind it" {
+test "a front car keeps its turn, and the new shares start behind it" {
   var town = two_red_streets()
   fill(edit town, a)
   give_turns(edit town, a, [:into(b, 1), :into(c, 3)])
   expect outcome(edit town) == (b, 3, 6, 0)
 }
 
-test "case 3: in an empty lane, the new shares start with the first car" {
+test "in an empty lane, the new shares start with the first car" {
   var town = two_red_streets()
   give_turns(edit town, a, [:into(b, 1), :into(c, 3)])
   fill(edit town, a)
   expect outcome(edit town) == (c, 2, 7, 0)
 }
 
-test "case 3: so they do if the front car's turn is gone" {
+test "the new shares start with the front car if its turn is gone" {
   var town = two_red_streets()
   fill(edit town, a)
   give_turns(
@@ -68,19 +69,4 @@ test "turns are refused as a plan's would be" {
   )
   expect give_turns(edit town, b, []) fails :dead_end(LaneId(1))
   expect give_turns(edit town, a, [:into(b, 0), :exit(0)]) fails :dead_end(LaneId(0))
-}
-
-test "new turns make a gridlock or release it at once, but new shares don't" {
-  var town = town_of(["00", "0"], (edit plan) => {
-    plan.add_turn(a, b)
-    plan.add_exit(b)
-  })
-
-  give_turns(edit town, b, [:into(a, 1)])
-  if each(false, true) { town.step() }
-  expect town.gridlocks() == [[a, b]]
-  give_turns(edit town, b, [:into(a, 1), :exit(each(u32(100), 1000))])
-  expect town.gridlocks() == [[a, b]]
-  give_turns(edit town, b, [:exit(1)])
-  expect town.gridlocks().is_empty()
 }

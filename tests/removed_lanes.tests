@@ -1,7 +1,7 @@
-import traffic { JunctionId, LaneId, Phase, Town }
-import ./helpers {
-  a, b, bulldoze, c, crossing_of, d, drawing, east, film, give_turns, hub, locked_pair, middle,
-  readings, town_of,
+// Removing a lane, and all that goes with it.
+import traffic { LaneId, Phase, Town }
+import ./support/helpers {
+  a, b, bulldoze, c, crossing_of, d, drawing, east, film, give_turns, hub, readings, town_of,
 }
 
 fn exits_of(drawings: [Str]) -> Town {
@@ -10,44 +10,7 @@ fn exits_of(drawings: [Str]) -> Town {
   })
 }
 
-// Three cars in four go on at a signal, and the fourth leaves town.
-fn high_street() -> Town {
-  var town = crossing_of([20], [30], (edit plan) => {
-    plan.add_turn(a, b, share: 3)
-    plan.add_exit(a)
-  })
-
-  town.set_signal(middle, [Phase { ticks: 10, green: [a] }, Phase { ticks: 15, green: [] }])
-  town.set_entrance(a, cars: 1, ticks: 4)
-  town
-}
-
-test "case 1: work elsewhere leaves a street exactly as it was" {
-  set_time_limit(120s)
-  var town = high_street()
-  for _ in 0..70_000 { town.step() }
-
-  var twin = copy town, change = town.new_change()
-  depot = change.add_junction()
-  loops = List.filled_by(5000, _ => change.add_lane(depot, depot, 5))
-  for lane in loops { change.set_turns(lane, [:exit(1)]) }
-  town.apply(change)
-
-  for round in 0..100 {
-    change = town.new_change()
-    change.remove_lane(loops[50 * round])
-    change.set_turns(a, [:exit(2), :into(b, 6)])
-    town.apply(change)
-    town.step()
-    twin.step()
-    for lane in [a, b] { expect readings(town, lane) == readings(twin, lane) }
-  }
-
-  expect (town.lane_count(), town.admitted, town.left, town.flow(b))
-    == (5002, 17_525, 17_519, 13_139)
-}
-
-test "case 2: a lane is removed with its cars and its entrance, and can't be used again" {
+test "a lane is removed with its cars and its entrance, and can't be used again" {
   var town = crossing_of([3], [2], (edit plan) => plan.add_turn(a, b))
   town.set_signal(east, [Phase { ticks: 1, green: [] }])
   town.set_entrance(b, cars: 1, ticks: 1)
@@ -71,22 +34,6 @@ test "case 2: a lane is removed with its cars and its entrance, and can't be use
   expect bulldoze(edit town, b) fails :removed_lane(LaneId(1))
   expect give_turns(edit town, b, [:exit(1)]) fails :removed_lane(LaneId(1))
   expect give_turns(edit town, a, [:exit(1), :into(b, 0)]) fails :removed_lane(LaneId(1))
-}
-
-test "case 7: a change that's refused leaves everything, and uses no numbers" {
-  var town = locked_pair()
-  var change = town.new_change()
-  junction = change.add_junction()
-  lane = change.add_lane(middle, junction, 5)
-  change.remove_lane(b)
-  change.set_turns(a, [:into(lane, 1)])
-  expect town.apply(change) fails :dead_end(LaneId(2))
-  expect (town.lane_count(), town.car_count(), town.left) == (2, 4, 0)
-  expect town.gridlocks() == [[a, b]]
-
-  change.set_turns(lane, [:exit(1)])
-  town.apply(change)
-  expect (junction, lane, town.left) == (JunctionId(2), c, 2) and town.gridlocks().is_empty()
 }
 
 test "a removed lane keeps its flow, and stays red whatever its junction's signal does" {

@@ -1,5 +1,6 @@
+// How lights follow their phases and offsets, and hold cars on red.
 import traffic { JunctionId, LaneId, Phase, Plan, Town }
-import ./helpers { a, b, drawing, film, hub, street_of }
+import ./support/helpers { a, b, drawing, film, hub, street_of }
 
 const a_then_b: List<Phase> = [
   Phase { ticks: 2, green: [a] },

@@ -1,39 +1,10 @@
+// Splitting a lane, and what each part takes over.
 import traffic { JunctionId, LaneId, Phase }
-import ./helpers {
-  Car, a, b, c, cars_of, d, drawing, film, give_turns, hub, locked_pair, middle, split, street_of,
-  town_of,
+import ./support/helpers {
+  Car, a, b, c, cars_of, d, drawing, film, give_turns, hub, split, street_of, town_of,
 }
 
-test "case 4: a gridlock is right after each change, with no step" {
-  var town = locked_pair()
-  var change = town.new_change()
-  corner = change.add_junction()
-  change.set_turns(change.add_lane(middle, corner, 5), [:exit(1)])
-  change.set_turns(a, [:into(b, 1), :into(c, 100)])
-  town.apply(change)
-  expect film(edit town, 10).all(frame => frame == "00 00 .....") and town.gridlocks() == [[a, b]]
-
-  give_turns(edit town, a, [:into(c, 1)])
-  expect town.gridlocks().is_empty()
-
-  change = town.new_change()
-  change.remove_lane(c)
-  change.set_turns(a, [:into(b, 1)])
-  town.apply(change)
-  expect town.gridlocks() == [[a, b]]
-
-  expect split(edit town, a, corner, 1) == d and town.gridlocks() == [[a, d, b]]
-
-  change = town.new_change()
-  change.remove_lane(d)
-  change.set_turns(a, [:exit(1)])
-  town.apply(change)
-  expect town.gridlocks().is_empty() and town.left == 1
-  _ = film(edit town, 20)
-  expect town.left == 4
-}
-
-test "case 5: a split lane's cars keep their places, and its second part has its light" {
+test "a split lane's cars keep their places, and its second part has its light" {
   var town = street_of([".".repeat(300)])
   town.set_signal(hub, [Phase { ticks: 2, green: [] }, Phase { ticks: 2, green: [a] }])
   for (cell, speed) in [(69, 2), (75, 0), (299, 0)] { town.place_car(a, cell, speed) }
@@ -125,18 +96,6 @@ test "one change can cut a lane in several places, and tows only the part that i
   change.set_turns(a, [:into(d, 1)])
   town.apply(change)
   expect drawing(town) == "0. .10  3" and (town.admitted, town.left) == (6, 2)
-}
-
-test "a side street doesn't release a gridlock, even if it's built in the change that splits it" {
-  var town = locked_pair()
-  var change = town.new_change()
-  corner = change.add_junction()
-  rest = change.split_lane(a, corner, 1)
-  side = change.add_lane(corner, change.add_junction(), 5)
-  change.set_turns(side, [:exit(1)])
-  change.set_turns(a, [:into(side, 100), :into(rest, 1)])
-  town.apply(change)
-  expect town.gridlocks() == [[a, rest, b]]
 }
 
 test "the second part takes over the turns where they had got to" {

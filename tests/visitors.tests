@@ -1,7 +1,7 @@
 // A caller's visitor may fail, as it does if it changes another town or writes to a file.
 import random { Rng }
 import traffic { LaneId, Town }
-import ./random_towns { Shape, Twins, city }
+import ./support/random_towns { Shape, Twins, city }
 
 data Visit { lane: LaneId, cell: Int, speed: Int }
 

@@ -1,7 +1,7 @@
 // Makes a random town and its model, and disturbs both in the same way, as a player would.
 import random { Rng }
 import traffic { JunctionId, LaneId, Phase, Plan, Town }
-import ../traffic as inside { heading_of }
+import ../../traffic as inside { heading_of }
 import ./model { Model }
 import ./random_changes
 
