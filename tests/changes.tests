@@ -2,7 +2,7 @@
 // out numbers in order, and disturbs nothing else. Each kind of edit has a file of its own.
 import traffic { JunctionId, LaneId, Phase, Plan, Town }
 import ./support/helpers {
-  a, b, c, crossing_of, film, hub, locked_pair, middle, readings, street_of,
+  a, b, c, crossing_of, d, film, hub, locked_pair, middle, readings, street_of, west,
 }
 
 test "a town can be built from nothing, and each edit can name what earlier ones added" {
@@ -56,6 +56,21 @@ test "a change that's refused leaves everything, and uses no numbers" {
   change.set_turns(lane, [:exit(1)])
   town.apply(change)
   expect (junction, lane, town.left) == (JunctionId(2), c, 2) and town.gridlocks().is_empty()
+}
+
+test "the size limit holds after each edit" {
+  var town = crossing_of([20], [20], (edit plan) => plan.add_exit(a))
+  var too_late = town.new_change(), in_time = town.new_change()
+  expect too_late.add_lane(west, middle, 4_294_966_000) == c
+  expect too_late.add_lane(west, middle, 2000) == d
+  too_late.remove_lane(c)
+  too_late.set_turns(d, [:exit(1)])
+  expect town.apply(too_late) fails :too_large
+
+  in_time.remove_lane(in_time.add_lane(west, middle, 4_294_966_000))
+  in_time.set_turns(in_time.add_lane(west, middle, 2000), [:exit(1)])
+  town.apply(in_time)
+  expect [a, b, c, d].map(lane => town.length(lane)) == [20, 20, 0, 2000]
 }
 
 // Three cars in four go on at a signal, and the fourth leaves town.

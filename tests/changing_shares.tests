@@ -1,18 +1,24 @@
 // What each turn is owed, and gets, as a lane's shares change.
 import random { Rng }
-import traffic { LaneId, Town, Turn }
-import ./support/helpers { a, b, crossing_of, give_turns, town_of }
+import traffic { LaneId, Phase, Town, Turn }
+import ./support/helpers { a, b, crossing_of, east, fill, give_turns, middle, rebuild, town_of }
 
 // The shares of the fork's exit, and of its side street.
 type Shares = (u32, u32)
 
-// Lane a has an exit, and then a turn into lane b, which is the side street.
-fn fork(shares: Shares) -> Town {
+// Lane a has these turns, in order, and lane b is the side street.
+fn fork_of(turns: [Turn]) -> Town {
   crossing_of([20], [20], (edit plan) => {
-    plan.add_exit(a, shares.0)
-    plan.add_turn(a, b, shares.1)
+    for turn in turns {
+      match turn {
+        :into(to, share) => plan.add_turn(a, to, share)
+        :exit(share) => plan.add_exit(a, share)
+      }
+    }
   })
 }
+
+fn fork(shares: Shares) -> Town { fork_of([:exit(shares.0), :into(b, shares.1)]) }
 
 fn set_shares(edit town: Town, shares: Shares) {
   give_turns(edit town, a, [:exit(shares.0), :into(b, shares.1)])
@@ -20,9 +26,8 @@ fn set_shares(edit town: Town, shares: Shares) {
 
 fn side_street_cars(town: Town) -> Int { town.flow(b) + town.cars_in(b) }
 
-// Sends 1,997 cars through the fork while its shares go back and forth, and counts those that turn.
-fn cars_that_turn(first: Shares, second: Shares, period: Int) -> Int {
-  var town = fork(first)
+// Sends 1,997 cars through the fork while its shares go back and forth.
+fn run_switching(edit town: Town, first: Shares, second: Shares, period: Int) {
   town.set_entrance(a, cars: 1, ticks: 3)
   for switches in 0..6000 / period {
     for _ in 0..period { town.step() }
@@ -30,6 +35,11 @@ fn cars_that_turn(first: Shares, second: Shares, period: Int) -> Int {
   }
 
   expect town.flow(a) == 1997
+}
+
+fn cars_that_turn(first: Shares, second: Shares, period: Int) -> Int {
+  var town = fork(first)
+  run_switching(edit town, first, second, period)
   side_street_cars(town)
 }
 
@@ -150,4 +160,66 @@ test "a lane that listed its turns many times pays what it owes under other shar
   }
 
   expect (side_street_cars(town) - (repeats / 2 + 50)).abs() < 2
+}
+
+// Sends cars through the fork one at a time, with an E for each that exits and a T for each that
+// turns.
+fn send(edit town: Town, cars: Size) -> Text {
+  var ways = ""
+  for _ in 0..cars {
+    (crossed, turned) = (town.flow(a), side_street_cars(town))
+    town.place_car(a, 0)
+    for _ in 0..20 { town.step() }
+    expect town.flow(a) == crossed + 1
+    ways.add(if side_street_cars(town) > turned { "T" } else { "E" })
+  }
+
+  ways
+}
+
+test "new shares keep the old order" {
+  turns: List<Turn> = [:into(b, 1), :exit(1)]
+  var changed = fork((2, 1)), new = fork_of(turns)
+  give_turns(edit changed, a, turns)
+  expect send(edit changed, 4) == "ETET"
+  expect send(edit new, 4) == "TETE"
+}
+
+test "after new shares, a turn that's listed several times is dealt as one" {
+  turns: List<Turn> = [:exit(1), :exit(1), :exit(1), :into(b, 1)]
+  var changed = fork((1, 1)), new = fork_of(turns)
+  give_turns(edit changed, a, turns)
+  expect send(edit changed, 4) == "EETE"
+  expect send(edit new, 4) == "EEET"
+}
+
+test "a long list's debt is kept under a short list, and paid with the next cars" {
+  var town = fork_of(List<Turn>.filled(30, :exit(1)) + List<Turn>.filled(30, :into(b, 1)))
+  expect send(edit town, 30) == "E".repeat(30)
+  set_shares(edit town, (2, 1))
+  expect send(edit town, 28) == "T".repeat(23) + "EETEE"
+}
+
+test "a lane that loses its stop line forgets what was owed there" {
+  var town = fork((1, 1))
+  expect send(edit town, 1) == "E"
+  var shortened = copy town
+  set_shares(edit town, (3, 2))
+  expect send(edit town, 5) == "TETET"
+
+  rebuild(edit shortened, (edit change) => {
+    change.remove_lane(change.split_lane(a, middle, cells: 10))
+    change.set_turns(a, [:exit(3), :into(b, 2)])
+  })
+
+  expect send(edit shortened, 5) == "ETETE"
+}
+
+test "parked cars pay what a turn is owed" {
+  var town = fork((90, 10))
+  fill(edit town, b)
+  town.set_signal(east, [Phase { ticks: 1, green: [] }])
+  town.open_car_park(a)
+  run_switching(edit town, (90, 10), (91, 10), period: 10)
+  expect (town.left, town.parked) == (1997, 199)
 }

@@ -1,7 +1,8 @@
 // Which rings are reported, as cars drive and are towed, car parks open and the roads change.
 import traffic { LaneId, Phase, Town }
 import ./support/helpers {
-  a, b, c, d, drawing, film, give_turns, hub, locked_pair, middle, split, street_of, town_of,
+  a, b, c, d, drawing, film, give_turns, hub, locked_pair, middle, rebuild, split, street_of,
+  town_of,
 }
 
 // Lane i leads into the lane next[i].
@@ -220,4 +221,16 @@ test "a side street doesn't release a gridlock, even if it's built in the change
   change.set_turns(a, [:into(side, 100), :into(rest, 1)])
   town.apply(change)
   expect town.gridlocks() == [[a, rest, b]]
+}
+
+test "a long lane that's cut short can lock" {
+  var town = network_of(["000" + ".".repeat(296) + "0"], [a])
+  rebuild(edit town, (edit change) => {
+    change.remove_lane(change.split_lane(a, hub, cells: 3))
+    change.set_turns(a, [:into(a, 1)])
+  })
+
+  expect (town.left, town.cars_in(a), town.queue(a)) == (1, 3, 3) and town.gridlocks() == [[a]]
+  town.remove_car(a, 0)
+  expect town.gridlocks().is_empty()
 }
