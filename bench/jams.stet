@@ -2,7 +2,7 @@
 // the random ones another number.
 import random { Rng }
 import traffic { JunctionId, LaneId, Phase, Plan, Town }
-import ./frames { check_steps, ensure }
+import ./checks { check_steps, ensure }
 
 const million = 1_000_000
 const always_red: List<Phase> = [Phase { ticks: 1, green: [] }]

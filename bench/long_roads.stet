@@ -1,7 +1,7 @@
 // Times the steps of towns in which many lanes wait for a road of a million cells.
 import random
 import traffic { LaneId, Phase, Plan, Town }
-import ./frames { check_steps, ensure }
+import ./checks { check_steps, ensure }
 
 const million = 1_000_000
 

@@ -1,7 +1,7 @@
 // Times small changes to the roads in a town of a million lanes.
 import random { Rng }
 import traffic { Change, JunctionId, LaneId, Phase, Plan, Town, Turn }
-import ./frames { ensure }
+import ./checks { check_frames, ensure }
 import ./timing { time }
 
 const million = 1_000_000
@@ -23,7 +23,7 @@ fn main() {
 }
 
 fn check_splits(name: Str, edit town: Town) {
-  frames.check(name, edit town, 60, (edit played) => {
+  check_frames(name, edit town, 60, (edit played) => {
     played.step()
     time(() => {
       var change = played.new_change()
@@ -107,7 +107,7 @@ fn Roads.draw_turns(self, edit rng: Rng, lane: Size) -> List<Turn> {
 
 // Each change makes three edits, of any kinds, and then the gridlocks are read.
 fn Maze.check_changes(edit self, name: Str) {
-  frames.check(name, edit @town, 30, (edit played) => {
+  check_frames(name, edit @town, 30, (edit played) => {
     played.step()
     var rng = random.new(played.tick), change = played.new_change()
     for _ in 0..3 { @roads.add_edit(edit change, edit rng) }

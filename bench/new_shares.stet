@@ -2,10 +2,9 @@
 // lanes haven't.
 import random { Rng }
 import traffic { Town, Turn }
+import ./checks { check_against_twin }
 import ./city { lane_from, neighbor }
 import ./timing { median, time }
-
-data Failed { reason: Text }
 
 fn main() {
   var town = city.new(), rng = random.new(4)
@@ -19,18 +18,8 @@ fn main() {
     twin.step()
   }
 
-  // The two take turns, so that whatever else the machine is doing slows both.
-  var changed = List<Duration>(), unchanged = List<Duration>()
-  for _ in 0..20 {
-    for _ in 0..20 { changed.push(time(() => town.step())) }
-    for _ in 0..20 { unchanged.push(time(() => twin.step())) }
-  }
-
   Console.print("new shares for all {town.lane_count()} lanes: median {median(changes)}")
-  Console.print("a step: median {median(changed)}, and {median(unchanged)} without them")
-  if median(changed) > median(unchanged) * 3 / 2 {
-    fail Failed { reason: "the new shares slowed a step" }
-  }
+  check_against_twin("the new shares", edit town, edit twin, rounds: 20)
 }
 
 fn give_shares(edit town: Town, edit rng: Rng) {

@@ -2,13 +2,11 @@
 // its steps with those of a twin that was never changed.
 import random
 import traffic { Change, JunctionId, Town }
+import ./checks { check_against_twin, check_cars_are_kept, ensure, frame }
 import ./city { lane_from, neighbor }
-import ./timing { median, time }
+import ./timing { median, summary, time }
 
 const changes = 1000
-const frame = 16ms
-
-data Failed { reason: Text }
 
 fn main() {
   var town = city.new(), twin = copy town, rng = random.new(2)
@@ -27,23 +25,13 @@ fn main() {
 
     town.step()
     twin.step()
-    if town.car_count() != town.admitted - town.left { fail Failed { reason: "a car was lost" } }
-  }
-
-  // The two take turns, so that whatever else the machine is doing slows both.
-  var changed = List<Duration>(), unchanged = List<Duration>()
-  for _ in 0..20 {
-    for _ in 0..20 { changed.push(time(() => town.step())) }
-    for _ in 0..20 { unchanged.push(time(() => twin.step())) }
+    check_cars_are_kept(town)
   }
 
   Console.print("{town.lane_count()} lanes and {town.car_count()} cars")
-  Console.print("a change and its gridlocks: median {median(times)}, slowest {times.max() else 0s}")
-  Console.print("a step: median {median(changed)}, and {median(unchanged)} without the changes")
-  if median(times) > frame { fail Failed { reason: "a change took longer than a frame" } }
-  if median(changed) > median(unchanged) * 3 / 2 {
-    fail Failed { reason: "the changes slowed a step" }
-  }
+  Console.print("a change and its gridlocks: {summary(times)}")
+  ensure(median(times) <= frame, "a change took longer than a frame")
+  check_against_twin("the changes", edit town, edit twin, rounds: 20)
 }
 
 // Splits the lane that goes east from a junction, and joins it to the junction to the south by a

@@ -7,3 +7,7 @@ pub fn time<E>(work: fn() fails E) -> Duration fails E {
 }
 
 pub fn median(times: [Duration]) -> Duration { times.sorted()[times.size / 2] }
+
+pub fn summary(times: [Duration]) -> Text {
+  "median {median(times)}, slowest {times.max() else 0s}"
+}
