@@ -1,37 +1,58 @@
-// Plays a game's frames in a city of a million cars, and times each part of a frame.
+// Plays a game's frames in two cities of a million cars, and times each part of a frame.
+import random
 import traffic { LaneId, Town }
+import ../demo/grid { Grid }
+import ./checks { check_cars_are_kept, ensure, frame }
 import ./city
+import ./timing { median, summary, time }
 
-const frames = 1000
-
-// A digest of everything that the frames report, as the first version of the package gave it.
+// A digest of all that the city's frames report, as the first version of the package gave it.
 const expected_digest: u64 = 13358875270540063728
 
-data WrongDigest { digest: u64 }
-
 fn main() {
-  start = Clock.monotonic()
-  var town = city.new()
-  Console.print("{town.lane_count()} lanes and {town.car_count()} cars")
-  Log.line("making the town: {Clock.monotonic() - start}")
-
-  var times = Map<Text, Duration>(), digest: u64 = 0
-  for _ in 0..frames {
-    time(edit times, "step", () => town.step())
-    time(edit times, "gridlocks", () => { digest = mix(digest, sum_of_rings(town)) })
-    time(edit times, "queues and flows", () => { digest = mix(digest, sum_of_lanes(town)) })
-    time(edit times, "each car", () => { digest = mix(digest, sum_of_cars(town)) })
-  }
-
-  Console.print("{town.admitted} admitted, {town.left} left, {town.gridlocks().size} gridlocks")
-  for name, total in times { Log.line("{name}: {total / frames} a frame") }
-  if digest != expected_digest { fail WrongDigest { digest } }
+  digest = play("the city", city.new(), frames: 1000)
+  ensure(digest == expected_digest, "the city's digest is {digest}")
+  _ = play("the demo's grid", large_grid(), frames: 600)
 }
 
-fn time(edit times: Map<Text, Duration>, name: Str, work: fn()) {
-  start = Clock.monotonic()
-  work()
-  times.get_or_insert(name, 0s) += Clock.monotonic() - start
+// Unlike the city, this has edges where cars come and go, and a signal at every crossing.
+fn large_grid() -> Town {
+  var rng = random.new(1)
+  blocks = List.filled_by(210, _ => rng.between(12, 36))
+  var made = Grid.new(blocks, blocks, green_ticks: 15)
+  for street in made.streets {
+    for cell in 0..made.town.length(street.lane) {
+      if rng.chance(0.25) { made.town.place_car(street.lane, cell) }
+    }
+  }
+
+  for gate in made.gates { made.town.set_entrance(gate, cars: 1, ticks: 5) }
+  made.town
+}
+
+// Returns a digest of all that the frames report.
+fn play(name: Str, take town: Town, frames: Size) -> u64 {
+  Console.print("{name}: {town.lane_count()} lanes and {town.car_count()} cars")
+  var steps = List<Duration>(), rings = List<Duration>()
+  var lanes = List<Duration>(), cars = List<Duration>(), digest: u64 = 0
+  for _ in 0..frames {
+    steps.push(time(() => town.step()))
+    rings.push(time(() => { digest = mix(digest, sum_of_rings(town)) }))
+    lanes.push(time(() => { digest = mix(digest, sum_of_lanes(town)) }))
+    cars.push(time(() => { digest = mix(digest, sum_of_cars(town)) }))
+    check_cars_are_kept(town)
+    ensure(town.car_count() >= 1_000_000, "there are under a million cars")
+  }
+
+  Console.print("at the end: {town.car_count()} cars and {town.gridlocks().size} gridlocks")
+  Console.print("step: {summary(steps)}")
+  Console.print("gridlocks: {summary(rings)}")
+  Console.print("every queue and flow: {summary(lanes)}")
+  Console.print("each car: {summary(cars)}")
+
+  // A median is little moved by whatever else the machine is doing.
+  ensure(median(steps) + median(rings) <= frame, "a step and its gridlocks took over a frame")
+  digest
 }
 
 fn mix(digest: u64, n: Int) -> u64 { (digest ^ u64.wrap(n)) *% 0x0100_0000_01b3 }
