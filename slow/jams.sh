@@ -1,6 +1,4 @@
 #!/bin/sh
 # Times every jam at its full size, which can take over a minute. Run it from the project's top after
 # changing the search for rings.
-set -e
-stet build bench/jams.stet -o tmp/jams
-tmp/jams
+exec bench/run.sh jams
