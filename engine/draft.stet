@@ -333,6 +333,6 @@ fn Lane.final_deal(self, has_car: Bool) -> Deal {
   if @turns.any(turn => turn.to == to) {
     Deal.new([Turn { to, share: 1 }]).with_turns(@turns, has_car)
   } else {
-    @deal.with_turns_afresh(@turns, has_car)
+    @deal.with_turns_at_new_line(@turns, has_car)
   }
 }

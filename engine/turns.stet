@@ -8,11 +8,11 @@
 // car, so none is ever a whole car ahead, and as the debts add up to 0, none is as many cars behind
 // as there are turns. That holds whatever the shares are at each deal. A lane keeps what it owes
 // through new shares, so the bound counts the longest list of turns and exits that it has had since
-// it last started afresh.
+// it last started afresh. deals.stet says how the debts are kept.
 //
 // A narrow lane has at most four turns, whose shares each fit in a byte, and a block of those is
 // dealt at once. Any other lane is wide, and is dealt by itself.
-part deals, proofs/turns
+part deals, packing, proofs/turns
 
 import parallel
 import ../plan { Plan, out_of_town }
