@@ -1,5 +1,73 @@
 // Packs lanes' deals into a district's lists, and takes them out again.
+//
+// A district is always packed from its first lane to its last, by `push_lane`. A change copies the
+// blocks that it doesn't touch.
 part of turns
+
+pub fn Turns.new(plan: Plan) -> Turns {
+  claim result.is_valid(plan.lane_count())
+
+  lane_count = plan.lane_count()
+  planned = Planned.of(plan)
+  var made = Turns {
+    districts: parallel.filled_by(district_count(lane_count), district => {
+      District.new(planned, district * district_lanes, lanes_in(district, lane_count))
+    }),
+  }
+
+  made.deal(LaneSet.of_all(lane_count), proof_only(lane_count))
+  made
+}
+
+// A plan's turns, sorted by lane. Each is the lane that it leads to, and its share.
+type Planned {
+  turns: List<(u32, u32)>,
+  starts: List<Size>,  // Where each lane's start, and then where the last one's end.
+}
+
+fn Planned.of(plan: Plan) -> Planned {
+  // Each lane's start is first put one place late, and moves on to be the next one's as it fills.
+  var starts = List<Size>.filled(plan.lane_count() + 1, 0), count = 0
+  plan.each_turn((lane, _, _) => { starts[lane + 1] += 1 })
+  for edit start in starts { count += replace(edit start, count) }
+
+  var turns = List.filled(count, (u32(0), u32(0)))
+  plan.each_turn((lane, to, share) => {
+    turns[starts[lane + 1]] = (to, share)
+    starts[lane + 1] += 1
+  })
+
+  Planned { turns, starts }
+}
+
+// `first` is the town's number for the district's first lane. No lane has been dealt a car yet, so
+// each is heading for its first turn.
+fn District.new(planned: Planned, first: Size, lane_count: Size) -> District {
+  claim result.is_valid(lane_count)
+
+  starts = planned.starts[first..=first + lane_count]
+  var made = District.empty(), turns = List<WideTurn>()
+  made.reserve(
+    block_count(lane_count),
+    min(starts[lane_count] - starts[0], max_narrow_turns * lane_count),
+  )
+  for lane in 0..lane_count {
+    invariant made.is_valid(lane)
+
+    turns.clear()
+    for (to, share) in planned.turns[starts[lane]..starts[lane + 1]] {
+      turns.push(WideTurn { to, share })
+    }
+
+    made.push_lane(lane, turns, heading: turns[0].to)
+  }
+
+  made
+}
+
+fn District.empty() -> District {
+  District { choices: [], blocks: [], narrow: [], carries: Carries {} }
+}
 
 pub fn Turns.deal_of(self, lane: Size) -> Deal {
   claim result.heading == @target(lane)
@@ -139,7 +207,8 @@ fn District.with_deals(
     for lane in 64 * block..min(64 * (block + 1), lane_count) {
       invariant every other in 0..lane { made.target(other) == @target_with(deals, first, other) }
 
-      made.push_lane(lane, deals.get(first + lane) else @deal_of(lane))
+      deal = deals.get(first + lane) else @deal_of(lane)
+      made.push_lane(lane, deal.turns, deal.heading)
     }
   }
 
@@ -189,9 +258,9 @@ fn District.push_wide_lane(edit self, turns: [WideTurn]) {
 }
 
 // Adds the next lane.
-fn District.push_lane(edit self, lane: Size, deal: Deal) {
+inline fn District.push_lane(edit self, lane: Size, turns: [WideTurn], heading: u32) {
   proved require @is_valid(lane)
-  claim @is_valid(lane + 1) and @target(lane) == deal.heading
+  claim @is_valid(lane + 1) and @target(lane) == heading
   claim every other in 0..lane { @target(other) == (old self).target(other) }
 
   spec before = self
@@ -205,28 +274,25 @@ fn District.push_lane(edit self, lane: Size, deal: Deal) {
   offset = u8(@targets.size - @blocks[block].first_target)
   @narrow[block].offsets[k] = offset
   @choices[block][k] = offset
-  is_wide = deal.turns.size > max_narrow_turns
-    or deal.turns.any(turn => turn.share > 255 or turn.credit < -no_credit)
-  if is_wide {
+  narrow_turns = if is_wide(turns) { turns[..0] } else { turns }
+  if narrow_turns.size < turns.size {
     @blocks[block].wide_lanes |= u64(1) << k
-    @push_wide_lane(deal.turns)
+    @push_wide_lane(turns)
   }
 
-  narrow_turns = if is_wide { deal.turns[..0] } else { deal.turns[..] }
   @narrow[block].set_turns(k, narrow_turns)
   if narrow_turns.is_empty() {
-    @targets.push(deal.heading)
+    @targets.push(heading)
   } else {
-    choice =
-      narrow_turns.find_where(turn => turn.to == deal.heading) else panic("a heading is a turn")
+    choice = narrow_turns.find_where(turn => turn.to == heading) else panic("a heading is a turn")
     @choices[block][k] += u8(choice)
-    @targets.extend(narrow_turns.map(turn => turn.to))
+    for turn in narrow_turns { @targets.push(turn.to) }
   }
 
   proof headings_are_kept(before, self, lane)
 }
 
-fn NarrowLanes.set_turns(edit self, k: BitNumber, turns: [WideTurn]) {
+inline fn NarrowLanes.set_turns(edit self, k: BitNumber, turns: [WideTurn]) {
   require turns.size <= max_narrow_turns, turns.sum(turn => turn.credit) == 0
   claim @offsets == old @offsets and @turn_count(k) <= max(1, turns.size)
   claim every other in 0..64 {

@@ -24,11 +24,12 @@ import ./lane_sets {
 import ./rows { Row, has_bit }
 
 const max_narrow_turns = 4
+const max_narrow_share = 255
 
 // A lane's credits add up to 0, and no deal takes one as low as minus the total of its shares. A
 // narrow lane's are stored with this added, so that none is negative. A turn that was listed
 // several times can bring a lower one to new shares, and that makes the lane wide.
-const no_credit = 255 * max_narrow_turns
+const no_credit = max_narrow_share * max_narrow_turns
 
 type Credit = u16 where it <= 4 * no_credit
 
@@ -50,6 +51,11 @@ type Block {
 
 type WideTurn { to: u32 = 0, share: Size = 0, credit: Int = 0 }
 
+inline fn is_wide(turns: [WideTurn]) -> Bool {
+  turns.size > max_narrow_turns
+    or turns.any(turn => turn.share > max_narrow_share or turn.credit < -no_credit)
+}
+
 // A change to the roads packs again only the districts that it touches.
 pub type Turns { districts: List<District> }
 
@@ -66,45 +72,6 @@ type District {
   carries: Carries,
 }
 
-pub fn Turns.new(plan: Plan) -> Turns {
-  claim result.is_valid(plan.lane_count())
-
-  lane_count = plan.lane_count()
-  var turn_counts = List.filled(lane_count, 0), wide_lanes = LaneSet.new(lane_count)
-  plan.each_turn((lane, _, share) => {
-    turn_counts[lane] += 1
-    if turn_counts[lane] > max_narrow_turns or share > 255 { wide_lanes.add(lane) }
-  })
-
-  var made = Turns {
-    districts: List.filled_by(
-      district_count(lane_count),
-      district => District.with_room(
-        turn_counts.chunk_up_to(district, district_lanes),
-        wide_lanes.words.chunk_up_to(district, district_blocks),
-      ),
-    ),
-  }
-
-  turn_counts.fill(0)
-  plan.each_turn((lane, to, share) => {
-    invariant made.is_valid(lane_count)
-
-    (district, turn) = (lane / district_lanes, turn_counts[lane])
-    made.districts[district].add_turn(
-      lane % district_lanes,
-      lanes_in(district, lane_count),
-      turn,
-      to,
-      share,
-    )
-    turn_counts[lane] += 1
-  })
-
-  made.deal(LaneSet.of_all(lane_count), proof_only(lane_count))
-  made
-}
-
 // The number of lanes in a district of a town that has this many.
 fn lanes_in(district: Size, lane_count: Size) -> Size {
   (lane_count - district * district_lanes).clamp(0, district_lanes)
@@ -112,79 +79,6 @@ fn lanes_in(district: Size, lane_count: Size) -> Size {
 
 inline fn known_lanes_in(district: Size, lane_count: ProofOnly<Size>) -> ProofOnly<Size> {
   proof_only(lanes_in(district, lane_count))
-}
-
-fn District.empty() -> District {
-  District { choices: [], blocks: [], narrow: [], carries: Carries {} }
-}
-
-fn District.with_room(turn_counts: [Int], wide_lanes: [u64]) -> District {
-  claim result.is_valid(turn_counts.size)
-
-  count = block_count(turn_counts.size)
-  var made = District {
-    choices: List.filled(count, [u8(0); 64]),
-    blocks: List.filled_by(count, block => Block { wide_lanes: wide_lanes[block] }),
-    narrow: List.filled(count, NarrowLanes {}),
-    carries: Carries {},
-  }
-
-  made.make_room(turn_counts)
-  made
-}
-
-fn District.make_room(edit self, turn_counts: [Int]) {
-  proved require @has_blocks(turn_counts.size)
-  proved require every lanes in @narrow { lanes == NarrowLanes {} }
-  claim @is_valid(turn_counts.size)
-
-  var target_count = 0, wide_count = 0
-  for lane, turn_count in turn_counts {
-    invariant every done in 0..lane {
-      @slot(done)
-        == @first_slot(done)
-        < if done + 1 < lane { @first_slot(done + 1) } else { target_count }
-    }
-
-    edit block = @blocks[lane / 64]
-    if lane % 64 == 0 {
-      block.first_target = target_count
-      block.wide_before = u32(@wide_starts.size - 1)
-    }
-
-    offset = u8(target_count - block.first_target)
-    @narrow[lane / 64].offsets[lane % 64] = offset
-    @choices[lane / 64][lane % 64] = offset
-    if has_bit(block.wide_lanes, lane % 64) {
-      target_count += 1
-      wide_count += turn_count
-      @wide_starts.push(wide_count)
-    } else {
-      target_count += max(turn_count, 1)  // So that no two lanes could ever share a target.
-    }
-  }
-
-  @targets = List.filled(target_count, out_of_town)
-  @wide_turns = List.filled(wide_count, WideTurn {})
-}
-
-// `turn` is the number of turns that the lane has been given so far.
-fn District.add_turn(edit self, lane: Size, lane_count: Size, turn: Size, to: u32, share: u32) {
-  proved require @is_valid(lane_count)
-  claim @is_valid(lane_count)
-
-  (block, k) = (@blocks[lane / 64], lane % 64)
-  if has_bit(block.wide_lanes, k) {
-    @wide_turns[@wide_starts[block.wide_number(k)] + turn] = WideTurn { to, share }
-    return
-  }
-
-  start = @first_target(lane)
-  end = if lane + 1 < lane_count { @first_target(lane + 1) } else { @targets.size }
-  @narrow[lane / 64].shares[turn][k] = u8(share)
-
-  // A turn for which no room was made panics here, and can't take another lane's target.
-  @targets[start..end][turn] = to
 }
 
 inline fn District.first_target(self, lane: Size) -> Size {
