@@ -162,7 +162,9 @@ pub fn Town.step(edit self) {
   spec decided = @junctions
   proof claims_suit_road(decided, scene)
   @junctions.send_off(@tick)
-  @road.drive(@junctions.departing, @junctions.landings, edit @rings.changed)
+  edit lanes = @road
+  (departing, landings) = (@junctions.departing, @junctions.landings)
+  @rings.note_filled_by((edit filled) => lanes.drive(departing, landings, edit filled))
   proof {
     cars_are_kept(decided, scene, @road)
     lanes_are_unharmed(decided, scene, @road)
@@ -227,7 +229,7 @@ fn Town.set_car_park(edit self, lane: LaneId, is_open: Bool) fails Problem {
   index = @streets.index(lane)
   if @car_parks.has(index) == is_open { return }
   @car_parks.set(index, is_open)
-  @rings.note_towing(index)  // Like a tow, this may break a ring. It may also make one.
+  @rings.note_change(index)
   proof car_park_is_noted(
     @road,
     @junctions.turns,
@@ -250,7 +252,7 @@ pub fn Town.place_car(edit self, lane: LaneId, cell: Int, speed: Speed = 0) fail
   @check_cell(lane, cell)
   if @road.has_car(Int(lane), cell) { fail Problem.cell_is_taken(lane, cell) }
   @road.put_car(Int(lane), cell, speed)
-  @rings.changed.add(Int(lane))
+  @rings.note_new_car(Int(lane))
   proof change_is_noted(
     old @road,
     @road,
@@ -276,7 +278,7 @@ pub fn Town.remove_car(edit self, lane: LaneId, cell: Int) fails Problem {
   @check_cell(lane, cell)
   if not @road.has_car(Int(lane), cell) { fail Problem.cell_is_empty(lane, cell) }
   @road.take_car(Int(lane), cell)
-  @rings.note_towing(Int(lane))
+  @rings.note_change(Int(lane))
   proof change_is_noted(
     old @road,
     @road,
@@ -354,7 +356,7 @@ pub fn Town.apply(edit self, change: Change) fails Problem {
     @entrances.remove(lane)
   }
 
-  @rings.note_change(
+  @rings.note_changes(
     deals.keys(),
     lane_count,
     waits,

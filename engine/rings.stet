@@ -3,9 +3,9 @@
 //
 // Each lane's front car is heading for one place, so there's just one path to follow from a lane,
 // and no lane is in two rings. Nothing in a ring moves, so a ring can only form at a lane that has
-// just filled or been changed, and only break where a car is towed or a lane changed, as by
-// opening a car park. The search starts from those lanes alone, and if it gets long, suspects.stet
-// rules most of them out.
+// just filled or been changed, and only break at one that's been changed. A tow changes a lane, and
+// so does opening or closing its car park, or a change to the roads that touches it. The town notes
+// each such lane here, and the next update searches from those alone.
 part suspects, proofs/rings, proofs/suspects
 
 import masks
@@ -21,11 +21,12 @@ import ./turns { Turns }
 
 pub type Rings {
   known: List<List<u32>> = [],  // As of the last update. Each starts at its lowest lane, in order.
-  pub changed: LaneSet,         // Each lane that fills has to be added to this, and others may be.
-  has_towed: Bool = false,
+  pub readonly changed: LaneSet,  // The lanes that have been noted since.
   // The lanes of the known rings, and some of the full lanes that are stuck behind them. None of
-  // these moves before a tow, so a search can stop at one.
+  // these moves until one of them is changed, so a search can stop at one.
   stuck: LaneSet,
+  // One of them has been changed, so `known` and `stuck` may hold too much.
+  is_stale: Bool = false,
 }
 
 pub fn Rings.new(lane_count: Size) -> Rings {
@@ -34,9 +35,23 @@ pub fn Rings.new(lane_count: Size) -> Rings {
   Rings { changed: LaneSet.new(lane_count), stuck: LaneSet.new(lane_count) }
 }
 
-// Notes that each of these lanes may have started or stopped waiting, or be waiting for another.
-// Each lane that makes up the new count has to be among them.
-pub fn Rings.note_change(
+// Notes a lane that has gained a car, which can make a ring but can't break one.
+pub inline fn Rings.note_new_car(edit self, lane: Size) { @changed.add(lane) }
+
+// The same for the lanes that fill in a step, which `drive` has to add to the set that it's given.
+// A set of its own would cost every step two more passes over the town.
+pub inline fn Rings.note_filled_by(edit self, drive: fn(edit LaneSet)) { drive(edit @changed) }
+
+// Notes that a lane may have started or stopped waiting, or be waiting for another.
+pub fn Rings.note_change(edit self, lane: Size) {
+  claim @has_noted(old self) and @may_release(lane) and @changed.holds(lane)
+
+  @changed.add(lane)
+  @is_stale = @is_stale or @stuck.has(lane)
+}
+
+// The same for a change to the roads. Each lane that makes up the new count has to be among these.
+pub fn Rings.note_changes(
   edit self,
   lanes: [Size],
   lane_count: Size,
@@ -55,17 +70,10 @@ pub fn Rings.note_change(
   for index, lane in lanes {
     invariant every done in lanes[..index] { @may_release(done) and @changed.holds(done) }
 
-    @note_towing(lane)
+    @note_change(lane)
   }
 
   proof changes_are_noted(grown, self, before, after)
-}
-
-pub fn Rings.note_towing(edit self, lane: Size) {
-  claim @has_noted(old self) and @may_release(lane) and @changed.holds(lane)
-
-  @changed.add(lane)
-  @has_towed = @has_towed or @stuck.has(lane)
 }
 
 pub fn Rings.update(edit self, road: Road, turns: Turns, car_parks: LaneSet) {
@@ -75,7 +83,7 @@ pub fn Rings.update(edit self, road: Road, turns: Turns, car_parks: LaneSet) {
   claim @is_right(waits) and are_all_rings(waits, @known)
   claim @changed.words.size == old @changed.words.size
 
-  if @has_towed { @forget_towed_rings(proof_only(waits)) }
+  if @is_stale { @forget_changed_rings(proof_only(waits)) }
 
   // If each visit waits for memory, this many take about as long as a pass over the town.
   limit = 1024 + road.lane_count / 256
@@ -95,8 +103,8 @@ pub fn Rings.update(edit self, road: Road, turns: Turns, car_parks: LaneSet) {
 fn Rings.search(edit self, road: Road, turns: Turns, car_parks: LaneSet, limit: Size?) -> Bool {
   spec waits = waits_of(road, turns, car_parks)
 
-  proved require road.is_valid(), @is_right(waits), not @has_towed
-  claim @is_right(waits) and not @has_towed
+  proved require road.is_valid(), @is_right(waits), not @is_stale
+  claim @is_right(waits) and not @is_stale
   claim if result {
     are_all_rings(waits, @known)
   } else {
@@ -128,17 +136,17 @@ fn Rings.search(edit self, road: Road, turns: Turns, car_parks: LaneSet, limit: 
   true
 }
 
-fn Rings.forget_towed_rings(edit self, waits: ProofOnly<List<Int>>) {
-  proved require @is_right(waits), @has_towed
-  claim @is_right(waits) and not @has_towed
+fn Rings.forget_changed_rings(edit self, waits: ProofOnly<List<Int>>) {
+  proved require @is_right(waits), @is_stale
+  claim @is_right(waits) and not @is_stale
 
   spec before = self
   @known.retain(ring => not ring.any(lane => @changed.has(lane)))
   @stuck.clear()
   for ring in @known { add_all(edit @stuck, ring) }
 
-  @has_towed = false
-  proof towed_rings_are_forgotten(before, self, waits)
+  @is_stale = false
+  proof changed_rings_are_forgotten(before, self, waits)
 }
 
 fn add_in_order(
@@ -314,9 +322,9 @@ pub spec fn are_all_named(waits: [Int], rings: [List<LaneId>]) -> Bool {
 // An update would leave just the true rings.
 pub spec fn Rings.is_right(self, waits: [Int]) -> Bool {
   opaque
-  (@has_towed or is_closed(waits, @stuck))
+  (@is_stale or is_closed(waits, @stuck))
     and (every ring in @known {
-      is_inside(ring, @stuck) and (is_ring(waits, ring) or @has_towed and touches(ring, @changed))
+      is_inside(ring, @stuck) and (is_ring(waits, ring) or @is_stale and touches(ring, @changed))
     })
     and every ring: List<u32> {
       if is_ring(waits, ring) { @will_report(ring) }
@@ -324,5 +332,5 @@ pub spec fn Rings.is_right(self, waits: [Int]) -> Bool {
 }
 
 spec fn Rings.will_report(self, ring: [u32]) -> Bool {
-  reports(@known, ring) or touches(ring, @changed) and (@has_towed or not touches(ring, @stuck))
+  reports(@known, ring) or touches(ring, @changed) and (@is_stale or not touches(ring, @stuck))
 }

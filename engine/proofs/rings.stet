@@ -1,4 +1,4 @@
-// Why the known rings stay right as lanes fill and cars are towed, and why the search misses none.
+// Why the known rings stay right as lanes fill and are changed, and why the search misses none.
 part of rings
 
 spec fn are_stuck_rings(waits: [Int], rings: [List<u32>], stuck: LaneSet) -> Bool {
@@ -65,7 +65,7 @@ proof fn search_is_complete(
   found: [List<u32>],
   stuck: LaneSet,
 ) {
-  require rings.is_right(waits), not rings.has_towed, stuck.includes(rings.stuck)
+  require rings.is_right(waits), not rings.is_stale, stuck.includes(rings.stuck)
   require every lane: u32 {
     if rings.changed.holds(lane) { starts.has(lane) }
   }
@@ -98,10 +98,10 @@ proof fn added_ring_is_reported(
   }
 }
 
-proof fn towed_rings_are_forgotten(before: Rings, after: Rings, waits: [Int]) {
+proof fn changed_rings_are_forgotten(before: Rings, after: Rings, waits: [Int]) {
   require before.is_right(waits),
-    before.has_towed,
-    not after.has_towed,
+    before.is_stale,
+    not after.is_stale,
     after.changed == before.changed
   require every ring in after.known { before.known.has(ring) and not touches(ring, before.changed) }
   require every ring in before.known { touches(ring, before.changed) or after.known.has(ring) }
@@ -171,11 +171,11 @@ pub spec fn Rings.is_new(self) -> Bool {
   @known.is_empty() and every lane in 0..64 * @stuck.words.size { not @stuck.holds(lane) }
 }
 
-// Nothing has happened to the rings but notes of changes and tows.
+// Nothing has happened to the rings but notes of lanes.
 pub spec fn Rings.has_noted(self, before: Rings) -> Bool {
   @known == before.known
     and @stuck == before.stuck
-    and (@has_towed or not before.has_towed)
+    and (@is_stale or not before.is_stale)
     and @changed.words.size == before.changed.words.size
     and every lane: u32 {
       if before.changed.holds(lane) { @changed.holds(lane) }
@@ -184,11 +184,11 @@ pub spec fn Rings.has_noted(self, before: Rings) -> Bool {
 
 // The notes allow for this lane's no longer waiting.
 pub spec fn Rings.may_release(self, lane: Int) -> Bool {
-  not @stuck.holds(lane) or @has_towed and @changed.holds(lane)
+  not @stuck.holds(lane) or @is_stale and @changed.holds(lane)
 }
 
 // The rings stay right if each lane that starts to wait is noted, and one that waited for a full
-// lane still does, unless it's been towed from.
+// lane still does, unless the notes allow for its release.
 pub proof fn changes_are_noted(before: Rings, after: Rings, waits: [Int], now: [Int]) {
   require before.is_right(waits), after.has_noted(before), now.size >= waits.size
   require every lane, to in now {
@@ -201,7 +201,7 @@ pub proof fn changes_are_noted(before: Rings, after: Rings, waits: [Int], now: [
 
   claim after.is_right(now)
 
-  if not after.has_towed {
+  if not after.is_stale {
     prove every lane in 0..64 * after.stuck.words.size {
       if after.stuck.holds(lane) { awaited(now, lane) == awaited(waits, lane) }
     }
@@ -210,7 +210,7 @@ pub proof fn changes_are_noted(before: Rings, after: Rings, waits: [Int], now: [
   prove every ring: List<u32> {
     if is_ring(now, ring) { after.will_report(ring) }
   } by {
-    if not after.has_towed and touches(ring, after.stuck) {
+    if not after.is_stale and touches(ring, after.stuck) {
       cycles.ring_is_inside(now, ring, after.stuck)
     }
   }
