@@ -96,7 +96,13 @@ pub fn LaneSet.keep_only(edit self, other: LaneSet) {
   for block, edit word in @words { word &= other.words[block] }
 }
 
-pub simd fn LaneSet.count(self) -> Int { @words.sum(word => word.count_ones()) }
+pub simd fn LaneSet.count(self) -> Int {
+  claim if result == 0 {
+    every lane: Size { not @holds(lane) }
+  }
+
+  @words.sum(word => word.count_ones())
+}
 
 pub fn LaneSet.is_empty(self) -> Bool {
   claim if result {

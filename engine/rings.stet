@@ -76,6 +76,11 @@ pub fn Rings.note_changes(
   proof changes_are_noted(grown, self, before, after)
 }
 
+// Finds the rings that the changed lanes have made.
+//
+// Following each one's queue is quickest until a queue is very long, and only following it tells.
+// So this searches up to three times, and after each search that gives up, it spends more on ruling
+// lanes out before the next. suspects.stet does that.
 pub fn Rings.update(edit self, road: Road, turns: Turns, car_parks: LaneSet) {
   spec waits = waits_of(road, turns, car_parks)
 
@@ -85,25 +90,48 @@ pub fn Rings.update(edit self, road: Road, turns: Turns, car_parks: LaneSet) {
 
   if @is_stale { @forget_changed_rings(proof_only(waits)) }
 
-  // If each visit waits for memory, this many take about as long as a pass over the town.
-  limit = 1024 + road.lane_count / 256
-  if @search(road, turns, car_parks, limit) { return }
+  count = @changed.count()
+  if count == 0 { return }
 
-  // This is enough for a queue that nothing merges into, however long it is.
+  // Nearly every update ends here. If each visit waits for memory, this many take about as long as
+  // the pass over the town that comes next, so giving up at most doubles the time.
+  first_limit = 1024 + road.lane_count / 256
+  if count <= first_limit and @search(@changed.list(), road, turns, car_parks, first_limit) {
+    return
+  }
+
+  // A lane that nothing waits for is in no ring. That rules out the tail of a growing queue, so
+  // this needs few visits unless lanes merge into the jam. If they do, its visits are wasted in
+  // what are already the slowest steps, so it gives up sooner.
+  second_limit = first_limit / 2
   candidates = find_candidates(road, turns, car_parks, @stuck)
-  @changed.keep_only(candidates)
-  if @search(road, turns, car_parks, limit / 2) { return }
+  var starts = copy @changed
+  starts.keep_only(candidates)
+  proof new_rings_are_candidates(self, waits, candidates, starts)
+  if starts.count() <= second_limit
+      and @search(starts.list(), road, turns, car_parks, second_limit) {
+    return
+  }
 
-  @changed = find_suspects(@changed, candidates, turns, road.lane_count, proof_only(waits))
-  _ = @search(road, turns, car_parks, limit: none)
+  // The suspects are lanes of new rings, so there's no long queue left to follow.
+  suspects = find_suspects(starts, candidates, turns, road.lane_count, proof_only(waits))
+  prove @has_new_rings(suspects, waits)
+  _ = @search(suspects.list(), road, turns, car_parks, limit: none)
 }
 
-// Finds the rings that the changed lanes are in, and returns true. If that would visit more
-// lanes than the limit, it changes nothing, and returns false.
-fn Rings.search(edit self, road: Road, turns: Turns, car_parks: LaneSet, limit: Size?) -> Bool {
+// Finishes an update from these starts, which need a lane of each new ring, and returns true. If
+// that would visit more lanes than the limit, it changes nothing, and returns false.
+fn Rings.search(
+  edit self,
+  starts: [u32],
+  road: Road,
+  turns: Turns,
+  car_parks: LaneSet,
+  limit: Size?,
+) -> Bool {
   spec waits = waits_of(road, turns, car_parks)
 
-  proved require road.is_valid(), @is_right(waits), not @is_stale
+  proved require road.is_valid(), @is_right(waits), not @is_stale, @is_sought_from(starts, waits)
   claim @is_right(waits) and not @is_stale
   claim if result {
     are_all_rings(waits, @known)
@@ -111,12 +139,7 @@ fn Rings.search(edit self, road: Road, turns: Turns, car_parks: LaneSet, limit: 
     limit is not none and identical(self, old self)
   }
 
-  count = @changed.count()
-  if count == 0 { return true }
-  if limit is some(visits) and count > visits { return false }
-
   spec before = self
-  starts = @changed.list()
 
   // A short loop lets these cache misses overlap.
   for lane in starts {

@@ -58,6 +58,40 @@ proof fn path_is_followed(
   }
 }
 
+// Each ring that isn't known has one of these starts.
+spec fn Rings.is_sought_from(self, starts: [u32], waits: [Int]) -> Bool {
+  every ring: List<u32> {
+    if is_ring(waits, ring) and not reports(@known, ring) {
+      any start in starts { ring.has(start) }
+    }
+  }
+}
+
+// The same for a set of starts.
+spec fn Rings.has_new_rings(self, starts: LaneSet, waits: [Int]) -> Bool {
+  every ring: List<u32> {
+    if is_ring(waits, ring) and not reports(@known, ring) { touches(ring, starts) }
+  }
+}
+
+proof fn new_rings_are_candidates(
+  rings: Rings,
+  waits: [Int],
+  candidates: LaneSet,
+  starts: LaneSet,
+) {
+  require rings.is_right(waits), not rings.is_stale, are_candidates(waits, rings.stuck, candidates)
+  require every lane: Int {
+    starts.holds(lane) == (rings.changed.holds(lane) and candidates.holds(lane))
+  }
+
+  claim every ring: List<u32> {
+    if is_ring(waits, ring) and not reports(rings.known, ring) {
+      is_inside(ring, candidates) and touches(ring, starts)
+    }
+  }
+}
+
 proof fn search_is_complete(
   rings: Rings,
   waits: [Int],
@@ -66,10 +100,7 @@ proof fn search_is_complete(
   stuck: LaneSet,
 ) {
   require rings.is_right(waits), not rings.is_stale, stuck.includes(rings.stuck)
-  require every lane: u32 {
-    if rings.changed.holds(lane) { starts.has(lane) }
-  }
-
+  require rings.is_sought_from(starts, waits)
   require every ring: List<u32> {
     is_sought = (any start in starts { ring.has(start) }) and not touches(ring, rings.stuck)
     if is_ring(waits, ring) and is_sought { reports(found, ring) }
