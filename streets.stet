@@ -83,7 +83,7 @@ internal fn Streets.remove_lane(edit self, lane: Size) {
   @lengths[lane] = 0
 }
 
-fn Streets.check_junction(self, junction: JunctionId) fails Problem {
+internal fn Streets.check_junction(self, junction: JunctionId) fails Problem {
   if not 0 <= Int(junction) < @junction_count { fail Problem.unknown_junction(junction) }
 }
 
@@ -93,9 +93,14 @@ internal fn Streets.check_turn(self, from: LaneId, to: LaneId) fails Problem {
 
 // The number of a lane that a caller has named, to change it or send cars into it.
 internal fn Streets.index(self, lane: LaneId) -> Size fails Problem {
-  if not 0 <= Int(lane) < @lane_count() { fail Problem.unknown_lane(lane) }
-  if @is_removed(Int(lane)) { fail Problem.removed_lane(lane) }
+  if @refusal(lane) is some(problem) { fail problem }
   Int(lane)
+}
+
+// Why a caller can't name a lane for that, if it's unknown or has been removed.
+internal fn Streets.refusal(self, lane: LaneId) -> Problem? {
+  if not 0 <= Int(lane) < @lane_count() { return :unknown_lane(lane) }
+  if @is_removed(Int(lane)) { :removed_lane(lane) } else { none }
 }
 
 internal fn Streets.lane_count(self) -> Size { @lengths.size }

@@ -7,6 +7,7 @@ pub module
 part proofs/step, proofs/gridlocks
 
 import ./change as changes
+import ./engine/approaches { Approaches }
 import ./engine/cells { empty }
 import ./engine/draft { Draft }
 import ./engine/entrances { Entrances }
@@ -41,6 +42,7 @@ pub type Town {
   pub readonly left: Int = 0,
   pub readonly parked: Int = 0,  // These cars count in `left` too.
   streets: Streets,
+  approaches: Approaches,
   road: Road,
   junctions: Junctions,
   signals: Signals,
@@ -89,6 +91,7 @@ pub fn Town.new(plan: Plan) -> Town fails Problem {
 
   town = Town {
     streets: plan.streets,
+    approaches: Approaches.new(plan.streets),
     junctions: Junctions.new(plan),
     road: Road.new(plan.streets.lengths),
     signals: Signals.new(plan.streets),
@@ -184,12 +187,14 @@ pub fn Town.step(edit self) {
 // signals with the same cycle stay in step.
 pub fn Town.set_signal(edit self, junction: JunctionId, phases: [Phase], offset: Int = 0)
     fails Problem {
-  @signals.set(junction, phases, offset, @tick, @streets)
+  @streets.check_junction(junction)
+  @signals.set(junction, @approaches.of(Int(junction)), phases, offset, @tick, @streets)
 }
 
 // Takes away a junction's signal, if it has one, so that all of its lanes are always green.
 pub fn Town.remove_signal(edit self, junction: JunctionId) fails Problem {
-  @signals.remove(junction)
+  @streets.check_junction(junction)
+  @signals.remove(junction, @approaches.of(Int(junction)))
 }
 
 // Has this many cars come to the start of a lane in every so many ticks, evenly spaced, in place of
@@ -340,13 +345,14 @@ pub fn Town.apply(edit self, change: Change) fails Problem {
     }
   }
 
-  draft = Draft.new(change, @streets, @junctions.turns, @signals)
+  draft = Draft.new(change, @streets, @junctions.turns, @approaches)
   lane_count = draft.streets.lane_count()
   waits: ProofOnly<List<Int>> = proof_only(@waits())
   @left += draft.rebuild(edit @road, @streets)
   deals = draft.deals(@road)
   @junctions.change(deals, lane_count)
   heirs = draft.heirs(@streets)
+  @approaches.change(@streets, draft.streets, cut: heirs.keys())
   @signals.change(@streets, draft.streets, heirs)
   hand_over(edit @car_parks, heirs, lane_count)
   @entrances.grow_to(lane_count)
@@ -382,9 +388,8 @@ fn hand_over(edit car_parks: LaneSet, heirs: Map<Size, Size?>, lane_count: Size)
 }
 
 fn Town.check_cell(self, lane: LaneId, cell: Int) {
-  if not @has_lane(lane) { fail Problem.unknown_lane(lane) }
-  if 0 <= cell < @length(lane) { return }
-  fail if @is_removed(lane) { Problem.removed_lane(lane) } else { Problem.unknown_cell(lane, cell) }
+  if @has_lane(lane) and 0 <= cell < @length(lane) { return }
+  fail @streets.refusal(lane) else Problem.unknown_cell(lane, cell)
 }
 
 // Counts every lane that the town has ever had, so that a loop up to this meets them all.

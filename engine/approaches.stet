@@ -1,4 +1,7 @@
 // The lanes that end at each junction, in order, unless they've been removed.
+//
+// A town keeps these beside its Streets, since a plan has no use for them, and each change copies
+// the Streets.
 import ../streets { Streets }
 
 pub type Approaches {

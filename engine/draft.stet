@@ -8,9 +8,9 @@ import ../change { Change, Edit }
 import ../plan { out_of_town }
 import ../problem { JunctionId, LaneId, Problem }
 import ../streets { Streets }
+import ./approaches { Approaches }
 import ./cells as rules
 import ./road { Road }
-import ./signals { Signals }
 import ./turns { Deal, Turn, Turns }
 
 // Some of the cells of a lane, as it was before the change.
@@ -28,7 +28,7 @@ type Lane {
 pub type Draft { pub readonly streets: Streets, lanes: Map<Size, Lane> = Map() }
 
 // The rest are the town's, from before the change.
-pub fn Draft.new(change: Change, streets: Streets, turns: Turns, signals: Signals) -> Draft
+pub fn Draft.new(change: Change, streets: Streets, turns: Turns, approaches: Approaches) -> Draft
     fails Problem {
   claim if succeeds {
     result.is_of(streets)
@@ -48,7 +48,7 @@ pub fn Draft.new(change: Change, streets: Streets, turns: Turns, signals: Signal
     draft.add(each, turns, proof_only(streets))
   }
 
-  draft.drop_lost_turns(streets, turns, signals)
+  draft.drop_lost_turns(streets, turns, approaches)
   if draft.dead_end() is some(lane) { fail Problem.dead_end(LaneId(lane)) }
   draft
 }
@@ -141,7 +141,7 @@ fn Draft.remove_lane(edit self, id: LaneId, before: Turns) fails Problem {
 
 // Drops every turn into a lane that's been removed. If the edits haven't touched the lane that has
 // such a turn, it's among the approaches of the junction that the removed one started at.
-fn Draft.drop_lost_turns(edit self, streets: Streets, turns: Turns, signals: Signals) {
+fn Draft.drop_lost_turns(edit self, streets: Streets, turns: Turns, approaches: Approaches) {
   proved require @is_of(streets)
   claim @is_of(streets) and identical(@streets, old @streets)
   claim every lane in 0..@streets.lane_count() {
@@ -157,7 +157,7 @@ fn Draft.drop_lost_turns(edit self, streets: Streets, turns: Turns, signals: Sig
   for junction in Set.of(removed.map(lane => streets.start_of(lane))) {
     invariant @has_only_touched(before, streets, turns)
 
-    for lane in signals.approaches_of(junction) {
+    for lane in approaches.of(junction) {
       invariant @has_only_touched(before, streets, turns)
 
       has_lost_turn = turns.deal_of(lane).list().any(turn => is_lost(turn, @streets))

@@ -3,7 +3,6 @@
 // If each of a signal's lights can be left to a timer, it is, and the phases aren't kept.
 import ../problem { JunctionId, LaneId, Problem }
 import ../streets { Streets }
-import ./approaches { Approaches }
 import ./lane_sets { LaneSet }
 import ./timers { Timer, Timers }
 
@@ -24,7 +23,6 @@ type PhasedSignals {
 
 pub type Signals {
   pub readonly green: LaneSet,
-  approaches: Approaches,
   has_signal: List<Bool>,  // For each junction.
   timers: Timers,
   phased: PhasedSignals = PhasedSignals {},
@@ -33,7 +31,6 @@ pub type Signals {
 pub fn Signals.new(streets: Streets) -> Signals {
   Signals {
     green: LaneSet.of_all(streets.lane_count()),
-    approaches: Approaches.new(streets),
     has_signal: List.filled(streets.junction_count, false),
     timers: Timers.new(streets.lane_count()),
   }
@@ -42,7 +39,6 @@ pub fn Signals.new(streets: Streets) -> Signals {
 // Follows a change to the streets. Each lane in `heirs` gives up its light, and the lane that's
 // listed for it, if any, takes that over. Every signal keeps its timing.
 pub fn Signals.change(edit self, before: Streets, after: Streets, heirs: Map<Size, Size?>) {
-  @approaches.change(before, after, heirs.keys())
   @has_signal.grow_to(after.junction_count, false)
   @green.grow_to(after.lane_count())
   @timers.grow_to(after.lane_count())
@@ -67,17 +63,16 @@ fn Signals.light_as_new(edit self, lane: Size, streets: Streets) {
 }
 
 // Gives a junction a cycle whose first phase starts at the tick `offset`, and shows the phase that
-// the tick `now` falls in.
+// the tick `now` falls in. `approaches` has the lanes that end there, in order.
 pub fn Signals.set(
   edit self,
   junction: JunctionId,
+  approaches: [u32],
   phases: [Phase],
   offset: Int,
   now: Int,
   streets: Streets,
 ) fails Problem {
-  @check_junction(junction)
-  approaches = @approaches.of(Int(junction))
   if phases.is_empty() or phases.any(phase => phase.ticks == 0) { fail Problem.no_ticks }
 
   var lights = List.filled(approaches.size, Light {}), cycle = 0
@@ -107,15 +102,16 @@ pub fn Signals.set(
 
 // Why a lane that isn't one of a junction's approaches can't have a green light there.
 fn refusal_of(lane: LaneId, junction: JunctionId, streets: Streets) -> Problem {
-  is_removed = 0 <= Int(lane) < streets.lane_count() and streets.is_removed(Int(lane))
-  if is_removed { :removed_lane(lane) } else { :not_an_approach(lane, junction) }
+  match streets.refusal(lane) {
+    some(:removed_lane(_)) => :removed_lane(lane)
+    else => :not_an_approach(lane, junction)
+  }
 }
 
-pub fn Signals.remove(edit self, junction: JunctionId) fails Problem {
-  @check_junction(junction)
+pub fn Signals.remove(edit self, junction: JunctionId, approaches: [u32]) {
   @has_signal[Int(junction)] = false
   @phased.remove(junction)
-  for lane in @approaches.of(Int(junction)) {
+  for lane in approaches {
     @green.add(lane)
     @timers.set(lane, Timer {})
   }
@@ -125,12 +121,6 @@ pub fn Signals.remove(edit self, junction: JunctionId) fails Problem {
 pub fn Signals.advance(edit self, now: Int) {
   @timers.advance(edit @green)
   @phased.advance(edit @green, now)
-}
-
-pub fn Signals.approaches_of(self, junction: Size) -> [u32] { @approaches.of(junction) }
-
-fn Signals.check_junction(self, junction: JunctionId) fails Problem {
-  if not 0 <= Int(junction) < @has_signal.size { fail Problem.unknown_junction(junction) }
 }
 
 // The approaches are in order, so this is a binary search.
