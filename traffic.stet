@@ -8,6 +8,7 @@ part proofs/step, proofs/gridlocks
 
 import ./change as changes
 import ./engine/approaches { Approaches }
+import ./engine/car_parks { CarParks }
 import ./engine/cells { empty }
 import ./engine/draft { Draft }
 import ./engine/entrances { Entrances }
@@ -47,7 +48,7 @@ pub type Town {
   junctions: Junctions,
   signals: Signals,
   entrances: Entrances,
-  car_parks: LaneSet,
+  car_parks: CarParks,
   rings: Rings,
 } where road.lane_count == junctions.crossings.lane_count
   claim @has_valid_parts()
@@ -96,11 +97,11 @@ pub fn Town.new(plan: Plan) -> Town fails Problem {
     road: Road.new(plan.streets.lengths),
     signals: Signals.new(plan.streets),
     entrances: Entrances.new(plan.lane_count()),
-    car_parks: LaneSet.new(plan.lane_count()),
+    car_parks: CarParks.new(plan.lane_count()),
     rings: Rings.new(plan.lane_count()),
   }
 
-  proof new_town_has_no_rings(town.road, town.junctions.turns, town.car_parks, town.rings)
+  proof new_town_has_no_rings(town.road, town.junctions.turns, town.car_parks.lanes, town.rings)
   town
 }
 
@@ -156,9 +157,14 @@ pub fn Town.step(edit self) {
   }
 
   scene: ProofOnly<Scene> = proof_only(
-    Scene { road: @road, turns: @junctions.turns, green: @signals.green, car_parks: @car_parks }
+    Scene {
+      road: @road,
+      turns: @junctions.turns,
+      green: @signals.green,
+      car_parks: @car_parks.lanes,
+    }
   )
-  (exits, parked) = @junctions.make_claims(@road, @signals.green, @car_parks)
+  (exits, parked) = @junctions.make_claims(@road, @signals.green, @car_parks.lanes)
   @left += exits + parked
   @parked += parked
   @admitted += @entrances.make_claims(edit @junctions, @road, @tick, scene)
@@ -175,7 +181,7 @@ pub fn Town.step(edit self) {
     step_is_noted(decided, scene, @road, @junctions.turns, before.rings, @rings)
   }
 
-  @rings.update(@road, @junctions.turns, @car_parks)
+  @rings.update(@road, @junctions.turns, @car_parks.lanes)
   @tick += 1
   @signals.advance(@tick)
   proof exits_are_counted(decided, scene, before, self, @lane_count())
@@ -232,14 +238,14 @@ pub fn Town.close_car_park(edit self, lane: LaneId) fails Problem {
 
 fn Town.set_car_park(edit self, lane: LaneId, is_open: Bool) fails Problem {
   index = @streets.index(lane)
-  if @car_parks.has(index) == is_open { return }
+  if @car_parks.lanes.has(index) == is_open { return }
   @car_parks.set(index, is_open)
   @rings.note_change(index)
   proof car_park_is_noted(
     @road,
     @junctions.turns,
-    old @car_parks,
-    @car_parks,
+    old @car_parks.lanes,
+    @car_parks.lanes,
     index,
     old @rings,
     @rings,
@@ -262,7 +268,7 @@ pub fn Town.place_car(edit self, lane: LaneId, cell: Int, speed: Speed = 0) fail
     old @road,
     @road,
     @junctions.turns,
-    @car_parks,
+    @car_parks.lanes,
     Int(lane),
     cell,
     speed,
@@ -288,7 +294,7 @@ pub fn Town.remove_car(edit self, lane: LaneId, cell: Int) fails Problem {
     old @road,
     @road,
     @junctions.turns,
-    @car_parks,
+    @car_parks.lanes,
     Int(lane),
     cell,
     empty,
@@ -354,37 +360,15 @@ pub fn Town.apply(edit self, change: Change) fails Problem {
   heirs = draft.heirs(@streets)
   @approaches.change(@streets, draft.streets, cut: heirs.keys())
   @signals.change(@streets, draft.streets, heirs)
-  hand_over(edit @car_parks, heirs, lane_count)
-  @entrances.grow_to(lane_count)
-  for lane in draft.removed_lanes() {
-    invariant @entrances.is_valid(lane_count)
-
-    @entrances.remove(lane)
-  }
-
+  @car_parks.change(heirs, lane_count)
+  @entrances.change(draft.removed_lanes(), lane_count)
   @rings.note_changes(
     deals.keys(),
     lane_count,
     waits,
-    proof_only(rings.waits_of(@road, @junctions.turns, @car_parks)),
+    proof_only(rings.waits_of(@road, @junctions.turns, @car_parks.lanes)),
   )
   @streets = draft.streets
-}
-
-// A car park stays with its stop line, which a change may give to a new lane or remove.
-fn hand_over(edit car_parks: LaneSet, heirs: Map<Size, Size?>, lane_count: Size) {
-  claim car_parks.words.size == max(old car_parks.words.size, (lane_count + 63) / 64)
-  claim every lane: Size {
-    car_parks.holds(lane) == (old car_parks).holds(lane)
-      or heirs.has(lane) and not car_parks.holds(lane)
-      or any _, heir in heirs { heir == lane }
-  }
-
-  car_parks.grow_to(lane_count)
-  for lane, heir in heirs {
-    if heir is some(rest) { car_parks.set(rest, car_parks.has(lane)) }
-    car_parks.set(lane, false)
-  }
 }
 
 fn Town.check_cell(self, lane: LaneId, cell: Int) {
@@ -426,7 +410,7 @@ pub fn Town.has_car_park(self, lane: LaneId) -> Bool {
   require @has_lane(lane)
   claim result == @offers_parking(Int(lane))
 
-  @car_parks.has(Int(lane))
+  @car_parks.lanes.has(Int(lane))
 }
 
 // Counts the cars that are on the roads. It's always `admitted - left`.
@@ -484,7 +468,7 @@ pub fn Town.gridlocks(self) -> List<List<LaneId>> {
     }
   }
 
-  @rings.list(@road, @junctions.turns, @car_parks)
+  @rings.list(@road, @junctions.turns, @car_parks.lanes)
 }
 
 // Calls visit with the lane, the cell and the speed of every car, a lane at a time and front first.
@@ -513,7 +497,7 @@ spec fn Town.has_cell(self, lane: LaneId, cell: Int, holds_car: Bool) -> Bool {
 
 spec fn Town.shows_green(self, lane: Int) -> Bool { @signals.green.holds(lane) }
 
-spec fn Town.offers_parking(self, lane: Int) -> Bool { @car_parks.holds(lane) }
+spec fn Town.offers_parking(self, lane: Int) -> Bool { @car_parks.lanes.holds(lane) }
 
 // This lane has a car park or not, as given, and the others are as they were.
 spec fn Town.has_car_parks_of(self, before: Town, lane: Int, is_open: Bool) -> Bool {
@@ -596,7 +580,7 @@ spec fn Town.is_gridlock(self, ring: [LaneId]) -> Bool {
   }
 }
 
-spec fn Town.waits(self) -> List<Int> { rings.waits_of(@road, @junctions.turns, @car_parks) }
+spec fn Town.waits(self) -> List<Int> { rings.waits_of(@road, @junctions.turns, @car_parks.lanes) }
 
 spec fn Town.has_valid_parts(self) -> Bool {
   lanes = @road.lane_count

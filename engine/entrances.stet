@@ -53,12 +53,19 @@ pub fn Entrances.new(lane_count: Size) -> Entrances {
   Entrances { districts: List.filled(district_count(lane_count), District {}) }
 }
 
-pub fn Entrances.grow_to(edit self, lane_count: Size) {
+// Follows a change to the streets, which has removed these lanes and leaves that many.
+pub fn Entrances.change(edit self, removed: [Size], lane_count: Size) {
   claim every count in 0..=lane_count {
     if (old self).is_valid(count) { @is_valid(lane_count) }
   }
 
   @districts.grow_to(district_count(lane_count), District {})
+  spec grown = self
+  for lane in removed {
+    invariant if grown.is_valid(lane_count) { @is_valid(lane_count) }
+
+    @remove(lane)
+  }
 }
 
 pub fn Entrances.set(edit self, lane: Size, cars: u32, ticks: u32, now: Int) {
@@ -81,7 +88,7 @@ pub fn Entrances.set(edit self, lane: Size, cars: u32, ticks: u32, now: Int) {
 }
 
 // Takes away a lane's entrance, if it has one, with the cars that are waiting there.
-pub fn Entrances.remove(edit self, lane: Size) {
+fn Entrances.remove(edit self, lane: Size) {
   claim every lane_count: Size {
     if (old self).is_valid(lane_count) { @is_valid(lane_count) }
   }
