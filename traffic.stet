@@ -164,12 +164,12 @@ pub fn Town.step(edit self) {
       car_parks: @car_parks.lanes,
     }
   )
-  (exits, parked) = @junctions.make_claims(@road, @signals.green, @car_parks.lanes)
+  (exits, parked) = @junctions.make_bids(@road, @signals.green, @car_parks.lanes)
   @left += exits + parked
   @parked += parked
-  @admitted += @entrances.make_claims(edit @junctions, @road, @tick, scene)
+  @admitted += @entrances.make_bids(edit @junctions, @road, @tick, scene)
   spec decided = @junctions
-  proof claims_suit_road(decided, scene)
+  proof bids_suit_road(decided, scene)
   @junctions.send_off(@tick)
   edit lanes = @road
   (departing, landings) = (@junctions.departing, @junctions.landings)

@@ -106,10 +106,10 @@ pub fn Entrances.waiting(self, lane: Size, now: Int) -> Int {
   @districts[lane / district_lanes].entrances[index].at(now).waiting
 }
 
-// Claims each entrance's lane for the first car there, and returns the number of claims that were
-// granted. This must come after the lanes' own claims, so that none can take the place of one of
-// these.
-pub fn Entrances.make_claims(
+// Bids for each entrance's lane on behalf of the first car there, and returns the number of bids
+// that were granted. This must come after the lanes' own bids, so that none can take the place of
+// one of these.
+pub fn Entrances.make_bids(
   edit self,
   edit junctions: Junctions,
   road: Road,
@@ -125,7 +125,7 @@ pub fn Entrances.make_claims(
 
   if @indexes.is_empty() { return 0 }
   spec before = junctions
-  claimed = landings_of(junctions)
+  granted = landings_of(junctions)
   (holders, crossings) = (junctions.holders, junctions.crossings)
   edit districts = @districts[..]
   edit landings = junctions.landings[..]
@@ -147,14 +147,14 @@ pub fn Entrances.make_claims(
         }
     }
 
-    districts[index].make_claims(
+    districts[index].make_bids(
       index * district_lanes,
       road.rooms,
       holders,
       crossings,
       edit landings.chunk_up_to(index, district_lanes),
       now,
-      claimed,
+      granted,
     )
   })
 
@@ -190,7 +190,7 @@ inline fn landings_of(junctions: Junctions) -> ProofOnly<List<Landing>> {
 }
 
 // `landings` is the district's part of the town's.
-fn District.make_claims(
+fn District.make_bids(
   edit self,
   first_lane: Size,
   rooms: [Room],
@@ -198,24 +198,24 @@ fn District.make_claims(
   crossings: Crossings,
   edit landings: [Landing],
   now: Int,
-  claimed: ProofOnly<List<Landing>>,  // The town's landings, as the lanes' claims left them.
+  granted: ProofOnly<List<Landing>>,  // The town's landings, as the lanes' bids left them.
 ) {
   proved require @has_lanes(first_lane, holders.size)
-  proved require landings.size == min(district_lanes, claimed.size - first_lane)
-  proved require every k in 0..landings.size { landings[k] == claimed[first_lane + k] }
-  claim @has_admitted(first_lane, rooms, holders, claimed)
+  proved require landings.size == min(district_lanes, granted.size - first_lane)
+  proved require every k in 0..landings.size { landings[k] == granted[first_lane + k] }
+  claim @has_admitted(first_lane, rooms, holders, granted)
   claim every k in 0..landings.size {
-    landings[k] == if @entered[k] { entry(rooms, first_lane + k) } else { claimed[first_lane + k] }
+    landings[k] == if @entered[k] { entry(rooms, first_lane + k) } else { granted[first_lane + k] }
   }
 
   @admitted = 0
   @beaten_lanes.clear()
   @entered = proof_only(List.filled(landings.size, false))
   for index, lane in @lanes {
-    invariant @has_admitted(first_lane, rooms, holders, claimed)
+    invariant @has_admitted(first_lane, rooms, holders, granted)
     invariant every k in 0..landings.size {
       landings[k]
-        == if @entered[k] { entry(rooms, first_lane + k) } else { claimed[first_lane + k] }
+        == if @entered[k] { entry(rooms, first_lane + k) } else { granted[first_lane + k] }
     }
 
     invariant every later in index..@lanes.size { @entered.get(@lanes[later] - first_lane) != true }

@@ -1,11 +1,12 @@
 // Decides which cars cross a junction in a tick.
 //
-// Claims are made from where the cars were before the tick, and carried out after the road has
-// moved. Cars only move forward, so the room that a claim counted on is still free by then, and as
-// each lane is granted to one claim, nothing else lands in it.
+// A car that reaches a green light bids for the lane that it's heading for. Bids are made from
+// where the cars were before the tick, and carried out after the road has moved. Cars only move
+// forward, so the room that a bid counted on is still free by then, and as each lane is granted to
+// one bid, nothing else lands in it.
 //
-// Of two claims on a lane, the same one wins whichever is made first. So each district settles the
-// claims between its own lanes on a core of its own, and the rest are settled afterward.
+// Of two bids for a lane, the same one wins whichever is made first. So each district settles the
+// bids between its own lanes on a core of its own, and the rest are settled afterward.
 part proofs/junctions
 
 import masks
@@ -21,18 +22,18 @@ import ./road { Road }
 import ./rows { Row, load }
 import ./turns { Deal, Headings, Turns }
 
-type Claim { from: u32, to: u32, landing: Landing }
+type Bid { from: u32, to: u32, landing: Landing }
 
 // What a district's cars do in a tick, other than cross into one of its own lanes.
-type Outgoing { claims: List<Claim> = [], cars_leaving_town: Int = 0, cars_parking: Int = 0 }
+type Outgoing { bids: List<Bid> = [], cars_leaving_town: Int = 0, cars_parking: Int = 0 }
 
 pub type Junctions {
   pub readonly turns: Turns,
   pub readonly crossings: Crossings,
   // The rest are about the latest tick.
   pub departing: LaneSet,           // The lanes whose front cars cross.
-  pub landings: List<Landing>,      // For each lane, that of the claim that holds it.
-  pub readonly holders: List<u32>,  // For each lane that another lane has claimed, that lane.
+  pub landings: List<Landing>,      // For each lane, that of the bid that holds it.
+  pub readonly holders: List<u32>,  // For each lane that another lane has bid for, that lane.
   outgoing: List<Outgoing>,
 }
 
@@ -68,9 +69,9 @@ pub fn Junctions.change(edit self, deals: Map<Size, Deal>, lane_count: Size) {
   @outgoing.grow_to(district_count(lane_count), Outgoing {})
 }
 
-// Lets each car that arrives at a green light claim the lane that it's heading for. Returns the
+// Lets each car that arrives at a green light bid for the lane that it's heading for. Returns the
 // numbers of cars that leave town and that park instead.
-pub fn Junctions.make_claims(
+pub fn Junctions.make_bids(
   edit self,
   road: Road,
   green: LaneSet,
@@ -98,7 +99,7 @@ pub fn Junctions.make_claims(
     invariant every done in 0..district { scene.is_outgoing(outgoing[done], done, landings.size) }
 
     spec before = book_of(0, departing, landings, holders)
-    claim_in_district(
+    bid_in_district(
       district,
       road,
       turns,
@@ -114,7 +115,7 @@ pub fn Junctions.make_claims(
     proof district_is_kept(scene, before, book_of(0, departing, landings, holders), district)
   })
 
-  totals = settle_far_claims(
+  totals = settle_far_bids(
     outgoing,
     crossings,
     edit departing,
@@ -122,12 +123,12 @@ pub fn Junctions.make_claims(
     edit holders,
     scene_of(road, turns, green, car_parks),
   )
-  proof claims_are_settled(scene, self)
+  proof bids_are_settled(scene, self)
   totals
 }
 
-// Settles the claims between districts, and returns the numbers of cars that leave town and park.
-inline fn settle_far_claims(
+// Settles the bids between districts, and returns the numbers of cars that leave town and park.
+inline fn settle_far_bids(
   outgoing: [Outgoing],
   crossings: Crossings,
   edit departing: [u64],
@@ -152,14 +153,14 @@ inline fn settle_far_claims(
 
     spec stop = min(start + district_lanes, all)
     spec var next = start
-    for index, bid in each.claims {
-      // Each lane is held by one of the claims so far, and the others on it have been withdrawn.
+    for index, bid in each.bids {
+      // Each lane is held by one of the bids so far, and the others for it have been withdrawn.
       invariant scene.is_kept_far(book_of(0, departing, landings, holders), next)
-      invariant next == after_claims(each.claims, index, start)
+      invariant next == after_bids(each.bids, index, start)
 
       spec before = book_of(0, departing, landings, holders)
       settle(bid, crossings, 0, edit departing, edit landings, edit holders)
-      proof far_claim_is_settled(scene, bid, before, book_of(0, departing, landings, holders), next)
+      proof far_bid_is_settled(scene, bid, before, book_of(0, departing, landings, holders), next)
       spec next = bid.from + 1
     }
 
@@ -179,7 +180,7 @@ const batch_blocks = 8
 const prefetch_blocks = 3
 
 // The lists are the district's parts of the town's.
-simd fn claim_in_district(
+simd fn bid_in_district(
   district: Size,
   road: Road,
   turns: Turns,
@@ -206,14 +207,14 @@ simd fn claim_in_district(
   }
 
   claim scene.is_kept_near(book_of(first, departing, landings, holders), end, end)
-  claim scene.lists_claims(outgoing.claims, first, end)
+  claim scene.lists_bids(outgoing.bids, first, end)
   claim outgoing.cars_leaving_town == scene.leavers(end) - scene.leavers(first)
   claim outgoing.cars_parking == scene.parkers(end) - scene.parkers(first)
 
   (first_lane, fronts) = (district * district_lanes, road.fronts(district))
   rooms = road.rooms[..road.lane_count]
   landings.fill(0)
-  outgoing.claims.clear()
+  outgoing.bids.clear()
   (parking, cars_parking) = parkers_in_district(
     district,
     road,
@@ -236,7 +237,7 @@ simd fn claim_in_district(
     for block in first_block..end_block {
       spec at = first + 64 * block
 
-      // The batch's earlier blocks are noted, but none of its claims is settled yet.
+      // The batch's earlier blocks are noted, but none of its bids is settled yet.
       invariant scene.is_kept_near(book_of(first, departing, landings, holders), at, start)
       invariant cars_leaving_town == scene.leavers(at) - scene.leavers(first)
 
@@ -265,22 +266,22 @@ simd fn claim_in_district(
 
     spec var next = start
     for index, mover in movers[..count] {
-      // Each earlier mover's claim is settled, or listed if it's on another district's lane.
+      // Each earlier mover's bid is settled, or listed if it's for another district's lane.
       invariant next == after_movers(movers[..count], index, first, start)
       invariant scene.is_kept_near(book_of(first, departing, landings, holders), stop, next)
-      invariant scene.lists_claims(outgoing.claims, first, next)
+      invariant scene.lists_bids(outgoing.bids, first, next)
 
       landing = lane_ends.landing(fronts[mover.from], rooms[mover.to])
-      bid = Claim { from: u32(first_lane + mover.from), to: mover.to, landing }
+      bid = Bid { from: u32(first_lane + mover.from), to: mover.to, landing }
       spec before = book_of(first, departing, landings, holders)
       proof mover_is_next(scene, movers[..count], first, start, stop, index)
-      proof claims_go_on(scene, outgoing.claims, first, next, bid)
+      proof bids_go_on(scene, outgoing.bids, first, next, bid)
       if mover.to / district_lanes == district {
         settle(bid, crossings, first_lane, edit departing, edit landings, edit holders)
         spec after = book_of(first, departing, landings, holders)
-        proof near_claim_is_settled(scene, bid, before, after, stop, next)
+        proof near_bid_is_settled(scene, bid, before, after, stop, next)
       } else {
-        outgoing.claims.push(bid)
+        outgoing.bids.push(bid)
         proof near_lanes_are_skipped(scene, before, stop, next, bid.from + 1)
       }
 
@@ -365,7 +366,7 @@ inline fn find_movers(
 }
 
 // Returns the district's lanes whose front cars park, and their number. Few blocks have a car park,
-// so this is kept out of the loop that makes the claims, which it would slow.
+// so this is kept out of the loop that makes the bids, which it would slow.
 simd fn parkers_in_district(
   district: Size,
   road: Road,
@@ -422,7 +423,7 @@ simd fn parkers_in_district(
 }
 
 // Of a block's cars that arrive at a car park on green, returns those that are heading for a full
-// lane, and counts them. They claim no lane, so no rival can stop them.
+// lane, and counts them. They bid for no lane, so no rival can stop them.
 inline fn find_parkers(
   arrivals: u64,
   headings: Headings,
@@ -471,11 +472,11 @@ inline fn find_parkers(
   parking
 }
 
-// Gives a claim its lane, unless a better one has it, and takes the loser out of `departing`. The
+// Gives a bid its lane, unless a better one has it, and takes the loser out of `departing`. The
 // winner is the one whose lane has gone longer without sending a car, and on a tie, the lower lane.
 // The lists start at `first_lane`.
 inline fn settle(
-  bid: Claim,
+  bid: Bid,
   crossings: Crossings,
   first_lane: Size,
   edit departing: [u64],
@@ -506,7 +507,7 @@ inline fn settle(
   holders[to] = bid.from
 }
 
-// Counts the cars whose claims stand, and chooses where the cars behind them will go.
+// Counts the cars whose bids stand, and chooses where the cars behind them will go.
 pub fn Junctions.send_off(edit self, tick: Int) {
   spec lanes = old @holders.size
 
@@ -560,7 +561,7 @@ pub const stays = -1
 pub const leaves_town = -2
 pub const parks = -3
 
-// The lane that a lane's front car claims, or else one of those three.
+// The lane that a lane's front car bids for, or else one of those three.
 pub spec fn Scene.goal(self, lane: Int) -> Int {
   opaque
 
@@ -631,7 +632,7 @@ pub spec fn Junctions.entered_before(self, scene: Scene, end: Int) -> Int {
 }
 
 // A car that's leaving town or parking departs, and one that stays doesn't. Some car comes into a
-// lane that's claimed, and a car that departs for it is that one.
+// lane that's bid for, and a car that departs for it is that one.
 pub spec fn Junctions.is_departure_right(self, scene: Scene, lane: Int) -> Bool {
   goal = scene.goal(lane)
   if goal < 0 { return @departing.holds(lane) == (goal != stays) }

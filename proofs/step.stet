@@ -1,4 +1,4 @@
-// Why the junctions' claims and the road's driving, taken together, keep every car.
+// Why the junctions' bids and the road's driving, taken together, keep every car.
 part of traffic
 
 spec fn is_decided(junctions: Junctions, scene: Scene) -> Bool {
@@ -44,7 +44,7 @@ proof fn car_lands(junctions: Junctions, scene: Scene, lane: Int) {
   )
 }
 
-proof fn claims_suit_road(junctions: Junctions, scene: Scene) {
+proof fn bids_suit_road(junctions: Junctions, scene: Scene) {
   spec lanes = scene.road.lane_count
 
   require is_decided(junctions, scene)

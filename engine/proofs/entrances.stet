@@ -1,4 +1,4 @@
-// Why a car from an entrance takes the place of any that had claimed its lane, and is counted once.
+// Why a car from an entrance takes the place of any that had bid for its lane, and is counted once.
 part of entrances
 
 spec fn District.has_lanes(self, first: Int, lane_count: Int) -> Bool {
@@ -16,27 +16,27 @@ spec fn is_listed(lanes: [u32], count: Int, lane: Int) -> Bool {
   any index in 0..min(count, lanes.size) { lanes[index] == lane }
 }
 
-// The district has counted the cars that came in, and listed the lanes whose claims those beat.
+// The district has counted the cars that came in, and listed the lanes whose bids those beat.
 spec fn District.has_admitted(
   self,
   first: Int,
   rooms: [Room],
   holders: [u32],
-  claimed: [Landing],
+  granted: [Landing],
 ) -> Bool {
   first >= 0
-    and @entered.size == min(district_lanes, claimed.size - first)
+    and @entered.size == min(district_lanes, granted.size - first)
     and @admitted == @entered.count(has_car => has_car)
     and (every k, has_car in @entered {
       if has_car {
         first + k < holders.size
           and entry(rooms, first + k) != 0
-          and (claimed[first + k] == 0 or @beaten_lanes.has(holders[first + k]))
+          and (granted[first + k] == 0 or @beaten_lanes.has(holders[first + k]))
       }
     })
     and every beaten in @beaten_lanes {
       any k in 0..@entered.size {
-        @entered[k] and claimed[first + k] != 0 and holders.get(first + k) == beaten
+        @entered[k] and granted[first + k] != 0 and holders.get(first + k) == beaten
       }
     }
 }

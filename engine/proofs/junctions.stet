@@ -1,12 +1,12 @@
-// Why each lane is granted to one claim, and every other claim on it is withdrawn.
+// Why each lane is granted to one bid, and every other bid for it is withdrawn.
 //
-// Claims are settled in the order of their lanes: first the near ones, which stay in a district,
+// Bids are settled in the order of their lanes: first the near ones, which stay in a district,
 // and then the far ones. So two cursors tell which have been.
 part of junctions
 
 spec data Cursors { near: Int, far: Int = 0 }
 
-// The lists in which claims are settled, for the lanes from `first` on.
+// The lists in which bids are settled, for the lanes from `first` on.
 spec data Book { first: Int, departing: List<u64>, landings: List<u8>, holders: List<u32> }
 
 spec fn book_of(first: Int, departing: [u64], landings: [u8], holders: [u32]) -> Book {
@@ -48,23 +48,23 @@ spec fn Scene.is_target_kept(self, book: Book, done: Cursors, lane: Int) -> Bool
     or @is_settled(holder, done) and @goal(holder) == lane and book.landing(lane) == @offer(holder)
 }
 
-// The book is right about the claims that are settled, and about the lanes before `noted`.
+// The book is right about the bids that are settled, and about the lanes before `noted`.
 spec fn Scene.is_kept(self, book: Book, noted: Int, done: Cursors) -> Bool {
   (every lane in book.first..noted { @is_source_kept(book, done, lane) })
     and every lane in book.first..book.end() { @is_target_kept(book, done, lane) }
 }
 
-// That's so of a district's book, whose near claims are settled for the lanes before `next`.
+// That's so of a district's book, whose near bids are settled for the lanes before `next`.
 spec fn Scene.is_kept_near(self, book: Book, noted: Int, next: Int) -> Bool {
   @is_kept(book, noted, Cursors { near: next })
 }
 
-// That's so of the town's book, in which only the far claims from `next` on are left to settle.
+// That's so of the town's book, in which only the far bids from `next` on are left to settle.
 spec fn Scene.is_kept_far(self, book: Book, next: Int) -> Bool {
   @is_kept(book, book.end(), Cursors { near: book.end(), far: next })
 }
 
-// The districts before `end` have settled their near claims.
+// The districts before `end` have settled their near bids.
 spec fn Scene.is_kept_below(self, book: Book, end: Int) -> Bool {
   done = Cursors { near: end }
   every lane in 0..end {
@@ -72,7 +72,7 @@ spec fn Scene.is_kept_below(self, book: Book, end: Int) -> Bool {
   }
 }
 
-spec fn Scene.is_claim(self, bid: Claim) -> Bool {
+spec fn Scene.is_bid(self, bid: Bid) -> Bool {
   bid.to == @goal(bid.from) and bid.landing == @offer(bid.from)
 }
 
@@ -85,7 +85,7 @@ spec fn after_movers(movers: [Mover], count: Int, first: Int, start: Int) -> Int
   if 0 < count <= movers.size { first + movers[count - 1].from + 1 } else { start }
 }
 
-// These are all of the cars that claim a lane, from the lanes in `start..end`, in order.
+// These are all of the cars that bid for a lane, from the lanes in `start..end`, in order.
 spec fn Scene.lists_movers(self, movers: [Mover], first: Int, start: Int, end: Int) -> Bool {
   (every i, mover in movers {
     lane = first + mover.from
@@ -97,30 +97,30 @@ spec fn Scene.lists_movers(self, movers: [Mover], first: Int, start: Int, end: I
     and every skipped in after_movers(movers, movers.size, first, start)..end { @goal(skipped) < 0 }
 }
 
-spec fn after_claims(claims: [Claim], count: Int, start: Int) -> Int {
-  if 0 < count <= claims.size { claims[count - 1].from + 1 } else { start }
+spec fn after_bids(bids: [Bid], count: Int, start: Int) -> Int {
+  if 0 < count <= bids.size { bids[count - 1].from + 1 } else { start }
 }
 
-// These are all of the far claims from the lanes in `start..end`, in order.
-spec fn Scene.lists_claims(self, claims: [Claim], start: Int, end: Int) -> Bool {
-  (every i, bid in claims {
-    after_claims(claims, i, start) <= bid.from < end
-      and @is_claim(bid)
+// These are all of the far bids from the lanes in `start..end`, in order.
+spec fn Scene.lists_bids(self, bids: [Bid], start: Int, end: Int) -> Bool {
+  (every i, bid in bids {
+    after_bids(bids, i, start) <= bid.from < end
+      and @is_bid(bid)
       and @is_far(bid.from)
-      and every skipped in after_claims(claims, i, start)..bid.from { not @is_far(skipped) }
-  }) and every skipped in after_claims(claims, claims.size, start)..end { not @is_far(skipped) }
+      and every skipped in after_bids(bids, i, start)..bid.from { not @is_far(skipped) }
+  }) and every skipped in after_bids(bids, bids.size, start)..end { not @is_far(skipped) }
 }
 
 spec fn Scene.is_outgoing(self, outgoing: Outgoing, district: Int, lanes: Int) -> Bool {
   start = district * district_lanes
   end = min(start + district_lanes, lanes)
-  @lists_claims(outgoing.claims, start, end)
+  @lists_bids(outgoing.bids, start, end)
     and outgoing.cars_leaving_town == @leavers(end) - @leavers(start)
     and outgoing.cars_parking == @parkers(end) - @parkers(start)
 }
 
-// What `settle` does, whichever claim wins.
-spec fn is_settling(bid: Claim, before: Book, after: Book) -> Bool {
+// What `settle` does, whichever bid wins.
+spec fn is_settling(bid: Bid, before: Book, after: Book) -> Bool {
   is_contested = before.landing(bid.to) != 0
   holder = before.holder(bid.to)
   wins = after.holder(bid.to) == bid.from
@@ -206,11 +206,11 @@ proof fn mover_is_next(
   claim every skipped in next..lane { scene.goal(skipped) < 0 }
 }
 
-proof fn claims_go_on(scene: Scene, claims: [Claim], start: Int, next: Int, bid: Claim) {
-  require scene.lists_claims(claims, start, next), start <= next <= bid.from, scene.is_claim(bid)
+proof fn bids_go_on(scene: Scene, bids: [Bid], start: Int, next: Int, bid: Bid) {
+  require scene.lists_bids(bids, start, next), start <= next <= bid.from, scene.is_bid(bid)
   require every skipped in next..bid.from { scene.goal(skipped) < 0 }
-  claim scene.lists_claims(
-    if scene.is_far(bid.from) { claims + [bid] } else { claims },
+  claim scene.lists_bids(
+    if scene.is_far(bid.from) { bids + [bid] } else { bids },
     start,
     bid.from + 1,
   )
@@ -241,16 +241,16 @@ proof fn far_lanes_are_skipped(scene: Scene, book: Book, from: Int, to: Int) {
   claim scene.is_kept_far(book, to)
 }
 
-proof fn claim_is_settled(
+proof fn bid_is_settled(
   scene: Scene,
-  bid: Claim,
+  bid: Bid,
   before: Book,
   after: Book,
   noted: Int,
   done: Cursors,
   next: Cursors,
 ) {
-  require scene.is_kept(before, noted, done), is_settling(bid, before, after), scene.is_claim(bid)
+  require scene.is_kept(before, noted, done), is_settling(bid, before, after), scene.is_bid(bid)
   require before.first <= bid.from < noted <= before.end(),
     before.first >= 0,
     not scene.is_settled(bid.from, done)
@@ -263,33 +263,33 @@ proof fn claim_is_settled(
   prove bid.landing != 0
 }
 
-proof fn near_claim_is_settled(
+proof fn near_bid_is_settled(
   scene: Scene,
-  bid: Claim,
+  bid: Bid,
   before: Book,
   after: Book,
   noted: Int,
   next: Int,
 ) {
   require scene.is_kept_near(before, noted, next), is_settling(bid, before, after)
-  require scene.is_claim(bid), scene.is_near(bid.from)
+  require scene.is_bid(bid), scene.is_near(bid.from)
   require 0 <= before.first <= next <= bid.from < noted <= before.end()
   require every lane in next..bid.from { not scene.is_near(lane) }
   claim scene.is_kept_near(after, noted, bid.from + 1)
 
   done = Cursors { near: bid.from }
-  claim_is_settled(scene, bid, before, after, noted, done, Cursors { near: bid.from + 1 })
+  bid_is_settled(scene, bid, before, after, noted, done, Cursors { near: bid.from + 1 })
 }
 
-proof fn far_claim_is_settled(scene: Scene, bid: Claim, before: Book, after: Book, next: Int) {
+proof fn far_bid_is_settled(scene: Scene, bid: Bid, before: Book, after: Book, next: Int) {
   require scene.is_kept_far(before, next), is_settling(bid, before, after)
-  require scene.is_claim(bid), scene.is_far(bid.from)
+  require scene.is_bid(bid), scene.is_far(bid.from)
   require before.first == 0, next <= bid.from < before.end()
   require every lane in next..bid.from { not scene.is_far(lane) }
   claim scene.is_kept_far(after, bid.from + 1)
 
   done = Cursors { near: before.end(), far: bid.from }
-  claim_is_settled(scene, bid, before, after, before.end(), done, Cursors {
+  bid_is_settled(scene, bid, before, after, before.end(), done, Cursors {
     ..done,
     far: bid.from + 1,
   })
@@ -334,7 +334,7 @@ proof fn district_is_kept(scene: Scene, before: Book, after: Book, district: Int
   }
 }
 
-proof fn claims_are_settled(scene: Scene, junctions: Junctions) {
+proof fn bids_are_settled(scene: Scene, junctions: Junctions) {
   spec all = junctions.landings.size
   spec done = Cursors { near: all, far: all }
   spec book = Book {
