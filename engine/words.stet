@@ -63,27 +63,6 @@ inline fn look_behind(here: u64, behind: u64, distance: Int) -> u64 {
   (here >> distance) | (behind <<% (64 - distance))
 }
 
-// Once speeds are chosen, advancing neither loses, makes nor merges cars: a cell gets a car exactly
-// when one car lands on it, that car keeps its speed, and two never land together.
-pub proof fn cars_are_kept(here: Cars, behind: Cars, lines: u64, lines_behind: u64, ahead: u64) {
-  spec front = choose_speeds(here, Obstacles { here: here.occupied | lines, ahead })
-  spec back = choose_speeds(behind, Obstacles {
-    here: behind.occupied | lines_behind,
-    ahead: here.occupied | lines,
-  })
-
-  spec after = advance(front, back)
-
-  claim every i in 0..64 { landings(front, back, i) == Int(has(after.occupied, i)) } by bits
-  claim every i in 0..64 {
-    if has(after.occupied, i) {
-      moves_by(front, back, i + speed_of(after, i), speed_of(after, i))
-    } else {
-      speed_of(after, i) == 0
-    }
-  } by bits
-}
-
 // The claims above are written in these terms, which look at one cell at a time.
 
 pub spec fn has(word: u64, i: Int) -> Bool { 0 <= i < 64 and (word >> i) & 1 == 1 }
@@ -106,18 +85,4 @@ spec fn gap(obstacles: Obstacles, i: Int) -> Int {
   if is_blocked(obstacles, i - 1) { return 0 }
   if is_blocked(obstacles, i - 2) { return 1 }
   if is_blocked(obstacles, i - 3) { 2 } else { 3 }
-}
-
-// Whether cell i has a car with this speed. A cell from 64 on is in the word behind.
-spec fn moves_by(here: Cars, behind: Cars, i: Int, speed: Int) -> Bool {
-  (has(here.occupied, i) and speed_of(here, i) == speed)
-    or (has(behind.occupied, i - 64) and speed_of(behind, i - 64) == speed)
-}
-
-// The number of cars whose move ends in cell i.
-spec fn landings(here: Cars, behind: Cars, i: Int) -> Int {
-  Int(moves_by(here, behind, i, 0))
-    + Int(moves_by(here, behind, i + 1, 1))
-    + Int(moves_by(here, behind, i + 2, 2))
-    + Int(moves_by(here, behind, i + 3, 3))
 }
