@@ -329,7 +329,7 @@ inline fn find_movers(
   claim cars_leaving_town == old cars_leaving_town + scene.leavers(at + 64) - scene.leavers(at)
   claim every k in 0..64 { has_bit(result, k) == scene.drives_on(at + k) }
 
-  // Whether there's room is hard to predict, so no branch depends on it.
+  // The proof has to say which bits are left, which `each_bit` would hide.
   var remaining = arrivals, moving: u64 = 0
   spec var next = 0
   while remaining != 0 {
@@ -347,6 +347,7 @@ inline fn find_movers(
     proof bits_are_skipped(scene, at, next, k)
     spec listed = movers[..count]
     if to < rooms.size {  // Otherwise it's out_of_town.
+      // Whether there's room is hard to predict, so no branch depends on it.
       movers[count] = Mover { from: u32(64 * block + k), to }
       count += Int(rooms[to] != 0)
       moving |= u64(rooms[to] != 0) << k
@@ -441,6 +442,7 @@ inline fn find_parkers(
   claim cars_parking == old cars_parking + scene.parkers(at + 64) - scene.parkers(at)
   claim scene.are_parkers(result, at)
 
+  // The proof has to say which bits are left, which `each_bit` would hide.
   var remaining = arrivals, parking: u64 = 0
   spec var next = 0
   while remaining != 0 {

@@ -125,6 +125,7 @@ pub fn LaneSet.list(self) -> List<u32> {
 
   var lanes = List<u32>()
   for block, word in @words {
+    // The proof has to say which bits are left, which `each_bit` would hide.
     var remaining = word
     while remaining != 0 {
       invariant every lane: u32 {
@@ -144,6 +145,9 @@ pub fn LaneSet.list(self) -> List<u32> {
 pub type BitNumber = Int where 0 <= it < 64
 
 // Visits the bits that are set, starting with the lowest.
+//
+// An invariant in `visit` can't see `remaining`, so it can say that only set bits are visited, but
+// not that all of them are. A loop whose proof needs that walks the bits itself.
 pub inline fn each_bit<E>(word: u64, visit: fn(BitNumber) fails E) {
   var remaining = word
   while remaining != 0 {

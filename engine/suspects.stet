@@ -73,6 +73,8 @@ fn awaited_by(waiting: LaneSet, turns: Turns, first: Size, end: Size) -> LaneSet
   var marked = LaneSet.new(64 * waiting.words.size)
   for block in first..end {
     headings = turns.headings(block)
+
+    // The proof has to say which bits are left, which `each_bit` would hide.
     var remaining = waiting.words[block]
     spec var next = 0
     while remaining != 0 {

@@ -54,6 +54,7 @@ pub fn Tallies.follow(edit self, departing: LaneSet, landings: [Landing]) {
         }
     }
 
+    // The proof has to say which bits are left, which `each_bit` would hide.
     var remaining = word
     spec var next = 0
     while remaining != 0 {
