@@ -20,13 +20,15 @@ import ./words { Speed }
 // The most that a town's cells and lanes may add up to. A byte's number then fits in a u32.
 pub const max_positions = (1 << 32) - 256
 
+// A lane of `long` cells or more has counts that may not fit in a byte. So its item in `queues` is
+// just `long`, and its queue is counted when it's asked for. Its cars are tallied as they come and
+// go, since every step may ask whether it's full. No other lane has a tally.
 pub type Road {
   pub readonly lane_count: Size,
   sections: List<Section>,
   pub readonly rooms: List<Room>,
-  queues: List<u8>,  // A long lane's queue may not fit, so it's counted when it's asked for.
-  has_long_lanes: Bool,
-  tallies: Tallies,  // Of each lane that has ever been long.
+  queues: List<u8>,
+  tallies: Tallies,
 } where lane_count <= queues.size
 
 // Makes empty lanes with these numbers of cells.
@@ -50,7 +52,7 @@ pub fn Road.new(lengths: [u32]) -> Road {
   var tallies = Tallies.new()
   for lane, length in lengths {
     invariant every other: Int {
-      tallies.count(other) < 0 or other < lane and tallies.count(other) == 0
+      tallies.count(other) == if 0 <= other < lane and lengths[other] >= long { 0 } else { -1 }
     }
 
     rooms[lane] = sections[lane / district_lanes].room(lane % district_lanes)
@@ -59,14 +61,7 @@ pub fn Road.new(lengths: [u32]) -> Road {
     tallies.start(lane, cars: 0)
   }
 
-  Road {
-    lane_count: lengths.size,
-    sections,
-    rooms,
-    has_long_lanes: queues.has(long),
-    queues,
-    tallies,
-  }
+  Road { lane_count: lengths.size, sections, rooms, queues, tallies }
 }
 
 // Gives some lanes these numbers of cells. Each lane that makes up the new count has to be among
@@ -76,7 +71,7 @@ pub fn Road.resize(edit self, given: Map<Size, u32>, lane_count: Size) {
   spec before = old self
   spec lengths = before.lengths_with(given, lane_count)
 
-  require @lane_count <= lane_count
+  require @lane_count <= lane_count, given.all((lane, _) => lane < lane_count)
   proved require @is_valid(), every lane in @lane_count..lane_count { given.has(lane) }
   claim @is_valid() and @lane_count == lane_count and @cars() == before.cars()
   claim every lane, length in lengths {
@@ -117,23 +112,41 @@ pub fn Road.resize(edit self, given: Map<Size, u32>, lane_count: Size) {
     survey(lanes, district, edit @rooms, edit @queues)
   }
 
-  @has_long_lanes = @queues.has(long)
   proof {
     districts_are_resized(before, grown, lengths, self)
+    tallies_are_left(before, given, self)
     same_cars_are_counted(before, self, @lane_count)
   }
 
-  for lane, length in given {
-    if length >= long { @start_tally(lane) }
-  }
+  @retally(given)
 }
 
-fn Road.start_tally(edit self, lane: Size) {
-  require lane < @lane_count
-  proved require @is_valid()
-  claim @is_valid() and identical(self, Road { ..old self, tallies: @tallies })
+// Starts a tally for each of these lanes that has become long, and stops any that a short one has.
+fn Road.retally(edit self, given: Map<Size, u32>) {
+  spec before = old self
 
-  @tallies.start(lane, @cars_in(lane))
+  proved require @has_sections(), every lane in 0..@lane_count { @is_lane_valid(lane) }
+  proved require @is_tallied_but_for(given)
+  claim @is_valid() and identical(self, Road { ..before, tallies: @tallies })
+
+  for lane, length in given {
+    invariant every other: Int {
+      is_done = 0 <= other < @lane_count and given.has(other) and not _rest.has(other)
+      @tallies.count(other)
+        == if is_done { before.tally(other) } else { before.tallies.count(other) }
+    }
+
+    lanes = @section(lane)
+    prove lanes.has_lane(local(lane)) and before.lane(lane) == lanes.lane(local(lane))
+    if length < long {
+      @tallies.stop(lane)
+    } else if @tallies.get(lane) is none {
+      @tallies.start(lane, lanes.cars_in(local(lane)))
+    }
+  }
+
+  @tallies.shrink()
+  prove every lane: Int { @lane(lane) == before.lane(lane) }
 }
 
 // Brings a district's part of the town's rooms and queues up to date.
@@ -246,7 +259,7 @@ pub fn Road.cars_in(self, lane: Size) -> Int {
 pub inline fn Road.queue(self, lane: Size) -> Int {
   claim if @has_lane(lane) { result == cells.stopped_cars(@lane(lane)) }
 
-  if @has_long_lanes { @any_queue(lane) } else { @queues[lane] }
+  if @tallies.is_empty() { @queues[lane] } else { @any_queue(lane) }
 }
 
 // Being `simd` keeps this from being inlined, which would stop that.

@@ -159,7 +159,7 @@ test "a road that's resized is as if it had been made that way" {
   drawings: List<Str> = ["3.00", now, "1.2.3.0.1.2"] + added
   road.resize_all(drawings.map(drawing => u32(drawing.size)))
   expect road.contents() == road_of(drawings).contents()
-  expect not road.has_long_lanes
+  expect road.tallies.is_empty()
 }
 
 test "a road can grow into a new district" {

@@ -3,11 +3,19 @@ import masks
 import ./lane_ends { Landing }
 import ./lane_sets { LaneSet }
 
-// These only reach as far as the last lane that's counted, so most towns have nothing in them.
+// These only reach as far as they've had to, and are empty if no lane is counted, as in most towns.
 pub type Tallies { lanes: LaneSet, cars: List<u32> }
   claim @lanes.is_within(@cars.size)
 
 pub fn Tallies.new() -> Tallies { Tallies { lanes: LaneSet.new(0), cars: [] } }
+
+pub inline fn Tallies.is_empty(self) -> Bool {
+  claim if result {
+    every lane: Int { @count(lane) < 0 }
+  }
+
+  @cars.is_empty()
+}
 
 pub inline fn Tallies.get(self, lane: Size) -> Int? {
   claim (result else -1) == @count(lane) and (result is none) == (@count(lane) < 0)
@@ -25,6 +33,22 @@ pub fn Tallies.start(edit self, lane: Size, cars: Int) {
   @lanes.grow_to(lane + 1)
   @lanes.add(lane)
   @cars[lane] = u32(cars)
+}
+
+// Stops counting a lane, if it's one that's counted.
+pub fn Tallies.stop(edit self, lane: Size) {
+  claim every other: Int {
+    @count(other) == if other == lane { -1 } else { (old self).count(other) }
+  }
+
+  if lane < @cars.size { @lanes.set(lane, false) }
+}
+
+// This has to follow any calls of `stop`, for `is_empty` to notice them.
+pub fn Tallies.shrink(edit self) {
+  claim every lane: Int { @count(lane) == (old self).count(lane) }
+
+  if @lanes.is_empty() { self = Tallies.new() }
 }
 
 // Notes that a lane has gained or lost cars, if it's one that's counted.

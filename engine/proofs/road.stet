@@ -17,15 +17,41 @@ spec fn Road.is_lane_valid(self, lane: Int) -> Bool {
     and @rooms.get(lane) == lanes.room_bits(lane % district_lanes)
     and @queues.get(lane) is some(queue)
     and queue == lanes.queue_byte(lane % district_lanes)
-    and (@has_long_lanes or lanes.lane(lane % district_lanes).size < long)
+}
+
+// What a lane's tally should be, or -1 if it shouldn't have one.
+spec fn Road.tally(self, lane: Int) -> Int {
+  if 0 <= lane < @lane_count and @lane(lane).size >= long { cells.cars(@lane(lane)) } else { -1 }
 }
 
 spec fn Road.is_tallied(self) -> Bool {
   opaque
-  every lane: Int {
-    @tallies.count(lane) < 0
-      or lane < @lane_count and @tallies.count(lane) == cells.cars(@lane(lane))
+  every lane: Int { @tallies.count(lane) == @tally(lane) }
+}
+
+// These lanes have these lengths, and may lack a tally or have one too many. None is wrong.
+spec fn Road.is_tallied_but_for(self, given: Map<Size, u32>) -> Bool {
+  (every lane, length in given { lane < @lane_count and @lane(lane).size == length })
+    and every lane: Int {
+      count = @tallies.count(lane)
+      if 0 <= lane < @lane_count and given.has(lane) {
+        count < 0 or count == cells.cars(@lane(lane))
+      } else {
+        count == @tally(lane)
+      }
+    }
+}
+
+proof fn tallies_are_left(before: Road, given: Map<Size, u32>, after: Road) {
+  require before.is_valid(), identical(after.tallies, before.tallies)
+  require before.lane_count <= after.lane_count, every lane, _ in given { lane < after.lane_count }
+  require every lane in before.lane_count..after.lane_count { given.has(lane) }
+  require every lane in 0..after.lane_count {
+    after.lane(lane).size == (given.get(lane) else u32.wrap(before.lane(lane).size))
+      and cells.cars(after.lane(lane)) == cells.cars(before.lane(lane))
   }
+
+  claim after.is_tallied_but_for(given)
 }
 
 proof fn tallies_follow(before: Road, departing: LaneSet, landings: [Landing], after: Road) {
@@ -83,7 +109,7 @@ proof fn one_cell_changes(before: Road, after: Road, lane: Int, cell: Int, car: 
   spec queue = before.queues[lane]
 
   require before.has_cell(lane, cell), before.has_sections(), after.lane_count == before.lane_count
-  require after.sections.size == before.sections.size, after.has_long_lanes == before.has_long_lanes
+  require after.sections.size == before.sections.size
   require every other in 0..after.sections.size {
     other == district or identical(after.sections[other], before.sections[other])
   }
@@ -123,6 +149,20 @@ proof fn one_cell_changes(before: Road, after: Road, lane: Int, cell: Int, car: 
   } by {
     lane_is_in_section(before, other)
   }
+
+  tally_follows_cell(before, after, lane, cell, car)
+}
+
+proof fn tally_follows_cell(before: Road, after: Road, lane: Int, cell: Int, car: Int) {
+  require before.is_tallied(), 0 <= lane < before.lane_count
+  require after.is_changed_from(before, lane, cell, car)
+  require every other: Int {
+    count = before.tallies.count(other)
+    gain = Int(car != empty) - Int(before.lane(lane)[cell] != empty)
+    after.tallies.count(other) == if other == lane and count >= 0 { count + gain } else { count }
+  }
+
+  claim after.is_tallied()
 }
 
 proof fn one_change_is_counted(before: Road, after: Road, lane: Int, cell: Int, car: Int) {
@@ -203,11 +243,11 @@ proof fn district_is_untouched(
 
 // `grown` is the sections of `before`, and then empty ones.
 proof fn districts_are_resized(before: Road, grown: [Section], lengths: [u32], after: Road) {
-  require after.lane_count == lengths.size, after.has_long_lanes == after.queues.has(long)
+  require after.lane_count == lengths.size
   require after.sections.size == (lengths.size + district_lanes - 1) / district_lanes
   require after.rooms.size == 64 * ((lengths.size + 63) / 64), after.queues.size == after.rooms.size
   require grown.size == after.sections.size, before.lane_count <= after.lane_count
-  require before.is_valid(), identical(after.tallies, before.tallies)
+  require before.is_valid()
   require every district, lanes in grown {
     if district < before.sections.size {
       identical(lanes, before.sections[district])
@@ -221,7 +261,13 @@ proof fn districts_are_resized(before: Road, grown: [Section], lengths: [u32], a
       and is_resized(grown[district], part_of(lengths, district, district_lanes), lanes)
   }
 
-  claim after.is_valid()
+  claim after.has_sections() and every lane in 0..after.lane_count { after.is_lane_valid(lane) }
+  claim every lane in 0..after.lane_count {
+    cells.cars(after.lane(lane)) == cells.cars(before.lane(lane))
+  } by {
+    cells.same_cars_show(after.lane(lane), before.lane(lane))
+  }
+
   claim every lane, length in lengths {
     after.lane(lane).size == length and cells.have_same_cars(after.lane(lane), before.lane(lane))
   }
@@ -231,12 +277,6 @@ proof fn districts_are_resized(before: Road, grown: [Section], lengths: [u32], a
   } by {
     (district, k) = (lane / district_lanes, lane % district_lanes)
     prove part_of(lengths, district, district_lanes)[k] == length
-  }
-
-  prove every lane in 0..before.lane_count {
-    cells.cars(after.lane(lane)) == cells.cars(before.lane(lane))
-  } by {
-    cells.same_cars_show(after.lane(lane), before.lane(lane))
   }
 }
 
