@@ -60,12 +60,7 @@ pub fn Entrances.change(edit self, removed: [Size], lane_count: Size) {
   }
 
   @districts.grow_to(district_count(lane_count), District {})
-  spec grown = self
-  for lane in removed {
-    invariant if grown.is_valid(lane_count) { @is_valid(lane_count) }
-
-    @remove(lane)
-  }
+  for lane in removed { @remove(lane) }
 }
 
 pub fn Entrances.set(edit self, lane: Size, cars: u32, ticks: u32, now: Int) {

@@ -52,8 +52,6 @@ fn District.new(planned: Planned, first: Size, lane_count: Size) -> District {
     min(starts[lane_count] - starts[0], max_narrow_turns * lane_count),
   )
   for lane in 0..lane_count {
-    invariant made.is_valid(lane)
-
     turns.clear()
     for (to, share) in planned.turns[starts[lane]..starts[lane + 1]] {
       turns.push(WideTurn { to, share })

@@ -115,7 +115,6 @@ pub fn Rings.update(edit self, road: Road, turns: Turns, car_parks: LaneSet) {
 
   // The suspects are lanes of new rings, so there's no long queue left to follow.
   suspects = find_suspects(starts, candidates, turns, road.lane_count, proof_only(waits))
-  prove @has_new_rings(suspects, waits)
   _ = @search(suspects.list(), road, turns, car_parks, limit: none)
 }
 

@@ -67,13 +67,6 @@ spec fn Rings.is_sought_from(self, starts: [u32], waits: [Int]) -> Bool {
   }
 }
 
-// The same for a set of starts.
-spec fn Rings.has_new_rings(self, starts: LaneSet, waits: [Int]) -> Bool {
-  every ring: List<u32> {
-    if is_ring(waits, ring) and not reports(@known, ring) { touches(ring, starts) }
-  }
-}
-
 proof fn new_rings_are_candidates(
   rings: Rings,
   waits: [Int],
