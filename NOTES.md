@@ -16,7 +16,7 @@
 ## Other rules
 ### Driving
 - A junction has no cells, so two cars conflict only when they want the same lane. Keeping crossing streams apart is the job of the caller's signals. Any number of lanes may send a car out of town or park one in a tick, even if they're all in one ring.
-- A car crosses at most one junction in a tick, however short the lanes are. Room is judged from where cars were before the tick, so a full ring doesn't turn as one.
+- A car crosses a junction without slowing, but at most one in a tick, however short the lanes are. Room is judged from where cars were before the tick, so a full ring doesn't turn as one.
 - A car that can't cross drives up to the stop line, where any exit is too. It stops at once for a red light, from any speed.
 - If two rivals for a lane have gone equally long without sending a car, the lower lane wins, and an entrance comes last.
 
@@ -24,20 +24,25 @@
 - A signal's offset counts from tick 0, and not from when it was set. There's no amber, so use a phase with no green lanes for a pause.
 - A lane that's in none of its junction's phases is always red. That includes a new lane, even if the signal's other lights are all always green.
 - A car comes in from an entrance at cell 0, with speed 1. Until then it isn't admitted, and it never gives up waiting.
-- Only a step brings a car to an entrance, so a change of rate never rounds a part up to a whole car. Equal fractions, such as 1 in 7 and 2 in 14, are the same rate.
+- A new entrance starts with nothing, and a car comes in the step in which its total reaches a whole number. A new rate, even 0, keeps the waiting cars and the part of a car that has built up, which it may round up, but never to a whole car. The same rate changes nothing, and 1 in 7 is the same as 2 in 14.
 
-### Gridlocks
+### Car parks and gridlocks
+- A car doesn't park if only the start of the lane ahead is taken, or if a rival gets there first. When one does park, its lane counts as having just sent a car. A car park never fills.
+- A new lane has no car park. Opening one twice, or closing one that isn't there, changes nothing. Opening one takes its ring out of `gridlocks` at once.
 - A ring is a gridlock even beside an empty side street, and may be one lane that leads into itself. It leaves out the lanes that are only stuck behind it, and a jam behind a light that's always red is no gridlock.
 
 ### Turns and shares
 - Every lane needs a turn or an exit, unless it's been removed. A share of 0 is the same as no turn, and a turn that's listed twice gets both shares.
+- Each car that crosses or parks owes every turn that turn's fraction of the shares that the car was dealt by.
+- A lane's turns are compared before and after a whole change, and the same ones in the same proportions change nothing. Otherwise its front car keeps its turn if that's still offered, and the new turns start behind it, or with the first car to come if the lane is empty.
 - New turns for the same destinations keep the old order, which breaks ties in the deal. A turn that's listed several times is compared by the sum of its shares, and once the proportions have changed, it's dealt as one.
 - If a lane's front car is towed, the next one takes over its turn, and counts as dealt by the same shares. But if the lane is given other proportions while it's empty, that turn is dealt again.
-- When a lane starts afresh, a front car that keeps its turn owes nothing, and doesn't count as having taken it. A town made from a plan starts all of its turns and counts afresh.
+- Out of town counts as a destination. A lane that starts afresh is dealt as in a new town, starting with its largest share. A front car that keeps its turn then owes nothing, and doesn't count as having taken it. A town made from a plan starts all of its turns and counts afresh.
 
 ### Changes to the roads
-- A change's edits are checked in order, so the size limit holds after each one, and an edit can't name a lane that an earlier one removed.
-- A change is refused if the town has since given one of its new numbers to something else, so one that adds anything can't be made twice.
-- A lane may be split at any junction, even one of its own ends. The first part remembers when it last sent a car. The second has never sent one, so it goes before the rivals that have. If the same change removes the second part, the car park goes too.
+- A change refuses what a plan would. Its edits are checked in order, so the size limit holds after each one, and an edit can't name a lane that an earlier one removed.
+- A change's new numbers follow on from the town's when `new_change` is called. It's refused if the town has since given one of them to something else, so one that adds anything can't be made twice.
+- A new lane is empty and has never sent a car, so it goes before the rivals that have.
+- A lane may be split at any junction, even one of its own ends, so long as both parts have a cell. The first part keeps its entrance, its flow and when it last sent a car. It's lit as a new lane is, and turns only into the second. The second is a new lane with the old stop line, and takes over what was owed there. If the same change removes it, the car park goes too.
 - If one change splits a lane and gives its first part more turns, as for a side street, that part's front car carries on into the second part. If the change drops that turn too, the first part keeps the whole lane's deal if it's given the same turns in the same proportions, and otherwise starts afresh.
-- A town's cells and lanes add up to at most 4,294,967,040, because they're numbered in 32 bits. A removed lane still counts as a lane, but has no cells.
+- Removing a lane drops the cars that wait at its entrance, and its signal keeps its timing. It can still be read, with its last flow, a red light and no cells, and it counts as a lane toward the size limit. Any call that would change it, give it a green or turn into it is refused.
